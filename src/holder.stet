@@ -1,0 +1,52 @@
+// Gives each file exactly one spare, however many names it has. With a second spare, a deleted
+// file would seem to have a name left.
+import ./store { FileId, Store }
+import ./tree { Inode }
+
+// Inodes are looked up at each start and never saved, since they change if the disk is copied.
+pub type Holder { ids: Map<Inode, FileId>, pub readonly last_id: FileId }
+
+// Finds the spares of earlier runs.
+pub fn Holder.load(store: Store) -> Holder {
+  var holder = Holder { ids: Map(), last_id: FileId(0) }
+  for id in store.spare_ids().sorted() {
+    holder.last_id = max(holder.last_id, id)
+    _ = holder.adopt(store, id)
+  }
+
+  holder
+}
+
+// Returns the id of the file that was seen at `path`, and makes its spare if it has none. Returns
+// none if the file has gone since.
+pub fn Holder.hold(edit self, store: Store, path: Str, seen: Inode) -> FileId? {
+  if @find(store, seen) is some(id) { return id }
+
+  new_id = FileId(Int(@last_id) + 1)
+  store.add_spare(new_id, path) catch e {
+    if tree.means_absent(e.reason) { return none }
+    fail e
+  }
+
+  @last_id = new_id
+  @adopt(store, new_id)
+}
+
+// Notes which file a spare belongs to. Another file may have taken the path just before the link
+// was made, so this one may turn out to have a spare already.
+fn Holder.adopt(edit self, store: Store, id: FileId) -> FileId? {
+  inode = Inode.of(try store.spare(id))
+  if @find(store, inode) is some(earlier) {
+    store.remove_spare(id)
+    return earlier
+  }
+
+  @ids[inode] = id
+  id
+}
+
+// It asks the disk too, since an inode is reused once its spare has been removed.
+fn Holder.find(self, store: Store, inode: Inode) -> FileId? {
+  id = try @ids.get(inode)
+  if Inode.of(try store.spare(id)) == inode { id } else { none }
+}

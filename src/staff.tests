@@ -1,0 +1,32 @@
+// What the museum's staff do to the folder "photos", on a scenario's simulated machine.
+import file_details
+import io
+import server/scenarios { main_host }
+
+pub fn in_photos<R: Owned>(action: fn(io.Folder) -> R fails io.Error) -> R {
+  main_host().run_function(() => {
+    action(io.Folder.open_or_create("photos")) catch e { panic("{e}") }
+  })
+}
+
+pub fn create(path: Str, contents: Str) {
+  in_photos(photos => {
+    if path.cut_last('/') is (folder, some(_)) { photos.make_folders(folder) }
+    file = photos.create_new(path, replacing: none)
+    file.add(contents)
+    file.sync()
+    photos.sync_tree()
+  })
+}
+
+pub fn link(path: Str, new_path: Str) {
+  in_photos(photos => file_details.make_hard_link_in(photos, path, new_path))
+}
+
+pub fn name_count(path: Str) -> Int? {
+  in_photos(photos => file_details.metadata_in(photos, path)?.links)
+}
+
+pub fn spare_count() -> Int {
+  in_photos(photos => photos.list_names(".safetynet/spares").size)
+}

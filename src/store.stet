@@ -1,0 +1,68 @@
+// The hidden folder that holds the spares. A spare is a hard link to a watched file, and its name
+// is a number that stands for that file everywhere else.
+import error
+import file_details
+import io
+import system
+import unix { Metadata }
+import ./tree
+
+pub type FileId = distinct Int
+
+pub type Store { pub readonly top: io.Folder, home: io.Folder, spares: io.Folder }
+
+// Opens a folder's store, and makes it if there's none. It's private, since a spare can be reached
+// without passing through the folders that guard the file's own name.
+pub fn Store.create(folder: Path) -> Store {
+  io.Folder.open_to_edit(folder).make_folders("{tree.store_name}/spares", mode: 0o700)
+  Store.open(folder)
+}
+
+pub fn Store.open(folder: Path) -> Store {
+  top = io.Folder.open_to_edit(folder)
+  home = top.subfolder(tree.store_name) catch io.Error { reason: :missing, .. } {
+    fail error.other("{top.name} has never been watched")
+  }
+
+  // Anyone who can write to a shared folder could plant a store there, and then read the spares.
+  owner = file_details.metadata_of(home).user
+  if owner != Process.user() and owner != file_details.metadata_of(top).user {
+    fail error.other("{home.name} belongs to another user")
+  }
+
+  spares = home.subfolder("spares")
+  Store { top, home, spares }
+}
+
+fn spare_name(id: FileId) -> Text { "{Int(id)}" }
+
+pub fn Store.spare_ids(self) -> List<FileId> {
+  @spares.list_names().filter_map(name => {
+    id = FileId(try name.to_int())
+    if spare_name(id) == name { id } else { none }
+  })
+}
+
+pub fn Store.spare(self, id: FileId) -> Metadata? {
+  file_details.metadata_in(@spares, spare_name(id))
+}
+
+// Makes a spare for whatever file has this path at that instant.
+pub fn Store.add_spare(self, id: FileId, path: Str) {
+  @top.with_parent(path, (folder, name) => link(folder, name, @spares, spare_name(id)))
+}
+
+pub fn Store.remove_spare(self, id: FileId) { @spares.remove(spare_name(id), durable: false) }
+
+pub fn Store.sync_spares(self) { @spares.sync() }
+
+// The system refuses, with `exists`, if anything has the new name.
+fn link(from: io.Folder, name: Str, to: io.Folder, new_name: Str) {
+  outcome = FileControl.link_in(
+    from.handle,
+    system.raw_name_bytes(name),
+    to.handle,
+    system.raw_name_bytes(new_name),
+  )
+  if outcome is :failed(reason) { fail reason }
+}
