@@ -1,0 +1,45 @@
+fn at(time: Duration) -> Moment { Moment.from_seconds(1_800_000_000) + time }
+fn lost(path: Str, time: Duration) -> LostName { LostName { path, at: at(time) } }
+
+test "a file is replaced only by a newly written one" {
+  evidence = Evidence { last: lost("a.tif", 0s) }
+  expect judge(evidence, 2s) == :deleted
+  expect judge(Evidence { ..evidence, last_succession: :taken }, 2s) == :deleted
+  expect judge(Evidence { ..evidence, last_succession: :saved }, 2s) == :leftover("a.tif")
+}
+
+fn set_aside(name: Str, time: Duration, former_succession: Succession) -> Verdict {
+  judge(Evidence { last: lost(name, time), former: lost("a.tif", 0s), former_succession }, 2s)
+}
+
+test "an original that's set aside during a save is a leftover, and one that's kept isn't" {
+  expect set_aside("x7Fq2", 1s, :saved) == :leftover("a.tif")
+  expect set_aside("a.tif~", 900h, :taken) == :leftover("a.tif")
+  expect set_aside("a-original.tif", 3s, :saved) == :deleted
+}
+
+test "an original whose save failed is a deletion" {
+  expect set_aside("a.tif~", 1s, :vacant) == :deleted
+}
+
+test "an editor's own file is a leftover, unless it's old or its folder went too" {
+  name = each("v/.a.swp", "v/~$list.docx", "v/.~lock.list.odt#", "v/WRL0001.TMP", "v/4913")
+  evidence = Evidence { last: lost(name, 0s), arrived: at(-8h) }
+  expect judge(evidence, 2s) == :leftover(name)
+  expect judge(Evidence { ..evidence, arrived: at(-25h) }, 2s) == :deleted
+  expect judge(Evidence { ..evidence, arrived: none }, 2s) == :deleted
+  expect judge(Evidence { ..evidence, is_folder_gone: true }, 2s) == :deleted
+}
+
+test "a photograph that has only just arrived is still a deletion" {
+  name = each("a.tif", "a.tmp/b.tif", "~$/b.tif", "4913.tif")
+  expect judge(Evidence { last: lost(name, 0s), arrived: at(0s) }, 2s) == :deleted
+}
+
+test "a file is newly written if it has just arrived or has just been written to" {
+  expect is_newly_written(at(-1s), at(-9000h), at(0s))
+  expect is_newly_written(at(-1h), at(-1s), at(0s))
+  expect not is_newly_written(at(-1h), at(-1h), at(0s))
+  expect not is_newly_written(at(-1h), at(9000h), at(0s))  // The camera's clock was wrong.
+  expect not is_newly_written(none, at(0s), at(0s))
+}
