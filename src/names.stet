@@ -10,5 +10,21 @@ pub fn split(path: Str) -> (Str, Str) {
   (folder, name)
 }
 
+// Returns the folders above `path`, innermost first, down to and including "".
+pub fn folders_above(path: Str) -> List<Text> {
+  var folders = List<Text>(), rest = path
+  while not rest.is_empty() {
+    rest = split(rest).0
+    folders.push(rest)
+  }
+
+  folders
+}
+
+pub fn is_below_any(path: Str, folders: Set<Text>) -> Bool {
+  not folders.is_empty() and folders_above(path).any(folder => folders.has(folder))
+}
+
+expect folders_above("a/b/c") == ["a/b", "a", ""] and folders_above("").is_empty()
 expect join("", "a") == "a" and join("a", "") == "a" and join("a/b", "c") == "a/b/c"
 expect split("a") == ("", "a") and split("a/b/c") == ("a/b", "c")

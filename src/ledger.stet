@@ -1,0 +1,221 @@
+// What's known of each held file: its names, or how it lost the last of them. The ledger is told
+// what's on the disk and not which events led there, so a missed event or a restart needs no code
+// of its own.
+import bytes { Bytes }
+import sorted { SortedMap }
+import ./names
+import ./store { FileId }
+import ./verdict { Evidence, LostName, Succession, is_within }
+
+pub data Timing {
+  settle: Duration,  // how long a missing file has to turn up or be replaced
+  gap: Duration,     // the longest pause between two deletions of one incident
+}
+
+pub data Access { mode: Int, user: Int, group: Int }
+  where 0 <= mode <= 0xfff, 0 <= user < 0xffff_ffff, 0 <= group < 0xffff_ffff
+
+// What a look at the disk found at one path.
+pub type Finding =
+  | file(FileId, modified: Moment)
+  | folder(Access)
+  | unheld(reason: Text)      // a file that can't be given a spare
+  | unreadable(reason: Text)  // What was known of this path, and below it, still stands.
+
+pub type Entry = file(FileId) | folder(Access)
+
+pub type State =
+  | named(count: Int)
+  | missing(LostName)  // It hasn't been judged yet.
+  | leftover(LostName)
+  | lost(LostName, incident: Int)
+
+pub data Record {
+  state: State,
+  arrived: Moment?,
+  former: LostName? = none,      // the last name that it lost before the one in `state`
+  aliases: List<LostName> = [],  // names that were lately removed while it had others
+}
+
+pub data Incident {
+  number: Int,
+  started: Moment,
+  ended: Moment,
+  dropped: Int = 0,  // how many of its files are no longer held
+}
+
+// A newly written file that has just taken a name.
+data Successor { id: FileId, at: Moment }
+
+pub type Ledger {
+  pub readonly records: Map<FileId, Record> = Map(),
+  pub readonly entries: SortedMap<Text, Entry> = SortedMap.new(),
+  pub readonly problems: SortedMap<Text, Text> = SortedMap.new(),
+  pub readonly incidents: List<Incident> = [],
+  pub readonly last_id: FileId = FileId(0),
+  last_incident: Int = 0,
+  successors: Map<Text, Successor> = Map(),
+  has_looked: Bool = false,
+}
+
+pub Ledger is Bytes { is_saved = true }
+
+pub fn Ledger.new() -> Ledger { Ledger {} }
+
+// Replaces what's known of each of `scopes`, and of everything below it, with what was `found`
+// there. No scope may be inside another.
+pub fn Ledger.update(edit self, scopes: [Text], found: [(Text, Finding)], now: Moment) {
+  var present = Map<Text, FileId?>(), unreadable = Set<Text>()
+  for (path, finding) in found {
+    match finding {
+      :file(id, _) => present[path] = id
+      :folder(_) => present[path] = none
+      :unreadable(_) => unreadable.add(path)
+      :unheld(_) => {}
+    }
+  }
+
+  // Losses come before gains, so that a file that's been renamed is seen to have moved.
+  for scope in scopes {
+    for path in paths_in(@problems, scope) { _ = @problems.remove(path) }
+    for path in paths_in(@entries, scope) {
+      if present.get(path) is some(holder) and holder == @file_at(path) { continue }
+      if unreadable.has(path) or names.is_below_any(path, unreadable) { continue }
+      @remove_entry(path, now)
+    }
+  }
+
+  for (path, finding) in found {
+    match finding {
+      :file(id, modified) => if @file_at(path) != id { @add_name(id, path, modified, now) }
+      :folder(access) => @add_folder(path, access, now)
+      :unheld(reason) | :unreadable(reason) => _ = @problems.put(path, reason)
+    }
+  }
+
+  @has_looked = true
+}
+
+fn paths_in<V>(map: SortedMap<Text, V>, scope: Text) -> List<Text> {
+  if scope.is_empty() { return map.keys() }
+  var paths = sorted.with_prefix(map.iter(), "{scope}/").map((path, _) => copy path)
+  if map.has(scope) { paths.push(scope) }
+  paths
+}
+
+fn Ledger.file_at(self, path: Text) -> FileId? {
+  if @entries.get(path) is some(:file(id)) { id } else { none }
+}
+
+fn Ledger.add_folder(edit self, path: Text, access: Access, now: Moment) {
+  if @file_at(path) is not none { @remove_entry(path, now) }
+  _ = @entries.put(path, :folder(access))
+}
+
+// How far apart a file's names can be removed, and still be restored together.
+const alias_memory = 1m
+
+fn Ledger.remove_entry(edit self, path: Text, now: Moment) {
+  some(:file(id)) = @entries.remove(path) else return
+  edit record = @records.get(id) else panic("a file with a name has a record")
+  :named(count) = record.state else panic("a file with a name is recorded as named")
+  name = LostName { path, at: now }
+  record.aliases.retain(alias => is_within(alias.at, now, alias_memory))
+  if count == 1 {
+    record.state = :missing(name)
+  } else {
+    record.state = :named(count - 1)
+    record.former = name
+    record.aliases.push(name)
+  }
+}
+
+fn Ledger.add_name(edit self, id: FileId, path: Text, modified: Moment, now: Moment) {
+  @remove_entry(path, now)
+  _ = @entries.put(path, :file(id))
+  @successors.swap_remove(path)
+
+  edit record = @records.get(id) else {
+    @records[id] = Record { state: :named(1), arrived: if @has_looked { now } else { none } }
+    @last_id = max(@last_id, id)
+    if @has_looked { @successors[path] = Successor { id, at: now } }
+    return
+  }
+
+  match record.state {
+    :named(count) => {
+      _ = record.aliases.pop()  // That name was moved here, and not deleted.
+      record.state = :named(count + 1)
+    }
+    :missing(name) => record = Record { ..record, state: :named(1), former: name }
+    // A restored file is an old one, so it isn't taken for a save.
+    :leftover(_) | :lost(_, _) => record = Record { state: :named(1), arrived: none }
+  }
+
+  if verdict.is_newly_written(record.arrived, modified, now) {
+    @successors[path] = Successor { id, at: now }
+  }
+}
+
+// Judges the files that have been missing for at least `patience`. Returns the incident of each one
+// that was a deletion.
+pub fn Ledger.judge_missing(
+  edit self,
+  timing: Timing,
+  patience: Duration,
+  now: Moment,
+) -> List<Int> {
+  var due = @records.filter_map((id, record) => {
+    :missing(name) = record.state else return none
+    if (now - name.at).abs() >= patience { (id, copy name) } else { none }
+  })
+
+  due.sort_by(((_, name)) => name.at)
+
+  var joined = List<Int>()
+  for (id, name) in due {
+    state: State = match verdict.judge(@evidence(@records[id], name), timing.settle) {
+      :leftover(path) => :leftover(LostName { path, at: name.at })
+      :deleted => :lost(name, @join_incident(name.at, timing.gap))
+    }
+
+    if state is :lost(_, incident) { joined.push(incident) }
+    @records[id].state = state
+  }
+
+  // A file that's still missing may have lost its former name up to two settling times ago.
+  @successors.retain((_, successor) => is_within(successor.at, now, timing.settle * 2))
+  joined
+}
+
+fn Ledger.evidence(self, record: Record, last: LostName) -> Evidence {
+  folder: Text = names.split(last.path).0
+  Evidence {
+    last,
+    last_succession: @succession(last.path),
+    former: record.former,
+    former_succession: record.former.map(former => @succession(former.path)) else :vacant,
+    arrived: record.arrived,
+    is_folder_gone: not folder.is_empty() and @entries.get(folder) is not some(:folder(_)),
+  }
+}
+
+fn Ledger.succession(self, path: Text) -> Succession {
+  if @successors.get(path) is some(successor)
+      and @records.get(successor.id)?.state is some(:named(_)) {
+    return :saved
+  }
+
+  if @file_at(path) is none { :vacant } else { :taken }
+}
+
+fn Ledger.join_incident(edit self, at: Moment, gap: Duration) -> Int {
+  if edit @incidents.last() is some(latest) and is_within(latest.ended, at, gap) {
+    latest.ended = max(latest.ended, at)
+    return latest.number
+  }
+
+  @last_incident += 1
+  @incidents.push(Incident { number: @last_incident, started: at, ended: at })
+  @last_incident
+}

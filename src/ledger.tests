@@ -1,0 +1,136 @@
+const timing = Timing { settle: 2s, gap: 30s }
+
+// A ledger with a clock.
+type Scene { ledger: Ledger = Ledger.new(), now: Moment = Moment.from_seconds(1_800_000_000) }
+
+// Starts with the files 1, 2 and 3.
+fn Scene.new() -> Scene {
+  var scene = Scene {}
+  scene.see("", [("a", 1), ("b", 2), ("c/d", 3)])
+  scene.wait(1h)
+  scene
+}
+
+fn Scene.see(edit self, scope: Text, files: [(Str, Int)]) {
+  found = files.map(((path, id)) => (copy path, Finding.file(FileId(id), Moment.epoch())))
+  @ledger.update([scope], found, @now)
+}
+
+fn Scene.wait(edit self, time: Duration) {
+  @now += time
+  _ = @ledger.judge_missing(timing, timing.settle, @now)
+}
+
+fn Scene.fate(self, id: Int) -> Text {
+  match @ledger.records[FileId(id)].state {
+    :named(_) => "named"
+    :missing(_) => "missing"
+    :leftover(name) => "leftover of {name.path}"
+    :lost(name, incident) => "{name.path} in {incident}"
+  }
+}
+
+test "a file that's moved stays named, and is later lost under its new name" {
+  var scene = Scene.new()
+  scene.see("a", [])
+  scene.wait(1s)
+  expect scene.fate(1) == "missing"
+  scene.see("e", [("e", 1)])
+  scene.wait(1m)
+  expect scene.fate(1) == "named"
+  scene.see("e", [])
+  scene.wait(2s)
+  expect scene.fate(1) == "e in 1" and scene.ledger.records[FileId(1)].aliases.is_empty()
+}
+
+test "a save leaves a leftover, even if the new version is renamed at once" {
+  var scene = Scene.new()
+  scene.see("a", [("a", 4)])
+  if each(true, false) { scene.see("", [("e", 4), ("b", 2), ("c/d", 3)]) }
+  scene.wait(2s)
+  expect scene.fate(1) == "leftover of a"
+}
+
+test "a save that fails and removes its own output has deleted the original" {
+  var scene = Scene.new()
+  scene.see("a", [("a", 4)])
+  scene.see("a", [])
+  scene.wait(2s)
+  expect scene.fate(1) == "a in 1"
+}
+
+test "an old file that's moved on top of another deletes it" {
+  var scene = Scene.new()
+  scene.see("", [("b", 1), ("c/d", 3)])
+  scene.wait(2s)
+  expect scene.fate(1) == "named" and scene.fate(2) == "b in 1"
+}
+
+test "a pause longer than the gap starts a new incident" {
+  var scene = Scene.new()
+  scene.see("a", [])
+  scene.wait(30s)
+  scene.see("b", [])
+  scene.wait(31s)
+  scene.see("c", [])
+  scene.wait(2s)
+  expect [1, 2, 3].map(id => scene.fate(id)) == ["a in 1", "b in 1", "c/d in 2"]
+}
+
+test "a deletion is still judged after the clock is set back" {
+  var scene = Scene.new()
+  scene.see("a", [])
+  scene.wait(-5h)
+  expect scene.fate(1) == "a in 1"
+}
+
+test "files in a folder that can't be read aren't lost" {
+  var scene = Scene.new()
+  scene.ledger.update(["c"], [("c", :unreadable("denied"))], scene.now)
+  scene.wait(2s)
+  expect scene.fate(3) == "named" and scene.ledger.problems.keys() == ["c"]
+  scene.see("c", [("c/d", 3)])
+  expect scene.ledger.problems.is_empty()
+}
+
+// "c.x" and "c0" sort on either side of the paths that are inside "c".
+table Place | path: Str | scope: Str {
+  before    | "c.x"     | "c.x"
+  first     | "c/a"     | "c"
+  second    | "c/b/a"   | "c"
+  after     | "c0"      | "c0"
+}
+
+type SmallId = Int where 1 <= it <= 4
+type Step = put(Place, SmallId) | remove(Place) | wait(seconds: u8) | restart
+
+test "a file counts as named exactly while the disk has a name for it" (steps: List<Step>) {
+  var scene = Scene {}, disk = Map<Place, Int>()
+  for step in steps {
+    match step {
+      :put(place, id) => disk[place] = id
+      :remove(place) => _ = disk.swap_remove(place)
+      :wait(seconds) => scene.wait(1s * Int(seconds))
+      :restart => {
+        scene.ledger = bytes.try_decode<Ledger>(bytes.encode(scene.ledger)) else panic("unreadable")
+      }
+    }
+
+    if step is :put(changed, _) | :remove(changed) {
+      var files = List<(Str, Int)>()
+      for place in Place.all {
+        if place.scope == changed.scope and disk.get(place) is some(id) {
+          files.push((place.path, id))
+        }
+      }
+
+      scene.see(changed.scope, files)
+    }
+
+    for id in 1..=4 {
+      state = scene.ledger.records.get(FileId(id))?.state
+      recorded = if state is some(:named(count)) { count } else { 0 }
+      expect recorded == disk.count((_, holder) => holder == id)
+    }
+  }
+}
