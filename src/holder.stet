@@ -4,11 +4,11 @@ import ./store { FileId, Store }
 import ./tree { Inode }
 
 // Inodes are looked up at each start and never saved, since they change if the disk is copied.
-pub type Holder { ids: Map<Inode, FileId>, pub readonly last_id: FileId }
+pub type Holder { ids: Map<Inode, FileId>, last_id: FileId }
 
-// Finds the spares of earlier runs.
-pub fn Holder.load(store: Store) -> Holder {
-  var holder = Holder { ids: Map(), last_id: FileId(0) }
+// Finds the spares of earlier runs, which have used at least the ids up to `last_id`.
+pub fn Holder.load(store: Store, last_id: FileId) -> Holder {
+  var holder = Holder { ids: Map(), last_id }
   for id in store.spare_ids().sorted() {
     holder.last_id = max(holder.last_id, id)
     _ = holder.adopt(store, id)
@@ -16,6 +16,8 @@ pub fn Holder.load(store: Store) -> Holder {
 
   holder
 }
+
+pub fn Holder.held_ids(self) -> List<FileId> { @ids.values() }
 
 // Returns the id of the file that was seen at `path`, and makes its spare if it has none. Returns
 // none if the file has gone since.

@@ -2,9 +2,10 @@
 // what's on the disk and not which events led there, so a missed event or a restart needs no code
 // of its own.
 import bytes { Bytes }
+import error
 import sorted { SortedMap }
 import ./names
-import ./store { FileId }
+import ./store { FileId, Store }
 import ./verdict { Evidence, LostName, Succession, is_within }
 
 pub data Timing {
@@ -61,6 +62,24 @@ pub type Ledger {
 pub Ledger is Bytes { is_saved = true }
 
 pub fn Ledger.new() -> Ledger { Ledger {} }
+
+pub fn Ledger.load(store: Store) -> Ledger {
+  contents = store.read_ledger() else return Ledger.new()
+  bytes.try_decode<Ledger>(contents) else fail error.other(
+    "the store's ledger is damaged. Move it away and scan, to get deleted files without their names"
+  )
+}
+
+pub fn Ledger.save(self, store: Store) { store.save_ledger(bytes.encode(self)) }
+
+// Accounts for a spare that was made just before a crash, and never recorded. Its name is unknown,
+// so it's given one to be restored under, unless it turns up in the folder.
+pub fn Ledger.adopt(edit self, id: FileId, now: Moment) {
+  if @records.has(id) { return }
+  name = LostName { path: "unnamed files/{Int(id)}", at: now }
+  @records[id] = Record { state: :missing(name), arrived: none }
+  @last_id = max(@last_id, id)
+}
 
 // Replaces what's known of each of `scopes`, and of everything below it, with what was `found`
 // there. No scope may be inside another.

@@ -1,31 +1,49 @@
 // The command line.
 import cli
 import io
-import ./holder { Holder }
+import ./keeper { Keeper }
+import ./ledger { Ledger, Timing }
+import ./report
 import ./store { Store }
-import ./tree { Inode }
 
 // Holds spare hard links to a folder's files, so that deletions can be undone.
 data Options { command: Command }
 
 type Command =
-  | scan(folder: cli.File)  // look through the folder once, and exit
+  | scan(folder: cli.File, Policy)  // look through the folder once, and exit
+  | status(folder: cli.File)        // say what's protected, and what isn't
+
+data Policy {
+  settle: Pause = 2s,  // how long a missing file has to turn up or be replaced
+  gap: Pause = 30s,    // the longest pause between two deletions of one incident
+}
+
+type Pause = Duration where it > 0s, "has to be more than 0s"
 
 Options is cli.Cli { command as "COMMAND" }
+Policy is cli.Cli { settle as "--settle DURATION", gap as "--gap DURATION" }
 
-fn scan(store: Store) -> u8 {
-  var holder = Holder.load(store)
-  for (path, sighting) in tree.explore(store.top, "") {
-    if sighting is :file(details) { _ = holder.hold(store, path, Inode.of(details)) }
-  }
+fn start_keeper(folder: Path, policy: Policy) -> Keeper {
+  Keeper.start(Store.create(folder), Timing { settle: policy.settle, gap: policy.gap })
+}
 
-  store.sync_spares()
-  0
+fn scan(take keeper: Keeper) -> u8 {
+  keeper.look_everywhere()
+  keeper.finish()
+  if keeper.ledger.problems.is_empty() { 0 } else { 1 }
+}
+
+fn status(store: Store) -> u8 {
+  ledger = Ledger.load(store)
+  is_watched = store.is_watched()
+  report.status(ledger, is_watched)
+  if is_watched and ledger.problems.is_empty() { 0 } else { 1 }
 }
 
 fn run(options: Options) -> u8 {
   match options.command {
-    :scan(folder) => scan(Store.create(folder.path()))
+    :scan(folder, policy) => scan(start_keeper(folder.path(), policy))
+    :status(folder) => status(Store.open(folder.path()))
   }
 }
 

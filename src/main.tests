@@ -45,3 +45,41 @@ test "the store is private, and one that another user planted is refused" with s
     }
   })
 }
+
+test "status counts the protected files, and names what isn't protected" with scenarios {
+  with_photos(() => {
+    expect run_command("status photos").stderr == "safetynet: \"photos\" has never been watched\n"
+    staff.set_mode("vases", 0)
+    expect run_command("scan photos")
+      == CommandResult { exit_code: 1, stderr: "not protected: vases: access is denied\n" }
+    expect run_command("status photos").stdout.ends_with("not protected: vases: access is denied\n")
+
+    staff.set_mode("vases", 0o755)
+    scan_photos()
+    expect run_command("status photos")
+      == CommandResult { exit_code: 1, stdout: "watcher: not running\nprotected: 3 files\n" }
+  })
+}
+
+test "a scan notices what was deleted since the last one" with scenarios {
+  with_photos(() => {
+    scan_photos()
+    staff.remove("vases")
+    expect run_command("scan photos") == CommandResult { stderr: "incident 1: 2 gone\n" }
+    expect run_command("scan photos") == CommandResult {}
+  })
+}
+
+test "a damaged ledger is refused, and the files outlast it" with scenarios {
+  with_photos(() => {
+    scan_photos()
+    staff.remove("mask.tif")
+    staff.in_photos(photos => photos.save(".safetynet/ledger", "nonsense"))
+    refusal = run_command("scan photos")
+    expect refusal.exit_code == 1 and refusal.stderr.contains("ledger is damaged")
+
+    staff.remove(".safetynet/ledger")
+    expect run_command("scan photos") == CommandResult { stderr: "incident 1: 1 gone\n" }
+    expect staff.spare_count() == 3
+  })
+}

@@ -30,3 +30,9 @@ pub fn name_count(path: Str) -> Int? {
 pub fn spare_count() -> Int {
   in_photos(photos => photos.list_names(".safetynet/spares").size)
 }
+
+pub fn remove(path: Str) { in_photos(photos => photos.remove_tree(path)) }
+
+pub fn set_mode(path: Str, mode: Int) {
+  in_photos(photos => file_details.set_metadata(photos, path, mode: mode))
+}

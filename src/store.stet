@@ -54,7 +54,28 @@ pub fn Store.add_spare(self, id: FileId, path: Str) {
 
 pub fn Store.remove_spare(self, id: FileId) { @spares.remove(spare_name(id), durable: false) }
 
-pub fn Store.sync_spares(self) { @spares.sync() }
+pub fn Store.read_ledger(self) -> List<u8>? {
+  @home.read("ledger") catch io.Error { reason: :missing, .. } { return none }
+}
+
+// The spares are synced first, so that the ledger never tells of one that a power cut has lost.
+pub fn Store.save_ledger(self, contents: [u8]) {
+  @spares.sync()
+  @home.save("ledger", contents)
+}
+
+// Only the holder of this lock adds spares or saves the ledger. It waits a moment, in case
+// `is_watched` is trying the lock.
+pub fn Store.lock_for_watching(self) -> io.Lock {
+  @home.lock(wait: 1s) catch io.Error { reason: :busy, .. } {
+    fail error.other("{@top.name} is already being watched")
+  }
+}
+
+pub fn Store.is_watched(self) -> Bool {
+  _lock = @home.lock(wait: 0s, shared: true) catch io.Error { reason: :busy, .. } { return true }
+  false
+}
 
 // The system refuses, with `exists`, if anything has the new name.
 fn link(from: io.Folder, name: Str, to: io.Folder, new_name: Str) {
