@@ -1,17 +1,21 @@
 // The command line.
 import cli
+import error
 import io
 import ./keeper { Keeper }
 import ./ledger { Ledger, Timing }
 import ./report
 import ./store { Store }
+import ./survey { Damage }
 
 // Holds spare hard links to a folder's files, so that deletions can be undone.
 data Options { command: Command }
 
 type Command =
-  | scan(folder: cli.File, Policy)  // look through the folder once, and exit
-  | status(folder: cli.File)        // say what's protected, and what isn't
+  | scan(folder: cli.File, Policy)         // look through the folder once, and exit
+  | list(folder: cli.File)                 // list the incidents that can be restored
+  | show(folder: cli.File, incident: Int)  // list an incident's files
+  | status(folder: cli.File)               // say what's protected, and what isn't
 
 data Policy {
   settle: Pause = 2s,  // how long a missing file has to turn up or be replaced
@@ -33,6 +37,21 @@ fn scan(take keeper: Keeper) -> u8 {
   if keeper.ledger.problems.is_empty() { 0 } else { 1 }
 }
 
+fn list(store: Store) -> u8 {
+  report.incidents(survey.incidents(store, Ledger.load(store)))
+  0
+}
+
+fn show(store: Store, number: Int) -> u8 {
+  report.incident(find_incident(store, Ledger.load(store), number))
+  0
+}
+
+fn find_incident(store: Store, ledger: Ledger, number: Int) -> Damage {
+  survey.incidents(store, ledger).first_where(damage => damage.incident.number == number)
+    else fail error.other("there's nothing to restore from incident {number}")
+}
+
 fn status(store: Store) -> u8 {
   ledger = Ledger.load(store)
   is_watched = store.is_watched()
@@ -43,6 +62,8 @@ fn status(store: Store) -> u8 {
 fn run(options: Options) -> u8 {
   match options.command {
     :scan(folder, policy) => scan(start_keeper(folder.path(), policy))
+    :list(folder) => list(Store.open(folder.path()))
+    :show(folder, incident) => show(Store.open(folder.path()), incident)
     :status(folder) => status(Store.open(folder.path()))
   }
 }

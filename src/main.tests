@@ -14,6 +14,16 @@ fn with_photos(scene: fn()) {
 
 fn scan_photos() { expect run_command("scan photos").exit_code == 0 }
 
+// Returns the lines that a command prints, without the column of times.
+fn printed(command: Str) -> List<Text> {
+  outcome = run_command(command)
+  expect outcome.exit_code == 0
+  outcome.stdout.lines().map(line => match line.trim().split_text("  ").list() {
+    [number, _, rest] => "{number} {rest}"
+    else => copy line.trim()
+  })
+}
+
 test "each file gets one spare, however many names it has and however often it's seen"
     with scenarios {
   with_photos(() => {
@@ -81,5 +91,47 @@ test "a damaged ledger is refused, and the files outlast it" with scenarios {
     staff.remove(".safetynet/ledger")
     expect run_command("scan photos") == CommandResult { stderr: "incident 1: 1 gone\n" }
     expect staff.spare_count() == 3
+  })
+}
+
+test "a deletion is listed, and a move and a save aren't" with scenarios {
+  with_photos(() => {
+    scan_photos()
+    staff.save("mask.tif", "retouched")
+    staff.move("vases/back.tif", "back.tif")
+    scan_photos()
+    expect printed("list photos") == ["no incidents"]
+
+    staff.remove("vases")
+    scan_photos()
+    expect printed("show photos 1")
+      == ["1 1 file deleted from vases (5 B)", "deleted: vases/front.tif (5 B)"]
+    expect run_command("show photos 2") == CommandResult {
+      exit_code: 1,
+      stderr: "safetynet: there's nothing to restore from incident 2\n",
+    }
+  })
+}
+
+test "a file in the trash is moved out, until the trash is emptied" with scenarios {
+  with_photos(() => {
+    scan_photos()
+    staff.move_to_trash("vases")
+    scan_photos()
+    expect printed("list photos") == ["1 2 files moved out from vases (9 B)"]
+    staff.empty_trash()
+    expect printed("list photos") == ["1 2 files deleted from vases (9 B)"]
+  })
+}
+
+test "a file with a name that the ledger doesn't know isn't listed as deleted" with scenarios {
+  with_photos(() => {
+    scan_photos()
+    staff.remove("mask.tif")
+    scan_photos()
+    staff.link(".safetynet/spares/1", "vases/mask.tif")
+    expect printed("list photos") == ["no incidents"]
+    staff.set_mode("vases", 0)
+    expect printed("list photos") == ["1 1 file moved out (4 B)"]
   })
 }

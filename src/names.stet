@@ -25,6 +25,18 @@ pub fn is_below_any(path: Str, folders: Set<Text>) -> Bool {
   not folders.is_empty() and folders_above(path).any(folder => folders.has(folder))
 }
 
+// Returns the innermost folder that all the paths are below.
+pub fn common_folder(paths: [Text]) -> Text {
+  first = paths.first() else return ""
+  var folder = split(first).0
+  for path in paths {
+    while not folder.is_empty() and not path.starts_with("{folder}/") { folder = split(folder).0 }
+  }
+
+  folder
+}
+
+expect common_folder(["a/b/c", "a/bc/d"]) == "a" and common_folder(["a/b", "a"]) == ""
 expect folders_above("a/b/c") == ["a/b", "a", ""] and folders_above("").is_empty()
 expect join("", "a") == "a" and join("a", "") == "a" and join("a/b", "c") == "a/b/c"
 expect split("a") == ("", "a") and split("a/b/c") == ("a/b", "c")

@@ -1,6 +1,10 @@
 // What the commands print.
 import printf
+import system
+import zone
 import ./ledger { Ledger }
+import ./names
+import ./survey { Absence, Damage }
 
 pub fn status(ledger: Ledger, is_watched: Bool) {
   Console.print("watcher: {if is_watched { "running" } else { "not running" }}")
@@ -10,6 +14,44 @@ pub fn status(ledger: Ledger, is_watched: Bool) {
   for (path, reason) in ledger.problems.pairs() {
     Console.print("not protected: {shown(path)}: {reason}")
   }
+}
+
+pub fn incidents(damages: [Damage]) {
+  if damages.is_empty() { Console.print("no incidents") }
+  local_zone = find_zone()
+  for damage in damages { Console.print(summary(damage, local_zone)) }
+}
+
+pub fn incident(damage: Damage) {
+  Console.print(summary(damage, find_zone()))
+  for file in damage.files {
+    Console.print("  {file.absence.label}: {shown(file.name.path)} ({size(file.size)})")
+  }
+}
+
+fn summary(damage: Damage, local_zone: zone.Zone) -> Text {
+  counts = Absence.all.filter_map(absence => {
+    count = damage.files.count(file => file.absence == absence)
+    if count > 0 { "{files(count)} {absence.label}" } else { none }
+  })
+
+  folder = names.common_folder(damage.files.map(file => copy file.name.path))
+  place = if folder.is_empty() { "" } else { " from {shown(folder)}" }
+  started = local_zone.format(time_pattern, damage.incident.started)
+  total = size(damage.files.sum(file => i128(file.size)))
+  "{damage.incident.number}  {started}  {counts.join(" and ")}{place} ({total})"
+}
+
+const time_pattern = "%Y-%m-%d %H:%M:%S %Z"
+
+// Every time is printed with its zone, so UTC will do on a machine whose own can't be read.
+fn find_zone() -> zone.Zone {
+  zone.local(system.time_zone()) catch _ { zone.Zone.new_utc() }
+}
+
+// The sizes of sparse files can add up to more than an Int holds.
+fn size(bytes: i128) -> Text {
+  printf.format_size(Int.of(bytes) else return "over 8 EiB", :binary)
 }
 
 fn files(count: Int) -> Text { count.with_noun("file", "files") }

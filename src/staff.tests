@@ -36,3 +36,17 @@ pub fn remove(path: Str) { in_photos(photos => photos.remove_tree(path)) }
 pub fn set_mode(path: Str, mode: Int) {
   in_photos(photos => file_details.set_metadata(photos, path, mode: mode))
 }
+
+pub fn move(path: Str, new_path: Str) { in_photos(photos => photos.rename(path, new_path)) }
+
+pub fn move_to_trash(path: Str) {
+  in_photos(photos => photos.rename(path, "item", into: io.Folder.open_or_create("trash")))
+}
+
+pub fn empty_trash() { in_photos(_ => io.remove_tree("trash")) }
+
+// Saves as most editors do, by renaming a new file over the old one.
+pub fn save(path: Str, contents: Str) {
+  create("{path}.Xq3z", contents)
+  move("{path}.Xq3z", path)
+}

@@ -1,0 +1,72 @@
+// Finds what can be brought back right now. The ledger may be behind the disk, so it only proposes
+// files, and the disk decides whether each one is really gone.
+import ./ledger { Incident, Ledger }
+import ./store { FileId, Store }
+import ./tree { Inode }
+import ./verdict { LostName }
+
+pub table Absence | label: Str {
+  deleted         | "deleted"
+  moved_out       | "moved out"
+}
+
+pub data Absentee { id: FileId, name: LostName, absence: Absence, size: Int }
+
+// An incident as it stands now, without the files that have come back.
+pub data Damage { incident: Incident, files: List<Absentee> = [] }
+
+// `links` is the system's count of a file's names, of which the spare is one. A search can miss a
+// file that's being moved or is in an unreadable folder, but that count can't.
+fn absence_of(links: Int, was_found: Bool) -> Absence? {
+  claim if links > 1 or was_found { result != :deleted }
+  claim if links == 1 and not was_found { result == :deleted }
+  claim (result is none) == was_found
+
+  if was_found { none } else if links > 1 { :moved_out } else { :deleted }
+}
+
+// Returns the incidents that have something to restore, oldest first.
+pub fn incidents(store: Store, ledger: Ledger) -> List<Damage> {
+  var damages = Map.of(ledger.incidents, incident => (incident.number, Damage { incident }))
+  var search = Search {}
+  for id, record in ledger.records {
+    :lost(name, number) = record.state else continue
+    edit damage = damages.get(number) else panic("a lost file's incident is recorded")
+    if search.examine(store, id, name) is some(file) { damage.files.push(file) }
+  }
+
+  var standing = damages.values().filter(damage => not damage.files.is_empty())
+  for edit damage in standing { damage.files.sort_by(file => file.name.path[..]) }
+  standing
+}
+
+// The watched folder is searched at most once, and only if some file has another name.
+type Search { in_folder: Set<Inode>? = none }
+
+// Returns none if the file is back in the folder, or is no longer held.
+fn Search.examine(edit self, store: Store, id: FileId, name: LostName) -> Absentee? {
+  // A file is called deleted only if the system has just said that the spare is its only name.
+  claim if succeeds and result is some(file) and file.absence is :deleted {
+    file.id == id
+      and any Store.spare(_, asked) returned found {
+        asked == id and found is some(details) and details.links <= 1
+      }
+  }
+
+  spare = try store.spare(id)
+  was_found = spare.links > 1 and @finds(store, Inode.of(spare))
+  Absentee { id, name, absence: try absence_of(spare.links, was_found), size: spare.size }
+}
+
+fn Search.finds(edit self, store: Store, inode: Inode) -> Bool {
+  if @in_folder is none {
+    var inodes = Set<Inode>()
+    for (_, sighting) in tree.explore(store.top, "") {
+      if sighting is :file(details) { inodes.add(Inode.of(details)) }
+    }
+
+    @in_folder = inodes
+  }
+
+  @in_folder is some(found) and found.has(inode)
+}
