@@ -2,10 +2,9 @@
 // what's on the disk and not which events led there, so a missed event or a restart needs no code
 // of its own.
 import bytes { Bytes }
-import error
 import sorted { SortedMap }
 import ./names
-import ./store { FileId, Store }
+import ./store { DamagedLedger, FileId, Store }
 import ./verdict { Evidence, LostName, Succession, is_within }
 
 pub data Timing {
@@ -65,9 +64,7 @@ pub fn Ledger.new() -> Ledger { Ledger {} }
 
 pub fn Ledger.load(store: Store) -> Ledger {
   contents = store.read_ledger() else return Ledger.new()
-  bytes.try_decode<Ledger>(contents) else fail error.other(
-    "the store's ledger is damaged. Move it away and scan, to get deleted files without their names"
-  )
+  bytes.try_decode<Ledger>(contents) else fail DamagedLedger {}
 }
 
 pub fn Ledger.save(self, store: Store) { store.save_ledger(bytes.encode(self)) }

@@ -5,6 +5,7 @@ import io
 import ./keeper { Keeper }
 import ./ledger { Ledger, Timing }
 import ./report
+import ./restore { Outcome }
 import ./store { Store }
 import ./survey { Damage }
 
@@ -12,10 +13,11 @@ import ./survey { Damage }
 data Options { command: Command }
 
 type Command =
-  | scan(folder: cli.File, Policy)         // look through the folder once, and exit
-  | list(folder: cli.File)                 // list the incidents that can be restored
-  | show(folder: cli.File, incident: Int)  // list an incident's files
-  | status(folder: cli.File)               // say what's protected, and what isn't
+  | scan(folder: cli.File, Policy)            // look through the folder once, and exit
+  | list(folder: cli.File)                    // list the incidents that can be restored
+  | show(folder: cli.File, incident: Int)     // list an incident's files
+  | restore(folder: cli.File, incident: Int)  // bring an incident's files back
+  | status(folder: cli.File)                  // say what's protected, and what isn't
 
 data Policy {
   settle: Pause = 2s,  // how long a missing file has to turn up or be replaced
@@ -37,19 +39,44 @@ fn scan(take keeper: Keeper) -> u8 {
   if keeper.ledger.problems.is_empty() { 0 } else { 1 }
 }
 
+// The lock ends before anything is printed, so that a slow reader can't hold up the watcher.
+fn read_incidents(store: Store) -> List<Damage> {
+  _lock = store.lock_spares()
+  survey.incidents(store, Ledger.load(store))
+}
+
+fn find_incident(damages: [Damage], number: Int) -> Damage {
+  damages.first_where(damage => damage.incident.number == number)
+    else fail error.other("there's nothing to restore from incident {number}")
+}
+
 fn list(store: Store) -> u8 {
-  report.incidents(survey.incidents(store, Ledger.load(store)))
+  report.incidents(read_incidents(store))
   0
 }
 
 fn show(store: Store, number: Int) -> u8 {
-  report.incident(find_incident(store, Ledger.load(store), number))
+  report.incident(find_incident(read_incidents(store), number))
   0
 }
 
-fn find_incident(store: Store, ledger: Ledger, number: Int) -> Damage {
-  survey.incidents(store, ledger).first_where(damage => damage.incident.number == number)
-    else fail error.other("there's nothing to restore from incident {number}")
+fn restore_incident(store: Store, number: Int) -> List<Outcome> {
+  _lock = store.lock_spares()
+  ledger = Ledger.load(store)
+  damage = find_incident(survey.incidents(store, ledger), number) catch e {
+    // An earlier run may have put every file back, and been stopped before it could sync them.
+    store.top.sync_tree()
+    fail e
+  }
+
+  outcomes = restore.bring_back(store, damage.files)
+  store.top.sync_tree()
+  outcomes
+}
+
+fn conclude(outcomes: [Outcome]) -> u8 {
+  report.outcomes(outcomes)
+  if outcomes.all(outcome => outcome is :restored(_, _)) { 0 } else { 1 }
 }
 
 fn status(store: Store) -> u8 {
@@ -64,6 +91,7 @@ fn run(options: Options) -> u8 {
     :scan(folder, policy) => scan(start_keeper(folder.path(), policy))
     :list(folder) => list(Store.open(folder.path()))
     :show(folder, incident) => show(Store.open(folder.path()), incident)
+    :restore(folder, incident) => conclude(restore_incident(Store.open(folder.path()), incident))
     :status(folder) => status(Store.open(folder.path()))
   }
 }

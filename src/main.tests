@@ -1,6 +1,7 @@
 // These tests run the real main on a simulated machine.
 import file_details
-import server/scenarios { CommandResult, run_command }
+import sim
+import server/scenarios { CommandResult, check_concurrent, power_loss, run_command }
 import ./staff
 
 fn with_photos(scene: fn()) {
@@ -84,7 +85,9 @@ test "a damaged ledger is refused, and the files outlast it" with scenarios {
   with_photos(() => {
     scan_photos()
     staff.remove("mask.tif")
-    staff.in_photos(photos => photos.save(".safetynet/ledger", "nonsense"))
+    saved = staff.in_photos(photos => photos.read(".safetynet/ledger"))
+    damaged = each(saved.replace("mask", "task"), concat(["nonsense"]), concat([""]))
+    staff.in_photos(photos => photos.save(".safetynet/ledger", damaged))
     refusal = run_command("scan photos")
     expect refusal.exit_code == 1 and refusal.stderr.contains("ledger is damaged")
 
@@ -133,5 +136,114 @@ test "a file with a name that the ledger doesn't know isn't listed as deleted" w
     expect printed("list photos") == ["no incidents"]
     staff.set_mode("vases", 0)
     expect printed("list photos") == ["1 1 file moved out (4 B)"]
+  })
+}
+
+// Incident 1 is the deletion of the folder "vases".
+fn with_vases_deleted(scene: fn()) {
+  with_photos(() => {
+    scan_photos()
+    staff.remove("vases")
+    scan_photos()
+    scene()
+  })
+}
+
+fn are_vases_back() -> Bool {
+  staff.contents("vases/back.tif") == "back" and staff.contents("vases/front.tif") == "front"
+}
+
+test "an incident is restored whole, and its files are protected again" with scenarios {
+  with_vases_deleted(() => {
+    expect printed("restore photos 1") == ["restored vases/back.tif", "restored vases/front.tif"]
+    power_loss()
+    expect are_vases_back() and printed("list photos") == ["no incidents"]
+
+    staff.remove("vases/back.tif")
+    expect printed("restore photos 1") == ["restored vases/back.tif"]
+  })
+}
+
+test "a file whose name is taken is restored beside it" with scenarios {
+  with_vases_deleted(() => {
+    staff.create("vases/back.tif", "new")
+    staff.create("vases/back (restored).tif/a", "in a folder")
+    expect printed("restore photos 1")[0]
+      == "restored vases/back.tif as vases/back (restored 2).tif"
+    expect staff.contents("vases/back.tif") == "new"
+    expect staff.contents("vases/back (restored 2).tif") == "back"
+  })
+}
+
+test "a file or a link in the place of a folder is left alone" with scenarios {
+  with_vases_deleted(() => {
+    staff.create("other/a", "")
+    if each(true, false) {
+      staff.create("vases", "a file")
+    } else {
+      staff.in_photos(photos => file_details.make_symlink_below(photos, "vases", "other"))
+    }
+
+    expect printed("restore photos 1")[0] == "restored vases/back.tif as vases (restored)/back.tif"
+    expect staff.contents("other/back.tif") is none
+  })
+}
+
+test "a file that's saved at any point in a restore isn't overwritten" with scenarios {
+  with_vases_deleted(() => {
+    operation = each(1..=160)
+    (outcome, save) = sim.pause_at_file_operation(
+      operation,
+      1m,
+      () => run_command("restore photos 1"),
+      _ => staff.save("vases/back.tif", "new"),
+    )
+
+    if operation == 160 { expect save is none }  // So no operation was left out.
+    expect outcome.exit_code == 0
+    expect staff.contents("vases/back.tif") == if save is none { "back" } else { "new" }
+  })
+}
+
+test "a restore goes on past a file that it can't place, and can be finished later" with scenarios {
+  with_photos(() => {
+    scan_photos()
+    for path in ["vases/back.tif", "mask.tif"] { staff.remove(path) }
+    scan_photos()
+    staff.set_mode("vases", 0o500)
+    expect run_command("restore photos 1") == CommandResult {
+      exit_code: 1,
+      stdout: "restored mask.tif\n",
+      stderr: "safetynet: couldn't restore vases/back.tif: access is denied\n",
+    }
+
+    staff.set_mode("vases", 0o700)
+    expect printed("restore photos 1") == ["restored vases/back.tif"]
+  })
+}
+
+test "a restore beside another command acts as if one ran after the other" with scenarios {
+  other = each("restore photos 1", "list photos", "scan photos")
+  with_vases_deleted(() => check_concurrent("restore photos 1", other, reads: ["list photos"]))
+}
+
+test "whatever stops a restore, running it again brings each file back once" with scenarios {
+  with_vases_deleted(() => {
+    _ = simulate(() => run_command("restore photos 1"))
+    _ = run_command("restore photos 1")
+    expect are_vases_back()
+    expect staff.name_count("vases/back.tif") == 2 and staff.name_count("vases/front.tif") == 2
+  })
+}
+
+test "whatever stops a scan, no held file is lost" with scenarios {
+  with_photos(() => {
+    scan_photos()
+    staff.remove("vases")
+    staff.create("urn.tif", "urn")
+    _ = simulate(() => run_command("scan photos"))
+    scan_photos()
+    expect run_command("restore photos 1").exit_code == 0
+    expect are_vases_back() and staff.name_count("urn.tif") == 2
   })
 }

@@ -4,6 +4,7 @@ import system
 import zone
 import ./ledger { Ledger }
 import ./names
+import ./restore { Outcome }
 import ./survey { Absence, Damage }
 
 pub fn status(ledger: Ledger, is_watched: Bool) {
@@ -26,6 +27,16 @@ pub fn incident(damage: Damage) {
   Console.print(summary(damage, find_zone()))
   for file in damage.files {
     Console.print("  {file.absence.label}: {shown(file.name.path)} ({size(file.size)})")
+  }
+}
+
+pub fn outcomes(results: [Outcome]) {
+  for outcome in results {
+    match outcome {
+      :restored(path, new_path) if path == new_path => Console.print("restored {shown(path)}")
+      :restored(path, new_path) => Console.print("restored {shown(path)} as {shown(new_path)}")
+      :failed(path, cause) => Log.line("safetynet: couldn't restore {path}: {cause.reason}")
+    }
   }
 }
 

@@ -50,3 +50,7 @@ pub fn save(path: Str, contents: Str) {
   create("{path}.Xq3z", contents)
   move("{path}.Xq3z", path)
 }
+
+pub fn contents(path: Str) -> Text? {
+  in_photos(photos => if photos.exists(path) { photos.read_text(path) } else { none })
+}

@@ -1,5 +1,6 @@
 // The hidden folder that holds the spares. A spare is a hard link to a watched file, and its name
 // is a number that stands for that file everywhere else.
+import crc
 import error
 import file_details
 import io
@@ -52,16 +53,36 @@ pub fn Store.add_spare(self, id: FileId, path: Str) {
   @top.with_parent(path, (folder, name) => link(folder, name, @spares, spare_name(id)))
 }
 
+// Gives a held file another name in the watched folder. Returns false if that name is taken.
+pub fn Store.add_name(self, id: FileId, path: Str) -> Bool {
+  @top.with_parent(path, (folder, name) => {
+    link(@spares, spare_name(id), folder, name) catch :exists { return false }
+    true
+  })
+}
+
 pub fn Store.remove_spare(self, id: FileId) { @spares.remove(spare_name(id), durable: false) }
 
+pub data DamagedLedger {}
+
+pub DamagedLedger is Shown {
+  fn text(self) -> LogLine {
+    "the store's ledger is damaged. Move it away and scan, to get deleted files without their names"
+  }
+}
+
+// The file begins with a checksum of the rest.
 pub fn Store.read_ledger(self) -> List<u8>? {
-  @home.read("ledger") catch io.Error { reason: :missing, .. } { return none }
+  saved = @home.read("ledger") catch io.Error { reason: :missing, .. } { return none }
+  checksum = saved.be32(0) else fail DamagedLedger {}
+  if checksum != crc.crc32(0, saved[4..]) { fail DamagedLedger {} }
+  copy saved[4..]
 }
 
 // The spares are synced first, so that the ledger never tells of one that a power cut has lost.
 pub fn Store.save_ledger(self, contents: [u8]) {
   @spares.sync()
-  @home.save("ledger", contents)
+  @home.save("ledger", concat([crc.crc32(0, contents).be_bytes(), contents]))
 }
 
 // Only the holder of this lock adds spares or saves the ledger. It waits a moment, in case
@@ -71,6 +92,9 @@ pub fn Store.lock_for_watching(self) -> io.Lock {
     fail error.other("{@top.name} is already being watched")
   }
 }
+
+// Keeps other runs from restoring or dropping files, so that what a survey finds stays true.
+pub fn Store.lock_spares(self, wait: Duration = forever) -> io.Lock { @spares.lock(wait) }
 
 pub fn Store.is_watched(self) -> Bool {
   _lock = @home.lock(wait: 0s, shared: true) catch io.Error { reason: :busy, .. } { return true }

@@ -36,7 +36,12 @@ pub fn incidents(store: Store, ledger: Ledger) -> List<Damage> {
   }
 
   var standing = damages.values().filter(damage => not damage.files.is_empty())
-  for edit damage in standing { damage.files.sort_by(file => file.name.path[..]) }
+
+  // Of two files that had one name, the later comes first, so that it gets that name back.
+  for edit damage in standing {
+    damage.files.sort_by(file => (file.name.path[..], Moment.epoch() - file.name.at))
+  }
+
   standing
 }
 
