@@ -13,6 +13,7 @@ pub type Keeper {
   pub readonly timing: Timing,
   holder: Holder,
   lock: io.Lock,
+  has_unsaved_changes: Bool = true,
 }
 
 pub fn Keeper.start(take store: Store, timing: Timing) -> Keeper {
@@ -42,6 +43,7 @@ pub fn Keeper.look_at(edit self, paths: Set<Text>) {
   }
 
   @ledger.update(scopes, found, Clock.now())
+  @has_unsaved_changes = true
 }
 
 // Returns none if the file has gone since it was seen.
@@ -57,13 +59,20 @@ fn Keeper.hold(edit self, path: Str, sighting: Sighting) -> Finding? {
   }
 }
 
-// Judges every missing file now, since nobody will be watching for it to turn up.
-pub fn Keeper.finish(edit self) {
-  @judge(patience: 0s)
-  @ledger.save(@store)
+// Judges the files that have been missing for long enough, and saves what has changed.
+pub fn Keeper.settle(edit self) { @take_stock(patience: @timing.settle) }
+
+// Like `settle`, for every missing file, since nobody will be watching for one to turn up.
+pub fn Keeper.finish(edit self) { @take_stock(patience: 0s) }
+
+fn Keeper.take_stock(edit self, patience: Duration) {
+  if @ledger.has_missing() { @judge(patience) }
+  if @has_unsaved_changes { @ledger.save(@store) }
+  @has_unsaved_changes = false
 }
 
 fn Keeper.judge(edit self, patience: Duration) {
+  @has_unsaved_changes = true
   var counts = Map<Int, Int>()
   for incident in @ledger.judge_missing(@timing, patience, Clock.now()) {
     counts.increment(incident)

@@ -173,6 +173,8 @@ fn Ledger.add_name(edit self, id: FileId, path: Text, modified: Moment, now: Mom
   }
 }
 
+pub fn Ledger.has_missing(self) -> Bool { @records.any((_, record) => record.state is :missing(_)) }
+
 // Judges the files that have been missing for at least `patience`. Returns the incident of each one
 // that was a deletion.
 pub fn Ledger.judge_missing(

@@ -2,17 +2,20 @@
 import cli
 import error
 import io
+import sockets
 import ./keeper { Keeper }
 import ./ledger { Ledger, Timing }
 import ./report
 import ./restore { Outcome }
 import ./store { Store }
 import ./survey { Damage }
+import ./watcher
 
 // Holds spare hard links to a folder's files, so that deletions can be undone.
 data Options { command: Command }
 
 type Command =
+  | watch(folder: cli.File, Policy)           // protect the folder until stopped
   | scan(folder: cli.File, Policy)            // look through the folder once, and exit
   | list(folder: cli.File)                    // list the incidents that can be restored
   | show(folder: cli.File, incident: Int)     // list an incident's files
@@ -31,6 +34,11 @@ Policy is cli.Cli { settle as "--settle DURATION", gap as "--gap DURATION" }
 
 fn start_keeper(folder: Path, policy: Policy) -> Keeper {
   Keeper.start(Store.create(folder), Timing { settle: policy.settle, gap: policy.gap })
+}
+
+fn watch(take keeper: Keeper, folder: Path) -> u8 {
+  _ = sockets.until_signal([:int, :term, :hup], 1m, () => watcher.watch(edit keeper, folder))
+  0
 }
 
 fn scan(take keeper: Keeper) -> u8 {
@@ -88,6 +96,7 @@ fn status(store: Store) -> u8 {
 
 fn run(options: Options) -> u8 {
   match options.command {
+    :watch(folder, policy) => watch(start_keeper(folder.path(), policy), folder.path())
     :scan(folder, policy) => scan(start_keeper(folder.path(), policy))
     :list(folder) => list(Store.open(folder.path()))
     :show(folder, incident) => show(Store.open(folder.path()), incident)

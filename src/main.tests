@@ -1,7 +1,10 @@
 // These tests run the real main on a simulated machine.
 import file_details
 import sim
-import server/scenarios { CommandResult, check_concurrent, power_loss, run_command }
+import server/scenarios {
+  CommandResult, HostProcess, becomes_true, check_concurrent, main_host, power_loss, run_command,
+  start_command, wait,
+}
 import ./staff
 
 fn with_photos(scene: fn()) {
@@ -245,5 +248,123 @@ test "whatever stops a scan, no held file is lost" with scenarios {
     scan_photos()
     expect run_command("restore photos 1").exit_code == 0
     expect are_vases_back() and staff.name_count("urn.tif") == 2
+  })
+}
+
+fn start_watcher(options: Str = "") -> HostProcess {
+  process = start_command("watch photos {options}")
+  expect becomes_true(5s, () => process.stderr().contains("watching photos"))
+  process
+}
+
+fn stop(process: HostProcess) {
+  process.signal(:term)
+  expect process.wait_for_exit(5s) == 0
+}
+
+fn while_watching(scene: fn()) {
+  with_photos(() => {
+    process = start_watcher()
+    scene()
+    stop(process)
+  })
+}
+
+test "the watcher holds a new file, and groups deletions by the pauses between them"
+    with scenarios {
+  while_watching(() => {
+    staff.create("urns/greek/a.tif", "urn")
+    wait(100ms)
+    expect staff.name_count("urns/greek/a.tif") == 2
+    wait(3s)
+    expect printed("status photos")[..2] == ["watcher: running", "protected: 4 files"]
+    staff.remove("urns")
+    wait(20s)
+    staff.remove("vases")
+    wait(40s)
+    staff.remove("mask.tif")
+    wait(5s)
+    expect printed("list photos") == ["1 3 files deleted (12 B)", "2 1 file deleted (4 B)"]
+    expect printed("restore photos 1").size == 3
+    expect are_vases_back() and staff.contents("urns/greek/a.tif") == "urn"
+  })
+}
+
+type SaveStyle = rename_over | set_aside | link_aside | remove_first
+
+fn save_mask(style: SaveStyle) {
+  match style {
+    :rename_over => {}
+    :set_aside => staff.move("mask.tif", "aside")
+    :link_aside => staff.link("mask.tif", "aside")
+    :remove_first => staff.remove("mask.tif")
+  }
+
+  wait(300ms)
+  staff.save("mask.tif", "retouched")
+  wait(300ms)
+  staff.remove("aside")
+}
+
+test "no style of saving makes an incident, and nor does renaming a folder" with scenarios {
+  style = each(SaveStyle.all)
+  while_watching(() => {
+    for _ in 0..8 { save_mask(style) }
+    staff.move("vases", "pots")
+    wait(5s)
+    expect printed("list photos") == ["no incidents"]
+  })
+}
+
+test "a file that's moved on top of another deletes it" with scenarios {
+  while_watching(() => {
+    staff.move("vases/back.tif", "mask.tif")
+    wait(5s)
+    expect printed("restore photos 1") == ["restored mask.tif as mask (restored).tif"]
+  })
+}
+
+test "a deletion just before the watcher stops can be restored without it" with scenarios {
+  with_photos(() => {
+    process = start_watcher()
+    staff.remove("vases")
+    stop(process)
+    expect printed("restore photos 1").size == 2
+  })
+}
+
+test "a second watcher is refused" with scenarios {
+  while_watching(() => {
+    expect run_command("watch photos")
+      == CommandResult { exit_code: 1, stderr: "safetynet: \"photos\" is already being watched\n" }
+  })
+}
+
+test "the watcher outlasts a full disk" with scenarios {
+  while_watching(() => {
+    staff.remove("vases")
+    main_host().edit_disk(disk => { disk.free_bytes = 0 })
+    wait(10s)
+    main_host().edit_disk(disk => { disk.free_bytes = 1_000_000_000 })
+    wait(2m)
+    expect printed("restore photos 1").size == 2
+  })
+}
+
+test "the watcher outlasts running out of watches" with scenarios {
+  while_watching(() => {
+    main_host().edit_disk(disk => { disk.max_watches = 2 })
+    staff.create("urns/a.tif", "urn")
+    wait(30s)
+    expect staff.name_count("urns/a.tif") == 2
+  })
+}
+
+test "the watcher says so and exits if its store is removed" with scenarios {
+  with_photos(() => {
+    process = start_watcher()
+    staff.remove(".safetynet")
+    expect process.wait_for_exit(2m) == 1
+    expect process.stderr().ends_with("safetynet: the store was moved or removed\n")
   })
 }

@@ -35,6 +35,12 @@ pub fn Store.open(folder: Path) -> Store {
   Store { top, home, spares }
 }
 
+pub fn Store.is_in_place(self) -> Bool {
+  @top.stat("{tree.store_name}/spares") is some(named)
+    and @spares.stat() is some(opened)
+    and named.is_same_file(opened)
+}
+
 fn spare_name(id: FileId) -> Text { "{Int(id)}" }
 
 pub fn Store.spare_ids(self) -> List<FileId> {
