@@ -34,6 +34,13 @@ pub fn Holder.hold(edit self, store: Store, path: Str, seen: Inode) -> FileId? {
   @adopt(store, new_id)
 }
 
+// Removes a file's spare, which destroys the file if it has no other name.
+pub fn Holder.release(edit self, store: Store, id: FileId) {
+  spare = store.spare(id) else return
+  store.remove_spare(id)
+  _ = @ids.swap_remove(Inode.of(spare))
+}
+
 // Notes which file a spare belongs to. Another file may have taken the path just before the link
 // was made, so this one may turn out to have a spare already.
 fn Holder.adopt(edit self, store: Store, id: FileId) -> FileId? {

@@ -1,28 +1,37 @@
 // Keeps the spares and the ledger in step with the watched folder.
 import io
 import system
+import ./budget
 import ./holder { Holder }
 import ./ledger { Access, Finding, Ledger, Timing }
 import ./names
 import ./store { Store }
+import ./survey
 import ./tree { Inode, Sighting }
 
 pub type Keeper {
   pub readonly store: Store,
   pub readonly ledger: Ledger,
   pub readonly timing: Timing,
+  keep_free: Size,
   holder: Holder,
   lock: io.Lock,
   has_unsaved_changes: Bool = true,
 }
 
-pub fn Keeper.start(take store: Store, timing: Timing) -> Keeper {
+pub fn Keeper.start(
+  take store: Store,
+  timing: Timing,
+  new_budget: Size?,
+  keep_free: Size,
+) -> Keeper {
   lock = store.lock_for_watching()
   var ledger = Ledger.load(store)
+  if new_budget is some(bytes) { ledger.budget = bytes }
   holder = Holder.load(store, ledger.last_id)
   now = Clock.now()
   for id in holder.held_ids() { ledger.adopt(id, now) }
-  Keeper { store, ledger, timing, holder, lock }
+  Keeper { store, ledger, timing, keep_free, holder, lock }
 }
 
 pub fn Keeper.look_everywhere(edit self) { @look_at(Set.of([""])) }
@@ -34,7 +43,7 @@ pub fn Keeper.look_at(edit self, paths: Set<Text>) {
   for scope in scopes {
     for (path, sighting) in tree.explore(@store.top, scope) {
       finding = @hold(path, sighting) else continue
-      if finding is :unheld(reason) | :unreadable(reason) and not @ledger.problems.has(path) {
+      if finding is :unheld(reason, _) | :unreadable(reason) and not @ledger.problems.has(path) {
         Log.line("not protected: {path}: {system.unquoted_line(reason)}")
       }
 
@@ -50,8 +59,12 @@ pub fn Keeper.look_at(edit self, paths: Set<Text>) {
 fn Keeper.hold(edit self, path: Str, sighting: Sighting) -> Finding? {
   match sighting {
     :file(details) => {
-      id = @holder.hold(@store, path, Inode.of(details)) catch e { return :unheld("{e.reason}") }
-      :file(try id, details.modified.moment())
+      modified = details.modified.moment()
+      id = @holder.hold(@store, path, Inode.of(details)) catch e {
+        return :unheld("{e.reason}", modified)
+      }
+
+      :file(try id, modified)
     }
     :folder(details) =>
       :folder(Access { mode: details.mode, user: details.user, group: details.group })
@@ -59,19 +72,55 @@ fn Keeper.hold(edit self, path: Str, sighting: Sighting) -> Finding? {
   }
 }
 
-// Judges the files that have been missing for long enough, and saves what has changed.
-pub fn Keeper.settle(edit self) { @take_stock(patience: @timing.settle) }
+// Judges the files that have been missing for long enough, keeps to the budget, and saves what has
+// changed. Returns false if some of that is left to do soon.
+pub fn Keeper.settle(edit self) -> Bool {
+  @judge(patience: @timing.settle)
+  has_room = @make_room(wait: 0s)
+  @save()
+  has_room and not @ledger.has_missing()
+}
 
 // Like `settle`, for every missing file, since nobody will be watching for one to turn up.
-pub fn Keeper.finish(edit self) { @take_stock(patience: 0s) }
+pub fn Keeper.finish(edit self) {
+  @judge(patience: 0s)
+  if not @make_room(wait: 10s) {
+    Log.line("a restore is under way, so the budget wasn't applied")
+  }
 
-fn Keeper.take_stock(edit self, patience: Duration) {
-  if @ledger.has_missing() { @judge(patience) }
-  if @has_unsaved_changes { @ledger.save(@store) }
+  @save()
+}
+
+fn Keeper.save(edit self) {
+  if not @has_unsaved_changes { return }
+  @ledger.tidy()
+  @ledger.save(@store)
   @has_unsaved_changes = false
 }
 
+// Returns false, and drops nothing, if another run is using the spares.
+fn Keeper.make_room(edit self, wait: Duration) -> Bool {
+  _lock = @store.lock_spares(wait) catch io.Error { reason: :busy, .. } { return false }
+  usage = survey.usage(@store, @ledger)
+  shortfall = max(@keep_free - @store.free_bytes(), 0)
+  drops = budget.choose_drops(usage.held, @ledger.budget, shortfall)
+
+  // After a failure or a crash here, the spares that were removed are found to have vanished.
+  for file in drops {
+    @holder.release(@store, file.id)
+    if @ledger.records[file.id].state is :lost(name, incident) {
+      Log.line("incident {incident}: dropped {name.path} to keep to the budget")
+    }
+  }
+
+  unheld = usage.vanished + drops.map(file => file.id)
+  @ledger.forget(unheld)
+  if not unheld.is_empty() { @has_unsaved_changes = true }
+  true
+}
+
 fn Keeper.judge(edit self, patience: Duration) {
+  if not @ledger.has_missing() { return }
   @has_unsaved_changes = true
   var counts = Map<Int, Int>()
   for incident in @ledger.judge_missing(@timing, patience, Clock.now()) {

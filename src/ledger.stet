@@ -19,7 +19,7 @@ pub data Access { mode: Int, user: Int, group: Int }
 pub type Finding =
   | file(FileId, modified: Moment)
   | folder(Access)
-  | unheld(reason: Text)      // a file that can't be given a spare
+  | unheld(reason: Text, modified: Moment)  // a file that can't be given a spare
   | unreadable(reason: Text)  // What was known of this path, and below it, still stands.
 
 pub type Entry = file(FileId) | folder(Access)
@@ -44,8 +44,8 @@ pub data Incident {
   dropped: Int = 0,  // how many of its files are no longer held
 }
 
-// A newly written file that has just taken a name.
-data Successor { id: FileId, at: Moment }
+// A newly written file that has just taken a name. It has no id if it couldn't be held.
+data Successor { id: FileId?, at: Moment }
 
 pub type Ledger {
   pub readonly records: Map<FileId, Record> = Map(),
@@ -53,6 +53,7 @@ pub type Ledger {
   pub readonly problems: SortedMap<Text, Text> = SortedMap.new(),
   pub readonly incidents: List<Incident> = [],
   pub readonly last_id: FileId = FileId(0),
+  pub budget: Size = 10 << 30,  // It's saved, so that a run without --budget can't shrink it.
   last_incident: Int = 0,
   successors: Map<Text, Successor> = Map(),
   has_looked: Bool = false,
@@ -74,8 +75,13 @@ pub fn Ledger.save(self, store: Store) { store.save_ledger(bytes.encode(self)) }
 pub fn Ledger.adopt(edit self, id: FileId, now: Moment) {
   if @records.has(id) { return }
   name = LostName { path: "unnamed files/{Int(id)}", at: now }
-  @records[id] = Record { state: :missing(name), arrived: none }
+  @records[id] = Record { state: :missing(name), arrived: @arrival(now) }
   @last_id = max(@last_id, id)
+}
+
+// The files that the first look finds may be of any age.
+fn Ledger.arrival(self, now: Moment) -> Moment? {
+  if @has_looked { now } else { none }
 }
 
 // Replaces what's known of each of `scopes`, and of everything below it, with what was `found`
@@ -87,7 +93,7 @@ pub fn Ledger.update(edit self, scopes: [Text], found: [(Text, Finding)], now: M
       :file(id, _) => present[path] = id
       :folder(_) => present[path] = none
       :unreadable(_) => unreadable.add(path)
-      :unheld(_) => {}
+      :unheld(_, _) => {}
     }
   }
 
@@ -105,7 +111,8 @@ pub fn Ledger.update(edit self, scopes: [Text], found: [(Text, Finding)], now: M
     match finding {
       :file(id, modified) => if @file_at(path) != id { @add_name(id, path, modified, now) }
       :folder(access) => @add_folder(path, access, now)
-      :unheld(reason) | :unreadable(reason) => _ = @problems.put(path, reason)
+      :unheld(reason, modified) => @add_unheld(path, reason, modified, now)
+      :unreadable(reason) => _ = @problems.put(path, reason)
     }
   }
 
@@ -126,6 +133,15 @@ fn Ledger.file_at(self, path: Text) -> FileId? {
 fn Ledger.add_folder(edit self, path: Text, access: Access, now: Moment) {
   if @file_at(path) is not none { @remove_entry(path, now) }
   _ = @entries.put(path, :folder(access))
+}
+
+fn Ledger.add_unheld(edit self, path: Text, reason: Text, modified: Moment, now: Moment) {
+  _ = @problems.put(path, reason)
+
+  // Nothing says when such a file arrived, so only the time of its last write can show a save.
+  if verdict.is_newly_written(arrived: modified, modified: modified, now: now) {
+    @successors[path] = Successor { id: none, at: now }
+  }
 }
 
 // How far apart a file's names can be removed, and still be restored together.
@@ -152,7 +168,7 @@ fn Ledger.add_name(edit self, id: FileId, path: Text, modified: Moment, now: Mom
   @successors.swap_remove(path)
 
   edit record = @records.get(id) else {
-    @records[id] = Record { state: :named(1), arrived: if @has_looked { now } else { none } }
+    @records[id] = Record { state: :named(1), arrived: @arrival(now) }
     @last_id = max(@last_id, id)
     if @has_looked { @successors[path] = Successor { id, at: now } }
     return
@@ -219,9 +235,13 @@ fn Ledger.evidence(self, record: Record, last: LostName) -> Evidence {
 }
 
 fn Ledger.succession(self, path: Text) -> Succession {
-  if @successors.get(path) is some(successor)
-      and @records.get(successor.id)?.state is some(:named(_)) {
-    return :saved
+  if @successors.get(path) is some(successor) {
+    is_still_here = match successor.id {
+      some(id) => @records.get(id)?.state is some(:named(_))
+      none => @problems.has(path)
+    }
+
+    if is_still_here { return :saved }
   }
 
   if @file_at(path) is none { :vacant } else { :taken }
@@ -236,4 +256,24 @@ fn Ledger.join_incident(edit self, at: Moment, gap: Duration) -> Int {
   @last_incident += 1
   @incidents.push(Incident { number: @last_incident, started: at, ended: at })
   @last_incident
+}
+
+// Notes that these files are no longer held. None of them may have a name.
+pub fn Ledger.forget(edit self, ids: [FileId]) {
+  var dropped = Map<Int, Int>()
+  for id in ids {
+    if @records.swap_remove(id)?.state is some(:lost(_, number)) { dropped.increment(number) }
+  }
+
+  for edit incident in @incidents { incident.dropped += dropped.get(incident.number) else 0 }
+}
+
+// Forgets the incidents whose files have all been restored or dropped.
+pub fn Ledger.tidy(edit self) {
+  var standing = Set<Int>()
+  for _, record in @records {
+    if record.state is :lost(_, number) { standing.add(number) }
+  }
+
+  @incidents.retain(incident => standing.has(incident.number))
 }

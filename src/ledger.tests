@@ -59,6 +59,25 @@ test "a save that fails and removes its own output has deleted the original" {
   expect scene.fate(1) == "a in 1"
 }
 
+test "a save is still a save if its new version can't be held" {
+  var scene = Scene.new()
+  found: [(Text, Finding)] = [
+    ("a", :unheld("denied", scene.now)),
+    ("b", :unheld("denied", scene.now - 1h)),
+  ]
+  scene.ledger.update(["a", "b"], found, scene.now)
+  scene.wait(2s)
+  expect scene.fate(1) == "leftover of a" and scene.fate(2) == "b in 1"
+}
+
+test "a save is still a save if a crash left its new version unrecorded" {
+  var scene = Scene.new()
+  scene.ledger.adopt(FileId(4), scene.now)
+  scene.see("a", [("a", 4)])
+  scene.wait(2s)
+  expect scene.fate(1) == "leftover of a"
+}
+
 test "an old file that's moved on top of another deletes it" {
   var scene = Scene.new()
   scene.see("", [("b", 1), ("c/d", 3)])

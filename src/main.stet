@@ -2,6 +2,7 @@
 import cli
 import error
 import io
+import settings
 import sockets
 import ./keeper { Keeper }
 import ./ledger { Ledger, Timing }
@@ -23,17 +24,40 @@ type Command =
   | status(folder: cli.File)                  // say what's protected, and what isn't
 
 data Policy {
+  // the space for deleted files and leftovers (at first 10G, and then as last set)
+  budget: ByteCount?,
+  // drop leftovers if the disk has less free
+  keep_free: ByteCount = ByteCount { bytes: 500 << 20 },
   settle: Pause = 2s,  // how long a missing file has to turn up or be replaced
   gap: Pause = 30s,    // the longest pause between two deletions of one incident
+}
+
+data ByteCount { bytes: Size }
+
+ByteCount is Shown, FromText {
+  fn text(self) -> Text {
+    if @bytes % (1 << 20) == 0 { "{@bytes >> 20}M" } else { "{@bytes}" }
+  }
+
+  fn read(text: Str) -> ByteCount? {
+    ByteCount { bytes: try Size.of(try settings.SizeBase.binary.parse_size(text)) }
+  }
 }
 
 type Pause = Duration where it > 0s, "has to be more than 0s"
 
 Options is cli.Cli { command as "COMMAND" }
-Policy is cli.Cli { settle as "--settle DURATION", gap as "--gap DURATION" }
+
+Policy is cli.Cli {
+  budget as "--budget SIZE",
+  keep_free as "--keep-free SIZE",
+  settle as "--settle DURATION",
+  gap as "--gap DURATION"
+}
 
 fn start_keeper(folder: Path, policy: Policy) -> Keeper {
-  Keeper.start(Store.create(folder), Timing { settle: policy.settle, gap: policy.gap })
+  timing = Timing { settle: policy.settle, gap: policy.gap }
+  Keeper.start(Store.create(folder), timing, policy.budget?.bytes, policy.keep_free.bytes)
 }
 
 fn watch(take keeper: Keeper, folder: Path) -> u8 {
@@ -90,7 +114,7 @@ fn conclude(outcomes: [Outcome]) -> u8 {
 fn status(store: Store) -> u8 {
   ledger = Ledger.load(store)
   is_watched = store.is_watched()
-  report.status(ledger, is_watched)
+  report.status(ledger, survey.usage(store, ledger).held, is_watched)
   if is_watched and ledger.problems.is_empty() { 0 } else { 1 }
 }
 

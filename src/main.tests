@@ -70,8 +70,17 @@ test "status counts the protected files, and names what isn't protected" with sc
 
     staff.set_mode("vases", 0o755)
     scan_photos()
-    expect run_command("status photos")
-      == CommandResult { exit_code: 1, stdout: "watcher: not running\nprotected: 3 files\n" }
+    expect run_command("status photos") == CommandResult {
+      exit_code: 1,
+      stdout: """
+        watcher: not running
+        protected: 3 files
+        leftovers: 0 files (0 B)
+        deletions: 0 files (0 B)
+        budget: 0 B of 10.0 GiB used
+
+        """,
+    }
   })
 }
 
@@ -366,5 +375,66 @@ test "the watcher says so and exits if its store is removed" with scenarios {
     staff.remove(".safetynet")
     expect process.wait_for_exit(2m) == 1
     expect process.stderr().ends_with("safetynet: the store was moved or removed\n")
+  })
+}
+
+// Each of these small files counts as 4K.
+test "a new leftover is dropped before an old deletion, and an incident owns up to its loss"
+    with scenarios {
+  with_vases_deleted(() => {
+    process = start_watcher("--budget 8K")
+    staff.save("mask.tif", "retouched")
+    wait(1m)
+    expect printed("status photos")[2..] == [
+      "leftovers: 0 files (0 B)",
+      "deletions: 2 files (8.0 KiB)",
+      "budget: 8.0 KiB of 8.0 KiB used",
+    ]
+
+    staff.remove("mask.tif")
+    wait(5s)
+    expect printed("list photos")
+      == ["1 1 file deleted from vases (5 B), and 1 more no longer held", "2 1 file deleted (9 B)"]
+    expect process.stderr().contains("incident 1: dropped vases/back.tif to keep to the budget")
+    expect staff.spare_count() == 2
+    stop(process)
+  })
+}
+
+test "the budget is remembered, and never costs a file that has another name" with scenarios {
+  with_photos(() => {
+    expect run_command("scan photos --budget lots").exit_code == 2
+    expect run_command("scan photos --budget 0") == CommandResult {}
+    staff.move_to_trash("mask.tif")
+    staff.remove("vases/back.tif")
+    scan_photos()
+    expect printed("list photos") == ["1 1 file moved out (4 B), and 1 more no longer held"]
+    expect staff.name_count("vases/front.tif") == 2
+  })
+}
+
+test "a nearly full disk costs the leftovers, and no deletion" with scenarios {
+  with_vases_deleted(() => {
+    staff.save("mask.tif", "retouched")
+    scan_photos()
+    expect staff.spare_count() == 4
+    main_host().edit_disk(disk => { disk.free_bytes = 1_000_000 })
+    scan_photos()
+    expect staff.spare_count() == 3 and printed("restore photos 1").size == 2
+  })
+}
+
+test "files aren't dropped from under a restore" with scenarios {
+  with_vases_deleted(() => {
+    check_concurrent("restore photos 1", "scan photos --budget 0", reads: ["list photos"])
+  })
+}
+
+test "whatever stops the dropping, the deletions outlast the leftover" with scenarios {
+  with_vases_deleted(() => {
+    staff.save("mask.tif", "retouched")
+    _ = simulate(() => run_command("scan photos --budget 8K"))
+    expect run_command("scan photos --budget 8K").exit_code == 0
+    expect printed("list photos") == ["1 2 files deleted from vases (9 B)"]
   })
 }

@@ -2,16 +2,23 @@
 import printf
 import system
 import zone
+import ./budget { Held, Kind }
 import ./ledger { Ledger }
 import ./names
 import ./restore { Outcome }
 import ./survey { Absence, Damage }
 
-pub fn status(ledger: Ledger, is_watched: Bool) {
+pub fn status(ledger: Ledger, held: [Held], is_watched: Bool) {
   Console.print("watcher: {if is_watched { "running" } else { "not running" }}")
   Console.print(
     "protected: {files(ledger.records.count((_, record) => record.state is :named(_)))}"
   )
+  for kind in Kind.all {
+    share = held.filter(file => file.kind == kind)
+    Console.print("{kind.name}s: {files(share.size)} ({size(budget.total(share))})")
+  }
+
+  Console.print("budget: {size(budget.total(held))} of {size(ledger.budget)} used")
   for (path, reason) in ledger.problems.pairs() {
     Console.print("not protected: {shown(path)}: {reason}")
   }
@@ -49,8 +56,10 @@ fn summary(damage: Damage, local_zone: zone.Zone) -> Text {
   folder = names.common_folder(damage.files.map(file => copy file.name.path))
   place = if folder.is_empty() { "" } else { " from {shown(folder)}" }
   started = local_zone.format(time_pattern, damage.incident.started)
+  dropped = damage.incident.dropped
+  note = if dropped == 0 { "" } else { ", and {dropped} more no longer held" }
   total = size(damage.files.sum(file => i128(file.size)))
-  "{damage.incident.number}  {started}  {counts.join(" and ")}{place} ({total})"
+  "{damage.incident.number}  {started}  {counts.join(" and ")}{place} ({total}){note}"
 }
 
 const time_pattern = "%Y-%m-%d %H:%M:%S %Z"

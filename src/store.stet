@@ -10,7 +10,7 @@ import ./tree
 
 pub type FileId = distinct Int
 
-pub type Store { pub readonly top: io.Folder, home: io.Folder, spares: io.Folder }
+pub type Store { pub readonly top: io.Folder, home_path: Path, home: io.Folder, spares: io.Folder }
 
 // Opens a folder's store, and makes it if there's none. It's private, since a spare can be reached
 // without passing through the folders that guard the file's own name.
@@ -32,13 +32,20 @@ pub fn Store.open(folder: Path) -> Store {
   }
 
   spares = home.subfolder("spares")
-  Store { top, home, spares }
+  Store { top, home_path: "{folder}/{tree.store_name}", home, spares }
 }
 
 pub fn Store.is_in_place(self) -> Bool {
   @top.stat("{tree.store_name}/spares") is some(named)
     and @spares.stat() is some(opened)
     and named.is_same_file(opened)
+}
+
+pub fn Store.free_bytes(self) -> Int {
+  match FileInfo.disk_space(@home_path) {
+    :ok(space) => space.available
+    :failed(reason) => fail io.error(@home_path, reason)
+  }
 }
 
 fn spare_name(id: FileId) -> Text { "{Int(id)}" }

@@ -1,5 +1,6 @@
 // Finds what can be brought back right now. The ledger may be behind the disk, so it only proposes
 // files, and the disk decides whether each one is really gone.
+import ./budget { Held }
 import ./ledger { Incident, Ledger }
 import ./store { FileId, Store }
 import ./tree { Inode }
@@ -43,6 +44,38 @@ pub fn incidents(store: Store, ledger: Ledger) -> List<Damage> {
   }
 
   standing
+}
+
+pub data Usage {
+  held: List<Held>,        // oldest first
+  vanished: List<FileId>,  // files whose spares have been removed
+}
+
+// Even an empty file takes an inode and a line in the ledger.
+const least_bytes = 4096
+
+// Measures what counts against the budget. A file that has another name costs nothing to hold, so
+// one that was moved out isn't among them, and is never dropped.
+pub fn usage(store: Store, ledger: Ledger) -> Usage {
+  var dated = List<((Int, Moment), Held)>(), vanished = List<FileId>()
+  for id, record in ledger.records {
+    (kind, age) = match record.state {
+      :named(_) | :missing(_) => continue
+      :leftover(name) => (budget.Kind.leftover, (0, name.at))
+      :lost(name, incident) => (budget.Kind.deletion, (incident, name.at))
+    }
+
+    match store.spare(id) {
+      none => vanished.push(id)
+      some(spare) if spare.links <= 1 => {
+        dated.push((age, Held { id, kind, bytes: max(spare.blocks * 512, least_bytes) }))
+      }
+      some(_) => if kind is :leftover { dated.push((age, Held { id, kind, bytes: 0 })) }
+    }
+  }
+
+  dated.sort_by(((age, _)) => age)
+  Usage { held: dated.map(((_, file)) => file), vanished }
 }
 
 // The watched folder is searched at most once, and only if some file has another name.

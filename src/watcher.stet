@@ -89,8 +89,12 @@ fn changed_paths(edit events: TreeWatch, deadline: MonotonicTime) -> Set<Text> {
 // Returns when to do it again. A failure, as on a full disk, is no reason to stop making spares.
 fn settle(edit keeper: Keeper) -> MonotonicTime {
   if not keeper.store.is_in_place() { fail error.other("the store was moved or removed") }
-  tasks.uncanceled(forever, () => keeper.settle()) catch e { Log.line("will try again: {e}") }
-  Clock.monotonic() + if keeper.ledger.has_missing() { keeper.timing.settle } else { idle_interval }
+  is_done = tasks.uncanceled(forever, () => keeper.settle()) catch e {
+    Log.line("will try again: {e}")
+    return Clock.monotonic() + idle_interval
+  }
+
+  Clock.monotonic() + if is_done { idle_interval } else { keeper.timing.settle }
 }
 
 fn finish(edit keeper: Keeper, paths: Set<Text>) {
