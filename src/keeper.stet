@@ -3,7 +3,8 @@ import io
 import system
 import ./budget
 import ./holder { Holder }
-import ./ledger { Access, Finding, Ledger, Timing }
+import ./ledger { Finding, Ledger, Timing }
+import ./lost_folders { Access }
 import ./names
 import ./store { Store }
 import ./survey
@@ -93,7 +94,7 @@ pub fn Keeper.finish(edit self) {
 
 fn Keeper.save(edit self) {
   if not @has_unsaved_changes { return }
-  @ledger.tidy()
+  @ledger.tidy(Clock.now())
   @ledger.save(@store)
   @has_unsaved_changes = false
 }

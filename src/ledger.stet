@@ -3,6 +3,7 @@
 // of its own.
 import bytes { Bytes }
 import sorted { SortedMap }
+import ./lost_folders { Access, LostFolders }
 import ./names
 import ./store { DamagedLedger, FileId, Store }
 import ./verdict { Evidence, LostName, Succession, is_within }
@@ -11,9 +12,6 @@ pub data Timing {
   settle: Duration,  // how long a missing file has to turn up or be replaced
   gap: Duration,     // the longest pause between two deletions of one incident
 }
-
-pub data Access { mode: Int, user: Int, group: Int }
-  where 0 <= mode <= 0xfff, 0 <= user < 0xffff_ffff, 0 <= group < 0xffff_ffff
 
 // What a look at the disk found at one path.
 pub type Finding =
@@ -52,6 +50,7 @@ pub type Ledger {
   pub readonly entries: SortedMap<Text, Entry> = SortedMap.new(),
   pub readonly problems: SortedMap<Text, Text> = SortedMap.new(),
   pub readonly incidents: List<Incident> = [],
+  pub readonly lost_folders: LostFolders = LostFolders.new(),
   pub readonly last_id: FileId = FileId(0),
   pub budget: Size = 10 << 30,  // It's saved, so that a run without --budget can't shrink it.
   last_incident: Int = 0,
@@ -133,6 +132,7 @@ fn Ledger.file_at(self, path: Text) -> FileId? {
 fn Ledger.add_folder(edit self, path: Text, access: Access, now: Moment) {
   if @file_at(path) is not none { @remove_entry(path, now) }
   _ = @entries.put(path, :folder(access))
+  @lost_folders.remove(path)
 }
 
 fn Ledger.add_unheld(edit self, path: Text, reason: Text, modified: Moment, now: Moment) {
@@ -144,11 +144,18 @@ fn Ledger.add_unheld(edit self, path: Text, reason: Text, modified: Moment, now:
   }
 }
 
+fn Ledger.remove_entry(edit self, path: Text, now: Moment) {
+  match @entries.remove(path) {
+    some(:file(id)) => @remove_name(id, path, now)
+    some(:folder(access)) => @lost_folders.add(path, access, now)
+    none => {}
+  }
+}
+
 // How far apart a file's names can be removed, and still be restored together.
 const alias_memory = 1m
 
-fn Ledger.remove_entry(edit self, path: Text, now: Moment) {
-  some(:file(id)) = @entries.remove(path) else return
+fn Ledger.remove_name(edit self, id: FileId, path: Text, now: Moment) {
   edit record = @records.get(id) else panic("a file with a name has a record")
   :named(count) = record.state else panic("a file with a name is recorded as named")
   name = LostName { path, at: now }
@@ -268,12 +275,17 @@ pub fn Ledger.forget(edit self, ids: [FileId]) {
   for edit incident in @incidents { incident.dropped += dropped.get(incident.number) else 0 }
 }
 
-// Forgets the incidents whose files have all been restored or dropped.
-pub fn Ledger.tidy(edit self) {
-  var standing = Set<Int>()
+// Forgets the incidents and folders whose files have all been restored or dropped.
+pub fn Ledger.tidy(edit self, now: Moment) {
+  var standing = Set<Int>(), paths = List<Text>()
   for _, record in @records {
     if record.state is :lost(_, number) { standing.add(number) }
+    if record.state is :missing(name) | :leftover(name) | :lost(name, _) {
+      paths.push(name.path)
+      for alias in record.aliases { paths.push(alias.path) }
+    }
   }
 
   @incidents.retain(incident => standing.has(incident.number))
+  @lost_folders.keep_for(paths, now)
 }

@@ -101,7 +101,9 @@ fn restore_incident(store: Store, number: Int) -> List<Outcome> {
     fail e
   }
 
-  outcomes = restore.bring_back(store, damage.files)
+  paths = damage.files.map(file => copy file.name.path)
+  folders = ledger.lost_folders.lost_with(paths, damage.incident.started, damage.incident.ended)
+  outcomes = restore.bring_back(store, ledger, damage.files, folders)
   store.top.sync_tree()
   outcomes
 }

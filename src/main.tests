@@ -438,3 +438,37 @@ test "whatever stops the dropping, the deletions outlast the leftover" with scen
     expect printed("list photos") == ["1 2 files deleted from vases (9 B)"]
   })
 }
+
+test "folders come back with their owners and modes, and so do empty ones" with scenarios {
+  with_photos(() => {
+    staff.in_photos(photos => {
+      for path in ["vases/to do/later", "unrelated"] { photos.make_folders(path) }
+      file_details.set_metadata(photos, "vases", mode: 0o2550, user: 1001, group: 50)
+    })
+
+    scan_photos()
+    for path in ["vases", "unrelated"] { staff.remove(path) }
+    scan_photos()
+    wait(48h)
+    scan_photos()
+
+    expect printed("restore photos 1").size == 2
+    vases = staff.in_photos(photos => file_details.metadata_of(photos.subfolder("vases")))
+    expect (vases.mode, vases.user, vases.group) == (0o2550, 1001, 50)
+    expect staff.name_count("vases/to do/later") is not none
+    expect staff.name_count("unrelated") is none
+  })
+}
+
+test "a file with two names isn't deleted until both are, and gets both back" with scenarios {
+  while_watching(() => {
+    staff.link("mask.tif", "vases/mask.tif")
+    wait(1m)
+    staff.remove("mask.tif")
+    wait(10s)
+    expect printed("list photos") == ["no incidents"]
+    staff.remove("vases/mask.tif")
+    wait(5s)
+    expect printed("restore photos 1") == ["restored vases/mask.tif", "restored mask.tif"]
+  })
+}

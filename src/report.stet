@@ -43,6 +43,9 @@ pub fn outcomes(results: [Outcome]) {
       :restored(path, new_path) if path == new_path => Console.print("restored {shown(path)}")
       :restored(path, new_path) => Console.print("restored {shown(path)} as {shown(new_path)}")
       :failed(path, cause) => Log.line("safetynet: couldn't restore {path}: {cause.reason}")
+      :access_lost(path, cause) => {
+        Log.line("safetynet: couldn't give {path} its old owner and mode: {cause.reason}")
+      }
     }
   }
 }

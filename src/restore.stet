@@ -1,31 +1,75 @@
 // Gives files their names back. It only ever makes links and folders, and the system refuses both
 // if the name is taken, so there's no moment between a check and a write in which to lose a race.
+import file_details
 import io
+import ./ledger { Ledger }
+import ./lost_folders { Access, LostFolders }
 import ./names
 import ./store { FileId, Store }
 import ./survey { Absentee }
+import ./verdict { LostName }
 
-pub type Outcome = restored(path: Text, new_path: Text) | failed(path: Text, cause: io.Error)
+pub type Outcome =
+  | restored(path: Text, new_path: Text)
+  | failed(path: Text, cause: io.Error)
+  | access_lost(path: Text, cause: io.Error)  // A folder is back without its owner or its mode.
 
-// Restores as many of the files as it can. Their spares stay, and protect them again.
-pub fn bring_back(store: Store, absentees: [Absentee]) -> List<Outcome> {
+// Restores as many of the files and folders as it can. The spares stay, and protect the files
+// again.
+pub fn bring_back(
+  store: Store,
+  ledger: Ledger,
+  absentees: [Absentee],
+  folders: [Text],
+) -> List<Outcome> {
   // Nothing is ever written to, renamed or removed.
-  claim never uses files except [files.read, FileControl.link_in, io.Folder.make_folders]
+  claim never uses files except [
+    files.read,
+    FileControl.link_in,
+    io.Folder.make_folders,
+    file_details.set_metadata,
+  ]
 
-  var restorer = Restorer { store }, outcomes = List<Outcome>()
-  for file in absentees {
-    path = file.name.path
-    outcomes.push(Outcome.restored(path, restorer.place_file(file.id, path)) catch e {
-      :failed(path, e)
-    })
-  }
-
-  outcomes
+  var restorer = Restorer { store, lost_folders: ledger.lost_folders }
+  for folder in folders { restorer.restore_folder(folder) }
+  for file in absentees { restorer.restore_file(file, ledger.records[file.id].aliases) }
+  restorer.finish()
 }
 
 type Restorer {
   store: read Store,
+  lost_folders: read LostFolders,
   places: Map<Text, Text> = Map.of_pairs([("", "")]),  // where each folder's contents go
+  read_only: List<(Text, Access)> = [],  // new folders that stay writable until they're filled
+  outcomes: List<Outcome> = [],
+}
+
+fn Restorer.restore_folder(edit self, path: Str) {
+  _ = @place_folder(path) catch e { @outcomes.push(:failed(path, e)) }
+}
+
+fn Restorer.restore_file(edit self, file: Absentee, aliases: [LostName]) {
+  for at, name in [file.name] + aliases {
+    {
+      // The data is back already, so a second name isn't worth putting beside another file.
+      if at > 0 and @store.top.stat(name.path) is not none { continue }
+      new_path = @place_file(file.id, name.path)
+      @outcomes.push(:restored(name.path, new_path))
+    } catch e {
+      @outcomes.push(:failed(name.path, e))
+      return
+    }
+  }
+}
+
+fn Restorer.finish(take self) -> List<Outcome> {
+  for (path, access) in reverse @read_only {
+    file_details.set_metadata(@store.top.subfolder(path), mode: access.mode) catch e {
+      @outcomes.push(:access_lost(path, e))
+    }
+  }
+
+  @outcomes
 }
 
 // Returns the path that the file was given.
@@ -50,13 +94,30 @@ fn Restorer.place_folder(edit self, path: Str) -> Text {
   loop {
     candidate = names.join(parent_place, alternative_name(name, attempt))
     kind = @store.top.stat(candidate)?.kind
-    if kind is none { @store.top.make_folders(candidate, durable: false) }
+    if kind is none { @make_folder(candidate, @lost_folders.access(path)) }
     if kind is none | some(:folder) {
       @places[path] = candidate
       return candidate
     }
 
     attempt += 1
+  }
+}
+
+const owner_rights = 0o700
+
+fn Restorer.make_folder(edit self, path: Str, former_access: Access?) {
+  access = former_access else return @store.top.make_folders(path, durable: false)
+
+  // It stays private unless it gets its old group, since its mode may be meant for just that group.
+  @store.top.make_folders(path, mode: owner_rights, durable: false)
+  folder = @store.top.subfolder(path)
+  {
+    file_details.set_metadata(folder, mode: access.mode | owner_rights, group: access.group)
+    if (access.mode & owner_rights) != owner_rights { @read_only.push((path, access)) }
+    file_details.set_metadata(folder, user: access.user)
+  } catch e {
+    @outcomes.push(:access_lost(path, e))
   }
 }
 
