@@ -21,6 +21,8 @@ type Command =
   | list(folder: cli.File)                    // list the incidents that can be restored
   | show(folder: cli.File, incident: Int)     // list an incident's files
   | restore(folder: cli.File, incident: Int)  // bring an incident's files back
+  | leftovers(folder: cli.File)               // list the earlier versions that saves have left
+  | recover(folder: cli.File, leftover: Int)  // bring a leftover back
   | status(folder: cli.File)                  // say what's protected, and what isn't
 
 data Policy {
@@ -108,6 +110,21 @@ fn restore_incident(store: Store, number: Int) -> List<Outcome> {
   outcomes
 }
 
+fn list_leftovers(store: Store) -> u8 {
+  report.leftovers(survey.leftovers(store, Ledger.load(store)))
+  0
+}
+
+fn recover(store: Store, number: Int) -> List<Outcome> {
+  _lock = store.lock_spares()
+  ledger = Ledger.load(store)
+  chosen = survey.leftovers(store, ledger).filter(file => Int(file.id) == number)
+  if chosen.is_empty() { fail error.other("no leftover {number} is held") }
+  outcomes = restore.bring_back(store, ledger, chosen, [])
+  store.top.sync_tree()
+  outcomes
+}
+
 fn conclude(outcomes: [Outcome]) -> u8 {
   report.outcomes(outcomes)
   if outcomes.all(outcome => outcome is :restored(_, _)) { 0 } else { 1 }
@@ -127,6 +144,8 @@ fn run(options: Options) -> u8 {
     :list(folder) => list(Store.open(folder.path()))
     :show(folder, incident) => show(Store.open(folder.path()), incident)
     :restore(folder, incident) => conclude(restore_incident(Store.open(folder.path()), incident))
+    :leftovers(folder) => list_leftovers(Store.open(folder.path()))
+    :recover(folder, leftover) => conclude(recover(Store.open(folder.path()), leftover))
     :status(folder) => status(Store.open(folder.path()))
   }
 }

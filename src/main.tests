@@ -472,3 +472,17 @@ test "a file with two names isn't deleted until both are, and gets both back" wi
     expect printed("restore photos 1") == ["restored vases/mask.tif", "restored mask.tif"]
   })
 }
+
+test "a leftover can be recovered beside the new version" with scenarios {
+  while_watching(() => {
+    save_mask(:set_aside)
+    wait(5s)
+    expect printed("leftovers photos") == ["1 mask.tif (4 B)"]
+    expect run_command("recover photos 2")
+      == CommandResult { exit_code: 1, stderr: "safetynet: no leftover 2 is held\n" }
+    expect printed("recover photos 1") == ["restored mask.tif as mask (restored).tif"]
+    expect staff.contents("mask (restored).tif") == "mask"
+      and staff.contents("mask.tif") == "retouched"
+    expect printed("leftovers photos") == ["no leftovers"]
+  })
+}

@@ -6,7 +6,7 @@ import ./budget { Held, Kind }
 import ./ledger { Ledger }
 import ./names
 import ./restore { Outcome }
-import ./survey { Absence, Damage }
+import ./survey { Absence, Absentee, Damage }
 
 pub fn status(ledger: Ledger, held: [Held], is_watched: Bool) {
   Console.print("watcher: {if is_watched { "running" } else { "not running" }}")
@@ -34,6 +34,15 @@ pub fn incident(damage: Damage) {
   Console.print(summary(damage, find_zone()))
   for file in damage.files {
     Console.print("  {file.absence.label}: {shown(file.name.path)} ({size(file.size)})")
+  }
+}
+
+pub fn leftovers(held: [Absentee]) {
+  if held.is_empty() { Console.print("no leftovers") }
+  local_zone = find_zone()
+  for file in held {
+    time = local_zone.format(time_pattern, file.name.at)
+    Console.print("{Int(file.id)}  {time}  {shown(file.name.path)} ({size(file.size)})")
   }
 }
 

@@ -46,6 +46,17 @@ pub fn incidents(store: Store, ledger: Ledger) -> List<Damage> {
   standing
 }
 
+// Returns the leftovers that are still held, oldest first.
+pub fn leftovers(store: Store, ledger: Ledger) -> List<Absentee> {
+  var search = Search {}, found = List<Absentee>()
+  for id, record in ledger.records {
+    :leftover(name) = record.state else continue
+    if search.examine(store, id, name) is some(file) { found.push(file) }
+  }
+
+  found.sorted_by(file => file.name.at)
+}
+
 pub data Usage {
   held: List<Held>,        // oldest first
   vanished: List<FileId>,  // files whose spares have been removed
