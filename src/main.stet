@@ -8,12 +8,15 @@ import ./keeper { Keeper }
 import ./ledger { Ledger, Timing }
 import ./report
 import ./restore { Outcome }
-import ./store { Store }
+import ./store { Location, Store }
 import ./survey { Damage }
 import ./watcher
 
 // Holds spare hard links to a folder's files, so that deletions can be undone.
-data Options { command: Command }
+data Options {
+  store_in: cli.File?,  // keep the hidden store in this folder, and not in the watched one
+  command: Command,
+}
 
 type Command =
   | watch(folder: cli.File, Policy)           // protect the folder until stopped
@@ -48,7 +51,7 @@ ByteCount is Shown, FromText {
 
 type Pause = Duration where it > 0s, "has to be more than 0s"
 
-Options is cli.Cli { command as "COMMAND" }
+Options is cli.Cli { store_in as "--store-in FOLDER", command as "COMMAND" }
 
 Policy is cli.Cli {
   budget as "--budget SIZE",
@@ -57,13 +60,17 @@ Policy is cli.Cli {
   gap as "--gap DURATION"
 }
 
-fn start_keeper(folder: Path, policy: Policy) -> Keeper {
-  timing = Timing { settle: policy.settle, gap: policy.gap }
-  Keeper.start(Store.create(folder), timing, policy.budget?.bytes, policy.keep_free.bytes)
+fn Options.locate(self, folder: cli.File) -> Location {
+  Location { folder: folder.path(), store_in: (@store_in else folder).path() }
 }
 
-fn watch(take keeper: Keeper, folder: Path) -> u8 {
-  _ = sockets.until_signal([:int, :term, :hup], 1m, () => watcher.watch(edit keeper, folder))
+fn start_keeper(location: Location, policy: Policy) -> Keeper {
+  timing = Timing { settle: policy.settle, gap: policy.gap }
+  Keeper.start(Store.create(location), timing, policy.budget?.bytes, policy.keep_free.bytes)
+}
+
+fn watch(take keeper: Keeper) -> u8 {
+  _ = sockets.until_signal([:int, :term, :hup], 1m, () => watcher.watch(edit keeper))
   0
 }
 
@@ -139,14 +146,15 @@ fn status(store: Store) -> u8 {
 
 fn run(options: Options) -> u8 {
   match options.command {
-    :watch(folder, policy) => watch(start_keeper(folder.path(), policy), folder.path())
-    :scan(folder, policy) => scan(start_keeper(folder.path(), policy))
-    :list(folder) => list(Store.open(folder.path()))
-    :show(folder, incident) => show(Store.open(folder.path()), incident)
-    :restore(folder, incident) => conclude(restore_incident(Store.open(folder.path()), incident))
-    :leftovers(folder) => list_leftovers(Store.open(folder.path()))
-    :recover(folder, leftover) => conclude(recover(Store.open(folder.path()), leftover))
-    :status(folder) => status(Store.open(folder.path()))
+    :watch(folder, policy) => watch(start_keeper(options.locate(folder), policy))
+    :scan(folder, policy) => scan(start_keeper(options.locate(folder), policy))
+    :list(folder) => list(Store.open(options.locate(folder)))
+    :show(folder, incident) => show(Store.open(options.locate(folder)), incident)
+    :restore(folder, incident) =>
+      conclude(restore_incident(Store.open(options.locate(folder)), incident))
+    :leftovers(folder) => list_leftovers(Store.open(options.locate(folder)))
+    :recover(folder, leftover) => conclude(recover(Store.open(options.locate(folder)), leftover))
+    :status(folder) => status(Store.open(options.locate(folder)))
   }
 }
 

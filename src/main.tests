@@ -62,7 +62,8 @@ test "the store is private, and one that another user planted is refused" with s
 
 test "status counts the protected files, and names what isn't protected" with scenarios {
   with_photos(() => {
-    expect run_command("status photos").stderr == "safetynet: \"photos\" has never been watched\n"
+    expect run_command("status photos").stderr
+      == "safetynet: \"photos\" has never been watched, or its store is elsewhere\n"
     staff.set_mode("vases", 0)
     expect run_command("scan photos")
       == CommandResult { exit_code: 1, stderr: "not protected: vases: access is denied\n" }
@@ -374,7 +375,7 @@ test "the watcher says so and exits if its store is removed" with scenarios {
     process = start_watcher()
     staff.remove(".safetynet")
     expect process.wait_for_exit(2m) == 1
-    expect process.stderr().ends_with("safetynet: the store was moved or removed\n")
+    expect process.stderr().ends_with("safetynet: the folder or its store was moved or removed\n")
   })
 }
 
@@ -484,5 +485,17 @@ test "a leftover can be recovered beside the new version" with scenarios {
     expect staff.contents("mask (restored).tif") == "mask"
       and staff.contents("mask.tif") == "retouched"
     expect printed("leftovers photos") == ["no leftovers"]
+  })
+}
+
+test "a store that's kept outside outlasts the deletion of the whole folder" with scenarios {
+  with_photos(() => {
+    process = start_watcher("--store-in .")
+    staff.in_photos(_ => io.remove_tree("photos"))
+    expect process.wait_for_exit(2m) == 1
+
+    staff.in_photos(_ => io.make_folders("photos"))
+    expect printed("restore photos 1 --store-in .").size == 3
+    expect are_vases_back()
   })
 }

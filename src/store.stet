@@ -10,41 +10,59 @@ import ./tree
 
 pub type FileId = distinct Int
 
-pub type Store { pub readonly top: io.Folder, home_path: Path, home: io.Folder, spares: io.Folder }
+// The watched folder, and the folder that its store is in. They're usually the same.
+pub data Location { folder: Path, store_in: Path }
+
+pub type Store {
+  pub readonly location: Location,
+  pub readonly top: io.Folder,  // the watched folder
+  home: io.Folder,
+  spares: io.Folder,
+}
 
 // Opens a folder's store, and makes it if there's none. It's private, since a spare can be reached
 // without passing through the folders that guard the file's own name.
-pub fn Store.create(folder: Path) -> Store {
-  io.Folder.open_to_edit(folder).make_folders("{tree.store_name}/spares", mode: 0o700)
-  Store.open(folder)
+pub fn Store.create(location: Location) -> Store {
+  top = io.Folder.open_to_read(location.folder)
+  host = io.Folder.open_to_edit(location.store_in)
+  if file_details.metadata_of(host).device != file_details.metadata_of(top).device {
+    fail error.other("the store has to be on the same file system as {top.name}")
+  }
+
+  host.make_folders("{tree.store_name}/spares", mode: 0o700)
+  Store.open(location)
 }
 
-pub fn Store.open(folder: Path) -> Store {
-  top = io.Folder.open_to_edit(folder)
-  home = top.subfolder(tree.store_name) catch io.Error { reason: :missing, .. } {
-    fail error.other("{top.name} has never been watched")
+pub fn Store.open(location: Location) -> Store {
+  top = io.Folder.open_to_edit(location.folder)
+  host = io.Folder.open_to_edit(location.store_in)
+  home = host.subfolder(tree.store_name) catch io.Error { reason: :missing, .. } {
+    fail error.other("{top.name} has never been watched, or its store is elsewhere")
   }
 
   // Anyone who can write to a shared folder could plant a store there, and then read the spares.
   owner = file_details.metadata_of(home).user
-  if owner != Process.user() and owner != file_details.metadata_of(top).user {
+  if owner != Process.user() and owner != file_details.metadata_of(host).user {
     fail error.other("{home.name} belongs to another user")
   }
 
   spares = home.subfolder("spares")
-  Store { top, home_path: "{folder}/{tree.store_name}", home, spares }
+  Store { location, top, home, spares }
 }
 
+// Whether the folders that are open are still the ones that their paths lead to.
 pub fn Store.is_in_place(self) -> Bool {
-  @top.stat("{tree.store_name}/spares") is some(named)
-    and @spares.stat() is some(opened)
-    and named.is_same_file(opened)
+  is_at(@top, @location.folder) and is_at(@spares, "{@location.store_in}/{tree.store_name}/spares")
+}
+
+fn is_at(folder: io.Folder, path: Path) -> Bool {
+  io.stat(path) is some(named) and folder.stat() is some(opened) and named.is_same_file(opened)
 }
 
 pub fn Store.free_bytes(self) -> Int {
-  match FileInfo.disk_space(@home_path) {
+  match FileInfo.disk_space(@location.store_in) {
     :ok(space) => space.available
-    :failed(reason) => fail io.error(@home_path, reason)
+    :failed(reason) => fail io.error(@location.store_in, reason)
   }
 }
 

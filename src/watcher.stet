@@ -20,7 +20,9 @@ const polling_interval = 10s
 const everywhere: Set<Text> = Set.of([""])
 
 // Watches until the task is canceled.
-pub fn watch(edit keeper: Keeper, folder: Path) {
+pub fn watch(edit keeper: Keeper) {
+  folder = keeper.store.location.folder
+
   // The watch begins before the first look, so that no file can arrive unseen between the two.
   var events = file_watch.watch_tree(folder, [
     tree.store_name,
@@ -34,11 +36,7 @@ pub fn watch(edit keeper: Keeper, folder: Path) {
 
   while not tasks.is_canceled() {
     var paths = changed_paths(edit events, next_settling) catch e {
-      if e.reason is :closed {
-        finish(edit keeper, everywhere)
-        fail error.other("{keeper.store.top.name} was moved or removed")
-      }
-
+      if e.reason is :closed { fail give_up(edit keeper) }
       Log.line("can't follow changes, so looking through the whole folder: {e}")
       _ = tasks.sleep(polling_interval)
       everywhere
@@ -88,13 +86,19 @@ fn changed_paths(edit events: TreeWatch, deadline: MonotonicTime) -> Set<Text> {
 
 // Returns when to do it again. A failure, as on a full disk, is no reason to stop making spares.
 fn settle(edit keeper: Keeper) -> MonotonicTime {
-  if not keeper.store.is_in_place() { fail error.other("the store was moved or removed") }
+  if not keeper.store.is_in_place() { fail give_up(edit keeper) }
   is_done = tasks.uncanceled(forever, () => keeper.settle()) catch e {
     Log.line("will try again: {e}")
     return Clock.monotonic() + idle_interval
   }
 
   Clock.monotonic() + if is_done { idle_interval } else { keeper.timing.settle }
+}
+
+// Records what went with the folder, if the store has outlasted it.
+fn give_up(edit keeper: Keeper) -> error.Error {
+  finish(edit keeper, everywhere) catch e { Log.line("couldn't record the last changes: {e}") }
+  error.other("the folder or its store was moved or removed")
 }
 
 fn finish(edit keeper: Keeper, paths: Set<Text>) {
