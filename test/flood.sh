@@ -1,0 +1,21 @@
+#!/bin/sh
+# More changes than the kernel's queue of events holds, which is usually 16,384.
+set -eu
+. "$(dirname "$0")/helpers.sh"
+
+mkdir -p photos/all
+start_watcher
+
+kill -STOP "$watcher"
+seq -f photos/all/%g.tif 20000 | while read -r path; do : > "$path"; done
+kill -CONT "$watcher"
+eventually prints 'protected: 20,000 files' status photos
+
+kill -STOP "$watcher"
+rm -r photos/all
+kill -CONT "$watcher"
+eventually prints '20,000 files deleted from all' list photos
+
+prints 'restored all/20000.tif' restore photos 1
+test "$(ls photos/all | wc -l)" = 20000
+stop_watcher
