@@ -499,3 +499,61 @@ test "a store that's kept outside outlasts the deletion of the whole folder" wit
     expect are_vases_back()
   })
 }
+
+table Place | path: Str {
+  top       | "mask.tif"
+  back      | "vases/back.tif"
+  front     | "vases/front.tif"
+}
+
+type Step = save(Place) | move(Place, Place) | remove(Place) | remove_vases | power_cut
+
+test "restoring every incident brings back just what was deleted" (steps: [Step; 6])
+    with scenarios {
+  with_photos(() => {
+    var present: Map<Place, Text> =
+      Map.of_pairs([(:top, "mask"), (:back, "back"), (:front, "front")])
+    var deleted = List<Text>(), process = start_watcher()
+    for number, step in steps {
+      var destroyed = List<Place>(), arrival: (Place, Text)? = none
+      match step {
+        :save(place) => {
+          staff.save(place.path, "version {number}")
+          arrival = (place, "version {number}")
+        }
+        :move(source, target) => if source != target and present.swap_remove(source) is some(text) {
+          staff.in_photos(photos => photos.make_folders("vases"))
+          staff.move(source.path, target.path)
+          (destroyed, arrival) = ([target], (target, text))
+        }
+        :remove(place) => if present.has(place) {
+          staff.remove(place.path)
+          destroyed = [place]
+        }
+        :remove_vases => {
+          staff.remove("vases")
+          destroyed = [:back, :front]
+        }
+        :power_cut => {
+          power_loss()
+          process = start_watcher()
+        }
+      }
+
+      for place in destroyed {
+        if present.swap_remove(place) is some(text) { deleted.push(text) }
+      }
+
+      if arrival is some((place, text)) { present[place] = text }
+      wait(2m)
+    }
+
+    for line in printed("list photos") {
+      if line != "no incidents" { _ = printed("restore photos {line.cut(' ').0}") }
+    }
+
+    for place, text in present { expect staff.contents(place.path) == text }
+    expect staff.all_contents().sorted() == (present.values() + deleted).sorted()
+    stop(process)
+  })
+}

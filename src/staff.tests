@@ -54,3 +54,10 @@ pub fn save(path: Str, contents: Str) {
 pub fn contents(path: Str) -> Text? {
   in_photos(photos => if photos.exists(path) { photos.read_text(path) } else { none })
 }
+
+pub fn all_contents() -> List<Text> {
+  in_photos(photos => {
+    entries = photos.walk("", folder => folder != ".safetynet")
+    entries.filter(entry => entry.stat.kind is :file).map(entry => photos.read_text(entry.name))
+  })
+}

@@ -6,6 +6,7 @@ import io
 import system
 import tasks
 import ./keeper { Keeper }
+import ./store { Store }
 import ./tree
 
 // Some changes have no event, such as a new mount or a write from another machine.
@@ -21,6 +22,15 @@ const everywhere: Set<Text> = Set.of([""])
 
 // Watches until the task is canceled.
 pub fn watch(edit keeper: Keeper) {
+  // All that it changes is its own store.
+  claim never uses files except [
+    files.read,
+    Store.add_spare,
+    Store.remove_spare,
+    Store.save_ledger,
+    Store.lock_spares,
+  ]
+
   folder = keeper.store.location.folder
 
   // The watch begins before the first look, so that no file can arrive unseen between the two.
