@@ -76,20 +76,26 @@ fn Keeper.hold(edit self, path: Str, sighting: Sighting) -> Finding? {
 // Judges the files that have been missing for long enough, keeps to the budget, and saves what has
 // changed. Returns false if some of that is left to do soon.
 pub fn Keeper.settle(edit self) -> Bool {
-  @judge(patience: @timing.settle)
-  has_room = @make_room(wait: 0s)
-  @save()
-  has_room and not @ledger.has_missing()
+  @take_stock(patience: @timing.settle, wait: 0s) and not @ledger.has_missing()
 }
 
 // Like `settle`, for every missing file, since nobody will be watching for one to turn up.
 pub fn Keeper.finish(edit self) {
-  @judge(patience: 0s)
-  if not @make_room(wait: 10s) {
+  if not @take_stock(patience: 0s, wait: 10s) {
     Log.line("a restore is under way, so the budget wasn't applied")
+  }
+}
+
+// Returns whether the budget was applied. A deletion is recorded even if that fails.
+fn Keeper.take_stock(edit self, patience: Duration, wait: Duration) -> Bool {
+  @judge(patience)
+  has_room = @make_room(wait) catch e {
+    @save()
+    fail e
   }
 
   @save()
+  has_room
 }
 
 fn Keeper.save(edit self) {

@@ -557,3 +557,15 @@ test "restoring every incident brings back just what was deleted" (steps: [Step;
     stop(process)
   })
 }
+
+test "a deletion is recorded even if a leftover can't be dropped" with scenarios {
+  with_photos(() => {
+    scan_photos()
+    staff.save("mask.tif", "retouched")
+    scan_photos()
+    staff.remove("vases")
+    staff.set_mode(".safetynet/spares", 0o500)
+    expect run_command("scan photos --budget 8K").exit_code == 1
+    expect printed("list photos") == ["1 2 files deleted from vases (9 B)"]
+  })
+}
