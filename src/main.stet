@@ -92,6 +92,10 @@ fn find_incident(damages: [Damage], number: Int) -> Damage {
 }
 
 fn list(store: Store) -> u8 {
+  if not store.is_watched() {
+    Log.line("no watcher is running, so scan to see later deletions")
+  }
+
   report.incidents(read_incidents(store))
   0
 }

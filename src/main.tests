@@ -569,3 +569,12 @@ test "a deletion is recorded even if a leftover can't be dropped" with scenarios
     expect printed("list photos") == ["1 2 files deleted from vases (9 B)"]
   })
 }
+
+test "a list warns that it may be out of date if no watcher is running" with scenarios {
+  with_vases_deleted(() => {
+    expect run_command("list photos").stderr.starts_with("no watcher is running")
+    process = start_watcher()
+    expect run_command("list photos").stderr == ""
+    stop(process)
+  })
+}
