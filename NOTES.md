@@ -37,7 +37,8 @@ Restoring:
 Watching:
 - Regular files and symbolic links are held. Links aren't followed, and anything named `.safetynet` is left out.
 - What can't be read or linked, such as a file on another mount, is logged and shown by `status`. Files in a folder that becomes unreadable don't count as gone.
-- The whole folder is looked through at the start, after lost events and every hour. Only that finds changes that have no event, as in a folder whose path is over 4,095 bytes.
+- The whole folder is looked through at the start and the end, after lost events and every hour. Only that finds changes that have no event, as in a folder whose path is over 4,095 bytes.
+- The count of protected files in `status` can be `--settle` behind, though a new file gets its spare at once.
 - A store has one watcher. It exits with 1 if the folder or the store is moved or removed, and with 0 at SIGINT, SIGTERM or SIGHUP.
 - The store is private. It's refused unless it belongs to this user or to the owner of the folder that it's in.
 - Exit code 1 means a failure or an incomplete restore, and 2 a wrong command line. `scan` and `status` also exit with 1 if something isn't protected, and `status` if no watcher is running.

@@ -34,9 +34,8 @@ pub fn watch(edit keeper: Keeper) {
   folder = keeper.store.location.folder
 
   // The watch begins before the first look, so that no file can arrive unseen between the two.
-  var events = file_watch.watch_tree(folder, [
-    tree.store_name,
-  ]) catch io.Error { reason: :too_many, .. } {
+  var events = file_watch.watch_tree(folder, [tree.store_name]) catch e {
+    if e.reason is not :too_many { fail e }
     fail error.other("there are too many folders to watch. Raise fs.inotify.max_user_watches")
   }
 
@@ -66,11 +65,7 @@ pub fn watch(edit keeper: Keeper) {
     if now >= next_settling { next_settling = settle(edit keeper) }
   }
 
-  last_paths = tasks.uncanceled(forever, () => {
-    changed_paths(edit events, Clock.monotonic()) catch _ { everywhere }
-  })
-
-  finish(edit keeper, last_paths)
+  finish(edit keeper)
 }
 
 // Waits for changes until the deadline, and returns the paths to look at. Fails with `closed` if
@@ -107,13 +102,14 @@ fn settle(edit keeper: Keeper) -> MonotonicTime {
 
 // Records what went with the folder, if the store has outlasted it.
 fn give_up(edit keeper: Keeper) -> error.Error {
-  finish(edit keeper, everywhere) catch e { Log.line("couldn't record the last changes: {e}") }
+  finish(edit keeper) catch e { Log.line("couldn't record the last changes: {e}") }
   error.other("the folder or its store was moved or removed")
 }
 
-fn finish(edit keeper: Keeper, paths: Set<Text>) {
+// It looks everywhere, since any number of events may still be unread.
+fn finish(edit keeper: Keeper) {
   tasks.uncanceled(forever, () => {
-    keeper.look_at(paths)
+    keeper.look_everywhere()
     keeper.finish()
   })
 }

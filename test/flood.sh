@@ -18,4 +18,11 @@ eventually prints '20,000 files deleted from all' list photos
 
 prints 'restored all/20000.tif' restore photos 1
 test "$(ls photos/all | wc -l)" = 20000
+eventually prints 'protected: 20,000 files' status photos
+
+# A watcher that's told to stop with events unread still records the whole incident.
+kill -STOP "$watcher"
+rm -r photos/all
+kill -CONT "$watcher"
 stop_watcher
+prints '20,000 files deleted from all' show photos 2
