@@ -29,7 +29,7 @@ Space:
 - A file that has a hard link elsewhere, as in a `cp -al` snapshot or another store, is "moved out" and is never dropped.
 
 Restoring:
-- Files come back at the paths they last had. Of two that had one path, the later gets it. A file gets back its other names that were removed within a minute, where they're free.
+- Files come back at the paths they last had. Of two that had one path, the later gets it. A file gets back its other names that were removed within a minute, where they're free. A name that went within 10 s of a new one was moved, and stays gone.
 - Deleted folders come back with their owner, group and mode, but not their times or own ACLs. Empty ones come back if they went with a folder that had files.
 - If a file or a symbolic link has a folder's name, the contents go in `NAME (restored)`.
 - A restore goes on past a file that it can't place, and can be run again.

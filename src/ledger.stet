@@ -33,6 +33,7 @@ pub data Record {
   arrived: Moment?,
   former: LostName? = none,      // the last name that it lost before the one in `state`
   aliases: List<LostName> = [],  // names that were lately removed while it had others
+  linked_at: Moment? = none,     // when it last got an extra name
 }
 
 pub data Incident {
@@ -155,6 +156,9 @@ fn Ledger.remove_entry(edit self, path: Text, now: Moment) {
 // How far apart a file's names can be removed, and still be restored together.
 const alias_memory = 1m
 
+// A move's new name may be seen this long before its old one goes, as when it's made by a link.
+const longest_move = 10s
+
 fn Ledger.remove_name(edit self, id: FileId, path: Text, now: Moment) {
   edit record = @records.get(id) else panic("a file with a name has a record")
   :named(count) = record.state else panic("a file with a name is recorded as named")
@@ -165,7 +169,8 @@ fn Ledger.remove_name(edit self, id: FileId, path: Text, now: Moment) {
   } else {
     record.state = :named(count - 1)
     record.former = name
-    record.aliases.push(name)
+    was_moved = record.linked_at is some(linked) and is_within(linked, now, longest_move)
+    if not was_moved { record.aliases.push(name) }
   }
 }
 
@@ -183,7 +188,8 @@ fn Ledger.add_name(edit self, id: FileId, path: Text, modified: Moment, now: Mom
 
   match record.state {
     :named(count) => {
-      _ = record.aliases.pop()  // That name was moved here, and not deleted.
+      // If it has just lost a name, that one was moved here, and not deleted.
+      if record.aliases.pop() is none and @has_looked { record.linked_at = now }
       record.state = :named(count + 1)
     }
     :missing(name) => record = Record { ..record, state: :named(1), former: name }

@@ -578,3 +578,15 @@ test "a list warns that it may be out of date if no watcher is running" with sce
     stop(process)
   })
 }
+
+test "a file that was moved by a link and a removal doesn't get its old name back" with scenarios {
+  while_watching(() => {
+    staff.link("mask.tif", "vases/mask.tif")
+    wait(1s)
+    staff.remove("mask.tif")
+    wait(1s)
+    staff.remove("vases/mask.tif")
+    wait(5s)
+    expect printed("restore photos 1") == ["restored vases/mask.tif"]
+  })
+}

@@ -36,5 +36,6 @@ start_watcher
 rm -r photos/ann photos/bo photos/cy
 eventually prints '3 files deleted' list photos
 prints restored restore photos "$(cut -d ' ' -f 1 out)"
+test "$(wc -l < out)" = 3
 test "$(cat photos/*/a/photo.tif | tr -d '\n')" = annbocy
 stop_watcher
