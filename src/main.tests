@@ -590,3 +590,94 @@ test "a file that was moved by a link and a removal doesn't get its old name bac
     expect printed("restore photos 1") == ["restored vases/mask.tif"]
   })
 }
+
+const in_2020 = Moment.from_ms(1_590_000_000_200)
+const in_2024 = Moment.from_seconds(1_710_000_000)
+
+// A camera named these, so another shoot's photographs have the same names.
+fn with_shoot(scene: fn()) {
+  scenarios.run(main, autostart: false, () => {
+    staff.create("mask.tif", "mask")
+    for number in 1..=3 {
+      staff.copy_in("vases/IMG_{number}.tif", "old {number}", in_2020)
+    }
+
+    scene()
+  })
+}
+
+fn while_watching_shoot(scene: fn()) {
+  with_shoot(() => {
+    process = start_watcher()
+    scene()
+    stop(process)
+  })
+}
+
+fn leftover_paths() -> List<Text> {
+  lines = printed("leftovers photos").filter(line => line != "no leftovers")
+  lines.map(line => copy line.words().list()[1])
+}
+
+fn expect_first_photograph_deleted() {
+  expect printed("list photos") == ["1 1 file deleted from vases (5 B)"]
+  expect printed("show photos 1")[1] == "deleted: vases/IMG_1.tif (5 B)"
+}
+
+fn expect_first_photograph_saved() {
+  expect printed("list photos") == ["no incidents"] and leftover_paths() == ["vases/IMG_1.tif"]
+}
+
+test "a photograph that's replaced by one with another old date is deleted" with scenarios {
+  while_watching_shoot(() => {
+    if each(true, false) {
+      staff.move_in("vases/IMG_1.tif", "card 1", in_2024)
+    } else {
+      staff.remove("vases/IMG_1.tif")
+      staff.copy_in("vases/IMG_1.tif", "card 1", in_2024)
+    }
+
+    wait(5s)
+    expect_first_photograph_deleted()
+    expect leftover_paths().is_empty()
+  })
+}
+
+test "a batch rename that gives two new photographs one name deletes the first" with scenarios {
+  while_watching_shoot(() => {
+    for day in 1..=2 {
+      staff.copy_in("new/IMG_{day}.tif", "card {day}", in_2024 + 24h * day)
+    }
+
+    wait(5s)
+    staff.move("new/IMG_1.tif", "new/1987.12.tif")
+    wait(1s)
+    staff.move("new/IMG_2.tif", "new/1987.12.tif")
+    wait(5s)
+    expect printed("list photos") == ["1 1 file deleted from new (6 B)"]
+    expect printed("restore photos 1").size == 1
+    expect staff.contents("new/1987.12 (restored).tif") == "card 1"
+  })
+}
+
+test "a save that keeps the photograph's date makes no incident" with scenarios {
+  while_watching_shoot(() => {
+    staff.copy_in("vases/tagged", "tagged", in_2020)
+    staff.move("vases/tagged", "vases/IMG_1.tif")
+    wait(5s)
+    expect_first_photograph_saved()
+  })
+}
+
+test "a scan tells a replaced photograph from one that was saved since the last scan"
+    with scenarios {
+  with_shoot(() => {
+    scan_photos()
+    staff.move_in("vases/IMG_1.tif", "card 1", in_2024)
+    staff.save("vases/IMG_2.tif", "retouched")
+    wait(1h)
+    scan_photos()
+    expect_first_photograph_deleted()
+    expect leftover_paths() == ["vases/IMG_2.tif"]
+  })
+}

@@ -1,7 +1,8 @@
 // What the museum's staff do to the folder "photos", on a scenario's simulated machine.
 import file_details
 import io
-import server/scenarios { main_host }
+import system
+import server/scenarios { main_host, wait }
 
 pub fn in_photos<R: Owned>(action: fn(io.Folder) -> R fails io.Error) -> R {
   main_host().run_function(() => {
@@ -60,4 +61,25 @@ pub fn all_contents() -> List<Text> {
     entries = photos.walk("", folder => folder != ".safetynet")
     entries.filter(entry => entry.stat.kind is :file).map(entry => photos.read_text(entry.name))
   })
+}
+
+pub fn set_date(path: Str, date: Moment) {
+  in_photos(photos => file_details.set_metadata(photos, path, modified: system.FileTime.of(date)))
+}
+
+// Moves a file in from a camera's card, on top of any that has the name.
+pub fn move_in(path: Str, contents: Str, date: Moment) {
+  in_photos(photos => {
+    card = io.Folder.open_or_create("card")
+    card.save("item", contents)
+    file_details.set_metadata(card, "item", modified: system.FileTime.of(date))
+    card.rename("item", path, into: photos)
+  })
+}
+
+// Copies a file in as `cp -p` does, which gives it its date last.
+pub fn copy_in(path: Str, contents: Str, date: Moment) {
+  create(path, contents)
+  wait(100ms)
+  set_date(path, date)
 }
