@@ -548,10 +548,7 @@ test "restoring every incident brings back just what was deleted" (steps: [Step;
       wait(2m)
     }
 
-    for line in printed("list photos") {
-      if line != "no incidents" { _ = printed("restore photos {line.cut(' ').0}") }
-    }
-
+    restore_everything()
     for place, text in present { expect staff.contents(place.path) == text }
     expect staff.all_contents().sorted() == (present.values() + deleted).sorted()
     stop(process)
@@ -679,5 +676,100 @@ test "a scan tells a replaced photograph from one that was saved since the last 
     scan_photos()
     expect_first_photograph_deleted()
     expect leftover_paths() == ["vases/IMG_2.tif"]
+  })
+}
+
+fn restore_everything() {
+  for line in printed("list photos") {
+    if line != "no incidents" { _ = printed("restore photos {line.cut(' ').0}") }
+  }
+}
+
+// The date of a file that takes a photograph's name.
+type Dating = from_now(Duration) | from_original(Duration)
+
+fn Dating.date(self) -> Moment {
+  match self {
+    :from_now(offset) => Clock.now() + offset
+    :from_original(offset) => in_2020 + offset
+  }
+}
+
+// The original's date is 200 ms into its second.
+const dates_of_saves: [Dating] = [:from_now(-55s), :from_now(55s), :from_original(700ms)]
+const other_dates: [Dating] = [:from_now(-65s), :from_now(65s), :from_original(-300ms)]
+
+type Takeover = move_in | rename_over | remove_first | set_aside | link_aside | keep_backup
+
+// What happens to the newcomer before the old file is judged.
+type Sequel = stays | is_saved | is_replaced
+
+test "however its name is taken, a photograph is in an incident unless the date shows a save"
+    with scenarios {
+  takeover = each(Takeover.all)
+  dating = each(dates_of_saves + other_dates)
+  sequel = each(Sequel.all)
+  path = "vases/IMG_1.tif"
+  with_photos(() => {
+    is_new = each(true, false)
+    if is_new { scan_photos() }
+    staff.copy_in(path, "original", in_2020)
+    process = start_watcher()
+    match takeover {
+      :move_in => {}
+      :rename_over => staff.copy_in("import.tif", "newcomer", dating.date())
+      :remove_first => staff.remove(path)
+      :set_aside => staff.move(path, "aside")
+      :link_aside => staff.link(path, "aside")
+      :keep_backup => staff.move(path, "{path}~")
+    }
+
+    wait(300ms)
+    match takeover {
+      :move_in | :link_aside => staff.move_in(path, "newcomer", dating.date())
+      :rename_over => staff.move("import.tif", path)
+      :remove_first | :set_aside | :keep_backup => staff.copy_in(path, "newcomer", dating.date())
+    }
+
+    wait(300ms)
+    staff.remove("aside")
+    match sequel {
+      :stays => {}
+      :is_saved => staff.save(path, "third")
+      :is_replaced => staff.move_in(path, "third", in_2024)
+    }
+
+    wait(5m)
+    staff.remove("{path}~")
+    wait(5s)
+    restore_everything()
+    expect staff.all_contents().has("original") == other_dates.has(dating)
+    expect staff.all_contents().has("newcomer") == (sequel != :is_saved)
+    stop(process)
+  })
+}
+
+type Lapse = stopped | killed | paused
+
+test "however late it's noticed, a file is a save just if it's dated since the last look"
+    with scenarios {
+  lapse = each(Lapse.all)
+  with_shoot(() => {
+    var process = start_watcher()
+    match lapse {
+      :stopped => stop(process)
+      :killed => process.signal(:kill)
+      :paused => process.signal(:stop)
+    }
+
+    wait(10s)
+    staff.move_in("vases/IMG_1.tif", "card 1", Clock.now() + each(-15s, 32m))
+    staff.move_in("vases/IMG_2.tif", "card 2", each(Clock.now() - 5s, in_2020))
+    wait(30m)
+    if lapse is :paused { process.signal(:cont) } else { process = start_watcher() }
+    wait(5s)
+    expect_first_photograph_deleted()
+    expect leftover_paths() == ["vases/IMG_2.tif"]
+    stop(process)
   })
 }
