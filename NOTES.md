@@ -1,9 +1,7 @@
 # Notes
 
 ## Open questions
-- **Is a file that's moved out of the folder "moved" or "deleted"?** It may have gone to a trash that will be emptied, so it's held and can be restored with its incident. It's listed as "moved out", and as "deleted" only once its last other name has gone.
-- **What if one incident is too big for the budget?** Part of an irreplaceable set is better than none, so files are dropped one at a time, and the incident says how many it has lost.
-- **What if a name got a new file while no watcher ran?** A save can't be told from a deletion and an unrelated new file. It counts as a save, which is far more common.
+- **Does the rule on dates apply to an editor's backups?** Taken to the letter it would make incidents of ordinary saves, so it yields in two cases. A backup such as `a.tif~` may be replaced by the next backup, which has an old date. And while a backup is kept, the new version may be written to again, if its date showed a save when it took the name.
 
 ## Rules that must always hold
 1. A file that still has a name in the watched folder is never listed as deleted.
@@ -13,18 +11,23 @@
 5. Restoring an incident brings back every file of it that's still held.
 6. A crash or a power cut never loses a file that was held.
 7. Watching never writes to, renames or removes a file in the watched folder.
+8. A photograph that was replaced by a file with some other old date is in an incident.
+9. An ordinary save makes no incident.
 
 ## Other rules
 Saves and deletions:
 - A file that loses its last name is judged after `--settle` (2 s), or up to twice that, and is listed from then on. Stopping the watcher judges it at once.
-- It was replaced by a save if a file that arrived or was written in the last minute took its name, and is still in the folder. An older file that's moved on top of it deletes it.
-- An original that's renamed, replaced and removed within `--settle` is a leftover. So is a backup such as `a.tif~`, while a file has its old name.
-- An editor's own file (`.swp`, `.tmp`, `~$…` and the others in src/verdict.stet) is a leftover if it arrived in the last day and its folder remains. Any other short-lived file is a deletion.
+- It was replaced by a save if a file that arrived or was written in the last minute took its name and is still in the folder, and the dates allow it, as README.md says. Any other file that's moved on top of it deletes it.
+- If several files take a name in turn, each is judged by the date of the next.
+- The minute is also stretched back to the last look if the watcher was suspended, and to the last look through the whole folder for a change that has no event. A store that has recorded no look uses the time when its ledger was saved.
+- An original that's renamed, replaced and removed within `--settle` is a leftover. So is a backup such as `a.tif~`, while a file has its old name. Both are deletions if the date of the file that took the name rules out a save.
+- An editor's own file (`.swp`, `.tmp`, `~$…` and the others in src/verdict.stet) is a leftover if it arrived in the last day and its folder remains, unless a file with some other date replaced it. Any other short-lived file is a deletion.
+- A file that's moved out of the folder is held, and can be restored with its incident. It's listed as "moved out", and as "deleted" only once its last other name has gone.
 - A pause of more than `--gap` (30 s) starts a new incident. Deletions while no watcher ran are dated when they're noticed.
 
 Space:
 - The budget counts the disk blocks, and at least 4 KiB, of each leftover and deleted file that has no other name. It's remembered from run to run, and is 10G at first. Units are powers of 1,024.
-- Among leftovers, and then among deletions, a file that's larger than the whole budget goes first, and then the oldest. Each dropped deletion is logged. An incident with nothing left isn't listed.
+- Among leftovers, and then among deletions, a file that's larger than the whole budget goes first, and then the oldest. Files go one at a time, even if their incident is over the budget by itself. Each dropped deletion is logged, and its incident says how many it has lost. An incident with nothing left isn't listed.
 - When the disk has less than `--keep-free` (500M) left, leftovers are dropped, but never deletions. On a full disk new incidents can't be recorded until there's room, though their files stay held.
 - A file that has a hard link elsewhere, as in a `cp -al` snapshot or another store, is "moved out" and is never dropped.
 

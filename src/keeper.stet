@@ -3,12 +3,13 @@ import io
 import system
 import ./budget
 import ./holder { Holder }
-import ./ledger { Finding, Ledger, Timing }
+import ./ledger { Finding, Ledger, Subject, Timing }
 import ./lost_folders { Access }
 import ./names
 import ./store { Store }
 import ./survey
 import ./tree { Inode, Sighting }
+import ./verdict { Period }
 
 pub type Keeper {
   pub readonly store: Store,
@@ -17,6 +18,7 @@ pub type Keeper {
   keep_free: Size,
   holder: Holder,
   lock: io.Lock,
+  last_sweep: Moment,  // Changes that have no event have been seen up to this time.
   has_unsaved_changes: Bool = true,
 }
 
@@ -32,13 +34,28 @@ pub fn Keeper.start(
   holder = Holder.load(store, ledger.last_id)
   now = Clock.now()
   for id in holder.held_ids() { ledger.adopt(id, now) }
-  Keeper { store, ledger, timing, keep_free, holder, lock }
+
+  // An older ledger doesn't tell of its last look, but it was saved just after it.
+  last_sweep = ledger.last_look else store.ledger_saved_at() else now
+  Keeper { store, ledger, timing, keep_free, holder, lock, last_sweep }
 }
 
-pub fn Keeper.look_everywhere(edit self) { @look_at(Set.of([""])) }
+// Finds the changes that no event has told of.
+pub fn Keeper.look_everywhere(edit self) {
+  since = replace(edit @last_sweep, Clock.now())
+  @look(Set.of([""]), since)
+}
+
+// Looks where events say that something has changed since the last look, which may be nowhere.
+pub fn Keeper.look_at(edit self, paths: Set<Text>) {
+  @look(paths, since: @ledger.last_look else @last_sweep)
+}
 
 // Holds every file at or below these paths, and notes which names have gone from there.
-pub fn Keeper.look_at(edit self, paths: Set<Text>) {
+fn Keeper.look(edit self, paths: Set<Text>, since: Moment) {
+  @ledger.last_look = Clock.now()
+  if paths.is_empty() { return }
+
   scopes = paths.keys().filter(path => not names.is_below_any(path, paths))
   var found = List<(Text, Finding)>()
   for scope in scopes {
@@ -52,7 +69,7 @@ pub fn Keeper.look_at(edit self, paths: Set<Text>) {
     }
   }
 
-  @ledger.update(scopes, found, Clock.now())
+  @ledger.update(scopes, found, Period { since, until: Clock.now() })
   @has_unsaved_changes = true
 }
 
@@ -88,8 +105,10 @@ pub fn Keeper.finish(edit self) {
 
 // Returns whether the budget was applied. A deletion is recorded even if that fails.
 fn Keeper.take_stock(edit self, patience: Duration, wait: Duration) -> Bool {
-  @judge(patience)
-  has_room = @make_room(wait) catch e {
+  has_room = {
+    @judge(patience)
+    @make_room(wait)
+  } catch e {
     @save()
     fail e
   }
@@ -129,10 +148,22 @@ fn Keeper.make_room(edit self, wait: Duration) -> Bool {
 fn Keeper.judge(edit self, patience: Duration) {
   if not @ledger.has_missing() { return }
   @has_unsaved_changes = true
+  judgment = @ledger.judge_missing(@timing, patience, Clock.now(), file => date_of(@store, file))
   var counts = Map<Int, Int>()
-  for incident in @ledger.judge_missing(@timing, patience, Clock.now()) {
-    counts.increment(incident)
+  for incident in judgment.joined { counts.increment(incident) }
+  for incident, count in counts { Log.line("incident {incident}: {count} gone") }
+  if judgment.failure is some(cause) { fail cause }
+}
+
+// Returns none if the file has gone, or is in a folder that can't be read.
+fn date_of(store: Store, file: Subject) -> Moment? {
+  modified = match file {
+    :spare(id) => store.spare(id)?.modified
+    :path(path) => (store.top.stat(path)?.modified) catch e {
+      if not tree.means_absent(e.reason) and e.reason is not :denied { fail e }
+      none
+    }
   }
 
-  for incident, count in counts { Log.line("incident {incident}: {count} gone") }
+  (try modified).moment()
 }

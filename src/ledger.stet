@@ -2,11 +2,13 @@
 // what's on the disk and not which events led there, so a missed event or a restart needs no code
 // of its own.
 import bytes { Bytes }
+import io
 import sorted { SortedMap }
+import ./heirs { Heir, Heirs }
 import ./lost_folders { Access, LostFolders }
 import ./names
 import ./store { DamagedLedger, FileId, Store }
-import ./verdict { Evidence, LostName, Succession, is_within }
+import ./verdict { Evidence, LostName, Period, Replacement, Succession, is_within }
 
 pub data Timing {
   settle: Duration,  // how long a missing file has to turn up or be replaced
@@ -57,6 +59,8 @@ pub type Ledger {
   last_incident: Int = 0,
   successors: Map<Text, Successor> = Map(),
   has_looked: Bool = false,
+  heirs: Heirs = Heirs.new(),
+  pub last_look: Moment? = none,  // when it began
 }
 
 pub Ledger is Bytes { is_saved = true }
@@ -85,8 +89,9 @@ fn Ledger.arrival(self, now: Moment) -> Moment? {
 }
 
 // Replaces what's known of each of `scopes`, and of everything below it, with what was `found`
-// there. No scope may be inside another.
-pub fn Ledger.update(edit self, scopes: [Text], found: [(Text, Finding)], now: Moment) {
+// there. Whatever has changed did so during `period`. No scope may be inside another.
+pub fn Ledger.update(edit self, scopes: [Text], found: [(Text, Finding)], period: Period) {
+  now = period.until
   var present = Map<Text, FileId?>(), unreadable = Set<Text>()
   for (path, finding) in found {
     match finding {
@@ -109,9 +114,15 @@ pub fn Ledger.update(edit self, scopes: [Text], found: [(Text, Finding)], now: M
 
   for (path, finding) in found {
     match finding {
-      :file(id, modified) => if @file_at(path) != id { @add_name(id, path, modified, now) }
+      :file(id, modified) => {
+        if @file_at(path) != id { @add_name(id, path, modified, now) }
+        @heirs.note_holder(path, id, modified, period)
+      }
       :folder(access) => @add_folder(path, access, now)
-      :unheld(reason, modified) => @add_unheld(path, reason, modified, now)
+      :unheld(reason, modified) => {
+        @add_unheld(path, reason, modified, now)
+        @heirs.note_holder(path, none, modified, period)
+      }
       :unreadable(reason) => _ = @problems.put(path, reason)
     }
   }
@@ -163,6 +174,7 @@ fn Ledger.remove_name(edit self, id: FileId, path: Text, now: Moment) {
   edit record = @records.get(id) else panic("a file with a name has a record")
   :named(count) = record.state else panic("a file with a name is recorded as named")
   name = LostName { path, at: now }
+  @heirs.note_loss(id, path)
   record.aliases.retain(alias => is_within(alias.at, now, alias_memory))
   if count == 1 {
     record.state = :missing(name)
@@ -204,14 +216,22 @@ fn Ledger.add_name(edit self, id: FileId, path: Text, modified: Moment, now: Mom
 
 pub fn Ledger.has_missing(self) -> Bool { @records.any((_, record) => record.state is :missing(_)) }
 
-// Judges the files that have been missing for at least `patience`. Returns the incident of each one
-// that was a deletion.
+pub type Subject = spare(FileId) | path(Text)
+
+pub data Judgment {
+  joined: List<Int> = [],     // the incident of each file that was a deletion
+  failure: io.Error? = none,  // why some file was left for next time
+}
+
+// Judges the files that have been missing for at least `patience`. `date_of` reads a file's
+// modification time as it is now, since a copy gets its date last.
 pub fn Ledger.judge_missing(
   edit self,
   timing: Timing,
   patience: Duration,
   now: Moment,
-) -> List<Int> {
+  date_of: fn(Subject) -> Moment? fails io.Error,
+) -> Judgment {
   var due = @records.filter_map((id, record) => {
     :missing(name) = record.state else return none
     if (now - name.at).abs() >= patience { (id, copy name) } else { none }
@@ -219,38 +239,90 @@ pub fn Ledger.judge_missing(
 
   due.sort_by(((_, name)) => name.at)
 
-  var joined = List<Int>()
+  var judgment = Judgment {}
   for (id, name) in due {
-    state: State = match verdict.judge(@evidence(@records[id], name), timing.settle) {
+    evidence = @evidence(id, name, now, date_of) catch e {
+      judgment.failure = e
+      continue
+    }
+
+    state: State = match verdict.judge(evidence, timing.settle) {
       :leftover(path) => :leftover(LostName { path, at: name.at })
       :deleted => :lost(name, @join_incident(name.at, timing.gap))
     }
 
-    if state is :lost(_, incident) { joined.push(incident) }
+    if state is :lost(_, incident) { judgment.joined.push(incident) }
     @records[id].state = state
   }
 
   // A file that's still missing may have lost its former name up to two settling times ago.
   @successors.retain((_, successor) => is_within(successor.at, now, timing.settle * 2))
-  joined
+  judgment
 }
 
-fn Ledger.evidence(self, record: Record, last: LostName) -> Evidence {
+fn Ledger.evidence(
+  self,
+  id: FileId,
+  last: LostName,
+  now: Moment,
+  date_of: fn(Subject) -> Moment? fails io.Error,
+) -> Evidence {
+  record = @records[id]
   folder: Text = names.split(last.path).0
   Evidence {
     last,
-    last_succession: @succession(last.path),
+    last_succession: @succession(id, last, last.at, now, date_of),
     former: record.former,
-    former_succession: record.former.map(former => @succession(former.path)) else :vacant,
+    former_succession: match record.former {
+      some(former) => @succession(id, former, last.at, now, date_of)
+      none => :vacant
+    },
     arrived: record.arrived,
     is_folder_gone: not folder.is_empty() and @entries.get(folder) is not some(:folder(_)),
   }
 }
 
-fn Ledger.succession(self, path: Text) -> Succession {
+// What has become of one of the names of a file that lost the last of them at `removed`.
+fn Ledger.succession(
+  self,
+  id: FileId,
+  name: LostName,
+  removed: Moment,
+  now: Moment,
+  date_of: fn(Subject) -> Moment? fails io.Error,
+) -> Succession {
+  apparent = @apparent_succession(name.path)
+
+  // An older store has no heirs, so the file that has the name now stands in.
+  heir = @heirs.find(id, name.path)
+    else Heir { id: none, took_name: Period { since: name.at, until: now }, early_date: now }
+  is_heir_here = heir.id is some(heir_id) and @is_named(heir_id)
+  if apparent is :vacant and not is_heir_here { return :vacant }
+
+  // A run may have dropped it, and then failed to record that.
+  old_date = date_of(:spare(id)) else return apparent
+
+  // If the heir has been dropped since, a later version has the name.
+  heir_date = if heir.id is some(heir_id) { date_of(:spare(heir_id)) } else { none }
+  new_date = heir_date else date_of(:path(name.path)) else return :taken
+  replacement = Replacement {
+    old_date,
+    new_date,
+    early_date: heir.early_date,
+    took_name: heir.took_name,
+    removed,
+  }
+
+  if replacement.is_dated_as_save() { apparent } else { :displaced }
+}
+
+fn Ledger.is_named(self, id: FileId) -> Bool { @records.get(id)?.state is some(:named(_)) }
+
+// What seems to have become of a name, before any dates are compared.
+fn Ledger.apparent_succession(self, path: Text) -> Succession {
   if @successors.get(path) is some(successor) {
     is_still_here = match successor.id {
-      some(id) => @records.get(id)?.state is some(:named(_))
+      some(id) => @is_named(id)
       none => @problems.has(path)
     }
 
@@ -281,7 +353,8 @@ pub fn Ledger.forget(edit self, ids: [FileId]) {
   for edit incident in @incidents { incident.dropped += dropped.get(incident.number) else 0 }
 }
 
-// Forgets the incidents and folders whose files have all been restored or dropped.
+// Forgets the incidents and folders whose files have all been restored or dropped, and the evidence
+// that no verdict will need.
 pub fn Ledger.tidy(edit self, now: Moment) {
   var standing = Set<Int>(), paths = List<Text>()
   for _, record in @records {
@@ -294,4 +367,14 @@ pub fn Ledger.tidy(edit self, now: Moment) {
 
   @incidents.retain(incident => standing.has(incident.number))
   @lost_folders.keep_for(paths, now)
+  @heirs.retain((id, path) => @records.get(id) is some(record) and record.may_be_judged_by(path))
+}
+
+fn Record.may_be_judged_by(self, path: Text) -> Bool {
+  is_former = @former is some(former) and former.path == path
+  match @state {
+    :named(_) => is_former
+    :missing(last) => is_former or last.path == path
+    :leftover(_) | :lost(_, _) => false
+  }
 }

@@ -13,12 +13,17 @@ fn Scene.new() -> Scene {
 
 fn Scene.see(edit self, scope: Text, files: [(Str, Int)]) {
   found = files.map(((path, id)) => (copy path, Finding.file(FileId(id), Moment.epoch())))
-  @ledger.update([scope], found, @now)
+  @update([scope], found)
 }
 
+fn Scene.update(edit self, scopes: [Text], found: [(Text, Finding)]) {
+  @ledger.update(scopes, found, Period { since: @now, until: @now })
+}
+
+// Every file has the same date here, so no date rules out a save.
 fn Scene.wait(edit self, time: Duration) {
   @now += time
-  _ = @ledger.judge_missing(timing, timing.settle, @now)
+  _ = @ledger.judge_missing(timing, timing.settle, @now, _ => Moment.epoch())
 }
 
 fn Scene.fate(self, id: Int) -> Text {
@@ -65,7 +70,7 @@ test "a save is still a save if its new version can't be held" {
     ("a", :unheld("denied", scene.now)),
     ("b", :unheld("denied", scene.now - 1h)),
   ]
-  scene.ledger.update(["a", "b"], found, scene.now)
+  scene.update(["a", "b"], found)
   scene.wait(2s)
   expect scene.fate(1) == "leftover of a" and scene.fate(2) == "b in 1"
 }
@@ -105,7 +110,7 @@ test "a deletion is still judged after the clock is set back" {
 
 test "files in a folder that can't be read aren't lost" {
   var scene = Scene.new()
-  scene.ledger.update(["c"], [("c", :unreadable("denied"))], scene.now)
+  scene.update(["c"], [("c", :unreadable("denied"))])
   scene.wait(2s)
   expect scene.fate(3) == "named" and scene.ledger.problems.keys() == ["c"]
   scene.see("c", [("c/d", 3)])
@@ -152,4 +157,13 @@ test "a file counts as named exactly while the disk has a name for it" (steps: L
       expect recorded == disk.count((_, holder) => holder == id)
     }
   }
+}
+
+test "a date that can't be read puts off that file's verdict, and no other" {
+  var scene = Scene.new()
+  scene.see("", [("a", 4), ("c/d", 3)])
+  judgment = scene.ledger.judge_missing(timing, 0s, scene.now, _ => fail io.error("a", :other))
+  expect judgment.failure is not none and scene.fate(1) == "missing" and scene.fate(2) == "b in 1"
+  scene.wait(2s)
+  expect scene.fate(1) == "leftover of a"
 }

@@ -773,3 +773,33 @@ test "however late it's noticed, a file is a save just if it's dated since the l
     stop(process)
   })
 }
+
+test "saves that keep a backup make no incident, even if the new version is written to later"
+    with scenarios {
+  while_watching_shoot(() => {
+    for number in 1..=3 {
+      staff.move("vases/IMG_1.tif", "vases/IMG_1.tif~")
+      staff.create("vases/IMG_1.tif", "version {number}")
+      wait(10m)
+      staff.set_date("vases/IMG_1.tif", Clock.now())
+      wait(10m)
+    }
+
+    staff.remove("vases/IMG_1.tif~")
+    wait(5s)
+    expect printed("list photos") == ["no incidents"] and leftover_paths().size == 3
+  })
+}
+
+test "a quiet spell doesn't stretch the minute, even if the watcher then stops" with scenarios {
+  with_shoot(() => {
+    process = start_watcher()
+    wait(30m)
+    process.signal(:stop)
+    staff.move_in("vases/IMG_1.tif", "card 1", Clock.now() - 65s)
+    process.signal(:term)
+    process.signal(:cont)
+    expect process.wait_for_exit(5s) == 0
+    expect_first_photograph_deleted()
+  })
+}

@@ -110,6 +110,8 @@ pub fn Store.read_ledger(self) -> List<u8>? {
   copy saved[4..]
 }
 
+pub fn Store.ledger_saved_at(self) -> Moment? { (try @home.stat("ledger")).modified.moment() }
+
 // The spares are synced first, so that the ledger never tells of one that a power cut has lost.
 pub fn Store.save_ledger(self, contents: [u8]) {
   @spares.sync()

@@ -4,11 +4,15 @@ import ./names
 
 pub data LostName { path: Text, at: Moment }
 
+// When a change happened, as nearly as is known: after one look at the disk, and by another.
+pub data Period { since: Moment, until: Moment }
+
 // What has become of a name since a file lost it.
 pub type Succession =
   | vacant
-  | taken  // Some other file has it.
-  | saved  // A newly written file took it, and that file is still in the watched folder.
+  | taken      // Some other file has it.
+  | saved      // A newly written file took it, and that file is still in the watched folder.
+  | displaced  // The file that took it has a date that no save would give it.
 
 // What's known of a file that has lost its last name in the watched folder.
 pub data Evidence {
@@ -47,17 +51,36 @@ pub fn judge(evidence: Evidence, settle: Duration) -> Verdict {
     result is :deleted
   }
 
+  // A photograph that was displaced is a deletion, however new it is and whatever it was called.
+  claim if evidence.last_succession is :displaced
+      and not is_scratch_name(names.split(evidence.last.path).1) {
+    result is :deleted
+  }
+
+  // Setting it aside first, even as a backup, makes no difference.
+  claim if evidence.former is not none
+      and evidence.former_succession is :displaced
+      and evidence.last_succession is not :saved {
+    result is :deleted
+  }
+
   last = evidence.last
   if evidence.last_succession is :saved { return :leftover(last.path) }
 
   is_scratch = is_scratch_name(names.split(last.path).1) and not evidence.is_folder_gone
+  is_displaced = evidence.last_succession is :displaced
 
   // Many editors rename the original, write the new version, and then remove the original.
   if evidence.former is some(former) {
+    if evidence.former_succession is :displaced { return :deleted }
     was_just_saved = evidence.former_succession is :saved and is_within(former.at, last.at, settle)
     is_backup = is_scratch and evidence.former_succession is not :vacant
-    if was_just_saved or is_backup { return :leftover(former.path) }
+    if (was_just_saved and not is_displaced) or is_backup { return :leftover(former.path) }
   }
+
+  // Others copy it, with its date, in place of the last save's backup.
+  is_copied_backup = evidence.former is none and last.path.ends_with("~")
+  if is_displaced and not is_copied_backup { return :deleted }
 
   is_recent = evidence.arrived is some(arrived) and is_within(arrived, last.at, editing_session)
   if is_scratch and is_recent { :leftover(last.path) } else { :deleted }
@@ -68,6 +91,38 @@ pub fn judge(evidence: Evidence, settle: Duration) -> Verdict {
 pub fn is_newly_written(arrived: Moment?, modified: Moment, now: Moment) -> Bool {
   arrived is some(first_seen)
     and (is_within(first_seen, now, newly_written) or is_within(modified, now, newly_written))
+}
+
+// A file that lost a name, and the newcomer that took it. A date is a modification time.
+pub data Replacement {
+  old_date: Moment,
+  new_date: Moment,
+  early_date: Moment,  // the newcomer's, just after it took the name
+  took_name: Period,
+  removed: Moment,  // when the old file lost its last name
+}
+
+// Whether the newcomer's date is one that a save would give it.
+pub fn Replacement.is_dated_as_save(self) -> Bool {
+  // An ordinary save passes, whether it keeps the date or not, and however late it's noticed.
+  claim if @new_date == @old_date or @took_name.since <= @new_date <= @took_name.until { result }
+
+  // A file with some other old date doesn't, and nor does one from the future.
+  claim if (@new_date - @old_date).abs() >= 1s {
+    is_old = @new_date < min(@took_name.since - 1s, @took_name.until - 1m)
+    is_future = @new_date > max(@took_name.until + 1m, @removed)
+    if is_old or is_future { not result }
+  }
+
+  // While the old file lingers as a backup, the version that was saved may be written to again.
+  @fits(@new_date) or (@fits(@early_date) and @took_name.until <= @new_date <= @removed)
+}
+
+// Whole seconds are compared with `since` too, as a disk's clock is coarser than the program's.
+fn Replacement.fits(self, date: Moment) -> Bool {
+  date.seconds() == @old_date.seconds()
+    or is_within(date, @took_name.until, newly_written)
+    or (@took_name.since.seconds() <= date.seconds() and date <= @took_name.until)
 }
 
 // The order is ignored, so that a clock that's set back doesn't make everything recent.

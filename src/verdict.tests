@@ -43,3 +43,12 @@ test "a file is newly written if it has just arrived or has just been written to
   expect not is_newly_written(at(-1h), at(9000h), at(0s))  // The camera's clock was wrong.
   expect not is_newly_written(none, at(0s), at(0s))
 }
+
+test "a displaced file is a deletion, unless it's an editor's backup that the next one replaced" {
+  evidence = Evidence { last: lost("a.tif~", 0s), last_succession: :displaced, arrived: at(-1h) }
+  renamed = Evidence { ..evidence, former: lost("a.tif", 0s), former_succession: :saved }
+  expect judge(evidence, 2s) == :leftover("a.tif~") and judge(renamed, 2s) == :leftover("a.tif")
+  expect judge(Evidence { ..evidence, last: lost("a.tmp", 0s) }, 2s) == :deleted
+  expect judge(Evidence { ..renamed, last: lost("b.tif", 0s) }, 2s) == :deleted
+  expect judge(Evidence { ..renamed, former_succession: :vacant }, 2s) == :deleted
+}

@@ -5,6 +5,7 @@ import file_watch { TreeWatch }
 import io
 import system
 import tasks
+import unix { Change }
 import ./keeper { Keeper }
 import ./store { Store }
 import ./tree
@@ -44,7 +45,7 @@ pub fn watch(edit keeper: Keeper) {
   Log.line("watching {keeper.store.top.name}")
 
   while not tasks.is_canceled() {
-    var paths = changed_paths(edit events, next_settling) catch e {
+    paths = changed_paths(edit events, next_settling) catch e {
       if e.reason is :closed { fail give_up(edit keeper) }
       Log.line("can't follow changes, so looking through the whole folder: {e}")
       _ = tasks.sleep(polling_interval)
@@ -52,30 +53,35 @@ pub fn watch(edit keeper: Keeper) {
     }
 
     now = Clock.monotonic()
-    if now >= next_sweep {
-      paths.add("")
+    keeper.look_at(paths)
+    is_sweep_due = now >= next_sweep
+    if is_sweep_due {
+      keeper.look_everywhere()
       next_sweep = now + sweep_interval
     }
 
-    if not paths.is_empty() {
-      keeper.look_at(paths)
+    if is_sweep_due or not paths.is_empty() {
       next_settling = min(next_settling, Clock.monotonic() + keeper.timing.settle)
     }
 
     if now >= next_settling { next_settling = settle(edit keeper) }
   }
 
+  // Some events may still be unread.
+  paths = tasks.uncanceled(forever, () => changed_paths(edit events, Clock.monotonic())) catch e {
+    Log.line("can't follow the last changes: {e}")
+    Set<Text>()
+  }
+
+  keeper.look_at(paths)
   finish(edit keeper)
 }
 
 // Waits for changes until the deadline, and returns the paths to look at. Fails with `closed` if
 // the folder itself has gone.
 fn changed_paths(edit events: TreeWatch, deadline: MonotonicTime) -> Set<Text> {
-  // Events are read even past the deadline, since one may show that a missing file was saved.
-  patience = max(deadline - Clock.monotonic(), 10ms)
-  changes = tasks.limit_waits(patience, () => events.next())
   var paths = Set<Text>()
-  for change in changes else [] {
+  for change in read_changes(edit events, deadline) {
     match change.kind {
       :created | :removed | :moved_away | :moved_here | :metadata_changed | :unreadable => {
         paths.add(system.decode_file_name(change.name))
@@ -87,6 +93,37 @@ fn changed_paths(edit events: TreeWatch, deadline: MonotonicTime) -> Set<Text> {
   }
 
   paths
+}
+
+// Events are read even past a deadline, since one may show what became of a missing file.
+const least_patience = 10ms
+
+// A backlog comes in batches of at least this many changes.
+const large_batch = 200
+
+// That's enough for the kernel's usual queue of 16,384, and a flood can't put off a look for ever.
+const most_batches = 100
+
+// Waits for changes until the deadline. It reads all of a backlog, since a look sees the results of
+// all of it.
+fn read_changes(edit events: TreeWatch, deadline: MonotonicTime) -> List<Change> {
+  patience = max(deadline - Clock.monotonic(), least_patience)
+
+  // If the watcher was suspended past the deadline, its wait ends with the events still unread.
+  var batch = next_batch(edit events, patience)
+  if batch.is_empty() { batch = next_batch(edit events, least_patience) }
+  var changes = copy batch
+  for _ in 1..most_batches {
+    if batch.size < large_batch { break }
+    batch = next_batch(edit events, least_patience)
+    changes.extend(batch)
+  }
+
+  changes
+}
+
+fn next_batch(edit events: TreeWatch, patience: Duration) -> List<Change> {
+  tasks.limit_waits(patience, () => events.next()) else []
 }
 
 // Returns when to do it again. A failure, as on a full disk, is no reason to stop making spares.
@@ -106,7 +143,7 @@ fn give_up(edit keeper: Keeper) -> error.Error {
   error.other("the folder or its store was moved or removed")
 }
 
-// It looks everywhere, since any number of events may still be unread.
+// It looks everywhere, since not every change may have been reported.
 fn finish(edit keeper: Keeper) {
   tasks.uncanceled(forever, () => {
     keeper.look_everywhere()

@@ -1,0 +1,40 @@
+// Which file was the first to take each name that a file has lost. Another may have the name by the
+// time that the loss is judged.
+import bytes { Bytes }
+import ./store { FileId }
+import ./verdict { Period, is_within }
+
+pub data Heir {
+  id: FileId?,  // none if it couldn't be held
+  took_name: Period,
+  early_date: Moment,  // its modification time, as last seen in its first minute with the name
+}
+
+pub type Heirs {
+  last_losers: Map<Text, FileId> = Map(),
+  by_loss: Map<(FileId, Text), Heir> = Map(),
+}
+
+pub Heirs is Bytes
+
+pub fn Heirs.new() -> Heirs { Heirs {} }
+
+pub fn Heirs.note_loss(edit self, id: FileId, path: Text) {
+  _ = @by_loss.swap_remove((id, path))
+  @last_losers[path] = id
+}
+
+// Notes the file that a look has found at a path.
+pub fn Heirs.note_holder(edit self, path: Text, id: FileId?, date: Moment, period: Period) {
+  loser = @last_losers.get(path) else return
+  edit heir =
+    @by_loss.get_or_insert((loser, path), Heir { id, took_name: period, early_date: date })
+  if heir.id == id and is_within(heir.took_name.until, period.until, 1m) { heir.early_date = date }
+}
+
+pub fn Heirs.find(self, id: FileId, path: Text) -> Heir? { @by_loss.get((id, path)) }
+
+pub fn Heirs.retain(edit self, matters: fn(FileId, Text) -> Bool) {
+  @last_losers.retain((path, id) => matters(id, path))
+  @by_loss.retain((loss, _) => matters(loss.0, loss.1))
+}
