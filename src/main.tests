@@ -803,3 +803,54 @@ test "a quiet spell doesn't stretch the minute, even if the watcher then stops" 
     expect_first_photograph_deleted()
   })
 }
+
+// Copies another shoot's folder as `cp -r` does, so its files are dated now.
+fn copy_card(folder: Str) {
+  for number in 1..=2 { staff.create("{folder}/IMG_{number}.tif", "card {number}") }
+}
+
+test "a folder that's removed and replaced has lost all its files" with scenarios {
+  while_watching_shoot(() => {
+    staff.remove("vases")
+    wait(each(1s, 0s))
+    copy_card("vases")
+    wait(5s)
+    expect printed("list photos") == ["1 3 files deleted from vases (15 B)"]
+    expect leftover_paths().is_empty()
+    expect printed("restore photos 1") == [
+      "restored vases/IMG_1.tif as vases/IMG_1 (restored).tif",
+      "restored vases/IMG_2.tif as vases/IMG_2 (restored).tif",
+      "restored vases/IMG_3.tif",
+    ]
+
+    for number in 1..=2 {
+      expect staff.contents("vases/IMG_{number}.tif") == "card {number}"
+      expect staff.contents("vases/IMG_{number} (restored).tif") == "old {number}"
+    }
+  })
+}
+
+test "a replaced folder's files outlast the leftovers of later saves" with scenarios {
+  with_shoot(() => {
+    process = start_watcher("--budget 12K")
+    staff.remove("vases")
+    wait(each(1s, 0s))
+    copy_card("vases")
+    wait(5s)
+    for number in 1..=3 { staff.save("mask.tif", "version {number}") }
+    wait(5s)
+    expect printed("list photos") == ["1 3 files deleted from vases (15 B)"]
+    expect leftover_paths().is_empty()
+    stop(process)
+  })
+}
+
+test "a save is still a save if its folder is then renamed" with scenarios {
+  while_watching_shoot(() => {
+    staff.save("vases/IMG_1.tif", "retouched")
+    wait(500ms)
+    staff.move("vases", "ceramics")
+    wait(5s)
+    expect_first_photograph_saved()
+  })
+}
