@@ -2,6 +2,7 @@
 
 ## Open questions
 - **Does the rule on dates apply to an editor's backups?** Taken to the letter it would make incidents of ordinary saves, so it yields in two cases. A backup such as `a.tif~` may be replaced by the next backup, which has an old date. And while a backup is kept, the new version may be written to again, if its date showed a save when it took the name.
+- **Is a folder that's moved out of the watched folder "removed" or "renamed"?** It may have gone to a trash, so it counts as removed. Its files are in an incident, as "moved out", however soon their names come back.
 
 ## Rules that must always hold
 1. A file that still has a name in the watched folder is never listed as deleted.
@@ -11,13 +12,14 @@
 5. Restoring an incident brings back every file of it that's still held.
 6. A crash or a power cut never loses a file that was held.
 7. Watching never writes to, renames or removes a file in the watched folder.
-8. A photograph that was replaced by a file with some other old date is in an incident.
+8. A photograph that the watcher saw go with its folder, or that was replaced by a file with some other old date, is in an incident.
 9. An ordinary save makes no incident.
 
 ## Other rules
 Saves and deletions:
 - A file that loses its last name is judged after `--settle` (2 s), or up to twice that, and is listed from then on. Stopping the watcher judges it at once.
 - It was replaced by a save if a file that arrived or was written in the last minute took its name and is still in the folder, and the dates allow it, as README.md says. Any other file that's moved on top of it deletes it.
+- A folder that's renamed and then removed takes its files with it, and so does one that's emptied and has another renamed over it. A version that was saved over just before goes with the folder too, unless the new version was moved elsewhere first.
 - If several files take a name in turn, each is judged by the date of the next.
 - The minute is also stretched back to the last look if the watcher was suspended, and to the last look through the whole folder for a change that has no event. A store that has recorded no look uses the time when its ledger was saved.
 - An original that's renamed, replaced and removed within `--settle` is a leftover. So is a backup such as `a.tif~`, while a file has its old name. Both are deletions if the date of the file that took the name rules out a save.

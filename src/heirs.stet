@@ -7,6 +7,7 @@ import ./verdict { Period, is_within }
 pub data Heir {
   id: FileId?,  // none if it couldn't be held
   took_name: Period,
+  look: Int,           // the one that found it
   early_date: Moment,  // its modification time, as last seen in its first minute with the name
 }
 
@@ -25,11 +26,12 @@ pub fn Heirs.note_loss(edit self, id: FileId, path: Text) {
 }
 
 // Notes the file that a look has found at a path.
-pub fn Heirs.note_holder(edit self, path: Text, id: FileId?, date: Moment, period: Period) {
+pub fn Heirs.note_holder(edit self, path: Text, holder: Heir) {
   loser = @last_losers.get(path) else return
-  edit heir =
-    @by_loss.get_or_insert((loser, path), Heir { id, took_name: period, early_date: date })
-  if heir.id == id and is_within(heir.took_name.until, period.until, 1m) { heir.early_date = date }
+  edit heir = @by_loss.get_or_insert((loser, path), holder)
+  if heir.id == holder.id and is_within(heir.took_name.until, holder.took_name.until, 1m) {
+    heir.early_date = holder.early_date
+  }
 }
 
 pub fn Heirs.find(self, id: FileId, path: Text) -> Heir? { @by_loss.get((id, path)) }

@@ -8,6 +8,7 @@ import ./lost_folders { Access }
 import ./names
 import ./store { Store }
 import ./survey
+import ./trail { Event }
 import ./tree { Inode, Sighting }
 import ./verdict { Period }
 
@@ -47,7 +48,8 @@ pub fn Keeper.look_everywhere(edit self) {
 }
 
 // Looks where events say that something has changed since the last look, which may be nowhere.
-pub fn Keeper.look_at(edit self, paths: Set<Text>) {
+pub fn Keeper.look_at(edit self, paths: Set<Text>, events: [Event]) {
+  for event in events { @ledger.note(event) }
   @look(paths, since: @ledger.last_look else @last_sweep)
 }
 

@@ -1,6 +1,6 @@
 // What's known of each held file: its names, or how it lost the last of them. The ledger is told
-// what's on the disk and not which events led there, so a missed event or a restart needs no code
-// of its own.
+// what's on the disk, so a missed event or a restart needs no code of its own. Events only add to
+// the evidence that a missing file was deleted.
 import bytes { Bytes }
 import io
 import sorted { SortedMap }
@@ -8,6 +8,7 @@ import ./heirs { Heir, Heirs }
 import ./lost_folders { Access, LostFolders }
 import ./names
 import ./store { DamagedLedger, FileId, Store }
+import ./trail { Event, Trail }
 import ./verdict { Evidence, LostName, Period, Replacement, Succession, is_within }
 
 pub data Timing {
@@ -36,6 +37,7 @@ pub data Record {
   former: LostName? = none,      // the last name that it lost before the one in `state`
   aliases: List<LostName> = [],  // names that were lately removed while it had others
   linked_at: Moment? = none,     // when it last got an extra name
+  missed_in: Int = 0,            // the look that found its last name gone
 }
 
 pub data Incident {
@@ -60,6 +62,7 @@ pub type Ledger {
   successors: Map<Text, Successor> = Map(),
   has_looked: Bool = false,
   heirs: Heirs = Heirs.new(),
+  trail: Trail = Trail.new(),
   pub last_look: Moment? = none,  // when it began
 }
 
@@ -87,6 +90,9 @@ pub fn Ledger.adopt(edit self, id: FileId, now: Moment) {
 fn Ledger.arrival(self, now: Moment) -> Moment? {
   if @has_looked { now } else { none }
 }
+
+// Notes an event whose result the next update will have.
+pub fn Ledger.note(edit self, event: Event) { @trail.add(event) }
 
 // Replaces what's known of each of `scopes`, and of everything below it, with what was `found`
 // there. Whatever has changed did so during `period`. No scope may be inside another.
@@ -116,18 +122,23 @@ pub fn Ledger.update(edit self, scopes: [Text], found: [(Text, Finding)], period
     match finding {
       :file(id, modified) => {
         if @file_at(path) != id { @add_name(id, path, modified, now) }
-        @heirs.note_holder(path, id, modified, period)
+        @heirs.note_holder(path, @found_now(id, modified, period))
       }
       :folder(access) => @add_folder(path, access, now)
       :unheld(reason, modified) => {
         @add_unheld(path, reason, modified, now)
-        @heirs.note_holder(path, none, modified, period)
+        @heirs.note_holder(path, @found_now(none, modified, period))
       }
       :unreadable(reason) => _ = @problems.put(path, reason)
     }
   }
 
   @has_looked = true
+  @trail.end_look()
+}
+
+fn Ledger.found_now(self, id: FileId?, modified: Moment, period: Period) -> Heir {
+  Heir { id, took_name: period, look: @trail.look, early_date: modified }
 }
 
 fn paths_in<V>(map: SortedMap<Text, V>, scope: Text) -> List<Text> {
@@ -159,7 +170,10 @@ fn Ledger.add_unheld(edit self, path: Text, reason: Text, modified: Moment, now:
 fn Ledger.remove_entry(edit self, path: Text, now: Moment) {
   match @entries.remove(path) {
     some(:file(id)) => @remove_name(id, path, now)
-    some(:folder(access)) => @lost_folders.add(path, access, now)
+    some(:folder(access)) => {
+      @lost_folders.add(path, access, now)
+      @trail.add(:folder_vanished(path))
+    }
     none => {}
   }
 }
@@ -178,6 +192,7 @@ fn Ledger.remove_name(edit self, id: FileId, path: Text, now: Moment) {
   record.aliases.retain(alias => is_within(alias.at, now, alias_memory))
   if count == 1 {
     record.state = :missing(name)
+    record.missed_in = @trail.look
   } else {
     record.state = :named(count - 1)
     record.former = name
@@ -279,7 +294,21 @@ fn Ledger.evidence(
     },
     arrived: record.arrived,
     is_folder_gone: not folder.is_empty() and @entries.get(folder) is not some(:folder(_)),
+    went_with_folder: @went_with_folder(id, last),
   }
+}
+
+fn Ledger.went_with_folder(self, id: FileId, last: LostName) -> Bool {
+  record = @records[id]
+  var path = last.path, heir = @heirs.find(id, last.path)
+
+  // An original that was set aside in the same folder shares the fate of its new version.
+  if heir is none and record.former is some(former) {
+    heir = @heirs.find(id, former.path)
+    if heir is not none and names.split(former.path).0 == names.split(path).0 { path = former.path }
+  }
+
+  @trail.went_with_folder(path, record.missed_in, heir?.look)
 }
 
 // What has become of one of the names of a file that lost the last of them at `removed`.
@@ -294,8 +323,8 @@ fn Ledger.succession(
   apparent = @apparent_succession(name.path)
 
   // An older store has no heirs, so the file that has the name now stands in.
-  heir = @heirs.find(id, name.path)
-    else Heir { id: none, took_name: Period { since: name.at, until: now }, early_date: now }
+  heir =
+    @heirs.find(id, name.path) else @found_now(none, now, Period { since: name.at, until: now })
   is_heir_here = heir.id is some(heir_id) and @is_named(heir_id)
   if apparent is :vacant and not is_heir_here { return :vacant }
 
@@ -356,8 +385,9 @@ pub fn Ledger.forget(edit self, ids: [FileId]) {
 // Forgets the incidents and folders whose files have all been restored or dropped, and the evidence
 // that no verdict will need.
 pub fn Ledger.tidy(edit self, now: Moment) {
-  var standing = Set<Int>(), paths = List<Text>()
+  var standing = Set<Int>(), paths = List<Text>(), first_look = @trail.look
   for _, record in @records {
+    if record.state is :missing(_) { first_look = min(first_look, record.missed_in) }
     if record.state is :lost(_, number) { standing.add(number) }
     if record.state is :missing(name) | :leftover(name) | :lost(name, _) {
       paths.push(name.path)
@@ -367,6 +397,7 @@ pub fn Ledger.tidy(edit self, now: Moment) {
 
   @incidents.retain(incident => standing.has(incident.number))
   @lost_folders.keep_for(paths, now)
+  @trail.forget_before(first_look)
   @heirs.retain((id, path) => @records.get(id) is some(record) and record.may_be_judged_by(path))
 }
 

@@ -21,7 +21,9 @@ pub data Evidence {
   former: LostName? = none,  // the name that it lost before that one
   former_succession: Succession = :vacant,
   arrived: Moment? = none,  // none if it was there before the folder was first watched
+  // No folder has that name now, though it may only have been renamed.
   is_folder_gone: Bool = false,
+  went_with_folder: Bool = false,  // Its folder was removed, though it may have come back.
 }
 
 // A leftover's path is the one that its owner would know it by.
@@ -34,8 +36,13 @@ const newly_written = 1m
 const editing_session = 24h
 
 pub fn judge(evidence: Evidence, settle: Duration) -> Verdict {
-  // A file that a save replaced is never a deletion.
-  claim if evidence.last_succession is :saved { result is :leftover(_) }
+  // A file that went with its folder is a deletion, whatever has its name now.
+  claim if evidence.went_with_folder { result is :deleted }
+
+  // Any other file that a save replaced is never a deletion.
+  claim if evidence.last_succession is :saved and not evidence.went_with_folder {
+    result is :leftover(_)
+  }
 
   // A file from before the watching began is always a deletion, unless a file took its place.
   claim if evidence.arrived is none
@@ -44,7 +51,7 @@ pub fn judge(evidence: Evidence, settle: Duration) -> Verdict {
     result is :deleted
   }
 
-  // So is any file that went with its folder, whatever it's called.
+  // So is any file whose folder is no longer there, whatever it's called.
   claim if evidence.is_folder_gone
       and evidence.last_succession is :vacant
       and evidence.former_succession is not :saved {
@@ -63,6 +70,8 @@ pub fn judge(evidence: Evidence, settle: Duration) -> Verdict {
       and evidence.last_succession is not :saved {
     result is :deleted
   }
+
+  if evidence.went_with_folder { return :deleted }
 
   last = evidence.last
   if evidence.last_succession is :saved { return :leftover(last.path) }

@@ -1,5 +1,5 @@
-// The event loop. An event only says where to look, since the disk may have changed again by the
-// time that it's read.
+// The event loop. An event says where to look and not what's there, since the disk may have changed
+// again by the time that it's read.
 import error
 import file_watch { TreeWatch }
 import io
@@ -8,6 +8,7 @@ import tasks
 import unix { Change }
 import ./keeper { Keeper }
 import ./store { Store }
+import ./trail { Event }
 import ./tree
 
 // Some changes have no event, such as a new mount or a write from another machine.
@@ -19,7 +20,8 @@ const idle_interval = 1m
 // How often to look through the whole folder while the system can't report changes.
 const polling_interval = 10s
 
-const everywhere: Set<Text> = Set.of([""])
+// A folder's removal is saved after this long a pause, since a later run may find no sign of it.
+const lull = 100ms
 
 // Watches until the task is canceled.
 pub fn watch(edit keeper: Keeper) {
@@ -44,55 +46,89 @@ pub fn watch(edit keeper: Keeper) {
   var next_settling = settle(edit keeper), next_sweep = Clock.monotonic() + sweep_interval
   Log.line("watching {keeper.store.top.name}")
 
+  var has_folder_gone = false  // since the ledger was saved
   while not tasks.is_canceled() {
-    paths = changed_paths(edit events, next_settling) catch e {
+    deadline = if has_folder_gone {
+      min(next_settling, Clock.monotonic() + lull)
+    } else {
+      next_settling
+    }
+
+    news = read_news(edit events, deadline) catch e {
       if e.reason is :closed { fail give_up(edit keeper) }
       Log.line("can't follow changes, so looking through the whole folder: {e}")
       _ = tasks.sleep(polling_interval)
-      everywhere
+      News { paths: Set.of([""]) }
     }
 
     now = Clock.monotonic()
-    keeper.look_at(paths)
+    keeper.look_at(news.paths, news.events)
     is_sweep_due = now >= next_sweep
     if is_sweep_due {
       keeper.look_everywhere()
       next_sweep = now + sweep_interval
     }
 
-    if is_sweep_due or not paths.is_empty() {
+    if is_sweep_due or not news.paths.is_empty() {
       next_settling = min(next_settling, Clock.monotonic() + keeper.timing.settle)
     }
 
-    if now >= next_settling { next_settling = settle(edit keeper) }
-  }
-
-  // Some events may still be unread.
-  paths = tasks.uncanceled(forever, () => changed_paths(edit events, Clock.monotonic())) catch e {
-    Log.line("can't follow the last changes: {e}")
-    Set<Text>()
-  }
-
-  keeper.look_at(paths)
-  finish(edit keeper)
-}
-
-// Waits for changes until the deadline, and returns the paths to look at. Fails with `closed` if
-// the folder itself has gone.
-fn changed_paths(edit events: TreeWatch, deadline: MonotonicTime) -> Set<Text> {
-  var paths = Set<Text>()
-  for change in read_changes(edit events, deadline) {
-    match change.kind {
-      :created | :removed | :moved_away | :moved_here | :metadata_changed | :unreadable => {
-        paths.add(system.decode_file_name(change.name))
-      }
-      :events_lost => paths.add("")
-      :watch_ended => fail io.Error { path: "", reason: :closed }
-      :written | :closed_after_write => {}  // The spare has the same data.
+    if news.has_folder_gone() { has_folder_gone = true }
+    if now >= deadline {
+      if now >= next_settling or keeper.ledger.has_missing() { next_settling = settle(edit keeper) }
+      has_folder_gone = false
     }
   }
 
-  paths
+  // Some events may still be unread.
+  news = tasks.uncanceled(forever, () => read_news(edit events, Clock.monotonic())) catch e {
+    Log.line("can't follow the last changes: {e}")
+    News {}
+  }
+
+  keeper.look_at(news.paths, news.events)
+  finish(edit keeper)
+}
+
+// The paths to look at, and what a look there may no longer show.
+data News { paths: Set<Text> = Set(), events: List<Event> = [] }
+
+fn News.has_folder_gone(self) -> Bool {
+  @events.any(event => event is :folder_removed(_) | :moved_away(_, _, true))
+}
+
+// Waits for changes until the deadline. Fails with `closed` if the folder itself has gone.
+fn read_news(edit events: TreeWatch, deadline: MonotonicTime) -> News {
+  var changes = read_changes(edit events, deadline), news = News {}
+  put_in_order(edit changes)
+  for change in changes {
+    path = system.decode_file_name(change.name)
+    match change.kind {
+      :created | :metadata_changed | :unreadable | :events_lost => {}
+      :removed => if change.is_folder { news.events.push(:folder_removed(path)) }
+      :moved_away => news.events.push(:moved_away(path, change.move_id, change.is_folder))
+      :moved_here => news.events.push(:moved_here(path, change.move_id))
+      :watch_ended => fail io.Error { path: "", reason: :closed }
+      :written | :closed_after_write => continue  // The spare has the same data.
+    }
+
+    news.paths.add(if change.kind is :events_lost { "" } else { path })
+  }
+
+  news
+}
+
+// When a folder is renamed over another, the watch reports its arrival, then the other's removal,
+// and then a creation. In that order, it would seem that the newcomer had been removed.
+fn put_in_order(edit changes: List<Change>) {
+  for at in 2..changes.size {
+    if changes[at - 2..=at] is [first, second, third]
+        and (first.kind, second.kind, third.kind) is (:moved_here, :removed, :created)
+        and first.name == second.name
+        and second.name == third.name {
+      changes.swap(at - 2, at - 1)
+    }
+  }
 }
 
 // Events are read even past a deadline, since one may show what became of a missing file.

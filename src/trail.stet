@@ -1,0 +1,98 @@
+// The latest moves, and the folders that have gone. A look at the disk can't show that a folder was
+// removed if another already has its name.
+import bytes { Bytes }
+import ./names
+
+// The two halves of a move have the same number. One out of the watched folder has only the first.
+pub type Event =
+  | moved_away(path: Text, move: Int, is_folder: Bool)
+  | moved_here(path: Text, move: Int)
+  | folder_removed(path: Text)
+  | folder_vanished(path: Text)  // A look found it gone, so it may only have been renamed.
+
+type Departure = moved(move: Int, is_folder: Bool) | removed | vanished
+
+data Mark { departure: Departure, order: Int, look: Int }
+
+// Where something was, just after the event of this order.
+data Position { path: Text, order: Int }
+
+// It counts looks and events, since the clock can stand still or be set back.
+pub type Trail {
+  pub readonly look: Int = 0,  // the look that will see the results of the latest events
+  last_order: Int = 0,
+  marks: Map<Text, List<Mark>> = Map(),  // oldest first
+  arrivals: Map<Int, Position> = Map(),  // by the move's number
+}
+
+pub Trail is Bytes
+
+pub fn Trail.new() -> Trail { Trail {} }
+
+pub fn Trail.add(edit self, event: Event) {
+  @last_order += 1
+  match event {
+    :moved_away(path, move, is_folder) => @mark(path, :moved(move, is_folder))
+    :moved_here(path, move) => @arrivals[move] = Position { path, order: @last_order }
+    :folder_removed(path) => @mark(path, :removed)
+    :folder_vanished(path) => @mark(path, :vanished)
+  }
+}
+
+fn Trail.mark(edit self, path: Text, departure: Departure) {
+  @marks.get_or_insert(path, []).push(Mark { departure, order: @last_order, look: @look })
+}
+
+pub fn Trail.end_look(edit self) { @look += 1 }
+
+// Whether a file went with its folder, given the look that missed it from `path` and the one that
+// found it replaced. A folder that can't be followed may only have been renamed, so it doesn't take
+// a file that had been replaced already.
+pub fn Trail.went_with_folder(self, path: Text, missed_in: Int, replaced_in: Int?) -> Bool {
+  last_chance = max(missed_in, replaced_in else @look)
+  for folder in names.folders_above(path) {
+    marks = @marks.get(folder) else continue
+    if marks.any(mark => mark.departure is :vanished and missed_in <= mark.look <= last_chance) {
+      return true
+    }
+  }
+
+  // After a save, this follows the new version, which stands for the old one.
+  var position = Position { path, order: 0 }
+  loop {
+    (place, mark) = @next_departure(position, missed_in) else return false
+    :moved(move, is_folder) = mark.departure else return true
+    arrival = @arrivals.get(move) else return is_folder and mark.look <= last_chance
+    position = Position {
+      path: "{arrival.path}{position.path.trim_prefix(place)}",
+      order: max(arrival.order, mark.order),  // A move's number may be used again after a reboot.
+    }
+  }
+}
+
+// Returns the next move or removal of a path or of a folder above it, and which one that was.
+fn Trail.next_departure(self, position: Position, first_look: Int) -> (Text, Mark)? {
+  places = [position.path] + names.folders_above(position.path)
+  departures = places.filter_map(place => {
+    next = try (try @marks.get(place)).first_where(mark => {
+      mark.look >= first_look and mark.order > position.order and mark.departure is not :vanished
+    })
+
+    (copy place, copy next)
+  })
+
+  departures.min_by(((_, mark)) => mark.order)
+}
+
+pub fn Trail.forget_before(edit self, look: Int) {
+  var moves = Set<Int>()
+  for _, edit marks in @marks {
+    marks.retain(mark => mark.look >= look)
+    for mark in marks {
+      if mark.departure is :moved(move, _) { moves.add(move) }
+    }
+  }
+
+  @marks.retain((_, marks) => not marks.is_empty())
+  @arrivals.retain((move, _) => moves.has(move))
+}
