@@ -26,3 +26,14 @@ rm -r photos/all
 kill -CONT "$watcher"
 stop_watcher
 prints '20,000 files deleted from all' show photos 2
+
+# A folder that comes back has still lost all its files, though the event of its removal was lost.
+prints 'restored all/20000.tif' restore photos 2
+start_watcher --gap 1ms
+kill -STOP "$watcher"
+rm -r photos/all
+mkdir photos/all
+touch photos/all/1.tif photos/all/20000.tif
+kill -CONT "$watcher"
+eventually prints '20,000 files deleted from all' show photos 3
+stop_watcher
