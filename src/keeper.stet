@@ -9,7 +9,7 @@ import ./names
 import ./store { Store }
 import ./survey
 import ./trail { Event }
-import ./tree { Inode, Sighting }
+import ./tree { FolderIdentity, Inode, Sighting }
 import ./verdict { Period }
 
 pub type Keeper {
@@ -20,6 +20,7 @@ pub type Keeper {
   holder: Holder,
   lock: io.Lock,
   last_sweep: Moment,  // Changes that have no event have been seen up to this time.
+  folders: Map<Text, FolderIdentity> = Map(),  // as this run last saw them
   has_unsaved_changes: Bool = true,
 }
 
@@ -62,6 +63,7 @@ fn Keeper.look(edit self, paths: Set<Text>, since: Moment) {
   var found = List<(Text, Finding)>()
   for scope in scopes {
     for (path, sighting) in tree.explore(@store.top, scope) {
+      if sighting is :folder(_) { @recognize_folder(path) }
       finding = @hold(path, sighting) else continue
       if finding is :unheld(reason, _) | :unreadable(reason) and not @ledger.problems.has(path) {
         Log.line("not protected: {path}: {system.unquoted_line(reason)}")
@@ -73,6 +75,17 @@ fn Keeper.look(edit self, paths: Set<Text>, since: Moment) {
 
   @ledger.update(scopes, found, Period { since, until: Clock.now() })
   @has_unsaved_changes = true
+}
+
+// Notices a folder that has taken another's place, in case the events that tell of it were lost.
+fn Keeper.recognize_folder(edit self, path: Text) {
+  // The look itself finds a folder that has gone or can't be read.
+  identity = tree.identify_folder(@store.top, path) catch _ { return }
+  if @folders.get(path) is some(known) and known != identity {
+    @ledger.note(:folder_vanished(path))
+  }
+
+  @folders[path] = identity
 }
 
 // Returns none if the file has gone since it was seen.
@@ -122,6 +135,7 @@ fn Keeper.take_stock(edit self, patience: Duration, wait: Duration) -> Bool {
 fn Keeper.save(edit self) {
   if not @has_unsaved_changes { return }
   @ledger.tidy(Clock.now())
+  @folders.retain((path, _) => @ledger.entries.has(path))
   @ledger.save(@store)
   @has_unsaved_changes = false
 }

@@ -8,7 +8,7 @@ pub type Event =
   | moved_away(path: Text, move: Int, is_folder: Bool)
   | moved_here(path: Text, move: Int)
   | folder_removed(path: Text)
-  | folder_vanished(path: Text)  // A look found it gone, so it may only have been renamed.
+  | folder_vanished(path: Text)  // A look missed it, so it may only have been renamed.
 
 type Departure = moved(move: Int, is_folder: Bool) | removed | vanished
 

@@ -16,6 +16,19 @@ pub fn Inode.of(details: Metadata) -> Inode {
   Inode { device: details.device, number: details.inode }
 }
 
+// A removed folder's inode is soon used again. Not every file system says when one was made.
+pub data FolderIdentity { inode: Inode, created: Int? }
+
+pub fn identify_folder(top: io.Folder, path: Str) -> FolderIdentity {
+  folder = top.subfolder(path)
+  inode = Inode.of(file_details.metadata_of(folder))
+  match FileInfo.id_of(folder.handle) {
+    :ok(identity) => FolderIdentity { inode, created: identity.created }
+    :unsupported => FolderIdentity { inode, created: none }
+    :failed(reason) => fail top.error(path, reason)
+  }
+}
+
 pub type Sighting =
   | file(Metadata)  // a regular file or a symbolic link
   | folder(Metadata)
