@@ -36,7 +36,13 @@ pub fn Heirs.note_holder(edit self, path: Text, holder: Heir) {
 
 pub fn Heirs.find(self, id: FileId, path: Text) -> Heir? { @by_loss.get((id, path)) }
 
-pub fn Heirs.retain(edit self, matters: fn(FileId, Text) -> Bool) {
-  @last_losers.retain((path, id) => matters(id, path))
-  @by_loss.retain((loss, _) => matters(loss.0, loss.1))
+// Most names that files are moved from are never taken again.
+const longest_vacancy = 1h
+
+// `lost_at` says when a file lost a name, or none if no verdict will depend on that.
+pub fn Heirs.tidy(edit self, now: Moment, lost_at: fn(FileId, Text) -> Moment?) {
+  @by_loss.retain((loss, _) => lost_at(loss.0, loss.1) is not none)
+  @last_losers.retain((path, id) => {
+    lost_at(id, path) is some(at) and is_within(at, now, longest_vacancy)
+  })
 }

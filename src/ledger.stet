@@ -322,7 +322,7 @@ fn Ledger.succession(
 ) -> Succession {
   apparent = @apparent_succession(name.path)
 
-  // An older store has no heirs, so the file that has the name now stands in.
+  // If no heir is known, as in an older store, the file that has the name now stands in.
   heir =
     @heirs.find(id, name.path) else @found_now(none, now, Period { since: name.at, until: now })
   is_heir_here = heir.id is some(heir_id) and @is_named(heir_id)
@@ -331,9 +331,9 @@ fn Ledger.succession(
   // A run may have dropped it, and then failed to record that.
   old_date = date_of(:spare(id)) else return apparent
 
-  // If the heir has been dropped since, a later version has the name.
+  // If the heir has been dropped, a later version has the name. With no date, nothing shows a save.
   heir_date = if heir.id is some(heir_id) { date_of(:spare(heir_id)) } else { none }
-  new_date = heir_date else date_of(:path(name.path)) else return :taken
+  new_date = heir_date else date_of(:path(name.path)) else return :displaced
   replacement = Replacement {
     old_date,
     new_date,
@@ -398,14 +398,18 @@ pub fn Ledger.tidy(edit self, now: Moment) {
   @incidents.retain(incident => standing.has(incident.number))
   @lost_folders.keep_for(paths, now)
   @trail.forget_before(first_look)
-  @heirs.retain((id, path) => @records.get(id) is some(record) and record.may_be_judged_by(path))
+  @heirs.tidy(now, (id, path) => (try @records.get(id)).unjudged_loss(path))
 }
 
-fn Record.may_be_judged_by(self, path: Text) -> Bool {
-  is_former = @former is some(former) and former.path == path
+// When the file lost this name, if its verdict may yet depend on what took it.
+fn Record.unjudged_loss(self, path: Text) -> Moment? {
   match @state {
-    :named(_) => is_former
-    :missing(last) => is_former or last.path == path
-    :leftover(_) | :lost(_, _) => false
+    :leftover(_) | :lost(_, _) => none
+    :missing(last) if last.path == path => last.at
+    :missing(_) | :named(_) => if @former is some(name) and name.path == path {
+      name.at
+    } else {
+      none
+    }
   }
 }

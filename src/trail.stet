@@ -74,10 +74,9 @@ pub fn Trail.went_with_folder(self, path: Text, missed_in: Int, replaced_in: Int
 fn Trail.next_departure(self, position: Position, first_look: Int) -> (Text, Mark)? {
   places = [position.path] + names.folders_above(position.path)
   departures = places.filter_map(place => {
-    next = try (try @marks.get(place)).first_where(mark => {
-      mark.look >= first_look and mark.order > position.order and mark.departure is not :vanished
-    })
-
+    marks = try @marks.get(place)
+    start = marks.partition_point(mark => mark.look < first_look or mark.order <= position.order)
+    next = try marks[start..].first_where(mark => mark.departure is not :vanished)
     (copy place, copy next)
   })
 
