@@ -1,14 +1,11 @@
 // The event loop. An event says where to look and not what's there, since the disk may have changed
 // again by the time that it's read.
 import error
-import file_watch { TreeWatch }
-import io
-import system
+import file_watch
 import tasks
-import unix { Change }
+import ./inbox { News }
 import ./keeper { Keeper }
 import ./store { Store }
-import ./trail { Event }
 import ./tree
 
 // Some changes have no event, such as a new mount or a write from another machine.
@@ -54,7 +51,7 @@ pub fn watch(edit keeper: Keeper) {
       next_settling
     }
 
-    news = read_news(edit events, deadline) catch e {
+    news = inbox.read(edit events, deadline) catch e {
       if e.reason is :closed { fail give_up(edit keeper) }
       Log.line("can't follow changes, so looking through the whole folder: {e}")
       _ = tasks.sleep(polling_interval)
@@ -81,85 +78,13 @@ pub fn watch(edit keeper: Keeper) {
   }
 
   // Some events may still be unread.
-  news = tasks.uncanceled(forever, () => read_news(edit events, Clock.monotonic())) catch e {
+  news = tasks.uncanceled(forever, () => inbox.read(edit events, Clock.monotonic())) catch e {
     Log.line("can't follow the last changes: {e}")
     News {}
   }
 
   keeper.look_at(news.paths, news.events)
   finish(edit keeper)
-}
-
-// The paths to look at, and what a look there may no longer show.
-data News { paths: Set<Text> = Set(), events: List<Event> = [] }
-
-fn News.has_folder_gone(self) -> Bool {
-  @events.any(event => event is :folder_removed(_) | :moved_away(_, _, true))
-}
-
-// Waits for changes until the deadline. Fails with `closed` if the folder itself has gone.
-fn read_news(edit events: TreeWatch, deadline: MonotonicTime) -> News {
-  var changes = read_changes(edit events, deadline), news = News {}
-  put_in_order(edit changes)
-  for change in changes {
-    path = system.decode_file_name(change.name)
-    match change.kind {
-      :created | :metadata_changed | :unreadable | :events_lost => {}
-      :removed => if change.is_folder { news.events.push(:folder_removed(path)) }
-      :moved_away => news.events.push(:moved_away(path, change.move_id, change.is_folder))
-      :moved_here => news.events.push(:moved_here(path, change.move_id))
-      :watch_ended => fail io.Error { path: "", reason: :closed }
-      :written | :closed_after_write => continue  // The spare has the same data.
-    }
-
-    news.paths.add(if change.kind is :events_lost { "" } else { path })
-  }
-
-  news
-}
-
-// When a folder is renamed over another, the watch reports its arrival, then the other's removal,
-// and then a creation. In that order, it would seem that the newcomer had been removed.
-fn put_in_order(edit changes: List<Change>) {
-  for at in 2..changes.size {
-    if changes[at - 2..=at] is [first, second, third]
-        and (first.kind, second.kind, third.kind) is (:moved_here, :removed, :created)
-        and first.name == second.name
-        and second.name == third.name {
-      changes.swap(at - 2, at - 1)
-    }
-  }
-}
-
-// Events are read even past a deadline, since one may show what became of a missing file.
-const least_patience = 10ms
-
-// A backlog comes in batches of at least this many changes.
-const large_batch = 200
-
-// That's enough for the kernel's usual queue of 16,384, and a flood can't put off a look for ever.
-const most_batches = 100
-
-// Waits for changes until the deadline. It reads all of a backlog, since a look sees the results of
-// all of it.
-fn read_changes(edit events: TreeWatch, deadline: MonotonicTime) -> List<Change> {
-  patience = max(deadline - Clock.monotonic(), least_patience)
-
-  // If the watcher was suspended past the deadline, its wait ends with the events still unread.
-  var batch = next_batch(edit events, patience)
-  if batch.is_empty() { batch = next_batch(edit events, least_patience) }
-  var changes = copy batch
-  for _ in 1..most_batches {
-    if batch.size < large_batch { break }
-    batch = next_batch(edit events, least_patience)
-    changes.extend(batch)
-  }
-
-  changes
-}
-
-fn next_batch(edit events: TreeWatch, patience: Duration) -> List<Change> {
-  tasks.limit_waits(patience, () => events.next()) else []
 }
 
 // Returns when to do it again. A failure, as on a full disk, is no reason to stop making spares.

@@ -1,0 +1,79 @@
+// Reads the system's events.
+import file_watch { TreeWatch }
+import io
+import system
+import tasks
+import unix { Change }
+import ./trail { Event }
+
+// The paths to look at, and what a look there may no longer show.
+pub data News { paths: Set<Text> = Set(), events: List<Event> = [] }
+
+pub fn News.has_folder_gone(self) -> Bool {
+  @events.any(event => event is :folder_removed(_) | :moved_away(_, _, true))
+}
+
+// Waits for changes until the deadline. Fails with `closed` if the folder itself has gone.
+pub fn read(edit events: TreeWatch, deadline: MonotonicTime) -> News {
+  var changes = read_changes(edit events, deadline), news = News {}
+  put_in_order(edit changes)
+  for change in changes {
+    path = system.decode_file_name(change.name)
+    match change.kind {
+      :created | :metadata_changed | :unreadable | :events_lost => {}
+      :removed => if change.is_folder { news.events.push(:folder_removed(path)) }
+      :moved_away => news.events.push(:moved_away(path, change.move_id, change.is_folder))
+      :moved_here => news.events.push(:moved_here(path, change.move_id))
+      :watch_ended => fail io.Error { path: "", reason: :closed }
+      :written | :closed_after_write => continue  // The spare has the same data.
+    }
+
+    news.paths.add(if change.kind is :events_lost { "" } else { path })
+  }
+
+  news
+}
+
+// When a folder is renamed over another, the watch reports its arrival, then the other's removal,
+// and then a creation. In that order, it would seem that the newcomer had been removed.
+fn put_in_order(edit changes: List<Change>) {
+  for at in 2..changes.size {
+    if changes[at - 2..=at] is [first, second, third]
+        and (first.kind, second.kind, third.kind) is (:moved_here, :removed, :created)
+        and first.name == second.name
+        and second.name == third.name {
+      changes.swap(at - 2, at - 1)
+    }
+  }
+}
+
+// Events are read even past a deadline, since one may show what became of a missing file.
+const least_patience = 10ms
+
+// A backlog comes in batches of at least this many changes.
+const large_batch = 200
+
+// That's enough for the kernel's usual queue of 16,384, and a flood can't put off a look for ever.
+const most_batches = 100
+
+// Waits for changes until the deadline. It reads all of a backlog, since a look sees the results of
+// all of it.
+fn read_changes(edit events: TreeWatch, deadline: MonotonicTime) -> List<Change> {
+  patience = max(deadline - Clock.monotonic(), least_patience)
+
+  // If the watcher was suspended past the deadline, its wait ends with the events still unread.
+  var batch = next_batch(edit events, patience)
+  if batch.is_empty() { batch = next_batch(edit events, least_patience) }
+  var changes = copy batch
+  for _ in 1..most_batches {
+    if batch.size < large_batch { break }
+    batch = next_batch(edit events, least_patience)
+    changes.extend(batch)
+  }
+
+  changes
+}
+
+fn next_batch(edit events: TreeWatch, patience: Duration) -> List<Change> {
+  tasks.limit_waits(patience, () => events.next()) else []
+}
