@@ -1,4 +1,5 @@
 // These tests run the real main on a simulated machine.
+import codec
 import file_details
 import sim
 import server/scenarios {
@@ -976,5 +977,34 @@ test "a save in a folder that has only just come back is still a save" with scen
     wait(5s)
     expect printed("list photos") == ["1 3 files deleted from vases (15 B)"]
     expect leftover_paths() == ["vases/IMG_1.tif"]
+  })
+}
+
+// A release that recorded no looks saved this, after mask.tif was saved and IMG_3.tif was removed.
+const older_ledger = """
+  0LI5U4pfGLswmVe2kjKZ0bQB0pPXq+2m+wFgAWoBhYg1x0rfwiD9xv/gwdCGgq1CsckeyrGa9IdkBkhtYXNrLnRpZmDg4AKF
+  iDXHSt/CIP3G/+DBQ4ABYODgA4WINcdK38Ig/cb/4MFDgAFg4OAEhYg1x0rfwiD9xv/gwg+Rgq1CsckeyrGa9IdkBk92YXNl
+  cy9JTUdfMy50aWYBYODgBYWINcdK38Ig/cb/4MFDgAFgHsqxmvSHZAbgHAAAAIACYkhtYXNrLnRpZoKtQthdHsqxmvSHZAYF
+  gaL3YAVoSG1hc2sudGlmwan9BUV2YXNlc8GzbIN8DIo+NUEZ7QEAAE92YXNlcy9JTUdfMS50aWbBqf0CT3Zhc2VzL0lNR18y
+  LnRpZsGp/QOhBHZrXYgLpcfbAQAeyrGa9IdkBh7KsZr0h2QG
+  """
+
+test "an older store keeps its incidents and leftovers, and its last look is when it was saved"
+    with scenarios {
+  with_shoot(() => {
+    scan_photos()
+    staff.save("mask.tif", "retouched")
+    staff.remove("vases/IMG_3.tif")
+    scan_photos()
+    saved = codec.from_base64(older_ledger.replace("\n", "")) else panic("it isn't base64")
+    staff.in_photos(photos => photos.save(".safetynet/ledger", saved))
+
+    staff.move_in("vases/IMG_1.tif", "card 1", Clock.now() - 5s)
+    staff.save("vases/IMG_2.tif", "retouched")
+    wait(1h)
+    scan_photos()
+    expect printed("show photos 1")[1..] == ["deleted: vases/IMG_3.tif (5 B)"]
+    expect printed("show photos 2")[1..] == ["deleted: vases/IMG_1.tif (5 B)"]
+    expect leftover_paths().sorted() == ["mask.tif", "vases/IMG_2.tif"]
   })
 }
