@@ -162,7 +162,7 @@ fn run(options: Options) -> u8 {
   }
 }
 
-fn main() -> u8 {
+pub fn main() -> u8 {
   options = cli.read<Options>("safetynet") catch e { return cli.report(e) }
   run(options) catch e { io.report(1, "safetynet: {e}") }
 }

@@ -3,31 +3,14 @@ import codec
 import file_details
 import sim
 import server/scenarios {
-  CommandResult, HostProcess, becomes_true, check_concurrent, main_host, power_loss, run_command,
-  start_command, wait,
+  CommandResult, check_concurrent, main_host, power_loss, run_command, wait,
+}
+import ./scenes {
+  Hearing, copy_card, in_2020, in_2024, leftover_paths, printed, restore_everything, scan_photos,
+  start_watcher, stop, watch_changes, while_watching, while_watching_shoot, with_photos, with_shoot,
+  with_vases_deleted,
 }
 import ./staff
-
-fn with_photos(scene: fn()) {
-  scenarios.run(main, autostart: false, () => {
-    staff.create("mask.tif", "mask")
-    staff.create("vases/back.tif", "back")
-    staff.create("vases/front.tif", "front")
-    scene()
-  })
-}
-
-fn scan_photos() { expect run_command("scan photos").exit_code == 0 }
-
-// Returns the lines that a command prints, without the column of times.
-fn printed(command: Str) -> List<Text> {
-  outcome = run_command(command)
-  expect outcome.exit_code == 0
-  outcome.stdout.lines().map(line => match line.trim().split_text("  ").list() {
-    [number, _, rest] => "{number} {rest}"
-    else => copy line.trim()
-  })
-}
 
 test "each file gets one spare, however many names it has and however often it's seen"
     with scenarios {
@@ -153,16 +136,6 @@ test "a file with a name that the ledger doesn't know isn't listed as deleted" w
   })
 }
 
-// Incident 1 is the deletion of the folder "vases".
-fn with_vases_deleted(scene: fn()) {
-  with_photos(() => {
-    scan_photos()
-    staff.remove("vases")
-    scan_photos()
-    scene()
-  })
-}
-
 fn are_vases_back() -> Bool {
   staff.contents("vases/back.tif") == "back" and staff.contents("vases/front.tif") == "front"
 }
@@ -259,25 +232,6 @@ test "whatever stops a scan, no held file is lost" with scenarios {
     scan_photos()
     expect run_command("restore photos 1").exit_code == 0
     expect are_vases_back() and staff.name_count("urn.tif") == 2
-  })
-}
-
-fn start_watcher(options: Str = "") -> HostProcess {
-  process = start_command("watch photos {options}")
-  expect becomes_true(5s, () => process.stderr().contains("watching photos"))
-  process
-}
-
-fn stop(process: HostProcess) {
-  process.signal(:term)
-  expect process.wait_for_exit(5s) == 0
-}
-
-fn while_watching(scene: fn()) {
-  with_photos(() => {
-    process = start_watcher()
-    scene()
-    stop(process)
   })
 }
 
@@ -589,34 +543,6 @@ test "a file that was moved by a link and a removal doesn't get its old name bac
   })
 }
 
-const in_2020 = Moment.from_ms(1_590_000_000_200)
-const in_2024 = Moment.from_seconds(1_710_000_000)
-
-// A camera named these, so another shoot's photographs have the same names.
-fn with_shoot(scene: fn()) {
-  scenarios.run(main, autostart: false, () => {
-    staff.create("mask.tif", "mask")
-    for number in 1..=3 {
-      staff.copy_in("vases/IMG_{number}.tif", "old {number}", in_2020)
-    }
-
-    scene()
-  })
-}
-
-fn while_watching_shoot(scene: fn()) {
-  with_shoot(() => {
-    process = start_watcher()
-    scene()
-    stop(process)
-  })
-}
-
-fn leftover_paths() -> List<Text> {
-  lines = printed("leftovers photos").filter(line => line != "no leftovers")
-  lines.map(line => copy line.words().list()[1])
-}
-
 fn expect_first_photograph_deleted() {
   expect printed("list photos") == ["1 1 file deleted from vases (5 B)"]
   expect printed("show photos 1")[1] == "deleted: vases/IMG_1.tif (5 B)"
@@ -678,12 +604,6 @@ test "a scan tells a replaced photograph from one that was saved since the last 
     expect_first_photograph_deleted()
     expect leftover_paths() == ["vases/IMG_2.tif"]
   })
-}
-
-fn restore_everything() {
-  for line in printed("list photos") {
-    if line != "no incidents" { _ = printed("restore photos {line.cut(' ').0}") }
-  }
 }
 
 // The date of a file that takes a photograph's name.
@@ -805,11 +725,6 @@ test "a quiet spell doesn't stretch the minute, even if the watcher then stops" 
   })
 }
 
-// Copies another shoot's folder as `cp -r` does, so its files are dated now.
-fn copy_card(folder: Str) {
-  for number in 1..=2 { staff.create("{folder}/IMG_{number}.tif", "card {number}") }
-}
-
 test "a folder that's removed and replaced has lost all its files" with scenarios {
   while_watching_shoot(() => {
     staff.remove("vases")
@@ -854,30 +769,6 @@ test "a save is still a save if its folder is then renamed" with scenarios {
     wait(5s)
     expect_first_photograph_saved()
   })
-}
-
-// How the watcher comes to hear of what the staff do.
-type Hearing = promptly | late | at_shutdown | before_a_kill
-
-// Returns once the changes have been judged, and the watcher has stopped.
-fn watch_changes(hearing: Hearing, changes: fn()) {
-  process = start_watcher()
-  if hearing is :late | :at_shutdown { process.signal(:stop) }
-  changes()
-  if hearing is :at_shutdown { process.signal(:term) }
-  process.signal(:cont)
-  match hearing {
-    :promptly | :late => {
-      wait(5s)
-      stop(process)
-    }
-    :at_shutdown => expect process.wait_for_exit(5s) == 0
-    :before_a_kill => {
-      wait(300ms)
-      process.signal(:kill)
-      scan_photos()
-    }
-  }
 }
 
 type Removal = plain | emptied_first | renamed_first | nested_first | renamed_over | trashed

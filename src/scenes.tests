@@ -1,0 +1,117 @@
+// Scenes for the tests that run the real main on a simulated machine.
+import server/scenarios { HostProcess, becomes_true, run_command, start_command, wait }
+import ./main as program
+import ./staff
+
+pub const in_2020 = Moment.from_ms(1_590_000_000_200)
+pub const in_2024 = Moment.from_seconds(1_710_000_000)
+
+pub fn with_photos(scene: fn()) {
+  scenarios.run(program.main, autostart: false, () => {
+    staff.create("mask.tif", "mask")
+    staff.create("vases/back.tif", "back")
+    staff.create("vases/front.tif", "front")
+    scene()
+  })
+}
+
+// Incident 1 is the deletion of the folder "vases".
+pub fn with_vases_deleted(scene: fn()) {
+  with_photos(() => {
+    scan_photos()
+    staff.remove("vases")
+    scan_photos()
+    scene()
+  })
+}
+
+// A camera named these, so another shoot's photographs have the same names.
+pub fn with_shoot(scene: fn()) {
+  scenarios.run(program.main, autostart: false, () => {
+    staff.create("mask.tif", "mask")
+    for number in 1..=3 {
+      staff.copy_in("vases/IMG_{number}.tif", "old {number}", in_2020)
+    }
+
+    scene()
+  })
+}
+
+pub fn scan_photos() { expect run_command("scan photos").exit_code == 0 }
+
+pub fn start_watcher(options: Str = "") -> HostProcess {
+  process = start_command("watch photos {options}")
+  expect becomes_true(5s, () => process.stderr().contains("watching photos"))
+  process
+}
+
+pub fn stop(process: HostProcess) {
+  process.signal(:term)
+  expect process.wait_for_exit(5s) == 0
+}
+
+pub fn while_watching(scene: fn()) {
+  with_photos(() => {
+    process = start_watcher()
+    scene()
+    stop(process)
+  })
+}
+
+pub fn while_watching_shoot(scene: fn()) {
+  with_shoot(() => {
+    process = start_watcher()
+    scene()
+    stop(process)
+  })
+}
+
+// How the watcher comes to hear of what the staff do.
+pub type Hearing = promptly | late | at_shutdown | before_a_kill
+
+// Returns once the changes have been judged, and the watcher has stopped.
+pub fn watch_changes(hearing: Hearing, changes: fn()) {
+  process = start_watcher()
+  if hearing is :late | :at_shutdown { process.signal(:stop) }
+  changes()
+  if hearing is :at_shutdown { process.signal(:term) }
+  process.signal(:cont)
+  match hearing {
+    :promptly | :late => {
+      wait(5s)
+      stop(process)
+    }
+    :at_shutdown => expect process.wait_for_exit(5s) == 0
+    :before_a_kill => {
+      wait(300ms)
+      process.signal(:kill)
+      scan_photos()
+    }
+  }
+}
+
+// Returns the lines that a command prints, without the column of times.
+pub fn printed(command: Str) -> List<Text> {
+  outcome = run_command(command)
+  expect outcome.exit_code == 0
+  outcome.stdout.lines().map(line => match line.trim().split_text("  ").list() {
+    [number, _, rest] => "{number} {rest}"
+    else => copy line.trim()
+  })
+}
+
+pub fn leftover_paths() -> List<Text> {
+  lines = printed("leftovers photos").filter(line => line != "no leftovers")
+  lines.map(line => copy line.words().list()[1])
+}
+
+pub fn restore_everything() {
+  for line in printed("list photos") {
+    if line != "no incidents" { _ = printed("restore photos {line.cut(' ').0}") }
+  }
+}
+
+// Copies another shoot's folder as `cp -r` does, so its files are dated now.
+pub fn copy_card(folder: Str) {
+  for number in 1..=2 { staff.create("{folder}/IMG_{number}.tif", "card {number}") }
+}
