@@ -5,14 +5,22 @@ fn Ledger.evidence(
   self,
   id: FileId,
   last: LostName,
+  sequel: Sequel?,
   now: Moment,
   date_of: fn(Subject) -> Moment? fails io.Error,
 ) -> Evidence {
+  last_succession = @succession(id, last, last.at, now, date_of)
+  if last_succession is :vacant | :taken
+      and sequel is some(renamed)
+      and @was_saved_as(id, renamed, last.at, date_of) {
+    return Evidence { last: LostName { path: renamed.path, at: last.at }, last_succession: :saved }
+  }
+
   record = @records[id]
   folder: Text = names.split(last.path).0
   Evidence {
     last,
-    last_succession: @succession(id, last, last.at, now, date_of),
+    last_succession,
     former: record.former,
     former_succession: match record.former {
       some(former) => @succession(id, former, last.at, now, date_of)
@@ -22,6 +30,22 @@ fn Ledger.evidence(
     is_folder_gone: not folder.is_empty() and @entries.get(folder) is not some(:folder(_)),
     went_with_folder: @went_with_folder(id, last),
   }
+}
+
+// Whether a save replaced a file where its name was moved to. No look need have seen that happen,
+// so the minute isn't stretched.
+fn Ledger.was_saved_as(
+  self,
+  id: FileId,
+  sequel: Sequel,
+  removed: Moment,
+  date_of: fn(Subject) -> Moment? fails io.Error,
+) -> Bool {
+  if @apparent_succession(sequel.path) is not :saved { return false }
+  old_date = date_of(:spare(id)) else return false
+  new_date = date_of(:spare(sequel.next)) else return false
+  took_name = Period { since: removed, until: removed }
+  Replacement { old_date, new_date, early_date: new_date, took_name, removed }.is_dated_as_save()
 }
 
 fn Ledger.went_with_folder(self, id: FileId, last: LostName) -> Bool {

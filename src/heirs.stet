@@ -36,6 +36,11 @@ pub fn Heirs.note_holder(edit self, path: Text, holder: Heir) {
 
 pub fn Heirs.find(self, id: FileId, path: Text) -> Heir? { @by_loss.get((id, path)) }
 
+// Returns the files that have taken a name from any file but these.
+pub fn Heirs.of_all_but(self, losers: Set<FileId>) -> Set<FileId> {
+  Set.of(@by_loss.filter_map((loss, heir) => if losers.has(loss.0) { none } else { heir.id }))
+}
+
 // Most names that files are moved from are never taken again.
 const longest_vacancy = 1h
 

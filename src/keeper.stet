@@ -135,7 +135,12 @@ fn Keeper.take_stock(edit self, patience: Duration, wait: Duration) -> Bool {
 fn Keeper.save(edit self) {
   if not @has_unsaved_changes { return }
   @ledger.tidy(Clock.now())
-  @folders.retain((path, _) => @ledger.entries.has(path))
+
+  // A folder that has gone may yet be recognized under another name.
+  @folders.retain((path, _) => {
+    @ledger.entries.has(path) or @ledger.lost_folders.access(path) is not none
+  })
+
   @ledger.save(@store)
   @has_unsaved_changes = false
 }
@@ -164,7 +169,13 @@ fn Keeper.make_room(edit self, wait: Duration) -> Bool {
 fn Keeper.judge(edit self, patience: Duration) {
   if not @ledger.has_missing() { return }
   @has_unsaved_changes = true
-  judgment = @ledger.judge_missing(@timing, patience, Clock.now(), file => date_of(@store, file))
+  judgment = @ledger.judge_missing(
+    @timing,
+    patience,
+    Clock.now(),
+    file => date_of(@store, file),
+    (path, other) => tree.is_same_folder(@folders.get(path), @folders.get(other)),
+  )
   var counts = Map<Int, Int>()
   for incident in judgment.joined { counts.increment(incident) }
   for incident, count in counts { Log.line("incident {incident}: {count} gone") }

@@ -1,7 +1,7 @@
 // What's known of each held file: its names, or how it lost the last of them. The ledger is told
 // what's on the disk, so a missed event or a restart needs no code of its own. Events only add to
-// the evidence that a missing file was deleted.
-part evidence
+// the evidence of what became of a missing file.
+part evidence, lines
 
 import bytes { Bytes }
 import io
@@ -10,7 +10,7 @@ import ./heirs { Heir, Heirs }
 import ./lost_folders { Access, LostFolders }
 import ./names
 import ./store { DamagedLedger, FileId, Store }
-import ./trail { Event, Trail }
+import ./trail { Event, Route, Trail }
 import ./verdict { Evidence, LostName, Period, Replacement, Succession, is_within }
 
 pub data Timing {
@@ -241,13 +241,15 @@ pub data Judgment {
 }
 
 // Judges the files that have been missing for at least `patience`. `date_of` reads a file's
-// modification time as it is now, since a copy gets its date last.
+// modification time as it is now, since a copy gets its date last. `is_same_folder` says whether
+// the folders that were last seen at two paths are one.
 pub fn Ledger.judge_missing(
   edit self,
   timing: Timing,
   patience: Duration,
   now: Moment,
   date_of: fn(Subject) -> Moment? fails io.Error,
+  is_same_folder: fn(Str, Str) -> Bool,
 ) -> Judgment {
   var due = @records.filter_map((id, record) => {
     :missing(name) = record.state else return none
@@ -256,9 +258,10 @@ pub fn Ledger.judge_missing(
 
   due.sort_by(((_, name)) => name.at)
 
+  sequels = if due.is_empty() { Map<FileId, Sequel>() } else { @sequels(is_same_folder) }
   var judgment = Judgment {}
   for (id, name) in due {
-    evidence = @evidence(id, name, now, date_of) catch e {
+    evidence = @evidence(id, name, sequels.get(id), now, date_of) catch e {
       judgment.failure = e
       continue
     }

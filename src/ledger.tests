@@ -21,9 +21,15 @@ fn Scene.update(edit self, scopes: [Text], found: [(Text, Finding)]) {
 }
 
 // Every file has the same date here, so no date rules out a save.
-fn Scene.wait(edit self, time: Duration) {
+fn Scene.wait(edit self, time: Duration, is_same_folder: Bool = false) {
   @now += time
-  _ = @ledger.judge_missing(timing, timing.settle, @now, _ => Moment.epoch())
+  _ = @ledger.judge_missing(
+    timing,
+    timing.settle,
+    @now,
+    _ => Moment.epoch(),
+    (_, _) => is_same_folder,
+  )
 }
 
 fn Scene.fate(self, id: Int) -> Text {
@@ -162,8 +168,26 @@ test "a file counts as named exactly while the disk has a name for it" (steps: L
 test "a date that can't be read puts off that file's verdict, and no other" {
   var scene = Scene.new()
   scene.see("", [("a", 4), ("c/d", 3)])
-  judgment = scene.ledger.judge_missing(timing, 0s, scene.now, _ => fail io.error("a", :other))
+  judgment = scene.ledger.judge_missing(
+    timing,
+    0s,
+    scene.now,
+    _ => fail io.error("a", :other),
+    (_, _) => false,
+  )
   expect judgment.failure is not none and scene.fate(1) == "missing" and scene.fate(2) == "b in 1"
   scene.wait(2s)
   expect scene.fate(1) == "leftover of a"
+}
+
+test "a file is followed into a renamed folder only if that's known to be the same one" {
+  is_same_folder = each(true, false)
+  folder = Finding.folder(Access { mode: 0o755, user: 0, group: 0 })
+  var scene = Scene.new()
+  scene.update(["c"], [("c", folder), ("c/d", :file(FileId(3), Moment.epoch()))])
+  scene.ledger.note(:moved_away("c", 1, true))
+  scene.ledger.note(:moved_here("e", 1))
+  scene.update(["c", "e"], [("e", folder), ("e/d", :file(FileId(4), Moment.epoch()))])
+  scene.wait(2s, is_same_folder)
+  expect scene.fate(3) == if is_same_folder { "leftover of e/d" } else { "c/d in 1" }
 }

@@ -57,16 +57,46 @@ pub fn Trail.went_with_folder(self, path: Text, missed_in: Int, replaced_in: Int
     }
   }
 
-  // After a save, this follows the new version, which stands for the old one.
-  var position = Position { path, order: 0 }
+  match @follow(path, missed_in).end {
+    :in_folder | :moved_out => false
+    :folder_removed => true
+    :folder_moved_out(look) => look <= last_chance
+  }
+}
+
+// How often a folder has been missed, or found replaced, in this look and those after it.
+pub fn Trail.times_vanished(self, folder: Str, first_look: Int) -> Int {
+  marks = @marks.get(folder) else return 0
+  marks.count(mark => mark.departure is :vanished and mark.look >= first_look)
+}
+
+// Where the moves have taken whatever had a path.
+pub data Route {
+  path: Text,
+  moves: List<Int> = [],  // the order of each
+  has_folder_move: Bool = false,
+  end: End = :in_folder,
+}
+
+pub type End = in_folder | moved_out | folder_removed | folder_moved_out(look: Int)
+
+// After a save, this follows the new version, which stands for the old one.
+pub fn Trail.follow(self, path: Text, first_look: Int) -> Route {
+  var route = Route { path }
   loop {
-    (place, mark) = @next_departure(position, missed_in) else return false
-    :moved(move, is_folder) = mark.departure else return true
-    arrival = @arrivals.get(move) else return is_folder and mark.look <= last_chance
-    position = Position {
-      path: "{arrival.path}{position.path.trim_prefix(place)}",
-      order: max(arrival.order, mark.order),  // A move's number may be used again after a reboot.
+    position = Position { path: route.path, order: route.moves.last() else 0 }
+    (place, mark) = @next_departure(position, first_look) else return route
+    :moved(move, is_folder) = mark.departure else return Route { ..route, end: :folder_removed }
+    arrival = @arrivals.get(move) else return Route {
+      ..route,
+      end: if is_folder { :folder_moved_out(mark.look) } else { :moved_out },
     }
+
+    route.path = "{arrival.path}{route.path.trim_prefix(place)}"
+    if is_folder { route.has_folder_move = true }
+
+    // A move's number may be used again after a reboot.
+    route.moves.push(max(arrival.order, mark.order))
   }
 }
 

@@ -19,6 +19,11 @@ pub fn Inode.of(details: Metadata) -> Inode {
 // A removed folder's inode is soon used again. Not every file system says when one was made.
 pub data FolderIdentity { inode: Inode, created: Int? }
 
+// Returns false if there's any doubt.
+pub fn is_same_folder(one: FolderIdentity?, other: FolderIdentity?) -> Bool {
+  one is some(known) and known.created is not none and one == other
+}
+
 pub fn identify_folder(top: io.Folder, path: Str) -> FolderIdentity {
   folder = top.subfolder(path)
   inode = Inode.of(file_details.metadata_of(folder))

@@ -1,0 +1,62 @@
+// Follows a missing file's name through renames, since a save may have replaced the file under a
+// name that no look saw it with. The files whose names were moved to one path make a line, in which
+// each was replaced by the next.
+part of ledger
+
+// Where a missing file's name went, and the next file that's known to have had it.
+data Sequel { path: Text, next: FileId }
+
+data Member { id: FileId, last: LostName, missed_in: Int, route: Route }
+
+fn Ledger.sequels(self, is_same_folder: fn(Str, Str) -> Bool) -> Map<FileId, Sequel> {
+  var sequels = Map<FileId, Sequel>(), members = Set<FileId>()
+  for path, line in @lines() {
+    var next = @file_at(path) else continue
+    for member in reverse line {
+      if @can_follow(member, is_same_folder) { sequels[member.id] = Sequel { path, next } }
+      members.add(member.id)
+      next = member.id
+    }
+  }
+
+  // A file that's in no line, as when it has a second name, may have come between the two.
+  heirs_of_others = @heirs.of_all_but(members)
+  sequels.retain((_, sequel) => not heirs_of_others.has(sequel.next))
+  sequels
+}
+
+// Returns the line at each path that a newly written file has taken, earliest member first.
+fn Ledger.lines(self) -> Map<Text, List<Member>> {
+  var lines = Map<Text, List<Member>>()
+  if @successors.is_empty() { return lines }
+  for id, record in @records {
+    :missing(last) = record.state else continue
+    route = @trail.follow(last.path, record.missed_in)
+    if route.end is not :in_folder or not @successors.has(route.path) { continue }
+    lines.get_or_insert(route.path, [])
+      .push(Member { id, last, missed_in: record.missed_in, route })
+  }
+
+  // Two routes share their last moves. The move before those says which of them came first.
+  for _, edit line in lines {
+    line.sort_by(member => (member.missed_in, member.route.moves.reversed()))
+  }
+
+  lines
+}
+
+// Whether the name was moved, and no folder on its way can have been replaced. Events can't show
+// that, since none come from inside a renamed folder until the watcher has heard of the rename.
+fn Ledger.can_follow(self, member: Member, is_same_folder: fn(Str, Str) -> Bool) -> Bool {
+  (source, target) = (names.split(member.last.path).0, names.split(member.route.path).0)
+  if member.route.moves.is_empty() or @trail.times_vanished(target, member.missed_in) > 0 {
+    return false
+  }
+
+  vanishings = @trail.times_vanished(source, member.missed_in)
+  if member.route.has_folder_move {
+    vanishings == 1 and is_same_folder(source, target)
+  } else {
+    vanishings == 0
+  }
+}
