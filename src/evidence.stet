@@ -70,12 +70,16 @@ fn Ledger.succession(
   now: Moment,
   date_of: fn(Subject) -> Moment? fails io.Error,
 ) -> Succession {
-  apparent = @apparent_succession(name.path)
-
   // If no heir is known, as in an older store, the file that has the name now stands in.
   heir =
     @heirs.find(id, name.path) else @found_now(none, now, Period { since: name.at, until: now })
   is_heir_here = heir.id is some(heir_id) and @is_named(heir_id)
+  apparent: Succession = if is_heir_here and @was_new(heir) {
+    :saved
+  } else {
+    @apparent_succession(name.path)
+  }
+
   if apparent is :vacant and not is_heir_here { return :vacant }
 
   // A run may have dropped it, and then failed to record that.
@@ -93,6 +97,13 @@ fn Ledger.succession(
   }
 
   if replacement.is_dated_as_save() { apparent } else { :displaced }
+}
+
+// Whether an heir was new when it took the name, whatever has the name now.
+fn Ledger.was_new(self, heir: Heir) -> Bool {
+  heir.id is some(id)
+    and @records.get(id)?.arrived is some(arrived)
+    and verdict.was_new(arrived, heir.early_date, heir.took_name)
 }
 
 fn Ledger.is_named(self, id: FileId) -> Bool { @records.get(id)?.state is some(:named(_)) }

@@ -1,8 +1,8 @@
 // Saves and renames that come faster than the watcher looks.
 import server/scenarios { wait }
 import ./scenes {
-  Hearing, copy_card, in_2020, in_2024, leftover_paths, printed, restore_everything, start_watcher,
-  stop, watch_changes, with_shoot,
+  Hearing, copy_card, in_2020, in_2024, leftover_paths, printed, restore_everything, scan_photos,
+  start_watcher, stop, watch_changes, with_shoot,
 }
 import ./staff
 
@@ -87,5 +87,53 @@ test "a folder that's replaced inside one that was just renamed has lost its fil
     expect leftover_paths().is_empty()
     restore_everything()
     expect staff.all_contents().has("old 4") and staff.all_contents().has("mask")
+  })
+}
+
+test "a save is still a save if its folder is renamed and an old file is given its path"
+    with scenarios {
+  with_shoot(() => {
+    watch_changes(:promptly, () => {
+      staff.save("vases/IMG_1.tif", "retouched")
+      wait(100ms)
+      staff.move("vases", "pots")
+      staff.make_folders_for("vases/IMG_1.tif")
+      staff.move("mask.tif", "vases/IMG_1.tif")
+    })
+
+    expect printed("list photos") == ["no incidents"] and leftover_paths() == ["vases/IMG_1.tif"]
+  })
+}
+
+test "a save that a scan saw begin is a save, and a finished copy that's moved later isn't"
+    with scenarios {
+  with_shoot(() => {
+    scan_photos()
+    staff.create("vases/draft", "retou")
+    staff.create("vases/copy", "card 2")
+    scan_photos()
+    wait(10s)
+    staff.set_date("vases/draft", Clock.now())
+    staff.move("vases/draft", "vases/IMG_1.tif")
+    staff.move("vases/copy", "vases/IMG_2.tif")
+    wait(1h)
+    scan_photos()
+    expect printed("show photos 1")[1..] == ["deleted: vases/IMG_2.tif (5 B)"]
+    expect leftover_paths() == ["vases/IMG_1.tif"]
+  })
+}
+
+test "an old file that's moved on top of another deletes it, even if it's then touched"
+    with scenarios {
+  with_shoot(() => {
+    watch_changes(:promptly, () => {
+      staff.create("urn.tif", "urn")
+      wait(1h)
+      staff.move("urn.tif", "vases/IMG_1.tif")
+      wait(100ms)
+      staff.set_date("vases/IMG_1.tif", Clock.now())
+    })
+
+    expect printed("show photos 1")[1..] == ["deleted: vases/IMG_1.tif (5 B)"]
   })
 }

@@ -20,6 +20,10 @@ pub fn create(path: Str, contents: Str) {
   })
 }
 
+pub fn make_folders_for(path: Str) {
+  if path.cut_last('/') is (folder, some(_)) { in_photos(photos => photos.make_folders(folder)) }
+}
+
 pub fn link(path: Str, new_path: Str) {
   in_photos(photos => file_details.make_hard_link_in(photos, path, new_path))
 }

@@ -102,6 +102,13 @@ pub fn is_newly_written(arrived: Moment?, modified: Moment, now: Moment) -> Bool
     and (is_within(first_seen, now, newly_written) or is_within(modified, now, newly_written))
 }
 
+// Whether a file had only just arrived when it took a name. If the last look was long ago, it may
+// have caught a save halfway.
+pub fn was_new(arrived: Moment, modified: Moment, took_name: Period) -> Bool {
+  is_within(arrived, took_name.until, newly_written)
+    or (is_within(arrived, took_name.since, newly_written) and modified > took_name.since)
+}
+
 // A file that lost a name, and the newcomer that took it. A date is a modification time.
 pub data Replacement {
   old_date: Moment,
