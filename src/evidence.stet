@@ -7,12 +7,14 @@ fn Ledger.evidence(
   last: LostName,
   sequel: Sequel?,
   now: Moment,
+  settle: Duration,
   date_of: fn(Subject) -> Moment? fails io.Error,
 ) -> Evidence {
-  last_succession = @succession(id, last, last.at, now, date_of)
+  last_succession = @succession(id, last, last.at, now, settle, date_of)
   if last_succession is :vacant | :taken
       and sequel is some(renamed)
-      and @was_saved_as(id, renamed, last.at, date_of) {
+      and @apparent_succession(renamed.path, last.at + settle) is :saved
+      and is_dated_as_save(id, renamed.next, last.at, date_of) {
     return Evidence { last: LostName { path: renamed.path, at: last.at }, last_succession: :saved }
   }
 
@@ -23,7 +25,7 @@ fn Ledger.evidence(
     last_succession,
     former: record.former,
     former_succession: match record.former {
-      some(former) => @succession(id, former, last.at, now, date_of)
+      some(former) => @succession(id, former, last.at, now, settle, date_of)
       none => :vacant
     },
     arrived: record.arrived,
@@ -32,18 +34,15 @@ fn Ledger.evidence(
   }
 }
 
-// Whether a save replaced a file where its name was moved to. No look need have seen that happen,
-// so the minute isn't stretched.
-fn Ledger.was_saved_as(
-  self,
+// No look need have seen `next` take the name, so the minute isn't stretched.
+fn is_dated_as_save(
   id: FileId,
-  sequel: Sequel,
+  next: FileId,
   removed: Moment,
   date_of: fn(Subject) -> Moment? fails io.Error,
 ) -> Bool {
-  if @apparent_succession(sequel.path) is not :saved { return false }
   old_date = date_of(:spare(id)) else return false
-  new_date = date_of(:spare(sequel.next)) else return false
+  new_date = date_of(:spare(next)) else return false
   took_name = Period { since: removed, until: removed }
   Replacement { old_date, new_date, early_date: new_date, took_name, removed }.is_dated_as_save()
 }
@@ -68,6 +67,7 @@ fn Ledger.succession(
   name: LostName,
   removed: Moment,
   now: Moment,
+  settle: Duration,
   date_of: fn(Subject) -> Moment? fails io.Error,
 ) -> Succession {
   // If no heir is known, as in an older store, the file that has the name now stands in.
@@ -77,7 +77,7 @@ fn Ledger.succession(
   apparent: Succession = if is_heir_here and @was_new(heir) {
     :saved
   } else {
-    @apparent_succession(name.path)
+    @apparent_succession(name.path, removed + settle)
   }
 
   if apparent is :vacant and not is_heir_here { return :vacant }
@@ -108,11 +108,12 @@ fn Ledger.was_new(self, heir: Heir) -> Bool {
 
 fn Ledger.is_named(self, id: FileId) -> Bool { @records.get(id)?.state is some(:named(_)) }
 
-// What seems to have become of a name, before any dates are compared.
-fn Ledger.apparent_succession(self, path: Text) -> Succession {
+// What seems to have become of a name, before any dates are compared. A version that was still here
+// when the verdict fell `due` counts, since the next save may be under way now.
+fn Ledger.apparent_succession(self, path: Text, due: Moment) -> Succession {
   if @successors.get(path) is some(successor) {
     is_still_here = match successor.id {
-      some(id) => @is_named(id)
+      some(id) => @is_named(id) or (@missing_since(id) is some(lost) and lost >= due)
       none => @problems.has(path)
     }
 
@@ -120,4 +121,21 @@ fn Ledger.apparent_succession(self, path: Text) -> Succession {
   }
 
   if @file_at(path) is none { :vacant } else { :taken }
+}
+
+fn Ledger.missing_since(self, id: FileId) -> Moment? {
+  if @records.get(id)?.state is some(:missing(name)) { name.at } else { none }
+}
+
+// When a missing file's settling time begins. If a later version went missing before the verdict
+// fell due, only time can tell a failed save from one that's halfway through.
+fn Ledger.settling_start(self, id: FileId, last: LostName, settle: Duration) -> Moment {
+  var start = last.at
+  for name in [last, @records[id].former else last] {
+    successor = @successors.get(name.path)?.id else continue
+    lost = @missing_since(successor) else continue
+    if start < lost < last.at + settle { start = lost }
+  }
+
+  start
 }

@@ -253,7 +253,8 @@ pub fn Ledger.judge_missing(
 ) -> Judgment {
   var due = @records.filter_map((id, record) => {
     :missing(name) = record.state else return none
-    if (now - name.at).abs() >= patience { (id, copy name) } else { none }
+    start = @settling_start(id, name, timing.settle)
+    if (now - start).abs() >= patience { (id, copy name) } else { none }
   })
 
   due.sort_by(((_, name)) => name.at)
@@ -261,7 +262,7 @@ pub fn Ledger.judge_missing(
   sequels = if due.is_empty() { Map<FileId, Sequel>() } else { @sequels(is_same_folder) }
   var judgment = Judgment {}
   for (id, name) in due {
-    evidence = @evidence(id, name, sequels.get(id), now, date_of) catch e {
+    evidence = @evidence(id, name, sequels.get(id), now, timing.settle, date_of) catch e {
       judgment.failure = e
       continue
     }

@@ -191,3 +191,20 @@ test "a file is followed into a renamed folder only if that's known to be the sa
   scene.wait(2s, is_same_folder)
   expect scene.fate(3) == if is_same_folder { "leftover of e/d" } else { "c/d in 1" }
 }
+
+test "a verdict waits for the next version's, and a name that keeps coming and going can't delay it" {
+  var scene = Scene.new()
+  scene.see("a", [("a", 4)])
+  scene.wait(1s)
+  scene.see("a", [])
+  scene.wait(1s)
+  expect scene.fate(1) == "missing"
+  comes_back = each(true, false)
+  if comes_back {
+    scene.see("a", [("a", 5)])
+    scene.see("a", [])
+  }
+
+  scene.wait(1s)
+  expect scene.fate(1) == if comes_back { "leftover of a" } else { "a in 1" }
+}

@@ -281,6 +281,18 @@ test "no style of saving makes an incident, and nor does renaming a folder" with
   })
 }
 
+test "a save makes no incident, even if it's judged in the middle of the next one" with scenarios {
+  (style, next_style) = (each(SaveStyle.all), each(SaveStyle.all))
+  pause = 200ms * each(4..=9)
+  while_watching(() => {
+    save_mask(style)
+    wait(pause)
+    for _ in 0..5 { save_mask(next_style) }
+    wait(5s)
+    expect printed("list photos") == ["no incidents"] and leftover_paths().size == 6
+  })
+}
+
 test "a file that's moved on top of another deletes it" with scenarios {
   while_watching(() => {
     staff.move("vases/back.tif", "mask.tif")

@@ -16,8 +16,13 @@ pub fn create(path: Str, contents: Str) {
     file = photos.create_new(path, replacing: none)
     file.add(contents)
     file.sync()
-    photos.sync_tree()
+    sync_name(photos, path)
   })
+}
+
+// It leaves the store alone, or it would hide a sync that the program had left out.
+fn sync_name(photos: io.Folder, path: Str) {
+  photos.with_parent(path, (folder, _) => folder.sync())
 }
 
 pub fn make_folders_for(path: Str) {
@@ -25,7 +30,10 @@ pub fn make_folders_for(path: Str) {
 }
 
 pub fn link(path: Str, new_path: Str) {
-  in_photos(photos => file_details.make_hard_link_in(photos, path, new_path))
+  in_photos(photos => {
+    file_details.make_hard_link_in(photos, path, new_path)
+    sync_name(photos, new_path)
+  })
 }
 
 pub fn name_count(path: Str) -> Int? {
@@ -60,15 +68,25 @@ pub fn contents(path: Str) -> Text? {
   in_photos(photos => if photos.exists(path) { photos.read_text(path) } else { none })
 }
 
-pub fn all_contents() -> List<Text> {
+pub fn all_contents() -> List<Text> { contents_by_path().values() }
+
+pub fn contents_by_path() -> Map<Text, Text> {
   in_photos(photos => {
     entries = photos.walk("", folder => folder != ".safetynet")
-    entries.filter(entry => entry.stat.kind is :file).map(entry => photos.read_text(entry.name))
+    files = entries.filter(entry => entry.stat.kind is :file)
+    Map.of(files, file => (copy file.name, photos.read_text(file.name)))
   })
 }
 
+pub fn date(path: Str) -> Moment {
+  in_photos(photos => photos.open(path).stat().modified.moment())
+}
+
 pub fn set_date(path: Str, date: Moment) {
-  in_photos(photos => file_details.set_metadata(photos, path, modified: system.FileTime.of(date)))
+  in_photos(photos => {
+    file_details.set_metadata(photos, path, modified: system.FileTime.of(date))
+    photos.sync(path)
+  })
 }
 
 // Moves a file in from a camera's card, on top of any that has the name.
@@ -77,6 +95,7 @@ pub fn move_in(path: Str, contents: Str, date: Moment) {
     card = io.Folder.open_or_create("card")
     card.save("item", contents)
     file_details.set_metadata(card, "item", modified: system.FileTime.of(date))
+    card.sync("item")
     card.rename("item", path, into: photos)
   })
 }
