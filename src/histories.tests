@@ -1,0 +1,194 @@
+// Whole histories are drawn at random, and the rules in NOTES.md are checked after each burst.
+import server/scenarios { HostProcess, power_loss, wait }
+import ./main as program
+import ./museum { Action, Fate, Museum, Pick, View }
+import ./scenes { printed, start_watcher, stop }
+import ./staff
+
+// What becomes of the watcher during a burst, or at its end.
+table Watcher | view: View {
+  prompt      | :each_step
+  suspended   | :events
+  stopped     | :outcome
+  killed      | :outcome
+  power_cut   | :outcome
+}
+
+// A burst fits inside the settling time. A restore comes before the action of that number.
+data Burst { actions: [Action; 4], restore: Pick?, watcher: Watcher?, is_followed_by_lull: Bool }
+
+// Each of these small files counts as 4K.
+table Budget | files: Int {
+  ample      | 100
+  tight      | 3
+  tiny       | 1
+}
+
+// A file that the program says it holds, and the burst in which it was lost.
+data Holding { incident: Int?, burst: Int? }
+
+fn Holding.fate(self) -> Fate {
+  if @incident is none { :leftover } else { :deletion }
+}
+
+type History {
+  museum: Museum,
+  budget: Budget,
+  process: HostProcess,
+  held: Map<Int, Holding> = Map(),
+}
+
+const settle = 5s
+
+fn start_with(budget: Budget) -> HostProcess {
+  start_watcher("--settle {settle} --budget {budget.files * 4}K")
+}
+
+fn check_history(budget: Budget, bursts: [Burst]) {
+  scenarios.run(program.main, autostart: false, () => {
+    var history = History { museum: Museum.new(), budget, process: start_with(budget) }
+    for number, burst in bursts { history.play(burst, number) }
+    while history.incidents().first() is some(incident) { _ = history.restore(incident) }
+    expect printed("list photos") == ["no incidents"]
+    stop(history.process)
+  })
+}
+
+fn History.play(edit self, burst: Burst, number: Int) {
+  watcher = burst.watcher else :prompt
+  known = Set.of(@museum.names.values() + @held.keys())
+  if watcher is :suspended { @process.signal(:stop) }
+  if watcher is :stopped { stop(@process) }
+
+  started = Clock.now()
+  var restored = List<Int>()
+  for at, action in burst.actions {
+    if burst.restore == at and @incidents().first() is some(incident) {
+      restored = @restore(incident)
+    }
+
+    @museum.act(action)
+    wait(150ms)
+  }
+
+  expect Clock.now() - started < settle
+  match watcher {
+    :prompt | :stopped => {}
+    :suspended => @process.signal(:cont)
+    :killed => @process.signal(:kill)
+    :power_cut => power_loss()
+  }
+
+  if watcher.view is :outcome { @process = start_with(@budget) }
+
+  var due = Map.of(@held.entry_list(), entry => {
+    (entry.key, Due { fate: entry.value.fate(), burst: entry.value.burst })
+  })
+
+  for file, _ in @museum.recent.losses {
+    is_seen = watcher is :prompt or (known.has(file) and not restored.has(file))
+    due[file] = Due {
+      fate: if is_seen { @museum.fate(file, watcher.view) } else { none },
+      burst: if is_seen { number } else { none },
+    }
+  }
+
+  wait(if burst.is_followed_by_lull { 2m } else { settle * 4 })
+  @check_holdings(due)
+  @check_folder()
+  @museum.recent = museum.Recent {}
+}
+
+// What's known of a lost file. It has no burst if the watcher may never have seen it in the folder.
+data Due { fate: Fate?, burst: Int? }
+
+fn History.check_holdings(edit self, due: Map<Int, Due>) {
+  listed = listed_files()
+  expect listed.size <= @budget.files
+
+  var held = Map<Int, Holding>()
+  for file, incident in listed {
+    expect not @museum.has(file)
+    held[file] = Holding { incident, burst: due[file].burst }
+    if due[file].fate is some(fate) { expect (file, held[file].fate()) == (file, fate) }
+    if @held.get(file) is some(earlier) { expect incident == earlier.incident }
+  }
+
+  // A file is dropped only for lack of room, and only after the older ones of its kind.
+  for file, dropped in due {
+    burst = dropped.burst else continue
+    if held.has(file) { continue }
+    expect held.size == @budget.files
+    for _, kept in held {
+      if dropped.fate == :deletion { expect kept.fate() is :deletion }
+      if dropped.fate == kept.fate() and kept.burst is some(lost_in) { expect lost_in >= burst }
+    }
+  }
+
+  @held = held
+}
+
+// The folder is as the staff left it, and each file has one spare.
+fn History.check_folder(self) {
+  expect files_by_path() == @museum.names
+  files = @museum.names.values()
+  for path, file in @museum.names {
+    expect staff.name_count(path) == files.count(other => other == file) + 1
+  }
+
+  expect staff.spare_count() == Set.of(files).size + @held.size
+}
+
+fn History.incidents(self) -> List<Int> { @held.filter_map((_, file) => file.incident).sorted() }
+
+// Returns the files that came back.
+fn History.restore(edit self, incident: Int) -> List<Int> {
+  files = @held.keys().filter(file => @held[file].incident == incident)
+  _ = printed("restore photos {incident}")
+  var added = files_by_path()
+  for path, file in @museum.names { expect added.swap_remove(path) == file }
+  expect Set.of(added.values()) == Set.of(files)
+
+  for path, file in added { @museum.add_name(path, file) }
+  @held.retain((_, file) => file.incident != incident)
+  wait(150ms)
+  files
+}
+
+fn files_by_path() -> Map<Text, Int> {
+  Map.of(staff.contents_by_path().entry_list(), entry => {
+    expect entry.value == museum.contents(entry.value.size)
+    (copy entry.key, Int(entry.value.size))
+  })
+}
+
+// Returns each file that `show` or `leftovers` prints, with its incident.
+fn listed_files() -> Map<Int, Int?> {
+  var listed = List<(Int, Int?)>()
+  for summary in printed("list photos") {
+    incident = summary.cut(' ').0.to_int() else continue
+    lines = printed("show photos {incident}")
+    expect lines[0] == summary
+    expect summary.starts_with("{incident} {(lines.size - 1).with_noun("file", "files")} deleted")
+    for line in lines[1..] {
+      expect line.starts_with("deleted: ")
+      listed.push((size_in(line), incident))
+    }
+  }
+
+  for line in printed("leftovers photos") {
+    if line != "no leftovers" { listed.push((size_in(line), none)) }
+  }
+
+  files = Map.of_pairs(listed)
+  expect files.size == listed.size
+  files
+}
+
+fn size_in(line: Str) -> Int {
+  line.trim_suffix(" B)").cut_last('(').1?.to_int() else panic("no size in {line}")
+}
+
+test "every rule holds through any history" (budget: Budget, bursts: [Burst; 4]) with scenarios {
+  check_history(budget, bursts)
+}
