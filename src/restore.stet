@@ -32,7 +32,12 @@ pub fn bring_back(
 
   var restorer = Restorer { store, lost_folders: ledger.lost_folders }
   for folder in folders { restorer.restore_folder(folder) }
-  for file in absentees { restorer.restore_file(file, ledger.records[file.id].aliases) }
+  last_paths = Set.of(absentees.map(file => copy file.name.path))
+  for file in absentees {
+    aliases = ledger.records[file.id].aliases.filter(alias => not last_paths.has(alias.path))
+    restorer.restore_file(file, aliases)
+  }
+
   restorer.finish()
 }
 
