@@ -26,7 +26,7 @@ pub fn bring_back(
   claim never uses files except [
     files.read,
     FileControl.link_in,
-    io.Folder.make_folders,
+    Fs.mkdir,
     file_details.set_metadata,
   ]
 
@@ -99,7 +99,7 @@ fn Restorer.place_folder(edit self, path: Str) -> Text {
   loop {
     candidate = names.join(parent_place, alternative_name(name, attempt))
     kind = @store.top.stat(candidate)?.kind
-    if kind is none { @make_folder(candidate, @lost_folders.access(path)) }
+    if kind is none and not @make_folder(candidate, @lost_folders.access(path)) { continue }
     if kind is none | some(:folder) {
       @places[path] = candidate
       return candidate
@@ -111,11 +111,12 @@ fn Restorer.place_folder(edit self, path: Str) -> Text {
 
 const owner_rights = 0o700
 
-fn Restorer.make_folder(edit self, path: Str, former_access: Access?) {
-  access = former_access else return @store.top.make_folders(path, durable: false)
+// Returns false if someone else has just taken the name.
+fn Restorer.make_folder(edit self, path: Str, former_access: Access?) -> Bool {
+  access = former_access else return @store.add_folder(path, :default)
 
   // It stays private unless it gets its old group, since its mode may be meant for just that group.
-  @store.top.make_folders(path, mode: owner_rights, durable: false)
+  if not @store.add_folder(path, :private) { return false }
   folder = @store.top.subfolder(path)
   {
     file_details.set_metadata(folder, mode: access.mode | owner_rights, group: access.group)
@@ -124,6 +125,8 @@ fn Restorer.make_folder(edit self, path: Str, former_access: Access?) {
   } catch e {
     @outcomes.push(:access_lost(path, e))
   }
+
+  true
 }
 
 const max_name_bytes = 255  // This is Linux's limit.

@@ -1,6 +1,8 @@
 // Restores that meet other people's changes, names that clash, and failures.
-import server/scenarios { wait }
-import ./scenes { printed, while_watching }
+import file_details
+import sim
+import server/scenarios { run_command, wait }
+import ./scenes { printed, scan_photos, while_watching, with_photos }
 import ./staff
 
 test "a second name doesn't take the path of a file that had it later" with scenarios {
@@ -13,5 +15,48 @@ test "a second name doesn't take the path of a file that had it later" with scen
     wait(5s)
     expect printed("restore photos 1") == ["restored mask.tif", "restored poster.tif"]
     expect staff.contents("poster.tif") == "back"
+  })
+}
+
+fn access_to_vases() -> (Int, Int, Int) {
+  vases = staff.in_photos(photos => file_details.metadata_of(photos.subfolder("vases")))
+  (vases.mode, vases.user, vases.group)
+}
+
+// Incident 1 is the deletion of "vases", which belonged to user 1001.
+fn with_shared_vases_deleted(scene: fn()) {
+  with_photos(() => {
+    staff.in_photos(
+      photos => file_details.set_metadata(photos, "vases", mode: 0o775, user: 1001, group: 50)
+    )
+    scan_photos()
+    staff.remove("vases")
+    scan_photos()
+    scene()
+  })
+}
+
+// Returns false if the name is taken.
+fn make_private_vases() -> Bool {
+  staff.in_photos(photos => {
+    if photos.exists("vases") { return false }
+    photos.make_folders("vases", mode: 0o700)
+    file_details.set_metadata(photos, "vases", user: 1002, group: 60)
+    true
+  })
+}
+
+test "a folder that's made at any point in a restore keeps its owner and its mode" with scenarios {
+  with_shared_vases_deleted(() => {
+    operation = each(1..=160)
+    (outcome, was_made) = sim.pause_at_file_operation(
+      operation,
+      1m,
+      () => run_command("restore photos 1"),
+      _ => make_private_vases(),
+    )
+    if operation == 160 { expect was_made is none }  // So no operation was left out.
+    expect outcome.exit_code == 0 and staff.contents("vases/back.tif") == "back"
+    expect access_to_vases() == if was_made == true { (0o700, 1002, 60) } else { (0o775, 1001, 50) }
   })
 }

@@ -92,6 +92,17 @@ pub fn Store.add_name(self, id: FileId, path: Str) -> Bool {
   })
 }
 
+// Makes a folder in the watched one. Returns false if that name is taken.
+pub fn Store.add_folder(self, path: Str, access: system.FolderAccess) -> Bool {
+  @top.with_parent(path, (folder, name) => {
+    match Fs.mkdir(folder.handle.entry(system.raw_name_bytes(name)), access) {
+      :done => true
+      :failed(:exists) => false
+      :failed(reason) => fail reason
+    }
+  })
+}
+
 pub fn Store.remove_spare(self, id: FileId) { @spares.remove(spare_name(id), durable: false) }
 
 pub data DamagedLedger {}
