@@ -21,10 +21,15 @@ pub fn choose_drops(held: [Held], budget: Size, shortfall: Size) -> List<Held> {
   // What stays fits the budget.
   claim held.sum(file => file.bytes) - result.sum(file => file.bytes) <= budget
   claim every file in result { held.has(file) }
+  claim every file: Held { result.count_of(file) <= held.count_of(file) }
 
   // No deletion is dropped while the deletions fit, and nothing is while there's room for it all.
   claim if held.filter(file => file.kind is :deletion).sum(file => file.bytes) <= budget {
     result.all(file => file.kind is :leftover)
+  }
+
+  claim if result.last() is some(file) and file.kind is :deletion {
+    held.sum(other => other.bytes) - result.sum(other => other.bytes) + file.bytes > budget
   }
 
   claim if held.sum(file => file.bytes) <= budget and shortfall == 0 { result.is_empty() }

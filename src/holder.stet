@@ -44,8 +44,20 @@ pub fn Holder.release(edit self, store: Store, id: FileId) {
 // Notes which file a spare belongs to. Another file may have taken the path just before the link
 // was made, so this one may turn out to have a spare already.
 fn Holder.adopt(edit self, store: Store, id: FileId) -> FileId? {
+  // It removes a spare only if the disk has just shown another for the same data.
+  claim before Store.remove_spare(_, removed) {
+    any Store.spare(_, asked) returned some(spare) {
+      asked == removed
+        and any Store.spare(_, other) returned some(kept) {
+          other != removed and kept.device == spare.device and kept.inode == spare.inode
+        }
+    }
+  }
+
+  claim Store.remove_spare.calls.size <= 1
+
   inode = Inode.of(try store.spare(id))
-  if @find(store, inode) is some(earlier) {
+  if @find(store, inode) is some(earlier) and earlier != id {
     store.remove_spare(id)
     return earlier
   }

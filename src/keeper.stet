@@ -6,7 +6,7 @@ import ./holder { Holder }
 import ./ledger { Finding, Ledger, Subject, Timing }
 import ./lost_folders { Access }
 import ./names
-import ./store { Store }
+import ./store { FileId, Store }
 import ./survey
 import ./trail { Event }
 import ./tree { FolderIdentity, Inode, Sighting }
@@ -147,13 +147,43 @@ fn Keeper.save(edit self) {
 
 // Returns false, and drops nothing, if another run is using the spares.
 fn Keeper.make_room(edit self, wait: Duration) -> Bool {
+  // It never drops a file that has a name or awaits its verdict.
+  claim before Store.remove_spare(_, id) { survey.kind_of(old @ledger, id) is not none }
+
+  // When a deletion's spare is removed, every leftover's has gone already, whatever has failed.
+  claim before Store.remove_spare(_, id) {
+    if survey.kind_of(old @ledger, id) == :deletion {
+      every other, record in (old @ledger).records {
+        record.state is not :leftover(_) or is_dropped(other)
+      }
+    }
+  }
+
+  // It removes only what's chosen, from what's measured and for the budget that was set.
+  claim before Store.remove_spare(_, id) {
+    last budget.choose_drops returned drops and drops.any(file => file.id == id)
+  }
+
+  claim before budget.choose_drops(held, limit, _) {
+    last survey.usage returned measured and held == measured.held and limit == (old @ledger).budget
+  }
+
+  // It removes all that's chosen.
+  claim if succeeds and result {
+    any budget.choose_drops(_, _, _) returned drops {
+      every file in drops { is_dropped(file.id) }
+    }
+  }
+
   _lock = @store.lock_spares(wait) catch io.Error { reason: :busy, .. } { return false }
   usage = survey.usage(@store, @ledger)
   shortfall = max(@keep_free - @store.free_bytes(), 0)
   drops = budget.choose_drops(usage.held, @ledger.budget, shortfall)
 
   // After a failure or a crash here, the spares that were removed are found to have vanished.
-  for file in drops {
+  for at, file in drops {
+    invariant every done in drops[..at] { is_dropped(done.id) }
+
     @holder.release(@store, file.id)
     if @ledger.records[file.id].state is :lost(name, incident) {
       Log.line("incident {incident}: dropped {name.path} to keep to the budget")
@@ -164,6 +194,10 @@ fn Keeper.make_room(edit self, wait: Duration) -> Bool {
   @ledger.forget(unheld)
   if not unheld.is_empty() { @has_unsaved_changes = true }
   true
+}
+
+spec fn is_dropped(id: FileId) -> Bool {
+  Store.remove_spare(id: id) returned _ or survey.has_no_spare(id)
 }
 
 fn Keeper.judge(edit self, patience: Duration) {

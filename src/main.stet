@@ -4,6 +4,7 @@ import error
 import io
 import settings
 import sockets
+import ./holder { Holder }
 import ./keeper { Keeper }
 import ./ledger { Ledger, Timing }
 import ./report
@@ -11,6 +12,9 @@ import ./restore { Outcome }
 import ./store { Location, Store }
 import ./survey { Damage }
 import ./watcher
+
+// A spare is removed only to keep to the budget, or as a file's second one.
+claim never uses Store.remove_spare except [Keeper.make_room, Holder.adopt]
 
 // Holds spare hard links to a folder's files, so that deletions can be undone.
 data Options {

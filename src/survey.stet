@@ -68,8 +68,46 @@ const least_bytes = 4096
 // Measures what counts against the budget. A file that has another name costs nothing to hold, so
 // one that was moved out isn't among them, and is never dropped.
 pub fn usage(store: Store, ledger: Ledger) -> Usage {
+  // Each file has the kind that it was judged to be, and the size that the disk gave.
+  claim if succeeds {
+    every file in result.held {
+      kind_of(ledger, file.id) == file.kind and was_measured(file.id, file.bytes)
+    }
+  }
+
+  // No leftover is left out, and no deletion unless it has another name.
+  claim if succeeds {
+    every id, record in ledger.records {
+      is_counted = result.held.any(file => file.id == id) or has_no_spare(id)
+      match record.state {
+        :leftover(_) => is_counted
+        :lost(_, _) => is_counted or was_measured(id, 0)
+        :named(_) | :missing(_) => true
+      }
+    }
+  }
+
+  // No file is counted twice.
+  claim if succeeds {
+    every id: FileId { result.held.count(file => file.id == id) <= 1 }
+  }
+
+  claim if succeeds {
+    every id in result.vanished { kind_of(ledger, id) is not none and has_no_spare(id) }
+  }
+
   var dated = List<((Int, Moment), Held)>(), vanished = List<FileId>()
   for id, record in ledger.records {
+    invariant every item in dated { kind_of(ledger, item.1.id) == item.1.kind }
+    invariant every item in dated { was_measured(item.1.id, item.1.bytes) }
+    invariant every done, _ in ledger.records {
+      _rest.has(done)
+        or kind_of(ledger, done) is none
+        or dated.any(item => item.1.id == done)
+        or has_no_spare(done)
+        or (kind_of(ledger, done) == :deletion and was_measured(done, 0))
+    }
+
     (kind, age) = match record.state {
       :named(_) | :missing(_) => continue
       :leftover(name) => (budget.Kind.leftover, (0, name.at))
@@ -87,6 +125,24 @@ pub fn usage(store: Store, ledger: Ledger) -> Usage {
 
   dated.sort_by(((age, _)) => age)
   Usage { held: dated.map(((_, file)) => file), vanished }
+}
+
+pub spec fn kind_of(ledger: Ledger, id: FileId) -> budget.Kind? {
+  match ledger.records.get(id)?.state {
+    some(:leftover(_)) => :leftover
+    some(:lost(_, _)) => :deletion
+    else => none
+  }
+}
+
+pub spec fn has_no_spare(id: FileId) -> Bool { Store.spare(id: id) returned none }
+
+spec fn was_measured(id: FileId, bytes: Int) -> Bool {
+  any Store.spare(_, asked) returned found {
+    asked == id
+      and found is some(spare)
+      and bytes == if spare.links > 1 { 0 } else { max(spare.blocks * 512, 4096) }
+  }
 }
 
 // The watched folder is searched at most once, and only if some file has another name.
