@@ -13,6 +13,19 @@ import ./store { Location, Store }
 import ./survey { Damage }
 import ./watcher
 
+// These are the program's only ways to change the disk. Each of the first five has its own claims.
+claim never uses files except [
+  Store.create,
+  Store.add_spare,
+  Store.remove_spare,
+  Store.save_ledger,
+  restore.bring_back,
+  files.read,
+  io.Folder.open_to_edit,
+  io.Folder.lock,
+  io.Folder.sync_tree,
+]
+
 // A spare is removed only to keep to the budget, or as a file's second one.
 claim never uses Store.remove_spare except [Keeper.make_room, Holder.adopt]
 
@@ -153,6 +166,15 @@ fn status(store: Store) -> u8 {
 }
 
 fn run(options: Options) -> u8 {
+  // Only a restore changes the watched folder, and only watching changes the store.
+  claim before restore.bring_back { options.command is :restore(_, _) | :recover(_, _) }
+  claim if options.command is not :watch(_, _) | :scan(_, _) {
+    Store.create never called
+      and Store.add_spare never called
+      and Store.remove_spare never called
+      and Store.save_ledger never called
+  }
+
   match options.command {
     :watch(folder, policy) => watch(start_keeper(options.locate(folder), policy))
     :scan(folder, policy) => scan(start_keeper(options.locate(folder), policy))

@@ -23,6 +23,9 @@ pub type Store {
 // Opens a folder's store, and makes it if there's none. It's private, since a spare can be reached
 // without passing through the folders that guard the file's own name.
 pub fn Store.create(location: Location) -> Store {
+  claim never uses files except [files.read, io.Folder.open_to_edit, io.Folder.make_folders]
+  claim before io.Folder.make_folders(_, path) { path == ".safetynet/spares" }
+
   top = io.Folder.open_to_read(location.folder)
   host = io.Folder.open_to_edit(location.store_in)
   if file_details.metadata_of(host).device != file_details.metadata_of(top).device {
@@ -34,6 +37,18 @@ pub fn Store.create(location: Location) -> Store {
 }
 
 pub fn Store.open(location: Location) -> Store {
+  claim if succeeds {
+    any io.Folder.subfolder(_, name) returned folder {
+      name == ".safetynet" and identical(folder, result.home)
+    }
+  }
+
+  claim if succeeds {
+    any io.Folder.subfolder(parent, name) returned folder {
+      identical(parent, result.home) and name == "spares" and identical(folder, result.spares)
+    }
+  }
+
   top = io.Folder.open_to_edit(location.folder)
   host = io.Folder.open_to_edit(location.store_in)
   home = host.subfolder(tree.store_name) catch io.Error { reason: :missing, .. } {
@@ -81,6 +96,9 @@ pub fn Store.spare(self, id: FileId) -> Metadata? {
 
 // Makes a spare for whatever file has this path at that instant.
 pub fn Store.add_spare(self, id: FileId, path: Str) {
+  claim never uses files except [files.read, FileControl.link_in]
+  claim before FileControl.link_in(_, _, target, _) { identical(target, @spares.handle) }
+
   @top.with_parent(path, (folder, name) => link(folder, name, @spares, spare_name(id)))
 }
 
@@ -103,7 +121,13 @@ pub fn Store.add_folder(self, path: Str, access: system.FolderAccess) -> Bool {
   })
 }
 
-pub fn Store.remove_spare(self, id: FileId) { @spares.remove(spare_name(id), durable: false) }
+pub fn Store.remove_spare(self, id: FileId) {
+  claim never uses files except [io.Folder.remove]
+  claim before io.Folder.remove(folder, name) { identical(folder, @spares) and name == "{Int(id)}" }
+  claim if succeeds { io.Folder.remove returned _ }
+
+  @spares.remove(spare_name(id), durable: false)
+}
 
 pub data DamagedLedger {}
 
@@ -125,6 +149,15 @@ pub fn Store.ledger_saved_at(self) -> Moment? { (try @home.stat("ledger")).modif
 
 // The spares are synced first, so that the ledger never tells of one that a power cut has lost.
 pub fn Store.save_ledger(self, contents: [u8]) {
+  claim never uses files except [io.Folder.sync, io.Folder.save]
+  claim before io.Folder.save(folder, name, _, _, durable) {
+    identical(folder, @home) and name == "ledger" and durable
+  }
+
+  claim before io.Folder.save {
+    any io.Folder.sync(folder, _) returned _ { identical(folder, @spares) }
+  }
+
   @spares.sync()
   @home.save("ledger", concat([crc.crc32(0, contents).be_bytes(), contents]))
 }
