@@ -29,6 +29,13 @@ claim never uses files except [
 // A spare is removed only to keep to the budget, or as a file's second one.
 claim never uses Store.remove_spare except [Keeper.make_room, Holder.adopt]
 
+// `list` and `show` call a file deleted only if this run has found that its spare is its only name.
+claim before report.incidents(damages) {
+  every damage in damages { survey.is_confirmed(damage) }
+}
+
+claim before report.incident(damage) { survey.is_confirmed(damage) }
+
 // Holds spare hard links to a folder's files, so that deletions can be undone.
 data Options {
   store_in: cli.File?,  // keep the hidden store in this folder, and not in the watched one

@@ -124,6 +124,21 @@ test "a file in the trash is moved out, until the trash is emptied" with scenari
   })
 }
 
+test "an incident tells its deleted files from those that were moved out" with scenarios {
+  with_photos(() => {
+    scan_photos()
+    staff.move_to_trash("vases")
+    staff.remove("mask.tif")
+    scan_photos()
+    expect printed("show photos 1") == [
+      "1 1 file deleted and 2 files moved out (13 B)",
+      "deleted: mask.tif (4 B)",
+      "moved out: vases/back.tif (4 B)",
+      "moved out: vases/front.tif (5 B)",
+    ]
+  })
+}
+
 test "a file with a name that the ledger doesn't know isn't listed as deleted" with scenarios {
   with_photos(() => {
     scan_photos()

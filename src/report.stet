@@ -25,12 +25,31 @@ pub fn status(ledger: Ledger, held: [Held], is_watched: Bool) {
 }
 
 pub fn incidents(damages: [Damage]) {
+  // It prints each incident's summary in turn.
+  claim Console.print.calls.size == max(damages.size, 1)
+  claim before Console.print(line) {
+    if damages.get(Console.print.calls.size) is some(damage) {
+      last summary(damage) returned text and text == line
+    }
+  }
+
   if damages.is_empty() { Console.print("no incidents") }
   local_zone = find_zone()
   for damage in damages { Console.print(summary(damage, local_zone)) }
 }
 
 pub fn incident(damage: Damage) {
+  // It prints the summary, and then each file in turn, with what was found of it.
+  claim Console.print.calls.size == 1 + damage.files.size
+  claim before Console.print(line) {
+    match damage.files.get(Console.print.calls.size - 1) {
+      none => last summary(damage) returned text and text == line
+      some(file) if file.absence is :deleted =>
+        line.starts_with("  deleted: {shown(file.name.path)} (")
+      some(file) => line.starts_with("  moved out: {shown(file.name.path)} (")
+    }
+  }
+
   Console.print(summary(damage, find_zone()))
   for file in damage.files {
     Console.print("  {file.absence.label}: {shown(file.name.path)} ({size(file.size)})")
@@ -60,10 +79,7 @@ pub fn outcomes(results: [Outcome]) {
 }
 
 fn summary(damage: Damage, local_zone: zone.Zone) -> Text {
-  counts = Absence.all.filter_map(absence => {
-    count = damage.files.count(file => file.absence == absence)
-    if count > 0 { "{files(count)} {absence.label}" } else { none }
-  })
+  claim result.contains(tally(damage.files))
 
   folder = names.common_folder(damage.files.map(file => copy file.name.path))
   place = if folder.is_empty() { "" } else { " from {shown(folder)}" }
@@ -71,7 +87,23 @@ fn summary(damage: Damage, local_zone: zone.Zone) -> Text {
   dropped = damage.incident.dropped
   note = if dropped == 0 { "" } else { ", and {dropped} more no longer held" }
   total = size(damage.files.sum(file => i128(file.size)))
-  "{damage.incident.number}  {started}  {counts.join(" and ")}{place} ({total}){note}"
+  "{damage.incident.number}  {started}  {tally(damage.files)}{place} ({total}){note}"
+}
+
+fn tally(absentees: [Absentee]) -> Text {
+  // The count of deleted files is right, and it's left out if there's none.
+  spec count = absentees.count(file => file.absence is :deleted)
+  claim if count > 0 {
+    result.starts_with("{files(count)} deleted")
+  } else {
+    result == "{files(absentees.size)} moved out"
+  }
+
+  deleted = absentees.count(file => file.absence is :deleted)
+  moved_out = absentees.size - deleted
+  if deleted == 0 { return "{files(moved_out)} moved out" }
+  if moved_out == 0 { return "{files(deleted)} deleted" }
+  "{files(deleted)} deleted and {files(moved_out)} moved out"
 }
 
 const time_pattern = "%Y-%m-%d %H:%M:%S %Z"

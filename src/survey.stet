@@ -28,22 +28,87 @@ fn absence_of(links: Int, was_found: Bool) -> Absence? {
 
 // Returns the incidents that have something to restore, oldest first.
 pub fn incidents(store: Store, ledger: Ledger) -> List<Damage> {
+  claim if succeeds {
+    every damage in result { is_confirmed(damage) }
+  }
+
+  // Every file of an incident is examined, and each that's absent is listed under that incident.
+  claim if succeeds {
+    every id, record in ledger.records {
+      record.state is not :lost(_, _) or Search.examine(id: id) returned _
+    }
+  }
+
+  claim if succeeds {
+    every Search.examine(_, _, id, _) returned found {
+      if found is some(file) {
+        any damage in result {
+          incident_of(ledger, id) == damage.incident.number and damage.files.has(file)
+        }
+      }
+    }
+  }
+
   var damages = Map.of(ledger.incidents, incident => (incident.number, Damage { incident }))
   var search = Search {}
   for id, record in ledger.records {
+    invariant every key, damage in damages {
+      damage.incident.number == key and is_confirmed(damage)
+    }
+
+    invariant every done, judged in ledger.records {
+      _rest.has(done) or judged.state is not :lost(_, _) or Search.examine(id: done) returned _
+    }
+
+    invariant every Search.examine(_, _, done, _) returned found {
+      if found is some(file) {
+        incident_of(ledger, done) is some(key)
+          and damages.get(key) is some(damage)
+          and damage.files.has(file)
+      }
+    }
+
     :lost(name, number) = record.state else continue
     edit damage = damages.get(number) else panic("a lost file's incident is recorded")
     if search.examine(store, id, name) is some(file) { damage.files.push(file) }
   }
 
-  var standing = damages.values().filter(damage => not damage.files.is_empty())
+  standing(damages.values())
+}
 
-  // Of two files that had one name, the later comes first, so that it gets that name back.
-  for edit damage in standing {
-    damage.files.sort_by(file => (file.name.path[..], Moment.epoch() - file.name.at))
+spec fn incident_of(ledger: Ledger, id: FileId) -> Int? {
+  if ledger.records.get(id)?.state is some(:lost(_, number)) { number } else { none }
+}
+
+fn standing(damages: [Damage]) -> List<Damage> {
+  claim every damage in damages {
+    every file in damage.files {
+      any sorted in result {
+        sorted.incident == damage.incident and sorted.files.has(file)
+      }
+    }
   }
 
-  standing
+  damages.filter(damage => not damage.files.is_empty()).map(damage => damage.in_restoring_order())
+}
+
+// Of two files that had one name, the later comes first, so that it gets that name back.
+fn Damage.in_restoring_order(self) -> Damage {
+  claim every file in @files { result.files.has(file) }
+
+  files = @files.sorted_by(file => (file.name.path[..], Moment.epoch() - file.name.at))
+  Damage { incident: @incident, files }
+}
+
+// Whether each file that it calls deleted was found to have no name but its spare.
+pub spec fn is_confirmed(damage: Damage) -> Bool {
+  every file in damage.files { file.absence is :moved_out or had_one_name(file.id) }
+}
+
+spec fn had_one_name(id: FileId) -> Bool {
+  any Store.spare(_, asked) returned found {
+    asked == id and found is some(details) and details.links <= 1
+  }
 }
 
 // Returns the leftovers that are still held, oldest first.
@@ -151,12 +216,12 @@ type Search { in_folder: Set<Inode>? = none }
 // Returns none if the file is back in the folder, or is no longer held.
 fn Search.examine(edit self, store: Store, id: FileId, name: LostName) -> Absentee? {
   // A file is called deleted only if the system has just said that the spare is its only name.
-  claim if succeeds and result is some(file) and file.absence is :deleted {
-    file.id == id
-      and any Store.spare(_, asked) returned found {
-        asked == id and found is some(details) and details.links <= 1
-      }
-  }
+  claim if succeeds and result is some(file) and file.absence is :deleted { had_one_name(id) }
+
+  claim if succeeds and result is some(file) { file.id == id and file.name == name }
+
+  // A file whose only name is its spare is always called deleted.
+  claim if succeeds and had_one_name(id) { result is some(file) and file.absence is :deleted }
 
   spare = try store.spare(id)
   was_found = spare.links > 1 and @finds(store, Inode.of(spare))
