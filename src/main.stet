@@ -161,6 +161,8 @@ fn recover(store: Store, number: Int) -> List<Outcome> {
 }
 
 fn conclude(outcomes: [Outcome]) -> u8 {
+  claim if outcomes.any(outcome => outcome is :failed(_, _)) { result == 1 }
+
   report.outcomes(outcomes)
   if outcomes.all(outcome => outcome is :restored(_, _)) { 0 } else { 1 }
 }

@@ -30,15 +30,25 @@ pub fn bring_back(
     file_details.set_metadata,
   ]
 
+  // Every file gets a name, unless the result says that it didn't.
+  claim every file in absentees { is_accounted_for(file, result) }
+
   var restorer = Restorer { store, lost_folders: ledger.lost_folders }
   for folder in folders { restorer.restore_folder(folder) }
   last_paths = Set.of(absentees.map(file => copy file.name.path))
-  for file in absentees {
+  for at, file in absentees {
+    invariant every done in absentees[..at] { is_accounted_for(done, restorer.outcomes) }
+
     aliases = ledger.records[file.id].aliases.filter(alias => not last_paths.has(alias.path))
     restorer.restore_file(file, aliases)
   }
 
   restorer.finish()
+}
+
+spec fn is_accounted_for(file: Absentee, outcomes: [Outcome]) -> Bool {
+  Store.add_name(id: file.id) returned true
+    or any outcome in outcomes { outcome is :failed(path, _) and path == file.name.path }
 }
 
 type Restorer {
@@ -54,6 +64,9 @@ fn Restorer.restore_folder(edit self, path: Str) {
 }
 
 fn Restorer.restore_file(edit self, file: Absentee, aliases: [LostName]) {
+  claim is_accounted_for(file, @outcomes)
+  claim every outcome in old @outcomes { @outcomes.has(outcome) }
+
   for at, name in [file.name] + aliases {
     {
       // The data is back already, so a second name isn't worth putting beside another file.
@@ -92,6 +105,8 @@ fn Restorer.place_file(edit self, id: FileId, path: Str) -> Text {
 // Makes a folder and those above it. Returns its path, which is another if a file or a symbolic
 // link has taken one of their names.
 fn Restorer.place_folder(edit self, path: Str) -> Text {
+  claim every outcome in old @outcomes { @outcomes.has(outcome) }
+
   if @places.get(path) is some(place) { return place }
   (parent, name) = names.split(path)
   parent_place = @place_folder(parent)
@@ -113,6 +128,8 @@ const owner_rights = 0o700
 
 // Returns false if someone else has just taken the name.
 fn Restorer.make_folder(edit self, path: Str, former_access: Access?) -> Bool {
+  claim before file_details.set_metadata { Store.add_folder(path: path) returned true }
+
   access = former_access else return @store.add_folder(path, :default)
 
   // It stays private unless it gets its old group, since its mode may be meant for just that group.

@@ -104,6 +104,8 @@ pub fn Store.add_spare(self, id: FileId, path: Str) {
 
 // Gives a held file another name in the watched folder. Returns false if that name is taken.
 pub fn Store.add_name(self, id: FileId, path: Str) -> Bool {
+  claim if succeeds and result { FileControl.link_in returned :done }
+
   @top.with_parent(path, (folder, name) => {
     link(@spares, spare_name(id), folder, name) catch :exists { return false }
     true
