@@ -1,6 +1,75 @@
 // Gathers what's known of a missing file, for its verdict.
 part of ledger
 
+fn Ledger.judge_file(
+  self,
+  id: FileId,
+  last: LostName,
+  sequel: Sequel?,
+  now: Moment,
+  settle: Duration,
+  date_of: fn(Subject) -> Moment? fails io.Error,
+) -> Verdict {
+  // A photograph is a deletion if the first file to take its name has a date from over a minute
+  // before the last look, and not the photograph's own.
+  claim if succeeds
+      and @heirs.find(id, last.path) is some(heir)
+      and heir.id is some(newcomer)
+      and not verdict.is_scratch_name(names.split(last.path).1) {
+    every own: Moment {
+      every other: Moment {
+        is_old = other < min(heir.took_name.since - 1s, heir.took_name.until - 1m)
+        if has_date(id, own)
+            and has_date(newcomer, other)
+            and is_old
+            and (other - own).abs() >= 1s {
+          result is :deleted
+        }
+      }
+    }
+  }
+
+  // A file that had just one name is a deletion if a folder above that was removed, and nothing
+  // moved.
+  claim if succeeds
+      and sequel is none
+      and @records.get(id) is some(record)
+      and record.former is none
+      and @trail.shows_plain_removal(last.path, record.missed_in) {
+    result is :deleted
+  }
+
+  // A file is a leftover if a new one took its name and is still here, is dated when it did so or
+  // as the old one was, and nothing has happened to their folder.
+  claim if succeeds
+      and @heirs.find(id, last.path) is some(heir)
+      and heir.id is some(newcomer)
+      and @records.get(newcomer) is some(version)
+      and version.state is :named(_)
+      and version.arrived is some(arrived)
+      and (heir.took_name.until - arrived).abs() <= 1m
+      and @records.get(id) is some(record)
+      and @trail.is_quiet(last.path, record.missed_in) {
+    every date: Moment {
+      is_fresh = heir.took_name.since <= date <= heir.took_name.until
+        or (heir.took_name.until - date).abs() <= 1m
+      if has_date(newcomer, date) and (is_fresh or has_date(id, date)) { result is :leftover(_) }
+    }
+  }
+
+  verdict.judge(@evidence(id, last, sequel, now, settle, date_of), settle)
+}
+
+// Whether every reading of a file's date gave this one.
+spec fn has_date(id: FileId, date: Moment) -> Bool {
+  every read_date(subject) returned found { subject != :spare(id) or found == date }
+}
+
+// Every date is read through this, since a claim can't name a callback's calls.
+fn read_date(subject: Subject, date_of: fn(Subject) -> Moment? fails io.Error) -> Moment? {
+  date_of(subject)
+}
+
 fn Ledger.evidence(
   self,
   id: FileId,
@@ -41,8 +110,8 @@ fn is_dated_as_save(
   removed: Moment,
   date_of: fn(Subject) -> Moment? fails io.Error,
 ) -> Bool {
-  old_date = date_of(:spare(id)) else return false
-  new_date = date_of(:spare(next)) else return false
+  old_date = read_date(:spare(id), date_of) else return false
+  new_date = read_date(:spare(next), date_of) else return false
   took_name = Period { since: removed, until: removed }
   Replacement { old_date, new_date, early_date: new_date, took_name, removed }.is_dated_as_save()
 }
@@ -80,14 +149,17 @@ fn Ledger.succession(
     @apparent_succession(name.path, removed + settle)
   }
 
-  if apparent is :vacant and not is_heir_here { return :vacant }
+  if apparent is :vacant and heir.id is none { return :vacant }
 
   // A run may have dropped it, and then failed to record that.
-  old_date = date_of(:spare(id)) else return apparent
+  old_date = read_date(:spare(id), date_of) else return apparent
 
-  // If the heir has been dropped, a later version has the name. With no date, nothing shows a save.
-  heir_date = if heir.id is some(heir_id) { date_of(:spare(heir_id)) } else { none }
-  new_date = heir_date else date_of(:path(name.path)) else return :displaced
+  new_date = match heir.id {
+    // It may have been dropped.
+    some(heir_id) => read_date(:spare(heir_id), date_of) else heir.early_date
+    none => read_date(:path(name.path), date_of) else return :displaced  // Nothing shows a save.
+  }
+
   replacement = Replacement {
     old_date,
     new_date,

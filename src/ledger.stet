@@ -11,7 +11,7 @@ import ./lost_folders { Access, LostFolders }
 import ./names
 import ./store { DamagedLedger, FileId, Store }
 import ./trail { Event, Route, Trail }
-import ./verdict { Evidence, LostName, Period, Replacement, Succession, is_within }
+import ./verdict { Evidence, LostName, Period, Replacement, Succession, Verdict, is_within }
 
 pub data Timing {
   settle: Duration,  // how long a missing file has to turn up or be replaced
@@ -262,12 +262,12 @@ pub fn Ledger.judge_missing(
   sequels = if due.is_empty() { Map<FileId, Sequel>() } else { @sequels(is_same_folder) }
   var judgment = Judgment {}
   for (id, name) in due {
-    evidence = @evidence(id, name, sequels.get(id), now, timing.settle, date_of) catch e {
+    fate = @judge_file(id, name, sequels.get(id), now, timing.settle, date_of) catch e {
       judgment.failure = e
       continue
     }
 
-    state: State = match verdict.judge(evidence, timing.settle) {
+    state: State = match fate {
       :leftover(path) => :leftover(LostName { path, at: name.at })
       :deleted => :lost(name, @join_incident(name.at, timing.gap))
     }

@@ -697,6 +697,42 @@ test "however its name is taken, a photograph is in an incident unless the date 
   })
 }
 
+test "a backup is judged by the file that took its name, even once that has been dropped"
+    with scenarios {
+  is_save = each(true, false)
+  with_shoot(() => {
+    process = start_watcher("--keep-free 100G")
+    staff.move("vases/IMG_1.tif", "vases/IMG_1.tif~")
+    staff.move_in("vases/IMG_1.tif", "newcomer", if is_save { Clock.now() } else { in_2024 })
+    wait(each(10s, 10m))
+    staff.save("vases/IMG_1.tif", "retouched")
+    wait(10s)
+    expect leftover_paths().is_empty()
+
+    staff.remove("vases/IMG_1.tif~")
+    wait(5s)
+    expect printed("list photos")
+      == [if is_save { "no incidents" } else { "1 1 file deleted from vases (5 B)" }]
+
+    stop(process)
+  })
+}
+
+test "a new photograph that another displaced is a deletion, even if the other goes first"
+    with scenarios {
+  with_photos(() => {
+    watch_changes(:promptly, () => {
+      staff.copy_in("vases/IMG_1.tif", "old 1", in_2020)
+      staff.move("vases/IMG_1.tif", "vases/IMG_1.tif~")
+      staff.move_in("vases/IMG_1.tif", "card 1", in_2024)
+      wait(100ms)
+      for path in ["vases/IMG_1.tif", "vases/IMG_1.tif~"] { staff.remove(path) }
+    })
+
+    expect printed("list photos") == ["1 2 files deleted from vases (11 B)"]
+  })
+}
+
 type Lapse = stopped | killed | paused
 
 test "however late it's noticed, a file is a save just if it's dated since the last look"

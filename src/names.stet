@@ -12,13 +12,24 @@ pub fn split(path: Str) -> (Str, Str) {
 
 // Returns the folders above `path`, innermost first, down to and including "".
 pub fn folders_above(path: Str) -> List<Text> {
+  claim every folder: Text { result.has(folder) == is_above(folder, path) }
+
   var folders = List<Text>(), rest = path
   while not rest.is_empty() {
+    invariant every folder: Text {
+      is_above(folder, path) == (folders.has(folder) or is_above(folder, rest))
+    }
+
     rest = split(rest).0
     folders.push(rest)
   }
 
   folders
+}
+
+pub spec fn is_above(folder: [u8], path: [u8]) -> Bool {
+  folder.size < path.size
+    and (folder.is_empty() or (path[folder.size] == '/' and path[..folder.size] == folder))
 }
 
 pub fn is_below_any(path: Str, folders: Set<Text>) -> Bool {

@@ -24,6 +24,12 @@ pub type Trail {
   marks: Map<Text, List<Mark>> = Map(),  // oldest first
   arrivals: Map<Int, Position> = Map(),  // by the move's number
 }
+  // Each path's marks are in order, so they can be searched by halves.
+  claim @last_order >= 0
+  claim every _, marks in @marks {
+    every mark in marks { 0 < mark.order <= @last_order and mark.look <= @look }
+  }
+  claim every _, marks in @marks { are_in_order(marks) }
 
 pub Trail is Bytes
 
@@ -40,6 +46,8 @@ pub fn Trail.add(edit self, event: Event) {
 }
 
 fn Trail.mark(edit self, path: Text, departure: Departure) {
+  proved require @last_order > 0
+
   @marks.get_or_insert(path, []).push(Mark { departure, order: @last_order, look: @look })
 }
 
@@ -49,6 +57,9 @@ pub fn Trail.end_look(edit self) { @look += 1 }
 // found it replaced. A folder that can't be followed may only have been renamed, so it doesn't take
 // a file that had been replaced already.
 pub fn Trail.went_with_folder(self, path: Text, missed_in: Int, replaced_in: Int?) -> Bool {
+  claim if @shows_plain_removal(path, missed_in) { result }
+  claim if @is_quiet(path, missed_in) { not result }
+
   last_chance = max(missed_in, replaced_in else @look)
   for folder in names.folders_above(path) {
     marks = @marks.get(folder) else continue
@@ -62,6 +73,33 @@ pub fn Trail.went_with_folder(self, path: Text, missed_in: Int, replaced_in: Int
     :folder_removed => true
     :folder_moved_out(look) => look <= last_chance
   }
+}
+
+// Whether a folder above a path has been removed since that look, and neither it nor they have
+// moved.
+pub spec fn Trail.shows_plain_removal(self, path: Text, look: Int) -> Bool {
+  has_moved = any place, marks in @marks {
+    is_at_or_above(place, path)
+      and any mark in marks { mark.look >= look and mark.departure is :moved(_, _) }
+  }
+
+  not has_moved and any place, marks in @marks {
+    is_at_or_above(place, path)
+      and any mark in marks { mark.look >= look and mark.departure is :removed }
+  }
+}
+
+// Whether nothing has happened to a path or a folder above it since that look.
+pub spec fn Trail.is_quiet(self, path: Text, look: Int) -> Bool {
+  every place, marks in @marks {
+    if is_at_or_above(place, path) {
+      every mark in marks { mark.look < look }
+    }
+  }
+}
+
+spec fn is_at_or_above(place: Text, path: Text) -> Bool {
+  place == path or names.is_above(place, path)
 }
 
 // How often a folder has been missed, or found replaced, in this look and those after it.
@@ -82,8 +120,17 @@ pub type End = in_folder | moved_out | folder_removed | folder_moved_out(look: I
 
 // After a save, this follows the new version, which stands for the old one.
 pub fn Trail.follow(self, path: Text, first_look: Int) -> Route {
+  claim if @shows_plain_removal(path, first_look) { result.end is :folder_removed }
+  claim if @is_quiet(path, first_look) { result.end is :in_folder }
+
   var route = Route { path }
   loop {
+    invariant if @shows_plain_removal(path, first_look) or @is_quiet(path, first_look) {
+      route.path == path and route.moves.is_empty()
+    }
+
+    invariant route.end is :in_folder
+
     position = Position { path: route.path, order: route.moves.last() else 0 }
     (place, mark) = @next_departure(position, first_look) else return route
     :moved(move, is_folder) = mark.departure else return Route { ..route, end: :folder_removed }
@@ -102,20 +149,88 @@ pub fn Trail.follow(self, path: Text, first_look: Int) -> Route {
 
 // Returns the next move or removal of a path or of a folder above it, and which one that was.
 fn Trail.next_departure(self, position: Position, first_look: Int) -> (Text, Mark)? {
-  places = [position.path] + names.folders_above(position.path)
-  departures = places.filter_map(place => {
-    marks = try @marks.get(place)
-    start = marks.partition_point(mark => mark.look < first_look or mark.order <= position.order)
-    next = try marks[start..].first_where(mark => mark.departure is not :vanished)
-    (copy place, copy next)
-  })
+  claim if result is some((place, mark)) {
+    is_at_or_above(place, position.path)
+      and @marks.get(place) is some(marks)
+      and marks.has(mark)
+      and mark.is_departure_after(first_look, position.order)
+  }
 
-  departures.min_by(((_, mark)) => mark.order)
+  // None is missed, and none is earlier.
+  claim every place, marks in @marks {
+    every mark in marks {
+      if is_at_or_above(place, position.path)
+          and mark.is_departure_after(first_look, position.order) {
+        result is some((_, next)) and next.order <= mark.order
+      }
+    }
+  }
+
+  places = [position.path] + names.folders_above(position.path)
+  prove every place: Text { places.has(place) == is_at_or_above(place, position.path) }
+  var earliest: (Text, Mark)? = none
+  for at, place in places {
+    invariant if earliest is some((folder, mark)) {
+      places.has(folder)
+        and @marks.get(folder) is some(marks)
+        and marks.has(mark)
+        and mark.is_departure_after(first_look, position.order)
+    }
+
+    invariant every done in places[..at] {
+      if @marks.get(done) is some(marks) {
+        every mark in marks {
+          if mark.is_departure_after(first_look, position.order) {
+            earliest is some((_, next)) and next.order <= mark.order
+          }
+        }
+      }
+    }
+
+    marks = @marks.get(place) else continue
+    mark = first_departure(marks, first_look, position.order) else continue
+    if earliest is some((_, other)) and other.order <= mark.order { continue }
+    earliest = (place, mark)
+  }
+
+  earliest
+}
+
+fn first_departure(marks: [Mark], look: Int, order: Int) -> Mark? {
+  proved require are_in_order(marks)
+  claim if result is some(mark) { marks.has(mark) and mark.is_departure_after(look, order) }
+  claim every mark in marks {
+    if mark.is_departure_after(look, order) { result is some(first) and first.order <= mark.order }
+  }
+
+  proof every_pair_is_in_order(marks)
+  start = marks.partition_point(mark => mark.look < look or mark.order <= order)
+  marks[start..].first_where(mark => mark.departure is not :vanished)
+}
+
+spec fn Mark.is_departure_after(self, look: Int, order: Int) -> Bool {
+  @look >= look and @order > order and @departure is not :vanished
+}
+
+spec fn are_in_order(marks: [Mark]) -> Bool {
+  every at in 1..marks.size {
+    marks[at - 1].order <= marks[at].order and marks[at - 1].look <= marks[at].look
+  }
+}
+
+proof fn every_pair_is_in_order(marks: [Mark]) {
+  require are_in_order(marks)
+  claim every later in 0..marks.size {
+    every earlier in 0..later {
+      marks[earlier].order <= marks[later].order and marks[earlier].look <= marks[later].look
+    }
+  }
 }
 
 pub fn Trail.forget_before(edit self, look: Int) {
   var moves = Set<Int>()
   for _, edit marks in @marks {
+    proof every_pair_is_in_order(marks)
     marks.retain(mark => mark.look >= look)
     for mark in marks {
       if mark.departure is :moved(move, _) { moves.add(move) }

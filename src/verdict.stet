@@ -148,7 +148,7 @@ const scratch_prefixes: [Str] = ["~$", ".~", ".#", ".goutputstream-"]
 const scratch_suffixes: [Str] = ["~", "#", ".tmp", ".swp", ".swx", ".lock", ".part", ".crdownload"]
 
 // Whether editors give this name to their own temporary, lock or backup files.
-fn is_scratch_name(name: Str) -> Bool {
+pub fn is_scratch_name(name: Str) -> Bool {
   lower = name.lower_ascii()
   lower == "4913"  // Vim makes this to see whether it may write to a folder.
     or scratch_prefixes.any(prefix => lower.starts_with(prefix))
