@@ -21,12 +21,23 @@ pub Heirs is Bytes
 pub fn Heirs.new() -> Heirs { Heirs {} }
 
 pub fn Heirs.note_loss(edit self, id: FileId, path: Text) {
+  claim @find(id, path) is none and @last_losers.get(path) == id
+
   _ = @by_loss.swap_remove((id, path))
   @last_losers[path] = id
 }
 
 // Notes the file that a look has found at a path.
 pub fn Heirs.note_holder(edit self, path: Text, holder: Heir) {
+  // The first file that's found there becomes the heir, and no later one takes its place.
+  claim if (old @last_losers).get(path) is some(loser) and not (old @by_loss).has((loser, path)) {
+    @by_loss.get((loser, path)) == holder
+  }
+
+  claim every loss, heir in old @by_loss {
+    @by_loss.get(loss) is some(kept) and kept.id == heir.id and kept.took_name == heir.took_name
+  }
+
   loser = @last_losers.get(path) else return
   edit heir = @by_loss.get_or_insert((loser, path), holder)
   if heir.id == holder.id and is_within(heir.took_name.until, holder.took_name.until, 1m) {

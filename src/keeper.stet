@@ -3,7 +3,7 @@ import io
 import system
 import ./budget
 import ./holder { Holder }
-import ./ledger { Finding, Ledger, Subject, Timing }
+import ./ledger { Finding, Ledger, Subject, Timing, names_add_up }
 import ./lost_folders { Access }
 import ./names
 import ./store { FileId, Store }
@@ -166,6 +166,10 @@ fn Keeper.make_room(edit self, wait: Duration) -> Bool {
 
   claim before budget.choose_drops(held, limit, _) {
     last survey.usage returned measured and held == measured.held and limit == (old @ledger).budget
+  }
+
+  claim if names_add_up(old @ledger.entries, old @ledger.records) {
+    names_add_up(@ledger.entries, @ledger.records)
   }
 
   // It removes all that's chosen.

@@ -67,10 +67,19 @@ pub type Ledger {
   trail: Trail = Trail.new(),
   pub last_look: Moment? = none,  // when it began
 }
+  // A file counts as named exactly while some path is recorded as its, so it isn't judged or
+  // dropped.
+  claim every pub method except [forget] {
+    if names_add_up(old @entries, old @records) { names_add_up(@entries, @records) }
+  }
 
 pub Ledger is Bytes { is_saved = true }
 
-pub fn Ledger.new() -> Ledger { Ledger {} }
+pub fn Ledger.new() -> Ledger {
+  claim names_add_up(result.entries, result.records)
+
+  Ledger {}
+}
 
 pub fn Ledger.load(store: Store) -> Ledger {
   contents = store.read_ledger() else return Ledger.new()
@@ -99,6 +108,8 @@ pub fn Ledger.note(edit self, event: Event) { @trail.add(event) }
 // Replaces what's known of each of `scopes`, and of everything below it, with what was `found`
 // there. Whatever has changed did so during `period`. No scope may be inside another.
 pub fn Ledger.update(edit self, scopes: [Text], found: [(Text, Finding)], period: Period) {
+  claim only_names_differ(@records, old @records)
+
   now = period.until
   var present = Map<Text, FileId?>(), unreadable = Set<Text>()
   for (path, finding) in found {
@@ -112,8 +123,12 @@ pub fn Ledger.update(edit self, scopes: [Text], found: [(Text, Finding)], period
 
   // Losses come before gains, so that a file that's been renamed is seen to have moved.
   for scope in scopes {
+    invariant only_names_differ(@records, old @records)
+
     for path in paths_in(@problems, scope) { _ = @problems.remove(path) }
     for path in paths_in(@entries, scope) {
+      invariant only_names_differ(@records, old @records)
+
       if present.get(path) is some(holder) and holder == @file_at(path) { continue }
       if unreadable.has(path) or names.is_below_any(path, unreadable) { continue }
       @remove_entry(path, now)
@@ -121,6 +136,8 @@ pub fn Ledger.update(edit self, scopes: [Text], found: [(Text, Finding)], period
   }
 
   for (path, finding) in found {
+    invariant only_names_differ(@records, old @records)
+
     match finding {
       :file(id, modified) => {
         if @file_at(path) != id { @add_name(id, path, modified, now) }
@@ -139,6 +156,25 @@ pub fn Ledger.update(edit self, scopes: [Text], found: [(Text, Finding)], period
   @trail.end_look()
 }
 
+pub spec fn names_add_up(entries: SortedMap<Text, Entry>, records: Map<FileId, Record>) -> Bool {
+  entries.is_valid() and every id: FileId {
+    paths = entries.entries().count(entry => entry.value == :file(id))
+    if records.get(id)?.state is some(:named(count)) {
+      paths == count and count > 0
+    } else {
+      paths == 0
+    }
+  }
+}
+
+// Whether no file has been forgotten, and none has been given a verdict.
+spec fn only_names_differ(records: Map<FileId, Record>, earlier: Map<FileId, Record>) -> Bool {
+  every id, record in earlier {
+    records.get(id)?.state is some(state)
+      and (state == record.state or state is :named(_) | :missing(_))
+  }
+}
+
 fn Ledger.found_now(self, id: FileId?, modified: Moment, period: Period) -> Heir {
   Heir { id, took_name: period, look: @trail.look, early_date: modified }
 }
@@ -155,6 +191,8 @@ fn Ledger.file_at(self, path: Text) -> FileId? {
 }
 
 fn Ledger.add_folder(edit self, path: Text, access: Access, now: Moment) {
+  claim if names_add_up(old @entries, old @records) { names_add_up(@entries, @records) }
+
   if @file_at(path) is not none { @remove_entry(path, now) }
   _ = @entries.put(path, :folder(access))
   @lost_folders.remove(path)
@@ -170,6 +208,10 @@ fn Ledger.add_unheld(edit self, path: Text, reason: Text, modified: Moment, now:
 }
 
 fn Ledger.remove_entry(edit self, path: Text, now: Moment) {
+  claim if names_add_up(old @entries, old @records) {
+    names_add_up(@entries, @records) and not @entries.has(path)
+  }
+
   match @entries.remove(path) {
     some(:file(id)) => @remove_name(id, path, now)
     some(:folder(access)) => {
@@ -204,6 +246,8 @@ fn Ledger.remove_name(edit self, id: FileId, path: Text, now: Moment) {
 }
 
 fn Ledger.add_name(edit self, id: FileId, path: Text, modified: Moment, now: Moment) {
+  claim if names_add_up(old @entries, old @records) { names_add_up(@entries, @records) }
+
   @remove_entry(path, now)
   _ = @entries.put(path, :file(id))
   @successors.swap_remove(path)
@@ -251,17 +295,23 @@ pub fn Ledger.judge_missing(
   date_of: fn(Subject) -> Moment? fails io.Error,
   is_same_folder: fn(Str, Str) -> Bool,
 ) -> Judgment {
-  var due = @records.filter_map((id, record) => {
-    :missing(name) = record.state else return none
-    start = @settling_start(id, name, timing.settle)
-    if (now - start).abs() >= patience { (id, copy name) } else { none }
-  })
+  // Only missing files are judged, and each gets its own verdict.
+  claim every id, record in old @records {
+    @records.get(id) is some(judged)
+      and (judged.state == record.state
+        or (record.state is :missing(_) and was_judged(id, judged.state)))
+  }
 
-  due.sort_by(((_, name)) => name.at)
-
+  due = @due_files(timing.settle, patience, now)
   sequels = if due.is_empty() { Map<FileId, Sequel>() } else { @sequels(is_same_folder) }
   var judgment = Judgment {}
   for (id, name) in due {
+    invariant every other, record in old @records {
+      @records.get(other) is some(judged)
+        and (judged.state == record.state
+          or (record.state is :missing(_) and was_judged(other, judged.state)))
+    }
+
     fate = @judge_file(id, name, sequels.get(id), now, timing.settle, date_of) catch e {
       judgment.failure = e
       continue
@@ -281,6 +331,33 @@ pub fn Ledger.judge_missing(
   judgment
 }
 
+// Returns the earliest first.
+fn Ledger.due_files(
+  self,
+  settle: Duration,
+  patience: Duration,
+  now: Moment,
+) -> List<(FileId, LostName)> {
+  claim every file in result { @records.get(file.0)?.state == :missing(file.1) }
+
+  var due = List<(FileId, LostName)>()
+  for id, record in @records {
+    :missing(name) = record.state else continue
+    if (now - @settling_start(id, name, settle)).abs() >= patience { due.push((id, name)) }
+  }
+
+  due.sort_by(((_, name)) => name.at)
+  due
+}
+
+spec fn was_judged(id: FileId, state: State) -> Bool {
+  match state {
+    :leftover(_) => Ledger.judge_file(id: id) returned :leftover(_)
+    :lost(_, _) => Ledger.judge_file(id: id) returned :deleted
+    :named(_) | :missing(_) => false
+  }
+}
+
 fn Ledger.join_incident(edit self, at: Moment, gap: Duration) -> Int {
   if edit @incidents.last() is some(latest) and is_within(latest.ended, at, gap) {
     latest.ended = max(latest.ended, at)
@@ -294,6 +371,15 @@ fn Ledger.join_incident(edit self, at: Moment, gap: Duration) -> Int {
 
 // Notes that these files are no longer held. None of them may have a name.
 pub fn Ledger.forget(edit self, ids: [FileId]) {
+  claim if names_add_up(old @entries, old @records)
+      and every id in ids { not (old self).is_named(id) } {
+    names_add_up(@entries, @records)
+  }
+
+  claim every id, record in old @records {
+    @records.get(id) == if ids.has(id) { none } else { some(record) }
+  }
+
   var dropped = Map<Int, Int>()
   for id in ids {
     if @records.swap_remove(id)?.state is some(:lost(_, number)) { dropped.increment(number) }
@@ -305,8 +391,29 @@ pub fn Ledger.forget(edit self, ids: [FileId]) {
 // Forgets the incidents and folders whose files have all been restored or dropped, and the evidence
 // that no verdict will need.
 pub fn Ledger.tidy(edit self, now: Moment) {
+  // It keeps every file, a deleted one's incident, and a missing one's heir and trail.
+  claim identical(@records, old @records)
+  claim every id, record in @records {
+    match record.state {
+      :lost(_, number) => every incident in old @incidents {
+        incident.number != number or @incidents.has(incident)
+      }
+      :missing(last) => @heirs.find(id, last.path) == (old @heirs).find(id, last.path)
+        and @trail.remembers(old @trail, record.missed_in)
+      :named(_) | :leftover(_) => true
+    }
+  }
+
   var standing = Set<Int>(), paths = List<Text>(), first_look = @trail.look
   for _, record in @records {
+    invariant every id, done in @records {
+      _rest.has(id) or match done.state {
+        :lost(_, number) => standing.has(number)
+        :missing(_) => first_look <= done.missed_in
+        :named(_) | :leftover(_) => true
+      }
+    }
+
     if record.state is :missing(_) { first_look = min(first_look, record.missed_in) }
     if record.state is :lost(_, number) { standing.add(number) }
     if record.state is :missing(name) | :leftover(name) | :lost(name, _) {

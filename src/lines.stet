@@ -9,10 +9,17 @@ data Sequel { path: Text, next: FileId }
 data Member { id: FileId, last: LostName, missed_in: Int, route: Route }
 
 fn Ledger.sequels(self, is_same_folder: fn(Str, Str) -> Bool) -> Map<FileId, Sequel> {
+  // A file that plainly went with its folder has no sequel.
+  claim every id, _ in result { @may_have_sequel(id) }
+
   var sequels = Map<FileId, Sequel>(), members = Set<FileId>()
   for path, line in @lines() {
+    invariant every id, _ in sequels { @may_have_sequel(id) }
+
     var next = @file_at(path) else continue
     for member in reverse line {
+      invariant every id, _ in sequels { @may_have_sequel(id) }
+
       if @can_follow(member, is_same_folder) { sequels[member.id] = Sequel { path, next } }
       members.add(member.id)
       next = member.id
@@ -25,11 +32,25 @@ fn Ledger.sequels(self, is_same_folder: fn(Str, Str) -> Bool) -> Map<FileId, Seq
   sequels
 }
 
+spec fn Ledger.may_have_sequel(self, id: FileId) -> Bool {
+  @records.get(id) is some(record)
+    and record.state is :missing(last)
+    and not @trail.shows_plain_removal(last.path, record.missed_in)
+}
+
 // Returns the line at each path that a newly written file has taken, earliest member first.
 fn Ledger.lines(self) -> Map<Text, List<Member>> {
+  claim every _, line in result {
+    every member in line { @may_have_sequel(member.id) }
+  }
+
   var lines = Map<Text, List<Member>>()
   if @successors.is_empty() { return lines }
   for id, record in @records {
+    invariant every _, line in lines {
+      every member in line { @may_have_sequel(member.id) }
+    }
+
     :missing(last) = record.state else continue
     route = @trail.follow(last.path, record.missed_in)
     if route.end is not :in_folder or not @successors.has(route.path) { continue }

@@ -227,7 +227,18 @@ proof fn every_pair_is_in_order(marks: [Mark]) {
   }
 }
 
+// Whether it still has all the marks that an earlier trail had from that look on.
+pub spec fn Trail.remembers(self, earlier: Trail, look: Int) -> Bool {
+  every place, marks in earlier.marks {
+    every mark in marks {
+      mark.look < look or (@marks.get(place) is some(kept) and kept.has(mark))
+    }
+  }
+}
+
 pub fn Trail.forget_before(edit self, look: Int) {
+  claim @remembers(old self, look)
+
   var moves = Set<Int>()
   for _, edit marks in @marks {
     proof every_pair_is_in_order(marks)
