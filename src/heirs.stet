@@ -21,10 +21,15 @@ pub Heirs is Bytes
 pub fn Heirs.new() -> Heirs { Heirs {} }
 
 pub fn Heirs.note_loss(edit self, id: FileId, path: Text) {
-  claim @find(id, path) is none and @last_losers.get(path) == id
+  claim @is_awaited(id, path)
 
   _ = @by_loss.swap_remove((id, path))
   @last_losers[path] = id
+}
+
+// Whether the next file that's found at a path will be this one's heir.
+pub spec fn Heirs.is_awaited(self, id: FileId, path: Text) -> Bool {
+  @last_losers.get(path) == id and not @by_loss.has((id, path))
 }
 
 // Notes the file that a look has found at a path.

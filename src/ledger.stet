@@ -110,6 +110,19 @@ pub fn Ledger.note(edit self, event: Event) { @trail.add(event) }
 pub fn Ledger.update(edit self, scopes: [Text], found: [(Text, Finding)], period: Period) {
   claim only_names_differ(@records, old @records)
 
+  // The first file that's found at another's path becomes its heir.
+  spec are_distinct = every later in 0..found.size {
+    every at in 0..later { found[at].0 != found[later].0 }
+  }
+
+  claim if are_distinct {
+    every item in found {
+      every id: FileId {
+        if (old self).was_last_at(id, item.0) { @has_heir(id, item.0, item.1, period) }
+      }
+    }
+  }
+
   now = period.until
   var present = Map<Text, FileId?>(), unreadable = Set<Text>()
   for (path, finding) in found {
@@ -124,10 +137,12 @@ pub fn Ledger.update(edit self, scopes: [Text], found: [(Text, Finding)], period
   // Losses come before gains, so that a file that's been renamed is seen to have moved.
   for scope in scopes {
     invariant only_names_differ(@records, old @records)
+    invariant @has_last_holders_of(old self)
 
     for path in paths_in(@problems, scope) { _ = @problems.remove(path) }
     for path in paths_in(@entries, scope) {
       invariant only_names_differ(@records, old @records)
+      invariant @has_last_holders_of(old self)
 
       if present.get(path) is some(holder) and holder == @file_at(path) { continue }
       if unreadable.has(path) or names.is_below_any(path, unreadable) { continue }
@@ -135,25 +150,78 @@ pub fn Ledger.update(edit self, scopes: [Text], found: [(Text, Finding)], period
     }
   }
 
-  for (path, finding) in found {
+  for at, (path, finding) in found {
     invariant only_names_differ(@records, old @records)
-
-    match finding {
-      :file(id, modified) => {
-        if @file_at(path) != id { @add_name(id, path, modified, now) }
-        @heirs.note_holder(path, @found_now(id, modified, period))
+    invariant if are_distinct {
+      every index, item in found {
+        every id: FileId {
+          if (old self).was_last_at(id, item.0) {
+            if index < at {
+              @has_heir(id, item.0, item.1, period)
+            } else {
+              @was_last_at(id, item.0)
+            }
+          }
+        }
       }
-      :folder(access) => @add_folder(path, access, now)
-      :unheld(reason, modified) => {
-        @add_unheld(path, reason, modified, now)
-        @heirs.note_holder(path, @found_now(none, modified, period))
-      }
-      :unreadable(reason) => _ = @problems.put(path, reason)
     }
+
+    @take_in(path, finding, period)
   }
 
   @has_looked = true
   @trail.end_look()
+}
+
+fn Ledger.take_in(edit self, path: Text, finding: Finding, period: Period) {
+  claim every id: FileId {
+    if (old self).was_last_at(id, path) { @has_heir(id, path, finding, period) }
+  }
+
+  claim every id: FileId {
+    every other: Text {
+      other == path
+        or ((@was_last_at(id, other) or not (old self).was_last_at(id, other))
+          and @heirs.find(id, other) == (old @heirs).find(id, other))
+    }
+  }
+
+  now = period.until
+  match finding {
+    :file(id, modified) => {
+      if @file_at(path) != id { @add_name(id, path, modified, now) }
+      @heirs.note_holder(path, @found_now(id, modified, period))
+    }
+    :folder(access) => @add_folder(path, access, now)
+    :unheld(reason, modified) => {
+      @add_unheld(path, reason, modified, now)
+      @heirs.note_holder(path, @found_now(none, modified, period))
+    }
+    :unreadable(reason) => _ = @problems.put(path, reason)
+  }
+}
+
+// Whether a file has a path, or has lost it and nothing has taken it since.
+spec fn Ledger.was_last_at(self, id: FileId, path: Text) -> Bool {
+  @entries.is_valid()
+    and if @file_at(path) is some(holder) { holder == id } else { @heirs.is_awaited(id, path) }
+}
+
+spec fn Ledger.has_last_holders_of(self, earlier: Ledger) -> Bool {
+  every id: FileId {
+    every path: Text {
+      if earlier.was_last_at(id, path) { @was_last_at(id, path) }
+    }
+  }
+}
+
+// Whether any other file that was found at a path is this one's heir there.
+spec fn Ledger.has_heir(self, id: FileId, path: Text, finding: Finding, period: Period) -> Bool {
+  if finding is :file(newcomer, _) and newcomer != id {
+    @heirs.find(id, path) is some(heir) and heir.id == newcomer and heir.took_name == period
+  } else {
+    true
+  }
 }
 
 pub spec fn names_add_up(entries: SortedMap<Text, Entry>, records: Map<FileId, Record>) -> Bool {
@@ -211,6 +279,8 @@ fn Ledger.remove_entry(edit self, path: Text, now: Moment) {
   claim if names_add_up(old @entries, old @records) {
     names_add_up(@entries, @records) and not @entries.has(path)
   }
+
+  claim @has_last_holders_of(old self)
 
   match @entries.remove(path) {
     some(:file(id)) => @remove_name(id, path, now)
@@ -300,6 +370,11 @@ pub fn Ledger.judge_missing(
     @records.get(id) is some(judged)
       and (judged.state == record.state
         or (record.state is :missing(_) and was_judged(id, judged.state)))
+  }
+
+  claim before Ledger.judge_file(_, id, last, sequel) {
+    (old @records).get(id)?.state == :missing(last)
+      and (sequel is none or (old self).may_have_sequel(id))
   }
 
   due = @due_files(timing.settle, patience, now)
