@@ -1,7 +1,7 @@
 // What's known of each held file: its names, or how it lost the last of them. The ledger is told
 // what's on the disk, so a missed event or a restart needs no code of its own. Events only add to
 // the evidence of what became of a missing file.
-part evidence, lines
+part evidence, ledger_terms, lines
 
 import bytes { Bytes }
 import io
@@ -201,48 +201,6 @@ fn Ledger.take_in(edit self, path: Text, finding: Finding, period: Period) {
   }
 }
 
-// Whether a file has a path, or has lost it and nothing has taken it since.
-spec fn Ledger.was_last_at(self, id: FileId, path: Text) -> Bool {
-  @entries.is_valid()
-    and if @file_at(path) is some(holder) { holder == id } else { @heirs.is_awaited(id, path) }
-}
-
-spec fn Ledger.has_last_holders_of(self, earlier: Ledger) -> Bool {
-  every id: FileId {
-    every path: Text {
-      if earlier.was_last_at(id, path) { @was_last_at(id, path) }
-    }
-  }
-}
-
-// Whether any other file that was found at a path is this one's heir there.
-spec fn Ledger.has_heir(self, id: FileId, path: Text, finding: Finding, period: Period) -> Bool {
-  if finding is :file(newcomer, _) and newcomer != id {
-    @heirs.find(id, path) is some(heir) and heir.id == newcomer and heir.took_name == period
-  } else {
-    true
-  }
-}
-
-pub spec fn names_add_up(entries: SortedMap<Text, Entry>, records: Map<FileId, Record>) -> Bool {
-  entries.is_valid() and every id: FileId {
-    paths = entries.entries().count(entry => entry.value == :file(id))
-    if records.get(id)?.state is some(:named(count)) {
-      paths == count and count > 0
-    } else {
-      paths == 0
-    }
-  }
-}
-
-// Whether no file has been forgotten, and none has been given a verdict.
-spec fn only_names_differ(records: Map<FileId, Record>, earlier: Map<FileId, Record>) -> Bool {
-  every id, record in earlier {
-    records.get(id)?.state is some(state)
-      and (state == record.state or state is :named(_) | :missing(_))
-  }
-}
-
 fn Ledger.found_now(self, id: FileId?, modified: Moment, period: Period) -> Heir {
   Heir { id, took_name: period, look: @trail.look, early_date: modified }
 }
@@ -423,14 +381,6 @@ fn Ledger.due_files(
 
   due.sort_by(((_, name)) => name.at)
   due
-}
-
-spec fn was_judged(id: FileId, state: State) -> Bool {
-  match state {
-    :leftover(_) => Ledger.judge_file(id: id) returned :leftover(_)
-    :lost(_, _) => Ledger.judge_file(id: id) returned :deleted
-    :named(_) | :missing(_) => false
-  }
 }
 
 fn Ledger.join_incident(edit self, at: Moment, gap: Duration) -> Int {

@@ -1,0 +1,52 @@
+// The terms that the ledger's claims use.
+part of ledger
+
+// Whether a file has a path, or has lost it and nothing has taken it since.
+spec fn Ledger.was_last_at(self, id: FileId, path: Text) -> Bool {
+  @entries.is_valid()
+    and if @file_at(path) is some(holder) { holder == id } else { @heirs.is_awaited(id, path) }
+}
+
+spec fn Ledger.has_last_holders_of(self, earlier: Ledger) -> Bool {
+  every id: FileId {
+    every path: Text {
+      if earlier.was_last_at(id, path) { @was_last_at(id, path) }
+    }
+  }
+}
+
+// Whether any other file that was found at a path is this one's heir there.
+spec fn Ledger.has_heir(self, id: FileId, path: Text, finding: Finding, period: Period) -> Bool {
+  if finding is :file(newcomer, _) and newcomer != id {
+    @heirs.find(id, path) is some(heir) and heir.id == newcomer and heir.took_name == period
+  } else {
+    true
+  }
+}
+
+pub spec fn names_add_up(entries: SortedMap<Text, Entry>, records: Map<FileId, Record>) -> Bool {
+  entries.is_valid() and every id: FileId {
+    paths = entries.entries().count(entry => entry.value == :file(id))
+    if records.get(id)?.state is some(:named(count)) {
+      paths == count and count > 0
+    } else {
+      paths == 0
+    }
+  }
+}
+
+// Whether no file has been forgotten, and none has been given a verdict.
+spec fn only_names_differ(records: Map<FileId, Record>, earlier: Map<FileId, Record>) -> Bool {
+  every id, record in earlier {
+    records.get(id)?.state is some(state)
+      and (state == record.state or state is :named(_) | :missing(_))
+  }
+}
+
+spec fn was_judged(id: FileId, state: State) -> Bool {
+  match state {
+    :leftover(_) => Ledger.judge_file(id: id) returned :leftover(_)
+    :lost(_, _) => Ledger.judge_file(id: id) returned :deleted
+    :named(_) | :missing(_) => false
+  }
+}
