@@ -1,7 +1,7 @@
 // Restores that meet other people's changes, names that clash, and failures.
 import file_details
 import sim
-import server/scenarios { run_command, wait }
+import server/scenarios { CommandResult, main_host, power_loss, run_command, wait }
 import ./scenes { printed, scan_photos, while_watching, with_photos }
 import ./staff
 
@@ -58,5 +58,42 @@ test "a folder that's made at any point in a restore keeps its owner and its mod
     if operation == 160 { expect was_made is none }  // So no operation was left out.
     expect outcome.exit_code == 0 and staff.contents("vases/back.tif") == "back"
     expect access_to_vases() == if was_made == true { (0o700, 1002, 60) } else { (0o775, 1001, 50) }
+  })
+}
+
+test "someone who can't give a folder back to its owner gets the files, and is told"
+    with scenarios {
+  with_shared_vases_deleted(() => {
+    main_host().edit_disk(disk => { (disk.user, disk.group) = (1002, 60) })
+    expect run_command("restore photos 1") == CommandResult {
+      exit_code: 1,
+      stdout: "restored vases/back.tif\nrestored vases/front.tif\n",
+      stderr: "safetynet: couldn't give vases its old owner and mode: access is denied\n",
+    }
+
+    expect access_to_vases() == (0o700, 1002, 60)
+  })
+}
+
+test "a second name that has been taken is left out" with scenarios {
+  with_photos(() => {
+    staff.link("mask.tif", "poster.tif")
+    scan_photos()
+    for path in ["mask.tif", "poster.tif"] { staff.remove(path) }
+    scan_photos()
+    staff.create("mask.tif", "new")
+    expect printed("restore photos 1") == ["restored poster.tif"]
+    expect staff.contents("mask.tif") == "new"
+  })
+}
+
+test "a recovered leftover outlasts a power cut" with scenarios {
+  with_photos(() => {
+    scan_photos()
+    staff.save("mask.tif", "retouched")
+    scan_photos()
+    expect printed("recover photos 1").size == 1
+    power_loss()
+    expect staff.contents("mask (restored).tif") == "mask"
   })
 }
