@@ -332,6 +332,42 @@ test "a second watcher is refused" with scenarios {
   })
 }
 
+test "whatever fails while the watcher judges and drops, the deletions outlast the leftover"
+    with scenarios {
+  with_shoot(() => {
+    process = start_watcher("--budget 8K")
+    staff.save("vases/IMG_3.tif", "retouched")
+    wait(5s)
+    process.signal(:stop)
+    staff.remove("vases/IMG_1.tif")
+    staff.move_in("vases/IMG_2.tif", "card 2", in_2024)
+    simulate(() => {
+      process.signal(:cont)
+      wait(5s)
+    })
+
+    process.signal(:kill)
+    scan_photos()
+    restore_everything()
+    expect staff.all_contents().sorted() == ["card 2", "mask", "old 1", "old 2", "retouched"]
+  })
+}
+
+test "another mount can't have the store, and its files are named as unprotected" with scenarios {
+  with_photos(() => {
+    expect run_command("scan photos --store-in /tmp") == CommandResult {
+      exit_code: 1,
+      stderr: "safetynet: the store has to be on the same file system as photos\n",
+    }
+
+    staff.make_folders_for("loans/urn.tif")
+    main_host().edit_disk(disk => disk.mount("photos/loans"))
+    staff.create("loans/urn.tif", "urn")
+    expect run_command("scan photos").exit_code == 1
+    expect run_command("status photos").stdout.contains("not protected: loans/urn.tif: ")
+  })
+}
+
 test "the watcher outlasts a full disk" with scenarios {
   while_watching(() => {
     staff.remove("vases")
