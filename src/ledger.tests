@@ -188,8 +188,13 @@ test "a file is followed into a renamed folder only if that's known to be the sa
   scene.ledger.note(:moved_away("c", 1, true))
   scene.ledger.note(:moved_here("e", 1))
   scene.update(["c", "e"], [("e", folder), ("e/d", :file(FileId(4), Moment.epoch()))])
+
+  // What's known of "c" is then another folder's.
+  is_name_reused = each(true, false)
+  if is_name_reused { scene.ledger.note(:folder_vanished("c")) }
   scene.wait(2s, is_same_folder)
-  expect scene.fate(3) == if is_same_folder { "leftover of e/d" } else { "c/d in 1" }
+  expect scene.fate(3)
+    == if is_same_folder and not is_name_reused { "leftover of e/d" } else { "c/d in 1" }
 }
 
 test "a verdict waits for the next version's, and a name that keeps coming and going can't delay it" {
@@ -207,4 +212,54 @@ test "a verdict waits for the next version's, and a name that keeps coming and g
 
   scene.wait(1s)
   expect scene.fate(1) == if comes_back { "leftover of a" } else { "a in 1" }
+}
+
+test "a file isn't followed through a folder that was replaced, or out of the watched one" {
+  var scene = Scene.new()
+  scene.ledger.note(:moved_away("c/d", 1, false))
+  scene.ledger.note(:moved_here("e/d", 1))
+  scene.ledger.note(
+    each(Event.folder_vanished("c"), Event.folder_vanished("e"), Event.moved_away("e/d", 2, false))
+  )
+  scene.see("", [("a", 1), ("b", 2), ("e/d", 4)])
+  scene.wait(2s)
+  expect scene.fate(3) == "c/d in 1"
+}
+
+test "an original that was set aside waits for the next version's verdict too" {
+  var scene = Scene.new()
+  scene.see("", [("a", 4), ("aside", 1), ("b", 2), ("c/d", 3)])
+  scene.see("aside", [])
+  scene.wait(1s)
+  scene.see("a", [])
+  scene.wait(1s)
+  scene.see("a", [("a", 5)])
+  scene.wait(2s)
+  expect scene.fate(1) == "leftover of a" and scene.fate(4) == "leftover of a"
+}
+
+test "an editor's own file is a deletion if its folder is gone" {
+  var scene = Scene.new()
+  scene.see("e", [("e/a.tmp", 4)])
+  scene.see("e", [])
+  scene.wait(2s)
+  expect scene.fate(4) == "e/a.tmp in 1"
+}
+
+test "a restored file doesn't pass for a save" {
+  var scene = Scene.new()
+  scene.see("a", [])
+  scene.wait(1m)
+  scene.see("b", [("b", 1)])
+  scene.wait(2s)
+  expect scene.fate(2) == "b in 2"
+}
+
+test "a file isn't saved over by one that had its name before it" {
+  var scene = Scene.new()
+  scene.see("e", [("e/a", 4)])
+  scene.see("", [("e/a", 1), ("e/b", 4), ("b", 2), ("c/d", 3)])
+  scene.see("e/a", [])
+  scene.wait(2s)
+  expect scene.fate(1) == "e/a in 1"
 }

@@ -32,6 +32,15 @@ test "a second spare that a crash left is removed" with scenarios {
   })
 }
 
+test "a file whose spare was removed by hand gets another at the next sweep" with scenarios {
+  while_watching(() => {
+    staff.remove(".safetynet/spares/1")
+    expect staff.name_count("mask.tif") == 1
+    wait(62m)
+    expect staff.name_count("mask.tif") == 2 and printed("list photos") == ["no incidents"]
+  })
+}
+
 test "the store is private, and one that another user planted is refused" with scenarios {
   with_photos(() => {
     scan_photos()

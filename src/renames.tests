@@ -137,3 +137,16 @@ test "an old file that's moved on top of another deletes it, even if it's then t
     expect printed("show photos 1")[1..] == ["deleted: vases/IMG_1.tif (5 B)"]
   })
 }
+
+test "of two photographs that are given one name unseen, the first is deleted" with scenarios {
+  (first, second) = each((1, 2), (2, 1))
+  with_shoot(() => {
+    staff.set_date("vases/IMG_2.tif", in_2024)
+    watch_changes(:late, () => {
+      for number in [first, second] { staff.move("vases/IMG_{number}.tif", "vases/1987.12.tif") }
+      staff.save("vases/1987.12.tif", "retouched")
+    })
+
+    expect printed("show photos 1")[1..] == ["deleted: vases/IMG_{first}.tif (5 B)"]
+  })
+}
