@@ -188,6 +188,11 @@ fn Keeper.make_room(edit self, wait: Duration) -> Bool {
   for at, file in drops {
     invariant every done in drops[..at] { is_dropped(done.id) }
 
+    // Every leftover comes before the first deletion.
+    prove if file.kind is :deletion {
+      every other in usage.held { other.kind is :deletion or drops[..at].has(other) }
+    }
+
     @holder.release(@store, file.id)
     if @ledger.records[file.id].state is :lost(name, incident) {
       Log.line("incident {incident}: dropped {name.path} to keep to the budget")

@@ -136,14 +136,8 @@ pub fn Ledger.update(edit self, scopes: [Text], found: [(Text, Finding)], period
 
   // Losses come before gains, so that a file that's been renamed is seen to have moved.
   for scope in scopes {
-    invariant only_names_differ(@records, old @records)
-    invariant @has_last_holders_of(old self)
-
     for path in paths_in(@problems, scope) { _ = @problems.remove(path) }
     for path in paths_in(@entries, scope) {
-      invariant only_names_differ(@records, old @records)
-      invariant @has_last_holders_of(old self)
-
       if present.get(path) is some(holder) and holder == @file_at(path) { continue }
       if unreadable.has(path) or names.is_below_any(path, unreadable) { continue }
       @remove_entry(path, now)
@@ -339,12 +333,6 @@ pub fn Ledger.judge_missing(
   sequels = if due.is_empty() { Map<FileId, Sequel>() } else { @sequels(is_same_folder) }
   var judgment = Judgment {}
   for (id, name) in due {
-    invariant every other, record in old @records {
-      @records.get(other) is some(judged)
-        and (judged.state == record.state
-          or (record.state is :missing(_) and was_judged(other, judged.state)))
-    }
-
     fate = @judge_file(id, name, sequels.get(id), now, timing.settle, date_of) catch e {
       judgment.failure = e
       continue

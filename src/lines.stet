@@ -18,8 +18,6 @@ fn Ledger.sequels(self, is_same_folder: fn(Str, Str) -> Bool) -> Map<FileId, Seq
 
     var next = @file_at(path) else continue
     for member in reverse line {
-      invariant every id, _ in sequels { @may_have_sequel(id) }
-
       if @can_follow(member, is_same_folder) { sequels[member.id] = Sequel { path, next } }
       members.add(member.id)
       next = member.id

@@ -164,7 +164,6 @@ pub fn usage(store: Store, ledger: Ledger) -> Usage {
   var dated = List<((Int, Moment), Held)>(), vanished = List<FileId>()
   for id, record in ledger.records {
     invariant every item in dated { kind_of(ledger, item.1.id) == item.1.kind }
-    invariant every item in dated { was_measured(item.1.id, item.1.bytes) }
     invariant every done, _ in ledger.records {
       _rest.has(done)
         or kind_of(ledger, done) is none

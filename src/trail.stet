@@ -129,8 +129,6 @@ pub fn Trail.follow(self, path: Text, first_look: Int) -> Route {
       route.path == path and route.moves.is_empty()
     }
 
-    invariant route.end is :in_folder
-
     position = Position { path: route.path, order: route.moves.last() else 0 }
     (place, mark) = @next_departure(position, first_look) else return route
     :moved(move, is_folder) = mark.departure else return Route { ..route, end: :folder_removed }
@@ -170,13 +168,6 @@ fn Trail.next_departure(self, position: Position, first_look: Int) -> (Text, Mar
   prove every place: Text { places.has(place) == is_at_or_above(place, position.path) }
   var earliest: (Text, Mark)? = none
   for at, place in places {
-    invariant if earliest is some((folder, mark)) {
-      places.has(folder)
-        and @marks.get(folder) is some(marks)
-        and marks.has(mark)
-        and mark.is_departure_after(first_look, position.order)
-    }
-
     invariant every done in places[..at] {
       if @marks.get(done) is some(marks) {
         every mark in marks {
