@@ -17,7 +17,7 @@
 
 ## Other rules
 Saves and deletions:
-- A file that loses its last name is judged after `--settle` (2 s), or up to twice that, and is listed from then on. If its new version goes missing too within `--settle`, the time counts from then. Stopping the watcher judges it at once.
+- A file that loses its last name is judged after `--settle` (2 s), or up to twice that, and is listed from then on. If its new version goes missing too before that, the time counts from then. Stopping the watcher judges it at once.
 - It was replaced by a save if a file that arrived or was written in the last minute took its name and is still in the folder, and the dates allow it, as README.md says. Any other file that's moved on top of it deletes it.
 - A folder that's renamed and then removed takes its files with it, and so does one that's emptied and has another renamed over it. A version that was saved over just before goes with the folder too, unless the new version was moved elsewhere first.
 - A folder's removal is recorded at the first pause of 0.1 s, or within `--settle`. If its events are lost, a new folder of the same name is told by its inode and its time of creation.

@@ -180,12 +180,12 @@ fn Ledger.was_new(self, heir: Heir) -> Bool {
 
 fn Ledger.is_named(self, id: FileId) -> Bool { @records.get(id)?.state is some(:named(_)) }
 
-// What seems to have become of a name, before any dates are compared. A version that was still here
-// when the verdict fell `due` counts, since the next save may be under way now.
+// What seems to have become of a name, before any dates are compared. A version that came after the
+// verdict fell `due` counts even if it's missing, since the next save may be under way.
 fn Ledger.apparent_succession(self, path: Text, due: Moment) -> Succession {
   if @successors.get(path) is some(successor) {
     is_still_here = match successor.id {
-      some(id) => @is_named(id) or (@missing_since(id) is some(lost) and lost >= due)
+      some(id) => @is_named(id) or (successor.at >= due and @missing_since(id) is not none)
       none => @problems.has(path)
     }
 
@@ -199,14 +199,14 @@ fn Ledger.missing_since(self, id: FileId) -> Moment? {
   if @records.get(id)?.state is some(:missing(name)) { name.at } else { none }
 }
 
-// When a missing file's settling time begins. If a later version went missing before the verdict
-// fell due, only time can tell a failed save from one that's halfway through.
+// When a missing file's settling time begins. If a later version is missing too, only time can tell
+// a failed save from one that's halfway through.
 fn Ledger.settling_start(self, id: FileId, last: LostName, settle: Duration) -> Moment {
   var start = last.at
   for name in [last, @records[id].former else last] {
-    successor = @successors.get(name.path)?.id else continue
-    lost = @missing_since(successor) else continue
-    if start < lost < last.at + settle { start = lost }
+    successor = @successors.get(name.path) else continue
+    lost = @missing_since(successor.id else continue) else continue
+    if successor.at < last.at + settle { start = max(start, lost) }
   }
 
   start

@@ -65,6 +65,7 @@ test "a save leaves a leftover, even if the new version is renamed at once" {
 test "a save that fails and removes its own output has deleted the original" {
   var scene = Scene.new()
   scene.see("a", [("a", 4)])
+  scene.now += each(0s, 1m)  // The watcher may be held up before it looks again.
   scene.see("a", [])
   scene.wait(2s)
   expect scene.fate(1) == "a in 1"
