@@ -6,6 +6,7 @@ part evidence, ledger_terms, lines
 import bytes { Bytes }
 import io
 import sorted { SortedMap }
+import ./blind_spots { BlindSpots }
 import ./heirs { Heir, Heirs }
 import ./lost_folders { Access, LostFolders }
 import ./names
@@ -66,6 +67,7 @@ pub type Ledger {
   heirs: Heirs = Heirs.new(),
   trail: Trail = Trail.new(),
   pub last_look: Moment? = none,  // when it began
+  blind_spots: BlindSpots = BlindSpots.new(),
 }
   // A file counts as named exactly while some path is recorded as its, so it isn't judged or
   // dropped.
@@ -118,7 +120,9 @@ pub fn Ledger.update(edit self, scopes: [Text], found: [(Text, Finding)], period
   claim if are_distinct {
     every item in found {
       every id: FileId {
-        if (old self).was_last_at(id, item.0) { @has_heir(id, item.0, item.1, period) }
+        if (old self).was_last_at(id, item.0) {
+          @has_heir(id, item.0, item.1, (old @blind_spots).period_at(item.0, period))
+        }
       }
     }
   }
@@ -151,7 +155,7 @@ pub fn Ledger.update(edit self, scopes: [Text], found: [(Text, Finding)], period
         every id: FileId {
           if (old self).was_last_at(id, item.0) {
             if index < at {
-              @has_heir(id, item.0, item.1, period)
+              @has_heir(id, item.0, item.1, (old @blind_spots).period_at(item.0, period))
             } else {
               @was_last_at(id, item.0)
             }
@@ -160,9 +164,10 @@ pub fn Ledger.update(edit self, scopes: [Text], found: [(Text, Finding)], period
       }
     }
 
-    @take_in(path, finding, period)
+    @take_in(path, finding, @blind_spots.period_at(path, period))
   }
 
+  @blind_spots.note_look(scopes, unreadable, period)
   @has_looked = true
   @trail.end_look()
 }

@@ -345,11 +345,10 @@ test "whatever fails while the watcher judges and drops, the deletions outlast t
     with scenarios {
   with_shoot(() => {
     process = start_watcher("--budget 8K")
-    staff.save("vases/IMG_3.tif", "retouched")
-    wait(5s)
     process.signal(:stop)
     staff.remove("vases/IMG_1.tif")
     staff.move_in("vases/IMG_2.tif", "card 2", in_2024)
+    staff.save("vases/IMG_3.tif", "retouched")
     simulate(() => {
       process.signal(:cont)
       wait(5s)
@@ -775,6 +774,30 @@ test "a new photograph that another displaced is a deletion, even if the other g
     })
 
     expect printed("list photos") == ["1 2 files deleted from vases (11 B)"]
+  })
+}
+
+test "the minute is stretched back over the looks that couldn't read a folder, and only there"
+    with scenarios {
+  with_shoot(() => {
+    staff.set_date("mask.tif", in_2020)
+    scan_photos()
+    staff.save("vases/IMG_1.tif", "retouched")
+    saved = Clock.now()
+    staff.set_mode("vases", 0)
+    for _ in 0..2 {
+      wait(1h)
+      expect run_command("scan photos").exit_code == 1
+    }
+
+    staff.set_mode("vases", 0o755)
+    staff.move_in("mask.tif", "card 1", saved)
+    scan_photos()
+    staff.move_in("vases/IMG_2.tif", "card 2", saved)
+    scan_photos()
+    expect printed("show photos 1")[1..]
+      == ["deleted: mask.tif (4 B)", "deleted: vases/IMG_2.tif (5 B)"]
+    expect leftover_paths() == ["vases/IMG_1.tif"]
   })
 }
 
