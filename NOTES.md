@@ -3,6 +3,8 @@
 ## Open questions
 - **Does the rule on dates apply to an editor's backups?** Taken to the letter it would make incidents of ordinary saves, so it yields in two cases. A backup such as `a.tif~` may be replaced by the next backup, which has an old date. And while a backup is kept, the new version may be written to again, if its date showed a save when it took the name.
 - **Is a folder that's moved out of the watched folder "removed" or "renamed"?** It may have gone to a trash, so it counts as removed. Its files are in an incident, as "moved out", however soon their names come back.
+- **Which gives way, rule 8 or rule 9, when a rename hides a save?** Rule 9 does, since a doubtful case counts as a deletion. A save is followed through a rename by the kernel's events. That fails if no watcher ran, if the name or its folder went into a folder that had only just been made, if a renamed folder has no creation time or its old name is used again, or if the save set the original aside. Then a save that the watcher didn't see before the rename, or whose new version is renamed and saved again within `--settle`, can make an incident.
+- **Should a second restore mend a folder that the first left private?** A restore that's stopped between making a folder and setting its owner leaves it private to whoever ran it. The next one can't tell that from someone's own folder, so it fills it and leaves its owner and mode alone.
 
 ## Rules that must always hold
 1. A file that still has a name in the watched folder is never listed as deleted.
@@ -18,11 +20,12 @@
 ## Other rules
 Saves and deletions:
 - A file that loses its last name is judged after `--settle` (2 s), or up to twice that, and is listed from then on. If its new version goes missing too before that, the time counts from then. Stopping the watcher judges it at once.
-- It was replaced by a save if a file that arrived or was written in the last minute took its name and is still in the folder, and the dates allow it, as README.md says. Any other file that's moved on top of it deletes it.
+- It was replaced by a save if a file that arrived or was written in the last minute took its name and is still in the folder, and the dates allow it, as README.md says. Any other file that's moved on top of it deletes it. A file that the last look caught being written counts as newly written, however long ago that was.
+- A file that's renamed and saved over before the watcher looks is a leftover, under its new name.
 - A folder that's renamed and then removed takes its files with it, and so does one that's emptied and has another renamed over it. A version that was saved over just before goes with the folder too, unless the new version was moved elsewhere first.
 - A folder's removal is recorded at the first pause of 0.1 s, or within `--settle`. If its events are lost, a new folder of the same name is told by its inode and its time of creation.
 - If several files take a name in turn, each is judged by the date of the next.
-- The minute is also stretched back to the last look if the watcher was suspended, and to the last look through the whole folder for a change that has no event. A store that has recorded no look uses the time when its ledger was saved.
+- The minute is also stretched back to the last look if the watcher was suspended, to the last look that could read the file, and to the last look through the whole folder for a change that has no event. A store that has recorded no look uses the time when its ledger was saved.
 - An original that's renamed, replaced and removed within `--settle` is a leftover. So is a backup such as `a.tif~`, while a file has its old name. Both are deletions if the date of the file that took the name rules out a save.
 - An editor's own file (`.swp`, `.tmp`, `~$…` and the others in src/verdict.stet) is a leftover if it arrived in the last day and its folder remains, unless a file with some other date replaced it. Any other short-lived file is a deletion.
 - A file that's moved out of the folder is held, and can be restored with its incident. It's listed as "moved out", and as "deleted" only once its last other name has gone.
@@ -35,8 +38,8 @@ Space:
 - A file that has a hard link elsewhere, as in a `cp -al` snapshot or another store, is "moved out" and is never dropped.
 
 Restoring:
-- Files come back at the paths they last had. Of two that had one path, the later gets it. A file gets back its other names that were removed within a minute, where they're free. A name that went within 10 s of a new one was moved, and stays gone.
-- Deleted folders come back with their owner, group and mode, but not their times or own ACLs. Empty ones come back if they went with a folder that had files.
+- Files come back at the paths they last had. Of two that had one path, the later gets it. A file gets back its other names that were removed within a minute, where they're free and no other file of the incident had them last. A name that went within 10 s of a new one was moved, and stays gone.
+- Deleted folders come back with their owner, group and mode, but not their times or own ACLs. One that someone else has made again is left as it is. Empty ones come back if they went with a folder that had files.
 - If a file or a symbolic link has a folder's name, the contents go in `NAME (restored)`.
 - A restore goes on past a file that it can't place, and can be run again.
 
@@ -44,7 +47,7 @@ Watching:
 - Regular files and symbolic links are held. Links aren't followed, and anything named `.safetynet` is left out.
 - What can't be read or linked, such as a file on another mount, is logged and shown by `status`. Files in a folder that becomes unreadable don't count as gone.
 - The whole folder is looked through at the start and the end, after lost events and every hour. Only that finds changes that have no event, as in a folder whose path is over 4,095 bytes.
-- The count of protected files in `status` can be `--settle` behind, though a new file gets its spare at once.
+- The count of protected files in `status` can be `--settle` behind, though a new file gets its spare at once. That spare is sure to outlast a power cut once it's counted.
 - A store has one watcher. It exits with 1 if the folder or the store is moved or removed, and with 0 at SIGINT, SIGTERM or SIGHUP.
 - The store is private. It's refused unless it belongs to this user or to the owner of the folder that it's in.
 - Exit code 1 means a failure or an incomplete restore, and 2 a wrong command line. `scan` and `status` also exit with 1 if something isn't protected, and `status` if no watcher is running.
