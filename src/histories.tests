@@ -1,7 +1,9 @@
 // Whole histories are drawn at random, and the rules in NOTES.md are checked after each burst.
+import arrays
+import random
 import server/scenarios { HostProcess, power_loss, wait }
 import ./main as program
-import ./museum { Action, Fate, Museum, Pick, View }
+import ./museum { Action, Fate, Folder, Museum, Name, Pick, Place, Style, View }
 import ./scenes { printed, start_watcher, stop }
 import ./staff
 
@@ -192,3 +194,36 @@ fn size_in(line: Str) -> Int {
 test "every rule holds through any history" (budget: Budget, bursts: [Burst; 4]) with scenarios {
   check_history(budget, bursts)
 }
+
+// Generated values lean toward a few actions, so this draws them all alike.
+test "every rule holds through a busy history" (budget: Budget, seed: u32) with scenarios {
+  var rng = random.new(seed)
+  check_history(budget, List.filled_by(4, _ => draw_burst(edit rng)))
+}
+
+fn draw_burst(edit rng: random.Rng) -> Burst {
+  Burst {
+    actions: arrays.map([0; 4], _ => draw_action(edit rng)),
+    restore: Pick.of(rng.below(12)),
+    watcher: Watcher.all.get(rng.below(8)),
+    is_followed_by_lull: rng.below(2) == 0,
+  }
+}
+
+fn draw_action(edit rng: random.Rng) -> Action {
+  (pick, folder) = (rng.below(4), draw(edit rng, Folder.all))
+  place = Place { folder, name: draw(edit rng, Name.all) }
+  others: List<Action> = [
+    :create(place),
+    :move(pick, place),
+    :link(pick, place),
+    :remove(pick),
+    :replace_from_card(pick),
+    :rename_folder,
+    :remove_folder(folder),
+    :replace_folder(folder),
+  ]
+  draw(edit rng, Style.all.map(style => Action.save(pick, style)) + others)
+}
+
+fn draw<T: Plain>(edit rng: random.Rng, choices: [T]) -> T { choices[rng.below(choices.size)] }

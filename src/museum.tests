@@ -42,6 +42,7 @@ pub data Recent {
   vacated: List<(Text, Int)> = [],  // every name that was lost, and by which file
   shadowed: Set<Int> = Set(),  // Something that may pass for a save took one of these files' names.
   renamed: Set<Int> = Set(),  // the files that gained a name, or lost one of several
+  uprooted: Set<Int> = Set(),  // the files that lost a name with its folder
 }
 
 pub data Museum {
@@ -197,6 +198,7 @@ fn Museum.put(edit self, path: Text, file: Int, cause: Cause) {
 fn Museum.vacate(edit self, path: Text, cause: Cause) {
   file = @names.swap_remove(path) else return
   @recent.vacated.push((path, file))
+  if cause is :with_folder { @recent.uprooted.add(file) }
   if @has(file) { @recent.renamed.add(file) } else { @recent.losses[file] = cause }
 }
 
@@ -231,6 +233,7 @@ pub fn Museum.fate(self, file: Int, view: View) -> Fate? {
 
 // Whether the file's latest version is still there, and can be found from what the program learns.
 fn Museum.is_plain_save(self, file: Int, view: View) -> Bool {
+  if @recent.uprooted.has(file) { return false }  // The earlier versions go with the folder.
   if view is not :each_step and @recent.renamed.has(file) { return false }
   match @recent.losses.get(file) {
     none => true
