@@ -42,6 +42,7 @@ pub data Recent {
   vacated: List<(Text, Int)> = [],  // every name that was lost, and by which file
   shadowed: Set<Int> = Set(),  // Something that may pass for a save took one of these files' names.
   renamed: Set<Int> = Set(),  // the files that gained a name, or lost one of several
+  covered: Set<Int> = Set(),  // the files whose lost name an existing file was given
   uprooted: Set<Int> = Set(),  // the files that lost a name with its folder
 }
 
@@ -185,6 +186,9 @@ fn Museum.remove_folder(edit self, folder: Folder) -> List<Text> {
 pub fn Museum.add_name(edit self, path: Text, file: Int) {
   @put(path, file, :displaced(file))
   @recent.renamed.add(file)
+  for (lost_path, loser) in @recent.vacated {
+    if lost_path == path { @recent.covered.add(loser) }
+  }
 }
 
 fn Museum.put(edit self, path: Text, file: Int, cause: Cause) {
@@ -238,7 +242,9 @@ fn Museum.is_plain_save(self, file: Int, view: View) -> Bool {
   match @recent.losses.get(file) {
     none => true
     some(:saved_over(version)) => {
-      @is_plain_save(version, view) and (@has(version) or not @recent.renamed.has(version))
+      // A rename can hide what became of a version that has itself gone.
+      may_be_hidden = @recent.renamed.has(version) or @recent.covered.has(version)
+      @is_plain_save(version, view) and (@has(version) or not may_be_hidden)
     }
     some(_) => false
   }
