@@ -1,5 +1,4 @@
 // Whole histories are drawn at random, and the rules in NOTES.md are checked after each burst.
-import arrays
 import random
 import server/scenarios { HostProcess, power_loss, wait }
 import ./main as program
@@ -202,8 +201,10 @@ test "every rule holds through a busy history" (budget: Budget, seed: u32) with 
 }
 
 fn draw_burst(edit rng: random.Rng) -> Burst {
+  var actions = [Action.nothing; 4]
+  for edit action in actions { action = draw_action(edit rng) }
   Burst {
-    actions: arrays.map([0; 4], _ => draw_action(edit rng)),
+    actions,
     restore: Pick.of(rng.below(12)),
     watcher: Watcher.all.get(rng.below(8)),
     is_followed_by_lull: rng.below(2) == 0,
