@@ -13,3 +13,31 @@ test "the watcher outlasts a failure to check that its store is in place" with s
     stop(process)
   })
 }
+
+// The watcher hears of a new file, a new folder, a save and a deletion, and some call fails.
+fn after_any_failure(check: fn()) {
+  with_photos(() => {
+    process = start_watcher()
+    process.signal(:stop)
+    staff.create("urn.tif", "urn")
+    staff.create("pots/lid.tif", "lid")
+    staff.save("mask.tif", "retouched")
+    staff.remove("vases/back.tif")
+    simulate(only: [:error], () => {
+      process.signal(:cont)
+      wait(5s)
+    })
+
+    wait(62m)
+    check()
+    stop(process)
+  })
+}
+
+test "whichever call fails, the watcher goes on to hold new files" with scenarios {
+  after_any_failure(() => {
+    staff.create("pots/jug.tif", "jug")
+    wait(1s)
+    expect staff.name_count("pots/jug.tif") == 2
+  })
+}

@@ -89,6 +89,8 @@ pub fn watch(edit keeper: Keeper) {
 
 // Returns when to do it again. A failure, as on a full disk, is no reason to stop making spares.
 fn settle(edit keeper: Keeper) -> MonotonicTime {
+  claim if fails { Store.is_in_place returned false }
+
   if not keeper.store.is_in_place() { fail give_up(edit keeper) }
   is_done = tasks.uncanceled(forever, () => keeper.settle()) catch e {
     Log.line("will try again: {e}")
