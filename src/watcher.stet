@@ -91,7 +91,12 @@ pub fn watch(edit keeper: Keeper) {
 fn settle(edit keeper: Keeper) -> MonotonicTime {
   claim if fails { Store.is_in_place returned false }
 
-  if not keeper.store.is_in_place() { fail give_up(edit keeper) }
+  is_in_place = keeper.store.is_in_place() catch e {
+    Log.line("can't check that the store is in place: {e}")
+    true
+  }
+
+  if not is_in_place { fail give_up(edit keeper) }
   is_done = tasks.uncanceled(forever, () => keeper.settle()) catch e {
     Log.line("will try again: {e}")
     return Clock.monotonic() + idle_interval
