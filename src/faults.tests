@@ -1,6 +1,6 @@
 // A watcher whose disk fails now and then.
 import server/scenarios { wait }
-import ./scenes { start_watcher, stop, with_photos }
+import ./scenes { printed, start_watcher, stop, with_photos }
 import ./staff
 
 test "the watcher outlasts a failure to check that its store is in place" with scenarios {
@@ -39,5 +39,17 @@ test "whichever call fails, the watcher goes on to hold new files" with scenario
     staff.create("pots/jug.tif", "jug")
     wait(1s)
     expect staff.name_count("pots/jug.tif") == 2
+  })
+}
+
+test "deletions are still recorded after a sync has failed" with scenarios {
+  with_photos(() => {
+    process = start_watcher()
+    staff.create("urn.tif", "urn")
+    simulate(only: [:error], replay: "error(Disk.sync_yielding, 1, failed(other))", () => wait(5s))
+    staff.remove("vases")
+    wait(2m)
+    expect printed("list photos") == ["1 2 files deleted from vases (9 B)"]
+    stop(process)
   })
 }
