@@ -53,3 +53,12 @@ test "deletions are still recorded after a sync has failed" with scenarios {
     stop(process)
   })
 }
+
+test "whichever call fails, the watcher goes on to record deletions" with scenarios {
+  after_any_failure(() => {
+    staff.remove("vases/front.tif")
+    wait(5s)
+    expect printed("list photos")
+      == ["1 1 file deleted from vases (4 B)", "2 1 file deleted from vases (5 B)"]
+  })
+}
