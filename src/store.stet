@@ -157,10 +157,10 @@ pub fn Store.save_ledger(self, contents: [u8]) {
   }
 
   claim before io.Folder.save {
-    any io.Folder.sync(folder, _) returned _ { identical(folder, @spares) }
+    any io.Folder.sync(folder, name) returned _ { identical(folder, @home) and name == "spares" }
   }
 
-  @spares.sync()
+  @home.sync("spares")  // This opens it afresh. A handle that has failed one sync fails them all.
   @home.save("ledger", concat([crc.crc32(0, contents).be_bytes(), contents]))
 }
 
