@@ -62,3 +62,22 @@ test "whichever call fails, the watcher goes on to record deletions" with scenar
       == ["1 1 file deleted from vases (4 B)", "2 1 file deleted from vases (5 B)"]
   })
 }
+
+test "a file whose new spare couldn't be read is still restored by its name" with scenarios {
+  with_photos(() => {
+    process = start_watcher()
+    process.signal(:stop)
+    staff.create("urn.tif", "urn")
+    simulate(replay: "error(FileInfo.stat, 2, failed(other))", () => {
+      process.signal(:cont)
+      wait(1s)
+    })
+
+    wait(each(62m, 5s))
+    staff.remove("urn.tif")
+    wait(5s)
+    expect printed("list photos") == ["1 1 file deleted (3 B)"]
+    expect printed("restore photos 1") == ["restored urn.tif"]
+    stop(process)
+  })
+}
