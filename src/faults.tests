@@ -81,3 +81,12 @@ test "a file whose new spare couldn't be read is still restored by its name" wit
     stop(process)
   })
 }
+
+test "whichever call fails, each file ends up with one spare and its right verdict" with scenarios {
+  after_any_failure(() => {
+    paths = staff.contents_by_path().keys()
+    for path in paths { expect staff.name_count(path) == 2 }
+    expect staff.spare_count() == paths.size + 2
+    expect printed("list photos") == ["1 1 file deleted from vases (4 B)"]
+  })
+}

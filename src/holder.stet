@@ -22,6 +22,9 @@ pub fn Holder.held_ids(self) -> List<FileId> { @ids.values() }
 // Returns the id of the file that was seen at `path`, and makes its spare if it has none. Returns
 // none if the file has gone since.
 pub fn Holder.hold(edit self, store: Store, path: Str, seen: Inode) -> FileId? {
+  // It never makes a spare and then says that it couldn't.
+  claim if Store.add_spare returned _ { succeeds }
+
   if @find(store, seen) is some(id) { return id }
 
   new_id = FileId(Int(@last_id) + 1)
