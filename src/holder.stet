@@ -34,7 +34,12 @@ pub fn Holder.hold(edit self, store: Store, path: Str, seen: Inode) -> FileId? {
   }
 
   @last_id = new_id
-  @adopt(store, new_id)
+  @adopt(store, new_id) catch e {
+    // It's all but sure to be the file that was seen, and `find` checks before it relies on that.
+    Log.line("couldn't check the spare of {path}: {e.reason}")
+    @ids[seen] = new_id
+    some(new_id)
+  }
 }
 
 // Removes a file's spare, which destroys the file if it has no other name.
