@@ -7,6 +7,7 @@ test "the watcher outlasts a failure to check that its store is in place" with s
   with_photos(() => {
     process = start_watcher()
     simulate(replay: "error(FileInfo.stat_of, 1, failed(other))", () => wait(90s))
+    expect process.stderr().contains("can't check that the store is in place")
     staff.create("urn.tif", "urn")
     wait(1s)
     expect staff.name_count("urn.tif") == 2
@@ -68,11 +69,12 @@ test "a file whose new spare couldn't be read is still restored by its name" wit
     process = start_watcher()
     process.signal(:stop)
     staff.create("urn.tif", "urn")
-    simulate(replay: "error(FileInfo.stat, 2, failed(other))", () => {
+    simulate(replay: "error(FileInfo.stat, 4, failed(other))", () => {
       process.signal(:cont)
       wait(1s)
     })
 
+    expect process.stderr().contains("couldn't check the spare of urn.tif")
     wait(each(62m, 5s))
     staff.remove("urn.tif")
     wait(5s)

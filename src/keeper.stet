@@ -59,10 +59,16 @@ fn Keeper.look(edit self, paths: Set<Text>, since: Moment) {
   @ledger.last_look = Clock.now()
   if paths.is_empty() { return }
 
-  scopes = paths.keys().filter(path => not names.is_below_any(path, paths))
-  var found = List<(Text, Finding)>()
+  scopes = @scopes_for(paths)
+  var found = List<(Text, Finding)>(), store_paths = Set<Text>()
   for scope in scopes {
     for (path, sighting) in tree.explore(@store.top, scope) {
+      // If the store has been renamed, its spares mustn't pass for files that have come back.
+      if sighting is :folder(details) and @store.own_folders.has(Inode.of(details)) {
+        store_paths.add(path)
+      }
+
+      if store_paths.has(path) or names.is_below_any(path, store_paths) { continue }
       if sighting is :folder(_) { @recognize_folder(path) }
       finding = @hold(path, sighting) else continue
       if finding is :unheld(reason, _) | :unreadable(reason) and not @ledger.problems.has(path) {
@@ -75,6 +81,16 @@ fn Keeper.look(edit self, paths: Set<Text>, since: Moment) {
 
   @ledger.update(scopes, found, Period { since, until: Clock.now() })
   @has_unsaved_changes = true
+}
+
+// A path may be inside a store that has moved, and only a look from the top can tell.
+fn Keeper.scopes_for(self, paths: Set<Text>) -> List<Text> {
+  is_in_place = @store.is_in_place() catch _ { true }  // The watcher logs that as it takes stock.
+  if is_in_place {
+    paths.keys().filter(path => not names.is_below_any(path, paths))
+  } else {
+    [""]
+  }
 }
 
 // Notices a folder that has taken another's place, in case the events that tell of it were lost.

@@ -6,7 +6,7 @@ import file_details
 import io
 import system
 import unix { Metadata }
-import ./tree
+import ./tree { Inode }
 
 pub type FileId = distinct Int
 
@@ -18,6 +18,7 @@ pub type Store {
   pub readonly top: io.Folder,  // the watched folder
   home: io.Folder,
   spares: io.Folder,
+  pub readonly own_folders: [Inode; 2],  // those two, whatever they come to be called
 }
 
 // Opens a folder's store, and makes it if there's none. It's private, since a spare can be reached
@@ -62,8 +63,10 @@ pub fn Store.open(location: Location) -> Store {
   }
 
   spares = home.subfolder("spares")
-  Store { location, top, home, spares }
+  Store { location, top, home, spares, own_folders: [inode_of(home), inode_of(spares)] }
 }
+
+fn inode_of(folder: io.Folder) -> Inode { Inode.of(file_details.metadata_of(folder)) }
 
 // Whether the folders that are open are still the ones that their paths lead to.
 pub fn Store.is_in_place(self) -> Bool {
