@@ -1,6 +1,9 @@
 // What people may do to the store itself.
-import server/scenarios { wait }
-import ./scenes { leftover_paths, printed, scan_photos, start_watcher, with_vases_deleted }
+import io
+import server/scenarios { CommandResult, run_command, wait }
+import ./scenes {
+  leftover_paths, printed, scan_photos, start_watcher, stop, with_photos, with_vases_deleted,
+}
 import ./staff
 
 test "a store that's renamed under the watcher, and put back, keeps its incident" with scenarios {
@@ -35,5 +38,18 @@ test "wherever the store goes in the folder, and for however long, it holds what
     expect leftover_paths() == ["mask.tif"] and staff.spare_count() == 6
     expect printed("restore photos 1")
       == ["restored urn.tif", "restored vases/back.tif", "restored vases/front.tif"]
+  })
+}
+
+test "a second folder isn't said to be protected by the first one's store" with scenarios {
+  with_photos(() => {
+    staff.in_photos(_ => io.make_folders("loans"))
+    process = start_watcher("--store-in .")
+    expect run_command("status loans --store-in .") == CommandResult {
+      exit_code: 1,
+      stderr: "safetynet: the store in \".\" is for another folder, \"./photos\"\n",
+    }
+
+    stop(process)
   })
 }
