@@ -53,3 +53,36 @@ test "a second folder isn't said to be protected by the first one's store" with 
     stop(process)
   })
 }
+
+test "no command uses a store for another folder, and none changes it by trying" with scenarios {
+  command = each("watch", "scan", "list", "show", "restore", "leftovers", "recover", "status")
+  number = if command is "show" | "restore" | "recover" { "1" } else { "" }
+  (host, other) = each((".", "loans"), ("photos", "photos/vases"), ("loans", "loans"))
+  with_photos(() => {
+    staff.in_photos(_ => io.make_folders("loans"))
+    process = start_watcher("--store-in {host}")
+    staff.save("mask.tif", "retouched")
+    staff.remove("vases/back.tif")
+    wait(5s)
+    if each(true, false) { stop(process) }
+    refusal = run_command("{command} {other} {number} --store-in {host}")
+    expect refusal.exit_code == 1 and refusal.stderr.contains("is for another folder")
+    expect printed("restore photos 1 --store-in {host}") == ["restored vases/back.tif"]
+  })
+}
+
+test "a store stays with a folder that's renamed, and later made again" with scenarios {
+  with_photos(() => {
+    staff.in_photos(_ => io.make_folders("nets"))
+    expect run_command("scan photos --store-in nets") == CommandResult {}
+    staff.in_photos(_ => io.rename("photos", "objects"))
+    expect run_command("scan objects --store-in nets") == CommandResult {}
+    staff.in_photos(_ => {
+      io.remove_tree("objects")
+      io.make_folders("objects")
+    })
+
+    expect run_command("scan objects --store-in nets").exit_code == 0
+    expect printed("restore objects 1 --store-in nets").size == 3
+  })
+}
