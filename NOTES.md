@@ -48,6 +48,7 @@ Watching:
 - What can't be read or linked, such as a file on another mount, is logged and shown by `status`. Files in a folder that becomes unreadable don't count as gone.
 - The whole folder is looked through at the start and the end, after lost events and every hour. Only that finds changes that have no event, as in a folder whose path is over 4,095 bytes.
 - The count of protected files in `status` can be `--settle` behind, though a new file gets its spare at once. That spare is sure to outlast a power cut once it's counted.
+- A store is for one folder, and every command refuses it for another. It knows the folder by its inode or by its path from the store, so the folder may be renamed or made again, but not both before the next `watch` or `scan`.
 - A store has one watcher. It exits with 1 if the folder or the store is moved or removed, and with 0 at SIGINT, SIGTERM or SIGHUP.
 - The store is private. It's refused unless it belongs to this user or to the owner of the folder that it's in.
 - Exit code 1 means a failure or an incomplete restore, and 2 a wrong command line. `scan` and `status` also exit with 1 if something isn't protected, and `status` if no watcher is running.

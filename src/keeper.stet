@@ -30,7 +30,11 @@ pub fn Keeper.start(
   new_budget: Size?,
   keep_free: Size,
 ) -> Keeper {
-  lock = store.lock_for_watching()
+  lock = store.lock_for_watching() catch e {
+    _ = Ledger.load(store)  // This fails first if the other watcher is another folder's.
+    fail e
+  }
+
   var ledger = Ledger.load(store)
   if new_budget is some(bytes) { ledger.budget = bytes }
   holder = Holder.load(store, ledger.last_id)

@@ -4,6 +4,7 @@
 part evidence, ledger_terms, lines
 
 import bytes { Bytes }
+import error
 import io
 import sorted { SortedMap }
 import ./blind_spots { BlindSpots }
@@ -13,6 +14,7 @@ import ./names
 import ./store { DamagedLedger, FileId, Store }
 import ./trail { Event, Route, Trail }
 import ./verdict { Evidence, LostName, Period, Replacement, Succession, Verdict, is_within }
+import ./watched { WatchedFolder }
 
 pub data Timing {
   settle: Duration,  // how long a missing file has to turn up or be replaced
@@ -68,6 +70,7 @@ pub type Ledger {
   trail: Trail = Trail.new(),
   pub last_look: Moment? = none,  // when it began
   blind_spots: BlindSpots = BlindSpots.new(),
+  folder: WatchedFolder? = none,  // An older ledger doesn't say.
 }
   // A file counts as named exactly while some path is recorded as its, so it isn't judged or
   // dropped.
@@ -83,7 +86,20 @@ pub fn Ledger.new() -> Ledger {
   Ledger {}
 }
 
+// Fails if the store is another folder's.
 pub fn Ledger.load(store: Store) -> Ledger {
+  var ledger = read_saved(store)
+  folder = store.watched_folder()
+  if ledger.folder is some(own) and not own.matches(folder) {
+    host = store.location.store_in.display()
+    fail error.other("the store in {host} is for another folder, {names.join(host, own.path)}")
+  }
+
+  ledger.folder = folder
+  ledger
+}
+
+fn read_saved(store: Store) -> Ledger {
   contents = store.read_ledger() else return Ledger.new()
   bytes.try_decode<Ledger>(contents) else fail DamagedLedger {}
 }

@@ -7,6 +7,7 @@ import io
 import system
 import unix { Metadata }
 import ./tree { Inode }
+import ./watched { WatchedFolder }
 
 pub type FileId = distinct Int
 
@@ -67,6 +68,16 @@ pub fn Store.open(location: Location) -> Store {
 }
 
 fn inode_of(folder: io.Folder) -> Inode { Inode.of(file_details.metadata_of(folder)) }
+
+pub fn Store.watched_folder(self) -> WatchedFolder {
+  path = if is_at(@top, @location.store_in) {
+    ""
+  } else {
+    watched.path_between(io.real_path(@location.store_in), io.real_path(@location.folder))
+  }
+
+  WatchedFolder { path, inode: inode_of(@top).number }
+}
 
 // Whether the folders that are open are still the ones that their paths lead to.
 pub fn Store.is_in_place(self) -> Bool {

@@ -47,7 +47,7 @@ test "a second folder isn't said to be protected by the first one's store" with 
     process = start_watcher("--store-in .")
     expect run_command("status loans --store-in .") == CommandResult {
       exit_code: 1,
-      stderr: "safetynet: the store in \".\" is for another folder, \"./photos\"\n",
+      stderr: "safetynet: the store in . is for another folder, ./photos\n",
     }
 
     stop(process)
