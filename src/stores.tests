@@ -1,4 +1,5 @@
 // What people may do to the store itself.
+import file_details
 import io
 import server/scenarios { CommandResult, run_command, wait }
 import ./scenes {
@@ -84,5 +85,30 @@ test "a store stays with a folder that's renamed, and later made again" with sce
 
     expect run_command("scan objects --store-in nets").exit_code == 0
     expect printed("restore objects 1 --store-in nets").size == 3
+  })
+}
+
+fn mode_of(path: Str) -> Int? {
+  staff.in_photos(photos => file_details.metadata_in(photos, path)?.mode)
+}
+
+test "a store that `chmod -R g+rwX` has opened is made private again" with scenarios {
+  with_vases_deleted(() => {
+    for path in [".safetynet", ".safetynet/spares"] { staff.set_mode(path, 0o770) }
+    scan_photos()
+    expect mode_of(".safetynet") == 0o700
+  })
+}
+
+test "a store whose spares are in another user's folder is refused" with scenarios {
+  with_photos(() => {
+    staff.make_folders_for(".safetynet/spares/1")
+    staff.in_photos(photos => file_details.set_metadata(photos, ".safetynet/spares", user: 1234))
+    expect run_command("scan photos") == CommandResult {
+      exit_code: 1,
+      stderr: "safetynet: \"photos/.safetynet/spares\" belongs to another user\n",
+    }
+
+    expect staff.name_count("mask.tif") == 1
   })
 }
