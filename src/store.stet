@@ -51,6 +51,9 @@ pub fn Store.open(location: Location) -> Store {
     }
   }
 
+  // Both folders are this user's, or belong to the owner of the folder that they're in.
+  claim if succeeds { has_trusted_owner(result.home) and has_trusted_owner(result.spares) }
+
   top = io.Folder.open_to_edit(location.folder)
   host = io.Folder.open_to_edit(location.store_in)
   home = host.subfolder(tree.store_name) catch io.Error { reason: :missing, .. } {
@@ -58,14 +61,30 @@ pub fn Store.open(location: Location) -> Store {
   }
 
   // Anyone who can write to a shared folder could plant a store there, and then read the spares.
-  owner = file_details.metadata_of(home).user
-  if owner != Process.user() and owner != file_details.metadata_of(host).user {
+  owner = owner_of(home)
+  if owner != Process.user() and owner != owner_of(host) {
     fail error.other("{home.name} belongs to another user")
   }
 
   spares = home.subfolder("spares")
   Store { location, top, home, spares, own_folders: [inode_of(home), inode_of(spares)] }
 }
+
+spec fn has_trusted_owner(folder: io.Folder) -> Bool {
+  any owner_of(asked) returned owner {
+    identical(asked, folder) and (Process.user returned owner or is_owner_of_host(owner))
+  }
+}
+
+spec fn is_owner_of_host(user: Int) -> Bool {
+  any io.Folder.subfolder(host, name) returned _ {
+    name == ".safetynet" and any owner_of(asked) returned owner {
+      identical(asked, host) and owner == user
+    }
+  }
+}
+
+fn owner_of(folder: io.Folder) -> Int { file_details.metadata_of(folder).user }
 
 fn inode_of(folder: io.Folder) -> Inode { Inode.of(file_details.metadata_of(folder)) }
 

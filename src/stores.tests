@@ -112,3 +112,20 @@ test "a store whose spares are in another user's folder is refused" with scenari
     expect staff.name_count("mask.tif") == 1
   })
 }
+
+test "however and whenever the store is opened to others, it's soon closed" with scenarios {
+  path = each(".safetynet", ".safetynet/spares")
+  right = 1 << each(0..6)
+  is_watched = each(true, false)
+  with_vases_deleted(() => {
+    if not is_watched { staff.set_mode(path, 0o2700 | right) }
+    process = start_watcher()
+    if is_watched {
+      staff.set_mode(path, 0o2700 | right)
+      wait(61s)
+    }
+
+    expect mode_of(path) == 0o2700
+    stop(process)
+  })
+}
