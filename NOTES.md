@@ -50,5 +50,5 @@ Watching:
 - The count of protected files in `status` can be `--settle` behind, though a new file gets its spare at once. That spare is sure to outlast a power cut once it's counted.
 - A store is for one folder, and every command refuses it for another. It knows the folder by its inode or by its path from the store, so the folder may be renamed or made again, but not both before the next `watch` or `scan`.
 - A store has one watcher. It exits with 1 if the folder or the store is moved or removed, and with 0 at SIGINT, SIGTERM or SIGHUP.
-- The store is private. It's refused unless it belongs to this user or to the owner of the folder that it's in.
+- The store is private. If it's opened to others, as by `chmod -R`, a scan closes it again, and so does the watcher within a minute. It's refused unless it and its `spares` belong to this user or to the owner of the folder that it's in.
 - Exit code 1 means a failure or an incomplete restore, and 2 a wrong command line. `scan` and `status` also exit with 1 if something isn't protected, and `status` if no watcher is running.

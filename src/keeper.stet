@@ -36,6 +36,7 @@ pub fn Keeper.start(
   }
 
   var ledger = Ledger.load(store)
+  keep_private(store)
   if new_budget is some(bytes) { ledger.budget = bytes }
   holder = Holder.load(store, ledger.last_id)
   now = Clock.now()
@@ -44,6 +45,11 @@ pub fn Keeper.start(
   // An older ledger doesn't tell of its last look, but it was saved just after it.
   last_sweep = ledger.last_look else store.ledger_saved_at() else now
   Keeper { store, ledger, timing, keep_free, holder, lock, last_sweep }
+}
+
+// A failure is no reason to leave the files unprotected.
+fn keep_private(store: Store) {
+  store.keep_private() catch e { Log.line("the store may be open to other users: {e}") }
 }
 
 // Finds the changes that no event has told of.
@@ -140,6 +146,7 @@ pub fn Keeper.finish(edit self) {
 
 // Returns whether the budget was applied. A deletion is recorded even if that fails.
 fn Keeper.take_stock(edit self, patience: Duration, wait: Duration) -> Bool {
+  keep_private(@store)
   has_room = {
     @judge(patience)
     @make_room(wait)

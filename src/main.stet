@@ -13,9 +13,10 @@ import ./store { Location, Store }
 import ./survey { Damage }
 import ./watcher
 
-// These are the program's only ways to change the disk. Each of the first five has its own claims.
+// These are the program's only ways to change the disk. Each of the first six has its own claims.
 claim never uses files except [
   Store.create,
+  Store.keep_private,
   Store.add_spare,
   Store.remove_spare,
   Store.save_ledger,
@@ -179,6 +180,7 @@ fn run(options: Options) -> u8 {
   claim before restore.bring_back { options.command is :restore(_, _) | :recover(_, _) }
   claim if options.command is not :watch(_, _) | :scan(_, _) {
     Store.create never called
+      and Store.keep_private never called
       and Store.add_spare never called
       and Store.remove_spare never called
       and Store.save_ledger never called

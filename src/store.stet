@@ -52,7 +52,9 @@ pub fn Store.open(location: Location) -> Store {
   }
 
   // Both folders are this user's, or belong to the owner of the folder that they're in.
-  claim if succeeds { has_trusted_owner(result.home) and has_trusted_owner(result.spares) }
+  claim if succeeds {
+    has_trusted_owner(result.home) and has_trusted_owner(result.spares)
+  }
 
   top = io.Folder.open_to_edit(location.folder)
   host = io.Folder.open_to_edit(location.store_in)
@@ -60,14 +62,18 @@ pub fn Store.open(location: Location) -> Store {
     fail error.other("{top.name} has never been watched, or its store is elsewhere")
   }
 
-  // Anyone who can write to a shared folder could plant a store there, and then read the spares.
-  owner = owner_of(home)
-  if owner != Process.user() and owner != owner_of(host) {
-    fail error.other("{home.name} belongs to another user")
-  }
-
+  check_owner(home, host)
   spares = home.subfolder("spares")
+  check_owner(spares, host)
   Store { location, top, home, spares, own_folders: [inode_of(home), inode_of(spares)] }
+}
+
+// Anyone who can write to a shared folder could plant a store there, and then read the spares.
+fn check_owner(folder: io.Folder, host: io.Folder) {
+  owner = owner_of(folder)
+  if owner != Process.user() and owner != owner_of(host) {
+    fail error.other("{folder.name} belongs to another user")
+  }
 }
 
 spec fn has_trusted_owner(folder: io.Folder) -> Bool {
@@ -78,15 +84,34 @@ spec fn has_trusted_owner(folder: io.Folder) -> Bool {
 
 spec fn is_owner_of_host(user: Int) -> Bool {
   any io.Folder.subfolder(host, name) returned _ {
-    name == ".safetynet" and any owner_of(asked) returned owner {
-      identical(asked, host) and owner == user
-    }
+    name == ".safetynet"
+      and any owner_of(asked) returned owner { identical(asked, host) and owner == user }
   }
 }
 
 fn owner_of(folder: io.Folder) -> Int { file_details.metadata_of(folder).user }
 
 fn inode_of(folder: io.Folder) -> Inode { Inode.of(file_details.metadata_of(folder)) }
+
+const others_rights = 0o077
+
+// Takes back what a `chmod -R` of the watched folder has given to other users.
+pub fn Store.keep_private(self) {
+  claim never uses files except [files.read, file_details.set_metadata]
+  claim before file_details.set_metadata<io.Folder>(folder, path) {
+    (identical(folder, @home) or identical(folder, @spares)) and path == ""
+  }
+
+  close_to_others(@home)
+  close_to_others(@spares)
+}
+
+fn close_to_others(folder: io.Folder) {
+  mode = file_details.metadata_of(folder).mode
+  if (mode & others_rights) != 0 {
+    file_details.set_metadata(folder, mode: mode & ~others_rights)
+  }
+}
 
 pub fn Store.watched_folder(self) -> WatchedFolder {
   path = if is_at(@top, @location.store_in) {

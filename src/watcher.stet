@@ -25,6 +25,7 @@ pub fn watch(edit keeper: Keeper) {
   // All that it changes is its own store.
   claim never uses files except [
     files.read,
+    Store.keep_private,
     Store.add_spare,
     Store.remove_spare,
     Store.save_ledger,
