@@ -58,6 +58,13 @@ pub fn judge(evidence: Evidence, settle: Duration) -> Verdict {
     result is :deleted
   }
 
+  // And so is any photograph, however new it is and whatever it was last called.
+  claim if evidence.last_succession is :vacant and evidence.former_succession is :vacant {
+    every name in [evidence.last, evidence.former else evidence.last] {
+      is_scratch_name(names.split(name.path).1) or result is :deleted
+    }
+  }
+
   // A photograph that was displaced is a deletion, however new it is and whatever it was called.
   claim if evidence.last_succession is :displaced
       and not is_scratch_name(names.split(evidence.last.path).1) {
