@@ -27,7 +27,7 @@ Saves and deletions:
 - If several files take a name in turn, each is judged by the date of the next.
 - The minute is also stretched back to the last look if the watcher was suspended, to the last look that could read the file, and to the last look through the whole folder for a change that has no event. A store that has recorded no look uses the time when its ledger was saved.
 - An original that's renamed, replaced and removed within `--settle` is a leftover. So is a backup such as `a.tif~`, while a file has its old name. Both are deletions if the date of the file that took the name rules out a save.
-- An editor's own file (`.swp`, `.tmp`, `~$…` and the others in src/verdict.stet) is a leftover if it arrived in the last day and its folder remains, unless a file with some other date replaced it. Any other short-lived file is a deletion.
+- An editor's own file (`.swp`, `.tmp`, `~$…` and the others in src/verdict.stet) is a leftover if it arrived in the last day and its folder remains, unless a file with some other date replaced it. Any other short-lived file is a deletion, and so is one that was only renamed to such a name, if nothing took its place.
 - A file that's moved out of the folder is held, and can be restored with its incident. It's listed as "moved out", and as "deleted" only once its last other name has gone.
 - A pause of more than `--gap` (30 s) starts a new incident. Deletions while no watcher ran are dated when they're noticed.
 

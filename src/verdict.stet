@@ -92,6 +92,9 @@ pub fn judge(evidence: Evidence, settle: Duration) -> Verdict {
     was_just_saved = evidence.former_succession is :saved and is_within(former.at, last.at, settle)
     is_backup = is_scratch and evidence.former_succession is not :vacant
     if (was_just_saved and not is_displaced) or is_backup { return :leftover(former.path) }
+
+    // No new version stands in for it, and a rename doesn't make it an editor's own file.
+    if not is_scratch_name(names.split(former.path).1) { return :deleted }
   }
 
   // Others copy it, with its date, in place of the last save's backup.
