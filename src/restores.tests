@@ -97,3 +97,24 @@ test "a recovered leftover outlasts a power cut" with scenarios {
     expect staff.contents("mask (restored).tif") == "mask"
   })
 }
+
+test "a name that was moved stays gone, though another was removed long before" with scenarios {
+  while_watching(() => {
+    staff.link("mask.tif", "poster.tif")
+    wait(1h)
+    staff.remove("poster.tif")
+    wait(1h)
+    move_mask_by_a_link_and_delete_it()
+    expect printed("restore photos 1") == ["restored vases/mask.tif"]
+  })
+}
+
+fn move_mask_by_a_link_and_delete_it() {
+  staff.link("mask.tif", "vases/mask.tif")
+  for path in ["mask.tif", "vases/mask.tif"] {
+    wait(1s)
+    staff.remove(path)
+  }
+
+  wait(5s)
+}
