@@ -118,3 +118,18 @@ fn move_mask_by_a_link_and_delete_it() {
 
   wait(5s)
 }
+
+test "whenever a second name went, it comes back just if that was in the last minute"
+    with scenarios {
+  pause = each(15s, 30s, 55s, 65s, 24h)
+  while_watching(() => {
+    staff.link("mask.tif", "poster.tif")
+    wait(1m)
+    staff.remove("poster.tif")
+    wait(pause)
+    move_mask_by_a_link_and_delete_it()
+    _ = printed("restore photos 1")
+    expect staff.contents("mask.tif") is none
+    expect (staff.contents("poster.tif") is not none) == (pause < 1m)
+  })
+}
