@@ -305,7 +305,12 @@ fn Ledger.add_name(edit self, id: FileId, path: Text, modified: Moment, now: Mom
   match record.state {
     :named(count) => {
       // If it has just lost a name, that one was moved here, and not deleted.
-      if record.aliases.pop() is none and @has_looked { record.linked_at = now }
+      if record.aliases.last() is some(alias) and is_within(alias.at, now, longest_move) {
+        _ = record.aliases.pop()
+      } else if @has_looked {
+        record.linked_at = now
+      }
+
       record.state = :named(count + 1)
     }
     :missing(name) => record = Record { ..record, state: :named(1), former: name }
