@@ -1,6 +1,6 @@
 // True deletions that look like the end of a save.
 import server/scenarios { wait }
-import ./scenes { in_2020, printed, watch_changes, with_photos }
+import ./scenes { Hearing, in_2020, in_2024, printed, scan_photos, watch_changes, with_photos }
 import ./staff
 
 test "today's photograph is a deletion if a save sets it aside, fails and tidies up"
@@ -15,5 +15,20 @@ test "today's photograph is a deletion if a save sets it aside, fails and tidies
     })
 
     expect printed("list photos") == ["1 1 file deleted (3 B)"]
+  })
+}
+
+test "a master that's deleted just after its second name is saved over is a deletion"
+    with scenarios {
+  with_photos(() => {
+    staff.copy_in("masters/urn.tif", "urn", in_2020)
+    staff.link("masters/urn.tif", "vases/urn.tif")
+    watch_changes(:promptly, () => {
+      staff.save("vases/urn.tif", "cropped")
+      wait(200ms)
+      staff.remove("masters/urn.tif")
+    })
+
+    expect printed("list photos") == ["1 1 file deleted from masters (3 B)"]
   })
 }
