@@ -24,6 +24,7 @@ Saves and deletions:
 - A file that's renamed and saved over before the watcher looks is a leftover, under its new name.
 - A folder that's renamed and then removed takes its files with it, and so does one that's emptied and has another renamed over it. A version that was saved over just before goes with the folder too, unless the new version was moved elsewhere first.
 - A folder's removal is recorded at the first pause of 0.1 s, or within `--settle`. If its events are lost, a new folder of the same name is told by its inode and its time of creation.
+- A file that had several names is a leftover only if a save took the last. If the program finds several gone at once, a save has to have taken each. That leaves out names like an editor's own, and a file that got an extra name in its last minute, which may have been set aside by a link.
 - If several files take a name in turn, each is judged by the date of the next.
 - The minute is also stretched back to the last look if the watcher was suspended, to the last look that could read the file, and to the last look through the whole folder for a change that has no event. A store that has recorded no look uses the time when its ledger was saved.
 - An original that's renamed, replaced and removed within `--settle` is a leftover. So is a backup such as `a.tif~`, while a file has its old name. Both are deletions if the date of the file that took the name rules out a save.

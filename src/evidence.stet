@@ -40,7 +40,7 @@ fn Ledger.judge_file(
   }
 
   // A file is a leftover if a new one took its name and is still here, is dated when it did so or
-  // as the old one was, and nothing has happened to their folder.
+  // as the old one was, nothing has happened to their folder, and no other name went at that time.
   claim if succeeds
       and @heirs.find(id, last.path) is some(heir)
       and heir.id is some(newcomer)
@@ -49,6 +49,7 @@ fn Ledger.judge_file(
       and version.arrived is some(arrived)
       and (heir.took_name.until - arrived).abs() <= 1m
       and @records.get(id) is some(record)
+      and record.aliases.all(alias => alias.at != last.at)
       and @trail.is_quiet(last.path, record.missed_in) {
     every date: Moment {
       is_fresh = heir.took_name.since <= date <= heir.took_name.until
@@ -79,6 +80,16 @@ fn Ledger.evidence(
   settle: Duration,
   date_of: fn(Subject) -> Moment? fails io.Error,
 ) -> Evidence {
+  record = @records[id]
+  own_names = record.own_aliases(last.at)
+
+  // Of the names that one look found gone, any may have been the last.
+  for name in own_names.filter(alias => alias.at == last.at) {
+    if @went_unsaved(id, name, @succession(id, name, last.at, now, settle, date_of)) {
+      return Evidence { last, lost_own_name: true }
+    }
+  }
+
   last_succession = @succession(id, last, last.at, now, settle, date_of)
   if last_succession is :vacant | :taken
       and sequel is some(renamed)
@@ -87,7 +98,6 @@ fn Ledger.evidence(
     return Evidence { last: LostName { path: renamed.path, at: last.at }, last_succession: :saved }
   }
 
-  record = @records[id]
   folder: Text = names.split(last.path).0
   Evidence {
     last,
@@ -100,7 +110,21 @@ fn Ledger.evidence(
     arrived: record.arrived,
     is_folder_gone: not folder.is_empty() and @entries.get(folder) is not some(:folder(_)),
     went_with_folder: @went_with_folder(id, last),
+    lost_own_name: record.former is some(former)
+      and own_names.has(former)
+      and @went_unsaved(id, last, last_succession),
   }
+}
+
+// The aliases that can't have been part of a save. If the file had just been given a name, any may
+// have been, since an editor can set an original aside by a link.
+fn Record.own_aliases(self, now: Moment) -> [LostName] {
+  if @linked_at is some(linked) and is_within(linked, now, alias_memory) { [] } else { @aliases }
+}
+
+fn Ledger.went_unsaved(self, id: FileId, name: LostName, succession: Succession) -> Bool {
+  not verdict.is_scratch_name(names.split(name.path).1)
+    and (succession is not :saved or @went_with_folder(id, name))
 }
 
 // No look need have seen `next` take the name, so the minute isn't stretched.

@@ -471,7 +471,7 @@ pub fn Ledger.tidy(edit self, now: Moment) {
 fn Record.unjudged_loss(self, path: Text) -> Moment? {
   match @state {
     :leftover(_) | :lost(_, _) => none
-    :missing(last) if last.path == path => last.at
+    :missing(last) if last.path == path or not @aliases.is_empty() => last.at
     :missing(_) | :named(_) => if @former is some(name) and name.path == path {
       name.at
     } else {

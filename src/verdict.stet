@@ -24,6 +24,8 @@ pub data Evidence {
   // No folder has that name now, though it may only have been renamed.
   is_folder_gone: Bool = false,
   went_with_folder: Bool = false,  // Its folder was removed, though it may have come back.
+  // Of several names that it had long had, one went without a save, and may have been the last.
+  lost_own_name: Bool = false,
 }
 
 // A leftover's path is the one that its owner would know it by.
@@ -36,13 +38,13 @@ const newly_written = 1m
 const editing_session = 24h
 
 pub fn judge(evidence: Evidence, settle: Duration) -> Verdict {
-  // A file that went with its folder is a deletion, whatever has its name now.
-  claim if evidence.went_with_folder { result is :deleted }
+  // A file that went with its folder is a deletion, whatever has its name now. A save under one
+  // name doesn't make up for the loss of another, either.
+  spec was_removed = evidence.went_with_folder or evidence.lost_own_name
+  claim if was_removed { result is :deleted }
 
   // Any other file that a save replaced is never a deletion.
-  claim if evidence.last_succession is :saved and not evidence.went_with_folder {
-    result is :leftover(_)
-  }
+  claim if evidence.last_succession is :saved and not was_removed { result is :leftover(_) }
 
   // A file from before the watching began is always a deletion, unless a file took its place.
   claim if evidence.arrived is none
@@ -78,7 +80,7 @@ pub fn judge(evidence: Evidence, settle: Duration) -> Verdict {
     result is :deleted
   }
 
-  if evidence.went_with_folder { return :deleted }
+  if evidence.went_with_folder or evidence.lost_own_name { return :deleted }
 
   last = evidence.last
   if evidence.last_succession is :saved { return :leftover(last.path) }
