@@ -26,13 +26,23 @@ fn access_to_vases() -> (Int, Int, Int) {
 // Incident 1 is the deletion of "vases", which belonged to user 1001.
 fn with_shared_vases_deleted(scene: fn()) {
   with_photos(() => {
-    staff.in_photos(
-      photos => file_details.set_metadata(photos, "vases", mode: 0o775, user: 1001, group: 50)
-    )
+    staff.give("vases", mode: 0o775, user: 1001, group: 50)
     scan_photos()
     staff.remove("vases")
     scan_photos()
     scene()
+  })
+}
+
+test "a folder gets its owner back, even if it was removed after the last scan" with scenarios {
+  with_photos(() => {
+    staff.give("vases", mode: 0o750, user: 1001, group: 50)
+    scan_photos()
+    staff.remove("vases/back.tif")
+    scan_photos()
+    staff.remove("vases")
+    expect printed("restore photos 1") == ["restored vases/back.tif"]
+    expect access_to_vases() == (0o750, 1001, 50)
   })
 }
 

@@ -50,6 +50,10 @@ pub fn set_mode(path: Str, mode: Int) {
   in_photos(photos => file_details.set_metadata(photos, path, mode: mode))
 }
 
+pub fn give(path: Str, mode: Int, user: Int, group: Int) {
+  in_photos(photos => file_details.set_metadata(photos, path, mode: mode, user: user, group: group))
+}
+
 pub fn move(path: Str, new_path: Str) { in_photos(photos => photos.rename(path, new_path)) }
 
 pub fn move_to_trash(path: Str) {
