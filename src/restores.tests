@@ -46,6 +46,25 @@ test "a folder gets its owner back, even if it was removed after the last scan" 
   })
 }
 
+test "a folder gets its owner back however it went, and whether or not that was seen"
+    with scenarios {
+  with_photos(() => {
+    staff.create("vases/raw/lid.tif", "lid")
+    staff.give("vases", mode: 0o750, user: 1001, group: 50)
+    scan_photos()
+    staff.remove(each("vases/back.tif", "vases/raw/lid.tif", "vases/raw"))
+    scan_photos()
+    if each(true, false) { staff.remove("vases") } else { staff.move("vases", "pots") }
+    for _ in 0..each(0..=2) {
+      wait(24h)
+      scan_photos()
+    }
+
+    expect printed("restore photos 1").size == 1
+    expect access_to_vases() == (0o750, 1001, 50)
+  })
+}
+
 // Returns false if the name is taken.
 fn make_private_vases() -> Bool {
   staff.in_photos(photos => {
