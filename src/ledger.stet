@@ -231,6 +231,11 @@ fn Ledger.file_at(self, path: Text) -> FileId? {
   if @entries.get(path) is some(:file(id)) { id } else { none }
 }
 
+// The owner and mode of the last folder that was seen at a path, even if it hasn't been missed yet.
+pub fn Ledger.folder_access(self, path: Text) -> Access? {
+  if @entries.get(path) is some(:folder(access)) { access } else { @lost_folders.access(path) }
+}
+
 fn Ledger.add_folder(edit self, path: Text, access: Access, now: Moment) {
   claim if names_add_up(old @entries, old @records) { names_add_up(@entries, @records) }
 

@@ -3,7 +3,7 @@
 import file_details
 import io
 import ./ledger { Ledger }
-import ./lost_folders { Access, LostFolders }
+import ./lost_folders { Access }
 import ./names
 import ./store { FileId, Store }
 import ./survey { Absentee }
@@ -33,7 +33,7 @@ pub fn bring_back(
   // Every file gets a name, unless the result says that it didn't.
   claim every file in absentees { is_accounted_for(file, result) }
 
-  var restorer = Restorer { store, lost_folders: ledger.lost_folders }
+  var restorer = Restorer { store, ledger }
   for folder in folders { restorer.restore_folder(folder) }
   last_paths = Set.of(absentees.map(file => copy file.name.path))
   for at, file in absentees {
@@ -53,7 +53,7 @@ spec fn is_accounted_for(file: Absentee, outcomes: [Outcome]) -> Bool {
 
 type Restorer {
   store: read Store,
-  lost_folders: read LostFolders,
+  ledger: read Ledger,
   places: Map<Text, Text> = Map.of_pairs([("", "")]),  // where each folder's contents go
   read_only: List<(Text, Access)> = [],  // new folders that stay writable until they're filled
   outcomes: List<Outcome> = [],
@@ -114,7 +114,7 @@ fn Restorer.place_folder(edit self, path: Str) -> Text {
   loop {
     candidate = names.join(parent_place, alternative_name(name, attempt))
     kind = @store.top.stat(candidate)?.kind
-    if kind is none and not @make_folder(candidate, @lost_folders.access(path)) { continue }
+    if kind is none and not @make_folder(candidate, @ledger.folder_access(path)) { continue }
     if kind is none | some(:folder) {
       @places[path] = candidate
       return candidate
