@@ -162,3 +162,16 @@ test "whenever a second name went, it comes back just if that was in the last mi
     expect (staff.contents("poster.tif") is not none) == (pause < 1m)
   })
 }
+
+test "an empty folder comes back, though the folder above it has been made again" with scenarios {
+  while_watching(() => {
+    staff.make_folders_for("vases/to do/a.tif")
+    wait(1s)
+    staff.remove("vases")
+    wait(1s)
+    staff.make_folders_for("vases/a.tif")
+    wait(5s)
+    expect printed("restore photos 1").size == 2
+    expect staff.name_count("vases/to do") is not none
+  })
+}
