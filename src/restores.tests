@@ -2,7 +2,7 @@
 import file_details
 import sim
 import server/scenarios { CommandResult, main_host, power_loss, run_command, wait }
-import ./scenes { printed, scan_photos, while_watching, with_photos }
+import ./scenes { Hearing, printed, scan_photos, watch_changes, while_watching, with_photos }
 import ./staff
 
 test "a second name doesn't take the path of a file that had it later" with scenarios {
@@ -173,5 +173,30 @@ test "an empty folder comes back, though the folder above it has been made again
     wait(5s)
     expect printed("restore photos 1").size == 2
     expect staff.name_count("vases/to do") is not none
+  })
+}
+
+test "an empty folder comes back just if it went with the files' folder" with scenarios {
+  hearing = each(Hearing.all)
+  is_all_removed = each(true, false)
+  with_photos(() => {
+    staff.make_folders_for("vases/to do/later/a.tif")
+    watch_changes(hearing, () => {
+      // That the name was once lost, long before, makes no difference.
+      for (name, new_name) in [("vases", "pots"), ("pots", "vases")] {
+        staff.move(name, new_name)
+        wait(10m)
+      }
+
+      for path in ["vases/to do", "vases/back.tif"] { staff.remove(path) }
+      if is_all_removed { staff.remove("vases") }
+      wait(each(0s, 1s))
+      if each(true, false) { staff.make_folders_for("vases/a.tif") }
+    })
+
+    wait(48h)
+    scan_photos()
+    _ = printed("restore photos 1")
+    expect (staff.name_count("vases/to do/later") is not none) == is_all_removed
   })
 }
