@@ -60,7 +60,7 @@ pub fn Keeper.look_everywhere(edit self) {
 
 // Looks where events say that something has changed since the last look, which may be nowhere.
 pub fn Keeper.look_at(edit self, paths: Set<Text>, events: [Event]) {
-  for event in events { @ledger.note(event) }
+  for event in events { @ledger.note(event, Clock.now()) }
   @look(paths, since: @ledger.last_look else @last_sweep)
 }
 
@@ -108,7 +108,7 @@ fn Keeper.recognize_folder(edit self, path: Text) {
   // The look itself finds a folder that has gone or can't be read.
   identity = tree.identify_folder(@store.top, path) catch _ { return }
   if @folders.get(path) is some(known) and known != identity {
-    @ledger.note(:folder_vanished(path))
+    @ledger.note(:folder_vanished(path), Clock.now())
   }
 
   @folders[path] = identity

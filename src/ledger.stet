@@ -121,7 +121,15 @@ fn Ledger.arrival(self, now: Moment) -> Moment? {
 }
 
 // Notes an event whose result the next update will have.
-pub fn Ledger.note(edit self, event: Event) { @trail.add(event) }
+pub fn Ledger.note(edit self, event: Event, now: Moment) {
+  @trail.add(event)
+
+  // The update won't miss a folder if another has its path by then.
+  if event is :folder_removed(path) | :folder_vanished(path)
+      and @entries.get(path) is some(:folder(access)) {
+    @lost_folders.add(path, access, now)
+  }
+}
 
 // Replaces what's known of each of `scopes`, and of everything below it, with what was `found`
 // there. Whatever has changed did so during `period`. No scope may be inside another.
@@ -241,7 +249,6 @@ fn Ledger.add_folder(edit self, path: Text, access: Access, now: Moment) {
 
   if @file_at(path) is not none { @remove_entry(path, now) }
   _ = @entries.put(path, :folder(access))
-  @lost_folders.remove(path)
 }
 
 fn Ledger.add_unheld(edit self, path: Text, reason: Text, modified: Moment, now: Moment) {
@@ -448,7 +455,7 @@ pub fn Ledger.tidy(edit self, now: Moment) {
     }
   }
 
-  var standing = Set<Int>(), paths = List<Text>(), first_look = @trail.look
+  var standing = Set<Int>(), lost_names = List<LostName>(), first_look = @trail.look
   for _, record in @records {
     invariant every id, done in @records {
       _rest.has(id) or match done.state {
@@ -461,13 +468,13 @@ pub fn Ledger.tidy(edit self, now: Moment) {
     if record.state is :missing(_) { first_look = min(first_look, record.missed_in) }
     if record.state is :lost(_, number) { standing.add(number) }
     if record.state is :missing(name) | :leftover(name) | :lost(name, _) {
-      paths.push(name.path)
-      for alias in record.aliases { paths.push(alias.path) }
+      lost_names.push(name)
+      lost_names.extend(record.aliases)
     }
   }
 
   @incidents.retain(incident => standing.has(incident.number))
-  @lost_folders.keep_for(paths, now)
+  @lost_folders.keep_for(lost_names, now)
   @trail.forget_before(first_look)
   @heirs.tidy(now, (id, path) => (try @records.get(id)).unjudged_loss(path))
 }

@@ -16,6 +16,8 @@ fn Scene.see(edit self, scope: Text, files: [(Str, Int)]) {
   @update([scope], found)
 }
 
+fn Scene.note(edit self, event: Event) { @ledger.note(event, @now) }
+
 fn Scene.update(edit self, scopes: [Text], found: [(Text, Finding)]) {
   @ledger.update(scopes, found, Period { since: @now, until: @now })
 }
@@ -186,13 +188,13 @@ test "a file is followed into a renamed folder only if that's known to be the sa
   folder = Finding.folder(Access { mode: 0o755, user: 0, group: 0 })
   var scene = Scene.new()
   scene.update(["c"], [("c", folder), ("c/d", :file(FileId(3), Moment.epoch()))])
-  scene.ledger.note(:moved_away("c", 1, true))
-  scene.ledger.note(:moved_here("e", 1))
+  scene.note(:moved_away("c", 1, true))
+  scene.note(:moved_here("e", 1))
   scene.update(["c", "e"], [("e", folder), ("e/d", :file(FileId(4), Moment.epoch()))])
 
   // What's known of "c" is then another folder's.
   is_name_reused = each(true, false)
-  if is_name_reused { scene.ledger.note(:folder_vanished("c")) }
+  if is_name_reused { scene.note(:folder_vanished("c")) }
   scene.wait(2s, is_same_folder)
   expect scene.fate(3)
     == if is_same_folder and not is_name_reused { "leftover of e/d" } else { "c/d in 1" }
@@ -217,9 +219,9 @@ test "a verdict waits for the next version's, and a name that keeps coming and g
 
 test "a file isn't followed through a folder that was replaced, or out of the watched one" {
   var scene = Scene.new()
-  scene.ledger.note(:moved_away("c/d", 1, false))
-  scene.ledger.note(:moved_here("e/d", 1))
-  scene.ledger.note(
+  scene.note(:moved_away("c/d", 1, false))
+  scene.note(:moved_here("e/d", 1))
+  scene.note(
     each(Event.folder_vanished("c"), Event.folder_vanished("e"), Event.moved_away("e/d", 2, false))
   )
   scene.see("", [("a", 1), ("b", 2), ("e/d", 4)])

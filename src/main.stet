@@ -139,8 +139,8 @@ fn restore_incident(store: Store, number: Int) -> List<Outcome> {
     fail e
   }
 
-  paths = damage.files.map(file => copy file.name.path)
-  folders = ledger.lost_folders.lost_with(paths, damage.incident.started, damage.incident.ended)
+  lost = damage.files.map(file => copy file.name)
+  folders = ledger.lost_folders.lost_with(lost, damage.incident.started, damage.incident.ended)
   outcomes = restore.bring_back(store, ledger, damage.files, folders)
   store.top.sync_tree()
   outcomes
