@@ -200,3 +200,36 @@ test "an empty folder comes back just if it went with the files' folder" with sc
     expect (staff.name_count("vases/to do/later") is not none) == is_all_removed
   })
 }
+
+// Returns false if "vases" isn't back yet.
+fn put_loans_in_place_of_vases() -> Bool {
+  staff.in_photos(photos => {
+    if not photos.exists("vases") { return false }
+    photos.rename("vases", "pots")
+    photos.rename("loans", "vases")
+    true
+  })
+}
+
+test "a folder that's swapped in at any point in a restore keeps its owner and its mode"
+    with scenarios {
+  (mode, owner) = each((0o775, 1002), (0o577, 0))
+  with_photos(() => {
+    staff.give("vases", mode: mode, user: 1001, group: 50)
+    staff.create("loans/urn.tif", "urn")
+    staff.give("loans", mode: 0o700, user: owner, group: 60)
+    scan_photos()
+    staff.remove("vases")
+    scan_photos()
+    operation = each(1..=160)
+    (_, was_swapped) = sim.pause_at_file_operation(
+      operation,
+      1m,
+      () => run_command("restore photos 1"),
+      _ => put_loans_in_place_of_vases(),
+    )
+    if operation == 160 { expect was_swapped is none }  // So no operation was left out.
+    expect access_to_vases()
+      == if was_swapped == true { (0o700, owner, 60) } else { (mode, 1001, 50) }
+  })
+}
