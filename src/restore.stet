@@ -130,6 +130,14 @@ const owner_rights = 0o700
 fn Restorer.make_folder(edit self, path: Str, former_access: Access?) -> Bool {
   claim before file_details.set_metadata { Store.add_folder(path: path) returned true }
 
+  // The very folder that it changes was found to be empty.
+  claim before file_details.set_metadata<io.Folder>(folder, below) {
+    below == ""
+      and any io.Folder.list_names(listed, inner) returned found {
+        identical(listed, folder) and inner == "" and found.is_empty()
+      }
+  }
+
   access = former_access else return @store.add_folder(path, :default)
 
   // It stays private unless it gets its old group, since its mode may be meant for just that group.
