@@ -40,7 +40,7 @@ Space:
 
 Restoring:
 - Files come back at the paths they last had. Of two that had one path, the later gets it. A file gets back its other names that were removed within a minute, where they're free and no other file of the incident had them last. A name that went within 10 s of a new one was moved, and stays gone.
-- A folder comes back with the owner, group and mode that were last seen at its path, but not its times or own ACLs. One that someone else has made again keeps theirs. Empty ones come back if they went with a folder that had files, unless that was made again before the program could tell that it had gone.
+- A folder comes back with the owner, group and mode that were last seen at its path, but not its times or own ACLs. One that someone else has made again, or has renamed into its place, keeps theirs. Empty ones come back if they went with a folder that had files, unless that was made again before the program could tell that it had gone.
 - If a file or a symbolic link has a folder's name, the contents go in `NAME (restored)`.
 - A restore goes on past a file that it can't place, and can be run again.
 

@@ -203,16 +203,24 @@ test "a file or a link in the place of a folder is left alone" with scenarios {
 test "a file that's saved at any point in a restore isn't overwritten" with scenarios {
   with_vases_deleted(() => {
     operation = each(1..=160)
-    (outcome, save) = sim.pause_at_file_operation(
+    (outcome, was_private) = sim.pause_at_file_operation(
       operation,
       1m,
       () => run_command("restore photos 1"),
-      _ => staff.save("vases/back.tif", "new"),
+      _ => {
+        staff.save("vases/back.tif", "new")
+        staff.mode_of("vases") == 0o700
+      },
     )
 
-    if operation == 160 { expect save is none }  // So no operation was left out.
-    expect outcome.exit_code == 0
-    expect staff.contents("vases/back.tif") == if save is none { "back" } else { "new" }
+    if operation == 160 { expect was_private is none }  // So no operation was left out.
+
+    // A new folder that has a file in it before it's opened to others may be someone else's.
+    doubt =
+      "safetynet: couldn't give vases its old owner and mode: it has changed since it was read\n"
+    expect outcome.exit_code == if was_private == true and outcome.stderr == doubt { 1 } else { 0 }
+    expect staff.contents("vases/front.tif") == "front"
+    expect staff.contents("vases/back.tif") == if was_private is none { "back" } else { "new" }
   })
 }
 

@@ -7,6 +7,7 @@ import ./lost_folders { Access }
 import ./names
 import ./store { FileId, Store }
 import ./survey { Absentee }
+import ./tree { Inode }
 import ./verdict { LostName }
 
 pub type Outcome =
@@ -51,11 +52,13 @@ spec fn is_accounted_for(file: Absentee, outcomes: [Outcome]) -> Bool {
     or any outcome in outcomes { outcome is :failed(path, _) and path == file.name.path }
 }
 
+data NewFolder { path: Text, inode: Inode, access: Access }
+
 type Restorer {
   store: read Store,
   ledger: read Ledger,
   places: Map<Text, Text> = Map.of_pairs([("", "")]),  // where each folder's contents go
-  read_only: List<(Text, Access)> = [],  // new folders that stay writable until they're filled
+  read_only: List<NewFolder> = [],                     // These stay writable until they're filled.
   outcomes: List<Outcome> = [],
 }
 
@@ -81,13 +84,17 @@ fn Restorer.restore_file(edit self, file: Absentee, aliases: [LostName]) {
 }
 
 fn Restorer.finish(take self) -> List<Outcome> {
-  for (path, access) in reverse @read_only {
-    file_details.set_metadata(@store.top.subfolder(path), mode: access.mode) catch e {
-      @outcomes.push(:access_lost(path, e))
-    }
+  for folder in reverse @read_only {
+    folder.seal(@store.top) catch e { @outcomes.push(:access_lost(folder.path, e)) }
   }
 
   @outcomes
+}
+
+fn NewFolder.seal(self, top: io.Folder) {
+  folder = top.subfolder(@path)
+  if Inode.of_folder(folder) != @inode { fail top.error(@path, :changed) }
+  file_details.set_metadata(folder, mode: @access.mode)
 }
 
 // Returns the path that the file was given.
@@ -132,10 +139,9 @@ fn Restorer.make_folder(edit self, path: Str, former_access: Access?) -> Bool {
 
   // The very folder that it changes was found to be empty.
   claim before file_details.set_metadata<io.Folder>(folder, below) {
-    below == ""
-      and any io.Folder.list_names(listed, inner) returned found {
-        identical(listed, folder) and inner == "" and found.is_empty()
-      }
+    below == "" and any io.Folder.list_names(listed, inner) returned found {
+      identical(listed, folder) and inner == "" and found.is_empty()
+    }
   }
 
   access = former_access else return @store.add_folder(path, :default)
@@ -144,8 +150,15 @@ fn Restorer.make_folder(edit self, path: Str, former_access: Access?) -> Bool {
   if not @store.add_folder(path, :private) { return false }
   folder = @store.top.subfolder(path)
   {
+    // Someone may have renamed another folder into its place already. They gain nothing by an
+    // empty one, which they could as well have removed and made again.
+    if not folder.list_names().is_empty() { fail @store.top.error(path, :changed) }
+
     file_details.set_metadata(folder, mode: access.mode | owner_rights, group: access.group)
-    if (access.mode & owner_rights) != owner_rights { @read_only.push((path, access)) }
+    if (access.mode & owner_rights) != owner_rights {
+      @read_only.push(NewFolder { path, inode: Inode.of_folder(folder), access })
+    }
+
     file_details.set_metadata(folder, user: access.user)
   } catch e {
     @outcomes.push(:access_lost(path, e))

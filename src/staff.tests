@@ -46,6 +46,10 @@ pub fn spare_count() -> Int {
 
 pub fn remove(path: Str) { in_photos(photos => photos.remove_tree(path)) }
 
+pub fn mode_of(path: Str) -> Int? {
+  in_photos(photos => file_details.metadata_in(photos, path)?.mode)
+}
+
 pub fn set_mode(path: Str, mode: Int) {
   in_photos(photos => file_details.set_metadata(photos, path, mode: mode))
 }

@@ -65,7 +65,13 @@ pub fn Store.open(location: Location) -> Store {
   check_owner(home, host)
   spares = home.subfolder("spares")
   check_owner(spares, host)
-  Store { location, top, home, spares, own_folders: [inode_of(home), inode_of(spares)] }
+  Store {
+    location,
+    top,
+    home,
+    spares,
+    own_folders: [Inode.of_folder(home), Inode.of_folder(spares)],
+  }
 }
 
 // Anyone who can write to a shared folder could plant a store there, and then read the spares.
@@ -90,8 +96,6 @@ spec fn is_owner_of_host(user: Int) -> Bool {
 }
 
 fn owner_of(folder: io.Folder) -> Int { file_details.metadata_of(folder).user }
-
-fn inode_of(folder: io.Folder) -> Inode { Inode.of(file_details.metadata_of(folder)) }
 
 const others_rights = 0o077
 
@@ -120,7 +124,7 @@ pub fn Store.watched_folder(self) -> WatchedFolder {
     watched.path_between(io.real_path(@location.store_in), io.real_path(@location.folder))
   }
 
-  WatchedFolder { path, inode: inode_of(@top).number }
+  WatchedFolder { path, inode: Inode.of_folder(@top).number }
 }
 
 // Whether the folders that are open are still the ones that their paths lead to.

@@ -88,15 +88,11 @@ test "a store stays with a folder that's renamed, and later made again" with sce
   })
 }
 
-fn mode_of(path: Str) -> Int? {
-  staff.in_photos(photos => file_details.metadata_in(photos, path)?.mode)
-}
-
 test "a store that `chmod -R g+rwX` has opened is made private again" with scenarios {
   with_vases_deleted(() => {
     for path in [".safetynet", ".safetynet/spares"] { staff.set_mode(path, 0o770) }
     scan_photos()
-    expect mode_of(".safetynet") == 0o700
+    expect staff.mode_of(".safetynet") == 0o700
   })
 }
 
@@ -125,7 +121,7 @@ test "however and whenever the store is opened to others, it's soon closed" with
       wait(61s)
     }
 
-    expect mode_of(path) == 0o2700
+    expect staff.mode_of(path) == 0o2700
     stop(process)
   })
 }

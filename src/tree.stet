@@ -16,6 +16,8 @@ pub fn Inode.of(details: Metadata) -> Inode {
   Inode { device: details.device, number: details.inode }
 }
 
+pub fn Inode.of_folder(folder: io.Folder) -> Inode { Inode.of(file_details.metadata_of(folder)) }
+
 // A removed folder's inode is soon used again. Not every file system says when one was made.
 pub data FolderIdentity { inode: Inode, created: Int? }
 
@@ -26,7 +28,7 @@ pub fn is_same_folder(one: FolderIdentity?, other: FolderIdentity?) -> Bool {
 
 pub fn identify_folder(top: io.Folder, path: Str) -> FolderIdentity {
   folder = top.subfolder(path)
-  inode = Inode.of(file_details.metadata_of(folder))
+  inode = Inode.of_folder(folder)
   match FileInfo.id_of(folder.handle) {
     :ok(identity) => FolderIdentity { inode, created: identity.created }
     :unsupported => FolderIdentity { inode, created: none }
