@@ -1,7 +1,8 @@
 // Restores that meet other people's changes, names that clash, and failures.
 import file_details
 import sim
-import server/scenarios { CommandResult, main_host, power_loss, run_command, wait }
+import unix
+import server/scenarios { CommandResult, main_host, power_loss, run_command, start_command, wait }
 import ./scenes { Hearing, printed, scan_photos, watch_changes, while_watching, with_photos }
 import ./staff
 
@@ -232,4 +233,24 @@ test "a folder that's swapped in at any point in a restore keeps its owner and i
     expect access_to_vases()
       == if was_swapped == true { (0o700, owner, 60) } else { (mode, 1001, 50) }
   })
+}
+
+test "Ctrl-C at any point in a restore doesn't leave a folder private" with scenarios {
+  with_shared_vases_deleted(() => {
+    interrupt_restore(:int)
+    _ = run_command("restore photos 1")
+    expect access_to_vases() == (0o775, 1001, 50)
+  })
+}
+
+fn interrupt_restore(signal: unix.SignalKind) {
+  operation = each(1..=160)
+  process = start_command("restore photos 1")
+  (_, was_sent) = sim.pause_at_file_operation(
+    operation,
+    1m,
+    () => process.wait_for_exit(2m),
+    _ => process.signal(signal),
+  )
+  if operation == 160 { expect was_sent is none }  // So no operation was left out.
 }
