@@ -254,3 +254,18 @@ fn interrupt_restore(signal: unix.SignalKind) {
   )
   if operation == 160 { expect was_sent is none }  // So no operation was left out.
 }
+
+test "whichever signal asks a restore to stop, a second leaves all as it was" with scenarios {
+  signal = each(unix.SignalKind.int, :term, :hup)
+  with_photos(() => {
+    staff.link("vases/back.tif", "vases/best.tif")
+    staff.give("vases", mode: 0o550, user: 1001, group: 50)
+    scan_photos()
+    before = staff.contents_by_path()
+    staff.remove("vases")
+    scan_photos()
+    interrupt_restore(signal)
+    _ = run_command("restore photos 1")
+    expect staff.contents_by_path() == before and access_to_vases() == (0o550, 1001, 50)
+  })
+}
