@@ -4,13 +4,14 @@ import error
 import io
 import settings
 import sockets
+import unix { SignalKind }
 import ./holder { Holder }
 import ./keeper { Keeper }
 import ./ledger { Ledger, Timing }
 import ./report
 import ./restore { Outcome }
 import ./store { Location, Store }
-import ./survey { Damage }
+import ./survey { Absentee, Damage }
 import ./watcher
 
 // These are the program's only ways to change the disk. Each of the first six has its own claims.
@@ -94,8 +95,10 @@ fn start_keeper(location: Location, policy: Policy) -> Keeper {
   Keeper.start(Store.create(location), timing, policy.budget?.bytes, policy.keep_free.bytes)
 }
 
+const stop_signals: [SignalKind] = [:int, :term, :hup]
+
 fn watch(take keeper: Keeper) -> u8 {
-  _ = sockets.until_signal([:int, :term, :hup], 1m, () => watcher.watch(edit keeper))
+  _ = sockets.until_signal(stop_signals, 1m, () => watcher.watch(edit keeper))
   0
 }
 
@@ -141,9 +144,16 @@ fn restore_incident(store: Store, number: Int) -> List<Outcome> {
 
   lost = damage.files.map(file => copy file.name)
   folders = ledger.lost_folders.lost_with(lost, damage.incident.started, damage.incident.ended)
-  outcomes = restore.bring_back(store, ledger, damage.files, folders)
-  store.top.sync_tree()
-  outcomes
+  put_back(store, ledger, damage.files, folders)
+}
+
+// It finishes in spite of Ctrl-C, since a second run wouldn't give a half-made folder its owner.
+fn put_back(store: Store, ledger: Ledger, files: [Absentee], folders: [Text]) -> List<Outcome> {
+  sockets.receive_signals(stop_signals, _ => {
+    outcomes = restore.bring_back(store, ledger, files, folders)
+    store.top.sync_tree()
+    outcomes
+  })
 }
 
 fn list_leftovers(store: Store) -> u8 {
@@ -156,9 +166,7 @@ fn recover(store: Store, number: Int) -> List<Outcome> {
   ledger = Ledger.load(store)
   chosen = survey.leftovers(store, ledger).filter(file => Int(file.id) == number)
   if chosen.is_empty() { fail error.other("no leftover {number} is held") }
-  outcomes = restore.bring_back(store, ledger, chosen, [])
-  store.top.sync_tree()
-  outcomes
+  put_back(store, ledger, chosen, [])
 }
 
 fn conclude(outcomes: [Outcome]) -> u8 {
