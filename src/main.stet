@@ -194,6 +194,13 @@ fn run(options: Options) -> u8 {
       and Store.save_ledger never called
   }
 
+  // A file that couldn't be put back means exit code 1.
+  claim if succeeds {
+    every restore.bring_back(_, _, _, _) returned outcomes {
+      result == 1 or outcomes.all(outcome => outcome is not :failed(_, _))
+    }
+  }
+
   match options.command {
     :watch(folder, policy) => watch(start_keeper(options.locate(folder), policy))
     :scan(folder, policy) => scan(start_keeper(options.locate(folder), policy))

@@ -161,6 +161,11 @@ const scratch_suffixes: [Str] = ["~", "#", ".tmp", ".swp", ".swx", ".lock", ".pa
 
 // Whether editors give this name to their own temporary, lock or backup files.
 pub fn is_scratch_name(name: Str) -> Bool {
+  // The claims on verdicts leave these names out, so a photograph's mustn't be among them.
+  claim if name.size > 4 and (name[0].is_letter() or name[0].is_digit()) {
+    every ending in [".tif", ".jpg", ".TIF", ".JPG"] { not (result and name.ends_with(ending)) }
+  }
+
   lower = name.lower_ascii()
   lower == "4913"  // Vim makes this to see whether it may write to a folder.
     or scratch_prefixes.any(prefix => lower.starts_with(prefix))
