@@ -1,7 +1,9 @@
 # Notes
 
 ## Open questions
-- **Does the rule on dates apply to an editor's backups?** Taken to the letter it would make incidents of ordinary saves, so it yields in two cases. A backup such as `a.tif~` may be replaced by the next backup, which has an old date. And while a backup is kept, the new version may be written to again, if its date showed a save when it took the name.
+- **Should the store reserve room for its ledger?** It doesn't. So on a full disk, which is when people delete things, a deleted file is held but can't be listed or restored until there's room. `list` leaves it out, `status` exits with 0, and only the watcher's log tells. Deleting files frees nothing until the budget is full. A reserve would always cost the ledger's size.
+- **Can a symbolic link or an empty file be a save?** It can, since only its date is asked. Ruling them out would catch a swapped `ln -sf` and a failed conversion, but would make incidents of tools that replace files with links on purpose.
+- **Does the rule on dates apply to an editor's backups?** Taken to the letter it would make incidents of ordinary saves, so it yields in two cases. A backup such as `a.tif~` may be replaced by the next backup, which has an old date. And while a backup is kept, the new version may be written to again, if its date showed a save when it took the name. It doesn't yield further, so these saves still make incidents: one that replaces a backup from before the watching, or a copied one that's over a day old, and a batch that sets each original aside under the same name.
 - **Is a folder that's moved out of the watched folder "removed" or "renamed"?** It may have gone to a trash, so it counts as removed. Its files are in an incident, as "moved out", however soon their names come back.
 - **Which gives way, rule 8 or rule 9, when a rename hides a save?** Rule 9 does, since a doubtful case counts as a deletion. A save is followed through a rename by the kernel's events. That fails if no watcher ran, if the name or its folder went into a folder that had only just been made, if a renamed folder has no creation time or its old name is used again, or if the save set the original aside. Then a save that the watcher didn't see before the rename, or whose new version is both renamed and saved again within `--settle`, can make an incident.
 - **Should a second restore mend a folder that the first left private?** A restore that meets SIGKILL or a power cut between making a folder and setting its owner leaves it private to whoever ran it. The next one can't tell that from someone's own folder, so it fills it and leaves its owner and mode alone.
@@ -36,10 +38,11 @@ Space:
 - The budget counts the disk blocks, and at least 4 KiB, of each leftover and deleted file that has no other name. It's remembered from run to run, and is 10G at first. Units are powers of 1,024.
 - Among leftovers, and then among deletions, a file that's larger than the whole budget goes first, and then the oldest. Files go one at a time, even if their incident is over the budget by itself. Each dropped deletion is logged, and its incident says how many it has lost. An incident with nothing left isn't listed.
 - When the disk has less than `--keep-free` (500M) left, leftovers are dropped, but never deletions. On a full disk new incidents can't be recorded until there's room, though their files stay held.
-- A file that has a hard link elsewhere, as in a `cp -al` snapshot or another store, is "moved out" and is never dropped.
+- A file that has a hard link elsewhere, as in a `cp -al` snapshot or another store, is "moved out" and is never dropped. A leftover that has one may be, though that frees no space.
 
 Restoring:
 - Files come back at the paths they last had. Of two that had one path, the later gets it. A file gets back its other names that were removed within a minute, where they're free and no other file of the incident had them last. A name that went within 10 s of a new one was moved, and stays gone.
+- A renamed folder's old name comes back for a file that was deleted from it, with empty subfolders if the rename was within a minute of the incident.
 - A folder comes back with the owner, group and mode that were last seen at its path, but not its times or own ACLs. One that someone else has made again, or has renamed into its place, keeps theirs. Empty ones come back if they went with a folder that had files, unless that was made again before the program could tell that it had gone.
 - If a file or a symbolic link has a folder's name, the contents go in `NAME (restored)`.
 - A restore goes on past a file that it can't place, and can be run again. Once it has begun to put files back, it finishes in spite of SIGINT, SIGTERM and SIGHUP.
