@@ -1,7 +1,8 @@
 // True deletions that look like the end of a save.
 import server/scenarios { wait }
 import ./scenes {
-  Hearing, in_2020, in_2024, printed, restore_everything, scan_photos, watch_changes, with_photos,
+  Hearing, in_2020, in_2024, leftover_paths, printed, restore_everything, scan_photos,
+  start_watcher, stop, watch_changes, while_watching_shoot, with_photos, with_shoot,
 }
 import ./staff
 
@@ -75,4 +76,27 @@ fn notice(hearing: Hearing?, changes: fn()) {
   changes()
   wait(1h)
   watch_changes(:promptly, () => {})
+}
+
+test "a photograph that an empty file replaces is a deletion, and outlasts a nearly full disk"
+    with scenarios {
+  with_shoot(() => {
+    process = start_watcher("--keep-free 100G")
+    staff.save("vases/IMG_1.tif", "")
+    wait(5s)
+    expect printed("list photos") == ["1 1 file deleted from vases (5 B)"]
+    expect printed("restore photos 1") == ["restored vases/IMG_1.tif as vases/IMG_1 (restored).tif"]
+    expect staff.contents("vases/IMG_1 (restored).tif") == "old 1"
+    expect staff.contents("vases/IMG_1.tif") == ""
+    stop(process)
+  })
+}
+
+test "a photograph that a symbolic link replaces is a deletion" with scenarios {
+  while_watching_shoot(() => {
+    staff.symlink("nothing.tif", "vases/IMG_1.tif")
+    wait(5s)
+    expect printed("show photos 1")[1..] == ["deleted: vases/IMG_1.tif (5 B)"]
+    expect leftover_paths().is_empty()
+  })
 }

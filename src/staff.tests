@@ -114,3 +114,14 @@ pub fn copy_in(path: Str, contents: Str, date: Moment) {
   wait(100ms)
   set_date(path, date)
 }
+
+// Puts a symbolic link in the place of whatever has the name, as `ln -sf` does.
+pub fn symlink(target: Str, path: Str) {
+  in_photos(photos => file_details.make_symlink_below(photos, "{path}.Lk7w", target))
+  move("{path}.Lk7w", path)
+}
+
+// Writes to the end of the same file.
+pub fn append(path: Str, contents: Str) {
+  in_photos(photos => file_details.append_in(photos, path, contents))
+}
