@@ -100,3 +100,99 @@ test "a photograph that a symbolic link replaces is a deletion" with scenarios {
     expect leftover_paths().is_empty()
   })
 }
+
+type Newcomer = with_data | empty | symlink
+
+fn put(newcomer: Newcomer, path: Str) {
+  match newcomer {
+    :with_data => staff.save(path, "new")
+    :empty => staff.save(path, "")
+    :symlink => staff.symlink("nothing.tif", path)
+  }
+}
+
+// What happens to a photograph just before its name is taken.
+type Prelude = nothing | removed | set_aside | linked_aside | renamed
+
+test "however its name is taken, a photograph is in an incident unless the newcomer has data"
+    with scenarios {
+  (prelude, newcomer) = (each(Prelude.all), each(Newcomer.all))
+  hearing = each(Hearing.all)
+  with_shoot(() => {
+    watch_changes(hearing, () => {
+      match prelude {
+        :nothing => {}
+        :removed => staff.remove("vases/IMG_1.tif")
+        :set_aside => staff.move("vases/IMG_1.tif", "vases/aside")
+        :linked_aside => staff.link("vases/IMG_1.tif", "vases/aside")
+        :renamed => staff.move("vases/IMG_1.tif", "vases/1987.12.tif")
+      }
+
+      wait(100ms)
+      put(newcomer, if prelude is :renamed { "vases/1987.12.tif" } else { "vases/IMG_1.tif" })
+      wait(100ms)
+      staff.remove("vases/aside")
+    })
+
+    restore_everything()
+    expect staff.all_contents().has("old 1") == (newcomer != :with_data)
+  })
+}
+
+test "a backup is in an incident unless its newcomer had data, even once that has been dropped"
+    with scenarios {
+  newcomer = each(Newcomer.all)
+  with_shoot(() => {
+    process = start_watcher("--keep-free 100G")
+    staff.move("vases/IMG_1.tif", "vases/IMG_1.tif~")
+    put(if newcomer is :with_data { :empty } else { newcomer }, "vases/IMG_1.tif")
+    wait(1s)
+    if newcomer is :with_data { staff.append("vases/IMG_1.tif", "new") }  // No look sees this.
+    wait(10m)
+    if each(true, false) { staff.save("vases/IMG_1.tif", "retouched") }
+    wait(10s)
+    staff.remove("vases/IMG_1.tif~")
+    wait(5s)
+    restore_everything()
+    expect staff.all_contents().has("old 1") == (newcomer != :with_data)
+    stop(process)
+  })
+}
+
+test "only a regular file with data is deleted by a newcomer that has none" with scenarios {
+  (original, newcomer) = (each(Newcomer.all), each(Newcomer.all))
+  path = each("urn.tif", "urn.tif.lock", "urn.tif~")
+  while_watching_shoot(() => {
+    put(original, path)
+    wait(5s)
+    put(newcomer, path)
+    wait(5s)
+    if path == "urn.tif" and original is :with_data and newcomer is not :with_data {
+      expect printed("list photos") == ["1 1 file deleted (3 B)"] and leftover_paths().is_empty()
+    } else {
+      expect printed("list photos") == ["no incidents"] and leftover_paths() == [path]
+    }
+  })
+}
+
+test "a rename doesn't make a photograph an editor's own, for a newcomer to replace"
+    with scenarios {
+  while_watching_shoot(() => {
+    staff.move("vases/IMG_1.tif", "vases/IMG_1.tmp")
+    wait(5s)
+    put(each(Newcomer.empty, :symlink), "vases/IMG_1.tmp")
+    wait(5s)
+    expect printed("list photos") == ["1 1 file deleted from vases (5 B)"]
+  })
+}
+
+test "a new version that's empty at first is still a save" with scenarios {
+  while_watching_shoot(() => {
+    staff.remove("vases/IMG_1.tif")
+    staff.create("vases/IMG_1.tif", "")
+    wait(1s)
+    staff.append("vases/IMG_1.tif", "new")
+    wait(5s)
+    expect printed("list photos") == ["no incidents"] and leftover_paths() == ["vases/IMG_1.tif"]
+  })
+}
