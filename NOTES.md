@@ -2,7 +2,6 @@
 
 ## Open questions
 - **Should the store reserve room for its ledger?** It doesn't. So on a full disk, which is when people delete things, a deleted file is held but can't be listed or restored until there's room. `list` leaves it out, `status` exits with 0, and only the watcher's log tells. Deleting files frees nothing until the budget is full. A reserve would always cost the ledger's size.
-- **Can a symbolic link or an empty file be a save?** It can, since only its date is asked. Ruling them out would catch a swapped `ln -sf` and a failed conversion, but would make incidents of tools that replace files with links on purpose.
 - **Does the rule on dates apply to an editor's backups?** Taken to the letter it would make incidents of ordinary saves, so it yields in two cases. A backup such as `a.tif~` may be replaced by the next backup, which has an old date. And while a backup is kept, the new version may be written to again, if its date showed a save when it took the name. It doesn't yield further, so these saves still make incidents: one that replaces a backup from before the watching, or a copied one that's over a day old, and a batch that sets each original aside under the same name.
 - **Is a folder that's moved out of the watched folder "removed" or "renamed"?** It may have gone to a trash, so it counts as removed. Its files are in an incident, as "moved out", however soon their names come back.
 - **Which gives way, rule 8 or rule 9, when a rename hides a save?** Rule 9 does, since a doubtful case counts as a deletion. A save is followed through a rename by the kernel's events. That fails if no watcher ran, if the name or its folder went into a folder that had only just been made, if a renamed folder has no creation time or its old name is used again, or if the save set the original aside. Then a save that the watcher didn't see before the rename, or whose new version is both renamed and saved again within `--settle`, can make an incident.
@@ -18,6 +17,7 @@
 7. Watching never writes to, renames or removes a file in the watched folder.
 8. A photograph that the watcher saw go with its folder, or that was replaced by a file with some other old date, is in an incident.
 9. An ordinary save makes no incident.
+10. A photograph whose place a link or an empty file took is in an incident.
 
 ## Other rules
 Saves and deletions:
@@ -27,7 +27,8 @@ Saves and deletions:
 - A folder that's renamed and then removed takes its files with it, and so does one that's emptied and has another renamed over it. A version that was saved over just before goes with the folder too, unless the new version was moved elsewhere first.
 - A folder's removal is recorded at the first pause of 0.1 s, or within `--settle`. If its events are lost, a new folder of the same name is told by its inode and its time of creation.
 - A file that had several names is a leftover only if a save took the last. If the program finds several gone at once, a save has to have taken each. That leaves out names like an editor's own, and a file that got an extra name in its last minute, which may have been set aside by a link.
-- If several files take a name in turn, each is judged by the date of the next.
+- If several files take a name in turn, each is judged by the next: by its date, and by whether it has data. So a save that first makes an empty file under the name, and then renames the new version over that, is a deletion if the watcher saw the empty one.
+- A link or an empty file in a file's place counts as one with some other old date, unless the file was a link or empty itself, or is an editor's own. One that was only renamed to such a name isn't an editor's own.
 - The minute is also stretched back to the last look if the watcher was suspended, to the last look that could read the file, and to the last look through the whole folder for a change that has no event. A store that has recorded no look uses the time when its ledger was saved.
 - An original that's renamed, replaced and removed within `--settle` is a leftover. So is a backup such as `a.tif~`, while a file has its old name. Both are deletions if the date of the file that took the name rules out a save.
 - An editor's own file (`.swp`, `.tmp`, `~$…` and the others in src/verdict.stet) is a leftover if it arrived in the last day and its folder remains, unless a file with some other date replaced it. Any other short-lived file is a deletion, and so is one that was only renamed to such a name, if nothing took its place.

@@ -8,7 +8,7 @@ fn Ledger.judge_file(
   sequel: Sequel?,
   now: Moment,
   settle: Duration,
-  date_of: fn(Subject) -> Moment? fails io.Error,
+  traits_of: fn(Subject) -> Traits? fails io.Error,
 ) -> Verdict {
   // A photograph is a deletion if the first file to take its name has a date from over a minute
   // before the last look, and not the photograph's own.
@@ -29,6 +29,16 @@ fn Ledger.judge_file(
     }
   }
 
+  // So is one that has data, whatever the dates, if the first file to take its name has none.
+  claim if succeeds
+      and @heirs.find(id, last.path) is some(heir)
+      and heir.id is some(newcomer)
+      and not verdict.is_scratch_name(names.split(last.path).1)
+      and shows_data(id, true)
+      and shows_data(newcomer, false) {
+    result is :deleted
+  }
+
   // A file that had just one name is a deletion if a folder above that was removed, and nothing
   // moved.
   claim if succeeds
@@ -39,13 +49,15 @@ fn Ledger.judge_file(
     result is :deleted
   }
 
-  // A file is a leftover if a new one took its name and is still here, is dated when it did so or
-  // as the old one was, nothing has happened to their folder, and no other name went at that time.
+  // A file is a leftover if a new one took its name and is still here, has data if the old one
+  // had, is dated when it did so or as the old one was, nothing has happened to their folder, and
+  // no other name went at that time.
   claim if succeeds
       and @heirs.find(id, last.path) is some(heir)
       and heir.id is some(newcomer)
       and @records.get(newcomer) is some(version)
       and version.state is :named(_)
+      and (shows_data(newcomer, true) or shows_data(id, false))
       and version.arrived is some(arrived)
       and (heir.took_name.until - arrived).abs() <= 1m
       and @records.get(id) is some(record)
@@ -58,17 +70,22 @@ fn Ledger.judge_file(
     }
   }
 
-  verdict.judge(@evidence(id, last, sequel, now, settle, date_of), settle)
+  verdict.judge(@evidence(id, last, sequel, now, settle, traits_of), settle)
 }
 
 // Whether every reading of a file's date gave this one.
 spec fn has_date(id: FileId, date: Moment) -> Bool {
-  every read_date(subject) returned found { subject != :spare(id) or found == date }
+  every read_traits(subject) returned found { subject != :spare(id) or found?.modified == date }
 }
 
-// Every date is read through this, since a claim can't name a callback's calls.
-fn read_date(subject: Subject, date_of: fn(Subject) -> Moment? fails io.Error) -> Moment? {
-  date_of(subject)
+// Whether every reading of a file gave this answer to whether it has data.
+spec fn shows_data(id: FileId, answer: Bool) -> Bool {
+  every read_traits(subject) returned found { subject != :spare(id) or found?.has_data == answer }
+}
+
+// Every file is read through this, since a claim can't name a callback's calls.
+fn read_traits(subject: Subject, traits_of: fn(Subject) -> Traits? fails io.Error) -> Traits? {
+  traits_of(subject)
 }
 
 fn Ledger.evidence(
@@ -78,23 +95,23 @@ fn Ledger.evidence(
   sequel: Sequel?,
   now: Moment,
   settle: Duration,
-  date_of: fn(Subject) -> Moment? fails io.Error,
+  traits_of: fn(Subject) -> Traits? fails io.Error,
 ) -> Evidence {
   record = @records[id]
   own_names = record.own_aliases(last.at)
 
   // Of the names that one look found gone, any may have been the last.
   for name in own_names.filter(alias => alias.at == last.at) {
-    if @went_unsaved(id, name, @succession(id, name, last.at, now, settle, date_of)) {
+    if @went_unsaved(id, name, @succession(id, name, last.at, now, settle, traits_of)) {
       return Evidence { last, lost_own_name: true }
     }
   }
 
-  last_succession = @succession(id, last, last.at, now, settle, date_of)
+  last_succession = @succession(id, last, last.at, now, settle, traits_of)
   if last_succession is :vacant | :taken
       and sequel is some(renamed)
       and @apparent_succession(renamed.path, last.at + settle) is :saved
-      and is_dated_as_save(id, renamed.next, last.at, date_of) {
+      and @passes_for_save(id, renamed, last.at, traits_of) {
     return Evidence { last: LostName { path: renamed.path, at: last.at }, last_succession: :saved }
   }
 
@@ -104,7 +121,7 @@ fn Ledger.evidence(
     last_succession,
     former: record.former,
     former_succession: match record.former {
-      some(former) => @succession(id, former, last.at, now, settle, date_of)
+      some(former) => @succession(id, former, last.at, now, settle, traits_of)
       none => :vacant
     },
     arrived: record.arrived,
@@ -127,15 +144,25 @@ fn Ledger.went_unsaved(self, id: FileId, name: LostName, succession: Succession)
     and (succession is not :saved or @went_with_folder(id, name))
 }
 
-// No look need have seen `next` take the name, so the minute isn't stretched.
-fn is_dated_as_save(
+// Whether a file and the name that it lost are an editor's own. A rename doesn't make them so.
+fn Record.is_editors_own(self, path: Text) -> Bool {
+  verdict.is_scratch_name(names.split(path).1)
+    and verdict.is_scratch_name(names.split(@former?.path else path).1)
+}
+
+// No look need have seen the next file take the name, so the minute isn't stretched.
+fn Ledger.passes_for_save(
+  self,
   id: FileId,
-  next: FileId,
+  sequel: Sequel,
   removed: Moment,
-  date_of: fn(Subject) -> Moment? fails io.Error,
+  traits_of: fn(Subject) -> Traits? fails io.Error,
 ) -> Bool {
-  old_date = read_date(:spare(id), date_of) else return false
-  new_date = read_date(:spare(next), date_of) else return false
+  original = read_traits(:spare(id), traits_of) else return false
+  newcomer = read_traits(:spare(sequel.next), traits_of) else return false
+  if verdict.blanks_out(newcomer, original) { return false }
+
+  (old_date, new_date) = (original.modified, newcomer.modified)
   took_name = Period { since: removed, until: removed }
   Replacement { old_date, new_date, early_date: new_date, took_name, removed }.is_dated_as_save()
 }
@@ -161,7 +188,7 @@ fn Ledger.succession(
   removed: Moment,
   now: Moment,
   settle: Duration,
-  date_of: fn(Subject) -> Moment? fails io.Error,
+  traits_of: fn(Subject) -> Traits? fails io.Error,
 ) -> Succession {
   // If no heir is known, as in an older store, the file that has the name now stands in.
   heir =
@@ -176,17 +203,23 @@ fn Ledger.succession(
   if apparent is :vacant and heir.id is none { return :vacant }
 
   // A run may have dropped it, and then failed to record that.
-  old_date = read_date(:spare(id), date_of) else return apparent
+  original = read_traits(:spare(id), traits_of) else return apparent
 
-  new_date = match heir.id {
+  newcomer = match heir.id {
     // It may have been dropped.
-    some(heir_id) => read_date(:spare(heir_id), date_of) else heir.early_date
-    none => read_date(:path(name.path), date_of) else return :displaced  // Nothing shows a save.
+    some(heir_id) => read_traits(:spare(heir_id), traits_of)
+      else Traits { modified: heir.early_date, has_data: heir.had_data }
+    // Nothing shows a save.
+    none => read_traits(:path(name.path), traits_of) else return :displaced
+  }
+
+  if verdict.blanks_out(newcomer, original) and not @records[id].is_editors_own(name.path) {
+    return :displaced
   }
 
   replacement = Replacement {
-    old_date,
-    new_date,
+    old_date: original.modified,
+    new_date: newcomer.modified,
     early_date: heir.early_date,
     took_name: heir.took_name,
     removed,

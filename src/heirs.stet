@@ -7,8 +7,9 @@ import ./verdict { Period, is_within }
 pub data Heir {
   id: FileId?,  // none if it couldn't be held
   took_name: Period,
-  look: Int,           // the one that found it
-  early_date: Moment,  // its modification time, as last seen in its first minute with the name
+  look: Int,              // the one that found it
+  early_date: Moment,     // its modification time, as last seen in its first minute with the name
+  had_data: Bool = true,  // when it went missing itself. An older ledger doesn't say.
 }
 
 pub type Heirs {
@@ -51,6 +52,13 @@ pub fn Heirs.note_holder(edit self, path: Text, holder: Heir) {
 }
 
 pub fn Heirs.find(self, id: FileId, path: Text) -> Heir? { @by_loss.get((id, path)) }
+
+// `has_data` returns none for an heir of which there's nothing new to say.
+pub fn Heirs.note_data(edit self, has_data: fn(FileId) -> Bool?) {
+  for _, edit heir in @by_loss {
+    heir.had_data = has_data(heir.id else continue) else continue
+  }
+}
 
 // Returns the files that have taken a name from any file but these.
 pub fn Heirs.of_all_but(self, losers: Set<FileId>) -> Set<FileId> {

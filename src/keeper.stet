@@ -1,4 +1,5 @@
 // Keeps the spares and the ledger in step with the watched folder.
+import file_details
 import io
 import system
 import ./budget
@@ -10,7 +11,7 @@ import ./store { FileId, Store }
 import ./survey
 import ./trail { Event }
 import ./tree { FolderIdentity, Inode, Sighting }
-import ./verdict { Period }
+import ./verdict { Period, Traits }
 
 pub type Keeper {
   pub readonly store: Store,
@@ -239,11 +240,12 @@ spec fn is_dropped(id: FileId) -> Bool {
 fn Keeper.judge(edit self, patience: Duration) {
   if not @ledger.has_missing() { return }
   @has_unsaved_changes = true
+  @ledger.examine_missing_heirs(file => traits_of(@store, file))
   judgment = @ledger.judge_missing(
     @timing,
     patience,
     Clock.now(),
-    file => date_of(@store, file),
+    file => traits_of(@store, file),
     (path, other) => tree.is_same_folder(@folders.get(path), @folders.get(other)),
   )
   var counts = Map<Int, Int>()
@@ -253,14 +255,18 @@ fn Keeper.judge(edit self, patience: Duration) {
 }
 
 // Returns none if the file has gone, or is in a folder that can't be read.
-fn date_of(store: Store, file: Subject) -> Moment? {
-  modified = match file {
-    :spare(id) => store.spare(id)?.modified
-    :path(path) => (store.top.stat(path)?.modified) catch e {
+fn traits_of(store: Store, file: Subject) -> Traits? {
+  found = match file {
+    :spare(id) => store.spare(id)
+    :path(path) => file_details.metadata_in(store.top, path) catch e {
       if not tree.means_absent(e.reason) and e.reason is not :denied { fail e }
       none
     }
   }
 
-  (try modified).moment()
+  details = try found
+  Traits {
+    modified: details.modified.moment(),
+    has_data: details.kind is :file and details.size > 0,
+  }
 }

@@ -13,7 +13,7 @@ import ./lost_folders { Access, LostFolders }
 import ./names
 import ./store { DamagedLedger, FileId, Store }
 import ./trail { Event, Route, Trail }
-import ./verdict { Evidence, LostName, Period, Replacement, Succession, Verdict, is_within }
+import ./verdict { Evidence, LostName, Period, Replacement, Succession, Traits, Verdict, is_within }
 import ./watched { WatchedFolder }
 
 pub data Timing {
@@ -224,8 +224,9 @@ fn Ledger.take_in(edit self, path: Text, finding: Finding, period: Period) {
   }
 }
 
+// A look can't tell whether it will have data, since a new version is often empty at first.
 fn Ledger.found_now(self, id: FileId?, modified: Moment, period: Period) -> Heir {
-  Heir { id, took_name: period, look: @trail.look, early_date: modified }
+  Heir { id, took_name: period, look: @trail.look, early_date: modified, had_data: false }
 }
 
 fn paths_in<V>(map: SortedMap<Text, V>, scope: Text) -> List<Text> {
@@ -344,15 +345,25 @@ pub data Judgment {
   failure: io.Error? = none,  // why some file was left for next time
 }
 
-// Judges the files that have been missing for at least `patience`. `date_of` reads a file's
-// modification time as it is now, since a copy gets its date last. `is_same_folder` says whether
-// the folders that were last seen at two paths are one.
+// A missing heir may be dropped long before the backup that it replaced is judged, so this notes
+// whether it has data. If that can't be read, the doubt counts against a save.
+pub fn Ledger.examine_missing_heirs(edit self, traits_of: fn(Subject) -> Traits? fails io.Error) {
+  records = @records
+  @heirs.note_data(id => {
+    if records.get(id)?.state is not some(:missing(_)) { return none }
+    (traits_of(:spare(id))?.has_data) catch _ { none }
+  })
+}
+
+// Judges the files that have been missing for at least `patience`. `traits_of` reads a file as it
+// is now, since a copy gets its data late and its date last. `is_same_folder` says whether the
+// folders that were last seen at two paths are one.
 pub fn Ledger.judge_missing(
   edit self,
   timing: Timing,
   patience: Duration,
   now: Moment,
-  date_of: fn(Subject) -> Moment? fails io.Error,
+  traits_of: fn(Subject) -> Traits? fails io.Error,
   is_same_folder: fn(Str, Str) -> Bool,
 ) -> Judgment {
   // Only missing files are judged, and each gets its own verdict.
@@ -371,7 +382,7 @@ pub fn Ledger.judge_missing(
   sequels = if due.is_empty() { Map<FileId, Sequel>() } else { @sequels(is_same_folder) }
   var judgment = Judgment {}
   for (id, name) in due {
-    fate = @judge_file(id, name, sequels.get(id), now, timing.settle, date_of) catch e {
+    fate = @judge_file(id, name, sequels.get(id), now, timing.settle, traits_of) catch e {
       judgment.failure = e
       continue
     }

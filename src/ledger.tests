@@ -22,14 +22,14 @@ fn Scene.update(edit self, scopes: [Text], found: [(Text, Finding)]) {
   @ledger.update(scopes, found, Period { since: @now, until: @now })
 }
 
-// Every file has the same date here, so no date rules out a save.
+// Every file has data and the same date here, so neither rules out a save.
 fn Scene.wait(edit self, time: Duration, is_same_folder: Bool = false) {
   @now += time
   _ = @ledger.judge_missing(
     timing,
     timing.settle,
     @now,
-    _ => Moment.epoch(),
+    _ => Traits { modified: Moment.epoch(), has_data: true },
     (_, _) => is_same_folder,
   )
 }

@@ -134,8 +134,10 @@ test "however its name is taken, a photograph is in an incident unless the newco
       staff.remove("vases/aside")
     })
 
+    // The rename's events die with the watcher, and NOTES.md says that it then hides a save.
+    is_hidden = prelude is :renamed and hearing is :before_a_kill
     restore_everything()
-    expect staff.all_contents().has("old 1") == (newcomer != :with_data)
+    expect staff.all_contents().has("old 1") == (newcomer != :with_data or is_hidden)
   })
 }
 
@@ -163,7 +165,8 @@ test "only a regular file with data is deleted by a newcomer that has none" with
   (original, newcomer) = (each(Newcomer.all), each(Newcomer.all))
   path = each("urn.tif", "urn.tif.lock", "urn.tif~")
   while_watching_shoot(() => {
-    put(original, path)
+    // It's made under that name, since a file that's renamed to one isn't an editor's own.
+    if original is :with_data { staff.create(path, "old") } else { put(original, path) }
     wait(5s)
     put(newcomer, path)
     wait(5s)

@@ -12,7 +12,7 @@ pub type Succession =
   | vacant
   | taken      // Some other file has it.
   | saved      // A newly written file took it, and that file is still in the watched folder.
-  | displaced  // The file that took it has a date that no save would give it.
+  | displaced  // The file that took it has a date that no save would give it, or lacks its data.
 
 // What's known of a file that has lost its last name in the watched folder.
 pub data Evidence {
@@ -119,6 +119,14 @@ pub fn is_newly_written(arrived: Moment?, modified: Moment, now: Moment) -> Bool
 pub fn was_new(arrived: Moment, modified: Moment, took_name: Period) -> Bool {
   is_within(arrived, took_name.until, newly_written)
     or (is_within(arrived, took_name.since, newly_written) and modified > took_name.since)
+}
+
+// What's read of a file to judge a save by. A symbolic link counts as having no data.
+pub data Traits { modified: Moment, has_data: Bool }
+
+// Whether a link or an empty file has taken the place of data, as after a failed conversion.
+pub fn blanks_out(newcomer: Traits, original: Traits) -> Bool {
+  original.has_data and not newcomer.has_data
 }
 
 // A file that lost a name, and the newcomer that took it. A date is a modification time.
