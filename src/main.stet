@@ -177,6 +177,15 @@ fn conclude(outcomes: [Outcome]) -> u8 {
 }
 
 fn status(store: Store) -> u8 {
+  // All is well only if this run has found a spare for each file that's recorded as in the folder.
+  claim if succeeds and result == 0 {
+    any Ledger.load(_) returned ledger {
+      every id, record in ledger.records {
+        record.state is not :named(_) or any Store.spare_ids(_) returned ids { ids.has(id) }
+      }
+    }
+  }
+
   ledger = Ledger.load(store)
   is_watched = store.is_watched()
   report.status(ledger, survey.usage(store, ledger).held, is_watched)
