@@ -19,21 +19,21 @@ pub fn Holder.load(store: Store, last_id: FileId) -> Holder {
 
 pub fn Holder.held_ids(self) -> List<FileId> { @ids.values() }
 
-// Returns the id of the file that was seen at `path`, and makes its spare if it has none. Returns
-// none if the file has gone since.
-pub fn Holder.hold(edit self, store: Store, path: Str, seen: Inode) -> FileId? {
+// Returns the id of the file that was seen at `path`, and makes its spare if it has none, under
+// `old_id` if that's given. Returns none if the file has gone since.
+pub fn Holder.hold(edit self, store: Store, path: Str, seen: Inode, old_id: FileId?) -> FileId? {
   // It never makes a spare and then says that it couldn't.
   claim if Store.add_spare returned _ { succeeds }
 
   if @find(store, seen) is some(id) { return id }
 
-  new_id = FileId(Int(@last_id) + 1)
+  new_id = old_id else FileId(Int(@last_id) + 1)
   store.add_spare(new_id, path) catch e {
     if tree.means_absent(e.reason) { return none }
     fail e
   }
 
-  @last_id = new_id
+  @last_id = max(@last_id, new_id)
   @adopt(store, new_id) catch e {
     // It's all but sure to be the file that was seen, and `find` checks before it relies on that.
     Log.line("couldn't check the spare of {path}: {e.reason}")

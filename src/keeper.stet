@@ -22,6 +22,7 @@ pub type Keeper {
   lock: io.Lock,
   last_sweep: Moment,  // Changes that have no event have been seen up to this time.
   folders: Map<Text, FolderIdentity> = Map(),  // as this run last saw them
+  unspared: Set<FileId>,  // The next look makes these files' spares again.
   has_unsaved_changes: Bool = true,
 }
 
@@ -41,11 +42,13 @@ pub fn Keeper.start(
   if new_budget is some(bytes) { ledger.budget = bytes }
   holder = Holder.load(store, ledger.last_id)
   now = Clock.now()
-  for id in holder.held_ids() { ledger.adopt(id, now) }
+  held = holder.held_ids()
+  for id in held { ledger.adopt(id, now) }
+  unspared = survey.unspared(ledger, held)
 
   // An older ledger doesn't tell of its last look, but it was saved just after it.
   last_sweep = ledger.last_look else store.ledger_saved_at() else now
-  Keeper { store, ledger, timing, keep_free, holder, lock, last_sweep }
+  Keeper { store, ledger, timing, keep_free, holder, lock, last_sweep, unspared }
 }
 
 // A failure is no reason to leave the files unprotected.
@@ -65,12 +68,26 @@ pub fn Keeper.look_at(edit self, paths: Set<Text>, events: [Event]) {
   @look(paths, since: @ledger.last_look else @last_sweep)
 }
 
+// Replaces the spares that someone has removed, which no event tells of. Returns whether any were.
+pub fn Keeper.replace_missing_spares(edit self) -> Bool {
+  held = @store.spare_ids() catch e {
+    Log.line("can't check the spares: {e}")
+    return false
+  }
+
+  @unspared = survey.unspared(@ledger, held)
+  if @unspared.is_empty() { return false }
+  @look_at(Set.of(@ledger.paths_of(@unspared)), [])
+  true
+}
+
 // Holds every file at or below these paths, and notes which names have gone from there.
 fn Keeper.look(edit self, paths: Set<Text>, since: Moment) {
   @ledger.last_look = Clock.now()
   if paths.is_empty() { return }
 
   scopes = @scopes_for(paths)
+  missing_spares = @unspared.size
   var found = List<(Text, Finding)>(), store_paths = Set<Text>()
   for scope in scopes {
     for (path, sighting) in tree.explore(@store.top, scope) {
@@ -88,6 +105,11 @@ fn Keeper.look(edit self, paths: Set<Text>, since: Moment) {
 
       found.push((path, finding))
     }
+  }
+
+  made = missing_spares - replace(edit @unspared, Set()).size
+  if made > 0 {
+    Log.line("made {made} missing {if made == 1 { "spare" } else { "spares" }} again")
   }
 
   @ledger.update(scopes, found, Period { since, until: Clock.now() })
@@ -120,16 +142,28 @@ fn Keeper.hold(edit self, path: Str, sighting: Sighting) -> Finding? {
   match sighting {
     :file(details) => {
       modified = details.modified.moment()
-      id = @holder.hold(@store, path, Inode.of(details)) catch e {
+      old_id = @unspared_at(path)
+      held = @holder.hold(@store, path, Inode.of(details), old_id) catch e {
+        // A recorded file stays so, and the next check of the spares tries it again.
+        if old_id is not none { return :unreadable("{e.reason}") }
         return :unheld("{e.reason}", modified)
       }
 
-      :file(try id, modified)
+      id = try held
+      if id == old_id { _ = @unspared.swap_remove(id) }
+      :file(id, modified)
     }
     :folder(details) =>
       :folder(Access { mode: details.mode, user: details.user, group: details.group })
     :unreadable(reason) => :unreadable("{reason}")
   }
+}
+
+// A file keeps its id when its spare is made again, or it would pass for one that had just arrived.
+fn Keeper.unspared_at(self, path: Str) -> FileId? {
+  if @unspared.is_empty() { return none }
+  id = try @ledger.file_at(path)
+  if @unspared.has(id) { id } else { none }
 }
 
 // Judges the files that have been missing for long enough, keeps to the budget, and saves what has

@@ -236,8 +236,18 @@ fn paths_in<V>(map: SortedMap<Text, V>, scope: Text) -> List<Text> {
   paths
 }
 
-fn Ledger.file_at(self, path: Text) -> FileId? {
+pub fn Ledger.file_at(self, path: Text) -> FileId? {
   if @entries.get(path) is some(:file(id)) { id } else { none }
+}
+
+pub fn Ledger.paths_of(self, ids: Set<FileId>) -> List<Text> {
+  var paths = List<Text>()
+  if ids.is_empty() { return paths }
+  for entry in @entries.iter() {
+    if entry.value is :file(id) and ids.has(id) { paths.push(entry.key) }
+  }
+
+  paths
 }
 
 // The owner and mode of the last folder that was seen at a path, even if it hasn't been missed yet.

@@ -188,8 +188,9 @@ fn status(store: Store) -> u8 {
 
   ledger = Ledger.load(store)
   is_watched = store.is_watched()
-  report.status(ledger, survey.usage(store, ledger).held, is_watched)
-  if is_watched and ledger.problems.is_empty() { 0 } else { 1 }
+  unspared = survey.unspared(ledger, store.spare_ids())
+  report.status(ledger, unspared, survey.usage(store, ledger).held, is_watched)
+  if is_watched and ledger.problems.is_empty() and unspared.is_empty() { 0 } else { 1 }
 }
 
 fn run(options: Options) -> u8 {

@@ -32,11 +32,11 @@ test "a second spare that a crash left is removed" with scenarios {
   })
 }
 
-test "a file whose spare was removed by hand gets another at the next sweep" with scenarios {
+test "a file whose spare was removed by hand gets another" with scenarios {
   while_watching(() => {
     staff.remove(".safetynet/spares/1")
     expect staff.name_count("mask.tif") == 1
-    wait(62m)
+    wait(2m)
     expect staff.name_count("mask.tif") == 2 and printed("list photos") == ["no incidents"]
   })
 }

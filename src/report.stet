@@ -6,13 +6,13 @@ import ./budget { Held, Kind }
 import ./ledger { Ledger }
 import ./names
 import ./restore { Outcome }
+import ./store { FileId }
 import ./survey { Absence, Absentee, Damage }
 
-pub fn status(ledger: Ledger, held: [Held], is_watched: Bool) {
+pub fn status(ledger: Ledger, unspared: Set<FileId>, held: [Held], is_watched: Bool) {
   Console.print("watcher: {if is_watched { "running" } else { "not running" }}")
-  Console.print(
-    "protected: {files(ledger.records.count((_, record) => record.state is :named(_)))}"
-  )
+  recorded = ledger.records.count((_, record) => record.state is :named(_))
+  Console.print("protected: {files(recorded - unspared.size)}")
   for kind in Kind.all {
     share = held.filter(file => file.kind == kind)
     Console.print("{kind.name}s: {files(share.size)} ({size(budget.total(share))})")
@@ -21,6 +21,12 @@ pub fn status(ledger: Ledger, held: [Held], is_watched: Bool) {
   Console.print("budget: {size(budget.total(held))} of {size(ledger.budget)} used")
   for (path, reason) in ledger.problems.pairs() {
     Console.print("not protected: {shown(path)}: {reason}")
+  }
+
+  for path in ledger.paths_of(unspared) {
+    if not ledger.problems.has(path) {
+      Console.print("not protected: {shown(path)}: its spare is missing")
+    }
   }
 }
 

@@ -81,7 +81,7 @@ test "a spare that can't be made again is reported, and tried again" with scenar
     staff.set_mode(".safetynet/spares", 0o500)
     wait(5m)
     expect run_command("status photos").exit_code == 1
-    expect process.stderr().contains("couldn't make 1 missing spare again: access is denied")
+    expect process.stderr() == "watching photos\nnot protected: mask.tif: access is denied\n"
     staff.set_mode(".safetynet/spares", 0o700)
     wait(2m)
     expect printed("status photos")[1] == "protected: 4 files"

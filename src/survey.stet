@@ -122,6 +122,21 @@ pub fn leftovers(store: Store, ledger: Ledger) -> List<Absentee> {
   found.sorted_by(file => file.name.at)
 }
 
+// Returns the files that are recorded as in the folder, and have no spare among the `held`.
+pub fn unspared(ledger: Ledger, held: [FileId]) -> Set<FileId> {
+  claim every id: FileId {
+    result.has(id) == (ledger.records.get(id)?.state is some(:named(_)) and not held.has(id))
+  }
+
+  spares = Set.of(held)
+  var found = Set<FileId>()
+  for id, record in ledger.records {
+    if record.state is :named(_) and not spares.has(id) { found.add(id) }
+  }
+
+  found
+}
+
 pub data Usage {
   held: List<Held>,        // oldest first
   vanished: List<FileId>,  // files whose spares have been removed

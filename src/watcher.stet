@@ -11,6 +11,9 @@ import ./tree
 // Some changes have no event, such as a new mount or a write from another machine.
 const sweep_interval = 1h
 
+// How often to check that no spare has been removed.
+const spare_check_interval = 1m
+
 // How often to take stock when nothing is happening.
 const idle_interval = 1m
 
@@ -42,6 +45,7 @@ pub fn watch(edit keeper: Keeper) {
 
   keeper.look_everywhere()
   var next_settling = settle(edit keeper), next_sweep = Clock.monotonic() + sweep_interval
+  var next_spare_check = Clock.monotonic() + spare_check_interval
   Log.line("watching {keeper.store.top.name}")
 
   var has_folder_gone = false  // since the ledger was saved
@@ -52,7 +56,7 @@ pub fn watch(edit keeper: Keeper) {
       next_settling
     }
 
-    news = inbox.read(edit events, deadline) catch e {
+    news = inbox.read(edit events, min(deadline, next_spare_check)) catch e {
       if e.reason is :closed { fail give_up(edit keeper) }
       Log.line("can't follow changes, so looking through the whole folder: {e}")
       _ = tasks.sleep(polling_interval)
@@ -61,6 +65,11 @@ pub fn watch(edit keeper: Keeper) {
 
     now = Clock.monotonic()
     keeper.look_at(news.paths, news.events)
+    if now >= next_spare_check {
+      if keeper.replace_missing_spares() { next_settling = now }  // That syncs the new ones.
+      next_spare_check = now + spare_check_interval
+    }
+
     is_sweep_due = now >= next_sweep
     if is_sweep_due {
       keeper.look_everywhere()
@@ -115,6 +124,7 @@ fn give_up(edit keeper: Keeper) -> error.Error {
 // It looks everywhere, since not every change may have been reported.
 fn finish(edit keeper: Keeper) {
   tasks.uncanceled(forever, () => {
+    _ = keeper.replace_missing_spares()
     keeper.look_everywhere()
     keeper.finish()
   })
