@@ -269,3 +269,26 @@ test "whichever signal asks a restore to stop, a second leaves all as it was" wi
     expect staff.contents_by_path() == before and access_to_vases() == (0o550, 1001, 50)
   })
 }
+
+fn warning_about(folder: Str) -> Text {
+  "safetynet: {folder} is private to you, so other users can't reach their files in it\n"
+}
+
+test "a restore names the private folder that it puts another user's files in" with scenarios {
+  mode = each(0o700, 0o755)
+  with_photos(() => {
+    for path in ["vases/back.tif", "vases/front.tif"] {
+      staff.give(path, mode: 0o644, user: 1234, group: 50)
+    }
+
+    staff.give("vases", mode: 0o755, user: 1234, group: 50)
+    watch_changes(:promptly, () => staff.remove("vases"))
+    staff.in_photos(photos => photos.make_folders("vases", mode: mode))
+    expect run_command("restore photos 1") == CommandResult {
+      stdout: "restored vases/back.tif\nrestored vases/front.tif\n",
+      stderr: if mode == 0o700 { warning_about("vases") } else { "" },
+    }
+
+    expect access_to_vases() == (mode, 0, 0)
+  })
+}
