@@ -292,3 +292,60 @@ test "a restore names the private folder that it puts another user's files in" w
     expect access_to_vases() == (mode, 0, 0)
   })
 }
+
+// Root, who runs the restores, is user 0.
+table Access | mode: Int | user: Int {
+  gone       | 0         | 0
+  roots      | 0o2700    | 0
+  groups     | 0o750     | 0
+  someones   | 0o700     | 1002
+}
+
+test "a restore names just the folders that hide others' files, and that it didn't make"
+    with scenarios {
+  (outer, inner) = (each(Access.all), each(Access.all))
+  owner = each(0, 1234)
+  if outer is :gone and inner is not :gone { return }
+  with_photos(() => {
+    for path in ["vases/raw/old/lid.tif", "vases/raw/rim.tif"] {
+      staff.create(path, "raw")
+      staff.give(path, mode: 0o644, user: owner, group: 50)
+    }
+
+    // Neither the watched folder nor one that the restore makes is named.
+    for folder in ["", "vases", "vases/raw", "vases/raw/old"] { staff.set_mode(folder, 0o700) }
+    scan_photos()
+    staff.remove("vases")
+    scan_photos()
+    var warnings = ""
+    for (folder, access) in [("vases", outer), ("vases/raw", inner)] {
+      if access is :gone { continue }
+      staff.make_folders_for("{folder}/a.tif")
+      staff.give(folder, mode: access.mode, user: access.user, group: 50)
+      if access is :roots and owner != 0 { warnings.add(warning_about(folder)) }
+    }
+
+    outcome = run_command("restore photos 1")
+    expect (outcome.exit_code, outcome.stderr) == (0, warnings)
+    expect outcome.stdout.lines().size == 4
+  })
+}
+
+test "recovering a leftover names a private folder too" with scenarios {
+  with_photos(() => {
+    staff.give("vases/back.tif", mode: 0o644, user: 1234, group: 50)
+    watch_changes(:promptly, () => staff.save("vases/back.tif", "retouched"))
+    staff.set_mode("vases", 0o700)
+    outcome = run_command("recover photos 2")
+    expect (outcome.exit_code, outcome.stderr) == (0, warning_about("vases"))
+  })
+}
+
+test "wherever a restore is killed, the next says if it leaves a folder private" with scenarios {
+  with_shared_vases_deleted(() => {
+    staff.give(".safetynet/spares/2", mode: 0o644, user: 1001, group: 50)
+    interrupt_restore(:kill)
+    outcome = run_command("restore photos 1")
+    expect outcome.stderr.contains(warning_about("vases")) == (staff.mode_of("vases") == 0o700)
+  })
+}
