@@ -5,7 +5,6 @@
 - **Does the rule on dates apply to an editor's backups?** Taken to the letter it would make incidents of ordinary saves, so it yields in two cases. A backup such as `a.tif~` may be replaced by the next backup, which has an old date. And while a backup is kept, the new version may be written to again, if its date showed a save when it took the name. It doesn't yield further, so these saves still make incidents: one that replaces a backup from before the watching, or a copied one that's over a day old, and a batch that sets each original aside under the same name.
 - **Is a folder that's moved out of the watched folder "removed" or "renamed"?** It may have gone to a trash, so it counts as removed. Its files are in an incident, as "moved out", however soon their names come back.
 - **Which gives way, rule 8 or rule 9, when a rename hides a save?** Rule 9 does, since a doubtful case counts as a deletion. A save is followed through a rename by the kernel's events. That fails if no watcher ran, if the name or its folder went into a folder that had only just been made, if a renamed folder has no creation time or its old name is used again, or if the save set the original aside. Then a save that the watcher didn't see before the rename, or whose new version is both renamed and saved again within `--settle`, can make an incident.
-- **Should a second restore mend a folder that the first left private?** A restore that meets SIGKILL or a power cut between making a folder and setting its owner leaves it private to whoever ran it. The next one can't tell that from someone's own folder, so it fills it and leaves its owner and mode alone.
 
 ## Rules that must always hold
 1. A file that still has a name in the watched folder is never listed as deleted.
@@ -48,6 +47,7 @@ Restoring:
 - A folder comes back with the owner, group and mode that were last seen at its path, but not its times or own ACLs. One that someone else has made again, or has renamed into its place, keeps theirs. Empty ones come back if they went with a folder that had files, unless that was made again before the program could tell that it had gone.
 - If a file or a symbolic link has a folder's name, the contents go in `NAME (restored)`.
 - A restore goes on past a file that it can't place, and can be run again. Once it has begun to put files back, it finishes in spite of SIGINT, SIGTERM and SIGHUP.
+- When `restore` or `recover` puts another user's file anywhere below a subfolder that it didn't make, and that's private to whoever runs it, it names that folder once on standard error. The folder is left as it is, and the exit code doesn't change. Private means that this user owns it, and its mode gives its group and others no rights.
 
 Watching:
 - Regular files and symbolic links are held. Links aren't followed, and anything named `.safetynet` is left out.

@@ -173,7 +173,7 @@ fn conclude(outcomes: [Outcome]) -> u8 {
   claim if outcomes.any(outcome => outcome is :failed(_, _)) { result == 1 }
 
   report.outcomes(outcomes)
-  if outcomes.all(outcome => outcome is :restored(_, _)) { 0 } else { 1 }
+  if outcomes.all(outcome => outcome is :restored(_, _) | :private_folder(_)) { 0 } else { 1 }
 }
 
 fn status(store: Store) -> u8 {

@@ -2,10 +2,11 @@
 // if the name is taken, so there's no moment between a check and a write in which to lose a race.
 import file_details
 import io
+import unix { Metadata }
 import ./ledger { Ledger }
 import ./lost_folders { Access }
 import ./names
-import ./store { FileId, Store }
+import ./store { FileId, Store, others_rights }
 import ./survey { Absentee }
 import ./tree { Inode }
 import ./verdict { LostName }
@@ -14,6 +15,7 @@ pub type Outcome =
   | restored(path: Text, new_path: Text)
   | failed(path: Text, cause: io.Error)
   | access_lost(path: Text, cause: io.Error)  // A folder is back without its owner or its mode.
+  | private_folder(path: Text)  // It keeps another user from a file that's been restored.
 
 // Restores as many of the files and folders as it can. The spares stay, and protect the files
 // again.
@@ -58,7 +60,8 @@ type Restorer {
   store: read Store,
   ledger: read Ledger,
   places: Map<Text, Text> = Map.of_pairs([("", "")]),  // where each folder's contents go
-  read_only: List<NewFolder> = [],                     // These stay writable until they're filled.
+  read_only: List<NewFolder> = [],  // These stay writable until they're filled.
+  needs_warning: Map<Text, Bool> = Map(),  // for each folder, if another user's file goes below it
   outcomes: List<Outcome> = [],
 }
 
@@ -76,11 +79,28 @@ fn Restorer.restore_file(edit self, file: Absentee, aliases: [LostName]) {
       if at > 0 and @store.top.stat(name.path) is not none { continue }
       new_path = @place_file(file.id, name.path)
       @outcomes.push(:restored(name.path, new_path))
+      if file.owner != Process.user() { @warn_of_folders_above(new_path) }
     } catch e {
       @outcomes.push(:failed(name.path, e))
       return
     }
   }
+}
+
+// A killed restore may have left such a folder, but it can't be told from this user's own.
+fn Restorer.warn_of_folders_above(edit self, path: Str) {
+  claim every outcome in old @outcomes { @outcomes.has(outcome) }
+
+  for folder in reverse names.folders_above(path) {
+    if @needs_warning.get(folder) == true {
+      @needs_warning[folder] = false
+      @outcomes.push(:private_folder(folder))
+    }
+  }
+}
+
+fn is_private(folder: Metadata) -> Bool {
+  folder.user == Process.user() and (folder.mode & others_rights) == 0
 }
 
 fn Restorer.finish(take self) -> List<Outcome> {
@@ -120,9 +140,10 @@ fn Restorer.place_folder(edit self, path: Str) -> Text {
   var attempt = 0
   loop {
     candidate = names.join(parent_place, alternative_name(name, attempt))
-    kind = @store.top.stat(candidate)?.kind
-    if kind is none and not @make_folder(candidate, @ledger.folder_access(path)) { continue }
-    if kind is none | some(:folder) {
+    found = file_details.metadata_in(@store.top, candidate)
+    if found is none and not @make_folder(candidate, @ledger.folder_access(path)) { continue }
+    if found?.kind is none | some(:folder) {
+      _ = @needs_warning.get_or_insert(candidate, found is some(folder) and is_private(folder))
       @places[path] = candidate
       return candidate
     }

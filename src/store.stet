@@ -97,7 +97,7 @@ spec fn is_owner_of_host(user: Int) -> Bool {
 
 fn owner_of(folder: io.Folder) -> Int { file_details.metadata_of(folder).user }
 
-const others_rights = 0o077
+pub const others_rights = 0o077
 
 // Takes back what a `chmod -R` of the watched folder has given to other users.
 pub fn Store.keep_private(self) {

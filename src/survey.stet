@@ -11,7 +11,7 @@ pub table Absence | label: Str {
   moved_out       | "moved out"
 }
 
-pub data Absentee { id: FileId, name: LostName, absence: Absence, size: Int }
+pub data Absentee { id: FileId, name: LostName, absence: Absence, size: Int, owner: Int }
 
 // An incident as it stands now, without the files that have come back.
 pub data Damage { incident: Incident, files: List<Absentee> = [] }
@@ -239,7 +239,8 @@ fn Search.examine(edit self, store: Store, id: FileId, name: LostName) -> Absent
 
   spare = try store.spare(id)
   was_found = spare.links > 1 and @finds(store, Inode.of(spare))
-  Absentee { id, name, absence: try absence_of(spare.links, was_found), size: spare.size }
+  absence = try absence_of(spare.links, was_found)
+  Absentee { id, name, absence, size: spare.size, owner: spare.user }
 }
 
 fn Search.finds(edit self, store: Store, inode: Inode) -> Bool {
