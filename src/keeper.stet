@@ -24,6 +24,7 @@ pub type Keeper {
   folders: Map<Text, FolderIdentity> = Map(),  // as this run last saw them
   unspared: Set<FileId>,  // The next look makes these files' spares again.
   has_unsaved_changes: Bool = true,
+  pub readonly is_behind: Bool = false,  // It failed to record something when it last tried.
 }
 
 pub fn Keeper.start(
@@ -181,17 +182,41 @@ pub fn Keeper.finish(edit self) {
 
 // Returns whether the budget was applied. A deletion is recorded even if that fails.
 fn Keeper.take_stock(edit self, patience: Duration, wait: Duration) -> Bool {
+  // Whenever a verdict or the ledger's saving fails, other runs are told so.
+  claim after Ledger.save failed _ { Store.set_behind(is_behind: true) called }
+  claim after Keeper.judge failed _ { Store.set_behind(is_behind: true) called }
+  claim before Store.set_behind(_, is_behind) {
+    is_behind or not (Ledger.save failed _ or Keeper.judge failed _)
+  }
+
   keep_private(@store)
-  has_room = {
-    @judge(patience)
-    @make_room(wait)
-  } catch e {
-    @save()
+  @judge(patience) catch e {
+    @record(is_complete: false)
     fail e
   }
 
-  @save()
+  has_room = @make_room(wait) catch e {
+    @record(is_complete: true)
+    fail e
+  }
+
+  @record(is_complete: true)
   has_room
+}
+
+// Saves the ledger, and tells other runs if that fails or if it lacks a verdict that's due.
+fn Keeper.record(edit self, is_complete: Bool) {
+  @save() catch e {
+    @set_behind(true)
+    fail e
+  }
+
+  @set_behind(not is_complete)
+}
+
+fn Keeper.set_behind(edit self, is_behind: Bool) {
+  @is_behind = is_behind
+  @store.set_behind(is_behind) catch e { Log.line("can't tell other runs what's recorded: {e}") }
 }
 
 fn Keeper.save(edit self) {

@@ -14,13 +14,14 @@ import ./store { Location, Store }
 import ./survey { Absentee, Damage }
 import ./watcher
 
-// These are the program's only ways to change the disk. Each of the first six has its own claims.
+// These are the program's only ways to change the disk. Each of the first seven has its own claims.
 claim never uses files except [
   Store.create,
   Store.keep_private,
   Store.add_spare,
   Store.remove_spare,
   Store.save_ledger,
+  Store.set_behind,
   restore.bring_back,
   files.read,
   io.Folder.open_to_edit,
@@ -119,13 +120,24 @@ fn find_incident(damages: [Damage], number: Int) -> Damage {
     else fail error.other("there's nothing to restore from incident {number}")
 }
 
+// It's asked before the ledger is read, or the watcher might catch up between the two.
+fn warn_if_behind(store: Store) -> Bool {
+  is_behind = store.is_behind()
+  if is_behind { Log.line("recent changes aren't recorded yet") }
+  is_behind
+}
+
 fn list(store: Store) -> u8 {
+  claim if succeeds and result == 0 { Store.is_behind returned false }
+
   if not store.is_watched() {
     Log.line("no watcher is running, so scan to see later deletions")
   }
 
-  report.incidents(read_incidents(store))
-  0
+  is_behind = warn_if_behind(store)
+  damages = read_incidents(store)
+  if not (is_behind and damages.is_empty()) { report.incidents(damages) }
+  if is_behind { 1 } else { 0 }
 }
 
 fn show(store: Store, number: Int) -> u8 {
@@ -186,11 +198,15 @@ fn status(store: Store) -> u8 {
     }
   }
 
+  claim if succeeds and result == 0 { Store.is_behind returned false }
+
+  is_behind = warn_if_behind(store)
   ledger = Ledger.load(store)
   is_watched = store.is_watched()
   unspared = survey.unspared(ledger, store.spare_ids())
   report.status(ledger, unspared, survey.usage(store, ledger).held, is_watched)
-  if is_watched and ledger.problems.is_empty() and unspared.is_empty() { 0 } else { 1 }
+  is_all_protected = ledger.problems.is_empty() and unspared.is_empty()
+  if is_watched and is_all_protected and not is_behind { 0 } else { 1 }
 }
 
 fn run(options: Options) -> u8 {

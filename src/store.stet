@@ -242,6 +242,24 @@ pub fn Store.is_watched(self) -> Bool {
   false
 }
 
+// Tells other runs whether the watcher has failed to record changes. It's said by a lock, which
+// takes no write and ends with the watcher. A lock on a byte is apart from the folder's own.
+pub fn Store.set_behind(self, is_behind: Bool) {
+  claim never uses files except [Disk.lock]
+  claim if is_behind { Disk.lock(mode: :shared) called }
+
+  outcome = Disk.lock(@home.handle, 0, 1, if is_behind { :shared } else { :unlock })
+  if outcome is :failed(reason) { fail @home.error("", reason) }
+}
+
+pub fn Store.is_behind(self) -> Bool {
+  match Disk.is_locked(@home.handle, 0, 1) {
+    :locked => true
+    :unlocked | :failed(:unsupported) => false
+    :failed(reason) => fail @home.error("", reason)
+  }
+}
+
 // The system refuses, with `exists`, if anything has the new name.
 fn link(from: io.Folder, name: Str, to: io.Folder, new_name: Str) {
   outcome = FileControl.link_in(

@@ -33,6 +33,7 @@ pub fn watch(edit keeper: Keeper) {
     Store.remove_spare,
     Store.save_ledger,
     Store.lock_spares,
+    Store.set_behind,
   ]
 
   folder = keeper.store.location.folder
@@ -107,12 +108,12 @@ fn settle(edit keeper: Keeper) -> MonotonicTime {
   }
 
   if not is_in_place { fail give_up(edit keeper) }
-  is_done = tasks.uncanceled(forever, () => keeper.settle()) catch e {
+  can_rest = tasks.uncanceled(forever, () => keeper.settle()) catch e {
     Log.line("will try again: {e}")
-    return Clock.monotonic() + idle_interval
+    keeper.is_behind or not keeper.ledger.has_missing()  // A failure to drop delays no verdict.
   }
 
-  Clock.monotonic() + if is_done { idle_interval } else { keeper.timing.settle }
+  Clock.monotonic() + if can_rest { idle_interval } else { keeper.timing.settle }
 }
 
 // Records what went with the folder, if the store has outlasted it.
