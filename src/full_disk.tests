@@ -1,6 +1,8 @@
 // Deletions on a disk that has filled up under the watcher.
-import server/scenarios { main_host, wait }
-import ./scenes { printed, while_watching_shoot }
+import io
+import sim
+import server/scenarios { main_host, power_loss, run_command, wait }
+import ./scenes { printed, start_watcher, stop, while_watching_shoot, with_shoot }
 import ./staff
 
 fn set_free_bytes(bytes: Int) {
@@ -17,5 +19,111 @@ test "a deletion on a full disk is listed, and can be restored once there's room
     expect printed("list photos") == ["1 3 files deleted from vases (15 B)"]
     set_free_bytes(plenty)
     expect printed("restore photos 1").size == 3
+  })
+}
+
+// Another program takes whatever space comes free meanwhile.
+fn wait_while_full(time: Duration) {
+  for _ in 0..time.ms() / 500 {
+    set_free_bytes(0)
+    wait(500ms)
+  }
+
+  set_free_bytes(0)
+}
+
+test "however many deletions follow, each is listed, and so again each time that the disk fills"
+    with scenarios {
+  room_between = each(0, 3000, 70_000, plenty)
+  with_shoot(() => {
+    for number in 0..8 { staff.create("pots/{number}.tif", "pot") }
+    process = start_watcher("--gap 1s")
+    for number in 0..8 {
+      set_free_bytes(0)
+      staff.remove("pots/{number}.tif")
+      wait_while_full(5s)
+      expect printed("list photos").size == number + 1
+      if number % 3 == 2 {
+        set_free_bytes(room_between)
+        staff.set_mode("mask.tif", 0o600)  // This has the ledger saved.
+        wait(2m)
+      }
+    }
+
+    stop(process)
+  })
+}
+
+test "there's room for every file to go, even those that came after the watcher" with scenarios {
+  is_trashed = each(true, false)
+  while_watching_shoot(() => {
+    for number in 0..150 { staff.create("pots/{"long".repeat(60)}{number}.tif", "pot") }
+    staff.in_photos(_ => io.make_folders("trash"))
+    wait(5s)
+    set_free_bytes(0)
+    if is_trashed { staff.move_to_trash("pots") } else { staff.remove("pots") }
+    wait_while_full(5s)
+    expect printed("list photos")
+      == ["1 150 files {if is_trashed { "moved out" } else { "deleted" }} from pots (450 B)"]
+  })
+}
+
+test "whatever fails on a full disk, an incident that was listed stays so" with scenarios {
+  earlier = each(1..=2)
+  with_shoot(() => {
+    process = start_watcher("--gap 1s")
+    for number in 1..=earlier {
+      set_free_bytes(0)
+      staff.remove("vases/IMG_{number}.tif")
+      wait_while_full(5s)
+    }
+
+    listed = printed("list photos")
+    staff.remove("mask.tif")
+    simulate(() => wait(5s))
+
+    // Another run builds on whatever that left, and then the power fails.
+    process.signal(:kill)
+    set_free_bytes(0)
+    expect printed("list photos")[..earlier] == listed
+    expect run_command("scan photos --gap 1s").exit_code == 0
+    power_loss()
+    expect printed("list photos") == listed + ["{earlier + 1} 1 file deleted (4 B)"]
+  })
+}
+
+test "wherever a command is held up, the ledger that it reads is whole" with scenarios {
+  deletions = each(1..=3)
+  with_shoot(() => {
+    process = start_watcher()
+    stop(process)
+    operation = each(1..=60)
+    set_free_bytes(0)
+    (outcome, was_held_up) = sim.pause_at_file_operation(
+      operation,
+      1m,
+      () => run_command("leftovers photos"),
+      _ => for number in 1..=deletions {
+        staff.remove("vases/IMG_{number}.tif")
+        expect run_command("scan photos").exit_code == 0
+      },
+    )
+    if operation == 60 { expect was_held_up is none }  // So no operation was left out.
+    expect (outcome.exit_code, outcome.stdout) == (0, "no leftovers\n")
+  })
+}
+
+test "with little room to spare, the store still works, and it never costs a deletion"
+    with scenarios {
+  room = each(5000, 70_000, 140_000)
+  with_shoot(() => {
+    set_free_bytes(room)
+    process = start_watcher("--budget 12K")
+    staff.remove("vases")
+    wait(5m)
+    expect printed("status photos")[3..]
+      == ["deletions: 3 files (12.0 KiB)", "budget: 12.0 KiB of 12.0 KiB used"]
+    expect printed("restore photos 1").size == 3
+    stop(process)
   })
 }
