@@ -1,7 +1,6 @@
 # Notes
 
 ## Open questions
-- **Should the store reserve room for its ledger?** It doesn't. So on a full disk, which is when people delete things, a deleted file is held but can't be listed or restored until there's room. `list` leaves it out, `status` exits with 0, and only the watcher's log tells. Deleting files frees nothing until the budget is full. A reserve would always cost the ledger's size.
 - **Does the rule on dates apply to an editor's backups?** Taken to the letter it would make incidents of ordinary saves, so it yields in two cases. A backup such as `a.tif~` may be replaced by the next backup, which has an old date. And while a backup is kept, the new version may be written to again, if its date showed a save when it took the name. It doesn't yield further, so these saves still make incidents: one that replaces a backup from before the watching, or a copied one that's over a day old, and a batch that sets each original aside under the same name.
 - **Is a folder that's moved out of the watched folder "removed" or "renamed"?** It may have gone to a trash, so it counts as removed. Its files are in an incident, as "moved out", however soon their names come back.
 - **Which gives way, rule 8 or rule 9, when a rename hides a save?** Rule 9 does, since a doubtful case counts as a deletion. A save is followed through a rename by the kernel's events. That fails if no watcher ran, if the name or its folder went into a folder that had only just been made, if a renamed folder has no creation time or its old name is used again, or if the save set the original aside. Then a save that the watcher didn't see before the rename, or whose new version is both renamed and saved again within `--settle`, can make an incident.
@@ -18,6 +17,7 @@
 9. An ordinary save makes no incident.
 10. A photograph whose place a link or an empty file took is in an incident.
 11. `status` never exits with 0 while a recorded file in the folder has no spare, or the watcher has failed to record a deletion.
+12. Keeping the reserve never costs a deleted file, and a crash on a full disk never loses an incident that was listed.
 
 ## Other rules
 Saves and deletions:
@@ -38,7 +38,8 @@ Saves and deletions:
 Space:
 - The budget counts the disk blocks, and at least 4 KiB, of each leftover and deleted file that has no other name. It's remembered from run to run, and is 10G at first. Units are powers of 1,024.
 - Among leftovers, and then among deletions, a file that's larger than the whole budget goes first, and then the oldest. Files go one at a time, even if their incident is over the budget by itself. Each dropped deletion is logged, and its incident says how many it has lost. An incident with nothing left isn't listed.
-- When the disk has less than `--keep-free` (500M) left, leftovers are dropped, but never deletions. On a full disk new incidents can't be recorded until there's room, though their files stay held.
+- When the disk has less than `--keep-free` (500M) left, leftovers are dropped, but never deletions. The reserve counts as used space for that, and nothing else is dropped to make room for it.
+- If the ledger can't be saved in the reserve, the reserve is given up, in case its space will do.
 - A file that has a hard link elsewhere, as in a `cp -al` snapshot or another store, is "moved out" and is never dropped. A leftover that has one may be, though that frees no space.
 
 Restoring:

@@ -86,6 +86,10 @@ test "whatever fails on a full disk, an incident that was listed stays so" with 
     process.signal(:kill)
     set_free_bytes(0)
     expect printed("list photos")[..earlier] == listed
+
+    // A failed write gives up the reserve, and a kill can come before it's taken again.
+    has_reserve = staff.in_photos(photos => (photos.stat(".safetynet/reserve.1")?.size else 0) > 0)
+    if not has_reserve { set_free_bytes(5000) }
     expect run_command("scan photos --gap 1s").exit_code == 0
     power_loss()
     expect printed("list photos") == listed + ["{earlier + 1} 1 file deleted (4 B)"]
@@ -124,6 +128,42 @@ test "with little room to spare, the store still works, and it never costs a del
     expect printed("status photos")[3..]
       == ["deletions: 3 files (12.0 KiB)", "budget: 12.0 KiB of 12.0 KiB used"]
     expect printed("restore photos 1").size == 3
+    stop(process)
+  })
+}
+
+test "a snapshot that shares the store's files isn't written to" with scenarios {
+  while_watching_shoot(() => {
+    names = ["ledger", "reserve.1", "reserve.2"]
+    for name in names { staff.link(".safetynet/{name}", ".safetynet/old {name}") }
+    snapshot = names.map(name => staff.in_photos(photos => photos.read(".safetynet/old {name}")))
+    wait(each(0s, 2m))
+    for number in 1..=3 {
+      set_free_bytes(0)
+      staff.remove("vases/IMG_{number}.tif")
+      wait(5s)
+    }
+
+    set_free_bytes(plenty)
+    wait(2m)
+    for at, name in names {
+      expect staff.in_photos(photos => photos.read(".safetynet/old {name}")) == snapshot[at]
+    }
+  })
+}
+
+test "a reserve that's removed, or couldn't be had, is taken when there's space" with scenarios {
+  with_shoot(() => {
+    main_host().edit_disk(disk => { disk.supports_swaps = each(true, false) })
+    set_free_bytes(each(5000, plenty))
+    process = start_watcher()
+    for name in ["reserve.1", "reserve.2"] { staff.remove(".safetynet/{name}") }
+    set_free_bytes(plenty)
+    wait(61s)
+    set_free_bytes(0)
+    staff.remove("vases")
+    wait_while_full(5s)
+    expect printed("list photos") == ["1 3 files deleted from vases (15 B)"]
     stop(process)
   })
 }

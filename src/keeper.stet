@@ -24,6 +24,8 @@ pub type Keeper {
   folders: Map<Text, FolderIdentity> = Map(),  // as this run last saw them
   unspared: Set<FileId>,  // The next look makes these files' spares again.
   has_unsaved_changes: Bool = true,
+  largest_ledger: Size = 0,  // its size if everything in the folder goes
+  has_reserve: Bool = true,
   pub readonly is_behind: Bool = false,  // It failed to record something when it last tried.
 }
 
@@ -183,10 +185,10 @@ pub fn Keeper.finish(edit self) {
 // Returns whether the budget was applied. A deletion is recorded even if that fails.
 fn Keeper.take_stock(edit self, patience: Duration, wait: Duration) -> Bool {
   // Whenever a verdict or the ledger's saving fails, other runs are told so.
-  claim after Ledger.save failed _ { Store.set_behind(is_behind: true) called }
+  claim after Store.save_ledger failed _ { Store.set_behind(is_behind: true) called }
   claim after Keeper.judge failed _ { Store.set_behind(is_behind: true) called }
   claim before Store.set_behind(_, is_behind) {
-    is_behind or not (Ledger.save failed _ or Keeper.judge failed _)
+    is_behind or not (Store.save_ledger failed _ or Keeper.judge failed _)
   }
 
   keep_private(@store)
@@ -204,14 +206,17 @@ fn Keeper.take_stock(edit self, patience: Duration, wait: Duration) -> Bool {
   has_room
 }
 
-// Saves the ledger, and tells other runs if that fails or if it lacks a verdict that's due.
+// Saves the ledger, and tells other runs if that fails or if it lacks a verdict that's due. Saving
+// may use the reserve, which is taken again as soon as there's space.
 fn Keeper.record(edit self, is_complete: Bool) {
   @save() catch e {
     @set_behind(true)
+    @keep_reserve()
     fail e
   }
 
   @set_behind(not is_complete)
+  @keep_reserve()
 }
 
 fn Keeper.set_behind(edit self, is_behind: Bool) {
@@ -228,8 +233,22 @@ fn Keeper.save(edit self) {
     @ledger.entries.has(path) or @ledger.lost_folders.access(path) is not none
   })
 
-  @ledger.save(@store)
+  contents = @ledger.encode()
+  @largest_ledger = contents.size + @ledger.most_growth()
+  @keep_reserve()  // It comes first, so that there's room to lose any file that's recorded.
+  @store.save_ledger(contents)
   @has_unsaved_changes = false
+}
+
+// The store works without it until the disk fills.
+fn Keeper.keep_reserve(edit self) {
+  @store.keep_reserve(@largest_ledger) catch e {
+    if @has_reserve { Log.line("can't reserve room for a full disk: {e}") }
+    @has_reserve = false
+    return
+  }
+
+  @has_reserve = true
 }
 
 // Returns false, and drops nothing, if another run is using the spares.

@@ -104,7 +104,15 @@ fn read_saved(store: Store) -> Ledger {
   bytes.try_decode<Ledger>(contents) else fail DamagedLedger {}
 }
 
-pub fn Ledger.save(self, store: Store) { store.save_ledger(bytes.encode(self)) }
+pub fn Ledger.encode(self) -> List<u8> { bytes.encode(self) }
+
+// The most that it can grow by if everything in the folder goes. Until a lost path is judged, it
+// may be in the file's record, among the heirs and in the trail.
+pub fn Ledger.most_growth(self) -> Int {
+  var total = 0
+  for entry in @entries.iter() { total += 3 * entry.key.size + 128 }
+  total
+}
 
 // Accounts for a spare that was made just before a crash, and never recorded. Its name is unknown,
 // so it's given one to be restored under, unless it turns up in the folder.

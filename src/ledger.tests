@@ -266,3 +266,42 @@ test "a file isn't saved over by one that had its name before it" {
   scene.wait(2s)
   expect scene.fate(1) == "e/a in 1"
 }
+
+// Each has a folder of its own or shares one, and has its id from a few, so some have many names.
+data Spot { has_folder: Bool, name_bytes: u8, id: SmallId? }
+
+type Going = removed | trashed_singly | folders_removed | folders_trashed
+
+test "however everything goes, the ledger grows by no more than was reserved for" (
+  spots: List<Spot>,
+  going: Going,
+) {
+  var scene = Scene {}, found = List<(Text, Finding)>()
+  for at, spot in spots {
+    name = "{at}{"x".repeat(spot.name_bytes)}"
+    if spot.has_folder {
+      found.push((name, :folder(Access { mode: 0o755, user: 1001, group: 50 })))
+    }
+
+    path = if spot.has_folder { "{name}/{name}" } else { name }
+    found.push((path, :file(FileId(spot.id else (1_000_000 + at)), scene.now)))
+  }
+
+  scene.update([""], found)
+  largest = scene.ledger.encode().size + scene.ledger.most_growth()
+  for at, (path, finding) in reverse found {
+    is_folder = finding is :folder(_)
+    if going is :trashed_singly or (going is :folders_trashed and is_folder) {
+      scene.note(:moved_away(path, 4_000_000_000 + at, is_folder))
+    } else if is_folder {
+      scene.note(:folder_removed(path))
+    }
+
+    scene.see(path, [])
+    expect scene.ledger.encode().size <= largest
+    if going is :removed { scene.wait(31s) }  // Each is an incident of its own.
+  }
+
+  scene.wait(2s)
+  expect scene.ledger.encode().size <= largest
+}

@@ -14,13 +14,14 @@ import ./store { Location, Store }
 import ./survey { Absentee, Damage }
 import ./watcher
 
-// These are the program's only ways to change the disk. Each of the first seven has its own claims.
+// These are the program's only ways to change the disk. Each of the first eight has its own claims.
 claim never uses files except [
   Store.create,
   Store.keep_private,
   Store.add_spare,
   Store.remove_spare,
   Store.save_ledger,
+  Store.keep_reserve,
   Store.set_behind,
   restore.bring_back,
   files.read,
@@ -218,6 +219,7 @@ fn run(options: Options) -> u8 {
       and Store.add_spare never called
       and Store.remove_spare never called
       and Store.save_ledger never called
+      and Store.keep_reserve never called
   }
 
   // A file that couldn't be put back means exit code 1.

@@ -6,6 +6,7 @@ import file_details
 import io
 import system
 import unix { Metadata }
+import ./reserve
 import ./tree { Inode }
 import ./watched { WatchedFolder }
 
@@ -201,29 +202,59 @@ pub DamagedLedger is Shown {
   }
 }
 
-// The file begins with a checksum of the rest.
+// The file may join the reserve while it's being read, so it's damaged only if it stays the same.
 pub fn Store.read_ledger(self) -> List<u8>? {
-  saved = @home.read("ledger") catch io.Error { reason: :missing, .. } { return none }
-  checksum = saved.be32(0) else fail DamagedLedger {}
-  if checksum != crc.crc32(0, saved[4..]) { fail DamagedLedger {} }
-  copy saved[4..]
+  var rejected: List<u8>? = none
+  loop {
+    file = @home.read("ledger") catch io.Error { reason: :missing, .. } { return none }
+    if checked_contents(file) is some(contents) { return copy contents }
+    if rejected == file { fail DamagedLedger {} }
+    rejected = file
+  }
+}
+
+// A ledger begins with a checksum of the rest.
+fn checked_contents(file: [u8]) -> [u8]? {
+  saved = try reserve.ledger_in(file)
+  checksum = try saved.be32(0)
+  if checksum == crc.crc32(0, saved[4..]) { saved[4..] } else { none }
 }
 
 pub fn Store.ledger_saved_at(self) -> Moment? { (try @home.stat("ledger")).modified.moment() }
 
 // The spares are synced first, so that the ledger never tells of one that a power cut has lost.
 pub fn Store.save_ledger(self, contents: [u8]) {
-  claim never uses files except [io.Folder.sync, io.Folder.save]
+  claim never uses files except [io.Folder.sync, io.Folder.save, reserve.save, reserve.release]
   claim before io.Folder.save(folder, name, _, _, durable) {
     identical(folder, @home) and name == "ledger" and durable
   }
 
-  claim before io.Folder.save {
-    any io.Folder.sync(folder, name) returned _ { identical(folder, @home) and name == "spares" }
-  }
+  claim before reserve.save(folder, _) { identical(folder, @home) }
+  claim before reserve.release(folder) { identical(folder, @home) }
+  claim before io.Folder.save { @has_synced_spares() }
+  claim before reserve.save { @has_synced_spares() }
 
   @home.sync("spares")  // This opens it afresh. A handle that has failed one sync fails them all.
-  @home.save("ledger", concat([crc.crc32(0, contents).be_bytes(), contents]))
+  ledger = concat([crc.crc32(0, contents).be_bytes(), contents])
+  @home.save("ledger", ledger) catch io.Error { reason: :full, .. } {
+    reserve.save(@home, ledger) catch _ {
+      // It may be too small, or the file system may not write in place. Its space may still do.
+      reserve.release(@home)
+      @home.save("ledger", ledger)
+    }
+  }
+}
+
+spec fn Store.has_synced_spares(self) -> Bool {
+  any io.Folder.sync(folder, name) returned _ { identical(folder, @home) and name == "spares" }
+}
+
+// Sets room aside, so that a ledger of this size can still be saved once the disk is full.
+pub fn Store.keep_reserve(self, contents_bytes: Size) {
+  claim never uses files except [reserve.keep]
+  claim before reserve.keep(folder, _) { identical(folder, @home) }
+
+  reserve.keep(@home, 4 + contents_bytes)
 }
 
 // Only the holder of this lock adds spares or saves the ledger. It waits a moment, in case

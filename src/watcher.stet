@@ -32,6 +32,7 @@ pub fn watch(edit keeper: Keeper) {
     Store.add_spare,
     Store.remove_spare,
     Store.save_ledger,
+    Store.keep_reserve,
     Store.lock_spares,
     Store.set_behind,
   ]

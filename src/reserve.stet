@@ -1,0 +1,110 @@
+// Room for the ledger, which is set aside in the store before the disk fills. It's never given back
+// to be used, since another program would take it. The ledger is written into one of its files,
+// which then trades names with the old ledger.
+import file_details
+import io
+
+// The first ledger to be traded is too small to hold the next, so it takes two.
+const file_names: [Str] = ["reserve.1", "reserve.2"]
+
+// Sizes are rounded up to this, so that the files seldom have to grow.
+const step = 64 << 10
+
+// Makes each file large enough for a ledger of this size. It takes only space that's free.
+pub fn keep(home: io.Folder, ledger_bytes: Size) {
+  claim never uses files except [files.read, open, Disk.reserve, io.File.sync, io.Folder.remove]
+  claim before open(folder, name) { is_own(home, folder, name) }
+  claim before io.Folder.remove(folder, name) { is_own(home, folder, name) }
+
+  bytes = (header_bytes + ledger_bytes).round_up(step)
+  for name in file_names {
+    lacking = bytes - room_in(home, name)
+    if lacking <= 0 { continue }
+
+    // An attempt that fails may keep all the space that there was.
+    if Disk.free_space(home.handle) is :ok(free) and free < lacking { fail home.error(name, :full) }
+    file = open(home, name)
+    if Disk.reserve(file.handle, 0, bytes) is :failed(reason) { fail file.error(reason) }
+    file.sync() catch e {
+      home.remove(name, durable: false)  // Its blocks can't be trusted now.
+      fail e
+    }
+  }
+}
+
+// Saves a ledger without taking any space. After a failure, the reserve has to be released.
+pub fn save(home: io.Folder, ledger: [u8]) {
+  claim never uses files except [
+    files.read,
+    open,
+    io.File.write_at,
+    io.File.sync,
+    io.Folder.swap,
+    io.Folder.rename,
+  ]
+  claim before open(folder, name) { is_own(home, folder, name) }
+
+  // The ledger's name only goes to a file of the reserve that has been written and then synced.
+  claim before io.Folder.swap(folder, from, to) {
+    is_own(home, folder, from) and to == "ledger" and io.File.sync returned _
+  }
+
+  claim before io.Folder.rename(folder, from, to) {
+    is_own(home, folder, from) and to == "ledger" and io.File.sync returned _
+  }
+
+  claim before io.File.write_at { io.File.sync never called }
+
+  (first, second) = (file_names[0], file_names[1])
+  name = if room_in(home, first) >= room_in(home, second) { first } else { second }
+  file = open(home, name)
+  file.write_at(0, concat([marker, u64(ledger.size).be_bytes(), ledger]))
+  file.sync()
+  if not home.swap(name, "ledger") { home.rename(name, "ledger") }
+}
+
+pub fn release(home: io.Folder) {
+  claim never uses files except [io.Folder.remove]
+  claim before io.Folder.remove(folder, name) { is_own(home, folder, name) }
+
+  for name in file_names { home.remove(name, durable: false) }
+}
+
+// A ledger that doesn't fill its file begins with this, and then its size.
+const marker = "reserved"
+const header_bytes = 16
+
+// Returns the ledger that's in a file, however it was saved, or none if the file is too short.
+pub fn ledger_in(file: [u8]) -> [u8]? {
+  rest = file.strip_prefix(marker) else return file
+  size = try Size.of(try rest.be64(0))
+  file.slice(header_bytes, header_bytes + size)
+}
+
+// A file with a second name, as in a `cp -al` snapshot, isn't the store's to write to.
+fn room_in(home: io.Folder, name: Str) -> Int {
+  details = file_details.metadata_in(home, name) else return 0
+  if details.links > 1 { 0 } else { min(details.size, details.blocks * 512) }
+}
+
+fn open(home: io.Folder, name: Str) -> io.File {
+  claim never uses files except [
+    files.read,
+    io.Folder.remove,
+    io.Folder.sync,
+    io.Folder.open_to_write,
+  ]
+  claim before io.Folder.remove(folder, path) { identical(folder, home) and path == name }
+  claim before io.Folder.open_to_write(folder, path) { identical(folder, home) and path == name }
+
+  // Until the last trade is synced, a power cut could make this file the ledger again.
+  claim before io.Folder.open_to_write { io.Folder.sync returned _ }
+
+  if room_in(home, name) == 0 { home.remove(name, durable: false) }
+  home.sync()
+  home.open_to_write(name)
+}
+
+spec fn is_own(home: io.Folder, folder: io.Folder, name: Str) -> Bool {
+  identical(folder, home) and (name == "reserve.1" or name == "reserve.2")
+}
