@@ -13,7 +13,7 @@
 5. Restoring an incident brings back every file of it that's still held.
 6. A crash or a power cut never loses a file that was held.
 7. Watching never writes to, renames or removes a file in the watched folder.
-8. A photograph that the watcher saw go with its folder, or that was replaced by a file with some other old date, is in an incident.
+8. A photograph that the watcher saw go with its folder, or that was replaced by a file with some other old date, is in an incident. The one exception, for folders, is an original that a save set aside in a new one.
 9. An ordinary save makes no incident.
 10. A photograph whose place a link or an empty file took is in an incident.
 11. `status` never exits with 0 while a recorded file in the folder has no spare, or the watcher has failed to record a deletion.
@@ -31,6 +31,7 @@ Saves and deletions:
 - A link or an empty file in a file's place counts as one with some other old date, unless the file was a link or empty itself, or is an editor's own. One that was only renamed to such a name isn't an editor's own.
 - The minute is also stretched back to the last look if the watcher was suspended, to the last look that could read the file, and to the last look through the whole folder for a change that has no event. A store that has recorded no look uses the time when its ledger was saved.
 - An original that's renamed, replaced and removed within `--settle` is a leftover. So is a backup such as `a.tif~`, while a file has its old name. Both are deletions if the date of the file that took the name rules out a save.
+- An original that's itself moved into a folder made in the last minute, replaced by a save and removed, all within `--settle`, is a leftover under its old path, even if that new folder is removed too. It stays a deletion if its old folder goes too, if another file overwrites it in the new one, or if the watcher couldn't follow the move. The watcher has to have heard of the folder's making, under that name.
 - An editor's own file (`.swp`, `.tmp`, `~$…` and the others in src/verdict.stet) is a leftover if it arrived in the last day and its folder remains, unless a file with some other date replaced it. Any other short-lived file is a deletion, and so is one that was only renamed to such a name, if nothing took its place.
 - A file that's moved out of the folder is held, and can be restored with its incident. It's listed as "moved out", and as "deleted" only once its last other name has gone.
 - A pause of more than `--gap` (30 s) starts a new incident. Deletions while no watcher ran are dated when they're noticed.

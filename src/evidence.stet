@@ -15,6 +15,7 @@ fn Ledger.judge_file(
   claim if succeeds
       and @heirs.find(id, last.path) is some(heir)
       and heir.id is some(newcomer)
+      and not @had_left_new_folder(id, heir)
       and not verdict.is_scratch_name(names.split(last.path).1) {
     every own: Moment {
       every other: Moment {
@@ -33,6 +34,7 @@ fn Ledger.judge_file(
   claim if succeeds
       and @heirs.find(id, last.path) is some(heir)
       and heir.id is some(newcomer)
+      and not @had_left_new_folder(id, heir)
       and not verdict.is_scratch_name(names.split(last.path).1)
       and shows_data(id, true)
       and shows_data(newcomer, false) {
@@ -71,6 +73,12 @@ fn Ledger.judge_file(
   }
 
   verdict.judge(@evidence(id, last, sequel, now, settle, traits_of), settle)
+}
+
+// Whether a file that was set aside in a new folder had been missed there before this heir came,
+// as when a batch of saves uses one temporary path.
+spec fn Ledger.had_left_new_folder(self, id: FileId, heir: Heir) -> Bool {
+  @records.get(id) is some(record) and record.was_set_aside and heir.look != record.missed_in
 }
 
 // Whether every reading of a file's date gave this one.
@@ -115,15 +123,21 @@ fn Ledger.evidence(
     return Evidence { last: LostName { path: renamed.path, at: last.at }, last_succession: :saved }
   }
 
+  former_succession: Succession = match record.former {
+    some(former) => @succession(id, former, last.at, now, settle, traits_of)
+    none => :vacant
+  }
+
+  if @path_saved_by_new_folder(id, last, last_succession, former_succession, settle) is some(path) {
+    return Evidence { last: LostName { path, at: last.at }, last_succession: :saved }
+  }
+
   folder: Text = names.split(last.path).0
   Evidence {
     last,
     last_succession,
     former: record.former,
-    former_succession: match record.former {
-      some(former) => @succession(id, former, last.at, now, settle, traits_of)
-      none => :vacant
-    },
+    former_succession,
     arrived: record.arrived,
     is_folder_gone: not folder.is_empty() and @entries.get(folder) is not some(:folder(_)),
     went_with_folder: @went_with_folder(id, last),
@@ -131,6 +145,47 @@ fn Ledger.evidence(
       and own_names.has(former)
       and @went_unsaved(id, last, last_succession),
   }
+}
+
+// Returns a file's old path, if a save moved it from there into a new folder, replaced it and
+// removed it. What became of that folder then makes no difference.
+fn Ledger.path_saved_by_new_folder(
+  self,
+  id: FileId,
+  last: LostName,
+  last_succession: Succession,
+  former_succession: Succession,
+  settle: Duration,
+) -> Text? {
+  record = @records[id]
+  if @heirs.find(id, last.path) is some(heir) and heir.look == record.missed_in {
+    if last_succession is :displaced { return none }  // It may have been overwritten there.
+
+    // If one look found it all done, it may have begun at any time since the one before.
+    if last_succession is :saved and @trail.was_set_aside(last.path, record.missed_in) {
+      name = LostName { path: last.path, at: heir.took_name.since }
+      if @was_replaced_in_time(id, name, last.at, settle) { return last.path }
+    }
+  }
+
+  former = try record.former
+  is_saved = record.was_set_aside and former_succession is :saved
+  if is_saved and @was_replaced_in_time(id, former, last.at, settle) { former.path } else { none }
+}
+
+// Whether a file was replaced and removed within `settle` of losing a name, whose folder remains.
+fn Ledger.was_replaced_in_time(
+  self,
+  id: FileId,
+  name: LostName,
+  removed: Moment,
+  settle: Duration,
+) -> Bool {
+  heir = @heirs.find(id, name.path) else return false
+  inside_folder = "{names.split(name.path).0}/"  // No file's moves lead this path astray.
+  is_within(name.at, removed, settle)
+    and is_within(name.at, heir.took_name.until, settle)
+    and not @trail.went_with_folder(inside_folder, @records[id].missed_in, heir.look)
 }
 
 // The aliases that can't have been part of a save. If the file had just been given a name, any may

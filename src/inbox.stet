@@ -20,7 +20,10 @@ pub fn read(edit events: TreeWatch, deadline: MonotonicTime) -> News {
   for change in changes {
     path = system.decode_file_name(change.name)
     match change.kind {
-      :created | :metadata_changed | :unreadable | :events_lost => {}
+      :created => if change.is_folder {
+        news.events.push(:folder_made(path, not change.was_listed))
+      }
+      :metadata_changed | :unreadable | :events_lost => {}
       :removed => if change.is_folder { news.events.push(:folder_removed(path)) }
       :moved_away => news.events.push(:moved_away(path, change.move_id, change.is_folder))
       :moved_here => news.events.push(:moved_here(path, change.move_id))
@@ -43,6 +46,7 @@ fn put_in_order(edit changes: List<Change>) {
         and first.name == second.name
         and second.name == third.name {
       changes.swap(at - 2, at - 1)
+      changes[at].was_listed = true  // The folder was only found there, and not made.
     }
   }
 }

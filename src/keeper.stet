@@ -7,6 +7,7 @@ import ./holder { Holder }
 import ./ledger { Finding, Ledger, Subject, Timing, names_add_up }
 import ./lost_folders { Access }
 import ./names
+import ./new_folders { NewFolders }
 import ./store { FileId, Store }
 import ./survey
 import ./trail { Event }
@@ -22,6 +23,7 @@ pub type Keeper {
   lock: io.Lock,
   last_sweep: Moment,  // Changes that have no event have been seen up to this time.
   folders: Map<Text, FolderIdentity> = Map(),  // as this run last saw them
+  new_folders: NewFolders = NewFolders.new(),
   unspared: Set<FileId>,  // The next look makes these files' spares again.
   has_unsaved_changes: Bool = true,
   largest_ledger: Size = 0,  // its size if everything in the folder goes
@@ -67,8 +69,18 @@ pub fn Keeper.look_everywhere(edit self) {
 
 // Looks where events say that something has changed since the last look, which may be nowhere.
 pub fn Keeper.look_at(edit self, paths: Set<Text>, events: [Event]) {
-  for event in events { @ledger.note(event, Clock.now()) }
+  for event in events { @note(event, Clock.now()) }
   @look(paths, since: @ledger.last_look else @last_sweep)
+}
+
+fn Keeper.note(edit self, event: Event, now: Moment) {
+  @ledger.note(event, now)
+  @new_folders.note(event, now)
+  :moved_here(path, move) = event else return
+  folder = names.split(path).0
+  if @new_folders.has(folder, @folders.get(folder)?.created, now) {
+    @ledger.note(:into_new_folder(move), now)
+  }
 }
 
 // Replaces the spares that someone has removed, which no event tells of. Returns whether any were.
@@ -227,6 +239,7 @@ fn Keeper.set_behind(edit self, is_behind: Bool) {
 fn Keeper.save(edit self) {
   if not @has_unsaved_changes { return }
   @ledger.tidy(Clock.now())
+  @new_folders.tidy(Clock.now())
 
   // A folder that has gone may yet be recognized under another name.
   @folders.retain((path, _) => {

@@ -43,6 +43,7 @@ pub data Record {
   aliases: List<LostName> = [],  // names that were lately removed while it had others
   linked_at: Moment? = none,     // when it last got an extra name
   missed_in: Int = 0,            // the look that found its last name gone
+  was_set_aside: Bool = false,   // It was itself moved from `former` into a new folder.
 }
 
 pub data Incident {
@@ -314,6 +315,7 @@ fn Ledger.remove_name(edit self, id: FileId, path: Text, now: Moment) {
   } else {
     record.state = :named(count - 1)
     record.former = name
+    record.was_set_aside = false
     was_moved = record.linked_at is some(linked) and is_within(linked, now, longest_move)
     if not was_moved { record.aliases.push(name) }
   }
@@ -344,7 +346,10 @@ fn Ledger.add_name(edit self, id: FileId, path: Text, modified: Moment, now: Mom
 
       record.state = :named(count + 1)
     }
-    :missing(name) => record = Record { ..record, state: :named(1), former: name }
+    :missing(name) => {
+      was_set_aside = @trail.was_set_aside(name.path, record.missed_in)
+      record = Record { ..record, state: :named(1), former: name, was_set_aside }
+    }
     // A restored file is an old one, so it isn't taken for a save.
     :leftover(_) | :lost(_, _) => record = Record { state: :named(1), arrived: none }
   }

@@ -7,6 +7,8 @@ import ./names
 pub type Event =
   | moved_away(path: Text, move: Int, is_folder: Bool)
   | moved_here(path: Text, move: Int)
+  | into_new_folder(move: Int)  // That move ended in a folder that had only just been made.
+  | folder_made(path: Text, is_sure: Bool)  // Unless it's sure, it may have been moved there.
   | folder_removed(path: Text)
   | folder_vanished(path: Text)  // A look missed it, so it may only have been renamed.
 
@@ -23,6 +25,7 @@ pub type Trail {
   last_order: Int = 0,
   marks: Map<Text, List<Mark>> = Map(),  // oldest first
   arrivals: Map<Int, Position> = Map(),  // by the move's number
+  into_new_folders: Set<Int> = Set(),
 }
   // Each path's marks are in order, so they can be searched by halves.
   claim @last_order >= 0
@@ -39,7 +42,12 @@ pub fn Trail.add(edit self, event: Event) {
   @last_order += 1
   match event {
     :moved_away(path, move, is_folder) => @mark(path, :moved(move, is_folder))
-    :moved_here(path, move) => @arrivals[move] = Position { path, order: @last_order }
+    :moved_here(path, move) => {
+      @arrivals[move] = Position { path, order: @last_order }
+      _ = @into_new_folders.swap_remove(move)
+    }
+    :into_new_folder(move) => @into_new_folders.add(move)
+    :folder_made(_, _) => {}
     :folder_removed(path) => @mark(path, :removed)
     :folder_vanished(path) => @mark(path, :vanished)
   }
@@ -73,6 +81,15 @@ pub fn Trail.went_with_folder(self, path: Text, missed_in: Int, replaced_in: Int
     :folder_removed => true
     :folder_moved_out(look) => look <= last_chance
   }
+}
+
+// Whether the first thing to befall a path, since that look, was its own move into a new folder.
+pub fn Trail.was_set_aside(self, path: Text, look: Int) -> Bool {
+  claim if @shows_plain_removal(path, look) { not result }
+
+  if @into_new_folders.is_empty() { return false }
+  (_, mark) = @next_departure(Position { path, order: 0 }, look) else return false
+  mark.departure is :moved(move, false) and @into_new_folders.has(move)
 }
 
 // Whether a folder above a path has been removed since that look, and neither it nor they have
@@ -241,4 +258,5 @@ pub fn Trail.forget_before(edit self, look: Int) {
 
   @marks.retain((_, marks) => not marks.is_empty())
   @arrivals.retain((move, _) => moves.has(move))
+  @into_new_folders.retain(move => moves.has(move))
 }
