@@ -1,9 +1,7 @@
 # Notes
 
 ## Open questions
-- **Does the rule on dates apply to an editor's backups?** Taken to the letter it would make incidents of ordinary saves, so it yields in two cases. A backup such as `a.tif~` may be replaced by the next backup, which has an old date. And while a backup is kept, the new version may be written to again, if its date showed a save when it took the name. It doesn't yield further, so these saves still make incidents: one that replaces a backup from before the watching, or a copied one that's over a day old, and a batch that sets each original aside under the same name.
-- **Is a folder that's moved out of the watched folder "removed" or "renamed"?** It may have gone to a trash, so it counts as removed. Its files are in an incident, as "moved out", however soon their names come back.
-- **Which gives way, rule 8 or rule 9, when a rename hides a save?** Rule 9 does, since a doubtful case counts as a deletion. A save is followed through a rename by the kernel's events. That fails if no watcher ran, if the name or its folder went into a folder that had only just been made, if a renamed folder has no creation time or its old name is used again, or if the save set the original aside. Then a save that the watcher didn't see before the rename, or whose new version is both renamed and saved again within `--settle`, can make an incident.
+- **Is a batch of saves that reuses one temporary path a save, or a batch that reuses a set-aside name?** The first makes leftovers, and the second incidents. Each original counts as saved if the watcher saw it gone from the new folder before the next came. Otherwise it may have been overwritten there, so it's a deletion.
 
 ## Rules that must always hold
 1. A file that still has a name in the watched folder is never listed as deleted.
@@ -14,7 +12,7 @@
 6. A crash or a power cut never loses a file that was held.
 7. Watching never writes to, renames or removes a file in the watched folder.
 8. A photograph that the watcher saw go with its folder, or that was replaced by a file with some other old date, is in an incident. The one exception, for folders, is an original that a save set aside in a new one.
-9. An ordinary save makes no incident.
+9. An ordinary save makes no incident. This gives way to 8 and 10 when the two can't be told apart, since a doubtful case counts as a deletion.
 10. A photograph whose place a link or an empty file took is in an incident.
 11. `status` never exits with 0 while a recorded file in the folder has no spare, or the watcher has failed to record a deletion.
 12. Keeping the reserve never costs a deleted file, and a crash on a full disk never loses an incident that was listed.
@@ -23,7 +21,9 @@
 Saves and deletions:
 - A file that loses its last name is judged after `--settle` (2 s), or up to twice that, and is listed from then on. If its new version goes missing too before that, the time counts from then. Stopping the watcher judges it at once.
 - It was replaced by a save if a file that arrived or was written in the last minute took its name and is still in the folder, and the dates allow it, as README.md says. Any other file that's moved on top of it deletes it. A file that the last look caught being written counts as newly written, however long ago that was.
-- A file that's renamed and saved over before the watcher looks is a leftover, under its new name.
+- The rule on dates yields for an editor's backups in two cases, and no further. A backup such as `a.tif~` may be replaced by the next backup, which has an old date. And while a backup is kept, the new version may be written to again, if its date showed a save when it took the name.
+- A file that's renamed and saved over before the watcher looks is a leftover, under its new name. If the rename hides the save, as README.md says it can, it may be a deletion.
+- A folder that's moved out of the watched folder counts as removed, since it may have gone to a trash. Its files are in an incident, as "moved out", however soon their names come back.
 - A folder that's renamed and then removed takes its files with it, and so does one that's emptied and has another renamed over it. A version that was saved over just before goes with the folder too, unless the new version was moved elsewhere first.
 - A folder's removal is recorded at the first pause of 0.1 s, or within `--settle`. If its events are lost, a new folder of the same name is told by its inode and its time of creation.
 - A file that had several names is a leftover only if a save took the last. If the program finds several gone at once, a save has to have taken each. That leaves out names like an editor's own, and a file that got an extra name in its last minute, which may have been set aside by a link.
@@ -55,7 +55,7 @@ Watching:
 - Regular files and symbolic links are held. Links aren't followed, and anything named `.safetynet` is left out.
 - What can't be read or linked, such as a file on another mount, is logged and shown by `status`. Files in a folder that becomes unreadable don't count as gone.
 - The whole folder is looked through at the start and the end, after lost events and every hour. Only that finds changes that have no event, as in a folder whose path is over 4,095 bytes.
-- The count of protected files in `status` can be `--settle` behind, though a new file gets its spare at once. That spare is sure to outlast a power cut once it's counted.
+- The count of protected files in `status` can be `--settle` behind, though a new file gets its spare at once. Its first spare is sure to outlast a power cut once it's counted.
 - `status` leaves a file whose spare is missing out of the count, and shows each of its paths as "not protected". A spare is known by its name, so a copy in its place passes for it.
 - The watcher checks for missing spares every minute, as does a scan, makes them again and logs how many. One that can't be made is tried again each minute. If the watcher first hears of some change to such a file, it holds it at once, as a new file, and doesn't count it.
 - From when a running watcher fails to save its ledger or to judge a file, until it has done both, `list` and `status` say "recent changes aren't recorded yet" on standard error and exit with 1. They print the rest as usual, except "no incidents". A failure to drop a file isn't such a failure, and nor is a suspended watcher.
