@@ -284,6 +284,10 @@ pub fn Store.set_behind(self, is_behind: Bool) {
 }
 
 pub fn Store.is_behind(self) -> Bool {
+  claim if succeeds and not result {
+    Disk.is_locked returned :unlocked or Disk.is_locked returned :failed(:unsupported)
+  }
+
   match Disk.is_locked(@home.handle, 0, 1) {
     :locked => true
     :unlocked | :failed(:unsupported) => false
