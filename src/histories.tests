@@ -228,3 +228,16 @@ fn draw_action(edit rng: random.Rng) -> Action {
 }
 
 fn draw<T: Plain>(edit rng: random.Rng, choices: [T]) -> T { choices[rng.below(choices.size)] }
+
+test "a file may pass for saved if it goes with a new folder, and its old name is taken"
+    with scenarios {
+  actions: [Action; 4] = [
+    :move(1, Place { folder: :pots, name: :a }),
+    :save(3, :remove_first),
+    :remove_folder(:pots),
+    :create(Place { folder: :vases, name: :a }),
+  ]
+  check_history(:tight, [
+    Burst { actions, restore: none, watcher: none, is_followed_by_lull: true },
+  ])
+}

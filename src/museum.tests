@@ -44,11 +44,13 @@ pub data Recent {
   renamed: Set<Int> = Set(),  // the files that gained a name, or lost one of several
   covered: Set<Int> = Set(),  // the files whose lost name an existing file was given
   uprooted: Set<Int> = Set(),  // the files that lost a name with its folder
+  set_aside: Set<Int> = Set(),  // the files that were themselves moved into what may be a new folder
 }
 
 pub data Museum {
   names: Map<Text, Int> = Map(),
   dates: Map<Int, Moment> = Map(),
+  folders: Map<Folder, Moment> = Map(),  // when each that's there now was first noticed
   recent: Recent = Recent {},
 }
 
@@ -60,6 +62,7 @@ pub fn Museum.new() -> Museum {
     museum.names[path] = file
   }
 
+  for folder in [Folder.top, :vases, :raw] { museum.folders[folder] = Moment.epoch() }
   museum
 }
 
@@ -83,11 +86,12 @@ fn Museum.path(self, pick: Pick) -> Text? {
 
 // Does nothing if the action doesn't apply.
 pub fn Museum.act(edit self, action: Action) {
+  @notice_folders()
   match action {
     :nothing => {}
     :save(pick, style) => @save(@path(pick) else return, style)
     :create(place) => if not @names.has(place.path()) { @create(place.path()) }
-    :move(pick, place) => @move(@path(pick) else return, place.path())
+    :move(pick, place) => @move(@path(pick) else return, place)
     :link(pick, place) => @link(@path(pick) else return, place.path())
     :remove(pick) => {
       path = @path(pick) else return
@@ -104,6 +108,16 @@ pub fn Museum.act(edit self, action: Action) {
     :remove_folder(folder) => _ = @remove_folder(folder)
     :replace_folder(folder) => for path in @remove_folder(folder) {
       if not path.contains("restored") { @create(path) }  // No camera gives such a name.
+    }
+  }
+}
+
+fn Museum.notice_folders(edit self) {
+  for folder in [Folder.vases, :raw, :pots] {
+    if staff.name_count(folder.prefix.trim_suffix("/")) is none {
+      _ = @folders.swap_remove(folder)
+    } else {
+      _ = @folders.get_or_insert(folder, Clock.now())
     }
   }
 }
@@ -142,9 +156,10 @@ fn Museum.create(edit self, path: Text) {
   @put(path, file, :displaced(file))
 }
 
-fn Museum.move(edit self, path: Text, new_path: Text) {
-  file = @names[path]
+fn Museum.move(edit self, path: Text, place: Place) {
+  (file, new_path) = (@names[path], place.path())
   if @names.get(new_path) == file { return }
+  if Clock.now() - (@folders.get(place.folder) else Clock.now()) < 65s { @recent.set_aside.add(file) }
   staff.make_folders_for(new_path)
   staff.move(path, new_path)
   @add_name(new_path, file)
@@ -166,6 +181,7 @@ fn Museum.rename_folder(edit self) {
   }
 
   staff.move(name, new_name)
+  @notice_folders()
   for path in @names.keys() {
     rest = path.strip_prefix(name) else continue
     @add_name("{new_name}{rest}", @names[path])
@@ -177,6 +193,7 @@ fn Museum.rename_folder(edit self) {
 fn Museum.remove_folder(edit self, folder: Folder) -> List<Text> {
   if folder is :top { return [] }
   staff.remove(folder.prefix.trim_suffix("/"))
+  @notice_folders()
   paths = @names.keys().filter(path => path.starts_with(folder.prefix))
   for path in paths { @vacate(path, :with_folder) }
   paths
@@ -223,6 +240,8 @@ pub type Fate = deletion | leftover
 pub fn Museum.fate(self, file: Int, view: View) -> Fate? {
   match @recent.losses[file] {
     :saved_over(_) => if @is_plain_save(file, view) { :leftover } else { none }
+    // That looks like a save by way of a temporary folder.
+    :with_folder if @recent.set_aside.has(file) and @recent.shadowed.has(file) => none
     :with_folder if view is :each_step => :deletion
     :with_folder if view is :events and not @recent.renamed.has(file) => :deletion
     :displaced(newcomer) if view is :each_step and not @may_pass_for_save(newcomer, file) =>
