@@ -117,3 +117,14 @@ test "a leftover that can't be dropped is no reason for the warning, or for a de
     expect printed("list photos") == ["1 3 files deleted from vases (15 B)"]
   })
 }
+
+test "a watcher that can't even give the warning soon tries again" with scenarios {
+  while_watching_shoot(() => {
+    staff.remove("vases/IMG_1.tif")
+    faults = "error(Disk.sync_yielding, 1, failed(other)), error(Disk.lock, 1, failed(other))"
+    simulate(replay: faults, () => {
+      wait(5s)
+      expect printed("list photos") == ["1 1 file deleted from vases (5 B)"]
+    })
+  })
+}
