@@ -58,7 +58,7 @@ Watching:
 - The count of protected files in `status` can be `--settle` behind, though a new file gets its spare at once. Its first spare is sure to outlast a power cut once it's counted.
 - `status` leaves a file whose spare is missing out of the count, and shows each of its paths as "not protected". A spare is known by its name, so a copy in its place passes for it.
 - The watcher checks for missing spares every minute, as does a scan, makes them again and logs how many. One that can't be made is tried again each minute. If the watcher first hears of some change to such a file, it holds it at once, as a new file, and doesn't count it.
-- From when a running watcher fails to save its ledger or to judge a file, until it has done both, `list` and `status` say "recent changes aren't recorded yet" on standard error and exit with 1. They print the rest as usual, except "no incidents". A failure to drop a file isn't such a failure, and nor is a suspended watcher.
+- From when a running watcher fails to save its ledger or to judge a file, until it has done both, `list` and `status` say "recent changes aren't recorded yet" on standard error and exit with 1. They print the rest as usual, except "no incidents". A failure to drop a file isn't such a failure, and nor is a suspended watcher. The watcher says so by a lock. If the kernel refuses that too, only its log tells, and it tries both again after `--settle`.
 - A store is for one folder, and every command refuses it for another. It knows the folder by its inode or by its path from the store, so the folder may be renamed or made again, but not both before the next `watch` or `scan`.
 - A store has one watcher. It exits with 1 if the folder or the store is moved or removed, and with 0 at SIGINT, SIGTERM or SIGHUP.
 - The store is private. If it's opened to others, as by `chmod -R`, a scan closes it again, and so does the watcher within a minute. It's refused unless it and its `spares` belong to this user or to the owner of the folder that it's in.

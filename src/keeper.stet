@@ -28,7 +28,8 @@ pub type Keeper {
   has_unsaved_changes: Bool = true,
   largest_ledger: Size = 0,  // its size if everything in the folder goes
   has_reserve: Bool = true,
-  pub readonly is_behind: Bool = false,  // It failed to record something when it last tried.
+  is_behind: Bool = false,  // It failed to record something when it last tried.
+  has_told: Bool = true,    // Other runs can see whether it is.
 }
 
 pub fn Keeper.start(
@@ -233,7 +234,16 @@ fn Keeper.record(edit self, is_complete: Bool) {
 
 fn Keeper.set_behind(edit self, is_behind: Bool) {
   @is_behind = is_behind
-  @store.set_behind(is_behind) catch e { Log.line("can't tell other runs what's recorded: {e}") }
+  @has_told = true
+  @store.set_behind(is_behind) catch e {
+    Log.line("can't tell other runs what's recorded: {e}")
+    @has_told = false
+  }
+}
+
+// After a failure, it mustn't rest while a deletion could go both unlisted and unreported.
+pub fn Keeper.can_rest(self) -> Bool {
+  if @is_behind { @has_told } else { not @ledger.has_missing() }
 }
 
 fn Keeper.save(edit self) {

@@ -122,7 +122,7 @@ test "a watcher that can't even give the warning soon tries again" with scenario
   while_watching_shoot(() => {
     staff.remove("vases/IMG_1.tif")
     faults = "error(Disk.sync_yielding, 1, failed(other)), error(Disk.lock, 1, failed(other))"
-    simulate(replay: faults, () => {
+    simulate(only: [:error], replay: faults, () => {
       wait(5s)
       expect printed("list photos") == ["1 1 file deleted from vases (5 B)"]
     })

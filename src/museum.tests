@@ -44,7 +44,8 @@ pub data Recent {
   renamed: Set<Int> = Set(),  // the files that gained a name, or lost one of several
   covered: Set<Int> = Set(),  // the files whose lost name an existing file was given
   uprooted: Set<Int> = Set(),  // the files that lost a name with its folder
-  set_aside: Set<Int> = Set(),  // the files that were themselves moved into what may be a new folder
+  // the files that were themselves moved into what may be a new folder
+  set_aside: Set<Int> = Set(),
 }
 
 pub data Museum {
@@ -159,7 +160,10 @@ fn Museum.create(edit self, path: Text) {
 fn Museum.move(edit self, path: Text, place: Place) {
   (file, new_path) = (@names[path], place.path())
   if @names.get(new_path) == file { return }
-  if Clock.now() - (@folders.get(place.folder) else Clock.now()) < 65s { @recent.set_aside.add(file) }
+  if Clock.now() - (@folders.get(place.folder) else Clock.now()) < 65s {
+    @recent.set_aside.add(file)
+  }
+
   staff.make_folders_for(new_path)
   staff.move(path, new_path)
   @add_name(new_path, file)

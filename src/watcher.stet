@@ -111,7 +111,7 @@ fn settle(edit keeper: Keeper) -> MonotonicTime {
   if not is_in_place { fail give_up(edit keeper) }
   can_rest = tasks.uncanceled(forever, () => keeper.settle()) catch e {
     Log.line("will try again: {e}")
-    keeper.is_behind or not keeper.ledger.has_missing()  // A failure to drop delays no verdict.
+    keeper.can_rest()
   }
 
   Clock.monotonic() + if can_rest { idle_interval } else { keeper.timing.settle }
