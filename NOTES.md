@@ -55,6 +55,7 @@ Watching:
 - Regular files and symbolic links are held. Links aren't followed, and anything named `.safetynet` is left out.
 - What can't be read or linked, such as a file on another mount, is logged and shown by `status`. Files in a folder that becomes unreadable don't count as gone.
 - The whole folder is looked through at the start and the end, after lost events and every hour. Only that finds changes that have no event, as in a folder whose path is over 4,095 bytes.
+- While the kernel's events can't be read, the whole folder is looked through every 10 s. A deletion is then listed that much later, with no warning.
 - The count of protected files in `status` can be `--settle` behind, though a new file gets its spare at once. Its first spare is sure to outlast a power cut once it's counted.
 - `status` leaves a file whose spare is missing out of the count, and shows each of its paths as "not protected". A spare is known by its name, so a copy in its place passes for it.
 - The watcher checks for missing spares every minute, as does a scan, makes them again and logs how many. One that can't be made is tried again each minute. If the watcher first hears of some change to such a file, it holds it at once, as a new file, and doesn't count it.

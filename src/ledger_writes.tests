@@ -77,7 +77,9 @@ test "whichever call fails, a deletion is listed or status exits with 1" with sc
     staff.move_in("vases/IMG_2.tif", "card 2", in_2024)
     simulate(only: [:error], () => {
       process.signal(:cont)
-      wait(15s)
+
+      // Each failure to read events puts the next look off by 10 s. A retry would take a minute.
+      wait(45s)
       (status, listing) = (run_command("status photos"), run_command("list photos"))
       if status.exit_code == 0 and listing.exit_code == 0 {
         expect listing.stdout.ends_with("  2 files deleted from vases (10 B)\n")
