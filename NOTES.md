@@ -1,21 +1,24 @@
 # Notes
 
 ## Open questions
-- **Is a batch of saves that reuses one temporary path a save, or a batch that reuses a set-aside name?** The first makes leftovers, and the second incidents. Each original counts as saved if the watcher saw it gone from the new folder before the next came. Otherwise it may have been overwritten there, so it's a deletion.
+- **Should a pattern that chooses only empty folders count as choosing something?** The ticket says that one that chooses no file makes the exit code 1. So `restore --only empty` makes the folder, and still names the pattern and exits with 1.
 
 ## Rules that must always hold
 1. A file that still has a name in the watched folder is never listed as deleted.
 2. Restoring never overwrites or removes anything.
 3. When space runs short, leftovers from saves are dropped before any true deletion is.
 4. What's held fits the budget, and no deletion is dropped while the deletions fit it.
-5. Restoring an incident brings back every file of it that's still held.
+5. Restoring an incident without `--only` brings back every file of it that's still held.
 6. A crash or a power cut never loses a file that was held.
 7. Watching never writes to, renames or removes a file in the watched folder.
-8. A photograph that the watcher saw go with its folder, or that was replaced by a file with some other old date, is in an incident. The one exception, for folders, is an original that a save set aside in a new one.
+8. A photograph that the watcher saw go with its folder, or that was replaced by a file with some other old date, is in an incident until it's dismissed. The one exception, for folders, is an original that a save set aside in a new one.
 9. An ordinary save makes no incident. This gives way to 8 and 10 when the two can't be told apart, since a doubtful case counts as a deletion.
-10. A photograph whose place a link or an empty file took is in an incident.
+10. A photograph whose place a link or an empty file took is in an incident until it's dismissed.
 11. `status` never exits with 0 while a recorded file in the folder has no spare, or the watcher has failed to record a deletion.
 12. Keeping the reserve never costs a deleted file, and a crash on a full disk never loses an incident that was listed.
+13. `restore` and `dismiss` touch only the files that `show` would list with the same patterns. Every other file stays in its incident.
+14. No deletion is dropped while a dismissed file is held.
+15. A dismissal is all or nothing, even if it's killed. After exit code 0 it outlasts a crash, and if it can't be recorded, nothing is dismissed, then or later.
 
 ## Other rules
 Saves and deletions:
@@ -32,6 +35,7 @@ Saves and deletions:
 - The minute is also stretched back to the last look if the watcher was suspended, to the last look that could read the file, and to the last look through the whole folder for a change that has no event. A store that has recorded no look uses the time when its ledger was saved.
 - An original that's renamed, replaced and removed within `--settle` is a leftover. So is a backup such as `a.tif~`, while a file has its old name. Both are deletions if the date of the file that took the name rules out a save.
 - An original that's itself moved into a folder made in the last minute, replaced by a save and removed, all within `--settle`, is a leftover under its old path, even if that new folder is removed too. It stays a deletion if its old folder goes too, if another file overwrites it in the new one, or if the watcher couldn't follow the move. The watcher has to have heard of the folder's making, under that name.
+- In a batch of saves that reuses one temporary path, each original counts as saved if the watcher saw it gone from the new folder before the next came. Otherwise it may have been overwritten there, so it's a deletion.
 - An editor's own file (`.swp`, `.tmp`, `~$…` and the others in src/verdict.stet) is a leftover if it arrived in the last day and its folder remains, unless a file with some other date replaced it. Any other short-lived file is a deletion, and so is one that was only renamed to such a name, if nothing took its place.
 - A file that's moved out of the folder is held, and can be restored with its incident. It's listed as "moved out", and as "deleted" only once its last other name has gone.
 - A pause of more than `--gap` (30 s) starts a new incident. Deletions while no watcher ran are dated when they're noticed.
@@ -43,10 +47,26 @@ Space:
 - If the ledger can't be saved in the reserve, the reserve is given up, in case its space will do.
 - A file that has a hard link elsewhere, as in a `cp -al` snapshot or another store, is "moved out" and is never dropped. A leftover that has one may be, though that frees no space.
 
+Patterns:
+- `*` is any run of characters but `/`, and `?` is any one. A byte that isn't UTF-8 is one character. Everything else is literal, and ASCII case is ignored. Trailing slashes are removed, and an empty pattern is a wrong command line.
+- A pattern without a slash has to match a whole name in a file's listed path. One with a slash has to match that path or a folder above it, from the top. A file's other names don't count.
+- A pattern that chooses no file is named on standard error and makes the exit code 1, but the others still take effect.
+- A pattern that begins with a dash goes after `--`, or is joined to its option, as in `--only=-a.tif`.
+- `find` sorts by the path's bytes, and then newest first. It warns and exits as `list` does.
+
+Dismissing:
+- Dismissed files, moved-out ones too, become leftovers, dated when they went. They never count as "no longer held".
+- A file that joins the incident afterwards isn't dismissed. One that's recovered, seen, and deleted again is a new deletion.
+- A running watcher acts on a dismissal within five seconds, whatever `--settle` is, unless another command is using the spares.
+- `dismiss` waits up to 10 s for a restore, or for a watcher that was suspended while it dropped files, and then exits with 1.
+- Dismissing an incident's last files ends it, with its empty folders. Until then, a whole restore also makes the folders that dismissed files were in, if they went with a folder that it brings back.
+
 Restoring:
 - Files come back at the paths they last had. Of two that had one path, the later gets it. A file gets back its other names that were removed within a minute, where they're free and no other file of the incident had them last. A name that went within 10 s of a new one was moved, and stays gone.
 - A renamed folder's old name comes back for a file that was deleted from it, with empty subfolders if the rename was within a minute of the incident.
 - A folder comes back with the owner, group and mode that were last seen at its path, but not its times or own ACLs. One that someone else has made again, or has renamed into its place, keeps theirs. Empty ones come back if they went with a folder that had files, unless that was made again before the program could tell that it had gone.
+- With `--only`, empty folders come back only if a pattern chooses them. A later restore brings back the rest, even if no file is left and the incident isn't listed. That goes for any of its folders that's at its old path again when one of its files comes back.
+- `recover --only` brings back every chosen leftover, and no empty folders. Of two that had one path, the later gets it.
 - If a file or a symbolic link has a folder's name, the contents go in `NAME (restored)`.
 - A restore goes on past a file that it can't place, and can be run again. Once it has begun to put files back, it finishes in spite of SIGINT, SIGTERM and SIGHUP.
 - When `restore` or `recover` puts another user's file anywhere below a subfolder that it didn't make, and that's private to whoever runs it, it names that folder once on standard error. The folder is left as it is, and the exit code doesn't change. Private means that this user owns it, and its mode gives its group and others no rights.
@@ -59,7 +79,7 @@ Watching:
 - The count of protected files in `status` can be `--settle` behind, though a new file gets its spare at once. Its first spare is sure to outlast a power cut once it's counted.
 - `status` leaves a file whose spare is missing out of the count, and shows each of its paths as "not protected". A spare is known by its name, so a copy in its place passes for it.
 - The watcher checks for missing spares every minute, as does a scan, makes them again and logs how many. One that can't be made is tried again each minute. If the watcher first hears of some change to such a file, it holds it at once, as a new file, and doesn't count it.
-- From when a running watcher fails to save its ledger or to judge a file, until it has done both, `list` and `status` say "recent changes aren't recorded yet" on standard error and exit with 1. They print the rest as usual, except "no incidents". A failure to drop a file isn't such a failure, and nor is a suspended watcher. The watcher says so by a lock. If the kernel refuses that too, only its log tells, and it tries both again after `--settle`.
+- From when a running watcher fails to save its ledger or to judge a file, until it has done both, `list`, `find` and `status` say "recent changes aren't recorded yet" on standard error and exit with 1. They print the rest as usual, except "no incidents". A failure to drop a file isn't such a failure, and nor is a suspended watcher. The watcher says so by a lock. If the kernel refuses that too, only its log tells, and it tries both again after `--settle`.
 - A store is for one folder, and every command refuses it for another. It knows the folder by its inode or by its path from the store, so the folder may be renamed or made again, but not both before the next `watch` or `scan`.
 - A store has one watcher. It exits with 1 if the folder or the store is moved or removed, and with 0 at SIGINT, SIGTERM or SIGHUP.
 - The store is private. If it's opened to others, as by `chmod -R`, a scan closes it again, and so does the watcher within a minute. It's refused unless it and its `spares` belong to this user or to the owner of the folder that it's in.
