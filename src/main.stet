@@ -8,6 +8,7 @@ import unix { SignalKind }
 import ./holder { Holder }
 import ./keeper { Keeper }
 import ./ledger { Ledger, Timing }
+import ./patterns { Pattern }
 import ./report
 import ./restore { Outcome }
 import ./store { Location, Store }
@@ -38,7 +39,9 @@ claim before report.incidents(damages) {
   every damage in damages { survey.is_confirmed(damage) }
 }
 
-claim before report.incident(damage) { survey.is_confirmed(damage) }
+claim before report.incident(damage, chosen) {
+  survey.is_confirmed(damage) and every file in chosen { damage.files.has(file) }
+}
 
 // Holds spare hard links to a folder's files, so that deletions can be undone.
 data Options {
@@ -47,14 +50,14 @@ data Options {
 }
 
 type Command =
-  | watch(folder: cli.File, Policy)           // protect the folder until stopped
-  | scan(folder: cli.File, Policy)            // look through the folder once, and exit
-  | list(folder: cli.File)                    // list the incidents that can be restored
-  | show(folder: cli.File, incident: Int)     // list an incident's files
-  | restore(folder: cli.File, incident: Int)  // bring an incident's files back
-  | leftovers(folder: cli.File)               // list the earlier versions that saves have left
-  | recover(folder: cli.File, leftover: Int)  // bring a leftover back
-  | status(folder: cli.File)                  // say what's protected, and what isn't
+  | watch(folder: cli.File, Policy)                // protect the folder until stopped
+  | scan(folder: cli.File, Policy)                 // look through the folder once, and exit
+  | list(folder: cli.File)                         // list the incidents that can be restored
+  | show(folder: cli.File, incident: Int, Choice)  // list an incident's files
+  | restore(folder: cli.File, incident: Int)       // bring an incident's files back
+  | leftovers(folder: cli.File)                    // list the earlier versions that saves have left
+  | recover(folder: cli.File, leftover: Int)       // bring a leftover back
+  | status(folder: cli.File)                       // say what's protected, and what isn't
 
 data Policy {
   // the space for deleted files and leftovers (at first 10G, and then as last set)
@@ -63,6 +66,10 @@ data Policy {
   keep_free: ByteCount = ByteCount { bytes: 500 << 20 },
   settle: Pause = 2s,  // how long a missing file has to turn up or be replaced
   gap: Pause = 30s,    // the longest pause between two deletions of one incident
+}
+
+data Choice {
+  only: List<Pattern>,  // just the files with such a name or path, in which * and ? are wildcards
 }
 
 data ByteCount { bytes: Size }
@@ -80,6 +87,8 @@ ByteCount is Shown, FromText {
 type Pause = Duration where it > 0s, "has to be more than 0s"
 
 Options is cli.Cli { store_in as "--store-in FOLDER", command as "COMMAND" }
+
+Choice is cli.Cli { only as "--only PATTERN" }
 
 Policy is cli.Cli {
   budget as "--budget SIZE",
@@ -141,9 +150,19 @@ fn list(store: Store) -> u8 {
   if is_behind { 1 } else { 0 }
 }
 
-fn show(store: Store, number: Int) -> u8 {
-  report.incident(find_incident(read_incidents(store), number))
-  0
+// Names each pattern that chose none of these files, and returns whether there was one.
+fn warn_of_unused(only: [Pattern], chosen: [Absentee]) -> Bool {
+  if only.is_empty() { return false }
+  unused = patterns.unused(only, chosen.map(file => copy file.name.path))
+  for pattern in unused { Log.line("safetynet: no file matches {pattern.text()}") }
+  not unused.is_empty()
+}
+
+fn show(store: Store, number: Int, only: [Pattern]) -> u8 {
+  damage = find_incident(read_incidents(store), number)
+  chosen = survey.chosen(damage.files, only)
+  report.incident(damage, chosen)
+  if warn_of_unused(only, chosen) { 1 } else { 0 }
 }
 
 fn restore_incident(store: Store, number: Int) -> List<Outcome> {
@@ -233,7 +252,8 @@ fn run(options: Options) -> u8 {
     :watch(folder, policy) => watch(start_keeper(options.locate(folder), policy))
     :scan(folder, policy) => scan(start_keeper(options.locate(folder), policy))
     :list(folder) => list(Store.open(options.locate(folder)))
-    :show(folder, incident) => show(Store.open(options.locate(folder)), incident)
+    :show(folder, incident, choice) =>
+      show(Store.open(options.locate(folder)), incident, choice.only)
     :restore(folder, incident) =>
       conclude(restore_incident(Store.open(options.locate(folder)), incident))
     :leftovers(folder) => list_leftovers(Store.open(options.locate(folder)))

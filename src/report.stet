@@ -44,11 +44,11 @@ pub fn incidents(damages: [Damage]) {
   for damage in damages { Console.print(summary(damage, local_zone)) }
 }
 
-pub fn incident(damage: Damage) {
-  // It prints the summary, and then each file in turn, with what was found of it.
-  claim Console.print.calls.size == 1 + damage.files.size
+pub fn incident(damage: Damage, chosen: [Absentee]) {
+  // It prints the whole summary, and then each chosen file in turn, with what was found of it.
+  claim Console.print.calls.size == 1 + chosen.size
   claim before Console.print(line) {
-    match damage.files.get(Console.print.calls.size - 1) {
+    match chosen.get(Console.print.calls.size - 1) {
       none => last summary(damage) returned text and text == line
       some(file) if file.absence is :deleted =>
         line.starts_with("  deleted: {shown(file.name.path)} (")
@@ -57,7 +57,7 @@ pub fn incident(damage: Damage) {
   }
 
   Console.print(summary(damage, find_zone()))
-  for file in damage.files {
+  for file in chosen {
     Console.print("  {file.absence.label}: {shown(file.name.path)} ({size(file.size)})")
   }
 }

@@ -37,6 +37,27 @@ pub fn with_shoot(scene: fn()) {
   })
 }
 
+// Incident 1 is the deletion of "vases", and 2 that of pots/IMG_1.tif. mask.tif has a leftover. The
+// scene is given the watcher.
+pub fn with_two_incidents(options: Str = "", scene: fn(HostProcess)) {
+  scenarios.run(program.main, autostart: false, () => {
+    for name in ["IMG_1.tif", "IMG_2.tif", "a[1].tif", "detail/IMG_1.TIF"] {
+      staff.copy_in("vases/{name}", "old 1", in_2020)
+    }
+
+    for path in ["pots/IMG_1.tif", "mask.tif"] { staff.copy_in(path, "old 2", in_2020) }
+    staff.make_folders_for("vases/empty/")
+    staff.give("vases", mode: 0o775, user: 1001, group: 50)
+    process = start_watcher(options)
+    staff.remove("vases")
+    wait(40s)
+    staff.remove("pots/IMG_1.tif")
+    staff.save("mask.tif", "new 2")
+    wait(5s)
+    scene(process)
+  })
+}
+
 pub fn scan_photos() { expect run_command("scan photos").exit_code == 0 }
 
 pub fn start_watcher(options: Str = "") -> HostProcess {

@@ -2,6 +2,7 @@
 // files, and the disk decides whether each one is really gone.
 import ./budget { Held }
 import ./ledger { Incident, Ledger }
+import ./patterns { Pattern }
 import ./store { FileId, Store }
 import ./tree { Inode }
 import ./verdict { LostName }
@@ -98,6 +99,11 @@ fn Damage.in_restoring_order(self) -> Damage {
 
   files = @files.sorted_by(file => (file.name.path[..], Moment.epoch() - file.name.at))
   Damage { incident: @incident, files }
+}
+
+// Returns the files that the patterns choose by their listed paths.
+pub fn chosen(files: [Absentee], only: [Pattern]) -> List<Absentee> {
+  files.filter(file => patterns.choose(only, file.name.path))
 }
 
 // Whether each file that it calls deleted was found to have no name but its spare.
