@@ -1,6 +1,8 @@
 // Commands that choose files by patterns.
-import server/scenarios { CommandResult, run_command }
-import ./scenes { with_two_incidents }
+import system
+import server/scenarios { CommandResult, main_host, run_command, wait }
+import ./scenes { printed, scan_photos, stop, while_watching, with_photos, with_two_incidents }
+import ./staff
 
 test "show prints the whole summary, and then just the chosen files" with scenarios {
   (first, second) = ("vases/IMG_1.tif", "vases/IMG_2.tif")
@@ -31,9 +33,91 @@ test "show prints the whole summary, and then just the chosen files" with scenar
 
 test "an empty pattern is a wrong command line" with scenarios {
   with_two_incidents(
-    _ => for option in ["--only=", "--only /"] {
-      outcome = run_command("show photos 1 {option}")
+    _ => for command in [
+      "show photos 1 --only=",
+      "show photos 1 --only /",
+      "find photos /",
+      "find photos",
+    ] {
+      outcome = run_command(command)
       expect (outcome.exit_code, outcome.stdout) == (2, "")
     }
   )
+}
+
+test "find prints each chosen file once, until it's back" with scenarios {
+  with_two_incidents(_ => {
+    leftover = printed("leftovers photos")[0].cut(' ').0
+    expect printed("find photos img_1.* mask.tif pots") == [
+      "leftover {leftover} mask.tif (5 B)",
+      "incident 2 deleted: pots/IMG_1.tif (5 B)",
+      "incident 1 deleted: vases/IMG_1.tif (5 B)",
+      "incident 1 deleted: vases/detail/IMG_1.TIF (5 B)",
+    ]
+
+    _ = printed("restore photos 2")
+    complaint = "safetynet: no file matches pots\n"
+    expect run_command("find photos pots") == CommandResult { exit_code: 1, stderr: complaint }
+    expect run_command("find photos pots mask.tif") == CommandResult {
+      exit_code: 1,
+      stdout: "leftover {run_command("leftovers photos").stdout}",
+      stderr: complaint,
+    }
+  })
+}
+
+test "find puts the newest of one path first, and dates each file when it went" with scenarios {
+  while_watching(() => {
+    var times = List<Text>()
+    for step in 0..3 {
+      wait(10s)
+      times.push("{Clock.now()}"[11..19])
+      match step {
+        0 => staff.remove("vases/back.tif")
+        1 => staff.save("mask.tif", "retouched")
+        else => staff.move_to_trash("mask.tif")
+      }
+    }
+
+    wait(5s)
+    expect printed("find photos *") == [
+      "incident 1 moved out: mask.tif (9 B)",
+      "leftover 1 mask.tif (4 B)",
+      "incident 1 deleted: vases/back.tif (4 B)",
+    ]
+    lines = run_command("find photos *").stdout.lines()
+    expect lines.map(line => copy line.words().list()[3]) == times.reversed()
+  })
+}
+
+test "find sorts by the bytes of a path, even if they aren't UTF-8" with scenarios {
+  with_photos(() => {
+    latin = system.decode_file_name(concat(["a", [u8(0xc0)]]))
+    for at, path in ["B", "a.b", "a/b", latin[..], "aé"] {
+      staff.create("pots/{path}", "x".repeat(at + 1))
+    }
+
+    scan_photos()
+    staff.remove("pots")
+    scan_photos()
+    sizes = printed("find photos pots").map(line => copy line.last_bytes(5))
+    expect sizes == ["(1 B)", "(2 B)", "(3 B)", "(4 B)", "(5 B)"]
+  })
+}
+
+test "find warns and exits as list does" with scenarios {
+  is_watched = each(true, false)
+  with_two_incidents(process => {
+    if is_watched {
+      main_host().edit_disk(disk => { disk.fullness = :full })
+      staff.remove("mask.tif")
+      wait(5s)
+    } else {
+      stop(process)
+    }
+
+    (listing, found) = (run_command("list photos"), run_command("find photos pots"))
+    expect not listing.stderr.is_empty() and found.stdout.lines().size == 1
+    expect (found.exit_code, found.stderr) == (listing.exit_code, listing.stderr)
+  })
 }

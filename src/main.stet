@@ -12,7 +12,7 @@ import ./patterns { Pattern }
 import ./report
 import ./restore { Outcome }
 import ./store { Location, Store }
-import ./survey { Absentee, Damage }
+import ./survey { Absentee, Damage, Match }
 import ./watcher
 
 // These are the program's only ways to change the disk. Each of the first eight has its own claims.
@@ -34,13 +34,17 @@ claim never uses files except [
 // A spare is removed only to keep to the budget, or as a file's second one.
 claim never uses Store.remove_spare except [Keeper.make_room, Holder.adopt]
 
-// `list` and `show` call a file deleted only if this run has found that its spare is its only name.
+// A file is called deleted only if this run has found that its spare is its only name.
 claim before report.incidents(damages) {
   every damage in damages { survey.is_confirmed(damage) }
 }
 
 claim before report.incident(damage, chosen) {
   survey.is_confirmed(damage) and every file in chosen { damage.files.has(file) }
+}
+
+claim before report.matches(found) {
+  every item in found { item.incident is none or survey.is_confirmed_file(item.file) }
 }
 
 // Holds spare hard links to a folder's files, so that deletions can be undone.
@@ -53,6 +57,7 @@ type Command =
   | watch(folder: cli.File, Policy)                // protect the folder until stopped
   | scan(folder: cli.File, Policy)                 // look through the folder once, and exit
   | list(folder: cli.File)                         // list the incidents that can be restored
+  | find(folder: cli.File, patterns: Patterns)     // look for deleted files and leftovers by name
   | show(folder: cli.File, incident: Int, Choice)  // list an incident's files
   | restore(folder: cli.File, incident: Int)       // bring an incident's files back
   | leftovers(folder: cli.File)                    // list the earlier versions that saves have left
@@ -71,6 +76,8 @@ data Policy {
 data Choice {
   only: List<Pattern>,  // just the files with such a name or path, in which * and ? are wildcards
 }
+
+type Patterns = List<Pattern> where it.size > 0
 
 data ByteCount { bytes: Size }
 
@@ -137,13 +144,16 @@ fn warn_if_behind(store: Store) -> Bool {
   is_behind
 }
 
-fn list(store: Store) -> u8 {
-  claim if succeeds and result == 0 { Store.is_behind returned false }
-
+fn warn_if_unwatched(store: Store) {
   if not store.is_watched() {
     Log.line("no watcher is running, so scan to see later deletions")
   }
+}
 
+fn list(store: Store) -> u8 {
+  claim if succeeds and result == 0 { Store.is_behind returned false }
+
+  warn_if_unwatched(store)
   is_behind = warn_if_behind(store)
   damages = read_incidents(store)
   if not (is_behind and damages.is_empty()) { report.incidents(damages) }
@@ -156,6 +166,22 @@ fn warn_of_unused(only: [Pattern], chosen: [Absentee]) -> Bool {
   unused = patterns.unused(only, chosen.map(file => copy file.name.path))
   for pattern in unused { Log.line("safetynet: no file matches {pattern.text()}") }
   not unused.is_empty()
+}
+
+fn read_matches(store: Store, wanted: [Pattern]) -> List<Match> {
+  _lock = store.lock_spares()
+  survey.matches(store, Ledger.load(store), wanted)
+}
+
+fn find(store: Store, wanted: [Pattern]) -> u8 {
+  claim if succeeds and result == 0 { Store.is_behind returned false }
+
+  warn_if_unwatched(store)
+  is_behind = warn_if_behind(store)
+  found = read_matches(store, wanted)
+  report.matches(found)
+  has_unused = warn_of_unused(wanted, found.map(item => copy item.file))
+  if is_behind or has_unused { 1 } else { 0 }
 }
 
 fn show(store: Store, number: Int, only: [Pattern]) -> u8 {
@@ -252,6 +278,7 @@ fn run(options: Options) -> u8 {
     :watch(folder, policy) => watch(start_keeper(options.locate(folder), policy))
     :scan(folder, policy) => scan(start_keeper(options.locate(folder), policy))
     :list(folder) => list(Store.open(options.locate(folder)))
+    :find(folder, wanted) => find(Store.open(options.locate(folder)), wanted)
     :show(folder, incident, choice) =>
       show(Store.open(options.locate(folder)), incident, choice.only)
     :restore(folder, incident) =>

@@ -7,7 +7,7 @@ import ./ledger { Ledger }
 import ./names
 import ./restore { Outcome }
 import ./store { FileId }
-import ./survey { Absence, Absentee, Damage }
+import ./survey { Absence, Absentee, Damage, Match }
 
 pub fn status(ledger: Ledger, unspared: Set<FileId>, held: [Held], is_watched: Bool) {
   Console.print("watcher: {if is_watched { "running" } else { "not running" }}")
@@ -68,6 +68,18 @@ pub fn leftovers(held: [Absentee]) {
   for file in held {
     time = local_zone.format(time_pattern, file.name.at)
     Console.print("{Int(file.id)}  {time}  {shown(file.name.path)} ({size(file.size)})")
+  }
+}
+
+pub fn matches(found: [Match]) {
+  local_zone = find_zone()
+  for Match { file, incident } in found {
+    time = local_zone.format(time_pattern, file.name.at)
+    details = "{shown(file.name.path)} ({size(file.size)})"
+    Console.print(match incident {
+      some(number) => "incident {number}  {time}  {file.absence.label}: {details}"
+      none => "leftover {Int(file.id)}  {time}  {details}"
+    })
   }
 }
 

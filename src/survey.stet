@@ -1,5 +1,6 @@
 // Finds what can be brought back right now. The ledger may be behind the disk, so it only proposes
 // files, and the disk decides whether each one is really gone.
+import system
 import ./budget { Held }
 import ./ledger { Incident, Ledger }
 import ./patterns { Pattern }
@@ -108,7 +109,11 @@ pub fn chosen(files: [Absentee], only: [Pattern]) -> List<Absentee> {
 
 // Whether each file that it calls deleted was found to have no name but its spare.
 pub spec fn is_confirmed(damage: Damage) -> Bool {
-  every file in damage.files { file.absence is :moved_out or had_one_name(file.id) }
+  every file in damage.files { is_confirmed_file(file) }
+}
+
+pub spec fn is_confirmed_file(file: Absentee) -> Bool {
+  file.absence is :moved_out or had_one_name(file.id)
 }
 
 spec fn had_one_name(id: FileId) -> Bool {
@@ -126,6 +131,27 @@ pub fn leftovers(store: Store, ledger: Ledger) -> List<Absentee> {
   }
 
   found.sorted_by(file => file.name.at)
+}
+
+// A file that `show` would list, or else a leftover.
+pub data Match { file: Absentee, incident: Int? }
+
+// Returns the chosen files of both kinds, sorted by their paths' bytes, and then newest first.
+pub fn matches(store: Store, ledger: Ledger, wanted: [Pattern]) -> List<Match> {
+  claim if succeeds {
+    every found in result { found.incident is none or is_confirmed_file(found.file) }
+  }
+
+  var found = chosen(leftovers(store, ledger), wanted).map(file => Match { file, incident: none })
+  for damage in incidents(store, ledger) {
+    for file in chosen(damage.files, wanted) {
+      found.push(Match { file, incident: damage.incident.number })
+    }
+  }
+
+  found.sorted_by(item => {
+    (system.raw_name_bytes(item.file.name.path), Moment.epoch() - item.file.name.at)
+  })
 }
 
 // Returns the files that are recorded as in the folder, and have no spare among the `held`.
