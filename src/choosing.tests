@@ -1,4 +1,5 @@
 // Commands that choose files by patterns.
+import file_details
 import system
 import server/scenarios { CommandResult, main_host, run_command, wait }
 import ./scenes { printed, scan_photos, stop, while_watching, with_photos, with_two_incidents }
@@ -120,4 +121,86 @@ test "find warns and exits as list does" with scenarios {
     expect not listing.stderr.is_empty() and found.stdout.lines().size == 1
     expect (found.exit_code, found.stderr) == (listing.exit_code, listing.stderr)
   })
+}
+
+test "restore brings back just the chosen files, and the rest later" with scenarios {
+  with_two_incidents(_ => {
+    expect run_command("restore photos 1 --only IMG_2.tif --only nothing") == CommandResult {
+      exit_code: 1,
+      stdout: "restored vases/IMG_2.tif\n",
+      stderr: "safetynet: no file matches nothing\n",
+    }
+
+    vases = staff.in_photos(photos => file_details.metadata_of(photos.subfolder("vases")))
+    expect (vases.mode, vases.user, vases.group) == (0o775, 1001, 50)
+    expect staff.in_photos(photos => photos.list_names("vases")) == ["IMG_2.tif"]
+    expect printed("list photos")[0] == "1 3 files deleted from vases (15 B)"
+
+    wait(2m)
+    expect printed("restore photos 1")
+      == ["restored vases/IMG_1.tif", "restored vases/a[1].tif", "restored vases/detail/IMG_1.TIF"]
+    expect staff.name_count("vases/empty") is not none
+  })
+}
+
+test "an empty folder comes back just if a pattern chooses it" with scenarios {
+  cases: List<(Str, Bool, Int)> = [
+    ("*.tif", false, 0),
+    ("detail", false, 0),
+    ("nothing", false, 1),
+    ("vases", true, 0),
+    ("vases/*", true, 0),
+    ("EMPTY", true, 1),
+  ]
+  (pattern, is_back, exit_code) = cases[each(0..cases.size)]
+  with_two_incidents(_ => {
+    expect run_command("restore photos 1 --only {pattern}").exit_code == exit_code
+    expect (staff.name_count("vases/empty") is not none) == is_back
+    expect (staff.name_count("vases") is none) == (pattern == "nothing")
+  })
+}
+
+test "a second name doesn't take the path of a file that stays in the incident" with scenarios {
+  while_watching(() => {
+    staff.link("mask.tif", "poster.tif")
+    wait(1m)
+    staff.move("vases/back.tif", "poster.tif")
+    wait(5s)
+    for path in ["mask.tif", "poster.tif"] { staff.remove(path) }
+    wait(5s)
+    expect printed("restore photos 1 --only mask.tif") == ["restored mask.tif"]
+    expect printed("restore photos 1") == ["restored poster.tif"]
+    expect staff.contents("poster.tif") == "back"
+  })
+}
+
+test "recover brings back every chosen leftover, and the later of two gets their path"
+    with scenarios {
+  while_watching(() => {
+    for version in ["second", "third"] {
+      for path in ["mask.tif", "vases/back.tif"] { staff.save(path, version) }
+      wait(5s)
+    }
+
+    staff.remove("mask.tif")
+    wait(5s)
+    expect run_command("recover photos --only m* --only front.tif") == CommandResult {
+      exit_code: 1,
+      stdout: "restored mask.tif\nrestored mask.tif as mask (restored).tif\n",
+      stderr: "safetynet: no file matches front.tif\n",
+    }
+
+    expect staff.contents("mask.tif") == "second"
+    expect scenes.leftover_paths() == ["vases/back.tif", "vases/back.tif"]
+    expect printed("list photos") == ["1 1 file deleted (5 B)"]
+  })
+}
+
+test "recover takes a number or patterns, and not both" with scenarios {
+  with_two_incidents(
+    _ => for command in ["recover photos", "recover photos 1 --only mask.tif"] {
+      outcome = run_command(command)
+      expect (outcome.exit_code, outcome.stdout) == (2, "")
+    }
+  )
 }

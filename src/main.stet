@@ -54,15 +54,15 @@ data Options {
 }
 
 type Command =
-  | watch(folder: cli.File, Policy)                // protect the folder until stopped
-  | scan(folder: cli.File, Policy)                 // look through the folder once, and exit
-  | list(folder: cli.File)                         // list the incidents that can be restored
-  | find(folder: cli.File, patterns: Patterns)     // look for deleted files and leftovers by name
+  | watch(folder: cli.File, Policy)  // protect the folder until stopped
+  | scan(folder: cli.File, Policy)  // look through the folder once, and exit
+  | list(folder: cli.File)  // list the incidents that can be restored
+  | find(folder: cli.File, patterns: Patterns)  // look for deleted files and leftovers by name
   | show(folder: cli.File, incident: Int, Choice)  // list an incident's files
-  | restore(folder: cli.File, incident: Int)       // bring an incident's files back
-  | leftovers(folder: cli.File)                    // list the earlier versions that saves have left
-  | recover(folder: cli.File, leftover: Int)       // bring a leftover back
-  | status(folder: cli.File)                       // say what's protected, and what isn't
+  | restore(folder: cli.File, incident: Int, Choice)  // bring an incident's files back
+  | leftovers(folder: cli.File)  // list the earlier versions that saves have left
+  | recover(folder: cli.File, Recovery)  // bring leftovers back
+  | status(folder: cli.File)  // say what's protected, and what isn't
 
 data Policy {
   // the space for deleted files and leftovers (at first 10G, and then as last set)
@@ -76,6 +76,11 @@ data Policy {
 data Choice {
   only: List<Pattern>,  // just the files with such a name or path, in which * and ? are wildcards
 }
+
+data Recovery {
+  leftover: Int?,
+  only: List<Pattern>,  // every leftover with such a name or path, in which * and ? are wildcards
+} where (leftover is none) != only.is_empty(), "give either a leftover's number or --only"
 
 type Patterns = List<Pattern> where it.size > 0
 
@@ -96,6 +101,8 @@ type Pause = Duration where it > 0s, "has to be more than 0s"
 Options is cli.Cli { store_in as "--store-in FOLDER", command as "COMMAND" }
 
 Choice is cli.Cli { only as "--only PATTERN" }
+
+Recovery is cli.Cli { leftover as "LEFTOVER", only as "--only PATTERN" }
 
 Policy is cli.Cli {
   budget as "--budget SIZE",
@@ -163,7 +170,7 @@ fn list(store: Store) -> u8 {
 // Names each pattern that chose none of these files, and returns whether there was one.
 fn warn_of_unused(only: [Pattern], chosen: [Absentee]) -> Bool {
   if only.is_empty() { return false }
-  unused = patterns.unused(only, chosen.map(file => copy file.name.path))
+  unused = patterns.unused(only, survey.paths_of(chosen))
   for pattern in unused { Log.line("safetynet: no file matches {pattern.text()}") }
   not unused.is_empty()
 }
@@ -191,7 +198,10 @@ fn show(store: Store, number: Int, only: [Pattern]) -> u8 {
   if warn_of_unused(only, chosen) { 1 } else { 0 }
 }
 
-fn restore_incident(store: Store, number: Int) -> List<Outcome> {
+// The files that a command set out to bring back, and what came of that.
+data Attempt { files: List<Absentee>, outcomes: List<Outcome> }
+
+fn restore_incident(store: Store, number: Int, only: [Pattern]) -> Attempt {
   _lock = store.lock_spares()
   ledger = Ledger.load(store)
   damage = find_incident(survey.incidents(store, ledger), number) catch e {
@@ -202,16 +212,25 @@ fn restore_incident(store: Store, number: Int) -> List<Outcome> {
 
   lost = damage.files.map(file => copy file.name)
   folders = ledger.lost_folders.lost_with(lost, damage.incident.started, damage.incident.ended)
-  put_back(store, ledger, damage.files, folders)
+  chosen_folders = folders.filter(path => patterns.choose(only, path))
+  put_back(store, ledger, survey.chosen(damage.files, only), chosen_folders, among: damage.files)
 }
 
 // It finishes in spite of Ctrl-C, since a second run wouldn't give a half-made folder its owner.
-fn put_back(store: Store, ledger: Ledger, files: [Absentee], folders: [Text]) -> List<Outcome> {
-  sockets.receive_signals(stop_signals, _ => {
-    outcomes = restore.bring_back(store, ledger, files, folders)
+fn put_back(
+  store: Store,
+  ledger: Ledger,
+  take files: List<Absentee>,
+  folders: [Text],
+  among: [Absentee],
+) -> Attempt {
+  outcomes = sockets.receive_signals(stop_signals, _ => {
+    results = restore.bring_back(store, ledger, files, folders, Set.of(survey.paths_of(among)))
     store.top.sync_tree()
-    outcomes
+    results
   })
+
+  Attempt { files, outcomes }
 }
 
 fn list_leftovers(store: Store) -> u8 {
@@ -219,19 +238,25 @@ fn list_leftovers(store: Store) -> u8 {
   0
 }
 
-fn recover(store: Store, number: Int) -> List<Outcome> {
+fn recover(store: Store, recovery: Recovery) -> Attempt {
   _lock = store.lock_spares()
   ledger = Ledger.load(store)
-  chosen = survey.leftovers(store, ledger).filter(file => Int(file.id) == number)
-  if chosen.is_empty() { fail error.other("no leftover {number} is held") }
-  put_back(store, ledger, chosen, [])
+  var chosen = survey.chosen(survey.leftovers(store, ledger), recovery.only)
+  if recovery.leftover is some(number) {
+    chosen.retain(file => Int(file.id) == number)
+    if chosen.is_empty() { fail error.other("no leftover {number} is held") }
+  }
+
+  put_back(store, ledger, survey.in_restoring_order(chosen), [], among: chosen)
 }
 
-fn conclude(outcomes: [Outcome]) -> u8 {
-  claim if outcomes.any(outcome => outcome is :failed(_, _)) { result == 1 }
+fn conclude(attempt: Attempt, only: [Pattern]) -> u8 {
+  claim if attempt.outcomes.any(outcome => outcome is :failed(_, _)) { result == 1 }
 
-  report.outcomes(outcomes)
-  if outcomes.all(outcome => outcome is :restored(_, _) | :private_folder(_)) { 0 } else { 1 }
+  report.outcomes(attempt.outcomes)
+  if warn_of_unused(only, attempt.files) { return 1 }
+  is_whole = attempt.outcomes.all(outcome => outcome is :restored(_, _) | :private_folder(_))
+  if is_whole { 0 } else { 1 }
 }
 
 fn status(store: Store) -> u8 {
@@ -257,7 +282,7 @@ fn status(store: Store) -> u8 {
 
 fn run(options: Options) -> u8 {
   // Only a restore changes the watched folder, and only watching changes the store.
-  claim before restore.bring_back { options.command is :restore(_, _) | :recover(_, _) }
+  claim before restore.bring_back { options.command is :restore(_, _, _) | :recover(_, _) }
   claim if options.command is not :watch(_, _) | :scan(_, _) {
     Store.create never called
       and Store.keep_private never called
@@ -269,7 +294,7 @@ fn run(options: Options) -> u8 {
 
   // A file that couldn't be put back means exit code 1.
   claim if succeeds {
-    every restore.bring_back(_, _, _, _) returned outcomes {
+    every restore.bring_back(_, _, _, _, _) returned outcomes {
       result == 1 or outcomes.all(outcome => outcome is not :failed(_, _))
     }
   }
@@ -281,10 +306,11 @@ fn run(options: Options) -> u8 {
     :find(folder, wanted) => find(Store.open(options.locate(folder)), wanted)
     :show(folder, incident, choice) =>
       show(Store.open(options.locate(folder)), incident, choice.only)
-    :restore(folder, incident) =>
-      conclude(restore_incident(Store.open(options.locate(folder)), incident))
+    :restore(folder, incident, Choice { only }) =>
+      conclude(restore_incident(Store.open(options.locate(folder)), incident, only), only)
     :leftovers(folder) => list_leftovers(Store.open(options.locate(folder)))
-    :recover(folder, leftover) => conclude(recover(Store.open(options.locate(folder)), leftover))
+    :recover(folder, recovery) =>
+      conclude(recover(Store.open(options.locate(folder)), recovery), recovery.only)
     :status(folder) => status(Store.open(options.locate(folder)))
   }
 }

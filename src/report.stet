@@ -104,7 +104,7 @@ pub fn outcomes(results: [Outcome]) {
 fn summary(damage: Damage, local_zone: zone.Zone) -> Text {
   claim result.contains(tally(damage.files))
 
-  folder = names.common_folder(damage.files.map(file => copy file.name.path))
+  folder = names.common_folder(survey.paths_of(damage.files))
   place = if folder.is_empty() { "" } else { " from {shown(folder)}" }
   started = local_zone.format(time_pattern, damage.incident.started)
   dropped = damage.incident.dropped

@@ -18,12 +18,13 @@ pub type Outcome =
   | private_folder(path: Text)  // It keeps another user from a file that's been restored.
 
 // Restores as many of the files and folders as it can. The spares stay, and protect the files
-// again.
+// again. No second name takes one of the `last_paths`, whose own files may come back later.
 pub fn bring_back(
   store: Store,
   ledger: Ledger,
   absentees: [Absentee],
   folders: [Text],
+  last_paths: Set<Text>,
 ) -> List<Outcome> {
   // Nothing is ever written to, renamed or removed.
   claim never uses files except [
@@ -38,7 +39,6 @@ pub fn bring_back(
 
   var restorer = Restorer { store, ledger }
   for folder in folders { restorer.restore_folder(folder) }
-  last_paths = Set.of(absentees.map(file => copy file.name.path))
   for at, file in absentees {
     invariant every done in absentees[..at] { is_accounted_for(done, restorer.outcomes) }
 

@@ -91,16 +91,19 @@ fn standing(damages: [Damage]) -> List<Damage> {
     }
   }
 
-  damages.filter(damage => not damage.files.is_empty()).map(damage => damage.in_restoring_order())
+  damages.filter(damage => not damage.files.is_empty()).map(damage => {
+    Damage { incident: damage.incident, files: in_restoring_order(damage.files) }
+  })
 }
 
 // Of two files that had one name, the later comes first, so that it gets that name back.
-fn Damage.in_restoring_order(self) -> Damage {
-  claim every file in @files { result.files.has(file) }
+pub fn in_restoring_order(files: [Absentee]) -> List<Absentee> {
+  claim every file in files { result.has(file) }
 
-  files = @files.sorted_by(file => (file.name.path[..], Moment.epoch() - file.name.at))
-  Damage { incident: @incident, files }
+  files.sorted_by(file => (file.name.path[..], Moment.epoch() - file.name.at))
 }
+
+pub fn paths_of(files: [Absentee]) -> List<Text> { files.map(file => copy file.name.path) }
 
 // Returns the files that the patterns choose by their listed paths.
 pub fn chosen(files: [Absentee], only: [Pattern]) -> List<Absentee> {
