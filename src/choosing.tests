@@ -1,5 +1,6 @@
 // Commands that choose files by patterns.
 import file_details
+import io
 import system
 import server/scenarios { CommandResult, main_host, run_command, wait }
 import ./scenes { printed, scan_photos, stop, while_watching, with_photos, with_two_incidents }
@@ -203,4 +204,54 @@ test "recover takes a number or patterns, and not both" with scenarios {
       expect (outcome.exit_code, outcome.stdout) == (2, "")
     }
   )
+}
+
+// Incident 1 is the deletion of "vases" and "pots", each of which has an empty folder.
+fn with_two_trees_deleted(is_watched: Bool, scene: fn()) {
+  with_photos(() => {
+    staff.create("pots/lid.tif", "lid")
+    for folder in ["pots", "vases"] { staff.make_folders_for("{folder}/empty/") }
+    staff.give("pots/empty", mode: 0o770, user: 1001, group: 50)
+    process = scenes.start_watcher()
+    for folder in ["pots", "vases"] { staff.remove(folder) }
+    wait(5s)
+    if not is_watched { stop(process) }
+    scene()
+  })
+}
+
+test "empty folders can be restored later, even once their trees have no files left to restore"
+    with scenarios {
+  (is_watched, is_scanned) = each((true, false), (false, true), (false, false))
+  pattern = each("lid.tif", "*.tif")
+  pause = each(0s, 2h)
+  with_two_trees_deleted(is_watched, () => {
+    _ = printed("restore photos 1 --only {pattern}")
+    expect staff.name_count("pots/empty") is none
+    expect (printed("list photos") == ["no incidents"]) == (pattern == "*.tif")
+    staff.move("pots/lid.tif", each("pots/lid.tif", "lid.tif", "pots/other.tif"))
+    wait(pause)
+    staff.create("urn.tif", "urn")  // This has the ledger tidied.
+    if is_scanned { scan_photos() } else { wait(min(pause, 5s)) }
+
+    expect printed("restore photos 1").size == if pattern == "*.tif" { 0 } else { 2 }
+    expect staff.mode_of("pots/empty") == 0o770 and staff.mode_of("vases/empty") is not none
+    expect run_command("restore photos 1").exit_code == 1
+  })
+}
+
+test "a folder that has come back under another name isn't made again" with scenarios {
+  is_watched = each(true, false)
+  with_photos(() => {
+    staff.make_folders_for("vases/empty/")
+    process = scenes.start_watcher()
+    staff.move_to_trash("vases")
+    staff.remove("mask.tif")
+    wait(5s)
+    if not is_watched { stop(process) }
+    staff.in_photos(photos => io.Folder.open_to_edit("trash").rename("item", "pots", into: photos))
+    wait(5s)
+    expect printed("restore photos 1") == ["restored mask.tif"]
+    expect staff.name_count("vases") is none
+  })
 }

@@ -128,6 +128,11 @@ fn Keeper.look(edit self, paths: Set<Text>, since: Moment) {
     Log.line("made {made} missing {if made == 1 { "spare" } else { "spares" }} again")
   }
 
+  if not @ledger.incidents.is_empty() {
+    ids = found.filter_map(((_, finding)) => if finding is :file(id, _) { id } else { none })
+    @ledger.note_returns(ids, path => tree.has_folder(@store.top, path))
+  }
+
   @ledger.update(scopes, found, Period { since, until: Clock.now() })
   @has_unsaved_changes = true
 }

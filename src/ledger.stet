@@ -454,6 +454,23 @@ fn Ledger.join_incident(edit self, at: Moment, gap: Duration) -> Int {
   @last_incident
 }
 
+// Notes that these files are in the folder, before an update takes any of them out of its incident.
+// `is_folder` says whether a folder has a path now.
+pub fn Ledger.note_returns(edit self, ids: [FileId], is_folder: fn(Str) -> Bool) {
+  var returns = Map<Int, List<LostName>>()
+  for id in ids {
+    some(:lost(name, incident)) = @records.get(id)?.state else continue
+    returns.get_or_insert(incident, []).push(name)
+  }
+
+  for incident, files in returns { @lost_folders.note_return(incident, files, is_folder) }
+}
+
+// Returns the folders that belong to an incident that still has these files.
+pub fn Ledger.folders_of(self, incident: Incident, files: [LostName]) -> List<Text> {
+  @lost_folders.lost_with(incident.number, files, incident.started, incident.ended)
+}
+
 // Notes that these files are no longer held. None of them may have a name.
 pub fn Ledger.forget(edit self, ids: [FileId]) {
   claim if names_add_up(old @entries, old @records)
@@ -473,8 +490,8 @@ pub fn Ledger.forget(edit self, ids: [FileId]) {
   for edit incident in @incidents { incident.dropped += dropped.get(incident.number) else 0 }
 }
 
-// Forgets the incidents and folders whose files have all been restored or dropped, and the evidence
-// that no verdict will need.
+// Forgets the incidents and folders that have nothing left to restore, and the evidence that no
+// verdict will need.
 pub fn Ledger.tidy(edit self, now: Moment) {
   // It keeps every file, a deleted one's incident, and a missing one's heir and trail.
   claim identical(@records, old @records)
@@ -507,8 +524,15 @@ pub fn Ledger.tidy(edit self, now: Moment) {
     }
   }
 
+  for incident in @incidents {
+    if standing.has(incident.number) { continue }
+    if @folders_of(incident, []).any(path => not @entries.has(path)) {
+      standing.add(incident.number)
+    }
+  }
+
   @incidents.retain(incident => standing.has(incident.number))
-  @lost_folders.keep_for(lost_names, now)
+  @lost_folders.keep_for(lost_names, standing, now)
   @trail.forget_before(first_look)
   @heirs.tidy(now, (id, path) => (try @records.get(id)).unjudged_loss(path))
 }

@@ -13,6 +13,7 @@ import ./report
 import ./restore { Outcome }
 import ./store { Location, Store }
 import ./survey { Absentee, Damage, Match }
+import ./tree
 import ./watcher
 
 // These are the program's only ways to change the disk. Each of the first eight has its own claims.
@@ -140,8 +141,11 @@ fn read_incidents(store: Store) -> List<Damage> {
 }
 
 fn find_incident(damages: [Damage], number: Int) -> Damage {
-  damages.first_where(damage => damage.incident.number == number)
-    else fail error.other("there's nothing to restore from incident {number}")
+  damages.first_where(damage => damage.incident.number == number) else fail nothing_in(number)
+}
+
+fn nothing_in(number: Int) -> error.Error {
+  error.other("there's nothing to restore from incident {number}")
 }
 
 // It's asked before the ledger is read, or the watcher might catch up between the two.
@@ -203,17 +207,18 @@ data Attempt { files: List<Absentee>, outcomes: List<Outcome> }
 
 fn restore_incident(store: Store, number: Int, only: [Pattern]) -> Attempt {
   _lock = store.lock_spares()
-  ledger = Ledger.load(store)
-  damage = find_incident(survey.incidents(store, ledger), number) catch e {
+  var ledger = Ledger.load(store)
+  damages = survey.incidents(store, ledger)
+  files = damages.first_where(damage => damage.incident.number == number)?.files else []
+  folders = survey.folders(store, edit ledger, number, files)
+  if files.is_empty() and folders.all(path => tree.has_folder(store.top, path)) {
     // An earlier run may have put every file back, and been stopped before it could sync them.
     store.top.sync_tree()
-    fail e
+    fail nothing_in(number)
   }
 
-  lost = damage.files.map(file => copy file.name)
-  folders = ledger.lost_folders.lost_with(lost, damage.incident.started, damage.incident.ended)
   chosen_folders = folders.filter(path => patterns.choose(only, path))
-  put_back(store, ledger, survey.chosen(damage.files, only), chosen_folders, among: damage.files)
+  put_back(store, ledger, survey.chosen(files, only), chosen_folders, among: files)
 }
 
 // It finishes in spite of Ctrl-C, since a second run wouldn't give a half-made folder its owner.

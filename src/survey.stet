@@ -105,6 +105,19 @@ pub fn in_restoring_order(files: [Absentee]) -> List<Absentee> {
 
 pub fn paths_of(files: [Absentee]) -> List<Text> { files.map(file => copy file.name.path) }
 
+// Returns the folders that a whole restore of an incident makes, given the files that it has now.
+// The ledger is told of those that have come back since it was saved.
+pub fn folders(store: Store, edit ledger: Ledger, number: Int, files: [Absentee]) -> List<Text> {
+  incident = ledger.incidents.first_where(known => known.number == number) else return []
+  absent = Set.of(files.map(file => file.id))
+  returned = ledger.records.filter_map((id, record) => {
+    if record.state is :lost(_, own) and own == number and not absent.has(id) { id } else { none }
+  })
+
+  ledger.note_returns(returned, path => tree.has_folder(store.top, path))
+  ledger.folders_of(incident, files.map(file => copy file.name))
+}
+
 // Returns the files that the patterns choose by their listed paths.
 pub fn chosen(files: [Absentee], only: [Pattern]) -> List<Absentee> {
   files.filter(file => patterns.choose(only, file.name.path))

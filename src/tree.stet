@@ -36,6 +36,12 @@ pub fn identify_folder(top: io.Folder, path: Str) -> FolderIdentity {
   }
 }
 
+// Returns false if there's any doubt.
+pub fn has_folder(top: io.Folder, path: Str) -> Bool {
+  details = file_details.metadata_in(top, path) catch _ { none }
+  details?.kind == :folder
+}
+
 pub type Sighting =
   | file(Metadata)  // a regular file or a symbolic link
   | folder(Metadata)
