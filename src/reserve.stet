@@ -1,23 +1,23 @@
-// Room for the ledger, which is set aside in the store before the disk fills. It's never given back
-// to be used, since another program would take it. The ledger is written into one of its files,
-// which then trades names with the old ledger.
+// Room for a saved file, which is set aside in the store before the disk fills. It's never given
+// back to be used, since another program would take it. The new version is written into one of its
+// files, which then trades names with the old version.
 import file_details
 import io
 
-// The first ledger to be traded is too small to hold the next, so it takes two.
-const file_names: [Str] = ["reserve.1", "reserve.2"]
+// The first version to be traded may be too small to hold the next, so each takes two files. Their
+// sizes are rounded up to the step, so that they seldom have to grow.
+pub table Saved | file_name: Str | first: Str  | second: Str | step: Int {
+  ledger        | "ledger"       | "reserve.1" | "reserve.2" | 64 << 10
+}
 
-// Sizes are rounded up to this, so that the files seldom have to grow.
-const step = 64 << 10
-
-// Makes each file large enough for a ledger of this size. It takes only space that's free.
-pub fn keep(home: io.Folder, ledger_bytes: Size) {
+// Makes each file large enough for contents of this size. It takes only space that's free.
+pub fn keep(home: io.Folder, saved: Saved, contents_bytes: Size) {
   claim never uses files except [files.read, open, Disk.reserve, io.File.sync, io.Folder.remove]
-  claim before open(folder, name) { is_own(home, folder, name) }
-  claim before io.Folder.remove(folder, name) { is_own(home, folder, name) }
+  claim before open(folder, name) { is_own(home, saved, folder, name) }
+  claim before io.Folder.remove(folder, name) { is_own(home, saved, folder, name) }
 
-  bytes = (header_bytes + ledger_bytes).round_up(step)
-  for name in file_names {
+  bytes = (header_bytes + contents_bytes).round_up(saved.step)
+  for name in [saved.first, saved.second] {
     lacking = bytes - room_in(home, name)
     if lacking <= 0 { continue }
 
@@ -32,8 +32,8 @@ pub fn keep(home: io.Folder, ledger_bytes: Size) {
   }
 }
 
-// Saves a ledger without taking any space. After a failure, the reserve has to be released.
-pub fn save(home: io.Folder, ledger: [u8]) {
+// Saves a file without taking any space. After a failure, the reserve has to be released.
+pub fn save(home: io.Folder, saved: Saved, contents: [u8]) {
   claim never uses files except [
     files.read,
     open,
@@ -42,40 +42,40 @@ pub fn save(home: io.Folder, ledger: [u8]) {
     io.Folder.swap,
     io.Folder.rename,
   ]
-  claim before open(folder, name) { is_own(home, folder, name) }
+  claim before open(folder, name) { is_own(home, saved, folder, name) }
 
-  // The ledger's name only goes to a file of the reserve that has been written and then synced.
+  // The saved file's name only goes to a file of the reserve that has been written and then synced.
   claim before io.Folder.swap(folder, from, to) {
-    is_own(home, folder, from) and to == "ledger" and io.File.sync returned _
+    is_own(home, saved, folder, from) and to == saved.file_name and io.File.sync returned _
   }
 
   claim before io.Folder.rename(folder, from, to) {
-    is_own(home, folder, from) and to == "ledger" and io.File.sync returned _
+    is_own(home, saved, folder, from) and to == saved.file_name and io.File.sync returned _
   }
 
   claim before io.File.write_at { io.File.sync never called }
 
-  (first, second) = (file_names[0], file_names[1])
+  (first, second) = (saved.first, saved.second)
   name = if room_in(home, first) >= room_in(home, second) { first } else { second }
   file = open(home, name)
-  file.write_at(0, concat([marker, u64(ledger.size).be_bytes(), ledger]))
+  file.write_at(0, concat([marker, u64(contents.size).be_bytes(), contents]))
   file.sync()
-  if not home.swap(name, "ledger") { home.rename(name, "ledger") }
+  if not home.swap(name, saved.file_name) { home.rename(name, saved.file_name) }
 }
 
-pub fn release(home: io.Folder) {
+pub fn release(home: io.Folder, saved: Saved) {
   claim never uses files except [io.Folder.remove]
-  claim before io.Folder.remove(folder, name) { is_own(home, folder, name) }
+  claim before io.Folder.remove(folder, name) { is_own(home, saved, folder, name) }
 
-  for name in file_names { home.remove(name, durable: false) }
+  for name in [saved.first, saved.second] { home.remove(name, durable: false) }
 }
 
-// A ledger that doesn't fill its file begins with this, and then its size.
+// Contents that don't fill their file begin with this, and then their size.
 const marker = "reserved"
 const header_bytes = 16
 
-// Returns the ledger that's in a file, however it was saved, or none if the file is too short.
-pub fn ledger_in(file: [u8]) -> [u8]? {
+// Returns what was saved in a file, in either way, or none if the file is too short.
+pub fn contents_of(file: [u8]) -> [u8]? {
   rest = file.strip_prefix(marker) else return file
   size = try Size.of(try rest.be64(0))
   file.slice(header_bytes, header_bytes + size)
@@ -97,7 +97,7 @@ fn open(home: io.Folder, name: Str) -> io.File {
   claim before io.Folder.remove(folder, path) { identical(folder, home) and path == name }
   claim before io.Folder.open_to_write(folder, path) { identical(folder, home) and path == name }
 
-  // Until the last trade is synced, a power cut could make this file the ledger again.
+  // Until the last trade is synced, a power cut could make this file the saved one again.
   claim before io.Folder.open_to_write { io.Folder.sync returned _ }
 
   if room_in(home, name) == 0 { home.remove(name, durable: false) }
@@ -105,6 +105,6 @@ fn open(home: io.Folder, name: Str) -> io.File {
   home.open_to_write(name)
 }
 
-spec fn is_own(home: io.Folder, folder: io.Folder, name: Str) -> Bool {
-  identical(folder, home) and (name == "reserve.1" or name == "reserve.2")
+spec fn is_own(home: io.Folder, saved: Saved, folder: io.Folder, name: Str) -> Bool {
+  identical(folder, home) and (name == saved.first or name == saved.second)
 }

@@ -215,7 +215,7 @@ pub fn Store.read_ledger(self) -> List<u8>? {
 
 // A ledger begins with a checksum of the rest.
 fn checked_contents(file: [u8]) -> [u8]? {
-  saved = try reserve.ledger_in(file)
+  saved = try reserve.contents_of(file)
   checksum = try saved.be32(0)
   if checksum == crc.crc32(0, saved[4..]) { saved[4..] } else { none }
 }
@@ -229,17 +229,17 @@ pub fn Store.save_ledger(self, contents: [u8]) {
     identical(folder, @home) and name == "ledger" and durable
   }
 
-  claim before reserve.save(folder, _) { identical(folder, @home) }
-  claim before reserve.release(folder) { identical(folder, @home) }
+  claim before reserve.save(folder, saved, _) { identical(folder, @home) and saved is :ledger }
+  claim before reserve.release(folder, saved) { identical(folder, @home) and saved is :ledger }
   claim before io.Folder.save { @has_synced_spares() }
   claim before reserve.save { @has_synced_spares() }
 
   @home.sync("spares")  // This opens it afresh. A handle that has failed one sync fails them all.
   ledger = concat([crc.crc32(0, contents).be_bytes(), contents])
   @home.save("ledger", ledger) catch io.Error { reason: :full, .. } {
-    reserve.save(@home, ledger) catch _ {
+    reserve.save(@home, :ledger, ledger) catch _ {
       // It may be too small, or the file system may not write in place. Its space may still do.
-      reserve.release(@home)
+      reserve.release(@home, :ledger)
       @home.save("ledger", ledger)
     }
   }
@@ -252,9 +252,9 @@ spec fn Store.has_synced_spares(self) -> Bool {
 // Sets room aside, so that a ledger of this size can still be saved once the disk is full.
 pub fn Store.keep_reserve(self, contents_bytes: Size) {
   claim never uses files except [reserve.keep]
-  claim before reserve.keep(folder, _) { identical(folder, @home) }
+  claim before reserve.keep(folder, _, _) { identical(folder, @home) }
 
-  reserve.keep(@home, 4 + contents_bytes)
+  reserve.keep(@home, :ledger, 4 + contents_bytes)
 }
 
 // Only the holder of this lock adds spares or saves the ledger. It waits a moment, in case
