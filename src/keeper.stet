@@ -3,6 +3,7 @@ import file_details
 import io
 import system
 import ./budget
+import ./dismissals
 import ./holder { Holder }
 import ./ledger { Finding, Ledger, Subject, Timing, names_add_up }
 import ./lost_folders { Access }
@@ -39,11 +40,11 @@ pub fn Keeper.start(
   keep_free: Size,
 ) -> Keeper {
   lock = store.lock_for_watching() catch e {
-    _ = Ledger.load(store)  // This fails first if the other watcher is another folder's.
+    _ = Ledger.load_as_saved(store)  // This fails first if the other watcher is another folder's.
     fail e
   }
 
-  var ledger = Ledger.load(store)
+  var ledger = Ledger.load_as_saved(store)
   keep_private(store)
   if new_budget is some(bytes) { ledger.budget = bytes }
   holder = Holder.load(store, ledger.last_id)
@@ -215,7 +216,7 @@ fn Keeper.take_stock(edit self, patience: Duration, wait: Duration) -> Bool {
     fail e
   }
 
-  has_room = @make_room(wait) catch e {
+  has_room = @apply_budget(wait) catch e {
     @record(is_complete: true)
     fail e
   }
@@ -280,7 +281,23 @@ fn Keeper.keep_reserve(edit self) {
 }
 
 // Returns false, and drops nothing, if another run is using the spares.
-fn Keeper.make_room(edit self, wait: Duration) -> Bool {
+fn Keeper.apply_budget(edit self, wait: Duration) -> Bool {
+  _lock = @store.lock_spares(wait) catch io.Error { reason: :busy, .. } { return false }
+  @take_dismissals()
+  @make_room()
+  true
+}
+
+// The spares have to be locked, or it might find a dismissal that's about to fail and be undone.
+fn Keeper.take_dismissals(edit self) {
+  recorded = dismissals.load(@store)
+  if not recorded.any(dismissal => @ledger.lacks(dismissal)) { return }
+  @store.sync_dismissals()
+  @ledger.dismiss(recorded)
+  @has_unsaved_changes = true
+}
+
+fn Keeper.make_room(edit self) {
   // It never drops a file that has a name or awaits its verdict.
   claim before Store.remove_spare(_, id) { survey.kind_of(old @ledger, id) is not none }
 
@@ -307,13 +324,12 @@ fn Keeper.make_room(edit self, wait: Duration) -> Bool {
   }
 
   // It removes all that's chosen.
-  claim if succeeds and result {
+  claim if succeeds {
     any budget.choose_drops(_, _, _) returned drops {
       every file in drops { is_dropped(file.id) }
     }
   }
 
-  _lock = @store.lock_spares(wait) catch io.Error { reason: :busy, .. } { return false }
   usage = survey.usage(@store, @ledger)
   shortfall = max(@keep_free - @store.free_bytes(), 0)
   drops = budget.choose_drops(usage.held, @ledger.budget, shortfall)
@@ -336,7 +352,6 @@ fn Keeper.make_room(edit self, wait: Duration) -> Bool {
   unheld = usage.vanished + drops.map(file => file.id)
   @ledger.forget(unheld)
   if not unheld.is_empty() { @has_unsaved_changes = true }
-  true
 }
 
 spec fn is_dropped(id: FileId) -> Bool {

@@ -8,10 +8,11 @@ import error
 import io
 import sorted { SortedMap }
 import ./blind_spots { BlindSpots }
+import ./dismissals { Dismissal }
 import ./heirs { Heir, Heirs }
 import ./lost_folders { Access, LostFolders }
 import ./names
-import ./store { DamagedLedger, FileId, Store }
+import ./store { Damaged, FileId, Store }
 import ./trail { Event, Route, Trail }
 import ./verdict { Evidence, LostName, Period, Replacement, Succession, Traits, Verdict, is_within }
 import ./watched { WatchedFolder }
@@ -50,7 +51,8 @@ pub data Incident {
   number: Int,
   started: Moment,
   ended: Moment,
-  dropped: Int = 0,  // how many of its files are no longer held
+  dropped: Int = 0,             // how many of its files are no longer held
+  was_dismissed: Bool = false,  // Its last files were, so it has no folders to restore.
 }
 
 // A newly written file that has just taken a name. It has no id if it couldn't be held.
@@ -87,8 +89,17 @@ pub fn Ledger.new() -> Ledger {
   Ledger {}
 }
 
-// Fails if the store is another folder's.
+// Returns the ledger with every dismissal applied. Those are read first, since one stays in their
+// file only until the ledger has it.
 pub fn Ledger.load(store: Store) -> Ledger {
+  recorded = dismissals.load(store)
+  var ledger = Ledger.load_as_saved(store)
+  ledger.dismiss(recorded)
+  ledger
+}
+
+// Fails if the store is another folder's.
+pub fn Ledger.load_as_saved(store: Store) -> Ledger {
   var ledger = read_saved(store)
   folder = store.watched_folder()
   if ledger.folder is some(own) and not own.matches(folder) {
@@ -102,7 +113,7 @@ pub fn Ledger.load(store: Store) -> Ledger {
 
 fn read_saved(store: Store) -> Ledger {
   contents = store.read_ledger() else return Ledger.new()
-  bytes.try_decode<Ledger>(contents) else fail DamagedLedger {}
+  bytes.try_decode<Ledger>(contents) else fail Damaged { file: :ledger }
 }
 
 pub fn Ledger.encode(self) -> List<u8> { bytes.encode(self) }
@@ -468,7 +479,31 @@ pub fn Ledger.note_returns(edit self, ids: [FileId], is_folder: fn(Str) -> Bool)
 
 // Returns the folders that belong to an incident that still has these files.
 pub fn Ledger.folders_of(self, incident: Incident, files: [LostName]) -> List<Text> {
+  if incident.was_dismissed and files.is_empty() { return [] }
   @lost_folders.lost_with(incident.number, files, incident.started, incident.ended)
+}
+
+// Whether a dismissal has yet to take effect here.
+pub fn Ledger.lacks(self, dismissal: Dismissal) -> Bool {
+  match dismissal {
+    :file(id, went) => @records.get(id)?.state is some(:lost(name, _)) and name.at == went
+    :incident(number) => @incidents.any(known => known.number == number and not known.was_dismissed)
+  }
+}
+
+// Makes leftovers of the deletions that are named. Doing it again changes nothing.
+pub fn Ledger.dismiss(edit self, recorded: [Dismissal]) {
+  for dismissal in recorded {
+    match dismissal {
+      :file(id, went) => {
+        edit record = @records.get(id) else continue
+        if record.state is :lost(name, _) and name.at == went { record.state = :leftover(name) }
+      }
+      :incident(number) => for edit incident in @incidents {
+        if incident.number == number { incident.was_dismissed = true }
+      }
+    }
+  }
 }
 
 // Notes that these files are no longer held. None of them may have a name.

@@ -5,6 +5,7 @@ import io
 import settings
 import sockets
 import unix { SignalKind }
+import ./dismissals { Dismissal }
 import ./holder { Holder }
 import ./keeper { Keeper }
 import ./ledger { Ledger, Timing }
@@ -16,13 +17,15 @@ import ./survey { Absentee, Damage, Match }
 import ./tree
 import ./watcher
 
-// These are the program's only ways to change the disk. Each of the first eight has its own claims.
+// These are the program's only ways to change the disk. Each of the first ten has its own claims.
 claim never uses files except [
   Store.create,
   Store.keep_private,
   Store.add_spare,
   Store.remove_spare,
   Store.save_ledger,
+  Store.save_dismissals,
+  Store.sync_dismissals,
   Store.keep_reserve,
   Store.set_behind,
   restore.bring_back,
@@ -61,6 +64,7 @@ type Command =
   | find(folder: cli.File, patterns: Patterns)  // look for deleted files and leftovers by name
   | show(folder: cli.File, incident: Int, Choice)  // list an incident's files
   | restore(folder: cli.File, incident: Int, Choice)  // bring an incident's files back
+  | dismiss(folder: cli.File, incident: Int, Choice)  // make leftovers of an incident's files
   | leftovers(folder: cli.File)  // list the earlier versions that saves have left
   | recover(folder: cli.File, Recovery)  // bring leftovers back
   | status(folder: cli.File)  // say what's protected, and what isn't
@@ -238,6 +242,32 @@ fn put_back(
   Attempt { files, outcomes }
 }
 
+// The lock may be a long restore's, or a suspended watcher's.
+const longest_wait_to_dismiss = 10s
+
+// Returns the files that it has dismissed.
+fn record_dismissals(store: Store, number: Int, only: [Pattern]) -> List<Absentee> {
+  _lock = store.lock_spares(longest_wait_to_dismiss) catch io.Error { reason: :busy, .. } {
+    fail error.other("another run is using the store, so nothing was dismissed")
+  }
+
+  var ledger = Ledger.load_as_saved(store)
+  earlier = dismissals.load(store).filter(dismissal => ledger.lacks(dismissal))
+  ledger.dismiss(earlier)
+  damage = find_incident(survey.incidents(store, ledger), number)
+  chosen = survey.chosen(damage.files, only)
+  var latest = chosen.map(file => Dismissal.file(file.id, file.name.at))
+  if chosen.size == damage.files.size { latest.push(:incident(number)) }
+  if not latest.is_empty() { dismissals.save(store, earlier, latest) }
+  chosen
+}
+
+fn dismiss(store: Store, number: Int, only: [Pattern]) -> u8 {
+  chosen = record_dismissals(store, number, only)
+  report.dismissed(chosen)
+  if warn_of_unused(only, chosen) { 1 } else { 0 }
+}
+
 fn list_leftovers(store: Store) -> u8 {
   report.leftovers(survey.leftovers(store, Ledger.load(store)))
   0
@@ -286,8 +316,9 @@ fn status(store: Store) -> u8 {
 }
 
 fn run(options: Options) -> u8 {
-  // Only a restore changes the watched folder, and only watching changes the store.
+  // Only a restore changes the watched folder, and only watching and dismissing change the store.
   claim before restore.bring_back { options.command is :restore(_, _, _) | :recover(_, _) }
+  claim before Store.save_dismissals { options.command is :dismiss(_, _, _) }
   claim if options.command is not :watch(_, _) | :scan(_, _) {
     Store.create never called
       and Store.keep_private never called
@@ -313,6 +344,8 @@ fn run(options: Options) -> u8 {
       show(Store.open(options.locate(folder)), incident, choice.only)
     :restore(folder, incident, Choice { only }) =>
       conclude(restore_incident(Store.open(options.locate(folder)), incident, only), only)
+    :dismiss(folder, incident, Choice { only }) =>
+      dismiss(Store.open(options.locate(folder)), incident, only)
     :leftovers(folder) => list_leftovers(Store.open(options.locate(folder)))
     :recover(folder, recovery) =>
       conclude(recover(Store.open(options.locate(folder)), recovery), recovery.only)

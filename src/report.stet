@@ -83,6 +83,10 @@ pub fn matches(found: [Match]) {
   }
 }
 
+pub fn dismissed(chosen: [Absentee]) {
+  for file in chosen { Console.print("dismissed {shown(file.name.path)}") }
+}
+
 pub fn outcomes(results: [Outcome]) {
   for outcome in results {
     match outcome {

@@ -8,6 +8,7 @@ import io
 // sizes are rounded up to the step, so that they seldom have to grow.
 pub table Saved | file_name: Str | first: Str  | second: Str | step: Int {
   ledger        | "ledger"       | "reserve.1" | "reserve.2" | 64 << 10
+  dismissals    | "dismissed"    | "reserve.3" | "reserve.4" | 4 << 10
 }
 
 // Makes each file large enough for contents of this size. It takes only space that's free.
@@ -25,14 +26,18 @@ pub fn keep(home: io.Folder, saved: Saved, contents_bytes: Size) {
     if Disk.free_space(home.handle) is :ok(free) and free < lacking { fail home.error(name, :full) }
     file = open(home, name)
     if Disk.reserve(file.handle, 0, bytes) is :failed(reason) { fail file.error(reason) }
-    file.sync() catch e {
-      home.remove(name, durable: false)  // Its blocks can't be trusted now.
-      fail e
-    }
+    sync_or_remove(home, name, file)
   }
 }
 
-// Saves a file without taking any space. After a failure, the reserve has to be released.
+fn sync_or_remove(home: io.Folder, name: Str, file: io.File) {
+  file.sync() catch e {
+    home.remove(name, durable: false)  // Its blocks can't be trusted now.
+    fail e
+  }
+}
+
+// Saves a file, without taking any space if the reserve is large enough.
 pub fn save(home: io.Folder, saved: Saved, contents: [u8]) {
   claim never uses files except [
     files.read,
@@ -41,7 +46,9 @@ pub fn save(home: io.Folder, saved: Saved, contents: [u8]) {
     io.File.sync,
     io.Folder.swap,
     io.Folder.rename,
+    io.Folder.remove,
   ]
+  claim before io.Folder.remove(folder, name) { is_own(home, saved, folder, name) }
   claim before open(folder, name) { is_own(home, saved, folder, name) }
 
   // The saved file's name only goes to a file of the reserve that has been written and then synced.
@@ -59,8 +66,9 @@ pub fn save(home: io.Folder, saved: Saved, contents: [u8]) {
   name = if room_in(home, first) >= room_in(home, second) { first } else { second }
   file = open(home, name)
   file.write_at(0, concat([marker, u64(contents.size).be_bytes(), contents]))
-  file.sync()
-  if not home.swap(name, saved.file_name) { home.rename(name, saved.file_name) }
+  sync_or_remove(home, name, file)
+  is_traded = home.swap(name, saved.file_name) catch io.Error { reason: :missing, .. } { false }
+  if not is_traded { home.rename(name, saved.file_name) }
 }
 
 pub fn release(home: io.Folder, saved: Saved) {
@@ -72,7 +80,7 @@ pub fn release(home: io.Folder, saved: Saved) {
 
 // Contents that don't fill their file begin with this, and then their size.
 const marker = "reserved"
-const header_bytes = 16
+pub const header_bytes = 16
 
 // Returns what was saved in a file, in either way, or none if the file is too short.
 pub fn contents_of(file: [u8]) -> [u8]? {

@@ -6,7 +6,7 @@ import file_details
 import io
 import system
 import unix { Metadata }
-import ./reserve
+import ./reserve { Saved }
 import ./tree { Inode }
 import ./watched { WatchedFolder }
 
@@ -194,31 +194,42 @@ pub fn Store.remove_spare(self, id: FileId) {
   @spares.remove(spare_name(id), durable: false)
 }
 
-pub data DamagedLedger {}
+pub data Damaged { file: Saved }
 
-pub DamagedLedger is Shown {
+pub Damaged is Shown {
   fn text(self) -> LogLine {
-    "the store's ledger is damaged. Move it away and scan, to get deleted files without their names"
+    match @file {
+      :ledger => "the store's ledger is damaged. Move it away and scan, to get deleted files without their names"
+      :dismissals =>
+        "the store's file `dismissed` is damaged. Move it away, and dismiss again if need be"
+    }
   }
 }
 
 // The file may join the reserve while it's being read, so it's damaged only if it stays the same.
-pub fn Store.read_ledger(self) -> List<u8>? {
+fn Store.read_saved<T: Owned>(self, saved: Saved, parse: fn([u8]) -> T?) -> T? {
   var rejected: List<u8>? = none
   loop {
-    file = @home.read("ledger") catch io.Error { reason: :missing, .. } { return none }
-    if checked_contents(file) is some(contents) { return copy contents }
-    if rejected == file { fail DamagedLedger {} }
+    file = @home.read(saved.file_name) catch io.Error { reason: :missing, .. } { return none }
+    if reserve.contents_of(file) is some(contents) and parse(contents) is some(parsed) {
+      return parsed
+    }
+
+    if rejected == file { fail Damaged { file: saved } }
     rejected = file
   }
 }
 
-// A ledger begins with a checksum of the rest.
-fn checked_contents(file: [u8]) -> [u8]? {
-  saved = try reserve.contents_of(file)
-  checksum = try saved.be32(0)
-  if checksum == crc.crc32(0, saved[4..]) { saved[4..] } else { none }
+fn with_checksum(contents: [u8]) -> List<u8> {
+  concat([crc.crc32(0, contents).be_bytes(), contents])
 }
+
+fn without_checksum(saved: [u8]) -> List<u8>? {
+  checksum = try saved.be32(0)
+  if checksum == crc.crc32(0, saved[4..]) { copy saved[4..] } else { none }
+}
+
+pub fn Store.read_ledger(self) -> List<u8>? { @read_saved(:ledger, without_checksum) }
 
 pub fn Store.ledger_saved_at(self) -> Moment? { (try @home.stat("ledger")).modified.moment() }
 
@@ -235,7 +246,7 @@ pub fn Store.save_ledger(self, contents: [u8]) {
   claim before reserve.save { @has_synced_spares() }
 
   @home.sync("spares")  // This opens it afresh. A handle that has failed one sync fails them all.
-  ledger = concat([crc.crc32(0, contents).be_bytes(), contents])
+  ledger = with_checksum(contents)
   @home.save("ledger", ledger) catch io.Error { reason: :full, .. } {
     reserve.save(@home, :ledger, ledger) catch _ {
       // It may be too small, or the file system may not write in place. Its space may still do.
@@ -247,6 +258,45 @@ pub fn Store.save_ledger(self, contents: [u8]) {
 
 spec fn Store.has_synced_spares(self) -> Bool {
   any io.Folder.sync(folder, name) returned _ { identical(folder, @home) and name == "spares" }
+}
+
+// The dismissals begin with one of these.
+const unconfirmed: [u8] = "?"
+const confirmed: [u8] = "!"
+
+// Returns their contents, and whether those were confirmed.
+pub fn Store.read_dismissals(self) -> (List<u8>, Bool)? {
+  @read_saved(:dismissals, saved => {
+    (try without_checksum(try saved.slice(1, saved.size)), saved.starts_with(confirmed))
+  })
+}
+
+// Saves them unconfirmed, and then confirms them in place. A rename can fail to be synced after it
+// has replaced the old file, but a byte can be put back, so after a failure they're unconfirmed.
+pub fn Store.save_dismissals(self, contents: [u8]) {
+  reserve.save(@home, :dismissals, concat([unconfirmed, with_checksum(contents)]))
+  file = @mark_dismissals(confirmed)
+  file.sync() catch e {
+    undone = @mark_dismissals(unconfirmed) catch _ {
+      fail error.other("the files may have been dismissed, but that couldn't be saved: {e}")
+    }
+
+    undone.sync() catch _ {}  // The first failure is reported, and says as much.
+    fail e
+  }
+}
+
+fn Store.mark_dismissals(self, mark: [u8]) -> io.File {
+  file = @home.open_to_write(Saved.dismissals.file_name, create: false)
+  file.write_at(reserve.header_bytes, mark)
+  file
+}
+
+// A command may have been killed before it could sync its confirmation.
+pub fn Store.sync_dismissals(self) {
+  claim never uses files except [io.Folder.sync]
+
+  @home.sync(Saved.dismissals.file_name)
 }
 
 // Sets room aside, so that a ledger of this size can still be saved once the disk is full.
@@ -265,7 +315,7 @@ pub fn Store.lock_for_watching(self) -> io.Lock {
   }
 }
 
-// Keeps other runs from restoring or dropping files, so that what a survey finds stays true.
+// Keeps other runs from restoring, dismissing or dropping files, so that a survey stays true.
 pub fn Store.lock_spares(self, wait: Duration = forever) -> io.Lock { @spares.lock(wait) }
 
 pub fn Store.is_watched(self) -> Bool {

@@ -56,9 +56,19 @@ test "a second folder isn't said to be protected by the first one's store" with 
 }
 
 test "no command uses a store for another folder, and none changes it by trying" with scenarios {
-  command =
-    each("watch", "scan", "list", "find", "show", "restore", "leftovers", "recover", "status")
-  number = if command is "find" | "show" | "restore" | "recover" { "1" } else { "" }
+  command = each(
+    "watch",
+    "scan",
+    "list",
+    "find",
+    "show",
+    "restore",
+    "dismiss",
+    "leftovers",
+    "recover",
+    "status",
+  )
+  number = if command is "find" | "show" | "restore" | "dismiss" | "recover" { "1" } else { "" }
   (host, other) = each((".", "loans"), ("photos", "photos/vases"), ("loans", "loans"))
   with_photos(() => {
     staff.in_photos(_ => io.make_folders("loans"))

@@ -33,6 +33,7 @@ pub fn watch(edit keeper: Keeper) {
     Store.remove_spare,
     Store.save_ledger,
     Store.keep_reserve,
+    Store.sync_dismissals,
     Store.lock_spares,
     Store.set_behind,
   ]
