@@ -1,5 +1,6 @@
 // Deletions that were meant.
-import server/scenarios { CommandResult, power_loss, run_command, wait }
+import sim
+import server/scenarios { CommandResult, main_host, power_loss, run_command, wait }
 import ./scenes {
   leftover_paths, printed, scan_photos, start_watcher, stop, while_watching, with_two_incidents,
 }
@@ -128,5 +129,94 @@ test "while the dismissals are damaged, new files are held and nothing is droppe
     expect staff.spare_count() == spares + 1
     staff.remove(".safetynet/dismissed")
     expect printed("list photos").size == 2
+  })
+}
+
+test "a running watcher frees a dismissed file's room within five seconds" with scenarios {
+  settle = each("2s", "1h")
+  pause = each(0s, 700ms, 1400ms, 10m)
+  with_two_incidents(first => {
+    stop(first)
+    process = start_watcher("--keep-free 1000G --settle {settle}")
+    wait(pause)
+    expect leftover_paths().is_empty() and printed("dismiss photos 1").size == 4
+    wait(5s)
+    expect_vases_dropped()
+    expect not process.stderr().contains("incident")
+  })
+}
+
+fn expect_vases_dropped() {
+  expect staff.spare_count() == 2
+  expect printed("status photos")[2..4]
+    == ["leftovers: 0 files (0 B)", "deletions: 1 file (4.0 KiB)"]
+  expect printed("list photos") == [second_incident]
+}
+
+test "so does a watcher that can't read the kernel's events" with scenarios {
+  pause = each(1s, 4s, 8s)
+  with_two_incidents("--keep-free 1000G", process => {
+    main_host().edit_disk(disk => { disk.max_watches = 1 })
+    staff.make_folders_for("urns/")
+    wait(pause)
+    expect process.stderr().contains("can't follow changes")
+    _ = printed("dismiss photos 1")
+    wait(5s)
+    expect_vases_dropped()
+  })
+}
+
+test "a dropped file that was dismissed never counts as no longer held" with scenarios {
+  with_two_incidents("--keep-free 1000G", process => {
+    _ = printed("dismiss photos 1 --only detail")
+    simulate(() => wait(3s))
+    process.signal(:kill)
+    scan_photos()
+    expect printed("list photos") == ["1 3 files deleted from vases (15 B)", second_incident]
+  })
+}
+
+fn dismiss_pots() -> Bool {
+  started = Clock.now()
+  outcome = run_command("dismiss photos 2")
+  expect Clock.now() - started < 15s
+  expect (outcome.exit_code, outcome.stdout) is (0, "dismissed pots/IMG_1.tif\n") | (1, "")
+  outcome.exit_code == 0
+}
+
+fn expect_watcher_carries_on(is_dismissed: Bool) {
+  staff.remove("mask.tif")
+  wait(5s)
+  found = printed("find photos mask.tif pots")
+  expect found[0].ends_with(" deleted: mask.tif (5 B)")
+  expect found[2].starts_with(if is_dismissed { "leftover " } else { "incident 2 " })
+}
+
+test "a dismissal doesn't wait for a suspended watcher" with scenarios {
+  with_two_incidents(process => {
+    process.signal(:stop)
+    expect dismiss_pots()
+    process.signal(:cont)
+    expect_watcher_carries_on(is_dismissed: true)
+  })
+}
+
+test "wherever the watcher is held up, dismiss ends soon and its exit code is true" with scenarios {
+  operation = each(1..=50)
+  with_two_incidents(_ => {
+    staff.create("urn.tif", "urn")  // This has it take stock.
+    (_, outcome) = sim.pause_at_file_operation(operation, 1m, () => wait(3s), _ => dismiss_pots())
+    if operation == 50 { expect outcome is none }  // So no operation was left out.
+    expect_watcher_carries_on(is_dismissed: outcome == true)
+  })
+}
+
+test "while another run keeps the spares locked, dismiss gives up, and has no effect later"
+    with scenarios {
+  with_two_incidents(_ => {
+    lock = staff.in_photos(photos => photos.subfolder(".safetynet/spares").lock())
+    expect not dismiss_pots()
+    drop(lock)
+    expect_watcher_carries_on(is_dismissed: false)
   })
 }

@@ -25,7 +25,8 @@ pub type Keeper {
   last_sweep: Moment,  // Changes that have no event have been seen up to this time.
   folders: Map<Text, FolderIdentity> = Map(),  // as this run last saw them
   new_folders: NewFolders = NewFolders.new(),
-  unspared: Set<FileId>,  // The next look makes these files' spares again.
+  unspared: Set<FileId>,                    // The next look makes these files' spares again.
+  dismissals_version: system.Stat? = none,  // when they were last read
   has_unsaved_changes: Bool = true,
   largest_ledger: Size = 0,  // its size if everything in the folder goes
   has_reserve: Bool = true,
@@ -288,8 +289,14 @@ fn Keeper.apply_budget(edit self, wait: Duration) -> Bool {
   true
 }
 
+// Settling takes them in. It also reports any failure to read them, at least once a minute.
+pub fn Keeper.has_new_dismissals(self) -> Bool {
+  (@store.dismissals_version() != @dismissals_version) catch _ { false }
+}
+
 // The spares have to be locked, or it might find a dismissal that's about to fail and be undone.
 fn Keeper.take_dismissals(edit self) {
+  @dismissals_version = @store.dismissals_version()
   recorded = dismissals.load(@store)
   if not recorded.any(dismissal => @ledger.lacks(dismissal)) { return }
   @store.sync_dismissals()

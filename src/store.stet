@@ -292,6 +292,9 @@ fn Store.mark_dismissals(self, mark: [u8]) -> io.File {
   file
 }
 
+// It changes with each dismissal.
+pub fn Store.dismissals_version(self) -> system.Stat? { @home.stat(Saved.dismissals.file_name) }
+
 // A command may have been killed before it could sync its confirmation.
 pub fn Store.sync_dismissals(self) {
   claim never uses files except [io.Folder.sync]

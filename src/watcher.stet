@@ -14,6 +14,9 @@ const sweep_interval = 1h
 // How often to check that no spare has been removed.
 const spare_check_interval = 1m
 
+// How often to check for dismissals, since the store has no events.
+const dismissal_check_interval = 1s
+
 // How often to take stock when nothing is happening.
 const idle_interval = 1m
 
@@ -49,6 +52,7 @@ pub fn watch(edit keeper: Keeper) {
   keeper.look_everywhere()
   var next_settling = settle(edit keeper), next_sweep = Clock.monotonic() + sweep_interval
   var next_spare_check = Clock.monotonic() + spare_check_interval
+  var next_dismissal_check = Clock.monotonic() + dismissal_check_interval
   Log.line("watching {keeper.store.top.name}")
 
   var has_folder_gone = false  // since the ledger was saved
@@ -59,14 +63,24 @@ pub fn watch(edit keeper: Keeper) {
       next_settling
     }
 
-    news = inbox.read(edit events, min(deadline, next_spare_check)) catch e {
+    next_chore = min(deadline, next_spare_check)
+    news = inbox.read(edit events, min(next_chore, next_dismissal_check)) catch e {
       if e.reason is :closed { fail give_up(edit keeper) }
       Log.line("can't follow changes, so looking through the whole folder: {e}")
-      _ = tasks.sleep(polling_interval)
+      wait_to_poll(keeper)
       News { paths: Set.of([""]) }
     }
 
     now = Clock.monotonic()
+    var has_dismissals = false
+    if now >= next_dismissal_check {
+      next_dismissal_check = now + dismissal_check_interval
+      has_dismissals = keeper.has_new_dismissals()
+
+      // The check alone doesn't count as a look, whose time goes into verdicts.
+      if not has_dismissals and news.paths.is_empty() and now < next_chore { continue }
+    }
+
     keeper.look_at(news.paths, news.events)
     if now >= next_spare_check {
       if keeper.replace_missing_spares() { next_settling = now }  // That syncs the new ones.
@@ -84,7 +98,8 @@ pub fn watch(edit keeper: Keeper) {
     }
 
     if news.has_folder_gone() { has_folder_gone = true }
-    if now >= deadline {
+    if has_dismissals { next_settling = now }
+    if has_dismissals or now >= deadline {
       if now >= next_settling or keeper.ledger.has_missing() { next_settling = settle(edit keeper) }
       has_folder_gone = false
     }
@@ -98,6 +113,14 @@ pub fn watch(edit keeper: Keeper) {
 
   keeper.look_at(news.paths, news.events)
   finish(edit keeper)
+}
+
+// A dismissal cuts the wait short.
+fn wait_to_poll(keeper: Keeper) {
+  end = Clock.monotonic() + polling_interval
+  while Clock.monotonic() < end {
+    if tasks.sleep(dismissal_check_interval) is not :woke or keeper.has_new_dismissals() { return }
+  }
 }
 
 // Returns when to do it again. A failure, as on a full disk, is no reason to stop making spares.
