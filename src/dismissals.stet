@@ -24,3 +24,11 @@ pub fn load(store: Store) -> List<Dismissal> {
 pub fn save(store: Store, take earlier: List<Dismissal>, take latest: List<Dismissal>) {
   store.save_dismissals(bytes.encode(Journal { earlier, latest }))
 }
+
+// The most that it takes to save this many.
+pub fn most_bytes(count: Int) -> Size { 64 + 32 * count }
+
+test "no dismissal takes more than its share" (id: Int, went: Moment, count: u8) {
+  all = List.filled(count, Dismissal.file(FileId(id), went)) + [Dismissal.incident(id)]
+  expect bytes.encode(Journal { earlier: all, latest: all }).size <= most_bytes(2 * all.size)
+}

@@ -272,7 +272,8 @@ fn Keeper.save(edit self) {
 
 // The store works without it until the disk fills.
 fn Keeper.keep_reserve(edit self) {
-  @store.keep_reserve(@largest_ledger) catch e {
+  most_dismissals = dismissals.most_bytes(@ledger.records.size + @ledger.incidents.size)
+  @store.keep_reserve(@largest_ledger, most_dismissals) catch e {
     if @has_reserve { Log.line("can't reserve room for a full disk: {e}") }
     @has_reserve = false
     return

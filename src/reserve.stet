@@ -11,13 +11,21 @@ pub table Saved | file_name: Str | first: Str  | second: Str | step: Int {
   dismissals    | "dismissed"    | "reserve.3" | "reserve.4" | 4 << 10
 }
 
+fn Saved.file_bytes(self, contents_bytes: Size) -> Int {
+  (header_bytes + contents_bytes).round_up(@step)
+}
+
+pub fn is_enough(home: io.Folder, saved: Saved, contents_bytes: Size) -> Bool {
+  min(room_in(home, saved.first), room_in(home, saved.second)) >= saved.file_bytes(contents_bytes)
+}
+
 // Makes each file large enough for contents of this size. It takes only space that's free.
 pub fn keep(home: io.Folder, saved: Saved, contents_bytes: Size) {
   claim never uses files except [files.read, open, Disk.reserve, io.File.sync, io.Folder.remove]
   claim before open(folder, name) { is_own(home, saved, folder, name) }
   claim before io.Folder.remove(folder, name) { is_own(home, saved, folder, name) }
 
-  bytes = (header_bytes + contents_bytes).round_up(saved.step)
+  bytes = saved.file_bytes(contents_bytes)
   for name in [saved.first, saved.second] {
     lacking = bytes - room_in(home, name)
     if lacking <= 0 { continue }

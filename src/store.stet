@@ -302,12 +302,18 @@ pub fn Store.sync_dismissals(self) {
   @home.sync(Saved.dismissals.file_name)
 }
 
-// Sets room aside, so that a ledger of this size can still be saved once the disk is full.
-pub fn Store.keep_reserve(self, contents_bytes: Size) {
-  claim never uses files except [reserve.keep]
+// Sets room aside, so that a ledger and dismissals of these sizes can be saved once the disk is
+// full.
+pub fn Store.keep_reserve(self, ledger_bytes: Size, dismissals_bytes: Size) {
+  claim never uses files except [files.read, reserve.keep, Store.lock_spares]
   claim before reserve.keep(folder, _, _) { identical(folder, @home) }
 
-  reserve.keep(@home, :ledger, 4 + contents_bytes)
+  reserve.keep(@home, :ledger, 4 + ledger_bytes)
+  if reserve.is_enough(@home, :dismissals, 5 + dismissals_bytes) { return }
+
+  // Another run may be writing to these files, and then they're left for next time.
+  _lock = @lock_spares(wait: 0s) catch io.Error { reason: :busy, .. } { return }
+  reserve.keep(@home, :dismissals, 5 + dismissals_bytes)
 }
 
 // Only the holder of this lock adds spares or saves the ledger. It waits a moment, in case
