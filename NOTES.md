@@ -57,6 +57,7 @@ Patterns:
 Dismissing:
 - Dismissed files, moved-out ones too, become leftovers, dated when they went. They never count as "no longer held".
 - A file that joins the incident afterwards isn't dismissed. One that's recovered, seen, and deleted again is a new deletion.
+- A file that's restored and deleted again within `--settle` can be listed in its old incident until the watcher has saved its ledger. Dismissing it then doesn't dismiss the new deletion.
 - A running watcher acts on a dismissal within five seconds, whatever `--settle` is, unless another command is using the spares.
 - `dismiss` waits up to 10 s for a restore, or for a watcher that was suspended while it dropped files, and then exits with 1.
 - Dismissing an incident's last files ends it, with its empty folders. Until then, a whole restore also makes the folders that dismissed files were in, if they went with a folder that it brings back.

@@ -1,6 +1,6 @@
 // Whole histories are drawn at random, and the rules in NOTES.md are checked after each burst.
 import random
-import server/scenarios { HostProcess, power_loss, wait }
+import server/scenarios { HostProcess, power_loss, run_command, wait }
 import ./main as program
 import ./museum { Action, Fate, Folder, Museum, Name, Pick, Place, Style, View }
 import ./scenes { printed, start_watcher, stop }
@@ -15,8 +15,34 @@ table Watcher | view: View {
   power_cut   | :outcome
 }
 
-// A burst fits inside the settling time. A restore comes before the action of that number.
-data Burst { actions: [Action; 4], restore: Pick?, watcher: Watcher?, is_followed_by_lull: Bool }
+// Which of an incident's files a command is for.
+table Choice | options: Str {
+  whole      | ""
+  named_a    | "--only A.tif"
+  b_or_raw   | "--only b* --only raw/"
+  in_vases   | "--only /v?ses"
+}
+
+fn Choice.has(self, path: Str) -> Bool {
+  match self {
+    :whole => true
+    :named_a => "/{path}".ends_with("/a.tif")
+    :b_or_raw => "/{path}".contains("/b") or path.contains("/raw/")
+    :in_vases => path.starts_with("vases/")
+  }
+}
+
+// A burst fits inside the settling time. A dismissal or a restore comes before the action of that
+// number.
+data Burst {
+  actions: [Action; 4],
+  restore: Pick?,
+  to_restore: Choice = :whole,
+  dismiss: Pick? = none,
+  to_dismiss: Choice = :whole,
+  watcher: Watcher?,
+  is_followed_by_lull: Bool,
+}
 
 // Each of these small files counts as 4K.
 table Budget | files: Int {
@@ -26,7 +52,7 @@ table Budget | files: Int {
 }
 
 // A file that the program says it holds, and the burst in which it was lost.
-data Holding { incident: Int?, burst: Int? }
+data Holding { incident: Int?, path: Text, burst: Int? }
 
 fn Holding.fate(self) -> Fate {
   if @incident is none { :leftover } else { :deletion }
@@ -49,7 +75,7 @@ fn check_history(budget: Budget, bursts: [Burst]) {
   scenarios.run(program.main, autostart: false, () => {
     var history = History { museum: Museum.new(), budget, process: start_with(budget) }
     for number, burst in bursts { history.play(burst, number) }
-    while history.incidents().first() is some(incident) { _ = history.restore(incident) }
+    while history.incidents().first() is some(incident) { _ = history.restore(incident, :whole) }
     expect printed("list photos") == ["no incidents"]
     stop(history.process)
   })
@@ -64,8 +90,12 @@ fn History.play(edit self, burst: Burst, number: Int) {
   started = Clock.now()
   var restored = List<Int>()
   for at, action in burst.actions {
+    if burst.dismiss == at and @incidents().last() is some(incident) {
+      @dismiss(incident, burst.to_dismiss, restored)
+    }
+
     if burst.restore == at and @incidents().first() is some(incident) {
-      restored = @restore(incident)
+      restored = @restore(incident, burst.to_restore)
     }
 
     @museum.act(action)
@@ -108,9 +138,9 @@ fn History.check_holdings(edit self, due: Map<Int, Due>) {
   expect listed.size <= @budget.files
 
   var held = Map<Int, Holding>()
-  for file, incident in listed {
+  for file, (incident, path) in listed {
     expect not @museum.has(file)
-    held[file] = Holding { incident, burst: due[file].burst }
+    held[file] = Holding { incident, path, burst: due[file].burst }
     if due[file].fate is some(fate) { expect (file, held[file].fate()) == (file, fate) }
     if @held.get(file) is some(earlier) { expect incident == earlier.incident }
   }
@@ -142,16 +172,42 @@ fn History.check_folder(self) {
 
 fn History.incidents(self) -> List<Int> { @held.filter_map((_, file) => file.incident).sorted() }
 
+// Runs a command, and returns the files that it should have acted on. `restored` are the files that
+// have come back during this burst.
+fn History.run(self, command: Str, incident: Int, choice: Choice, restored: [Int]) -> List<Int> {
+  files = @held.keys().filter(file => {
+    @held[file].incident == incident and choice.has(@held[file].path)
+  })
+
+  paths = files.map(file => "/{@held[file].path}")
+  has_unused = files.is_empty()
+    or (choice is :b_or_raw
+      and ["/b", "/raw/"].any(part => not paths.any(path => path.contains(part))))
+  outcome = run_command("{command} photos {incident} {choice.options}")
+
+  // Until the ledger is saved, a file that was restored and went again is in its old incident too.
+  if has_unused and restored.any(file => not @museum.has(file)) {
+    expect outcome.exit_code <= 1
+  } else {
+    expect outcome.exit_code == if has_unused { 1 } else { 0 }
+  }
+
+  files
+}
+
+fn History.dismiss(edit self, incident: Int, choice: Choice, restored: [Int]) {
+  for file in @run("dismiss", incident, choice, restored) { @held[file].incident = none }
+}
+
 // Returns the files that came back.
-fn History.restore(edit self, incident: Int) -> List<Int> {
-  files = @held.keys().filter(file => @held[file].incident == incident)
-  _ = printed("restore photos {incident}")
+fn History.restore(edit self, incident: Int, choice: Choice) -> List<Int> {
+  files = @run("restore", incident, choice, restored: [])
   var added = files_by_path()
   for path, file in @museum.names { expect added.swap_remove(path) == file }
   expect Set.of(added.values()) == Set.of(files)
 
   for path, file in added { @museum.add_name(path, file) }
-  @held.retain((_, file) => file.incident != incident)
+  @held.retain((file, _) => not files.has(file))
   wait(150ms)
   files
 }
@@ -163,9 +219,9 @@ fn files_by_path() -> Map<Text, Int> {
   })
 }
 
-// Returns each file that `show` or `leftovers` prints, with its incident.
-fn listed_files() -> Map<Int, Int?> {
-  var listed = List<(Int, Int?)>()
+// Returns each file that `show` or `leftovers` prints, with its incident and its path.
+fn listed_files() -> Map<Int, (Int?, Text)> {
+  var listed = List<(Int, (Int?, Text))>()
   for summary in printed("list photos") {
     incident = summary.cut(' ').0.to_int() else continue
     lines = printed("show photos {incident}")
@@ -173,17 +229,21 @@ fn listed_files() -> Map<Int, Int?> {
     expect summary.starts_with("{incident} {(lines.size - 1).with_noun("file", "files")} deleted")
     for line in lines[1..] {
       expect line.starts_with("deleted: ")
-      listed.push((size_in(line), incident))
+      listed.push((size_in(line), (incident, path_in(line))))
     }
   }
 
   for line in printed("leftovers photos") {
-    if line != "no leftovers" { listed.push((size_in(line), none)) }
+    if line != "no leftovers" { listed.push((size_in(line), (none, path_in(line)))) }
   }
 
   files = Map.of_pairs(listed)
   expect files.size == listed.size
   files
+}
+
+fn path_in(line: Str) -> Text {
+  (line.cut(' ').1 else panic("no path in {line}")).cut_last('(').0.trim()
 }
 
 fn size_in(line: Str) -> Int {
@@ -205,7 +265,10 @@ fn draw_burst(edit rng: random.Rng) -> Burst {
   for edit action in actions { action = draw_action(edit rng) }
   Burst {
     actions,
-    restore: Pick.of(rng.below(12)),
+    restore: Pick.of(rng.below(8)),
+    to_restore: if rng.below(2) == 0 { :whole } else { draw(edit rng, Choice.all) },
+    dismiss: Pick.of(rng.below(12)),
+    to_dismiss: draw(edit rng, Choice.all),
     watcher: Watcher.all.get(rng.below(8)),
     is_followed_by_lull: rng.below(2) == 0,
   }
