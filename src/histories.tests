@@ -304,3 +304,16 @@ test "a file may pass for saved if it goes with a new folder, and its old name i
     Burst { actions, restore: none, watcher: none, is_followed_by_lull: true },
   ])
 }
+
+test "a file may pass for saved if the one that replaced it is renamed and saved over unseen"
+    with scenarios {
+  actions: [Action; 4] = [
+    :replace_from_card(0),
+    :move(0, Place { folder: :top, name: :b }),
+    :nothing,
+    :save(0, :remove_first),
+  ]
+  check_history(:ample, [
+    Burst { actions, restore: none, watcher: :suspended, is_followed_by_lull: false },
+  ])
+}

@@ -250,12 +250,18 @@ pub fn Museum.fate(self, file: Int, view: View) -> Fate? {
     :with_folder if view is :events and not @recent.renamed.has(file) => :deletion
     :displaced(newcomer) if view is :each_step and not @may_pass_for_save(newcomer, file) =>
       :deletion
+    // As README.md says, a newcomer that's saved over before it's seen can't show its date.
+    :displaced(newcomer) if view is :events and @was_renamed_and_saved_over(newcomer) => none
     :with_folder | :displaced(_) | :removed => if @recent.shadowed.has(file) {
       none
     } else {
       :deletion
     }
   }
+}
+
+fn Museum.was_renamed_and_saved_over(self, file: Int) -> Bool {
+  @recent.renamed.has(file) and @recent.losses.get(file) is some(:saved_over(_))
 }
 
 // Whether the file's latest version is still there, and can be found from what the program learns.
