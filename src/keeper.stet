@@ -3,7 +3,7 @@ import file_details
 import io
 import system
 import ./budget
-import ./dismissals
+import ./dismissals { Dismissal }
 import ./holder { Holder }
 import ./ledger { Finding, Ledger, Subject, Timing, names_add_up }
 import ./lost_folders { Access }
@@ -284,6 +284,22 @@ fn Keeper.keep_reserve(edit self) {
 
 // Returns false, and drops nothing, if another run is using the spares.
 fn Keeper.apply_budget(edit self, wait: Duration) -> Bool {
+  claim before dismissals.load { Store.lock_spares returned _ }
+
+  // Nothing is dropped until the dismissals have been read. When a deletion that isn't among them
+  // is dropped, every dismissed file has been already.
+  claim before Store.remove_spare(_, id) {
+    last dismissals.load returned recorded
+      and if survey.kind_of(old @ledger, id) == :deletion
+          and not is_dismissed(old @ledger, recorded, id) {
+            every other, _ in (old @ledger).records {
+              not is_dismissed(old @ledger, recorded, other) or is_dropped(other)
+            }
+          } else {
+            true
+          }
+  }
+
   _lock = @store.lock_spares(wait) catch io.Error { reason: :busy, .. } { return false }
   @take_dismissals()
   @make_room()
@@ -360,6 +376,10 @@ fn Keeper.make_room(edit self) {
   unheld = usage.vanished + drops.map(file => file.id)
   @ledger.forget(unheld)
   if not unheld.is_empty() { @has_unsaved_changes = true }
+}
+
+spec fn is_dismissed(ledger: Ledger, recorded: [Dismissal], id: FileId) -> Bool {
+  ledger.records.get(id)?.state is some(:lost(name, _)) and recorded.has(:file(id, name.at))
 }
 
 spec fn is_dropped(id: FileId) -> Bool {

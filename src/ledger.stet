@@ -493,7 +493,16 @@ pub fn Ledger.lacks(self, dismissal: Dismissal) -> Bool {
 
 // Makes leftovers of the deletions that are named. Doing it again changes nothing.
 pub fn Ledger.dismiss(edit self, recorded: [Dismissal]) {
-  for dismissal in recorded {
+  // Each deletion that's named keeps its name and its time, and no other file changes.
+  claim every id, record in old @records {
+    @records.get(id)?.state == state_after(recorded, id, record.state)
+  }
+
+  for at, dismissal in recorded {
+    invariant every id, record in old @records {
+      @records.get(id)?.state == state_after(recorded[..at], id, record.state)
+    }
+
     match dismissal {
       :file(id, went) => {
         edit record = @records.get(id) else continue
@@ -559,17 +568,17 @@ pub fn Ledger.tidy(edit self, now: Moment) {
     }
   }
 
-  for incident in @incidents {
-    if standing.has(incident.number) { continue }
-    if @folders_of(incident, []).any(path => not @entries.has(path)) {
-      standing.add(incident.number)
-    }
-  }
-
+  unfinished = @incidents.filter(known => not standing.has(known.number) and @has_folders(known))
+  standing.extend(unfinished.map(incident => incident.number))
   @incidents.retain(incident => standing.has(incident.number))
   @lost_folders.keep_for(lost_names, standing, now)
   @trail.forget_before(first_look)
   @heirs.tidy(now, (id, path) => (try @records.get(id)).unjudged_loss(path))
+}
+
+// Whether an incident that has no files left still has folders to restore.
+fn Ledger.has_folders(self, incident: Incident) -> Bool {
+  @folders_of(incident, []).any(path => not @entries.has(path))
 }
 
 // When the file lost this name, if its verdict may yet depend on what took it.

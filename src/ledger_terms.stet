@@ -50,3 +50,7 @@ spec fn was_judged(id: FileId, state: State) -> Bool {
     :named(_) | :missing(_) => false
   }
 }
+
+spec fn state_after(recorded: [Dismissal], id: FileId, state: State) -> State {
+  if state is :lost(name, _) and recorded.has(:file(id, name.at)) { :leftover(name) } else { state }
+}

@@ -12,7 +12,7 @@ import ./ledger { Ledger, Timing }
 import ./patterns { Pattern }
 import ./report
 import ./restore { Outcome }
-import ./store { Location, Store }
+import ./store { FileId, Location, Store }
 import ./survey { Absentee, Damage, Match }
 import ./tree
 import ./watcher
@@ -200,6 +200,12 @@ fn find(store: Store, wanted: [Pattern]) -> u8 {
 }
 
 fn show(store: Store, number: Int, only: [Pattern]) -> u8 {
+  claim before report.incident(damage, files) {
+    damage.incident.number == number and every file in damage.files {
+      files.has(file) == (only.is_empty() or patterns.choose(only, file.name.path))
+    }
+  }
+
   damage = find_incident(read_incidents(store), number)
   chosen = survey.chosen(damage.files, only)
   report.incident(damage, chosen)
@@ -209,7 +215,18 @@ fn show(store: Store, number: Int, only: [Pattern]) -> u8 {
 // The files that a command set out to bring back, and what came of that.
 data Attempt { files: List<Absentee>, outcomes: List<Outcome> }
 
+// Whether this run found a file in an incident, and the patterns choose it.
+spec fn is_chosen_from(number: Int, only: [Pattern], file: Absentee) -> Bool {
+  patterns.choose(only, file.name.path) and any survey.incidents(_, _) returned damages {
+    any damage in damages { damage.incident.number == number and damage.files.has(file) }
+  }
+}
+
 fn restore_incident(store: Store, number: Int, only: [Pattern]) -> Attempt {
+  claim before restore.bring_back(_, _, files, _, _) {
+    every file in files { is_chosen_from(number, only, file) }
+  }
+
   _lock = store.lock_spares()
   var ledger = Ledger.load(store)
   damages = survey.incidents(store, ledger)
@@ -247,6 +264,23 @@ const longest_wait_to_dismiss = 10s
 
 // Returns the files that it has dismissed.
 fn record_dismissals(store: Store, number: Int, only: [Pattern]) -> List<Absentee> {
+  claim if succeeds {
+    every file in result { is_chosen_from(number, only, file) }
+  }
+
+  // It saves those files and no others, in one step.
+  claim dismissals.save.calls.size <= 1
+  claim if succeeds and not result.is_empty() { dismissals.save returned _ }
+  claim if succeeds {
+    every dismissals.save(_, _, latest) returned _ {
+      every id: FileId {
+        every went: Moment {
+          latest.has(:file(id, went)) == result.any(file => file.id == id and file.name.at == went)
+        }
+      }
+    }
+  }
+
   _lock = store.lock_spares(longest_wait_to_dismiss) catch io.Error { reason: :busy, .. } {
     fail error.other("another run is using the store, so nothing was dismissed")
   }

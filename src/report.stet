@@ -72,6 +72,8 @@ pub fn leftovers(held: [Absentee]) {
 }
 
 pub fn matches(found: [Match]) {
+  claim Console.print.calls.size == found.size
+
   local_zone = find_zone()
   for Match { file, incident } in found {
     time = local_zone.format(time_pattern, file.name.at)

@@ -34,6 +34,9 @@ pub fn bring_back(
     file_details.set_metadata,
   ]
 
+  // Only these files get names.
+  claim before Store.add_name(_, id, _) { absentees.any(file => file.id == id) }
+
   // Every file gets a name, unless the result says that it didn't.
   claim every file in absentees { is_accounted_for(file, result) }
 

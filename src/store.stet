@@ -274,6 +274,17 @@ pub fn Store.read_dismissals(self) -> (List<u8>, Bool)? {
 // Saves them unconfirmed, and then confirms them in place. A rename can fail to be synced after it
 // has replaced the old file, but a byte can be put back, so after a failure they're unconfirmed.
 pub fn Store.save_dismissals(self, contents: [u8]) {
+  claim never uses files except [
+    reserve.save,
+    io.Folder.open_to_write,
+    io.File.write_at,
+    io.File.sync,
+  ]
+  claim before reserve.save(folder, saved, _) { identical(folder, @home) and saved is :dismissals }
+  claim before io.Folder.open_to_write(folder, name) {
+    identical(folder, @home) and (name == "dismissed" or name == "reserve.3" or name == "reserve.4")
+  }
+
   reserve.save(@home, :dismissals, concat([unconfirmed, with_checksum(contents)]))
   file = @mark_dismissals(confirmed)
   file.sync() catch e {

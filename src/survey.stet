@@ -120,6 +120,10 @@ pub fn folders(store: Store, edit ledger: Ledger, number: Int, files: [Absentee]
 
 // Returns the files that the patterns choose by their listed paths.
 pub fn chosen(files: [Absentee], only: [Pattern]) -> List<Absentee> {
+  claim every file: Absentee {
+    result.has(file) == (files.has(file) and patterns.choose(only, file.name.path))
+  }
+
   files.filter(file => patterns.choose(only, file.name.path))
 }
 
@@ -160,7 +164,11 @@ pub fn matches(store: Store, ledger: Ledger, wanted: [Pattern]) -> List<Match> {
 
   var found = chosen(leftovers(store, ledger), wanted).map(file => Match { file, incident: none })
   for damage in incidents(store, ledger) {
+    invariant every item in found { item.incident is none or is_confirmed_file(item.file) }
+
     for file in chosen(damage.files, wanted) {
+      invariant every item in found { item.incident is none or is_confirmed_file(item.file) }
+
       found.push(Match { file, incident: damage.incident.number })
     }
   }
