@@ -43,6 +43,7 @@ pub fn bring_back(
   var restorer = Restorer { store, ledger }
   for folder in folders { restorer.restore_folder(folder) }
   for at, file in absentees {
+    // A later file's failure doesn't lose what became of the earlier ones.
     invariant every done in absentees[..at] { is_accounted_for(done, restorer.outcomes) }
 
     aliases = ledger.records[file.id].aliases.filter(alias => not last_paths.has(alias.path))

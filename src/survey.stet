@@ -167,8 +167,6 @@ pub fn matches(store: Store, ledger: Ledger, wanted: [Pattern]) -> List<Match> {
     invariant every item in found { item.incident is none or is_confirmed_file(item.file) }
 
     for file in chosen(damage.files, wanted) {
-      invariant every item in found { item.incident is none or is_confirmed_file(item.file) }
-
       found.push(Match { file, incident: damage.incident.number })
     }
   }
