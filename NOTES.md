@@ -44,7 +44,7 @@ Space:
 - The budget counts the disk blocks, and at least 4 KiB, of each leftover and deleted file that has no other name. It's remembered from run to run, and is 10G at first. Units are powers of 1,024.
 - Among leftovers, and then among deletions, a file that's larger than the whole budget goes first, and then the oldest. Files go one at a time, even if their incident is over the budget by itself. Each dropped deletion is logged, and its incident says how many it has lost. An incident with nothing left isn't listed.
 - When the disk has less than `--keep-free` (500M) left, leftovers are dropped, but never deletions. The reserve counts as used space for that, and nothing else is dropped to make room for it.
-- If the ledger can't be saved in the reserve, the reserve is given up, in case its space will do.
+- If the ledger can't be saved in its reserve, that's given up, in case its space will do.
 - A file that has a hard link elsewhere, as in a `cp -al` snapshot or another store, is "moved out" and is never dropped. A leftover that has one may be, though that frees no space.
 
 Patterns:
@@ -60,6 +60,8 @@ Dismissing:
 - A file that's restored and deleted again within `--settle` can be listed in its old incident until the watcher has saved its ledger. Dismissing it then doesn't dismiss the new deletion.
 - A running watcher acts on a dismissal within five seconds, whatever `--settle` is, unless another command is using the spares.
 - `dismiss` waits up to 10 s for a restore, or for a watcher that was suspended while it dropped files, and then exits with 1.
+- If a dismissal can't be synced, it's undone. If the disk refuses that too, `dismiss` says that the files may have been dismissed, and exits with 1.
+- While the store's file `dismissed` is damaged or can't be read, the watcher holds and records files but drops none, and the other commands fail.
 - Dismissing an incident's last files ends it, with its empty folders. Until then, a whole restore also makes the folders that dismissed files were in, if they went with a folder that it brings back.
 
 Restoring:

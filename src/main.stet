@@ -65,7 +65,7 @@ type Command =
   | show(folder: cli.File, incident: Int, Choice)  // list an incident's files
   | restore(folder: cli.File, incident: Int, Choice)  // bring an incident's files back
   | dismiss(folder: cli.File, incident: Int, Choice)  // make leftovers of an incident's files
-  | leftovers(folder: cli.File)  // list the earlier versions that saves have left
+  | leftovers(folder: cli.File)  // list what saves have left, and what was dismissed
   | recover(folder: cli.File, Recovery)  // bring leftovers back
   | status(folder: cli.File)  // say what's protected, and what isn't
 
