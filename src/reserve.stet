@@ -122,5 +122,8 @@ fn open(home: io.Folder, name: Str) -> io.File {
 }
 
 spec fn is_own(home: io.Folder, saved: Saved, folder: io.Folder, name: Str) -> Bool {
-  identical(folder, home) and (name == saved.first or name == saved.second)
+  identical(folder, home) and match saved {
+    :ledger => name == "reserve.1" or name == "reserve.2"
+    :dismissals => name == "reserve.3" or name == "reserve.4"
+  }
 }
