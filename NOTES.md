@@ -60,7 +60,7 @@ Dismissing:
 - A file that's restored and deleted again within `--settle` can be listed in its old incident until the watcher has saved its ledger. Dismissing it then doesn't dismiss the new deletion.
 - A running watcher acts on a dismissal within five seconds, whatever `--settle` is, unless another command is using the spares.
 - `dismiss` waits up to 10 s for a restore, or for a watcher that was suspended while it dropped files, and then exits with 1.
-- If a dismissal can't be synced, it's undone. If the disk refuses that too, `dismiss` says that the files may have been dismissed, and exits with 1.
+- If a dismissal can't be synced, it's undone. If the disk refuses that too, three times, `dismiss` says that the files may have been dismissed, and exits with 1.
 - While the store's file `dismissed` is damaged or can't be read, the watcher holds and records files but drops none, and the other commands fail.
 - Dismissing an incident's last files ends it, with its empty folders. Until then, a whole restore also makes the folders that dismissed files were in, if they went with a folder that it brings back.
 

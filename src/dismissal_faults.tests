@@ -102,6 +102,17 @@ test "whichever call fails, the exit code says whether the files are dismissed, 
   })
 }
 
+test "a dismissal that can't be synced is undone, even if the first try at that fails"
+    with scenarios {
+  with_two_incidents(_ => {
+    main_host().edit_disk(disk => { disk.supports_swaps = false })
+    _ = printed("dismiss photos 2")
+    faults = "error(Disk.sync_yielding, 7, failed(other)), error(Disk.open, 10, failed(other))"
+    outcome = simulate(only: [:error], replay: faults, () => run_command("dismiss photos 1"))
+    expect outcome.exit_code == 1 and leftover_paths().size == 2
+  })
+}
+
 test "if syncs begin to fail for good, the exit code is still true" with scenarios {
   (working_syncs, is_watched) = (each(0..=9), each(true, false))
   with_two_incidents(process => {

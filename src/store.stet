@@ -288,13 +288,25 @@ pub fn Store.save_dismissals(self, contents: [u8]) {
   reserve.save(@home, :dismissals, concat([unconfirmed, with_checksum(contents)]))
   file = @mark_dismissals(confirmed)
   file.sync() catch e {
-    undone = @mark_dismissals(unconfirmed) catch _ {
-      fail error.other("the files may have been dismissed, but that couldn't be saved: {e}")
-    }
-
-    undone.sync() catch _ {}  // The first failure is reported, and says as much.
-    fail e
+    if @unconfirm_dismissals() { fail e }
+    fail error.other("the files may have been dismissed, but that couldn't be saved: {e}")
   }
+}
+
+// The disk has just failed, so one more failure is no reason to give up.
+const undo_attempts = 3
+
+// Returns false if other runs may still find them confirmed.
+fn Store.unconfirm_dismissals(self) -> Bool {
+  var is_written = false
+  for _ in 0..undo_attempts {
+    file = @mark_dismissals(unconfirmed) catch _ { continue }
+    is_written = true
+    file.sync() catch _ { continue }
+    break
+  }
+
+  is_written
 }
 
 fn Store.mark_dismissals(self, mark: [u8]) -> io.File {
