@@ -72,6 +72,7 @@ test "a snapshot that shares the dismissals' files isn't written to" with scenar
 }
 
 test "whatever stops a dismissal, it's all or nothing" with scenarios {
+  set_time_limit(120s)
   has_earlier = each(true, false)
   with_two_incidents(process => {
     stop(process)

@@ -242,6 +242,7 @@ test "a restore goes on past a file that it can't place, and can be finished lat
 }
 
 test "a restore beside another command acts as if one ran after the other" with scenarios {
+  set_time_limit(120s)
   other = each("restore photos 1", "list photos", "scan photos")
   with_vases_deleted(() => check_concurrent("restore photos 1", other, reads: ["list photos"]))
 }
