@@ -1,7 +1,8 @@
 # Notes
 
 ## Open questions
-- **Should a pattern that chooses only empty folders count as choosing something?** The ticket says that one that chooses no file makes the exit code 1. So `restore --only empty` makes the folder, and still names the pattern and exits with 1.
+- **Should a photograph that's moved to an ignored path stay held?** The ticket says that a file that a pattern chooses gets no spare, and that removing it makes no incident. So it loses its spare, and can't be restored if it's deleted from there.
+- **Should `--ignore` also discard litter that's in an incident already?** The ticket speaks only of litter that was protected, and a mistyped pattern would destroy deleted photographs. So it stays, but is dropped before any other deletion.
 
 ## Rules that must always hold
 1. A file that still has a name in the watched folder is never listed as deleted.
@@ -19,6 +20,8 @@
 13. `restore` and `dismiss` touch only the files that `show` would list with the same patterns. Every other file stays in its incident.
 14. No deletion is dropped while a dismissed file is held.
 15. A dismissal is all or nothing, even if it's killed. After exit code 0 it outlasts a crash, and if it can't be recorded, nothing is dismissed, then or later.
+16. Litter that's ignored never makes an incident, and never takes room from a deleted photograph. So 8 and 10 are about photographs that aren't ignored.
+17. Without `--ignore`, nothing is ignored, whatever an earlier run was given.
 
 ## Other rules
 Saves and deletions:
@@ -50,9 +53,18 @@ Space:
 Patterns:
 - `*` is any run of characters but `/`, and `?` is any one. A byte that isn't UTF-8 is one character. Everything else is literal, and ASCII case is ignored. Trailing slashes are removed, and an empty pattern is a wrong command line.
 - A pattern without a slash has to match a whole name in a file's listed path. One with a slash has to match that path or a folder above it, from the top. A file's other names don't count.
-- A pattern that chooses no file is named on standard error and makes the exit code 1, but the others still take effect.
+- Except with `--ignore`, a pattern that chooses no file is named on standard error and makes the exit code 1, but the others still take effect. That includes one that chooses only empty folders, so `restore --only empty` makes the folder, and still names the pattern and exits with 1.
 - A pattern that begins with a dash goes after `--`, or is joined to its option, as in `--only=-a.tif`.
 - `find` sorts by the path's bytes, and then newest first. It warns and exits as `list` does.
+
+Ignoring:
+- `watch` and `scan` ignore the files and folders that an `--ignore` pattern chooses, for that run. They get no spare, aren't counted or shown by `status`, make no incident or leftover, and affect no exit code. One that an earlier run protected loses its spare when the run starts, even if it has been removed since.
+- `status` prints the latest run's patterns as typed, except that control characters are replaced, as in a path. No restore makes an empty folder that those patterns choose.
+- A file that also has a name that isn't ignored is protected under that name. If that's removed, the file stays held, and is listed once the ignored name has gone too.
+- A held file that's moved to an ignored path loses its spare when its verdict falls due. If it has gone from there by then, it's judged under the name that it had, unless it arrived in the last minute and no other file has taken its place, as with a temporary file that was renamed over litter.
+- Litter that a save renames to some other name, replaces and removes, all within `--settle`, is still litter, if the watcher heard of the rename. Any other file that leaves an ignored path is like one that's moved in from outside.
+- Deletions and leftovers from earlier runs stay, even if they're ignored now. They go before the others of their kind, apart from any that's larger than the whole budget. One that's brought back to an ignored path loses its spare.
+- Ignored folders are watched like the rest, to follow files into them, unless there are too many folders to watch at the start. A file that's moved into one then stays held, and is listed if it's removed.
 
 Dismissing:
 - Dismissed files, moved-out ones too, become leftovers, dated when they went. They never count as "no longer held".
