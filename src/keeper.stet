@@ -9,6 +9,7 @@ import ./ledger { Finding, Ledger, Subject, Timing, names_add_up }
 import ./lost_folders { Access }
 import ./names
 import ./new_folders { NewFolders }
+import ./patterns { Pattern }
 import ./store { FileId, Store }
 import ./survey
 import ./trail { Event }
@@ -39,6 +40,7 @@ pub fn Keeper.start(
   timing: Timing,
   new_budget: Size?,
   keep_free: Size,
+  litter: [Pattern],
 ) -> Keeper {
   lock = store.lock_for_watching() catch e {
     _ = Ledger.load_as_saved(store)  // This fails first if the other watcher is another folder's.
@@ -48,6 +50,7 @@ pub fn Keeper.start(
   var ledger = Ledger.load_as_saved(store)
   keep_private(store)
   if new_budget is some(bytes) { ledger.budget = bytes }
+  ledger.ignore(litter)
   holder = Holder.load(store, ledger.last_id)
   now = Clock.now()
   held = holder.held_ids()
@@ -115,6 +118,7 @@ fn Keeper.look(edit self, paths: Set<Text>, since: Moment) {
       }
 
       if store_paths.has(path) or names.is_below_any(path, store_paths) { continue }
+      if @ledger.ignores(path) { continue }
       if sighting is :folder(_) { @recognize_folder(path) }
       finding = @hold(path, sighting) else continue
       if finding is :unheld(reason, _) | :unreadable(reason) and not @ledger.problems.has(path) {

@@ -1,7 +1,7 @@
 // What's known of each held file: its names, or how it lost the last of them. The ledger is told
 // what's on the disk, so a missed event or a restart needs no code of its own. Events only add to
 // the evidence of what became of a missing file.
-part evidence, ledger_terms, lines
+part evidence, ledger_terms, lines, litter
 
 import bytes { Bytes }
 import error
@@ -12,6 +12,7 @@ import ./dismissals { Dismissal }
 import ./heirs { Heir, Heirs }
 import ./lost_folders { Access, LostFolders }
 import ./names
+import ./patterns { Pattern }
 import ./store { Damaged, FileId, Store }
 import ./trail { Event, Route, Trail }
 import ./verdict { Evidence, LostName, Period, Replacement, Succession, Traits, Verdict, is_within }
@@ -73,7 +74,8 @@ pub type Ledger {
   trail: Trail = Trail.new(),
   pub last_look: Moment? = none,  // when it began
   blind_spots: BlindSpots = BlindSpots.new(),
-  folder: WatchedFolder? = none,  // An older ledger doesn't say.
+  folder: WatchedFolder? = none,              // An older ledger doesn't say.
+  pub readonly ignoring: List<Pattern> = [],  // the latest run's patterns
 }
   // A file counts as named exactly while some path is recorded as its, so it isn't judged or
   // dropped.
@@ -480,7 +482,8 @@ pub fn Ledger.note_returns(edit self, ids: [FileId], is_folder: fn(Str) -> Bool)
 // Returns the folders that belong to an incident that still has these files.
 pub fn Ledger.folders_of(self, incident: Incident, files: [LostName]) -> List<Text> {
   if incident.was_dismissed and files.is_empty() { return [] }
-  @lost_folders.lost_with(incident.number, files, incident.started, incident.ended)
+  folders = @lost_folders.lost_with(incident.number, files, incident.started, incident.ended)
+  folders.filter(path => not @ignores(path))
 }
 
 // Whether a dismissal has yet to take effect here.

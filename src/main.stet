@@ -76,6 +76,8 @@ data Policy {
   keep_free: ByteCount = ByteCount { bytes: 500 << 20 },
   settle: Pause = 2s,  // how long a missing file has to turn up or be replaced
   gap: Pause = 30s,    // the longest pause between two deletions of one incident
+  // leave out the files and folders with such a name or path, in which * and ? are wildcards
+  ignore: List<Pattern>,
 }
 
 data Choice {
@@ -113,7 +115,8 @@ Policy is cli.Cli {
   budget as "--budget SIZE",
   keep_free as "--keep-free SIZE",
   settle as "--settle DURATION",
-  gap as "--gap DURATION"
+  gap as "--gap DURATION",
+  ignore as "--ignore PATTERN"
 }
 
 fn Options.locate(self, folder: cli.File) -> Location {
@@ -122,7 +125,8 @@ fn Options.locate(self, folder: cli.File) -> Location {
 
 fn start_keeper(location: Location, policy: Policy) -> Keeper {
   timing = Timing { settle: policy.settle, gap: policy.gap }
-  Keeper.start(Store.create(location), timing, policy.budget?.bytes, policy.keep_free.bytes)
+  store = Store.create(location)
+  Keeper.start(store, timing, policy.budget?.bytes, policy.keep_free.bytes, policy.ignore)
 }
 
 const stop_signals: [SignalKind] = [:int, :term, :hup]

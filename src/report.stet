@@ -19,6 +19,7 @@ pub fn status(ledger: Ledger, unspared: Set<FileId>, held: [Held], is_watched: B
   }
 
   Console.print("budget: {size(budget.total(held))} of {size(ledger.budget)} used")
+  for pattern in ledger.ignoring { Console.print("ignoring: {shown(pattern.text())}") }
   for (path, reason) in ledger.problems.pairs() {
     Console.print("not protected: {shown(path)}: {reason}")
   }

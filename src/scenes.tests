@@ -58,7 +58,33 @@ pub fn with_two_incidents(options: Str = "", scene: fn(HostProcess)) {
   })
 }
 
-pub fn scan_photos() { expect run_command("scan photos").exit_code == 0 }
+pub const ignore_litter =
+  "--ignore .ds_store --ignore Thumbs.db --ignore *-journal --ignore /Previews.lrdata/"
+
+// Those patterns choose four of the seven files.
+pub fn with_litter(scene: fn()) {
+  scenarios.run(program.main, autostart: false, () => {
+    for path in ["mask.tif", "Previews.lrdata/a/1.jpg", "Previews.lrdata/a/2.jpg"] {
+      staff.copy_in(path, "old 1", in_2020)
+    }
+
+    for name in ["IMG_1.tif", "IMG_2.tif", ".DS_Store", "Thumbs.db"] {
+      staff.copy_in("vases/{name}", "old 2", in_2020)
+    }
+
+    scene()
+  })
+}
+
+pub fn while_ignoring_litter(options: Str = "", scene: fn()) {
+  with_litter(() => {
+    process = start_watcher("{ignore_litter} {options}")
+    scene()
+    stop(process)
+  })
+}
+
+pub fn scan_photos(options: Str = "") { expect run_command("scan photos {options}").exit_code == 0 }
 
 pub fn start_watcher(options: Str = "") -> HostProcess {
   process = start_command("watch photos {options}")

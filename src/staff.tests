@@ -40,6 +40,8 @@ pub fn name_count(path: Str) -> Int? {
   in_photos(photos => file_details.metadata_in(photos, path)?.links)
 }
 
+pub fn names_in(folder: Str) -> List<Text> { in_photos(photos => photos.list_names(folder)) }
+
 pub fn spare_count() -> Int {
   in_photos(photos => photos.list_names(".safetynet/spares").size)
 }

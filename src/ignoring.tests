@@ -1,0 +1,123 @@
+// Watching and scanning with --ignore.
+import server/scenarios { CommandResult, main_host, run_command, wait }
+import ./scenes {
+  ignore_litter, leftover_paths, printed, scan_photos, start_watcher, stop, while_ignoring_litter,
+  with_litter,
+}
+import ./staff
+
+const status_while_ignoring = """
+  watcher: running
+  protected: 3 files
+  leftovers: 0 files (0 B)
+  deletions: 0 files (0 B)
+  budget: 0 B of 10.0 GiB used
+  ignoring: .ds_store
+  ignoring: Thumbs.db
+  ignoring: *-journal
+  ignoring: /Previews.lrdata/
+
+  """
+
+test "litter has no spare and isn't counted, and status gives the patterns" with scenarios {
+  while_ignoring_litter(() => {
+    expect run_command("status photos") == CommandResult { stdout: status_while_ignoring }
+    expect staff.spare_count() == 3
+  })
+}
+
+test "removing litter or saving over it makes no incident and no leftover" with scenarios {
+  while_ignoring_litter(() => {
+    staff.create("cat.lrcat-journal", "x\n")
+    wait(1s)
+    for path in ["cat.lrcat-journal", "vases/.DS_Store"] { staff.remove(path) }
+    staff.move_in("vases/Thumbs.db", "new 1", Clock.now())
+    wait(5s)
+    expect printed("list photos") == ["no incidents"] and leftover_paths().is_empty()
+  })
+}
+
+test "a folder is restored without its litter, and without its ignored folders" with scenarios {
+  while_ignoring_litter(() => {
+    for path in ["vases/empty/", "vases/old-journal/"] { staff.make_folders_for(path) }
+    wait(5s)
+    staff.remove("vases")
+    wait(5s)
+    expect printed("list photos") == ["1 2 files deleted from vases (10 B)"]
+    _ = printed("restore photos 1")
+    expect staff.names_in("vases") == ["IMG_1.tif", "IMG_2.tif", "empty"]
+  })
+}
+
+test "an ignored folder isn't restored, even if an earlier run saw it go" with scenarios {
+  with_litter(() => {
+    for path in ["vases/empty/", "vases/old-journal/"] { staff.make_folders_for(path) }
+    scan_photos()
+    staff.remove("vases")
+    scan_photos()
+    scan_photos("--ignore *-journal")
+    _ = printed("restore photos 1")
+    expect staff.name_count("vases/empty") is not none
+    expect staff.name_count("vases/old-journal") is none
+  })
+}
+
+test "clearing the previews doesn't cost a deleted photograph" with scenarios {
+  while_ignoring_litter("--budget 8K", () => {
+    staff.remove("vases/IMG_1.tif")
+    wait(5s)
+    staff.remove("Previews.lrdata")
+    wait(5s)
+    expect printed("list photos") == ["1 1 file deleted from vases (5 B)"]
+  })
+}
+
+test "a pattern with a slash ignores only from the top" with scenarios {
+  while_ignoring_litter(() => {
+    staff.create("vases/Previews.lrdata/1.jpg", "new 1")
+    wait(5s)
+    staff.remove("vases/Previews.lrdata/1.jpg")
+    wait(5s)
+    expect printed("show photos 1")[1..] == ["deleted: vases/Previews.lrdata/1.jpg (5 B)"]
+  })
+}
+
+test "an empty pattern is refused, and one that ignores nothing is fine" with scenarios {
+  with_litter(() => {
+    for command in ["scan photos --ignore /", "scan photos --ignore=", "watch photos --ignore /"] {
+      expect run_command(command).exit_code == 2 and staff.name_count(".safetynet") is none
+    }
+
+    expect run_command("scan photos --ignore nothing") == CommandResult {}
+    lines = run_command("status photos").stdout.lines().map(line => copy line)
+    expect lines[1] == "protected: 7 files" and lines[5..] == ["ignoring: nothing"]
+  })
+}
+
+test "litter that can't be read or linked isn't reported, and all else still is" with scenarios {
+  with_litter(() => {
+    staff.set_mode(each("Previews.lrdata", "Previews.lrdata/a"), each(0, 0o444))
+    staff.make_folders_for("loans-journal/")
+    main_host().edit_disk(disk => disk.mount("photos/loans-journal"))
+    staff.create("loans-journal/1", "x")
+    expect run_command("scan photos {ignore_litter}") == CommandResult {}
+
+    process = start_watcher(ignore_litter)
+    expect run_command("status photos") == CommandResult { stdout: status_while_ignoring }
+    staff.set_mode("vases", 0)
+    wait(5s)
+    expect run_command("status photos") == CommandResult {
+      exit_code: 1,
+      stdout: "{status_while_ignoring}not protected: vases: access is denied\n",
+    }
+
+    stop(process)
+  })
+}
+
+test "a scan that's refused doesn't change the patterns" with scenarios {
+  while_ignoring_litter(() => {
+    expect run_command("scan photos --ignore *.tif").exit_code == 1
+    expect run_command("status photos") == CommandResult { stdout: status_while_ignoring }
+  })
+}
