@@ -121,3 +121,91 @@ test "a scan that's refused doesn't change the patterns" with scenarios {
     expect run_command("status photos") == CommandResult { stdout: status_while_ignoring }
   })
 }
+
+test "litter that was protected loses its spare, until a run without the patterns" with scenarios {
+  with_litter(() => {
+    scan_photos()
+    expect run_command("status photos").stdout.contains("protected: 7 files")
+    process = start_watcher(ignore_litter)
+    expect run_command("status photos") == CommandResult { stdout: status_while_ignoring }
+    expect staff.contents("vases/Thumbs.db") == "old 2" and staff.name_count("vases/Thumbs.db") == 1
+    stop(process)
+
+    scan_photos()
+    status = run_command("status photos").stdout
+    expect status.contains("protected: 7 files") and not status.contains("ignoring")
+    staff.remove("vases/Thumbs.db")
+    scan_photos()
+    expect printed("show photos 1")[1..] == ["deleted: vases/Thumbs.db (5 B)"]
+  })
+}
+
+test "litter that went after the last run protected it makes no incident" with scenarios {
+  with_litter(() => {
+    process = start_watcher("--budget 8K")
+    if each(true, false) { stop(process) }
+    staff.save("vases/Thumbs.db", "new 1")
+    for path in ["vases/IMG_1.tif", "Previews.lrdata"] { staff.remove(path) }
+    wait(300ms)
+    process.signal(:kill)
+
+    scan_photos(ignore_litter)
+    expect printed("list photos") == ["1 1 file deleted from vases (5 B)"]
+    expect leftover_paths().is_empty() and staff.spare_count() == 3
+  })
+}
+
+test "protected litter that has been given another name stays protected under that" with scenarios {
+  with_litter(() => {
+    is_linked = each(true, false)
+    if is_linked { staff.link("Previews.lrdata/a/1.jpg", "best.jpg") }
+    scan_photos()
+    if not is_linked { staff.move("Previews.lrdata/a/1.jpg", "best.jpg") }
+    scan_photos(ignore_litter)
+    expect run_command("status photos").stdout.contains("protected: 4 files")
+
+    for path in ["Previews.lrdata", "best.jpg"] { staff.remove(path) }
+    scan_photos(ignore_litter)
+    expect printed("restore photos 1") == ["restored best.jpg"]
+  })
+}
+
+test "no pattern costs a deleted file whose name is unknown" with scenarios {
+  with_litter(() => {
+    scan_photos()
+    for path in ["mask.tif", ".safetynet/ledger"] { staff.remove(path) }
+    scan_photos("--ignore unnamed*")
+    expect printed("list photos") == ["1 1 file deleted from unnamed files (5 B)"]
+  })
+}
+
+test "whatever stops the first run that ignores litter, the next protects just what it should"
+    with scenarios {
+  (options, protected) = each((ignore_litter, 2), ("", 6))
+  with_litter(() => {
+    scan_photos()
+    staff.remove("vases/IMG_1.tif")
+    _ = simulate(() => run_command("scan photos {ignore_litter}"))
+    scan_photos(options)
+    expect run_command("status photos").stdout.contains("protected: {protected} files")
+    expect printed("list photos") == ["1 1 file deleted from vases (5 B)"]
+    expect leftover_paths().is_empty() and staff.spare_count() == protected + 1
+  })
+}
+
+test "litter whose spare can't be removed changes no answer, and is tried again" with scenarios {
+  with_litter(() => {
+    scan_photos()
+    staff.remove("Previews.lrdata")
+    staff.set_mode(".safetynet/spares", 0o500)
+    scan_photos(ignore_litter)
+    process = start_watcher(ignore_litter)
+    expect run_command("status photos") == CommandResult { stdout: status_while_ignoring }
+    expect process.stderr().contains("an ignored file still has a spare")
+
+    staff.set_mode(".safetynet/spares", 0o700)
+    wait(61s)
+    expect staff.spare_count() == 3 and printed("list photos") == ["no incidents"]
+    stop(process)
+  })
+}

@@ -196,14 +196,56 @@ fn Keeper.unspared_at(self, path: Str) -> FileId? {
 // Judges the files that have been missing for long enough, keeps to the budget, and saves what has
 // changed. Returns false if some of that is left to do soon.
 pub fn Keeper.settle(edit self) -> Bool {
-  @take_stock(patience: @timing.settle, wait: 0s) and not @ledger.has_missing()
+  @catch_up(patience: @timing.settle, wait: 0s) and not @ledger.has_missing()
 }
 
 // Like `settle`, for every missing file, since nobody will be watching for one to turn up.
 pub fn Keeper.finish(edit self) {
-  if not @take_stock(patience: 0s, wait: 10s) {
+  if not @catch_up(patience: 0s, wait: 10s) {
     Log.line("a restore is under way, so the budget wasn't applied")
   }
+}
+
+// Litter's spares go last, or `status` could find them missing while they're still recorded.
+fn Keeper.catch_up(edit self, patience: Duration, wait: Duration) -> Bool {
+  claim after Store.save_ledger failed _ { Store.set_behind(is_behind: true) called }
+  claim before Store.set_behind(_, is_behind) {
+    is_behind or not (Store.save_ledger failed _ or Keeper.judge failed _)
+  }
+
+  has_room = @take_stock(patience, wait) catch e {
+    _ = @release_litter(wait)
+    fail e
+  }
+
+  is_released = @release_litter(wait)
+  if @has_unsaved_changes { @record(is_complete: true) }  // That syncs their removal.
+  has_room and is_released
+}
+
+// Returns false if another run is using the spares. After a failure, they're left for next time.
+fn Keeper.release_litter(edit self, wait: Duration) -> Bool {
+  litter = @ledger.ignored_files()
+  if litter.is_empty() { return true }
+  _lock = @store.lock_spares(wait) catch e {
+    if e.reason is :busy { return false }
+    Log.line("ignored files still have spares: {e}")
+    return true
+  }
+
+  var released = List<FileId>()
+  for id in litter {
+    @holder.release(@store, id) catch e {
+      Log.line("an ignored file still has a spare: {e}")
+      continue
+    }
+
+    released.push(id)
+  }
+
+  @ledger.forget(released)
+  if not released.is_empty() { @has_unsaved_changes = true }
+  true
 }
 
 // Returns whether the budget was applied. A deletion is recorded even if that fails.

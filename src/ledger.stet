@@ -37,6 +37,7 @@ pub type State =
   | missing(LostName)  // It hasn't been judged yet.
   | leftover(LostName)
   | lost(LostName, incident: Int)
+  | ignored  // It's litter, whose spare has yet to be removed.
 
 pub data Record {
   state: State,
@@ -132,10 +133,12 @@ pub fn Ledger.most_growth(self) -> Int {
 // so it's given one to be restored under, unless it turns up in the folder.
 pub fn Ledger.adopt(edit self, id: FileId, now: Moment) {
   if @records.has(id) { return }
-  name = LostName { path: "unnamed files/{Int(id)}", at: now }
+  name = LostName { path: path_for_unnamed(id), at: now }
   @records[id] = Record { state: :missing(name), arrived: @arrival(now) }
   @last_id = max(@last_id, id)
 }
+
+fn path_for_unnamed(id: FileId) -> Text { "unnamed files/{Int(id)}" }
 
 // The files that the first look finds may be of any age.
 fn Ledger.arrival(self, now: Moment) -> Moment? {
@@ -365,6 +368,7 @@ fn Ledger.add_name(edit self, id: FileId, path: Text, modified: Moment, now: Mom
     }
     // A restored file is an old one, so it isn't taken for a save.
     :leftover(_) | :lost(_, _) => record = Record { state: :named(1), arrived: none }
+    :ignored => record = Record { state: :named(1), arrived: record.arrived }
   }
 
   if verdict.is_newly_written(record.arrived, modified, now) {
@@ -418,6 +422,11 @@ pub fn Ledger.judge_missing(
   sequels = if due.is_empty() { Map<FileId, Sequel>() } else { @sequels(is_same_folder) }
   var judgment = Judgment {}
   for (id, name) in due {
+    if @is_litter(id, name) {
+      @records[id].state = :ignored
+      continue
+    }
+
     fate = @judge_file(id, name, sequels.get(id), now, timing.settle, traits_of) catch e {
       judgment.failure = e
       continue
@@ -549,7 +558,7 @@ pub fn Ledger.tidy(edit self, now: Moment) {
       }
       :missing(last) => @heirs.find(id, last.path) == (old @heirs).find(id, last.path)
         and @trail.remembers(old @trail, record.missed_in)
-      :named(_) | :leftover(_) => true
+      :named(_) | :leftover(_) | :ignored => true
     }
   }
 
@@ -559,7 +568,7 @@ pub fn Ledger.tidy(edit self, now: Moment) {
       _rest.has(id) or match done.state {
         :lost(_, number) => standing.has(number)
         :missing(_) => first_look <= done.missed_in
-        :named(_) | :leftover(_) => true
+        :named(_) | :leftover(_) | :ignored => true
       }
     }
 
@@ -587,7 +596,7 @@ fn Ledger.has_folders(self, incident: Incident) -> Bool {
 // When the file lost this name, if its verdict may yet depend on what took it.
 fn Record.unjudged_loss(self, path: Text) -> Moment? {
   match @state {
-    :leftover(_) | :lost(_, _) => none
+    :leftover(_) | :lost(_, _) | :ignored => none
     :missing(last) if last.path == path or not @aliases.is_empty() => last.at
     :missing(_) | :named(_) => if @former is some(name) and name.path == path {
       name.at

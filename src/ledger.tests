@@ -40,6 +40,7 @@ fn Scene.fate(self, id: Int) -> Text {
     :missing(_) => "missing"
     :leftover(name) => "leftover of {name.path}"
     :lost(name, incident) => "{name.path} in {incident}"
+    :ignored => "ignored"
   }
 }
 

@@ -47,6 +47,7 @@ spec fn was_judged(id: FileId, state: State) -> Bool {
   match state {
     :leftover(_) => Ledger.judge_file(id: id) returned :leftover(_)
     :lost(_, _) => Ledger.judge_file(id: id) returned :deleted
+    :ignored => Ledger.is_litter(id: id) returned true
     :named(_) | :missing(_) => false
   }
 }

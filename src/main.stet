@@ -35,8 +35,8 @@ claim never uses files except [
   io.Folder.sync_tree,
 ]
 
-// A spare is removed only to keep to the budget, or as a file's second one.
-claim never uses Store.remove_spare except [Keeper.make_room, Holder.adopt]
+// A spare is removed only to keep to the budget, as litter's, or as a file's second one.
+claim never uses Store.remove_spare except [Keeper.make_room, Keeper.release_litter, Holder.adopt]
 
 // A file is called deleted only if this run has found that its spare is its only name.
 claim before report.incidents(damages) {

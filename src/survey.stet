@@ -216,7 +216,7 @@ pub fn usage(store: Store, ledger: Ledger) -> Usage {
       match record.state {
         :leftover(_) => is_counted
         :lost(_, _) => is_counted or was_measured(id, 0)
-        :named(_) | :missing(_) => true
+        :named(_) | :missing(_) | :ignored => true
       }
     }
   }
@@ -242,7 +242,7 @@ pub fn usage(store: Store, ledger: Ledger) -> Usage {
     }
 
     (kind, age) = match record.state {
-      :named(_) | :missing(_) => continue
+      :named(_) | :missing(_) | :ignored => continue
       :leftover(name) => (budget.Kind.leftover, (0, name.at))
       :lost(name, incident) => (budget.Kind.deletion, (incident, name.at))
     }
