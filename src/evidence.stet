@@ -157,6 +157,13 @@ fn Ledger.path_saved_by_new_folder(
   former_succession: Succession,
   settle: Duration,
 ) -> Text? {
+  // No look records its stay in an ignored folder, new or not.
+  if last_succession is :saved
+      and @was_moved_to_litter(id, last)
+      and @was_replaced_in_time(id, last, last.at, settle) {
+    return last.path
+  }
+
   record = @records[id]
   if @heirs.find(id, last.path) is some(heir) and heir.look == record.missed_in {
     if last_succession is :displaced { return none }  // It may have been overwritten there.

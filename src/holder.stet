@@ -19,6 +19,9 @@ pub fn Holder.load(store: Store, last_id: FileId) -> Holder {
 
 pub fn Holder.held_ids(self) -> List<FileId> { @ids.values() }
 
+// The file's spare may have been removed since.
+pub fn Holder.last_id_of(self, inode: Inode) -> FileId? { @ids.get(inode) }
+
 // Returns the id of the file that was seen at `path`, and makes its spare if it has none, under
 // `old_id` if that's given. Returns none if the file has gone since.
 pub fn Holder.hold(edit self, store: Store, path: Str, seen: Inode, old_id: FileId?) -> FileId? {

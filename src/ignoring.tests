@@ -31,7 +31,7 @@ test "removing litter or saving over it makes no incident and no leftover" with 
     staff.create("cat.lrcat-journal", "x\n")
     wait(1s)
     for path in ["cat.lrcat-journal", "vases/.DS_Store"] { staff.remove(path) }
-    staff.move_in("vases/Thumbs.db", "new 1", Clock.now())
+    staff.save("vases/Thumbs.db", "new 1")
     wait(5s)
     expect printed("list photos") == ["no incidents"] and leftover_paths().is_empty()
   })

@@ -2,6 +2,7 @@
 import file_details
 import io
 import system
+import unix { Metadata }
 import ./budget
 import ./dismissals { Dismissal }
 import ./holder { Holder }
@@ -77,6 +78,7 @@ pub fn Keeper.look_everywhere(edit self) {
 pub fn Keeper.look_at(edit self, paths: Set<Text>, events: [Event]) {
   for event in events { @note(event, Clock.now()) }
   @look(paths, since: @ledger.last_look else @last_sweep)
+  @ledger.note_moves_from_litter(events, Clock.now())
 }
 
 fn Keeper.note(edit self, event: Event, now: Moment) {
@@ -110,6 +112,7 @@ fn Keeper.look(edit self, paths: Set<Text>, since: Moment) {
   scopes = @scopes_for(paths)
   missing_spares = @unspared.size
   var found = List<(Text, Finding)>(), store_paths = Set<Text>()
+  var linked_litter = List<(Text, Inode)>()
   for scope in scopes {
     for (path, sighting) in tree.explore(@store.top, scope) {
       // If the store has been renamed, its spares mustn't pass for files that have come back.
@@ -118,7 +121,11 @@ fn Keeper.look(edit self, paths: Set<Text>, since: Moment) {
       }
 
       if store_paths.has(path) or names.is_below_any(path, store_paths) { continue }
-      if @ledger.ignores(path) { continue }
+      if @ledger.ignores(path) {
+        if sighting is :file(file) and file.links > 1 { linked_litter.push((path, Inode.of(file))) }
+        continue
+      }
+
       if sighting is :folder(_) { @recognize_folder(path) }
       finding = @hold(path, sighting) else continue
       if finding is :unheld(reason, _) | :unreadable(reason) and not @ledger.problems.has(path) {
@@ -140,6 +147,11 @@ fn Keeper.look(edit self, paths: Set<Text>, since: Moment) {
   }
 
   @ledger.update(scopes, found, Period { since, until: Clock.now() })
+  when: Moment? = if paths.has("") { none } else { Clock.now() }
+  for (path, inode) in linked_litter {
+    @ledger.note_ignored_name(@holder.last_id_of(inode) else continue, path, when)
+  }
+
   @has_unsaved_changes = true
 }
 
@@ -453,9 +465,10 @@ fn Keeper.judge(edit self, patience: Duration) {
 fn traits_of(store: Store, file: Subject) -> Traits? {
   found = match file {
     :spare(id) => store.spare(id)
-    :path(path) => file_details.metadata_in(store.top, path) catch e {
-      if not tree.means_absent(e.reason) and e.reason is not :denied { fail e }
-      none
+    :path(path) => details_at(store, path)
+    :name_of(id, path) => {
+      named = try details_at(store, path)
+      if Inode.of(named) == Inode.of(try store.spare(id)) { some(named) } else { none }
     }
   }
 
@@ -463,5 +476,12 @@ fn traits_of(store: Store, file: Subject) -> Traits? {
   Traits {
     modified: details.modified.moment(),
     has_data: details.kind is :file and details.size > 0,
+  }
+}
+
+fn details_at(store: Store, path: Str) -> Metadata? {
+  file_details.metadata_in(store.top, path) catch e {
+    if not tree.means_absent(e.reason) and e.reason is not :denied { fail e }
+    none
   }
 }

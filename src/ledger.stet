@@ -47,6 +47,7 @@ pub data Record {
   linked_at: Moment? = none,     // when it last got an extra name
   missed_in: Int = 0,            // the look that found its last name gone
   was_set_aside: Bool = false,   // It was itself moved from `former` into a new folder.
+  ignored_name: IgnoredName? = none,
 }
 
 pub data Incident {
@@ -364,11 +365,12 @@ fn Ledger.add_name(edit self, id: FileId, path: Text, modified: Moment, now: Mom
     }
     :missing(name) => {
       was_set_aside = @trail.was_set_aside(name.path, record.missed_in)
+      if record.ignored_name?.since == name.at { record.ignored_name = none }  // It's back.
       record = Record { ..record, state: :named(1), former: name, was_set_aside }
     }
     // A restored file is an old one, so it isn't taken for a save.
     :leftover(_) | :lost(_, _) => record = Record { state: :named(1), arrived: none }
-    :ignored => record = Record { state: :named(1), arrived: record.arrived }
+    :ignored => record = Record { state: :named(1), arrived: record.arrived, ignored_name: none }
   }
 
   if verdict.is_newly_written(record.arrived, modified, now) {
@@ -378,7 +380,10 @@ fn Ledger.add_name(edit self, id: FileId, path: Text, modified: Moment, now: Mom
 
 pub fn Ledger.has_missing(self) -> Bool { @records.any((_, record) => record.state is :missing(_)) }
 
-pub type Subject = spare(FileId) | path(Text)
+pub type Subject =
+  | spare(FileId)
+  | path(Text)
+  | name_of(FileId, path: Text)  // Any other file at that path counts as none.
 
 pub data Judgment {
   joined: List<Int> = [],     // the incident of each file that was a deletion
@@ -422,7 +427,12 @@ pub fn Ledger.judge_missing(
   sequels = if due.is_empty() { Map<FileId, Sequel>() } else { @sequels(is_same_folder) }
   var judgment = Judgment {}
   for (id, name) in due {
-    if @is_litter(id, name) {
+    is_litter = @is_litter(id, name, timing.settle, traits_of) catch e {
+      judgment.failure = e
+      continue
+    }
+
+    if is_litter {
       @records[id].state = :ignored
       continue
     }

@@ -1,6 +1,10 @@
 // The files that a run has been told to ignore.
 part of ledger
 
+// An ignored path at which a held file was seen, and when it was first seen at one, if that's when
+// it got there.
+pub data IgnoredName { path: Text, since: Moment? }
+
 // No pattern chooses the watched folder itself.
 pub fn Ledger.ignores(self, path: Str) -> Bool {
   not @ignoring.is_empty() and not path.is_empty() and patterns.choose(@ignoring, path)
@@ -21,15 +25,89 @@ fn Ledger.ignore_entry(edit self, path: Text) {
   edit record = @records.get(id) else panic("a file with a name has a record")
   :named(count) = record.state else panic("a file with a name is recorded as named")
   record.state = if count == 1 { :ignored } else { :named(count - 1) }
+  record.ignored_name = IgnoredName { path, since: none }
 }
 
 pub fn Ledger.ignored_files(self) -> List<FileId> {
   @records.filter_map((id, record) => if record.state is :ignored { id } else { none })
 }
 
-// Whether a missing file needs no verdict. An earlier run may have missed it, and then been killed.
-fn Ledger.is_litter(self, id: FileId, last: LostName) -> Bool {
-  @ignores(last.path)
-    and last.path != path_for_unnamed(id)
-    and @records[id].aliases.all(alias => @ignores(alias.path))
+// Notes that an update has left out this name of a held file. A look through the whole folder can't
+// tell `when` it was given.
+pub fn Ledger.note_ignored_name(edit self, id: FileId, path: Text, when: Moment?) {
+  edit record = @records.get(id) else return
+  since = match (record.ignored_name, record.state) {
+    (some(earlier), _) => earlier.since
+    (none, :missing(last)) => some(last.at)
+    (none, _) => when
+  }
+
+  record.ignored_name = IgnoredName { path, since }
+}
+
+// Notes which new files these events, whose results an update has had, took from ignored paths.
+pub fn Ledger.note_moves_from_litter(edit self, events: [Event], now: Moment) {
+  var sources = Map<Int, Text>()
+  for event in events {
+    if event is :moved_away(path, move, false) and @ignores(path) { sources[move] = path }
+    :moved_here(path, move) = event else continue
+    source = sources.get(move) else continue
+    edit record = @records.get(@file_at(path) else continue) else panic("a named file has a record")
+    if record.is_new(now) { record.former = LostName { path: source, at: now } }
+  }
+}
+
+// How long a file that's on its way to or from an ignored path may have some other name.
+const longest_detour = 1m
+
+fn Record.is_new(self, now: Moment) -> Bool {
+  @arrived is some(arrived) and is_within(arrived, now, longest_detour)
+}
+
+// Whether a missing file needs no verdict.
+fn Ledger.is_litter(
+  self,
+  id: FileId,
+  last: LostName,
+  settle: Duration,
+  traits_of: fn(Subject) -> Traits? fails io.Error,
+) -> Bool {
+  // An earlier run may have missed it, and then been killed.
+  record = @records[id]
+  if @ignores(last.path) and last.path != path_for_unnamed(id) {
+    return record.aliases.all(alias => @ignores(alias.path))
+  }
+
+  new_path = @ignored_path_gained(record, last.at, settle)
+  if new_path is some(path) and read_traits(:name_of(id, path), traits_of) is not none {
+    return true
+  }
+
+  // It has gone, and may be a photograph that a save set aside under an ignored name.
+  is_replaced = @heirs.find(id, last.path)?.id is some(heir) and @is_named(heir)
+  if is_replaced or not record.is_new(last.at) { return false }
+
+  // It's litter that a save set aside, or else the temporary file of such a save.
+  if record.former is some(former)
+      and @ignores(former.path)
+      and is_within(former.at, last.at, settle)
+      and read_traits(:path(former.path), traits_of) is not none {
+    return true
+  }
+
+  (new_path is not none or @was_moved_to_litter(id, last))
+    and read_traits(:spare(id), traits_of) is some(own)
+    and is_within(own.modified, last.at, longest_detour)
+}
+
+// Returns an ignored path that a file got as it went missing, and so wasn't just a second name.
+fn Ledger.ignored_path_gained(self, record: Record, missed: Moment, settle: Duration) -> Text? {
+  name = try record.ignored_name
+  if is_within(try name.since, missed, settle) and @ignores(name.path) { name.path } else { none }
+}
+
+fn Ledger.was_moved_to_litter(self, id: FileId, last: LostName) -> Bool {
+  not @ignoring.is_empty()
+    and @trail.destination(last.path, @records[id].missed_in) is some(path)
+    and @ignores(path)
 }

@@ -117,8 +117,8 @@ pub fn while_watching_shoot(scene: fn()) {
 pub type Hearing = promptly | late | at_shutdown | before_a_kill
 
 // Returns once the changes have been judged, and the watcher has stopped.
-pub fn watch_changes(hearing: Hearing, changes: fn()) {
-  process = start_watcher()
+pub fn watch_changes(hearing: Hearing, options: Str = "", changes: fn()) {
+  process = start_watcher(options)
   if hearing is :late | :at_shutdown { process.signal(:stop) }
   changes()
   if hearing is :at_shutdown { process.signal(:term) }
@@ -132,7 +132,7 @@ pub fn watch_changes(hearing: Hearing, changes: fn()) {
     :before_a_kill => {
       wait(300ms)
       process.signal(:kill)
-      scan_photos()
+      scan_photos(options)
     }
   }
 }

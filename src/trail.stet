@@ -92,6 +92,16 @@ pub fn Trail.was_set_aside(self, path: Text, look: Int) -> Bool {
   mark.departure is :moved(move, false) and @into_new_folders.has(move)
 }
 
+// Where a file was itself moved, if that was heard by the look after the one that missed it. A
+// later move may be of the next file to have the path.
+pub fn Trail.destination(self, path: Text, missed_in: Int) -> Text? {
+  claim if @shows_plain_removal(path, missed_in) { result is none }
+
+  (_, mark) = try @next_departure(Position { path, order: 0 }, missed_in)
+  :moved(move, false) = mark.departure else return none
+  if mark.look - 1 <= missed_in { @arrivals.get(move)?.path } else { none }
+}
+
 // Whether a folder above a path has been removed since that look, and neither it nor they have
 // moved.
 pub spec fn Trail.shows_plain_removal(self, path: Text, look: Int) -> Bool {
