@@ -6,8 +6,8 @@ pub type Kind = leftover | deletion
 // A file that's gone from the watched folder, and the disk space that holding it takes.
 pub data Held { id: FileId, kind: Kind, bytes: Size }
 
-// Returns the files to drop, in order. `held` lists the oldest first. `shortfall` is how much more
-// free space the disk should have, which is worth leftovers but never a deletion.
+// Returns the files to drop, in order. `held` lists the least wanted first. `shortfall` is how much
+// more free space the disk should have, which is worth leftovers but never a deletion.
 pub fn choose_drops(held: [Held], budget: Size, shortfall: Size) -> List<Held> {
   // A deletion is dropped only if every leftover is, and only after them.
   claim if result.any(file => file.kind is :deletion) {

@@ -1,5 +1,5 @@
 // Watching and scanning with --ignore.
-import server/scenarios { CommandResult, main_host, run_command, wait }
+import server/scenarios { CommandResult, check_concurrent, main_host, run_command, wait }
 import ./scenes {
   ignore_litter, leftover_paths, printed, scan_photos, start_watcher, stop, while_ignoring_litter,
   with_litter,
@@ -207,5 +207,84 @@ test "litter whose spare can't be removed changes no answer, and is tried again"
     wait(61s)
     expect staff.spare_count() == 3 and printed("list photos") == ["no incidents"]
     stop(process)
+  })
+}
+
+// Incident 1 is a photograph's deletion, and 2 that of the previews.
+fn with_litter_deleted(scene: fn()) {
+  with_litter(() => {
+    staff.make_folders_for("vases/empty/")
+    for path in ["mask.tif", "Previews.lrdata"] {
+      scan_photos()
+      wait(1m)
+      staff.remove(path)
+    }
+
+    scan_photos()
+    wait(1m)
+    scene()
+  })
+}
+
+test "litter in an earlier incident stays, but is dropped before an older photograph"
+    with scenarios {
+  with_litter_deleted(() => {
+    incidents = printed("list photos")
+    process = start_watcher("{ignore_litter} --budget 12K")
+    expect printed("list photos") == incidents and incidents.size == 2
+    staff.remove("vases/IMG_1.tif")
+    wait(5s)
+    expect printed("list photos") == [
+      "1 1 file deleted (5 B)",
+      "2 1 file deleted from Previews.lrdata/a (5 B), and 1 more no longer held",
+      "3 1 file deleted from vases (5 B)",
+    ]
+
+    stop(process)
+  })
+}
+
+test "litter among the leftovers is dropped before a dismissed photograph" with scenarios {
+  with_litter_deleted(() => {
+    for incident in 1..=2 { _ = printed("dismiss photos {incident}") }
+    scan_photos("{ignore_litter} --budget 4K")
+    expect leftover_paths() == ["mask.tif"]
+  })
+}
+
+test "litter that's brought back loses its spare, and isn't listed again" with scenarios {
+  with_litter_deleted(() => {
+    process = start_watcher(ignore_litter)
+    if each(true, false) {
+      _ = printed("restore photos 2")
+    } else {
+      _ = printed("dismiss photos 2")
+      _ = printed("recover photos --only *.jpg")
+    }
+
+    wait(5s)
+    expect staff.name_count("Previews.lrdata/a/1.jpg") == 1
+    staff.remove("Previews.lrdata")
+    wait(5s)
+    expect printed("list photos") == ["1 1 file deleted (5 B)"] and leftover_paths().is_empty()
+    stop(process)
+  })
+}
+
+test "an incident keeps its empty folders when its last files come back as litter" with scenarios {
+  with_litter_deleted(() => {
+    staff.remove("vases")
+    scan_photos()
+    _ = printed("restore photos 3 --only *.*")
+    scan_photos("--ignore *.*")
+    _ = printed("restore photos 3")
+    expect staff.name_count("vases/empty") is not none
+  })
+}
+
+test "litter doesn't lose its spare from under a restore" with scenarios {
+  set_time_limit(120s)
+  with_litter_deleted(() => {
+    check_concurrent("restore photos 2", "scan photos {ignore_litter}", reads: ["list photos"])
   })
 }

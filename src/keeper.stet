@@ -141,17 +141,17 @@ fn Keeper.look(edit self, paths: Set<Text>, since: Moment) {
     Log.line("made {made} missing {if made == 1 { "spare" } else { "spares" }} again")
   }
 
+  held_litter =
+    linked_litter.filter_map(((path, inode)) => (try @holder.last_id_of(inode), copy path))
   if not @ledger.incidents.is_empty() {
-    ids = found.filter_map(((_, finding)) => if finding is :file(id, _) { id } else { none })
+    var ids = found.filter_map(((_, finding)) => if finding is :file(id, _) { id } else { none })
+    ids.extend(held_litter.map(((id, _)) => id))
     @ledger.note_returns(ids, path => tree.has_folder(@store.top, path))
   }
 
   @ledger.update(scopes, found, Period { since, until: Clock.now() })
   when: Moment? = if paths.has("") { none } else { Clock.now() }
-  for (path, inode) in linked_litter {
-    @ledger.note_ignored_name(@holder.last_id_of(inode) else continue, path, when)
-  }
-
+  for (id, path) in held_litter { @ledger.note_ignored_name(id, path, when) }
   @has_unsaved_changes = true
 }
 

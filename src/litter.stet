@@ -35,6 +35,12 @@ pub fn Ledger.ignored_files(self) -> List<FileId> {
 // Notes that an update has left out this name of a held file. A look through the whole folder can't
 // tell `when` it was given.
 pub fn Ledger.note_ignored_name(edit self, id: FileId, path: Text, when: Moment?) {
+  // Litter from an earlier run's incident or leftovers has been brought back.
+  if @records.get(id)?.state is some(:lost(name, _) | :leftover(name)) and @ignores(name.path) {
+    @records[id] = Record { state: :ignored, arrived: none }
+    return
+  }
+
   edit record = @records.get(id) else return
   since = match (record.ignored_name, record.state) {
     (some(earlier), _) => earlier.since

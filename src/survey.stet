@@ -192,7 +192,7 @@ pub fn unspared(ledger: Ledger, held: [FileId]) -> Set<FileId> {
 }
 
 pub data Usage {
-  held: List<Held>,        // oldest first
+  held: List<Held>,        // litter from earlier runs first, and then the oldest
   vanished: List<FileId>,  // files whose spares have been removed
 }
 
@@ -230,7 +230,7 @@ pub fn usage(store: Store, ledger: Ledger) -> Usage {
     every id in result.vanished { kind_of(ledger, id) is not none and has_no_spare(id) }
   }
 
-  var dated = List<((Int, Moment), Held)>(), vanished = List<FileId>()
+  var dated = List<((Bool, Int, Moment), Held)>(), vanished = List<FileId>()
   for id, record in ledger.records {
     invariant every item in dated { kind_of(ledger, item.1.id) == item.1.kind }
     invariant every done, _ in ledger.records {
@@ -243,8 +243,9 @@ pub fn usage(store: Store, ledger: Ledger) -> Usage {
 
     (kind, age) = match record.state {
       :named(_) | :missing(_) | :ignored => continue
-      :leftover(name) => (budget.Kind.leftover, (0, name.at))
-      :lost(name, incident) => (budget.Kind.deletion, (incident, name.at))
+      :leftover(name) => (budget.Kind.leftover, (not ledger.ignores(name.path), 0, name.at))
+      :lost(name, incident) =>
+        (budget.Kind.deletion, (not ledger.ignores(name.path), incident, name.at))
     }
 
     match store.spare(id) {
