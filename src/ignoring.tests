@@ -288,3 +288,26 @@ test "litter doesn't lose its spare from under a restore" with scenarios {
     check_concurrent("restore photos 2", "scan photos {ignore_litter}", reads: ["list photos"])
   })
 }
+
+test "ignored folders don't stop a watcher that has too few watches for them" with scenarios {
+  with_litter(() => {
+    main_host().edit_disk(disk => { disk.max_watches = 3 })
+    for name in ["b", "c"] { staff.make_folders_for("Previews.lrdata/{name}/") }
+    expect run_command("watch photos --ignore Thumbs.db").exit_code == 1
+
+    process = start_watcher(ignore_litter)
+    staff.make_folders_for("new-journal/a/b/")
+    staff.create("vases/sedXq3z", "new")
+    wait(100ms)
+    staff.move("vases/sedXq3z", "vases/Thumbs.db")
+    staff.move("mask.tif", "Previews.lrdata/a/mask.tif")
+    staff.remove("vases/IMG_1.tif")
+    wait(5s)
+    expect printed("list photos") == ["1 1 file deleted from vases (5 B)"]
+
+    staff.remove("Previews.lrdata")
+    expect printed("restore photos 1") == ["restored mask.tif", "restored vases/IMG_1.tif"]
+    expect staff.name_count("vases/Thumbs.db") == 1
+    stop(process)
+  })
+}

@@ -4,7 +4,33 @@ import io
 import system
 import tasks
 import unix { Change }
+import ./patterns { Pattern }
 import ./trail { Event }
+import ./tree
+
+pub type Inbox {
+  watch: TreeWatch,
+  unwatched: List<Pattern> = [],  // for the folders that there are no watches to spare for
+}
+
+// Ignored folders are watched too if they can be, since a held file may be moved into one.
+pub fn open(folder: Path, litter: [Pattern]) -> Inbox {
+  whole = file_watch.watch_tree(folder, [tree.store_name]) catch e {
+    if e.reason is not :too_many or litter.is_empty() { fail e }
+    Log.line("there are too many folders to watch, so the ignored ones aren't")
+    watch = file_watch.watch_tree_filtered(folder, [tree.store_name], (path, is_folder) => {
+      is_unwatched(litter, path, is_folder)
+    })
+
+    return Inbox { watch, unwatched: litter }
+  }
+
+  Inbox { watch: whole }
+}
+
+fn is_unwatched(unwatched: [Pattern], path: [u8], is_folder: Bool) -> Bool {
+  is_folder and patterns.choose(unwatched, system.decode_file_name(path))
+}
 
 // The paths to look at, and what a look there may no longer show.
 pub data News { paths: Set<Text> = Set(), events: List<Event> = [] }
@@ -14,7 +40,7 @@ pub fn News.has_folder_gone(self) -> Bool {
 }
 
 // Waits for changes until the deadline. Fails with `closed` if the folder itself has gone.
-pub fn read(edit events: TreeWatch, deadline: MonotonicTime) -> News {
+pub fn read(edit events: Inbox, deadline: MonotonicTime) -> News {
   var changes = read_changes(edit events, deadline), news = News {}
   put_in_order(edit changes)
   for change in changes {
@@ -62,7 +88,7 @@ const most_batches = 100
 
 // Waits for changes until the deadline. It reads all of a backlog, since a look sees the results of
 // all of it.
-fn read_changes(edit events: TreeWatch, deadline: MonotonicTime) -> List<Change> {
+fn read_changes(edit events: Inbox, deadline: MonotonicTime) -> List<Change> {
   patience = max(deadline - Clock.monotonic(), least_patience)
 
   // If the watcher was suspended past the deadline, its wait ends with the events still unread.
@@ -78,6 +104,12 @@ fn read_changes(edit events: TreeWatch, deadline: MonotonicTime) -> List<Change>
   changes
 }
 
-fn next_batch(edit events: TreeWatch, patience: Duration) -> List<Change> {
+fn next_batch(edit events: Inbox, patience: Duration) -> List<Change> {
   tasks.limit_waits(patience, () => events.next()) else []
+}
+
+fn Inbox.next(edit self) -> List<Change>? {
+  if @unwatched.is_empty() { return @watch.next() }
+  unwatched = @unwatched
+  @watch.next_skipping((path, is_folder) => is_unwatched(unwatched, path, is_folder))
 }

@@ -1,12 +1,10 @@
 // The event loop. An event says where to look and not what's there, since the disk may have changed
 // again by the time that it's read.
 import error
-import file_watch
 import tasks
 import ./inbox { News }
 import ./keeper { Keeper }
 import ./store { Store }
-import ./tree
 
 // Some changes have no event, such as a new mount or a write from another machine.
 const sweep_interval = 1h
@@ -44,7 +42,7 @@ pub fn watch(edit keeper: Keeper) {
   folder = keeper.store.location.folder
 
   // The watch begins before the first look, so that no file can arrive unseen between the two.
-  var events = file_watch.watch_tree(folder, [tree.store_name]) catch e {
+  var events = inbox.open(folder, keeper.ledger.ignoring) catch e {
     if e.reason is not :too_many { fail e }
     fail error.other("there are too many folders to watch. Raise fs.inotify.max_user_watches")
   }
