@@ -64,7 +64,7 @@ Ignoring:
 - A held file that's moved to an ignored path loses its spare when its verdict falls due. If it has gone from there by then, it's judged under the name that it had, unless it arrived in the last minute and no other file has taken its place, as with a temporary file that was renamed over litter.
 - Litter that a save renames to some other name, replaces and removes, all within `--settle`, is still litter, if the watcher heard of the rename. Any other file that leaves an ignored path is like one that's moved in from outside.
 - Deletions and leftovers from earlier runs stay, even if they're ignored now. They go before the others of their kind, apart from any that's larger than the whole budget. One that's brought back to an ignored path loses its spare.
-- Ignored folders are watched like the rest, to follow files into them, unless there are too many folders to watch at the start. A file that's moved into one then stays held, and is listed if it's removed.
+- Ignored folders are watched like the rest, to follow files into them, unless there are too many folders to watch at the start. A file that's moved into one then stays held until the whole folder is looked through, and is listed if it's removed before that.
 
 Dismissing:
 - Dismissed files, moved-out ones too, become leftovers, dated when they went. They never count as "no longer held".

@@ -35,8 +35,10 @@ pub fn Ledger.ignored_files(self) -> List<FileId> {
 // Notes that an update has left out this name of a held file. A look through the whole folder can't
 // tell `when` it was given.
 pub fn Ledger.note_ignored_name(edit self, id: FileId, path: Text, when: Moment?) {
-  // Litter from an earlier run's incident or leftovers has been brought back.
-  if @records.get(id)?.state is some(:lost(name, _) | :leftover(name)) and @ignores(name.path) {
+  // It has been brought back as litter, unless it had this name when it lost one of its own.
+  if @records.get(id) is some(judged)
+      and judged.state is :lost(name, _) | :leftover(name)
+      and (judged.ignored_name is none or @ignores(name.path)) {
     @records[id] = Record { state: :ignored, arrived: none }
     return
   }

@@ -90,6 +90,17 @@ test "a file that's moved to an ignored path is ignored from then on" with scena
   })
 }
 
+test "so is one that comes back from the trash to an ignored path" with scenarios {
+  while_ignoring_litter(() => {
+    staff.move_to_trash("mask.tif")
+    wait(5s)
+    staff.take_from_trash("Previews.lrdata/mask.tif")
+    wait(5s)
+    staff.remove("Previews.lrdata")
+    expect holds_only_named_files(2) and printed("list photos") == ["no incidents"]
+  })
+}
+
 data Move { path: Str, new_path: Str }
 
 fn Move.make(self) {

@@ -66,6 +66,10 @@ pub fn move_to_trash(path: Str) {
   in_photos(photos => photos.rename(path, "item", into: io.Folder.open_or_create("trash")))
 }
 
+pub fn take_from_trash(path: Str) {
+  in_photos(photos => io.Folder.open_or_create("trash").rename("item", path, into: photos))
+}
+
 pub fn empty_trash() { in_photos(_ => io.remove_tree("trash")) }
 
 // Saves as most editors do, by renaming a new file over the old one.
