@@ -2,7 +2,7 @@
 import server/scenarios { CommandResult, check_concurrent, main_host, run_command, wait }
 import ./scenes {
   ignore_litter, leftover_paths, printed, scan_photos, start_watcher, stop, while_ignoring_litter,
-  with_litter,
+  with_litter, with_vases_deleted,
 }
 import ./staff
 
@@ -284,8 +284,8 @@ test "an incident keeps its empty folders when its last files come back as litte
 
 test "litter doesn't lose its spare from under a restore" with scenarios {
   set_time_limit(120s)
-  with_litter_deleted(() => {
-    check_concurrent("restore photos 2", "scan photos {ignore_litter}", reads: ["list photos"])
+  with_vases_deleted(() => {
+    check_concurrent("restore photos 1", "scan photos --ignore vases", reads: ["list photos"])
   })
 }
 
