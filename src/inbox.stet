@@ -50,7 +50,8 @@ pub fn read(edit events: Inbox, deadline: MonotonicTime) -> News {
         news.events.push(:folder_made(path, not change.was_listed))
       }
       :metadata_changed | :unreadable | :events_lost => {}
-      :removed => if change.is_folder { news.events.push(:folder_removed(path)) }
+      :removed =>
+        news.events.push(if change.is_folder { :folder_removed(path) } else { :file_removed(path) })
       :moved_away => news.events.push(:moved_away(path, change.move_id, change.is_folder))
       :moved_here => news.events.push(:moved_here(path, change.move_id))
       :watch_ended => fail io.Error { path: "", reason: :closed }

@@ -48,6 +48,7 @@ pub data Record {
   missed_in: Int = 0,            // the look that found its last name gone
   was_set_aside: Bool = false,   // It was itself moved from `former` into a new folder.
   ignored_name: IgnoredName? = none,
+  was_unlinked: Bool = false,  // While it was new, a name of its was removed or taken by another.
 }
 
 pub data Incident {
@@ -149,6 +150,7 @@ fn Ledger.arrival(self, now: Moment) -> Moment? {
 // Notes an event whose result the next update will have.
 pub fn Ledger.note(edit self, event: Event, now: Moment) {
   @trail.add(event)
+  if event is :file_removed(path) | :moved_here(path, _) { @note_unlinking(path, now) }
 
   // The update won't miss a folder if another has its path by then.
   if event is :folder_removed(path) | :folder_vanished(path)
@@ -370,7 +372,7 @@ fn Ledger.add_name(edit self, id: FileId, path: Text, modified: Moment, now: Mom
     }
     // A restored file is an old one, so it isn't taken for a save.
     :leftover(_) | :lost(_, _) => record = Record { state: :named(1), arrived: none }
-    :ignored => record = Record { state: :named(1), arrived: record.arrived, ignored_name: none }
+    :ignored => record = Record { ..record, state: :named(1), ignored_name: none }
   }
 
   if verdict.is_newly_written(record.arrived, modified, now) {

@@ -53,6 +53,15 @@ pub fn Ledger.note_ignored_name(edit self, id: FileId, path: Text, when: Moment?
   record.ignored_name = IgnoredName { path, since }
 }
 
+// Keeps a file from being taken for litter if the next to have its path is moved to an ignored one.
+fn Ledger.note_unlinking(edit self, path: Text, now: Moment) {
+  if @ignoring.is_empty() { return }
+  id = @file_at(path) else return
+  if @records[id].is_new(now) and @trail.destination(path, @trail.look) is none {
+    @records[id].was_unlinked = true
+  }
+}
+
 // Notes which new files these events, whose results an update has had, took from ignored paths.
 pub fn Ledger.note_moves_from_litter(edit self, events: [Event], now: Moment) {
   var sources = Map<Int, Text>()
@@ -116,6 +125,7 @@ fn Ledger.ignored_path_gained(self, record: Record, missed: Moment, settle: Dura
 
 fn Ledger.was_moved_to_litter(self, id: FileId, last: LostName) -> Bool {
   not @ignoring.is_empty()
+    and not @records[id].was_unlinked
     and @trail.destination(last.path, @records[id].missed_in) is some(path)
     and @ignores(path)
 }

@@ -176,6 +176,22 @@ test "a new photograph's deletion stands, though its folder or its name then goe
   })
 }
 
+test "so does one whose name is taken and moved to litter before the watcher looks" with scenarios {
+  with_litter(() => {
+    process = start_watcher(ignore_litter)
+    staff.create("lid.tif", "lid")
+    wait(300ms)
+    process.signal(:stop)
+    if each(true, false) { staff.remove("lid.tif") }
+    staff.move_in("lid.tif", "other", in_2024)
+    staff.move("lid.tif", "lid-journal")
+    process.signal(:cont)
+    wait(5s)
+    expect printed("show photos 1")[1..] == ["deleted: lid.tif (3 B)"]
+    stop(process)
+  })
+}
+
 test "a deleted photograph that has an ignored name too is listed once that has gone"
     with scenarios {
   (is_watched, is_linked_first) = (each(true, false), each(true, false))
