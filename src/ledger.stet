@@ -451,6 +451,11 @@ pub fn Ledger.judge_missing(
 
     if state is :lost(_, incident) { judgment.joined.push(incident) }
     @records[id].state = state
+
+    // It was only passing through, or it would have been litter.
+    if @ignored_path_gained(@records[id], name.at, timing.settle) is not none {
+      @records[id].ignored_name = none
+    }
   }
 
   // A file that's still missing may have lost its former name up to two settling times ago.

@@ -101,6 +101,22 @@ test "so is one that comes back from the trash to an ignored path" with scenario
   })
 }
 
+test "so is one that's deleted by way of an ignored path, restored, and moved back unseen"
+    with scenarios {
+  with_litter(() => {
+    watch_changes(:promptly, ignore_litter, () => {
+      staff.move("mask.tif", "mask-journal")
+      wait(300ms)
+      staff.remove("mask-journal")
+    })
+
+    expect printed("restore photos 1") == ["restored mask.tif"]
+    staff.move("mask.tif", "mask-journal")
+    scan_photos(ignore_litter)
+    expect holds_only_named_files(2)
+  })
+}
+
 data Move { path: Str, new_path: Str }
 
 fn Move.make(self) {
