@@ -2,7 +2,7 @@
 import random
 import server/scenarios { HostProcess, power_loss, run_command, wait }
 import ./main as program
-import ./museum { Action, Fate, Folder, Museum, Name, Pick, Place, Style, View }
+import ./museum { Action, Chore, Fate, Folder, Museum, Name, Pick, Place, Style, View }
 import ./scenes { printed, start_watcher, stop }
 import ./staff
 
@@ -62,26 +62,26 @@ type History {
   museum: Museum,
   budget: Budget,
   process: HostProcess,
+  options: Text,
   held: Map<Int, Holding> = Map(),
 }
 
 const settle = 5s
 
-fn start_with(budget: Budget) -> HostProcess {
-  start_watcher("--settle {settle} --budget {budget.files * 4}K")
-}
-
-fn check_history(budget: Budget, bursts: [Burst]) {
+// If there are `chores`, litter is ignored, and one comes after each action.
+fn check_history(budget: Budget, bursts: [Burst], chores: [Chore] = []) {
+  ignoring = if chores.is_empty() { "" } else { museum.litter_options }
+  options = "--settle {settle} --budget {budget.files * 4}K {ignoring}"
   scenarios.run(program.main, autostart: false, () => {
-    var history = History { museum: Museum.new(), budget, process: start_with(budget) }
-    for number, burst in bursts { history.play(burst, number) }
+    var history = History { museum: Museum.new(), budget, process: start_watcher(options), options }
+    for number, burst in bursts { history.play(burst, number, chores) }
     while history.incidents().first() is some(incident) { _ = history.restore(incident, :whole) }
     expect printed("list photos") == ["no incidents"]
     stop(history.process)
   })
 }
 
-fn History.play(edit self, burst: Burst, number: Int) {
+fn History.play(edit self, burst: Burst, number: Int, chores: [Chore]) {
   watcher = burst.watcher else :prompt
   known = Set.of(@museum.names.values() + @held.keys())
   if watcher is :suspended { @process.signal(:stop) }
@@ -100,6 +100,8 @@ fn History.play(edit self, burst: Burst, number: Int) {
 
     @museum.act(action)
     wait(150ms)
+    @museum.do_chore(chores.get(4 * number + at) else continue)
+    wait(150ms)
   }
 
   expect Clock.now() - started < settle
@@ -110,7 +112,7 @@ fn History.play(edit self, burst: Burst, number: Int) {
     :power_cut => power_loss()
   }
 
-  if watcher.view is :outcome { @process = start_with(@budget) }
+  if watcher.view is :outcome { @process = start_watcher(@options) }
 
   var due = Map.of(@held.entry_list(), entry => {
     (entry.key, Due { fate: entry.value.fate(), burst: entry.value.burst })
@@ -122,6 +124,12 @@ fn History.play(edit self, burst: Burst, number: Int) {
       fate: if is_seen { @museum.fate(file, watcher.view) } else { none },
       burst: if is_seen { number } else { none },
     }
+  }
+
+  // Litter is never due, unless it went before its verdict and the program couldn't follow it.
+  for file in @museum.recent.discarded { due[file] = Due { fate: none, burst: none } }
+  if watcher is :killed | :power_cut {
+    for file in @museum.recent.temporary { due[file] = Due { fate: none, burst: none } }
   }
 
   wait(if burst.is_followed_by_lull { 2m } else { settle * 4 })
@@ -137,9 +145,10 @@ fn History.check_holdings(edit self, due: Map<Int, Due>) {
   listed = listed_files()
   expect listed.size <= @budget.files
 
+  in_folder = staff.all_contents().map(contents => Int(contents.size))
   var held = Map<Int, Holding>()
   for file, (incident, path) in listed {
-    expect not @museum.has(file)
+    expect not @museum.has(file) and not in_folder.has(file) and due.has(file)
     held[file] = Holding { incident, path, burst: due[file].burst }
     if due[file].fate is some(fate) { expect (file, held[file].fate()) == (file, fate) }
     if @held.get(file) is some(earlier) { expect incident == earlier.incident }
@@ -213,10 +222,13 @@ fn History.restore(edit self, incident: Int, choice: Choice) -> List<Int> {
 }
 
 fn files_by_path() -> Map<Text, Int> {
-  Map.of(staff.contents_by_path().entry_list(), entry => {
-    expect entry.value == museum.contents(entry.value.size)
-    (copy entry.key, Int(entry.value.size))
-  })
+  Map.of(
+    staff.contents_by_path().entry_list().filter(entry => not museum.is_litter(entry.key)),
+    entry => {
+      expect entry.value == museum.contents(entry.value.size)
+      (copy entry.key, Int(entry.value.size))
+    },
+  )
 }
 
 // Returns each file that `show` or `leftovers` prints, with its incident and its path.
@@ -258,6 +270,25 @@ test "every rule holds through any history" (budget: Budget, bursts: [Burst; 4])
 test "every rule holds through a busy history" (budget: Budget, seed: u32) with scenarios {
   var rng = random.new(seed)
   check_history(budget, List.filled_by(4, _ => draw_burst(edit rng)))
+}
+
+test "every rule holds through a history with litter" (budget: Budget, seed: u32) with scenarios {
+  var rng = random.new(seed)
+  bursts = List.filled_by(4, _ => draw_burst(edit rng))
+  check_history(budget, bursts, List.filled_by(16, _ => draw_chore(edit rng)))
+}
+
+fn draw_chore(edit rng: random.Rng) -> Chore {
+  folder = draw(edit rng, Folder.all)
+  chores: List<Chore> = [
+    :write_thumbnails(folder),
+    :save_thumbnails(folder),
+    :remove_thumbnails(folder),
+    :link_to_previews(folder),
+    :move_to_previews(rng.below(4)),
+    :clear_previews,
+  ]
+  draw(edit rng, chores)
 }
 
 fn draw_burst(edit rng: random.Rng) -> Burst {

@@ -33,6 +33,19 @@ pub type Action =
   | remove_folder(Folder)
   | replace_folder(Folder)
 
+// What desktops and catalogs do, in a folder that's watched with `litter_options`.
+pub type Chore =
+  | write_thumbnails(Folder)
+  | save_thumbnails(Folder)  // by way of a name that isn't ignored
+  | remove_thumbnails(Folder)
+  | link_to_previews(Folder)  // a second name for that folder's thumbnails
+  | move_to_previews(Pick)
+  | clear_previews
+
+pub const litter_options = "--ignore thumbs.DB --ignore /previews/"
+
+pub fn is_litter(path: Str) -> Bool { path.starts_with("previews/") or path.ends_with("Thumbs.db") }
+
 // How a file lost a name.
 pub type Cause = saved_over(new_version: Int) | displaced(newcomer: Int) | removed | with_folder
 
@@ -46,6 +59,8 @@ pub data Recent {
   uprooted: Set<Int> = Set(),  // the files that lost a name with its folder
   // the files that were themselves moved into what may be a new folder
   set_aside: Set<Int> = Set(),
+  discarded: Set<Int> = Set(),  // the photographs that were moved to an ignored path
+  temporary: Set<Int> = Set(),  // litter that was written under a name that isn't ignored
 }
 
 pub data Museum {
@@ -112,6 +127,43 @@ pub fn Museum.act(edit self, action: Action) {
     }
   }
 }
+
+// Does nothing if the chore doesn't apply.
+pub fn Museum.do_chore(edit self, chore: Chore) {
+  @notice_folders()
+  match chore {
+    :write_thumbnails(folder) => {
+      if folder.has_thumbnails() { staff.remove(folder.thumbnails()) }
+      staff.create(folder.thumbnails(), contents(@new_file()))
+    }
+    :save_thumbnails(folder) => {
+      file = @new_file()
+      staff.create("{folder.prefix}new", contents(file))
+      wait(50ms)
+      staff.move("{folder.prefix}new", folder.thumbnails())
+      @recent.temporary.add(file)
+    }
+    :remove_thumbnails(folder) => if folder.has_thumbnails() { staff.remove(folder.thumbnails()) }
+    :link_to_previews(folder) => if folder.has_thumbnails() {
+      staff.make_folders_for("previews/")
+      staff.link(folder.thumbnails(), "previews/{@new_file()}")
+    }
+    :move_to_previews(pick) => {
+      path = @path(pick) else return
+      file = @names[path]
+      if @names.count((_, other) => other == file) > 1 { return }
+      staff.make_folders_for("previews/")
+      staff.move(path, "previews/{file}")
+      @vacate(path, :removed)
+      @recent.discarded.add(file)
+    }
+    :clear_previews => staff.remove("previews")
+  }
+}
+
+fn Folder.thumbnails(self) -> Text { "{@prefix}Thumbs.db" }
+
+fn Folder.has_thumbnails(self) -> Bool { staff.name_count(@thumbnails()) is not none }
 
 fn Museum.notice_folders(edit self) {
   for folder in [Folder.vases, :raw, :pots] {
