@@ -106,6 +106,8 @@ pub fn Keeper.replace_missing_spares(edit self) -> Bool {
 
 // Holds every file at or below these paths, and notes which names have gone from there.
 fn Keeper.look(edit self, paths: Set<Text>, since: Moment) {
+  claim before Store.add_spare(_, _, path) { not (old @ledger).ignores(path) }
+
   @ledger.last_look = Clock.now()
   if paths.is_empty() { return }
 
@@ -237,6 +239,14 @@ fn Keeper.catch_up(edit self, patience: Duration, wait: Duration) -> Bool {
 
 // Returns false if another run is using the spares. After a failure, they're left for next time.
 fn Keeper.release_litter(edit self, wait: Duration) -> Bool {
+  claim before Store.remove_spare(_, id) {
+    (old @ledger).records.get(id)?.state == :ignored and Store.lock_spares returned _
+  }
+
+  claim if names_add_up(old @ledger.entries, old @ledger.records) {
+    names_add_up(@ledger.entries, @ledger.records)
+  }
+
   litter = @ledger.ignored_files()
   if litter.is_empty() { return true }
   _lock = @store.lock_spares(wait) catch e {
@@ -247,6 +257,8 @@ fn Keeper.release_litter(edit self, wait: Duration) -> Bool {
 
   var released = List<FileId>()
   for id in litter {
+    invariant every done in released { litter.has(done) }
+
     @holder.release(@store, id) catch e {
       Log.line("an ignored file still has a spare: {e}")
       continue
@@ -255,6 +267,7 @@ fn Keeper.release_litter(edit self, wait: Duration) -> Bool {
     released.push(id)
   }
 
+  prove every id in released { @ledger.records.get(id)?.state == :ignored }
   @ledger.forget(released)
   if not released.is_empty() { @has_unsaved_changes = true }
   true

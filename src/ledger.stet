@@ -420,6 +420,9 @@ pub fn Ledger.judge_missing(
         or (record.state is :missing(_) and was_judged(id, judged.state)))
   }
 
+  // Litter gets no verdict, so it's never in an incident or among the leftovers.
+  claim before Ledger.judge_file(_, id, _, _) { Ledger.is_litter(id: id) returned false }
+
   claim before Ledger.judge_file(_, id, last, sequel) {
     (old @records).get(id)?.state == :missing(last)
       and (sequel is none or (old self).may_have_sequel(id))
@@ -507,6 +510,8 @@ pub fn Ledger.note_returns(edit self, ids: [FileId], is_folder: fn(Str) -> Bool)
 
 // Returns the folders that belong to an incident that still has these files.
 pub fn Ledger.folders_of(self, incident: Incident, files: [LostName]) -> List<Text> {
+  claim every path in result { not @ignores(path) }
+
   if incident.was_dismissed and files.is_empty() { return [] }
   folders = @lost_folders.lost_with(incident.number, files, incident.started, incident.ended)
   folders.filter(path => not @ignores(path))

@@ -55,3 +55,11 @@ spec fn was_judged(id: FileId, state: State) -> Bool {
 spec fn state_after(recorded: [Dismissal], id: FileId, state: State) -> State {
   if state is :lost(name, _) and recorded.has(:file(id, name.at)) { :leftover(name) } else { state }
 }
+
+// Whether a missing file's one name was ignored. A name that it was only given doesn't count.
+spec fn Ledger.went_as_litter(self, id: FileId, last: LostName) -> Bool {
+  @ignores(last.path)
+    and last.path != path_for_unnamed(id)
+    and @records.get(id) is some(record)
+    and record.aliases.is_empty()
+}

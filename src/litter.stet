@@ -7,11 +7,26 @@ pub data IgnoredName { path: Text, since: Moment? }
 
 // No pattern chooses the watched folder itself.
 pub fn Ledger.ignores(self, path: Str) -> Bool {
+  claim if @ignoring.is_empty() { not result }
+
   not @ignoring.is_empty() and not path.is_empty() and patterns.choose(@ignoring, path)
 }
 
 // Takes a run's patterns in place of the last one's, and forgets the paths that they choose.
 pub fn Ledger.ignore(edit self, take litter: List<Pattern>) {
+  claim identical(@ignoring, old litter)
+  claim if @ignoring.is_empty() { identical(@records, old @records) }
+
+  // Every other path keeps its file, which is then still counted as named.
+  claim if (old @entries).is_valid() {
+    every path: Text { @ignores(path) or @file_at(path) == (old self).file_at(path) }
+  }
+
+  // No deletion or leftover is given up, and no file that awaits its verdict.
+  claim every id, record in old @records {
+    @records.get(id) is some(kept) and (record.state is :named(_) or kept.state == record.state)
+  }
+
   @ignoring = litter
   if @ignoring.is_empty() { return }
   for path in @entries.keys() {
@@ -29,6 +44,8 @@ fn Ledger.ignore_entry(edit self, path: Text) {
 }
 
 pub fn Ledger.ignored_files(self) -> List<FileId> {
+  claim every id in result { @records.get(id)?.state == :ignored }
+
   @records.filter_map((id, record) => if record.state is :ignored { id } else { none })
 }
 
@@ -89,6 +106,17 @@ fn Ledger.is_litter(
   settle: Duration,
   traits_of: fn(Subject) -> Traits? fails io.Error,
 ) -> Bool {
+  claim if succeeds and @ignoring.is_empty() { not result }
+  claim if succeeds and @went_as_litter(id, last) { result }
+
+  // Any other file is given up only if it's new, or the disk has just shown it at an ignored path.
+  claim if succeeds and result and not @ignores(last.path) and @records.get(id) is some(record) {
+    (record.arrived is some(arrived) and (last.at - arrived).abs() <= 1m)
+      or any read_traits(subject, _) returned some(_) {
+        subject is :name_of(own, path) and own == id and @ignores(path)
+      }
+  }
+
   // An earlier run may have missed it, and then been killed.
   record = @records[id]
   if @ignores(last.path) and last.path != path_for_unnamed(id) {
