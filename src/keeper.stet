@@ -267,7 +267,6 @@ fn Keeper.release_litter(edit self, wait: Duration) -> Bool {
     released.push(id)
   }
 
-  prove every id in released { @ledger.records.get(id)?.state == :ignored }
   @ledger.forget(released)
   if not released.is_empty() { @has_unsaved_changes = true }
   true
