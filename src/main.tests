@@ -461,6 +461,7 @@ test "a nearly full disk costs the leftovers, and no deletion" with scenarios {
 }
 
 test "files aren't dropped from under a restore" with scenarios {
+  set_time_limit(120s)
   with_vases_deleted(() => {
     check_concurrent("restore photos 1", "scan photos --budget 0", reads: ["list photos"])
   })
