@@ -45,7 +45,7 @@ Saves and deletions:
 
 Space:
 - The budget counts the disk blocks, and at least 4 KiB, of each leftover and deleted file that has no other name. It's remembered from run to run, and is 10G at first. Units are powers of 1,024.
-- Among leftovers, and then among deletions, a file that's larger than the whole budget goes first, and then the oldest. Files go one at a time, even if their incident is over the budget by itself. Each dropped deletion is logged, and its incident says how many it has lost. An incident with nothing left isn't listed.
+- Among leftovers, and then among deletions, a file that's larger than the whole budget goes first, then any that's ignored now, and then the oldest. Files go one at a time, even if their incident is over the budget by itself. Each dropped deletion is logged, and its incident says how many it has lost. An incident with nothing left isn't listed.
 - When the disk has less than `--keep-free` (500M) left, leftovers are dropped, but never deletions. The reserve counts as used space for that, and nothing else is dropped to make room for it.
 - If the ledger can't be saved in its reserve, that's given up, in case its space will do.
 - A file that has a hard link elsewhere, as in a `cp -al` snapshot or another store, is "moved out" and is never dropped. A leftover that has one may be, though that frees no space.
@@ -59,11 +59,12 @@ Patterns:
 
 Ignoring:
 - `watch` and `scan` ignore the files and folders that an `--ignore` pattern chooses, for that run. They get no spare, aren't counted or shown by `status`, make no incident or leftover, and affect no exit code. One that an earlier run protected loses its spare when the run starts, even if it has been removed since.
+- If litter's spare can't be removed, that's logged and tried again within a minute. It doesn't count against the budget meanwhile.
 - `status` prints the latest run's patterns as typed, except that control characters are replaced, as in a path. No restore makes an empty folder that those patterns choose.
-- A file that also has a name that isn't ignored is protected under that name. If that's removed, the file stays held, and is listed once the ignored name has gone too.
-- A held file that's moved to an ignored path loses its spare when its verdict falls due. If it has gone from there by then, it's judged under the name that it had, unless it arrived in the last minute and no other file has taken its place, as with a temporary file that was renamed over litter.
+- A file that also has a name that isn't ignored is protected under that name. If that's removed after a look has seen both, the file stays held, and is listed once the ignored name has gone too.
+- A held file that's moved to an ignored path loses its spare when its verdict falls due. If it has gone from there by then, it's judged under the name that it had, unless it arrived and was written in the last minute and no other file has taken its place, as with a temporary file that was renamed over litter.
 - Litter that a save renames to some other name, replaces and removes, all within `--settle`, is still litter, if the watcher heard of the rename. Any other file that leaves an ignored path is like one that's moved in from outside.
-- Deletions and leftovers from earlier runs stay, even if they're ignored now. They go before the others of their kind, apart from any that's larger than the whole budget. One that's brought back to an ignored path loses its spare.
+- Deletions and leftovers from earlier runs stay, even if they're ignored now. Any deletion or leftover that comes back to an ignored path loses its spare.
 - Ignored folders are watched like the rest, to follow files into them, unless there are too many folders to watch at the start. A file that's moved into one then stays held until the whole folder is looked through, and is listed if it's removed before that.
 
 Dismissing:
