@@ -421,7 +421,9 @@ pub fn Ledger.judge_missing(
   }
 
   // Litter gets no verdict, so it's never in an incident or among the leftovers.
-  claim before Ledger.judge_file(_, id, _, _) { Ledger.is_litter(id: id) returned false }
+  claim before Ledger.judge_file(_, id, last, _) {
+    Ledger.is_litter(id: id, last: last) returned false
+  }
 
   claim before Ledger.judge_file(_, id, last, sequel) {
     (old @records).get(id)?.state == :missing(last)
