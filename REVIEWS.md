@@ -53,3 +53,56 @@ README.md or NOTES.md names each of these gaps. I tried them, and they could hur
 - **A folder comes back with the mode of the last folder at its path.** Delete a private one, make and remove an ordinary one of that name, and the restore puts the private files in a folder of mode 755.
 - **A killed restore can lock staff out.** It left `vases` as root's, with mode 700. The next restore named it, and exited with 0.
 - **`rm -r photos` as root takes the store too,** and a `cp` onto a photograph can't be undone.
+
+## 2027-01-08, at 13332ee
+I looked where the review above didn't, again as root on a real disk, and mostly at what ordinary tools do to a folder that has a store in it. These all went well:
+- 600 random histories in which folders were renamed, swapped, moved out and in, removed and copied back, with the watcher often suspended. Every file that was checked had its spare, and every one that went came back.
+- 50,000 folders, a file with 50,000 names, and 5,000 patterns on an incident of 100,000 files. No command took over 7 s.
+- Paths of 6,000 bytes, extreme dates, a folder reached by a link, `rm -r photos` with `--store-in`, saves by git, tar, unzip, install and `cp -b`, 30 kills at random moments, and running out of watches, which I faked with strace.
+
+I didn't try a full disk, a power cut or a second user, so rights were seen in modes and ACLs. The steps below wait as they do above.
+
+### Bugs, worst first
+**8. Copying one watched folder's contents into another overwrites unrelated photographs, for good.**
+- Input: `photos` has vases/a.tif, b.tif and c.tif, and `loans` has coins/x.tif, y.tif and z.tif. Run `scan photos`, `scan loans`, and then `cp -r loans/. photos` as the stores' owner.
+- Right: `photos` gains `coins`, and `vases` is untouched, as it would be without this program. No photograph's path is in both. README.md warns only of a `cp` onto the photograph itself.
+- Seen: vases/a.tif, b.tif and c.tif hold the data of x.tif, y.tif and z.tif. Their own is nowhere. `cp` exits with 0, and after another scan, `list` says "no incidents".
+- It's the same under a watcher, and `status` exits with 0. If c.tif was in an incident, `restore` says "restored vases/c.tif", and that's the coin.
+- With `cp -a` or `tar`, the files in `vases` survived, but the deleted c.tif and its incident were gone, with nothing in the log.
+- The folder's own backup does it too. Run `cp -r photos backup`, rename b.tif to b2.tif, retouch it in place, and run `cp -r backup/. photos`. The retouching is lost, though the backup has no b2.tif.
+
+**9. Opening up the watched folder also opens up files that have left it.**
+- Input: under a watcher, run `mv photos/vases/donors.tif safe/`, where `safe` is outside `photos` on the same disk, and `chmod 600 safe/donors.tif`. Then run `chmod -R a+rwX photos`.
+- Right: safe/donors.tif keeps mode 600. NOTES.md expects a `chmod -R` of the folder, and doesn't say that it reaches outside.
+- Seen: it has mode 666, with no warning. `chown -R 1001 photos` gives it to that user. Dismissing its incident first makes no difference.
+
+**10. A restored folder lets in a group that had been shut out of it.**
+- Input: `photos` has a default ACL that gives group 2000 `rwx`. `loans`, inside it, has had its ACLs removed, and has mode 770, owner 1001 and group 3000. Under a watcher, remove `loans`, and restore it.
+- Right: group 2000 still has no rights there. Unlike in bug 3, the folder had no ACL of its own to lose.
+- Seen: `loans` has an ACL that gives group 2000 `rwx`. There's no warning, and the exit code is 0.
+
+**11. A deleted folder's store can be taken over by an unrelated folder.**
+- Input: on ext4, run `scan photos --store-in nets`, `rm -r photos` and `mkdir loans`, which got the same inode. Then run `scan loans --store-in nets`, by mistake.
+- Right: it's refused, since "a store is for one folder, and every command refuses it for another". The photographs come back after `mkdir photos`, as README.md says.
+- Seen: the scan exits with 0. After `mkdir photos`, `list photos --store-in nets` says that the store "is for another folder". `restore loans 1 --store-in nets` puts the photographs in `loans`.
+
+**12. With no watcher, saving over a restored photograph lists it as deleted again.**
+- Input: run `scan photos`, `rm vases/a.tif`, `scan photos` and `restore photos 1`. Save over a.tif with `sed -i`, and scan again.
+- Right: there's a leftover and no incident, by rule 9. README.md doesn't have this among the saves that make incidents.
+- Seen: `show photos 1` says "deleted: vases/a.tif".
+
+**13. A folder with a dot in its name, such as an accession number, comes back with the number split.**
+- Input: remove the folder `1998.12`, which has a.tif. Give its name to a file or a symbolic link, and restore.
+- Right: a.tif goes in `1998.12 (restored)`, as NOTES.md says.
+- Seen: it goes in `1998 (restored).12`.
+
+### For the owner to decide
+README.md or NOTES.md names or implies each of these gaps. I tried them, and they could hurt.
+- **After the store is renamed, no old photograph's deletion is listed.** Run `mv photos/.safetynet photos/.safetynet.old`, start the watcher again, and `rm -r vases`. `list` says "no incidents", and `status` exits with 0, since the old spares count as names in the folder. Anyone who can write to `photos` can rename it, unless it's sticky.
+- **A budget with no unit is in bytes, and applies at once.** `scan photos --budget 50` destroyed every deleted photograph, and exited with 0.
+- **A tool that links duplicates can make a deletion vanish.** I deleted a photograph that had the same data and date as a leftover, ran `hardlink photos`, and restarted the watcher. `list` said "no incidents", and only the leftover remained, under its own name.
+- **A photograph that's renamed on its way out loses its name.** After a rename to `.smbdeleteAAA1`, and its removal 0.3 s later, `find` doesn't know IMG_1.tif, and `restore` brings back the hidden name. One that's emptied from a trash inside the folder is restored into that trash.
+- **`chown -R` hands the store to staff.** After `chown -R 1001 photos`, it stays that user's, and `status` exits with 0. If `photos` itself is then given back to root, `list` and `status` refuse the store.
+- **A recovered photograph that's deleted before the next scan is in no incident.** It's still a leftover, so restoring its folder leaves it out, and it's among the first to be dropped.
+- **One `scan` without `--store-in` ends the budget.** It makes a second store without a word, and the first then calls deleted files "moved out", and counts them as 0 B.
+- **Running out of watches is hard to notice.** A new file still had no spare after 6 s, and was lost when I deleted it. `status` exits with 0, and the log says "too many files are open", which points to the wrong limit.
