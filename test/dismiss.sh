@@ -34,9 +34,9 @@ prints 'restored vases/IMG_1.tif' restore photos 1 --only IMG_1.tif
 test "$(ls photos/vases)" = IMG_1.tif
 
 # A dismissal that can't get the lock, or can't write, has no effect.
-started=$(date +%s)
+started=$(seconds)
 exits 1 flock photos/.safetynet/spares "$PROGRAM" dismiss photos 1
-test $(($(date +%s) - started)) -lt 15
+test $(($(seconds) - started)) -lt 15
 exits 1 prlimit --fsize=0 "$PROGRAM" dismiss photos 1
 prints '3,002 files deleted' list photos
 

@@ -14,11 +14,14 @@ stop_watcher() {
   trap - EXIT
 }
 
+# The seconds since the machine started. Unlike the date, they don't jump when the clock is set.
+seconds() { cut -d . -f 1 /proc/uptime; }
+
 # Repeats a command until it succeeds, for up to a minute.
 eventually() {
-  deadline=$(($(date +%s) + 60))
+  deadline=$(($(seconds) + 60))
   until "$@"; do
-    if [ "$(date +%s)" -gt "$deadline" ]; then
+    if [ "$(seconds)" -gt "$deadline" ]; then
       echo "never became true: $*"
       tail log out
       exit 1
