@@ -12,8 +12,9 @@ fi
 exits() {
   code=$1
   shift
-  "$@" > out 2> errors && return 1
-  test $? = "$code"
+  "$@" > out 2> errors && found=0 || found=$?
+  last_check="$*, which exited with $found"
+  test "$found" = "$code"
 }
 
 has_spares() { test "$(ls photos/.safetynet/spares | wc -l)" = "$1"; }
@@ -36,7 +37,9 @@ test "$(ls photos/vases)" = IMG_1.tif
 # A dismissal that can't get the lock, or can't write, has no effect.
 started=$(seconds)
 exits 1 flock photos/.safetynet/spares "$PROGRAM" dismiss photos 1
-test $(($(seconds) - started)) -lt 15
+waited=$(($(seconds) - started))
+last_check="a wait of $waited s for the lock"
+test "$waited" -lt 15
 exits 1 prlimit --fsize=0 "$PROGRAM" dismiss photos 1
 prints '3,002 files deleted' list photos
 

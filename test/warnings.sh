@@ -19,6 +19,7 @@ done
 
 # fails TEXT ARGUMENT...: whether the program exits with 1, and says just that on standard error.
 fails() {
+  last_check="fails $*"
   text=$1
   shift
   "$PROGRAM" "$@" > out 2> errors && return 1
