@@ -131,3 +131,49 @@ pub fn symlink(target: Str, path: Str) {
 pub fn append(path: Str, contents: Str) {
   in_photos(photos => file_details.append_in(photos, path, contents))
 }
+
+// Runs an action in the folder that "photos" is in.
+pub fn beside_photos<R: Owned>(action: fn(io.Folder) -> R fails io.Error) -> R {
+  in_photos(_ => action(io.Folder.open_to_edit(".")))
+}
+
+// `cp -r` writes into a file that's there already. `cp -a` and `tar` replace it, and keep links.
+pub type Copier = writing_into | replacing
+
+// Copies all that's in one folder beside "photos" into another, hidden files too.
+pub fn copy_contents(copier: Copier, source: Str, target: Str) {
+  beside_photos(top => {
+    top.make_folders(target)
+    var copies = Map<Int, Text>()  // by the original's inode
+    for entry in top.walk(source, _ => true) {
+      (from, to) = ("{source}/{entry.name}", "{target}/{entry.name}")
+      original = file_details.metadata_in(top, from) else panic("{from} has gone")
+      if original.kind is :folder {
+        top.make_folders(to, mode: original.mode & 0o777)
+        continue
+      }
+
+      if copier is :replacing {
+        top.remove(to)
+        if copies.get(original.inode) is some(first) {
+          file_details.make_hard_link_in(top, first, to)
+          continue
+        }
+
+        copies[original.inode] = to
+      }
+
+      overwrite(top, to, top.read(from))
+      if copier is :replacing { file_details.set_metadata(top, to, modified: original.modified) }
+    }
+
+    top.sync_tree(target)
+  })
+}
+
+// Writes into the file that has a path, or else into a new one.
+pub fn overwrite(top: io.Folder, path: Str, contents: [u8]) {
+  file = top.open_to_write(path)
+  file.resize(0)
+  file.write_at(0, contents)
+}
