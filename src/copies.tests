@@ -1,4 +1,5 @@
 // Watched folders that are copied into each other, stores and all.
+import random
 import server/scenarios { run_command, wait }
 import ./scenes { in_2020, printed, scan_photos, start_watcher, stop }
 import ./main as program
@@ -43,5 +44,71 @@ test "merging another watched folder leaves this one's files, incident and budge
     for path in coins {
       expect staff.beside_photos(top => top.read_text("loans/{path}")) == path
     }
+  })
+}
+
+// Where the second folder's store came from.
+type Origin = its_own | copied(Copier)
+
+// What a folder's owner relies on.
+data Collection { folder: Str, budget: Str, deleted: List<Text> = [] }
+
+fn Collection.files(self) -> Map<Text, Text> { staff.contents_by_path(@folder) }
+
+// Retouches a photograph in place, and then renames or deletes it.
+fn Collection.work(edit self, edit rng: random.Rng, version: Text) {
+  paths = @files().keys().sorted()
+  path = "{@folder}/{rng.choice(paths) else return}"
+  is_deleted = rng.below(2) == 0
+  staff.beside_photos(top => {
+    staff.overwrite(top, path, version)
+    if is_deleted { top.remove(path) } else { top.rename(path, "{@folder}/{version}.tif") }
+  })
+
+  if is_deleted { @deleted.push(version) }
+  scan(@folder)
+}
+
+fn Collection.take_in(self, other: Collection, copier: Copier) {
+  (before, theirs) = (@files(), other.files())
+  staff.copy_contents(copier, other.folder, @folder)
+  scan(@folder)
+  after = @files()
+  for path, contents in before { expect after[path] == (theirs.get(path) else contents) }
+  expect other.files() == theirs
+  expect run_command("status {@folder}").stdout.contains("of {@budget} used")
+}
+
+fn Collection.expect_deletions_held(self) {
+  for line in printed("list {@folder}") {
+    expect not line.contains("moved out")
+    if line != "no incidents" { _ = printed("restore {@folder} {line.cut(' ').0}") }
+  }
+
+  expect Set.of(@files().values()).has_all(Set.of(@deleted))
+}
+
+test "however two folders are worked on and merged, a copy harms only the paths that it has" (
+  origin: Origin,
+  seed: u32,
+) with scenarios {
+  var rng = random.new(seed)
+  with_loans(() => {
+    scan_photos("--budget 50G")
+    if origin is :copied(copier) { staff.copy_contents(copier, "photos", "loans") }
+    scan("loans --budget 20G")
+    var both = [
+      Collection { folder: "photos", budget: "50.0 GiB" },
+      Collection { folder: "loans", budget: "20.0 GiB" },
+    ]
+    for step in 0..8 {
+      at = rng.below(2)
+      match Copier.all.get(rng.below(4)) {
+        some(copier) => both[at].take_in(both[1 - at], copier)
+        none => both[at].work(edit rng, "version {step}")
+      }
+    }
+
+    for collection in both { collection.expect_deletions_held() }
   })
 }

@@ -84,11 +84,11 @@ pub fn contents(path: Str) -> Text? {
 
 pub fn all_contents() -> List<Text> { contents_by_path().values() }
 
-pub fn contents_by_path() -> Map<Text, Text> {
-  in_photos(photos => {
-    entries = photos.walk("", folder => folder != ".safetynet")
+pub fn contents_by_path(folder: Str = "photos") -> Map<Text, Text> {
+  beside_photos(top => {
+    entries = top.walk(folder, below => below != ".safetynet")
     files = entries.filter(entry => entry.stat.kind is :file)
-    Map.of(files, file => (copy file.name, photos.read_text(file.name)))
+    Map.of(files, file => (copy file.name, top.read_text("{folder}/{file.name}")))
   })
 }
 
