@@ -27,12 +27,16 @@ fn scan(folder: Str) { expect run_command("scan {folder}").exit_code == 0 }
 
 test "merging another watched folder leaves this one's files, incident and budget" with scenarios {
   (copier, is_watched) = (each(Copier.all), each(true, false))
+  older = each("", "photos", "loans")
   with_loans(() => {
+    scan_photos()
+    if older == "photos" { staff.make_store_older() }
     process = start_watcher("--budget 50G")
     if not is_watched { stop(process) }
     staff.remove("vases/c.tif")
     if is_watched { wait(5s) } else { scan_photos() }
     scan("loans")
+    if older == "loans" { staff.make_store_older("loans") }
     staff.copy_contents(copier, "loans", "photos")
     if is_watched { wait(5s) } else { scan_photos() }
 

@@ -59,14 +59,18 @@ test "a snapshot that shares the dismissals' files isn't written to" with scenar
     _ = printed("dismiss photos 2")
     wait(5s)
     names = ["dismissed", "reserve.3", "reserve.4"]
-    for name in names { staff.link(".safetynet/{name}", ".safetynet/old {name}") }
-    snapshot = names.map(name => staff.in_photos(photos => photos.read(".safetynet/old {name}")))
+    for name in names {
+      staff.link(staff.in_store("{name}"), staff.in_store("old {name}"))
+    }
+
+    snapshot =
+      names.map(name => staff.in_photos(photos => photos.read(staff.in_store("old {name}"))))
     for pattern in ["IMG_2.tif", "detail", "a*"] {
       _ = printed("dismiss photos 1 --only {pattern}")
     }
 
     for at, name in names {
-      expect staff.in_photos(photos => photos.read(".safetynet/old {name}")) == snapshot[at]
+      expect staff.in_photos(photos => photos.read(staff.in_store("old {name}"))) == snapshot[at]
     }
   })
 }
@@ -82,7 +86,7 @@ test "whatever stops a dismissal, it's all or nothing" with scenarios {
     check_all_or_nothing(
       "dismiss photos 1",
       reads: ["list photos", "leftovers photos"],
-      ignored_files: ["photos/.safetynet/reserve.3", "photos/.safetynet/reserve.4"],
+      ignored_files: ["reserve.3", "reserve.4"].map(name => "photos/{staff.in_store(name)}"),
     )
   })
 }
@@ -108,7 +112,7 @@ test "a dismissal that can't be synced is undone, even if the first try at that 
   with_two_incidents(_ => {
     main_host().edit_disk(disk => { disk.supports_swaps = false })
     _ = printed("dismiss photos 2")
-    faults = "error(Disk.sync_yielding, 7, failed(other)), error(Disk.open, 10, failed(other))"
+    faults = "error(Disk.sync_yielding, 7, failed(other)), error(Disk.open, 11, failed(other))"
     outcome = simulate(only: [:error], replay: faults, () => run_command("dismiss photos 1"))
     expect outcome.exit_code == 1 and leftover_paths().size == 2
   })

@@ -1,7 +1,7 @@
 // The deletions that someone has said were meant. They're saved apart from the ledger, which only
 // the watcher writes, and count from then on as if they were in it.
 import bytes { Bytes }
-import ./store { Damaged, FileId, Store }
+import ./store { FileId, Store }
 
 pub type Dismissal =
   | file(FileId, went: Moment)  // It has no effect if the file is recovered and goes again.
@@ -15,7 +15,7 @@ Journal is Bytes { is_saved = true }
 // Some of them may be in the ledger already.
 pub fn load(store: Store) -> List<Dismissal> {
   (contents, is_confirmed) = store.read_dismissals() else return []
-  journal = bytes.try_decode<Journal>(contents) else fail Damaged { file: :dismissals }
+  journal = bytes.try_decode<Journal>(contents) else fail store.damaged(:dismissals)
   if is_confirmed { journal.earlier + journal.latest } else { journal.earlier }
 }
 

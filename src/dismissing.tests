@@ -118,7 +118,7 @@ test "while the dismissals are damaged, new files are held and nothing is droppe
   with_two_incidents(process => {
     stop(process)
     _ = printed("dismiss photos 2")
-    staff.in_photos(photos => photos.save(".safetynet/dismissed", "!something else"))
+    staff.in_photos(photos => photos.save(staff.in_store("dismissed"), "!something else"))
     staff.create("urn.tif", "urn")
     spares = staff.spare_count()
     for command in ["list photos", "scan photos --budget 16K"] {
@@ -127,7 +127,7 @@ test "while the dismissals are damaged, new files are held and nothing is droppe
     }
 
     expect staff.spare_count() == spares + 1
-    staff.remove(".safetynet/dismissed")
+    staff.remove(staff.in_store("dismissed"))
     expect printed("list photos").size == 2
   })
 }
@@ -214,7 +214,7 @@ test "wherever the watcher is held up, dismiss ends soon and its exit code is tr
 test "while another run keeps the spares locked, dismiss gives up, and has no effect later"
     with scenarios {
   with_two_incidents(_ => {
-    lock = staff.in_photos(photos => photos.subfolder(".safetynet/spares").lock())
+    lock = staff.in_photos(photos => photos.subfolder(staff.in_store("spares")).lock())
     expect not dismiss_pots()
     drop(lock)
     expect_watcher_carries_on(is_dismissed: false)

@@ -69,7 +69,7 @@ test "a file whose new spare couldn't be read is still restored by its name" wit
     process = start_watcher()
     process.signal(:stop)
     staff.create("urn.tif", "urn")
-    simulate(replay: "error(FileInfo.stat, 4, failed(other))", () => {
+    simulate(replay: "error(FileInfo.stat, 5, failed(other))", () => {
       process.signal(:cont)
       wait(1s)
     })

@@ -88,7 +88,8 @@ test "whatever fails on a full disk, an incident that was listed stays so" with 
     expect printed("list photos")[..earlier] == listed
 
     // A failed write gives up the reserve, and a kill can come before it's taken again.
-    has_reserve = staff.in_photos(photos => (photos.stat(".safetynet/reserve.1")?.size else 0) > 0)
+    has_reserve =
+      staff.in_photos(photos => (photos.stat(staff.in_store("reserve.1"))?.size else 0) > 0)
     if not has_reserve { set_free_bytes(5000) }
     expect run_command("scan photos --gap 1s").exit_code == 0
     power_loss()
@@ -135,8 +136,12 @@ test "with little room to spare, the store still works, and it never costs a del
 test "a snapshot that shares the store's files isn't written to" with scenarios {
   while_watching_shoot(() => {
     names = ["ledger", "reserve.1", "reserve.2"]
-    for name in names { staff.link(".safetynet/{name}", ".safetynet/old {name}") }
-    snapshot = names.map(name => staff.in_photos(photos => photos.read(".safetynet/old {name}")))
+    for name in names {
+      staff.link(staff.in_store("{name}"), staff.in_store("old {name}"))
+    }
+
+    snapshot =
+      names.map(name => staff.in_photos(photos => photos.read(staff.in_store("old {name}"))))
     wait(each(0s, 2m))
     for number in 1..=3 {
       set_free_bytes(0)
@@ -147,7 +152,7 @@ test "a snapshot that shares the store's files isn't written to" with scenarios 
     set_free_bytes(plenty)
     wait(2m)
     for at, name in names {
-      expect staff.in_photos(photos => photos.read(".safetynet/old {name}")) == snapshot[at]
+      expect staff.in_photos(photos => photos.read(staff.in_store("old {name}"))) == snapshot[at]
     }
   })
 }
@@ -157,7 +162,7 @@ test "a reserve that's removed, or couldn't be had, is taken when there's space"
     main_host().edit_disk(disk => { disk.supports_swaps = each(true, false) })
     set_free_bytes(each(5000, plenty))
     process = start_watcher()
-    for name in ["reserve.1", "reserve.2"] { staff.remove(".safetynet/{name}") }
+    for name in ["reserve.1", "reserve.2"] { staff.remove(staff.in_store("{name}")) }
     set_free_bytes(plenty)
     wait(61s)
     set_free_bytes(0)

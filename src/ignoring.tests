@@ -173,7 +173,7 @@ test "protected litter that has been given another name stays protected under th
 test "no pattern costs a deleted file whose name is unknown" with scenarios {
   with_litter(() => {
     scan_photos()
-    for path in ["mask.tif", ".safetynet/ledger"] { staff.remove(path) }
+    for path in ["mask.tif", staff.in_store("ledger")] { staff.remove(path) }
     scan_photos("--ignore unnamed*")
     expect printed("list photos") == ["1 1 file deleted from unnamed files (5 B)"]
   })
@@ -197,13 +197,13 @@ test "litter whose spare can't be removed changes no answer, and is tried again"
   with_litter(() => {
     scan_photos()
     staff.remove("Previews.lrdata")
-    staff.set_mode(".safetynet/spares", 0o500)
+    staff.set_mode(staff.in_store("spares"), 0o500)
     scan_photos(ignore_litter)
     process = start_watcher(ignore_litter)
     expect run_command("status photos") == CommandResult { stdout: status_while_ignoring }
     expect process.stderr().contains("an ignored file still has a spare")
 
-    staff.set_mode(".safetynet/spares", 0o700)
+    staff.set_mode(staff.in_store("spares"), 0o700)
     wait(61s)
     expect staff.spare_count() == 3 and printed("list photos") == ["no incidents"]
     stop(process)

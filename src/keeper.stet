@@ -11,7 +11,7 @@ import ./lost_folders { Access }
 import ./names
 import ./new_folders { NewFolders }
 import ./patterns { Pattern }
-import ./store { FileId, Store }
+import ./store { FileId, Location, Store }
 import ./survey
 import ./trail { Event }
 import ./tree { FolderIdentity, Inode, Sighting }
@@ -37,12 +37,13 @@ pub type Keeper {
 }
 
 pub fn Keeper.start(
-  take store: Store,
+  location: Location,
   timing: Timing,
   new_budget: Size?,
   keep_free: Size,
   litter: [Pattern],
 ) -> Keeper {
+  var store = Store.create(location)
   lock = store.lock_for_watching() catch e {
     _ = Ledger.load_as_saved(store)  // This fails first if the other watcher is another folder's.
     fail e
@@ -50,6 +51,11 @@ pub fn Keeper.start(
 
   var ledger = Ledger.load_as_saved(store)
   keep_private(store)
+  store.move_home() catch e {
+    Log.line("a copy of another store could overwrite this one: {e}")
+  }
+
+  store = Store.open(location)
   if new_budget is some(bytes) { ledger.budget = bytes }
   ledger.ignore(litter)
   holder = Holder.load(store, ledger.last_id)
@@ -170,7 +176,7 @@ fn Keeper.scopes_for(self, paths: Set<Text>) -> List<Text> {
 // Notices a folder that has taken another's place, in case the events that tell of it were lost.
 fn Keeper.recognize_folder(edit self, path: Text) {
   // The look itself finds a folder that has gone or can't be read.
-  identity = tree.identify_folder(@store.top, path) catch _ { return }
+  identity = tree.identify(@store.top.subfolder(path)) catch _ { return }
   if @folders.get(path) is some(known) and known != identity {
     @ledger.note(:folder_vanished(path), Clock.now())
   }

@@ -13,7 +13,7 @@ import ./heirs { Heir, Heirs }
 import ./lost_folders { Access, LostFolders }
 import ./names
 import ./patterns { Pattern }
-import ./store { Damaged, FileId, Store }
+import ./store { FileId, Store }
 import ./trail { Event, Route, Trail }
 import ./verdict { Evidence, LostName, Period, Replacement, Succession, Traits, Verdict, is_within }
 import ./watched { WatchedFolder }
@@ -118,7 +118,7 @@ pub fn Ledger.load_as_saved(store: Store) -> Ledger {
 
 fn read_saved(store: Store) -> Ledger {
   contents = store.read_ledger() else return Ledger.new()
-  bytes.try_decode<Ledger>(contents) else fail Damaged { file: :ledger }
+  bytes.try_decode<Ledger>(contents) else fail store.damaged(:ledger)
 }
 
 pub fn Ledger.encode(self) -> List<u8> { bytes.encode(self) }

@@ -42,7 +42,7 @@ fn set_trouble(trouble: Trouble, is_on: Bool) {
     :failing_syncs => main_host().edit_disk(disk => {
       disk.failing_syncs = if is_on { 1000 } else { 0 }
     })
-    :read_only_store => staff.set_mode(".safetynet", if is_on { 0o500 } else { 0o700 })
+    :read_only_store => staff.set_mode(staff.in_store(""), if is_on { 0o500 } else { 0o700 })
   }
 }
 
@@ -110,7 +110,7 @@ test "a leftover that can't be dropped is no reason for the warning, or for a de
     process = start_watcher("--budget 0")
     staff.save("mask.tif", "retouched")
     wait(1s)
-    staff.set_mode(".safetynet/spares", 0o500)
+    staff.set_mode(staff.in_store("spares"), 0o500)
     wait(5s)
     expect process.stderr().contains("will try again")
     expect_all_well()

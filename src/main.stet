@@ -17,9 +17,11 @@ import ./survey { Absentee, Damage, Match }
 import ./tree
 import ./watcher
 
-// These are the program's only ways to change the disk. Each of the first ten has its own claims.
+// These are the program's only ways to change the disk. Each of the first eleven has its own
+// claims.
 claim never uses files except [
   Store.create,
+  Store.move_home,
   Store.keep_private,
   Store.add_spare,
   Store.remove_spare,
@@ -125,8 +127,7 @@ fn Options.locate(self, folder: cli.File) -> Location {
 
 fn start_keeper(location: Location, policy: Policy) -> Keeper {
   timing = Timing { settle: policy.settle, gap: policy.gap }
-  store = Store.create(location)
-  Keeper.start(store, timing, policy.budget?.bytes, policy.keep_free.bytes, policy.ignore)
+  Keeper.start(location, timing, policy.budget?.bytes, policy.keep_free.bytes, policy.ignore)
 }
 
 const stop_signals: [SignalKind] = [:int, :term, :hup]
@@ -359,6 +360,7 @@ fn run(options: Options) -> u8 {
   claim before Store.save_dismissals { options.command is :dismiss(_, _, _) }
   claim if options.command is not :watch(_, _) | :scan(_, _) {
     Store.create never called
+      and Store.move_home never called
       and Store.keep_private never called
       and Store.add_spare never called
       and Store.remove_spare never called

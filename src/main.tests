@@ -26,7 +26,7 @@ test "each file gets one spare, however many names it has and however often it's
 test "a second spare that a crash left is removed" with scenarios {
   with_photos(() => {
     scan_photos()
-    staff.link("mask.tif", ".safetynet/spares/10")
+    staff.link("mask.tif", staff.in_store("spares/10"))
     scan_photos()
     expect staff.name_count("mask.tif") == 2
   })
@@ -34,7 +34,7 @@ test "a second spare that a crash left is removed" with scenarios {
 
 test "a file whose spare was removed by hand gets another" with scenarios {
   while_watching(() => {
-    staff.remove(".safetynet/spares/1")
+    staff.remove(staff.in_store("spares/1"))
     expect staff.name_count("mask.tif") == 1
     wait(2m)
     expect staff.name_count("mask.tif") == 2 and printed("list photos") == ["no incidents"]
@@ -91,13 +91,13 @@ test "a damaged ledger is refused, and the files outlast it" with scenarios {
   with_photos(() => {
     scan_photos()
     staff.remove("mask.tif")
-    saved = staff.in_photos(photos => photos.read(".safetynet/ledger"))
+    saved = staff.in_photos(photos => photos.read(staff.in_store("ledger")))
     damaged = each(saved.replace("mask", "task"), concat(["nonsense"]), concat([""]))
-    staff.in_photos(photos => photos.save(".safetynet/ledger", damaged))
+    staff.in_photos(photos => photos.save(staff.in_store("ledger"), damaged))
     refusal = run_command("scan photos")
     expect refusal.exit_code == 1 and refusal.stderr.contains("ledger is damaged")
 
-    staff.remove(".safetynet/ledger")
+    staff.remove(staff.in_store("ledger"))
     expect run_command("scan photos") == CommandResult { stderr: "incident 1: 1 gone\n" }
     expect staff.spare_count() == 3
   })
@@ -153,7 +153,7 @@ test "a file with a name that the ledger doesn't know isn't listed as deleted" w
     scan_photos()
     staff.remove("mask.tif")
     scan_photos()
-    staff.link(".safetynet/spares/1", "vases/mask.tif")
+    staff.link(staff.in_store("spares/1"), "vases/mask.tif")
     expect printed("list photos") == ["no incidents"]
     staff.set_mode("vases", 0)
     expect printed("list photos") == ["1 1 file moved out (4 B)"]
@@ -202,7 +202,7 @@ test "a file or a link in the place of a folder is left alone" with scenarios {
 
 test "a file that's saved at any point in a restore isn't overwritten" with scenarios {
   with_vases_deleted(() => {
-    operation = each(1..=160)
+    operation = each(1..=200)
     (outcome, was_private) = sim.pause_at_file_operation(
       operation,
       1m,
@@ -213,7 +213,7 @@ test "a file that's saved at any point in a restore isn't overwritten" with scen
       },
     )
 
-    if operation == 160 { expect was_private is none }  // So no operation was left out.
+    if operation == 200 { expect was_private is none }  // So no operation was left out.
 
     // A new folder that has a file in it before it's opened to others may be someone else's.
     doubt =
@@ -597,7 +597,7 @@ test "a deletion is recorded even if a leftover can't be dropped" with scenarios
     staff.save("mask.tif", "retouched")
     scan_photos()
     staff.remove("vases")
-    staff.set_mode(".safetynet/spares", 0o500)
+    staff.set_mode(staff.in_store("spares"), 0o500)
     expect run_command("scan photos --budget 8K").exit_code == 1
     expect printed("list photos") == ["1 2 files deleted from vases (9 B)"]
   })
@@ -1029,7 +1029,7 @@ test "an older store keeps its incidents and leftovers, and its last look is whe
     staff.remove("vases/IMG_3.tif")
     scan_photos()
     saved = codec.from_base64(older_ledger.replace("\n", "")) else panic("it isn't base64")
-    staff.in_photos(photos => photos.save(".safetynet/ledger", saved))
+    staff.in_photos(photos => photos.save(staff.in_store("ledger"), saved))
 
     staff.move_in("vases/IMG_1.tif", "card 1", Clock.now() - 5s)
     staff.save("vases/IMG_2.tif", "retouched")

@@ -78,14 +78,14 @@ fn make_private_vases() -> Bool {
 
 test "a folder that's made at any point in a restore keeps its owner and its mode" with scenarios {
   with_shared_vases_deleted(() => {
-    operation = each(1..=160)
+    operation = each(1..=200)
     (outcome, was_made) = sim.pause_at_file_operation(
       operation,
       1m,
       () => run_command("restore photos 1"),
       _ => make_private_vases(),
     )
-    if operation == 160 { expect was_made is none }  // So no operation was left out.
+    if operation == 200 { expect was_made is none }  // So no operation was left out.
     expect outcome.exit_code == 0 and staff.contents("vases/back.tif") == "back"
     expect access_to_vases() == if was_made == true { (0o700, 1002, 60) } else { (0o775, 1001, 50) }
   })
@@ -222,14 +222,14 @@ test "a folder that's swapped in at any point in a restore keeps its owner and i
     scan_photos()
     staff.remove("vases")
     scan_photos()
-    operation = each(1..=160)
+    operation = each(1..=200)
     (_, was_swapped) = sim.pause_at_file_operation(
       operation,
       1m,
       () => run_command("restore photos 1"),
       _ => put_loans_in_place_of_vases(),
     )
-    if operation == 160 { expect was_swapped is none }  // So no operation was left out.
+    if operation == 200 { expect was_swapped is none }  // So no operation was left out.
     expect access_to_vases()
       == if was_swapped == true { (0o700, owner, 60) } else { (mode, 1001, 50) }
   })
@@ -244,7 +244,7 @@ test "Ctrl-C at any point in a restore doesn't leave a folder private" with scen
 }
 
 fn interrupt_restore(signal: unix.SignalKind) {
-  operation = each(1..=160)
+  operation = each(1..=200)
   process = start_command("restore photos 1")
   (_, was_sent) = sim.pause_at_file_operation(
     operation,
@@ -252,7 +252,7 @@ fn interrupt_restore(signal: unix.SignalKind) {
     () => process.wait_for_exit(2m),
     _ => process.signal(signal),
   )
-  if operation == 160 { expect was_sent is none }  // So no operation was left out.
+  if operation == 200 { expect was_sent is none }  // So no operation was left out.
 }
 
 test "whichever signal asks a restore to stop, a second leaves all as it was" with scenarios {
@@ -343,7 +343,7 @@ test "recovering a leftover names a private folder too" with scenarios {
 
 test "wherever a restore is killed, the next says if it leaves a folder private" with scenarios {
   with_shared_vases_deleted(() => {
-    staff.give(".safetynet/spares/2", mode: 0o644, user: 1001, group: 50)
+    staff.give(staff.in_store("spares/2"), mode: 0o644, user: 1001, group: 50)
     interrupt_restore(:kill)
     outcome = run_command("restore photos 1")
     expect outcome.stderr.contains(warning_about("vases")) == (staff.mode_of("vases") == 0o700)

@@ -8,7 +8,7 @@ test "files whose spares were removed aren't protected, until the watcher makes 
   with_shoot(() => {
     process = start_watcher()
     process.signal(:stop)
-    for id in 1..=4 { staff.remove(".safetynet/spares/{id}") }
+    for id in 1..=4 { staff.remove(staff.in_store("spares/{id}")) }
     status = run_command("status photos")
     expect status.exit_code == 1 and status.stdout.lines()[1] == "protected: 0 files"
     expect status.stdout.lines()[5..] == [
@@ -52,7 +52,7 @@ test "whichever spares go, status says just which, and they're soon made again" 
     var process = start_watcher(if meanwhile is :long_settling { "--settle 10m" } else { "" })
     if meanwhile is :long_settling { staff.make_folders_for("pots/lid.tif") }
     wait(1s)
-    for id in removed { staff.remove(".safetynet/spares/{id}") }
+    for id in removed { staff.remove(staff.in_store("spares/{id}")) }
     expect_true_status()
     if meanwhile is :restart {
       process.signal(:kill)
@@ -77,12 +77,12 @@ test "whichever spares go, status says just which, and they're soon made again" 
 test "a spare that can't be made again is reported, and tried again" with scenarios {
   with_shoot(() => {
     process = start_watcher()
-    staff.remove(".safetynet/spares/1")
-    staff.set_mode(".safetynet/spares", 0o500)
+    staff.remove(staff.in_store("spares/1"))
+    staff.set_mode(staff.in_store("spares"), 0o500)
     wait(5m)
     expect run_command("status photos").exit_code == 1
     expect process.stderr() == "watching photos\nnot protected: mask.tif: access is denied\n"
-    staff.set_mode(".safetynet/spares", 0o700)
+    staff.set_mode(staff.in_store("spares"), 0o700)
     wait(2m)
     expect printed("status photos")[1] == "protected: 4 files"
     stop(process)
@@ -96,7 +96,7 @@ test "a displaced backup is still known for a photograph once its spare is made 
     staff.move("vases/IMG_1.tif", "vases/IMG_1.tif~")
     staff.move_in("vases/IMG_1.tif", "card 1", in_2024)
     wait(5s)
-    for id in 1..=5 { staff.remove(".safetynet/spares/{id}") }
+    for id in 1..=5 { staff.remove(staff.in_store("spares/{id}")) }
     wait(2m)
     staff.remove("vases/IMG_1.tif~")
     wait(5s)
@@ -110,7 +110,7 @@ test "files that were shuffled while they had no spares get one each" with scena
     staff.link("mask.tif", "vases/mask.tif")
     scan_photos()
     for id in 1..=4 {
-      if each(true, false) { staff.remove(".safetynet/spares/{id}") }
+      if each(true, false) { staff.remove(staff.in_store("spares/{id}")) }
     }
 
     staff.move("vases/IMG_1.tif", "urn.tif")

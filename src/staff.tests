@@ -42,9 +42,13 @@ pub fn name_count(path: Str) -> Int? {
 
 pub fn names_in(folder: Str) -> List<Text> { in_photos(photos => photos.list_names(folder)) }
 
-pub fn spare_count() -> Int {
-  in_photos(photos => photos.list_names(".safetynet/spares").size)
+// The path of one of the store's own files or folders. "" is the store's home.
+pub fn in_store(path: Str) -> Text {
+  [home] = names_in(".safetynet") else panic("the store isn't alone")
+  ".safetynet/{home}/{path}".trim_suffix("/")
 }
+
+pub fn spare_count() -> Int { names_in(in_store("spares")).size }
 
 pub fn remove(path: Str) { in_photos(photos => photos.remove_tree(path)) }
 
@@ -164,7 +168,9 @@ pub fn copy_contents(copier: Copier, source: Str, target: Str) {
       }
 
       overwrite(top, to, top.read(from))
-      if copier is :replacing { file_details.set_metadata(top, to, modified: original.modified) }
+      if copier is :replacing {
+        file_details.set_metadata(top, to, modified: original.modified)
+      }
     }
 
     top.sync_tree(target)
@@ -176,4 +182,14 @@ pub fn overwrite(top: io.Folder, path: Str, contents: [u8]) {
   file = top.open_to_write(path)
   file.resize(0)
   file.write_at(0, contents)
+}
+
+// Lays a folder's store out as older releases did, with its files in the hidden folder itself.
+pub fn make_store_older(folder: Str = "photos") {
+  beside_photos(top => {
+    hidden = top.subfolder("{folder}/.safetynet")
+    home = hidden.list_names()[0]
+    for name in hidden.list_names(home) { hidden.rename("{home}/{name}", name) }
+    hidden.remove(home)
+  })
 }

@@ -6,6 +6,8 @@ import file_details
 import io
 import system
 import unix { Metadata }
+import ./homes
+import ./names
 import ./reserve { Saved }
 import ./tree { Inode }
 import ./watched { WatchedFolder }
@@ -18,16 +20,25 @@ pub data Location { folder: Path, store_in: Path }
 pub type Store {
   pub readonly location: Location,
   pub readonly top: io.Folder,  // the watched folder
+  hidden: io.Folder,
   home: io.Folder,
   spares: io.Folder,
-  pub readonly own_folders: [Inode; 2],  // those two, whatever they come to be called
+  home_name: Text,
+  spares_path: Text,                     // from the hidden folder
+  pub readonly own_folders: [Inode; 3],  // those three, whatever they come to be called
 }
 
 // Opens a folder's store, and makes it if there's none. It's private, since a spare can be reached
 // without passing through the folders that guard the file's own name.
 pub fn Store.create(location: Location) -> Store {
-  claim never uses files except [files.read, io.Folder.open_to_edit, io.Folder.make_folders]
-  claim before io.Folder.make_folders(_, path) { path == ".safetynet/spares" }
+  claim never uses files except [
+    files.read,
+    io.Folder.open_to_edit,
+    io.Folder.make_folders,
+    io.Folder.lock,
+    homes.make,
+  ]
+  claim before homes.make(folder) { is_hidden(folder) }
 
   top = io.Folder.open_to_read(location.folder)
   host = io.Folder.open_to_edit(location.store_in)
@@ -35,44 +46,90 @@ pub fn Store.create(location: Location) -> Store {
     fail error.other("the store has to be on the same file system as {top.name}")
   }
 
-  host.make_folders("{tree.store_name}/spares", mode: 0o700)
+  host.make_folders(tree.store_name, mode: 0o700)
+  hidden = host.subfolder(tree.store_name)
+  check_owner(hidden, host)
+  if homes.find_own(hidden) is some(home) {
+    hidden.make_folders(homes.spares_of(hidden, home), mode: 0o700)
+  } else {
+    _lock = lock_to_watch(hidden, top)
+    if homes.find_own(hidden) is none { homes.make(hidden) }
+  }
+
   Store.open(location)
+}
+
+spec fn is_hidden(folder: io.Folder) -> Bool {
+  any io.Folder.subfolder(_, name) returned found {
+    name == ".safetynet" and identical(found, folder)
+  }
 }
 
 pub fn Store.open(location: Location) -> Store {
   claim if succeeds {
-    any io.Folder.subfolder(_, name) returned folder {
-      name == ".safetynet" and identical(folder, result.home)
-    }
+    is_hidden(result.hidden) and is_in(result.hidden, result.spares)
   }
 
   claim if succeeds {
-    any io.Folder.subfolder(parent, name) returned folder {
-      identical(parent, result.home) and name == "spares" and identical(folder, result.spares)
+    any io.Folder.subfolder(_, path) returned folder {
+      (path == ".safetynet" or path.starts_with(".safetynet/")) and identical(folder, result.home)
     }
   }
 
-  // Both folders are this user's, or belong to the owner of the folder that they're in.
+  // Each is this user's, or belongs to the owner of the folder that the store is in.
   claim if succeeds {
-    has_trusted_owner(result.home) and has_trusted_owner(result.spares)
+    has_trusted_owner(result.hidden)
+      and has_trusted_owner(result.home)
+      and has_trusted_owner(result.spares)
   }
 
   top = io.Folder.open_to_edit(location.folder)
   host = io.Folder.open_to_edit(location.store_in)
-  home = host.subfolder(tree.store_name) catch io.Error { reason: :missing, .. } {
-    fail error.other("{top.name} has never been watched, or its store is elsewhere")
+  hidden = host.subfolder(tree.store_name) catch io.Error { reason: :missing, .. } {
+    fail never_watched(top)
+  }
+
+  check_owner(hidden, host)
+  home_name = homes.find_own(hidden) else fail never_watched(top)
+  spares_path = homes.spares_of(hidden, home_name)
+  (home, spares) = {
+    (host.subfolder(names.join(tree.store_name, home_name)), hidden.subfolder(spares_path))
+  } catch e {
+    check_unmoved(hidden, home_name)
+    fail e
   }
 
   check_owner(home, host)
-  spares = home.subfolder("spares")
   check_owner(spares, host)
-  Store {
-    location,
-    top,
-    home,
-    spares,
-    own_folders: [Inode.of_folder(home), Inode.of_folder(spares)],
+  own_folders = [Inode.of_folder(hidden), Inode.of_folder(home), Inode.of_folder(spares)]
+  Store { location, top, hidden, home, spares, home_name, spares_path, own_folders }
+}
+
+spec fn is_in(parent: io.Folder, folder: io.Folder) -> Bool {
+  any io.Folder.subfolder(asked, _) returned found {
+    identical(asked, parent) and identical(found, folder)
   }
+}
+
+fn check_unmoved(hidden: io.Folder, home_name: Text) {
+  if homes.find_own(hidden) != home_name {
+    fail error.other("another run has just moved the store's files, so try again")
+  }
+}
+
+fn never_watched(top: io.Folder) -> error.Error {
+  error.other("{top.name} has never been watched, or its store is elsewhere")
+}
+
+// Moves the store to a home of its own, if it has none. It then has to be opened again. The caller
+// has to have the lock for watching.
+pub fn Store.move_home(self) {
+  claim never uses files except [files.read, homes.move, Store.lock_spares]
+  claim before homes.move(folder, _) { identical(folder, @hidden) and Store.lock_spares returned _ }
+
+  if not homes.needs_move(@hidden, @home_name) { return }
+  _lock = @lock_spares(wait: 10s)
+  homes.move(@hidden, @home_name)
 }
 
 // Anyone who can write to a shared folder could plant a store there, and then read the spares.
@@ -104,9 +161,11 @@ pub const others_rights = 0o077
 pub fn Store.keep_private(self) {
   claim never uses files except [files.read, file_details.set_metadata]
   claim before file_details.set_metadata<io.Folder>(folder, path) {
-    (identical(folder, @home) or identical(folder, @spares)) and path == ""
+    (identical(folder, @hidden) or identical(folder, @home) or identical(folder, @spares))
+      and path == ""
   }
 
+  close_to_others(@hidden)
   close_to_others(@home)
   close_to_others(@spares)
 }
@@ -130,7 +189,10 @@ pub fn Store.watched_folder(self) -> WatchedFolder {
 
 // Whether the folders that are open are still the ones that their paths lead to.
 pub fn Store.is_in_place(self) -> Bool {
-  is_at(@top, @location.folder) and is_at(@spares, "{@location.store_in}/{tree.store_name}/spares")
+  is_at(@top, @location.folder)
+    and is_at(@hidden, "{@location.store_in}/{tree.store_name}")
+    and file_details.metadata_in(@hidden, @spares_path) is some(named)
+    and Inode.of(named) == Inode.of_folder(@spares)
 }
 
 fn is_at(folder: io.Folder, path: Path) -> Bool {
@@ -194,14 +256,17 @@ pub fn Store.remove_spare(self, id: FileId) {
   @spares.remove(spare_name(id), durable: false)
 }
 
-pub data Damaged { file: Saved }
+pub data Damaged { file: Saved, path: Text }
+
+pub fn Store.damaged(self, file: Saved) -> Damaged {
+  Damaged { file, path: @home.name_of(file.file_name) }
+}
 
 pub Damaged is Shown {
   fn text(self) -> LogLine {
     match @file {
-      :ledger => "the store's ledger is damaged. Move it away and scan, to get deleted files without their names"
-      :dismissals =>
-        "the store's file `dismissed` is damaged. Move it away, and dismiss again if need be"
+      :ledger => "the store's ledger is damaged. Move it away and scan, to get deleted files without their names. It's {@path}"
+      :dismissals => "the store's file `dismissed` is damaged. Move it away, and dismiss again if need be. It's {@path}"
     }
   }
 }
@@ -210,12 +275,14 @@ pub Damaged is Shown {
 fn Store.read_saved<T: Owned>(self, saved: Saved, parse: fn([u8]) -> T?) -> T? {
   var rejected: List<u8>? = none
   loop {
-    file = @home.read(saved.file_name) catch io.Error { reason: :missing, .. } { return none }
+    found = some(@home.read(saved.file_name)) catch io.Error { reason: :missing, .. } { none }
+    if @home_name == homes.older { check_unmoved(@hidden, @home_name) }
+    file = try found
     if reserve.contents_of(file) is some(contents) and parse(contents) is some(parsed) {
       return parsed
     }
 
-    if rejected == file { fail Damaged { file: saved } }
+    if rejected == file { fail @damaged(saved) }
     rejected = file
   }
 }
@@ -245,7 +312,8 @@ pub fn Store.save_ledger(self, contents: [u8]) {
   claim before io.Folder.save { @has_synced_spares() }
   claim before reserve.save { @has_synced_spares() }
 
-  @home.sync("spares")  // This opens it afresh. A handle that has failed one sync fails them all.
+  // This opens it afresh. A handle that has failed one sync fails them all.
+  @hidden.sync(@spares_path)
   ledger = with_checksum(contents)
   @home.save("ledger", ledger) catch io.Error { reason: :full, .. } {
     reserve.save(@home, :ledger, ledger) catch _ {
@@ -257,7 +325,9 @@ pub fn Store.save_ledger(self, contents: [u8]) {
 }
 
 spec fn Store.has_synced_spares(self) -> Bool {
-  any io.Folder.sync(folder, name) returned _ { identical(folder, @home) and name == "spares" }
+  any io.Folder.sync(folder, path) returned _ {
+    identical(folder, @hidden) and path == @spares_path
+  }
 }
 
 // The dismissals begin with one of these.
@@ -341,9 +411,11 @@ pub fn Store.keep_reserve(self, ledger_bytes: Size, dismissals_bytes: Size) {
 
 // Only the holder of this lock adds spares or saves the ledger. It waits a moment, in case
 // `is_watched` is trying the lock.
-pub fn Store.lock_for_watching(self) -> io.Lock {
-  @home.lock(wait: 1s) catch io.Error { reason: :busy, .. } {
-    fail error.other("{@top.name} is already being watched")
+pub fn Store.lock_for_watching(self) -> io.Lock { lock_to_watch(@hidden, @top) }
+
+fn lock_to_watch(hidden: io.Folder, top: io.Folder) -> io.Lock {
+  hidden.lock(wait: 1s) catch io.Error { reason: :busy, .. } {
+    fail error.other("{top.name} is already being watched")
   }
 }
 
@@ -351,7 +423,7 @@ pub fn Store.lock_for_watching(self) -> io.Lock {
 pub fn Store.lock_spares(self, wait: Duration = forever) -> io.Lock { @spares.lock(wait) }
 
 pub fn Store.is_watched(self) -> Bool {
-  _lock = @home.lock(wait: 0s, shared: true) catch io.Error { reason: :busy, .. } { return true }
+  _lock = @hidden.lock(wait: 0s, shared: true) catch io.Error { reason: :busy, .. } { return true }
   false
 }
 
@@ -361,8 +433,8 @@ pub fn Store.set_behind(self, is_behind: Bool) {
   claim never uses files except [Disk.lock]
   claim if is_behind { Disk.lock(mode: :shared) called }
 
-  outcome = Disk.lock(@home.handle, 0, 1, if is_behind { :shared } else { :unlock })
-  if outcome is :failed(reason) { fail @home.error("", reason) }
+  outcome = Disk.lock(@hidden.handle, 0, 1, if is_behind { :shared } else { :unlock })
+  if outcome is :failed(reason) { fail @hidden.error("", reason) }
 }
 
 pub fn Store.is_behind(self) -> Bool {
@@ -370,10 +442,10 @@ pub fn Store.is_behind(self) -> Bool {
     Disk.is_locked returned :unlocked or Disk.is_locked returned :failed(:unsupported)
   }
 
-  match Disk.is_locked(@home.handle, 0, 1) {
+  match Disk.is_locked(@hidden.handle, 0, 1) {
     :locked => true
     :unlocked | :failed(:unsupported) => false
-    :failed(reason) => fail @home.error("", reason)
+    :failed(reason) => fail @hidden.error("", reason)
   }
 }
 

@@ -1,7 +1,8 @@
 // What people may do to the store itself.
 import file_details
 import io
-import server/scenarios { CommandResult, run_command, wait }
+import sim
+import server/scenarios { CommandResult, check_concurrent, run_command, wait }
 import ./scenes {
   leftover_paths, printed, scan_photos, start_watcher, stop, with_photos, with_vases_deleted,
 }
@@ -17,15 +18,26 @@ test "a store that's renamed under the watcher, and put back, keeps its incident
   })
 }
 
+type Part = hidden | home | spares
+
+fn Part.path(self) -> Text {
+  match self {
+    :hidden => ".safetynet"
+    :home => staff.in_store("")
+    :spares => staff.in_store("spares")
+  }
+}
+
 test "wherever the store goes in the folder, and for however long, it holds what it did"
     with scenarios {
-  moved = each(".safetynet", ".safetynet/spares")
+  part = each(Part.all)
   place = each("net", "pots/net", "pots/.safetynet")
   with_vases_deleted(() => {
     staff.save("mask.tif", "retouched")
     staff.create("pots/lid.tif", "lid")
     process = start_watcher()
     wait(5s)
+    moved = part.path()
     staff.move(moved, place)
     wait(100ms)
     staff.create("urn.tif", "urn")
@@ -101,19 +113,24 @@ test "a store stays with a folder that's renamed, and later made again" with sce
 
 test "a store that `chmod -R g+rwX` has opened is made private again" with scenarios {
   with_vases_deleted(() => {
-    for path in [".safetynet", ".safetynet/spares"] { staff.set_mode(path, 0o770) }
+    for part in Part.all { staff.set_mode(part.path(), 0o770) }
     scan_photos()
     expect staff.mode_of(".safetynet") == 0o700
   })
 }
 
 test "a store whose spares are in another user's folder is refused" with scenarios {
+  (home, planted) = each(
+    (".safetynet", ".safetynet/spares"),
+    (".safetynet/store-1", ".safetynet/store-1"),
+    (".safetynet/store-1", ".safetynet/store-1/spares"),
+  )
   with_photos(() => {
-    staff.make_folders_for(".safetynet/spares/1")
-    staff.in_photos(photos => file_details.set_metadata(photos, ".safetynet/spares", user: 1234))
+    staff.make_folders_for("{home}/spares/1")
+    staff.in_photos(photos => file_details.set_metadata(photos, planted, user: 1234))
     expect run_command("scan photos") == CommandResult {
       exit_code: 1,
-      stderr: "safetynet: \"photos/.safetynet/spares\" belongs to another user\n",
+      stderr: "safetynet: \"photos/{planted}\" belongs to another user\n",
     }
 
     expect staff.name_count("mask.tif") == 1
@@ -121,10 +138,11 @@ test "a store whose spares are in another user's folder is refused" with scenari
 }
 
 test "however and whenever the store is opened to others, it's soon closed" with scenarios {
-  path = each(".safetynet", ".safetynet/spares")
+  part = each(Part.all)
   right = 1 << each(0..6)
   is_watched = each(true, false)
   with_vases_deleted(() => {
+    path = part.path()
     if not is_watched { staff.set_mode(path, 0o2700 | right) }
     process = start_watcher()
     if is_watched {
@@ -134,5 +152,57 @@ test "however and whenever the store is opened to others, it's soon closed" with
 
     expect staff.mode_of(path) == 0o2700
     stop(process)
+  })
+}
+
+// The deletion of vases/back.tif is in incident 1, and that of vases/front.tif has been dismissed.
+fn with_older_store(scene: fn()) {
+  with_vases_deleted(() => {
+    _ = printed("dismiss photos 1 --only front.tif")
+    staff.make_store_older()
+    scene()
+  })
+}
+
+fn expect_older_holdings() {
+  expect printed("list photos") == ["1 1 file deleted from vases (4 B)"]
+  expect leftover_paths() == ["vases/front.tif"]
+}
+
+test "an older store opens, and is whole wherever the scan that moves it is stopped"
+    with scenarios {
+  set_time_limit(120s)
+  with_older_store(() => {
+    expect_older_holdings()
+    _ = simulate(() => run_command("scan photos"))
+    expect_older_holdings()
+    scan_photos()
+    expect_older_holdings()
+    expect staff.spare_count() == 3
+  })
+}
+
+test "a command that meets an older store's move acts as if it ran before or after" with scenarios {
+  set_time_limit(120s)
+  command = each("leftovers photos", "dismiss photos 1", "restore photos 1")
+  with_older_store(() => {
+    check_concurrent(command, "scan photos", reads: ["list photos", "leftovers photos"], busy: [
+      "try again",
+    ])
+  })
+}
+
+test "two first scans make one store" with scenarios {
+  set_time_limit(120s)
+  with_photos(() => {
+    operation = each(1..=80)
+    _ = sim.pause_at_file_operation(
+      operation,
+      1m,
+      () => run_command("scan photos"),
+      _ => { run_command("scan photos") },
+    )
+
+    expect staff.spare_count() == 3 and staff.name_count("mask.tif") == 2
   })
 }

@@ -26,13 +26,12 @@ pub fn is_same_folder(one: FolderIdentity?, other: FolderIdentity?) -> Bool {
   one is some(known) and known.created is not none and one == other
 }
 
-pub fn identify_folder(top: io.Folder, path: Str) -> FolderIdentity {
-  folder = top.subfolder(path)
+pub fn identify(folder: io.Folder) -> FolderIdentity {
   inode = Inode.of_folder(folder)
   match FileInfo.id_of(folder.handle) {
     :ok(identity) => FolderIdentity { inode, created: identity.created }
     :unsupported => FolderIdentity { inode, created: none }
-    :failed(reason) => fail top.error(path, reason)
+    :failed(reason) => fail folder.error("", reason)
   }
 }
 

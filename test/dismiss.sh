@@ -17,7 +17,7 @@ exits() {
   test "$found" = "$code"
 }
 
-has_spares() { test "$(ls photos/.safetynet/spares | wc -l)" = "$1"; }
+has_spares() { test "$(ls photos/.safetynet/store-*/spares | wc -l)" = "$1"; }
 
 mkdir -p photos/vases/empty photos/vases/detail
 for name in mask vases/IMG_1 'vases/a[1]' "vases/$(printf 'caf\351')"; do
@@ -36,7 +36,7 @@ test "$(ls photos/vases)" = IMG_1.tif
 
 # A dismissal that can't get the lock, or can't write, has no effect.
 started=$(seconds)
-exits 1 flock photos/.safetynet/spares "$PROGRAM" dismiss photos 1
+exits 1 flock photos/.safetynet/store-*/spares "$PROGRAM" dismiss photos 1
 waited=$(($(seconds) - started))
 last_check="a wait of $waited s for the lock"
 test "$waited" -lt 15
@@ -44,7 +44,7 @@ exits 1 prlimit --fsize=0 "$PROGRAM" dismiss photos 1
 prints '3,002 files deleted' list photos
 
 # One that's made behind a suspended watcher's back outlasts the watcher.
-flock photos/.safetynet/spares kill -STOP "$watcher"
+flock photos/.safetynet/store-*/spares kill -STOP "$watcher"
 prints 'dismissed vases/a[1].tif' dismiss photos 1 --only 'a[1].tif'
 prints 'vases/a[1].tif' leftovers photos
 kill -KILL "$watcher"

@@ -3,7 +3,7 @@
 set -eu
 . "$(dirname "$0")/helpers.sh"
 
-has_spares() { test "$(ls photos/.safetynet/spares | wc -l)" = "$1"; }
+has_spares() { test "$(ls photos/.safetynet/store-*/spares | wc -l)" = "$1"; }
 is_held() { test "$(stat -c %h "$1")" = 2; }
 
 mkdir -p photos/vases/empty photos/vases/old-journal photos/Previews.lrdata/a

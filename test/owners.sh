@@ -40,7 +40,7 @@ start_watcher
 describe | cmp - before
 
 # The store is root's alone, though the folder is someone else's and hands down its group.
-for folder in photos/.safetynet photos/.safetynet/spares; do
+for folder in photos/.safetynet photos/.safetynet/store-* photos/.safetynet/store-*/spares; do
   test "$(stat -c '%u %a' "$folder")" = '0 2700'
 done
 

@@ -14,7 +14,7 @@ start_watcher
 
 # The reserve has its blocks, and isn't just a hole.
 for name in reserve.1 reserve.2; do
-  test "$(du -k "photos/.safetynet/$name" | cut -f1)" -ge 64
+  test "$(du -k photos/.safetynet/store-*/"$name" | cut -f1)" -ge 64
 done
 
 # fails TEXT ARGUMENT...: whether the program exits with 1, and says just that on standard error.
@@ -40,7 +40,7 @@ prints 'restored vases/1.tif' restore photos 1
 eventually prints 'protected: 4 files' status photos
 
 kill -STOP "$watcher"
-rm photos/.safetynet/spares/*
+rm photos/.safetynet/store-*/spares/*
 fails '' status photos
 test "$(grep -c '^not protected' out)" = 4
 kill -CONT "$watcher"
