@@ -22,6 +22,7 @@
 15. A dismissal is all or nothing, even if it's killed. After exit code 0 it outlasts a crash, and if it can't be recorded, nothing is dismissed, then or later.
 16. Litter that's ignored never makes an incident, and never takes room from a deleted photograph. So 8 and 10 are about photographs that aren't ignored.
 17. Without `--ignore`, nothing is ignored, whatever an earlier run was given.
+18. Copying another watched folder's contents into this one never harms a photograph, present or deleted, at a path that the other doesn't have.
 
 ## Other rules
 Saves and deletions:
@@ -97,6 +98,8 @@ Watching:
 - The watcher checks for missing spares every minute, as does a scan, makes them again and logs how many. One that can't be made is tried again each minute. If the watcher first hears of some change to such a file, it holds it at once, as a new file, and doesn't count it.
 - From when a running watcher fails to save its ledger or to judge a file, until it has done both, `list`, `find` and `status` say "recent changes aren't recorded yet" on standard error and exit with 1. They print the rest as usual, except "no incidents". A failure to drop a file isn't such a failure, and nor is a suspended watcher. The watcher says so by a lock. If the kernel refuses that too, only its log tells, and it tries both again after `--settle`.
 - A store is for one folder, and every command refuses it for another. It knows the folder by its inode or by its path from the store, so the folder may be renamed or made again, but not both before the next `watch` or `scan`.
+- Of several stores in `.safetynet`, the folder's own is the one that was named there. If none was, as after a move to another disk, it's the oldest, or the first by name if the disk has no times of creation. The others lose the spares that have another name, and are set aside but never removed.
+- If an older or copied store can't be given its own name, as on a full disk, the run says so and uses it as it is. A command that meets that move may fail, and say to try again.
 - A store has one watcher. It exits with 1 if the folder or the store is moved or removed, and with 0 at SIGINT, SIGTERM or SIGHUP.
-- The store is private. If it's opened to others, as by `chmod -R`, a scan closes it again, and so does the watcher within a minute. It's refused unless it and its `spares` belong to this user or to the owner of the folder that it's in.
+- The store is private. If it's opened to others, as by `chmod -R`, a scan closes it again, and so does the watcher within a minute. It's refused unless `.safetynet`, its own folder there and its `spares` belong to this user or to the owner of the folder that it's in.
 - Exit code 1 means a failure or an incomplete restore, and 2 a wrong command line. `scan` and `status` also exit with 1 if something isn't protected, and `status` if no watcher is running.

@@ -116,3 +116,49 @@ test "however two folders are worked on and merged, a copy harms only the paths 
     for collection in both { collection.expect_deletions_held() }
   })
 }
+
+fn set_aside_stores() -> List<Text> {
+  staff.names_in(".safetynet").filter(name => name.starts_with("copied-"))
+}
+
+test "a watcher sets a copied store aside once it's quiet, and keeps what only that holds"
+    with scenarios {
+  is_older = each(true, false)
+  with_loans(() => {
+    process = start_watcher()
+    scan("loans")
+    staff.beside_photos(top => top.remove("loans/coins/w.tif"))
+    if is_older { staff.make_store_older("loans") }
+    staff.copy_contents(:replacing, "loans", "photos")
+    wait(5s)
+    staff.remove("coins/x.tif")
+    wait(5s)
+    expect printed("list photos") == ["1 1 file deleted from coins (11 B)"]
+    expect set_aside_stores().is_empty()
+
+    wait(3m)
+    [name] = set_aside_stores() else panic("it wasn't set aside")
+    expect staff.names_in(".safetynet").size == 2 and process.stderr().contains(name)
+    expect staff.contents_by_path("photos/.safetynet/{name}/spares").values() == ["coins/w.tif"]
+    stop(process)
+  })
+}
+
+test "whatever stops the scan after a merge, this folder's store stays its own" with scenarios {
+  set_time_limit(120s)
+  is_older = each(true, false)
+  with_loans(() => {
+    scan_photos()
+    staff.remove("vases/c.tif")
+    scan_photos()
+    scan("loans")
+    if is_older { staff.make_store_older("loans") }
+    staff.copy_contents(:replacing, "loans", "photos")
+    _ = simulate(() => run_command("scan photos"))
+    scan_photos()
+    expect printed("restore photos 1") == ["restored vases/c.tif"]
+    for path, contents in staff.contents_by_path() {
+      expect contents == path and staff.name_count(path) == 2
+    }
+  })
+}

@@ -3,6 +3,7 @@
 import codec
 import file_details
 import io
+import ./names
 import ./reserve { Saved }
 import ./tree
 
@@ -16,9 +17,9 @@ const draft = "draft"
 
 // Returns the home of each store that's in the hidden folder.
 fn all(hidden: io.Folder) -> List<Text> {
-  names = hidden.list_names()
-  homes = names.filter(name => name.starts_with(prefix))
-  if names.has("spares") or names.has(Saved.ledger.file_name) { [older] + homes } else { homes }
+  found = hidden.list_names()
+  homes = found.filter(name => name.starts_with(prefix))
+  if found.has("spares") or found.has(Saved.ledger.file_name) { [older] + homes } else { homes }
 }
 
 // Returns the home that was named in this hidden folder, or else the one that was there first.
@@ -46,7 +47,9 @@ fn prefix_for(hidden: io.Folder) -> Text {
 }
 
 // Folders on two disks may have one inode, and no time of creation.
-fn new_name(hidden: io.Folder) -> Text { "{prefix_for(hidden)}{codec.hex(Random.bytes(4))}" }
+fn new_name(hidden: io.Folder) -> Text { "{prefix_for(hidden)}{random_part()}" }
+
+fn random_part() -> Text { codec.hex(Random.bytes(4)) }
 
 // Where a home's spares are. An older store's stay behind until the rest of it has moved.
 pub fn spares_of(hidden: io.Folder, home: Str) -> Text {
@@ -86,10 +89,62 @@ pub fn move(hidden: io.Folder, home: Str) {
   if spares_of(hidden, new_home) != "spares" { return }
   for saved in Saved.all {
     hidden.remove(saved.file_name)
-    for name in [saved.first, saved.second] {
-      if hidden.exists(name) { hidden.rename(name, "{new_home}/{name}") }
-    }
+    move_into(hidden, new_home, [saved.first, saved.second])
   }
 
   hidden.rename("spares", "{new_home}/spares")
+}
+
+// Returns the homes of the stores that have been copied in beside this one.
+pub fn copies(hidden: io.Folder, own: Str) -> List<Text> {
+  is_older_own = spares_of(hidden, own) == "spares"
+  all(hidden).filter(home => home != own and not (home == older and is_older_own))
+}
+
+// Removes a copied store's spares that have other names, or those files would never count as
+// deleted. Returns when the copy last changed.
+pub fn unlink_copy(hidden: io.Folder, home: Str) -> Moment {
+  // It destroys no data.
+  claim never uses files except [files.read, io.Folder.remove, io.Folder.sync]
+  claim before io.Folder.remove(folder, name) {
+    last file_details.metadata_in(folder, name) returned some(spare) and spare.links > 1
+  }
+
+  var changed = file_details.metadata_in(hidden, home)?.changed.moment() else Moment.epoch()
+  spares = hidden.subfolder(names.join(home, "spares")) catch io.Error { reason: :missing, .. } {
+    return changed
+  }
+
+  for name in spares.list_names() {
+    spare = file_details.metadata_in(spares, name) else continue
+    changed = max(changed, spare.changed.moment())
+    if spare.links > 1 { spares.remove(name, durable: false) }
+  }
+
+  spares.sync()  // Nothing looks here again once it's set aside.
+  max(changed, file_details.metadata_of(spares).changed.moment())
+}
+
+// Gives a copied store a name that its original lacks, or copying it back would overwrite that. It
+// may hold the last of a deleted file, so it's never removed. Returns the name.
+pub fn set_aside(hidden: io.Folder, home: Str) -> Text {
+  name = "copied-{random_part()}"
+  if home != older {
+    hidden.rename(home, name)
+    return name
+  }
+
+  hidden.make_folders(name, mode: 0o700)
+  for saved in Saved.all {
+    move_into(hidden, name, [saved.file_name, saved.first, saved.second])
+  }
+
+  move_into(hidden, name, ["spares"])
+  name
+}
+
+fn move_into(hidden: io.Folder, home: Str, files: [Str]) {
+  for file in files {
+    if hidden.exists(file) { hidden.rename(file, "{home}/{file}") }
+  }
 }

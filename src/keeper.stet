@@ -216,13 +216,24 @@ fn Keeper.unspared_at(self, path: Str) -> FileId? {
 // Judges the files that have been missing for long enough, keeps to the budget, and saves what has
 // changed. Returns false if some of that is left to do soon.
 pub fn Keeper.settle(edit self) -> Bool {
+  @disarm_copies(quiet: longest_pause_in_copy)
   @catch_up(patience: @timing.settle, wait: 0s) and not @ledger.has_missing()
 }
 
 // Like `settle`, for every missing file, since nobody will be watching for one to turn up.
 pub fn Keeper.finish(edit self) {
+  @disarm_copies(quiet: 0s)
   if not @catch_up(patience: 0s, wait: 10s) {
     Log.line("a restore is under way, so the budget wasn't applied")
+  }
+}
+
+const longest_pause_in_copy = 1m
+
+// After a failure, they're left for next time.
+fn Keeper.disarm_copies(self, quiet: Duration) {
+  @store.disarm_copies(quiet) catch e {
+    Log.line("can't set aside a store that was copied here: {e}")
   }
 }
 

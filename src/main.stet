@@ -17,11 +17,12 @@ import ./survey { Absentee, Damage, Match }
 import ./tree
 import ./watcher
 
-// These are the program's only ways to change the disk. Each of the first eleven has its own
+// These are the program's only ways to change the disk. Each of the first twelve has its own
 // claims.
 claim never uses files except [
   Store.create,
   Store.move_home,
+  Store.disarm_copies,
   Store.keep_private,
   Store.add_spare,
   Store.remove_spare,
@@ -361,6 +362,7 @@ fn run(options: Options) -> u8 {
   claim if options.command is not :watch(_, _) | :scan(_, _) {
     Store.create never called
       and Store.move_home never called
+      and Store.disarm_copies never called
       and Store.keep_private never called
       and Store.add_spare never called
       and Store.remove_spare never called

@@ -155,6 +155,22 @@ spec fn is_owner_of_host(user: Int) -> Bool {
 
 fn owner_of(folder: io.Folder) -> Int { file_details.metadata_of(folder).user }
 
+// Disarms the stores that were copied in with other folders. One is set aside only once it has been
+// unchanged for `quiet`, since that would break a copy that's under way.
+pub fn Store.disarm_copies(self, quiet: Duration) {
+  claim never uses files except [files.read, homes.unlink_copy, homes.set_aside]
+  claim before homes.unlink_copy(folder, home) { identical(folder, @hidden) and home != @home_name }
+
+  claim before homes.set_aside(folder, home) { identical(folder, @hidden) and home != @home_name }
+
+  for home in homes.copies(@hidden, @home_name) {
+    changed = homes.unlink_copy(@hidden, home)
+    if (Clock.now() - changed).abs() < quiet { continue }
+    place = @hidden.name_of(homes.set_aside(@hidden, home))
+    Log.line("another folder's store was copied here, and can be removed. It's now {place}")
+  }
+}
+
 pub const others_rights = 0o077
 
 // Takes back what a `chmod -R` of the watched folder has given to other users.

@@ -30,6 +30,7 @@ pub fn watch(edit keeper: Keeper) {
   claim never uses files except [
     files.read,
     Store.keep_private,
+    Store.disarm_copies,
     Store.add_spare,
     Store.remove_spare,
     Store.save_ledger,
