@@ -109,12 +109,9 @@ fn Ledger.is_litter(
   claim if succeeds and @ignoring.is_empty() { not result }
   claim if succeeds and @went_as_litter(id, last) { result }
 
-  // Any other file is given up only if it's new, or the disk has just shown it at an ignored path.
+  // Any other file is given up only if it arrived in the minute before it went.
   claim if succeeds and result and not @ignores(last.path) and @records.get(id) is some(record) {
-    (record.arrived is some(arrived) and (last.at - arrived).abs() <= 1m)
-      or any read_traits(subject, _) returned some(_) {
-        subject is :name_of(own, path) and own == id and @ignores(path)
-      }
+    record.arrived is some(arrived) and (last.at - arrived).abs() <= 1m
   }
 
   // An earlier run may have missed it, and then been killed.

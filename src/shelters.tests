@@ -1,5 +1,6 @@
 // Photographs whose only names are ignored ones.
-import server/scenarios { HostProcess, wait }
+import random
+import server/scenarios { HostProcess, power_loss, wait }
 import ./scenes { in_2020, printed, start_watcher, stop, with_shoot }
 import ./staff
 
@@ -68,6 +69,84 @@ test "a photograph that was linked from an ignored name stays held until that go
     wait(5s)
     expect printed("list photos") == ["1 1 file deleted from vases (5 B)"]
     expect printed("restore photos 1") == ["restored vases/n.tif"]
+    stop(process)
+  })
+}
+
+const ignore_previews = "--ignore /previews* --ignore *~"
+const own_paths: [Str] = ["urn.tif", "pots/urn.tif"]
+const ignored_paths: [Str] = ["urn.tif~", "previews/urn.tif", "previews 2/a/urn.tif"]
+
+// What becomes of the watcher during a step.
+type Lapse = no_lapse | suspended | stopped | killed | power_cut | run_without_patterns
+
+// A photograph's names, and the last that it lost of those that aren't ignored.
+type Wanderer { paths: List<Text> = ["urn.tif"], last_own: Text = "" }
+
+fn Wanderer.lose(edit self, path: Text) {
+  @paths.retain(other => other != path)
+  if own_paths.has(path) { @last_own = path }
+}
+
+// Gives it a name, moves one or removes one, but never the last.
+fn Wanderer.wander(edit self, edit rng: random.Rng) {
+  path = copy @paths[rng.below(@paths.size)]
+  new_path: Text = (own_paths + ignored_paths)[rng.below(5)]
+  if not @paths.has(new_path) {
+    staff.make_folders_for(new_path)
+    @paths.push(new_path)
+    if rng.below(3) == 0 { return staff.link(path, new_path) }
+    staff.move(path, new_path)
+    @lose(path)
+  } else if @paths.size > 1 {
+    staff.remove(path)
+    @lose(path)
+  } else {
+    staff.set_mode(path, 0o644)
+  }
+}
+
+test "wherever a photograph's names go, it's held, and then listed under the last of its own" (
+  seed: u32,
+) with scenarios {
+  var rng = random.new(seed), photograph = Wanderer {}
+  with_shoot(() => {
+    var process = start_watcher(ignore_previews)
+    staff.create("urn.tif", "urn")
+    wait(62s)
+    for _ in 0..8 {
+      lapse = Lapse.all.get(rng.below(9)) else :no_lapse
+      match lapse {
+        :suspended => process.signal(:stop)
+        :stopped => stop(process)
+        :run_without_patterns => restart(edit process, "")
+        :no_lapse | :killed | :power_cut => {}
+      }
+
+      photograph.wander(edit rng)
+      wait(300ms)
+      match lapse {
+        :no_lapse => {}
+        :suspended => process.signal(:cont)
+        :stopped | :killed => process.signal(:kill)
+        :power_cut => power_loss()
+        :run_without_patterns => stop(process)
+      }
+
+      if lapse is not :no_lapse | :suspended { process = start_watcher(ignore_previews) }
+      wait(if rng.below(4) == 0 { 2m } else { 5s })
+      expect staff.name_count(photograph.paths[0]) == photograph.paths.size + 1
+      expect printed("list photos") == ["no incidents"]
+    }
+
+    while rng.choice(photograph.paths) is some(chosen) {
+      path = copy chosen
+      staff.remove(path)
+      photograph.lose(path)
+      wait(5s)
+    }
+
+    expect printed("show photos 1")[1..] == ["deleted: {photograph.last_own} (3 B)"]
     stop(process)
   })
 }
