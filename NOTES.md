@@ -1,8 +1,7 @@
 # Notes
 
 ## Open questions
-- **Should a photograph that's moved to an ignored path stay held?** The ticket says that a file that a pattern chooses gets no spare, and that removing it makes no incident. So it loses its spare, and can't be restored if it's deleted from there.
-- **Should `--ignore` also discard litter that's in an incident already?** The ticket speaks only of litter that was protected, and a mistyped pattern would destroy deleted photographs. So it stays, but is dropped before any other deletion.
+- **Is a photograph that's set aside at an ignored path, and replaced at once by what passes for a save, a leftover however long it stays there?** The ticket has it "judged as usual, under its last name that wasn't ignored", so it is, as long as a file has that name. Without `--ignore`, it would be a deletion unless it was named like a backup.
 
 ## Rules that must always hold
 1. A file that still has a name in the watched folder is never listed as deleted.
@@ -23,6 +22,7 @@
 16. Litter that's ignored never makes an incident, and never takes room from a deleted photograph. So 8 and 10 are about photographs that aren't ignored.
 17. Without `--ignore`, nothing is ignored, whatever an earlier run was given.
 18. Copying another watched folder's contents into this one never harms a photograph, present or deleted, at a path that the other doesn't have.
+19. A photograph that has been protected for over a minute, under a name that today's patterns don't choose, is never lost because of `--ignore`.
 
 ## Other rules
 Saves and deletions:
@@ -59,14 +59,15 @@ Patterns:
 - `find` sorts by the path's bytes, and then newest first. It warns and exits as `list` does.
 
 Ignoring:
-- `watch` and `scan` ignore the files and folders that an `--ignore` pattern chooses, for that run. They get no spare, aren't counted or shown by `status`, make no incident or leftover, and affect no exit code. One that an earlier run protected loses its spare when the run starts, even if it has been removed since.
+- `watch` and `scan` ignore the files and folders that an `--ignore` pattern chooses, for that run. They get no spare, aren't counted or shown by `status`, make no incident or leftover, and affect no exit code. One that an earlier run protected loses its spare when the run starts, even if it has been removed since, unless it once had a name that these patterns don't choose. A name that it lost in its first minute, in a run that didn't ignore it, doesn't count.
 - If litter's spare can't be removed, that's logged and tried again within a minute. It doesn't count against the budget meanwhile.
 - `status` prints the latest run's patterns as typed, except that control characters are replaced, as in a path. No restore makes an empty folder that those patterns choose.
-- A file that also has a name that isn't ignored is protected under that name. If that's removed after a look has seen both, the file stays held, and is listed once the ignored name has gone too.
-- A held file that's moved to an ignored path loses its spare when its verdict falls due. If it has gone from there by then, it's judged under the name that it had, unless it arrived and was written in the last minute and no other file has taken its place, as with a temporary file that was renamed over litter.
+- A file that also has a name that isn't ignored is protected under that name. While its only names are ignored ones, it stays held and counts as protected, and `status` says if its spare is missing or its folder can't be read. When the last goes, it's dated then, and listed under its last name that wasn't ignored. Empty folders that were moved with it don't come back, unless that was within a minute.
+- Such a file is then a leftover if a file has its old name and its old folder hasn't just gone, and either a save replaced it as it left, or its ignored name is like a backup's and the dates allow a save. So is one that was an editor's own when it left. Any other is a deletion.
+- A file that arrived and was written in the minute before it's moved to an ignored path is litter, as a temporary file is, unless it has gone from there by its verdict and another file has taken its place.
 - Litter that a save renames to some other name, replaces and removes, all within `--settle`, is still litter, if the watcher heard of the rename. Any other file that leaves an ignored path is like one that's moved in from outside.
-- Deletions and leftovers from earlier runs stay, even if they're ignored now. Any deletion or leftover that comes back to an ignored path loses its spare.
-- Ignored folders are watched like the rest, to follow files into them, unless there are too many folders to watch at the start. A file that's moved into one then stays held until the whole folder is looked through, and is listed if it's removed before that.
+- `--ignore` never discards deletions and leftovers from earlier runs, even if they're ignored now, since a mistyped pattern would destroy deleted photographs. Such litter is dropped before the others of its kind, and loses its spare if it comes back to an ignored path.
+- Ignored folders are watched like the rest, to follow files into them, unless there are too many folders to watch at the start. A file that's moved into one then stays held, but its removal may not be listed until the whole folder is looked through.
 
 Dismissing:
 - Dismissed files, moved-out ones too, become leftovers, dated when they went. They never count as "no longer held".

@@ -64,6 +64,7 @@ type History {
   process: HostProcess,
   options: Text,
   held: Map<Int, Holding> = Map(),
+  sheltered: Map<Int, Fate?> = Map(),  // the files that are held in the previews
 }
 
 const settle = 5s
@@ -133,6 +134,7 @@ fn History.play(edit self, burst: Burst, number: Int, chores: [Chore]) {
   }
 
   wait(if burst.is_followed_by_lull { 2m } else { settle * 4 })
+  @check_previews(edit due, number)
   @check_holdings(due)
   @check_folder()
   @museum.recent = museum.Recent {}
@@ -140,6 +142,20 @@ fn History.play(edit self, burst: Burst, number: Int, chores: [Chore]) {
 
 // What's known of a lost file. It has no burst if the watcher may never have seen it in the folder.
 data Due { fate: Fate?, burst: Int? }
+
+// A photograph that's moved to the previews stays held, and is due only once they're cleared.
+fn History.check_previews(edit self, edit due: Map<Int, Due>, burst: Int) {
+  for file, fate in replace(edit @sheltered, Map()) { due[file] = Due { fate, burst } }
+  for file in due.keys() {
+    count = museum.names_in_previews(file) else continue
+    if due[file].burst is not none { expect count == 2 }
+    if count == 2 {
+      @sheltered[file] = if due[file].fate == :deletion { :deletion } else { none }
+    }
+
+    _ = due.swap_remove(file)
+  }
+}
 
 fn History.check_holdings(edit self, due: Map<Int, Due>) {
   listed = listed_files()
@@ -176,7 +192,7 @@ fn History.check_folder(self) {
     expect staff.name_count(path) == files.count(other => other == file) + 1
   }
 
-  expect staff.spare_count() == Set.of(files).size + @held.size
+  expect staff.spare_count() == Set.of(files).size + @held.size + @sheltered.size
 }
 
 fn History.incidents(self) -> List<Int> { @held.filter_map((_, file) => file.incident).sorted() }

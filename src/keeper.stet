@@ -27,6 +27,7 @@ pub type Keeper {
   last_sweep: Moment,  // Changes that have no event have been seen up to this time.
   folders: Map<Text, FolderIdentity> = Map(),  // as this run last saw them
   new_folders: NewFolders = NewFolders.new(),
+  litter_paths: Map<Inode, Text> = Map(),   // No event tells of the old name when a link is made.
   unspared: Set<FileId>,                    // The next look makes these files' spares again.
   dismissals_version: system.Stat? = none,  // when they were last read
   has_unsaved_changes: Bool = true,
@@ -112,7 +113,10 @@ pub fn Keeper.replace_missing_spares(edit self) -> Bool {
 
 // Holds every file at or below these paths, and notes which names have gone from there.
 fn Keeper.look(edit self, paths: Set<Text>, since: Moment) {
-  claim before Store.add_spare(_, _, path) { not (old @ledger).ignores(path) }
+  // An ignored path gets a spare only in place of one that a sheltered file has lost.
+  claim before Store.add_spare(_, _, path) {
+    not (old @ledger).ignores(path) or (old @ledger).file_at(path) is not none
+  }
 
   @ledger.last_look = Clock.now()
   if paths.is_empty() { return }
@@ -121,6 +125,7 @@ fn Keeper.look(edit self, paths: Set<Text>, since: Moment) {
   missing_spares = @unspared.size
   var found = List<(Text, Finding)>(), store_paths = Set<Text>()
   var linked_litter = List<(Text, Inode)>()
+  if paths.has("") { @litter_paths = Map() }
   for scope in scopes {
     for (path, sighting) in tree.explore(@store.top, scope) {
       // If the store has been renamed, its spares mustn't pass for files that have come back.
@@ -129,9 +134,19 @@ fn Keeper.look(edit self, paths: Set<Text>, since: Moment) {
       }
 
       if store_paths.has(path) or names.is_below_any(path, store_paths) { continue }
-      if @ledger.ignores(path) {
-        if sighting is :file(file) and file.links > 1 { linked_litter.push((path, Inode.of(file))) }
+      if @ledger.ignores(path) and @unspared_at(path) is none {
+        if @find_sheltered(path, sighting) is some(finding) {
+          found.push((path, finding))
+        } else if sighting is :file(file) {
+          @litter_paths[Inode.of(file)] = path
+          if file.links > 1 { linked_litter.push((path, Inode.of(file))) }
+        }
+
         continue
+      }
+
+      if sighting is :file(file) and @ignored_name_of(file) is some(other) {
+        linked_litter.push((other, Inode.of(file)))
       }
 
       if sighting is :folder(_) { @recognize_folder(path) }
@@ -161,6 +176,30 @@ fn Keeper.look(edit self, paths: Set<Text>, since: Moment) {
   when: Moment? = if paths.has("") { none } else { Clock.now() }
   for (id, path) in held_litter { @ledger.note_ignored_name(id, path, when) }
   @has_unsaved_changes = true
+}
+
+// Returns what keeps a sheltered file recorded, if one is at this ignored path or may be below it.
+fn Keeper.find_sheltered(self, path: Text, sighting: Sighting) -> Finding? {
+  match sighting {
+    :file(file) => {
+      id = try @ledger.file_at(path)
+      if @holder.last_id_of(Inode.of(file)) == id {
+        :file(id, file.modified.moment())
+      } else {
+        none
+      }
+    }
+    :unreadable(reason) if @ledger.has_paths_in(path) => :unreadable("{reason}")
+    :unreadable(_) | :folder(_) => none
+  }
+}
+
+// Returns none if there's any doubt. The next look through the whole folder finds such a name.
+fn Keeper.ignored_name_of(self, file: Metadata) -> Text? {
+  if file.links <= 1 { return none }
+  path = try @litter_paths.get(Inode.of(file))
+  other = try (details_at(@store, path) catch _ { none })
+  if Inode.of(other) == Inode.of(file) { path } else { none }
 }
 
 // A path may be inside a store that has moved, and only a look from the top can tell.

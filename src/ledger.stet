@@ -1,7 +1,7 @@
 // What's known of each held file: its names, or how it lost the last of them. The ledger is told
 // what's on the disk, so a missed event or a restart needs no code of its own. Events only add to
 // the evidence of what became of a missing file.
-part evidence, ledger_terms, lines, litter
+part evidence, ledger_terms, lines, litter, shelters
 
 import bytes { Bytes }
 import error
@@ -49,6 +49,8 @@ pub data Record {
   was_set_aside: Bool = false,   // It was itself moved from `former` into a new folder.
   ignored_name: IgnoredName? = none,
   was_unlinked: Bool = false,  // While it was new, a name of its was removed or taken by another.
+  past_names: List<LostName> = [],  // from before `former`, in case its later ones are ignored
+  was_leftover: Bool = false,  // It would be one, but for the ignored name that it's recorded at.
 }
 
 pub data Incident {
@@ -268,6 +270,8 @@ pub fn Ledger.file_at(self, path: Text) -> FileId? {
   if @entries.get(path) is some(:file(id)) { id } else { none }
 }
 
+pub fn Ledger.has_paths_in(self, scope: Text) -> Bool { not paths_in(@entries, scope).is_empty() }
+
 pub fn Ledger.paths_of(self, ids: Set<FileId>) -> List<Text> {
   var paths = List<Text>()
   if ids.is_empty() { return paths }
@@ -323,6 +327,7 @@ const alias_memory = 1m
 const longest_move = 10s
 
 fn Ledger.remove_name(edit self, id: FileId, path: Text, now: Moment) {
+  is_ignored = @ignores(path)
   edit record = @records.get(id) else panic("a file with a name has a record")
   :named(count) = record.state else panic("a file with a name is recorded as named")
   name = LostName { path, at: now }
@@ -333,10 +338,10 @@ fn Ledger.remove_name(edit self, id: FileId, path: Text, now: Moment) {
     record.missed_in = @trail.look
   } else {
     record.state = :named(count - 1)
-    record.former = name
+    record.set_former(id, name)
     record.was_set_aside = false
     was_moved = record.linked_at is some(linked) and is_within(linked, now, longest_move)
-    if not was_moved { record.aliases.push(name) }
+    if not was_moved and not is_ignored { record.aliases.push(name) }
   }
 }
 
@@ -368,10 +373,15 @@ fn Ledger.add_name(edit self, id: FileId, path: Text, modified: Moment, now: Mom
     :missing(name) => {
       was_set_aside = @trail.was_set_aside(name.path, record.missed_in)
       if record.ignored_name?.since == name.at { record.ignored_name = none }  // It's back.
-      record = Record { ..record, state: :named(1), former: name, was_set_aside }
+      record.set_former(id, name)
+      record = Record { ..record, state: :named(1), was_set_aside }
     }
     // A restored file is an old one, so it isn't taken for a save.
-    :leftover(_) | :lost(_, _) => record = Record { state: :named(1), arrived: none }
+    :leftover(name) | :lost(name, _) => {
+      var past_names = record.earlier_names(id)
+      if name.path != path { past_names = with_latest(past_names, name) }
+      record = Record { state: :named(1), arrived: none, past_names }
+    }
     :ignored => record = Record { ..record, state: :named(1), ignored_name: none }
   }
 
@@ -444,23 +454,30 @@ pub fn Ledger.judge_missing(
       continue
     }
 
-    fate = @judge_file(id, name, sequels.get(id), now, timing.settle, traits_of) catch e {
+    own = if @is_own(id, name) { none } else { @own_name(id) }
+    (fate, place) = {
+      found = match own {
+        some(earlier) => @judge_sheltered(id, name, earlier, now, timing.settle, traits_of)
+        none => @judge_file(id, name, sequels.get(id), now, timing.settle, traits_of)
+      }
+
+      (found, @find_shelter(id, traits_of))
+    } catch e {
       judgment.failure = e
       continue
     }
 
+    if place is some(path) and @shelter(id, path, name, fate) { continue }
     state: State = match fate {
       :leftover(path) => :leftover(LostName { path, at: name.at })
-      :deleted => :lost(name, @join_incident(name.at, timing.gap))
+      :deleted => :lost(
+        LostName { path: (own else name).path, at: name.at },
+        @join_incident(name.at, timing.gap),
+      )
     }
 
     if state is :lost(_, incident) { judgment.joined.push(incident) }
     @records[id].state = state
-
-    // It was only passing through, or it would have been litter.
-    if @ignored_path_gained(@records[id], name.at, timing.settle) is not none {
-      @records[id].ignored_name = none
-    }
   }
 
   // A file that's still missing may have lost its former name up to two settling times ago.
@@ -598,6 +615,7 @@ pub fn Ledger.tidy(edit self, now: Moment) {
 
     if record.state is :missing(_) { first_look = min(first_look, record.missed_in) }
     if record.state is :lost(_, number) { standing.add(number) }
+    lost_names.extend(record.past_names)
     if record.state is :missing(name) | :leftover(name) | :lost(name, _) {
       lost_names.push(name)
       lost_names.extend(record.aliases)

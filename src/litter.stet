@@ -12,7 +12,8 @@ pub fn Ledger.ignores(self, path: Str) -> Bool {
   not @ignoring.is_empty() and not path.is_empty() and patterns.choose(@ignoring, path)
 }
 
-// Takes a run's patterns in place of the last one's, and forgets the paths that they choose.
+// Takes a run's patterns in place of the last one's, and forgets the paths that they choose,
+// unless one shelters a file.
 pub fn Ledger.ignore(edit self, take litter: List<Pattern>) {
   claim identical(@ignoring, old litter)
   claim if @ignoring.is_empty() { identical(@records, old @records) }
@@ -36,6 +37,13 @@ pub fn Ledger.ignore(edit self, take litter: List<Pattern>) {
 
 // The name isn't lost, so no restore brings it back.
 fn Ledger.ignore_entry(edit self, path: Text) {
+  if @file_at(path) is some(held)
+      and @records[held].state == :named(1)
+      and @own_name(held) is some(own) {
+    @records[held].past_names = with_latest(@records[held].past_names, own)
+    return
+  }
+
   some(:file(id)) = @entries.remove(path) else return
   edit record = @records.get(id) else panic("a file with a name has a record")
   :named(count) = record.state else panic("a file with a name is recorded as named")
@@ -52,15 +60,23 @@ pub fn Ledger.ignored_files(self) -> List<FileId> {
 // Notes that an update has left out this name of a held file. A look through the whole folder can't
 // tell `when` it was given.
 pub fn Ledger.note_ignored_name(edit self, id: FileId, path: Text, when: Moment?) {
-  // It has been brought back as litter, unless it had this name when it lost one of its own.
-  if @records.get(id) is some(judged)
-      and judged.state is :lost(name, _) | :leftover(name)
-      and (judged.ignored_name is none or @ignores(name.path)) {
-    @records[id] = Record { state: :ignored, arrived: none }
+  state = @records.get(id)?.state else return
+  if state is :lost(name, _) | :leftover(name) {
+    if @had_only_ignored_names(id, name) {
+      @records[id] = Record { state: :ignored, arrived: none }
+    } else {
+      _ = @shelter(
+        id,
+        path,
+        name,
+        if state is :lost(_, _) { :deleted } else { :leftover(name.path) },
+      )
+    }
+
     return
   }
 
-  edit record = @records.get(id) else return
+  edit record = @records[id]
   since = match (record.ignored_name, record.state) {
     (some(earlier), _) => earlier.since
     (none, :missing(last)) => some(last.at)
@@ -115,19 +131,18 @@ fn Ledger.is_litter(
   }
 
   // An earlier run may have missed it, and then been killed.
+  if @had_only_ignored_names(id, last) { return true }
+
   record = @records[id]
-  if @ignores(last.path) and last.path != path_for_unnamed(id) {
-    return record.aliases.all(alias => @ignores(alias.path))
-  }
+  if not record.is_new(last.at) or @own_name(id) is not none { return false }
 
   new_path = @ignored_path_gained(record, last.at, settle)
-  if new_path is some(path) and read_traits(:name_of(id, path), traits_of) is not none {
-    return true
+  if new_path is some(path) and read_traits(:name_of(id, path), traits_of) is some(found) {
+    return is_within(found.modified, last.at, longest_detour)
   }
 
   // It has gone, and may be a photograph that a save set aside under an ignored name.
-  is_replaced = @heirs.find(id, last.path)?.id is some(heir) and @is_named(heir)
-  if is_replaced or not record.is_new(last.at) { return false }
+  if @heirs.find(id, last.path)?.id is some(heir) and @is_named(heir) { return false }
 
   // It's litter that a save set aside, or else the temporary file of such a save.
   if record.former is some(former)

@@ -66,11 +66,12 @@ test "a temporary file that becomes litter, and goes before it's seen there, lea
   })
 }
 
-test "a file that's moved to an ignored path is ignored from then on" with scenarios {
-  (path, new_path, left) = each(
-    ("mask.tif", "Previews.lrdata/mask.tif", 2),
-    ("mask.tif", "new-journal/mask.tif", 2),
-    ("vases", "vases-journal", 1),
+test "a photograph that's moved to an ignored path stays held until it goes from there"
+    with scenarios {
+  (path, new_path, summary) = each(
+    ("mask.tif", "Previews.lrdata/mask.tif", "1 1 file deleted (5 B)"),
+    ("mask.tif", "new-journal/mask.tif", "1 1 file deleted (5 B)"),
+    ("vases", "vases-journal", "1 2 files deleted from vases (10 B)"),
   )
   with_litter(() => {
     move = Move { path, new_path }
@@ -83,25 +84,27 @@ test "a file that's moved to an ignored path is ignored from then on" with scena
       }
     }
 
-    expect holds_only_named_files(left)
+    expect holds_only_named_files(3) and printed("list photos") == ["no incidents"]
     staff.remove(new_path)
     scan_photos(ignore_litter)
-    expect printed("list photos") == ["no incidents"] and leftover_paths().is_empty()
+    expect printed("list photos") == [summary] and leftover_paths().is_empty()
   })
 }
 
-test "so is one that comes back from the trash to an ignored path" with scenarios {
+test "so does one that comes back from the trash to an ignored path" with scenarios {
   while_ignoring_litter(() => {
     staff.move_to_trash("mask.tif")
     wait(5s)
     staff.take_from_trash("Previews.lrdata/mask.tif")
     wait(5s)
+    expect holds_only_named_files(3) and printed("list photos") == ["no incidents"]
     staff.remove("Previews.lrdata")
-    expect holds_only_named_files(2) and printed("list photos") == ["no incidents"]
+    wait(5s)
+    expect printed("restore photos 2") == ["restored mask.tif"]
   })
 }
 
-test "so is one that's deleted by way of an ignored path, restored, and moved back unseen"
+test "so does one that's deleted by way of an ignored path, restored, and moved back unseen"
     with scenarios {
   with_litter(() => {
     watch_changes(:promptly, ignore_litter, () => {
@@ -113,7 +116,7 @@ test "so is one that's deleted by way of an ignored path, restored, and moved ba
     expect printed("restore photos 1") == ["restored mask.tif"]
     staff.move("mask.tif", "mask-journal")
     scan_photos(ignore_litter)
-    expect holds_only_named_files(2)
+    expect holds_only_named_files(3)
   })
 }
 

@@ -59,7 +59,7 @@ pub data Recent {
   uprooted: Set<Int> = Set(),  // the files that lost a name with its folder
   // the files that were themselves moved into what may be a new folder
   set_aside: Set<Int> = Set(),
-  discarded: Set<Int> = Set(),  // the photographs that were moved to an ignored path
+  discarded: Set<Int> = Set(),  // the newly written files that were moved to an ignored path
   temporary: Set<Int> = Set(),  // litter that was written under a name that isn't ignored
 }
 
@@ -155,11 +155,14 @@ pub fn Museum.do_chore(edit self, chore: Chore) {
       staff.make_folders_for("previews/")
       staff.move(path, "previews/{file}")
       @vacate(path, :removed)
-      @recent.discarded.add(file)
+      if Clock.now() - @dates[file] < 65s { @recent.discarded.add(file) }
     }
     :clear_previews => staff.remove("previews")
   }
 }
+
+// Counts the spare too.
+pub fn names_in_previews(file: Int) -> Int? { staff.name_count("previews/{file}") }
 
 fn Folder.thumbnails(self) -> Text { "{@prefix}Thumbs.db" }
 

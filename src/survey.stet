@@ -243,9 +243,10 @@ pub fn usage(store: Store, ledger: Ledger) -> Usage {
 
     (kind, age) = match record.state {
       :named(_) | :missing(_) | :ignored => continue
-      :leftover(name) => (budget.Kind.leftover, (not ledger.ignores(name.path), 0, name.at))
+      :leftover(name) =>
+        (budget.Kind.leftover, (not ledger.had_only_ignored_names(id, name), 0, name.at))
       :lost(name, incident) =>
-        (budget.Kind.deletion, (not ledger.ignores(name.path), incident, name.at))
+        (budget.Kind.deletion, (not ledger.had_only_ignored_names(id, name), incident, name.at))
     }
 
     match store.spare(id) {

@@ -38,3 +38,18 @@ stop_watcher
 test "$("$PROGRAM" list photos 2> /dev/null | sed 's/.*  //')" = '2 files deleted from vases (10 B)'
 prints 'restored vases/IMG_2.tif' restore photos 1
 test "$(LC_ALL=C ls -A photos/vases | tr '\n' ,)" = IMG_1.tif,IMG_2.tif,empty,
+
+# Photographs stay held under ignored names, even one that no event has told of.
+mkdir photos/incoming
+echo data > photos/incoming/n.tif
+touch -d 2020-01-01 photos/incoming/n.tif
+start_watcher --ignore /incoming --ignore '*Previews.lrdata' --budget 1M --gap 1h
+ln photos/incoming/n.tif photos/vases/n.tif
+eventually prints 'protected: 4 files' status photos
+rm photos/vases/n.tif
+mv photos/vases 'photos/Cat Previews.lrdata'
+sleep 3
+prints 'no incidents' list photos
+rm -r photos/incoming 'photos/Cat Previews.lrdata'
+eventually prints '3 files deleted from vases (15 B)' list photos
+stop_watcher

@@ -1,7 +1,10 @@
 // Photographs whose only names are ignored ones.
 import random
-import server/scenarios { HostProcess, power_loss, wait }
-import ./scenes { in_2020, printed, start_watcher, stop, with_shoot }
+import server/scenarios { HostProcess, power_loss, run_command, wait }
+import ./scenes {
+  in_2020, in_2024, leftover_paths, printed, restore_everything, scan_photos, start_watcher, stop,
+  with_shoot,
+}
 import ./staff
 
 fn restart(edit process: HostProcess, options: Str) {
@@ -146,7 +149,113 @@ test "wherever a photograph's names go, it's held, and then listed under the las
       wait(5s)
     }
 
-    expect printed("show photos 1")[1..] == ["deleted: {photograph.last_own} (3 B)"]
+    [incident] = printed("list photos") else panic("there's more than one incident")
+    expect printed("show photos {incident.cut(' ').0}")[1..]
+      == ["deleted: {photograph.last_own} (3 B)"]
     stop(process)
+  })
+}
+
+// What takes a photograph's name once it has been set aside, and what then becomes of that.
+type Sequel =
+  | saved
+  | saved_twice
+  | saved_late
+  | saved_and_removed
+  | old_photograph
+  | folder_replaced
+
+test "one that was set aside is a leftover just if a save replaced it, and the new version stays"
+    with scenarios {
+  (sequel, path) = (each(Sequel.all), "vases/IMG_1.tif")
+  aside = each("vases/IMG_1.tif~", "previews/1")
+  with_shoot(() => {
+    staff.make_folders_for(aside)
+    var process = start_watcher(ignore_previews)
+    staff.move(path, aside)
+    wait(if sequel is :saved_late { 5s } else { 300ms })
+    if sequel is :old_photograph {
+      staff.move_in(path, "card", in_2024)
+    } else {
+      staff.create(path, "new")
+    }
+
+    wait(10m)
+    if each(true, false) { restart(edit process, ignore_previews) }
+    if sequel is :saved_twice { staff.save(path, "newer") }
+    if sequel is :saved_and_removed { staff.remove(path) }
+    wait(10s)
+    staff.remove(aside)
+    if sequel is :folder_replaced {
+      staff.remove("vases")
+      staff.create(path, "card")
+    }
+
+    wait(5s)
+    is_leftover =
+      sequel is :saved | :saved_twice or (sequel is :saved_late and aside.ends_with("~"))
+    expect printed("leftovers photos").has("2 {path} (5 B)") == is_leftover
+    restore_everything()
+    expect staff.all_contents().has("old 1") != is_leftover
+    stop(process)
+  })
+}
+
+test "saves that keep each original as an ignored backup make no incident" with scenarios {
+  (backup, pause) = (each("vases/IMG_1.tif~", "previews/1"), each(5s, 10m))
+  with_shoot(() => {
+    staff.make_folders_for(backup)
+    process = start_watcher(ignore_previews)
+    for number in 1..=3 {
+      staff.move("vases/IMG_1.tif", backup)
+      staff.create("vases/IMG_1.tif", "version {number}")
+      wait(pause)
+    }
+
+    staff.remove(backup)
+    wait(5s)
+    expect printed("list photos") == ["no incidents"]
+    expect leftover_paths().size == if pause < 1m { 1 } else { 3 }
+    stop(process)
+  })
+}
+
+test "a folder that has been in the previews for days comes back with its owner and mode"
+    with scenarios {
+  with_shoot(() => {
+    staff.give("vases", mode: 0o700, user: 1001, group: 50)
+    scan_photos(ignore_previews)
+    staff.move("vases", "previews")
+    for step in 0..4 {
+      if step == 2 { staff.remove("previews") }
+      scan_photos(ignore_previews)
+      wait(24h)
+    }
+
+    expect printed("restore photos 1").size == 3 and staff.mode_of("vases") == 0o700
+  })
+}
+
+test "a photograph in the previews outlasts a lost spare, a lost ledger and an unreadable folder"
+    with scenarios {
+  with_shoot(() => {
+    scan_photos(ignore_previews)
+    staff.move("vases", "previews")
+    scan_photos(ignore_previews)
+    match each(0..3) {
+      0 => staff.remove(staff.in_store("spares/2"))
+      1 => staff.remove(staff.in_store("ledger"))
+      else => {
+        staff.set_mode("previews", 0)
+        expect run_command("scan photos {ignore_previews}").exit_code == 1
+        expect printed("list photos") == ["no incidents"]
+        staff.set_mode("previews", 0o755)
+      }
+    }
+
+    for _ in 0..2 { scan_photos(ignore_previews) }
+    staff.remove("previews")
+    scan_photos(ignore_previews)
+    expect printed("restore photos 1").size == 3
   })
 }

@@ -1,0 +1,99 @@
+// A held file whose only names are ignored ones is *sheltered*. It's recorded at one of them, and
+// so stays held. When the last goes, it's judged under the last name that wasn't ignored.
+part of ledger
+
+// Returns the last name that a file has lost and that isn't ignored, if it has had one.
+fn Ledger.own_name(self, id: FileId) -> LostName? {
+  record = try @records.get(id)
+  (record.aliases + record.earlier_names(id)).last_where(name => @is_own(id, name))
+}
+
+// No pattern chooses a file whose name is unknown.
+fn Ledger.is_own(self, id: FileId, name: LostName) -> Bool {
+  not @ignores(name.path) or name.path == path_for_unnamed(id)
+}
+
+// Whether a file that went from this name had none that isn't ignored.
+pub fn Ledger.had_only_ignored_names(self, id: FileId, last: LostName) -> Bool {
+  not @is_own(id, last) and @own_name(id) is none
+}
+
+// Oldest first. A name that it lost while it was new may have been a save's temporary one.
+fn Record.earlier_names(self, id: FileId) -> List<LostName> {
+  if @former is some(name) and not @is_new(name.at) and name.path != path_for_unnamed(id) {
+    with_latest(@past_names, name)
+  } else {
+    @past_names
+  }
+}
+
+fn with_latest(past: [LostName], name: LostName) -> List<LostName> {
+  past.filter(other => other.path != name.path) + [name]
+}
+
+fn Record.set_former(edit self, id: FileId, name: LostName) {
+  @past_names = @earlier_names(id)
+  @former = name
+  @was_leftover = false
+}
+
+// Returns an ignored path at which the disk shows a file now.
+fn Ledger.find_shelter(
+  self,
+  id: FileId,
+  traits_of: fn(Subject) -> Traits? fails io.Error,
+) -> Text? {
+  path = try @records[id].ignored_name?.path
+  if @ignores(path) and read_traits(:name_of(id, path), traits_of) is not none {
+    path
+  } else {
+    none
+  }
+}
+
+// Records a file that has no path at an ignored one. `fate` would have been its verdict, if it had
+// been removed when it lost `last`. Returns false if another file is still recorded there.
+fn Ledger.shelter(edit self, id: FileId, path: Text, last: LostName, fate: Verdict) -> Bool {
+  if @entries.has(path) { return false }
+  is_own = @is_own(id, last)
+  _ = @entries.put(path, :file(id))
+  edit record = @records[id]
+  record.state = :named(1)
+  record.ignored_name = none
+  if is_own {
+    own = if fate is :leftover(known_as) { LostName { path: known_as, at: last.at } } else { last }
+    record.set_former(id, own)
+    record.past_names = with_latest(record.past_names, own)
+    record.was_leftover = fate is :leftover(_)
+  }
+
+  true
+}
+
+// Judges a file that has lost its `last` ignored name.
+fn Ledger.judge_sheltered(
+  self,
+  id: FileId,
+  last: LostName,
+  own: LostName,
+  now: Moment,
+  settle: Duration,
+  traits_of: fn(Subject) -> Traits? fails io.Error,
+) -> Verdict {
+  // It's a deletion, unless a save set it aside or it was named like a backup.
+  claim if succeeds and result is :leftover(path) {
+    path == own.path
+      and (@records[id].was_leftover or verdict.is_scratch_name(names.split(last.path).1))
+  }
+
+  record = @records[id]
+  if @trail.went_with_folder(own.path, record.missed_in, none) { return :deleted }
+  is_editors_own = record.was_leftover and verdict.is_scratch_name(names.split(own.path).1)
+  is_backup = record.was_leftover or verdict.is_scratch_name(names.split(last.path).1)
+  if is_editors_own
+      or (is_backup and @succession(id, own, last.at, now, settle, traits_of) is :saved | :taken) {
+    :leftover(own.path)
+  } else {
+    :deleted
+  }
+}
