@@ -1,5 +1,5 @@
 // Which budget applies.
-import server/scenarios { run_command }
+import server/scenarios { main_host, run_command }
 import ./scenes { printed, scan_photos, with_shoot }
 import ./staff
 
@@ -27,5 +27,69 @@ test "the budget outlasts a damaged ledger" with scenarios {
     scan_photos()
     expect status_lines()[3..]
       == ["deletions: 3 files (12.0 KiB)", "budget: 12.0 KiB of 50.0 GiB used"]
+  })
+}
+
+const warning = "the budget isn't known, so nothing is dropped for it until you give --budget\n"
+
+table Given | option: Str    | shown: Str {
+  nothing   | ""             | ""
+  small     | "--budget 1G"  | "1.0 GiB"
+  large     | "--budget 50G" | "50.0 GiB"
+}
+
+// What becomes of the store's files other than the ledger and the spares.
+type Mishap = no_mishap | removed | damaged | older_release
+
+data Round { loses_ledger: Bool, mishap: Mishap, given: Given }
+
+fn Mishap.befall(self) {
+  for name in staff.names_in(staff.in_store("")) {
+    if name is "ledger" | "spares" { continue }
+    path = staff.in_store(name)
+    if self is :removed { staff.remove(path) }
+    if self is :damaged and name != "dismissed" {
+      staff.in_photos(photos => photos.save(path, "1"))
+    }
+  }
+
+  if self is :older_release { staff.make_store_older() }
+}
+
+test "whatever the store loses, its budget is the last that was given, or is said to be unknown" (
+  rounds: [Round; 5],
+) with scenarios {
+  with_budget("", () => {
+    var budget: Str? = "10.0 GiB"
+    for round in rounds {
+      if round.loses_ledger { staff.remove(staff.in_store("ledger")) }
+      round.mishap.befall()
+      if round.loses_ledger and round.mishap is not :no_mishap { budget = none }
+      if round.given is not :nothing { budget = round.given.shown }
+
+      scan = run_command("scan photos {round.given.option}")
+      expect scan.exit_code == 0 and scan.stderr.contains(warning) == (budget is none)
+      expect status_lines()[4] == match budget {
+        some(size) => "budget: 12.0 KiB of {size} used"
+        none => "budget: 12.0 KiB used, with no limit until one is given"
+      }
+    }
+  })
+}
+
+test "a budget that's been replaced doesn't come back, whatever failed as it was" with scenarios {
+  set_time_limit(120s)
+  is_full = each(true, false)
+  with_budget("--budget 12K", () => {
+    if is_full {
+      main_host().edit_disk(disk => { disk.free_bytes = 0 })
+    }
+
+    outcome = simulate(() => run_command("scan photos --budget 50G"))
+    main_host().edit_disk(disk => { disk.free_bytes = 1_000_000_000 })
+    if each(true, false) { staff.remove(staff.in_store("ledger")) }
+    scan_photos()
+    if outcome.exit_code == 0 { expect not status_lines()[4].contains("of 12.0 KiB") }
+    expect status_lines()[3] == "deletions: 3 files (12.0 KiB)"
   })
 }

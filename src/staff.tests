@@ -189,6 +189,7 @@ pub fn make_store_older(folder: Str = "photos") {
   beside_photos(top => {
     hidden = top.subfolder("{folder}/.safetynet")
     home = hidden.list_names()[0]
+    hidden.remove("{home}/budget")
     for name in hidden.list_names(home) { hidden.rename("{home}/{name}", name) }
     hidden.remove(home)
   })
