@@ -23,6 +23,7 @@
 17. Without `--ignore`, nothing is ignored, whatever an earlier run was given.
 18. Copying another watched folder's contents into this one never harms a photograph, present or deleted, at a path that the other doesn't have.
 19. A photograph that has been protected for over a minute, under a name that today's patterns don't choose, is never lost because of `--ignore`.
+20. No deleted photograph is dropped for a budget that the user didn't choose, except a new store's 10G.
 
 ## Other rules
 Saves and deletions:
@@ -46,6 +47,7 @@ Saves and deletions:
 
 Space:
 - The budget counts the disk blocks, and at least 4 KiB, of each leftover and deleted file that has no other name. It's remembered from run to run, and is 10G at first. Units are powers of 1,024.
+- While the budget isn't known, `status` says that there's no limit, no exit code changes, and `--keep-free` still drops leftovers. If the budget's own file can't be saved, that's logged and tried again, and only the ledger has it meanwhile.
 - Among leftovers, and then among deletions, a file that's larger than the whole budget goes first, then any that's ignored now, and then the oldest. Files go one at a time, even if their incident is over the budget by itself. Each dropped deletion is logged, and its incident says how many it has lost. An incident with nothing left isn't listed.
 - When the disk has less than `--keep-free` (500M) left, leftovers are dropped, but never deletions. The reserve counts as used space for that, and nothing else is dropped to make room for it.
 - If the ledger can't be saved in its reserve, that's given up, in case its space will do.

@@ -57,10 +57,13 @@ pub fn spares_of(hidden: io.Folder, home: Str) -> Text {
   if home == older or (not hidden.exists(own) and hidden.exists("spares")) { "spares" } else { own }
 }
 
-// Makes a new store's home.
-pub fn make(hidden: io.Folder) {
+pub const budget_file = "budget"
+
+// Makes a new store's home. It has its `budget` from the start, so one without any isn't new.
+pub fn make(hidden: io.Folder, budget: [u8]) {
   hidden.remove_tree(draft)
   hidden.make_folders("{draft}/spares", mode: 0o700)
+  hidden.save("{draft}/{budget_file}", budget)
   hidden.rename(draft, new_name(hidden))
 }
 

@@ -33,6 +33,7 @@ pub type Keeper {
   has_unsaved_changes: Bool = true,
   largest_ledger: Size = 0,  // its size if everything in the folder goes
   has_reserve: Bool = true,
+  has_budget_file: Bool = true,
   is_behind: Bool = false,  // It failed to record something when it last tried.
   has_told: Bool = true,    // Other runs can see whether it is.
 }
@@ -57,7 +58,13 @@ pub fn Keeper.start(
   }
 
   store = Store.open(location)
-  if new_budget is some(bytes) { ledger.budget = bytes }
+  match new_budget else ledger.saved_budget(store) {
+    some(bytes) => ledger.set_budget(bytes)
+    none => Log.line("the budget isn't known, so nothing is dropped for it until you give --budget")
+  }
+
+  // If there's no room to save this one, the last mustn't be left to pass for it.
+  store.save_budget(ledger.known_budget()) catch _ { store.save_budget(none) }
   ledger.ignore(litter)
   holder = Holder.load(store, ledger.last_id)
   now = Clock.now()
@@ -363,6 +370,18 @@ fn Keeper.record(edit self, is_complete: Bool) {
 
   @set_behind(not is_complete)
   @keep_reserve()
+  @keep_budget_file()
+}
+
+// The ledger has the budget too, so the store works without this file until that's lost.
+fn Keeper.keep_budget_file(edit self) {
+  @store.save_budget(@ledger.known_budget()) catch e {
+    if @has_budget_file { Log.line("the budget wouldn't outlast the ledger: {e}") }
+    @has_budget_file = false
+    return
+  }
+
+  @has_budget_file = true
 }
 
 fn Keeper.set_behind(edit self, is_behind: Bool) {
@@ -466,7 +485,14 @@ fn Keeper.make_room(edit self) {
   }
 
   claim before budget.choose_drops(held, limit, _) {
-    last survey.usage returned measured and held == measured.held and limit == (old @ledger).budget
+    last survey.usage returned measured
+      and held == measured.held
+      and ((old @ledger).known_budget() is none or limit == (old @ledger).known_budget())
+  }
+
+  // While the budget isn't known, no deletion is dropped.
+  claim before Store.remove_spare(_, id) {
+    (old @ledger).known_budget() is not none or survey.kind_of(old @ledger, id) == :leftover
   }
 
   claim if names_add_up(old @ledger.entries, old @ledger.records) {
@@ -482,7 +508,8 @@ fn Keeper.make_room(edit self) {
 
   usage = survey.usage(@store, @ledger)
   shortfall = max(@keep_free - @store.free_bytes(), 0)
-  drops = budget.choose_drops(usage.held, @ledger.budget, shortfall)
+  limit = @ledger.known_budget() else budget.total(usage.held)
+  drops = budget.choose_drops(usage.held, limit, shortfall)
 
   // After a failure or a crash here, the spares that were removed are found to have vanished.
   for at, file in drops {

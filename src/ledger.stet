@@ -71,7 +71,7 @@ pub type Ledger {
   pub readonly incidents: List<Incident> = [],
   pub readonly lost_folders: LostFolders = LostFolders.new(),
   pub readonly last_id: FileId = FileId(0),
-  pub budget: Size = 10 << 30,  // It's saved, so that a run without --budget can't shrink it.
+  budget: Size = 10 << 30,
   last_incident: Int = 0,
   successors: Map<Text, Successor> = Map(),
   has_looked: Bool = false,
@@ -81,6 +81,7 @@ pub type Ledger {
   blind_spots: BlindSpots = BlindSpots.new(),
   folder: WatchedFolder? = none,              // An older ledger doesn't say.
   pub readonly ignoring: List<Pattern> = [],  // the latest run's patterns
+  is_budget_known: Bool = true,
 }
   // A file counts as named exactly while some path is recorded as its, so it isn't judged or
   // dropped.
@@ -93,7 +94,7 @@ pub Ledger is Bytes { is_saved = true }
 pub fn Ledger.new() -> Ledger {
   claim names_add_up(result.entries, result.records)
 
-  Ledger {}
+  Ledger { is_budget_known: false }
 }
 
 // Returns the ledger with every dismissal applied. Those are read first, since one stays in their
@@ -122,6 +123,15 @@ fn read_saved(store: Store) -> Ledger {
   contents = store.read_ledger() else return Ledger.new()
   bytes.try_decode<Ledger>(contents) else fail store.damaged(:ledger)
 }
+
+pub fn Ledger.known_budget(self) -> Size? {
+  if @is_budget_known { @budget } else { none }
+}
+
+// The budget's own file comes first, since it's saved first.
+pub fn Ledger.saved_budget(self, store: Store) -> Size? { store.read_budget() else @known_budget() }
+
+pub fn Ledger.set_budget(edit self, bytes: Size) { (@budget, @is_budget_known) = (bytes, true) }
 
 pub fn Ledger.encode(self) -> List<u8> { bytes.encode(self) }
 

@@ -17,7 +17,7 @@ import ./survey { Absentee, Damage, Match }
 import ./tree
 import ./watcher
 
-// These are the program's only ways to change the disk. Each of the first twelve has its own
+// These are the program's only ways to change the disk. Each of the first thirteen has its own
 // claims.
 claim never uses files except [
   Store.create,
@@ -27,6 +27,7 @@ claim never uses files except [
   Store.add_spare,
   Store.remove_spare,
   Store.save_ledger,
+  Store.save_budget,
   Store.save_dismissals,
   Store.sync_dismissals,
   Store.keep_reserve,
@@ -350,7 +351,8 @@ fn status(store: Store) -> u8 {
   ledger = Ledger.load(store)
   is_watched = store.is_watched()
   unspared = survey.unspared(ledger, store.spare_ids())
-  report.status(ledger, unspared, survey.usage(store, ledger).held, is_watched)
+  held = survey.usage(store, ledger).held
+  report.status(ledger, unspared, held, ledger.saved_budget(store), is_watched)
   is_all_protected = ledger.problems.is_empty() and unspared.is_empty()
   if is_watched and is_all_protected and not is_behind { 0 } else { 1 }
 }
@@ -367,6 +369,7 @@ fn run(options: Options) -> u8 {
       and Store.add_spare never called
       and Store.remove_spare never called
       and Store.save_ledger never called
+      and Store.save_budget never called
       and Store.keep_reserve never called
   }
 

@@ -1030,6 +1030,7 @@ test "an older store keeps its incidents and leftovers, and its last look is whe
     scan_photos()
     saved = codec.from_base64(older_ledger.replace("\n", "")) else panic("it isn't base64")
     staff.in_photos(photos => photos.save(staff.in_store("ledger"), saved))
+    staff.make_store_older()
 
     staff.move_in("vases/IMG_1.tif", "card 1", Clock.now() - 5s)
     staff.save("vases/IMG_2.tif", "retouched")
@@ -1038,5 +1039,6 @@ test "an older store keeps its incidents and leftovers, and its last look is whe
     expect printed("show photos 1")[1..] == ["deleted: vases/IMG_3.tif (5 B)"]
     expect printed("show photos 2")[1..] == ["deleted: vases/IMG_1.tif (5 B)"]
     expect leftover_paths().sorted() == ["mask.tif", "vases/IMG_2.tif"]
+    expect run_command("status photos").stdout.contains("of 10.0 GiB used")
   })
 }

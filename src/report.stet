@@ -9,7 +9,7 @@ import ./restore { Outcome }
 import ./store { FileId }
 import ./survey { Absence, Absentee, Damage, Match }
 
-pub fn status(ledger: Ledger, unspared: Set<FileId>, held: [Held], is_watched: Bool) {
+pub fn status(ledger: Ledger, unspared: Set<FileId>, held: [Held], limit: Size?, is_watched: Bool) {
   Console.print("watcher: {if is_watched { "running" } else { "not running" }}")
   recorded = ledger.records.count((_, record) => record.state is :named(_))
   Console.print("protected: {files(recorded - unspared.size)}")
@@ -18,7 +18,12 @@ pub fn status(ledger: Ledger, unspared: Set<FileId>, held: [Held], is_watched: B
     Console.print("{kind.name}s: {files(share.size)} ({size(budget.total(share))})")
   }
 
-  Console.print("budget: {size(budget.total(held))} of {size(ledger.budget)} used")
+  used = size(budget.total(held))
+  Console.print(match limit {
+    some(bytes) => "budget: {used} of {size(bytes)} used"
+    none => "budget: {used} used, with no limit until one is given"
+  })
+
   for pattern in ledger.ignoring { Console.print("ignoring: {shown(pattern.text())}") }
   for (path, reason) in ledger.problems.pairs() {
     Console.print("not protected: {shown(path)}: {reason}")

@@ -38,7 +38,7 @@ pub fn Store.create(location: Location) -> Store {
     io.Folder.lock,
     homes.make,
   ]
-  claim before homes.make(folder) { is_hidden(folder) }
+  claim before homes.make(folder, _) { is_hidden(folder) }
 
   top = io.Folder.open_to_read(location.folder)
   host = io.Folder.open_to_edit(location.store_in)
@@ -53,7 +53,7 @@ pub fn Store.create(location: Location) -> Store {
     hidden.make_folders(homes.spares_of(hidden, home), mode: 0o700)
   } else {
     _lock = lock_to_watch(hidden, top)
-    if homes.find_own(hidden) is none { homes.make(hidden) }
+    if homes.find_own(hidden) is none { homes.make(hidden, encode_budget(first_budget)) }
   }
 
   Store.open(location)
@@ -343,6 +343,32 @@ pub fn Store.save_ledger(self, contents: [u8]) {
 spec fn Store.has_synced_spares(self) -> Bool {
   any io.Folder.sync(folder, path) returned _ {
     identical(folder, @hidden) and path == @spares_path
+  }
+}
+
+const first_budget = 10 << 30
+
+fn encode_budget(bytes: Size) -> List<u8> { with_checksum(u64(bytes).be_bytes()) }
+
+// The budget has a file of its own, to outlast the ledger. Returns none if that's lost or damaged.
+pub fn Store.read_budget(self) -> Size? {
+  saved = @home.read(homes.budget_file) catch io.Error { reason: :missing, .. } { return none }
+  Size.of(try (try without_checksum(saved)).be64(0))
+}
+
+// With none, it removes the file, which takes no room. An older store can't keep one safe.
+pub fn Store.save_budget(self, budget: Size?) {
+  claim never uses files except [files.read, io.Folder.save, io.Folder.remove]
+  claim before io.Folder.save(folder, name, _, _, _) {
+    identical(folder, @home) and name == "budget"
+  }
+
+  claim before io.Folder.remove(folder, name) { identical(folder, @home) and name == "budget" }
+
+  if @home_name == homes.older or @read_budget() == budget { return }
+  match budget {
+    some(bytes) => @home.save(homes.budget_file, encode_budget(bytes))
+    none => @home.remove(homes.budget_file)
   }
 }
 

@@ -174,7 +174,7 @@ test "an older store opens, and is whole wherever the scan that moves it is stop
   set_time_limit(120s)
   with_older_store(() => {
     expect_older_holdings()
-    _ = simulate(() => run_command("scan photos"))
+    _ = simulate(() => run_command("scan photos --keep-free 0"))
     expect_older_holdings()
     scan_photos()
     expect_older_holdings()

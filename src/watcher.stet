@@ -34,6 +34,7 @@ pub fn watch(edit keeper: Keeper) {
     Store.add_spare,
     Store.remove_spare,
     Store.save_ledger,
+    Store.save_budget,
     Store.keep_reserve,
     Store.sync_dismissals,
     Store.lock_spares,
