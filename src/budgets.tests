@@ -1,5 +1,5 @@
 // Which budget applies.
-import server/scenarios { main_host, run_command }
+import server/scenarios { main_host, run_command, start_command }
 import ./scenes { printed, scan_photos, with_shoot }
 import ./staff
 
@@ -91,5 +91,19 @@ test "a budget that's been replaced doesn't come back, whatever failed as it was
     scan_photos()
     if outcome.exit_code == 0 { expect not status_lines()[4].contains("of 12.0 KiB") }
     expect status_lines()[3] == "deletions: 3 files (12.0 KiB)"
+  })
+}
+
+test "a budget without a unit is refused, and changes nothing" with scenarios {
+  with_budget("", () => {
+    for command in ["scan", "watch"] {
+      refusal = start_command("{command} photos --budget 50")
+      expect refusal.wait_for_exit(5s) == 2 and refusal.stderr().contains("needs a unit")
+    }
+
+    expect printed("list photos") == ["1 3 files deleted from vases (15 B)"]
+    expect status_lines()[4] == "budget: 12.0 KiB of 10.0 GiB used"
+    scan_photos("--budget 50B")
+    expect printed("list photos") == ["no incidents"]
   })
 }
