@@ -107,3 +107,18 @@ test "a budget without a unit is refused, and changes nothing" with scenarios {
     expect printed("list photos") == ["no incidents"]
   })
 }
+
+test "however its number is written, a budget is taken just if it has a unit or is 0"
+    with scenarios {
+  number = each("0", "00", "0.0", "1", "50", "50.0", "5e1", "53687091200")
+  unit = each("", "B", "k", "M", "MiB")
+  with_shoot(() => {
+    is_taken = number.starts_with("0") or not unit.is_empty()
+    expect run_command("scan photos --budget {number}{unit}").exit_code
+      == if is_taken { 0 } else { 2 }
+    expect (staff.name_count(".safetynet") is not none) == is_taken
+
+    // This one never costs a deletion.
+    scan_photos("--keep-free {number}{unit}")
+  })
+}
