@@ -46,7 +46,7 @@ Saves and deletions:
 - A pause of more than `--gap` (30 s) starts a new incident. Deletions while no watcher ran are dated when they're noticed.
 
 Space:
-- The budget counts the disk blocks, and at least 4 KiB, of each leftover and deleted file that has no other name. It's remembered from run to run, and is 10G at first. Units are powers of 1,024.
+- The budget counts the disk blocks, and at least 4 KiB, of each leftover and deleted file that has no other name. It's remembered from run to run, and is 10G at first. Units are powers of 1,024. A budget other than 0 needs one, as in `50B`, or it's a wrong command line. `--keep-free` doesn't.
 - While the budget isn't known, `status` says that there's no limit, no exit code changes, and `--keep-free` still drops leftovers. If the budget's own file can't be saved, that's logged and tried again, and only the ledger has it meanwhile.
 - Among leftovers, and then among deletions, a file that's larger than the whole budget goes first, then any that's ignored now, and then the oldest. Files go one at a time, even if their incident is over the budget by itself. Each dropped deletion is logged, and its incident says how many it has lost. An incident with nothing left isn't listed.
 - When the disk has less than `--keep-free` (500M) left, leftovers are dropped, but never deletions. The reserve counts as used space for that, and nothing else is dropped to make room for it.

@@ -74,8 +74,8 @@ type Command =
   | status(folder: cli.File)  // say what's protected, and what isn't
 
 data Policy {
-  // the space for deleted files and leftovers (at first 10G, and then as last set)
-  budget: ByteCount?,
+  // the space for deleted files and leftovers, with a unit (at first 10G, and then as last set)
+  budget: Budget?,
   // drop leftovers if the disk has less free
   keep_free: ByteCount = ByteCount { bytes: 500 << 20 },
   settle: Pause = 2s,  // how long a missing file has to turn up or be replaced
@@ -104,6 +104,20 @@ ByteCount is Shown, FromText {
 
   fn read(text: Str) -> ByteCount? {
     ByteCount { bytes: try Size.of(try settings.SizeBase.binary.parse_size(text)) }
+  }
+}
+
+// A forgotten unit would drop every deleted file.
+data Budget { bytes: Size }
+
+Budget is Shown, FromText {
+  misfit = "has to be a size, and needs a unit, as in 50G"
+
+  fn text(self) -> Text { "{@bytes}B" }
+
+  fn read(text: Str) -> Budget? {
+    bytes = (try ByteCount.read(text)).bytes
+    if bytes == 0 or (try text.bytes.last()).is_letter() { Budget { bytes } } else { none }
   }
 }
 
