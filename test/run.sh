@@ -40,7 +40,7 @@ describe_vases | cmp - before
 # The leftover is dropped to make room for a deletion, which is restored beside a newer file.
 stop_watcher
 head -c 1048576 /dev/urandom | tee expected > photos/large.tif
-start_watcher --budget "$(du -B1 photos/large.tif | cut -f1)"
+start_watcher --budget "$(du -B1 photos/large.tif | cut -f1)B"
 rm photos/large.tif
 eventually prints '1 file deleted' list photos
 prints 'no leftovers' leftovers photos
