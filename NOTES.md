@@ -84,7 +84,8 @@ Dismissing:
 Restoring:
 - Files come back at the paths they last had. Of two that had one path, the later gets it. A file gets back its other names that were removed within a minute, where they're free and no other file of the incident had them last. A name that went within 10 s of a new one was moved, and stays gone.
 - A renamed folder's old name comes back for a file that was deleted from it, with empty subfolders if the rename was within a minute of the incident.
-- A folder comes back with the owner, group and mode that were last seen at its path, but not its times or own ACLs. One that someone else has made again, or has renamed into its place, keeps theirs. Empty ones come back if they went with a folder that had files, unless that was made again before the program could tell that it had gone.
+- A folder comes back with the owner, group, mode and POSIX ACLs that were last seen at its path, and no inherited ones, but not its times. One that someone else has made again, or has renamed into its place, keeps theirs. Empty ones come back if they went with a folder that had files, unless that was made again before the program could tell that it had gone.
+- If a folder's ACLs can't be set, or could never be read, it stays private to whoever restores it, is named, and the exit code is 1. One whose ACLs an older store never saw gets its mode, and whatever ACLs it inherits.
 - With `--only`, empty folders come back only if a pattern chooses them. A later restore brings back the rest, even if no file is left and the incident isn't listed. That goes for any of its folders that's at its old path again when one of its files comes back.
 - `recover --only` brings back every chosen leftover, and no empty folders. Of two that had one path, the later gets it.
 - If a file or a symbolic link has a folder's name, the contents go in `NAME (restored)`.

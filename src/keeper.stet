@@ -3,6 +3,7 @@ import file_details
 import io
 import system
 import unix { Metadata }
+import ./acls { Acls }
 import ./budget
 import ./dismissals { Dismissal }
 import ./holder { Holder }
@@ -156,7 +157,6 @@ fn Keeper.look(edit self, paths: Set<Text>, since: Moment) {
         linked_litter.push((other, Inode.of(file)))
       }
 
-      if sighting is :folder(_) { @recognize_folder(path) }
       finding = @hold(path, sighting) else continue
       if finding is :unheld(reason, _) | :unreadable(reason) and not @ledger.problems.has(path) {
         Log.line("not protected: {path}: {system.unquoted_line(reason)}")
@@ -219,10 +219,22 @@ fn Keeper.scopes_for(self, paths: Set<Text>) -> List<Text> {
   }
 }
 
+// The look itself finds a folder that has gone or can't be read. It keeps the ACLs that it had.
+fn Keeper.examine_folder(edit self, path: Text, details: Metadata) -> Access {
+  found: Acls = {
+    folder = @store.top.subfolder(path)
+    @recognize_folder(path, folder)
+    Acls.seen(Box.of(acls.read(folder)))
+  } catch _ {
+    if @ledger.entries.get(path) is some(:folder(known)) { known.acls } else { :unreadable }
+  }
+
+  Access { mode: details.mode, user: details.user, group: details.group, acls: found }
+}
+
 // Notices a folder that has taken another's place, in case the events that tell of it were lost.
-fn Keeper.recognize_folder(edit self, path: Text) {
-  // The look itself finds a folder that has gone or can't be read.
-  identity = tree.identify(@store.top.subfolder(path)) catch _ { return }
+fn Keeper.recognize_folder(edit self, path: Text, folder: io.Folder) {
+  identity = tree.identify(folder) catch _ { return }
   if @folders.get(path) is some(known) and known != identity {
     @ledger.note(:folder_vanished(path), Clock.now())
   }
@@ -246,8 +258,7 @@ fn Keeper.hold(edit self, path: Str, sighting: Sighting) -> Finding? {
       if id == old_id { _ = @unspared.swap_remove(id) }
       :file(id, modified)
     }
-    :folder(details) =>
-      :folder(Access { mode: details.mode, user: details.user, group: details.group })
+    :folder(details) => :folder(@examine_folder(path, details))
     :unreadable(reason) => :unreadable("{reason}")
   }
 }

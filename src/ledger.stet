@@ -292,7 +292,7 @@ pub fn Ledger.paths_of(self, ids: Set<FileId>) -> List<Text> {
   paths
 }
 
-// The owner and mode of the last folder that was seen at a path, even if it hasn't been missed yet.
+// Who could use the last folder that was seen at a path, even if it hasn't been missed yet.
 pub fn Ledger.folder_access(self, path: Text) -> Access? {
   if @entries.get(path) is some(:folder(access)) { access } else { @lost_folders.access(path) }
 }

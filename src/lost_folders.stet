@@ -1,9 +1,10 @@
 // A folder can't have a spare, so what it takes to make one again is remembered instead.
 import bytes { Bytes }
+import ./acls { Acls }
 import ./names
 import ./verdict { LostName, is_within }
 
-pub data Access { mode: Int, user: Int, group: Int }
+pub data Access { mode: Int, user: Int, group: Int, acls: Acls = :unseen }
   where 0 <= mode <= 0xfff, 0 <= user < 0xffff_ffff, 0 <= group < 0xffff_ffff
 
 data LostFolder { access: Access, at: Moment }

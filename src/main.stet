@@ -341,7 +341,9 @@ fn recover(store: Store, recovery: Recovery) -> Attempt {
 }
 
 fn conclude(attempt: Attempt, only: [Pattern]) -> u8 {
-  claim if attempt.outcomes.any(outcome => outcome is :failed(_, _)) { result == 1 }
+  claim if attempt.outcomes.any(outcome => outcome is :failed(_, _) | :acls_lost(_, _)) {
+    result == 1
+  }
 
   report.outcomes(attempt.outcomes)
   if warn_of_unused(only, attempt.files) { return 1 }

@@ -104,6 +104,11 @@ pub fn outcomes(results: [Outcome]) {
       :access_lost(path, cause) => {
         Log.line("safetynet: couldn't give {path} its old owner and mode: {cause.reason}")
       }
+      :acls_lost(path, cause) => {
+        Log.line(
+          "safetynet: couldn't give {path} its old ACLs, so it's private to you: {system.unquoted_line(cause)}"
+        )
+      }
       :private_folder(path) => {
         Log.line(
           "safetynet: {path} is private to you, so other users can't reach their files in it"

@@ -3,6 +3,7 @@
 import file_details
 import io
 import unix { Metadata }
+import ./acls
 import ./ledger { Ledger }
 import ./lost_folders { Access }
 import ./names
@@ -15,6 +16,7 @@ pub type Outcome =
   | restored(path: Text, new_path: Text)
   | failed(path: Text, cause: io.Error)
   | access_lost(path: Text, cause: io.Error)  // A folder is back without its owner or its mode.
+  | acls_lost(path: Text, cause: Text)  // A folder is back, but private to this user.
   | private_folder(path: Text)  // It keeps another user from a file that's been restored.
 
 // Restores as many of the files and folders as it can. The spares stay, and protect the files
@@ -32,6 +34,7 @@ pub fn bring_back(
     FileControl.link_in,
     Fs.mkdir,
     file_details.set_metadata,
+    acls.give,
   ]
 
   // Only these files get names.
@@ -169,9 +172,23 @@ fn Restorer.make_folder(edit self, path: Str, former_access: Access?) -> Bool {
     }
   }
 
+  claim before acls.give(folder, _) {
+    Store.add_folder(path: path) returned true
+      and any io.Folder.list_names(listed, inner) returned found {
+        identical(listed, folder) and inner == "" and found.is_empty()
+      }
+  }
+
+  // It's opened to others only once it has the ACLs that were recorded.
+  claim before file_details.set_metadata<io.Folder>(folder, _, mode) {
+    mode is none or any acls.give(given, list) returned _ {
+      identical(given, folder) and former_access?.acls == list
+    }
+  }
+
   access = former_access else return @store.add_folder(path, :default)
 
-  // It stays private unless it gets its old group, since its mode may be meant for just that group.
+  // It stays private unless it gets its old group and ACLs, since its mode is meant for those.
   if not @store.add_folder(path, :private) { return false }
   folder = @store.top.subfolder(path)
   {
@@ -179,7 +196,13 @@ fn Restorer.make_folder(edit self, path: Str, former_access: Access?) -> Bool {
     // empty one, which they could as well have removed and made again.
     if not folder.list_names().is_empty() { fail @store.top.error(path, :changed) }
 
-    file_details.set_metadata(folder, mode: access.mode | owner_rights, group: access.group)
+    file_details.set_metadata(folder, group: access.group)
+    acls.give(folder, access.acls) catch e {
+      @outcomes.push(:acls_lost(path, "{e}"))
+      return true
+    }
+
+    file_details.set_metadata(folder, mode: access.mode | owner_rights)
     if (access.mode & owner_rights) != owner_rights {
       @read_only.push(NewFolder { path, inode: Inode.of_folder(folder), access })
     }

@@ -61,3 +61,14 @@ test "unless a folder is sure to have the ACLs that were seen on it, it's privat
   expect (mode, outcomes.size) == if needs_nothing { (0o770, 1) } else { (0o700, 2) }
   expect io.read_text("photos/vases/a.tif") == "old"
 }
+
+test "a folder that can't be read for a while keeps the ACLs that were last seen" {
+  io.make_folders("photos/vases")
+  for answer in [Answer.own, :absent] { answer.give() }
+  scan()
+  earlier = Ledger.load(Store.open(location())).folder_access("vases")?.acls
+  Answer.failure.give()
+  scan()
+  expect earlier is some(:seen(_))
+  expect Ledger.load(Store.open(location())).folder_access("vases")?.acls == earlier
+}
