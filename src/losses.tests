@@ -199,3 +199,16 @@ test "a new version that's empty at first is still a save" with scenarios {
     expect printed("list photos") == ["no incidents"] and leftover_paths() == ["vases/IMG_1.tif"]
   })
 }
+
+test "a photograph that's removed from a renamed folder isn't saved by a file at its old path"
+    with scenarios {
+  while_watching_shoot(() => {
+    staff.move("vases", "pots")
+    wait(1s)
+    staff.remove("pots/IMG_1.tif")
+    staff.create("vases/IMG_1.tif", "n")
+    wait(5s)
+    expect leftover_paths().is_empty()
+    expect printed("show photos 1")[1..] == ["deleted: pots/IMG_1.tif (5 B)"]
+  })
+}
