@@ -51,6 +51,20 @@ fn Ledger.judge_file(
     result is :deleted
   }
 
+  // So is a renamed photograph whose last path nothing took, if it was missed before any file was
+  // found at its old one.
+  claim if succeeds
+      and sequel is none
+      and @is_untaken(id, last.path)
+      and @records.get(id) is some(record)
+      and record.former is some(former)
+      and former.at != last.at
+      and not verdict.is_scratch_name(names.split(former.path).1)
+      and @heirs.find(id, former.path) is some(heir)
+      and heir.look > record.missed_in {
+    result is :deleted
+  }
+
   // A file is a leftover if a new one took its name and is still here, has data if the old one
   // had, is dated when it did so or as the old one was, nothing has happened to their folder, and
   // no other name went at that time.
@@ -79,6 +93,10 @@ fn Ledger.judge_file(
 // as when a batch of saves uses one temporary path.
 spec fn Ledger.had_left_new_folder(self, id: FileId, heir: Heir) -> Bool {
   @records.get(id) is some(record) and record.was_set_aside and heir.look != record.missed_in
+}
+
+spec fn Ledger.is_untaken(self, id: FileId, path: Text) -> Bool {
+  @heirs.find(id, path) is none and @file_at(path) is none and not @successors.has(path)
 }
 
 // Whether every reading of a file's date gave this one.

@@ -212,3 +212,48 @@ test "a photograph that's removed from a renamed folder isn't saved by a file at
     expect printed("show photos 1")[1..] == ["deleted: pots/IMG_1.tif (5 B)"]
   })
 }
+
+// How the watcher comes to hear of the two steps that follow a rename.
+type Pace = one_by_one | together | by_a_scan
+
+test "a renamed photograph is a leftover just if it's seen to be replaced before it's removed"
+    with scenarios {
+  (source, target, new_path) = each(
+    ("vases", "pots", "pots/IMG_1.tif"),
+    ("vases/IMG_1.tif", "vases/aside", "vases/aside"),
+    ("vases/IMG_1.tif", "vases/IMG_1.tif~", "vases/IMG_1.tif~"),
+    ("vases/IMG_1.tif", "archive/1.tif", "archive/1.tif"),
+  )
+  (is_replaced_first, is_trashed, is_renamed_in) =
+    (each(true, false), each(true, false), each(true, false))
+  pace = each(Pace.all)
+  with_shoot(() => {
+    staff.make_folders_for("archive/")
+    process = start_watcher()
+    staff.move(source, target)
+    staff.make_folders_for("vases/")
+    wait(500ms)
+    if pace is :together { process.signal(:stop) }
+    if pace is :by_a_scan { stop(process) }
+    for is_replacing in [is_replaced_first, not is_replaced_first] {
+      match (is_replacing, is_renamed_in, is_trashed) {
+        (true, true, _) => staff.save("vases/IMG_1.tif", "n")
+        (true, false, _) => staff.create("vases/IMG_1.tif", "n")
+        (false, _, true) => staff.move_to_trash(new_path)
+        (false, _, false) => staff.remove(new_path)
+      }
+
+      wait(100ms)
+    }
+
+    if pace is :by_a_scan { scan_photos() } else { process.signal(:cont) }
+    wait(5s)
+
+    // A scan can't tell the order, and gives only a backup the benefit of the doubt.
+    if (if pace is :by_a_scan { new_path.ends_with("~") } else { is_replaced_first }) {
+      expect printed("list photos") == ["no incidents"] and leftover_paths() == ["vases/IMG_1.tif"]
+    } else {
+      expect printed("restore photos 1") == ["restored {new_path}"] and leftover_paths().is_empty()
+    }
+  })
+}
