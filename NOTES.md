@@ -38,7 +38,7 @@ Saves and deletions:
 - If several files take a name in turn, each is judged by the next: by its date, and by whether it has data. So a save that first makes an empty file under the name, and then renames the new version over that, is a deletion if the watcher saw the empty one.
 - A link or an empty file in a file's place counts as one with some other old date, unless the file was a link or empty itself, or is an editor's own. One that was only renamed to such a name isn't an editor's own.
 - The minute is also stretched back to the last look if the watcher was suspended, to the last look that could read the file, and to the last look through the whole folder for a change that has no event. A store that has recorded no look uses the time when its ledger was saved.
-- An original that's renamed, replaced and removed within `--settle` is a leftover. So is a backup such as `a.tif~`, while a file has its old name. Both are deletions if the date of the file that took the name rules out a save.
+- An original that's renamed, replaced and removed within `--settle` is a leftover. So is a backup such as `a.tif~`, while a file has its old name. Both are deletions if the date of the file that took the name rules out a save, or if they went before any file took it. If nothing shows which came first, as in a scan, only a backup's name or a new folder shows a save.
 - An original that's itself moved into a folder made in the last minute, replaced by a save and removed, all within `--settle`, is a leftover under its old path, even if that new folder is removed too. It stays a deletion if its old folder goes too, if another file overwrites it in the new one, or if the watcher couldn't follow the move. The watcher has to have heard of the folder's making, under that name.
 - In a batch of saves that reuses one temporary path, each original counts as saved if the watcher saw it gone from the new folder before the next came. Otherwise it may have been overwritten there, so it's a deletion.
 - An editor's own file (`.swp`, `.tmp`, `~$…` and the others in src/verdict.stet) is a leftover if it arrived in the last day and its folder remains, unless a file with some other date replaced it. Any other short-lived file is a deletion, and so is one that was only renamed to such a name, if nothing took its place.

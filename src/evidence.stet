@@ -52,13 +52,14 @@ fn Ledger.judge_file(
   }
 
   // So is a renamed photograph whose last path nothing took, if it was missed before any file was
-  // found at its old one.
+  // found at its old one, and no event shows otherwise.
   claim if succeeds
       and sequel is none
       and @is_untaken(id, last.path)
       and @records.get(id) is some(record)
       and record.former is some(former)
       and former.at != last.at
+      and record.was_replaced_first != true
       and not verdict.is_scratch_name(names.split(former.path).1)
       and @heirs.find(id, former.path) is some(heir)
       and heir.look > record.missed_in {
@@ -142,7 +143,10 @@ fn Ledger.evidence(
   }
 
   former_succession: Succession = match record.former {
-    some(former) => @succession(id, former, last.at, now, settle, traits_of)
+    some(former) => match @succession(id, former, last.at, now, settle, traits_of) {
+      :saved | :taken if @went_unreplaced(id, former, last) => :vacant
+      other => other
+    }
     none => :vacant
   }
 
@@ -163,6 +167,21 @@ fn Ledger.evidence(
       and own_names.has(former)
       and @went_unsaved(id, last, last_succession),
   }
+}
+
+// Whether a renamed file went before anything took its `former` name. A save that sets the original
+// aside keeps it until the new version is in place.
+fn Ledger.went_unreplaced(self, id: FileId, former: LostName, last: LostName) -> Bool {
+  record = @records[id]
+  if former.at == last.at { return false }  // It had both names, and either may have gone first.
+  if record.was_replaced_first == true { return false }
+  if @heirs.find(id, former.path) is some(heir) and heir.look != record.missed_in {
+    return heir.look > record.missed_in
+  }
+
+  // If nothing shows the order, only its last name can show a save.
+  record.was_replaced_first == false
+    or not (record.was_set_aside or verdict.is_scratch_name(names.split(last.path).1))
 }
 
 // Returns a file's old path, if a save moved it from there into a new folder, replaced it and

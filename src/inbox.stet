@@ -48,6 +48,8 @@ pub fn read(edit events: Inbox, deadline: MonotonicTime) -> News {
     match change.kind {
       :created => if change.is_folder {
         news.events.push(:folder_made(path, not change.was_listed))
+      } else if not change.was_listed {
+        news.events.push(:file_made(path))  // One that was only listed may have come at any time.
       }
       :metadata_changed | :unreadable | :events_lost => {}
       :removed =>

@@ -92,6 +92,7 @@ pub fn Keeper.look_everywhere(edit self) {
 // Looks where events say that something has changed since the last look, which may be nowhere.
 pub fn Keeper.look_at(edit self, paths: Set<Text>, events: [Event]) {
   for event in events { @note(event, Clock.now()) }
+  @ledger.note_order(events)
   @look(paths, since: @ledger.last_look else @last_sweep)
   @ledger.note_moves_from_litter(events, Clock.now())
 }

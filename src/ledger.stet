@@ -51,6 +51,8 @@ pub data Record {
   was_unlinked: Bool = false,  // While it was new, a name of its was removed or taken by another.
   past_names: List<LostName> = [],  // from before `former`, in case its later ones are ignored
   was_leftover: Bool = false,  // It would be one, but for the ignored name that it's recorded at.
+  // Whether `former` was taken before it went, if events have shown that.
+  was_replaced_first: Bool? = none,
 }
 
 pub data Incident {
@@ -168,6 +170,21 @@ pub fn Ledger.note(edit self, event: Event, now: Moment) {
   if event is :folder_removed(path) | :folder_vanished(path)
       and @entries.get(path) is some(:folder(access)) {
     @lost_folders.add(path, access, now)
+  }
+}
+
+// Notes which renamed files these events show being replaced before they went. The next update
+// will find both done at once.
+pub fn Ledger.note_order(edit self, events: [Event]) {
+  var taken = Set<Text>()
+  for event in events {
+    if event is :file_made(path) | :moved_here(path, _) { taken.add(path) }
+    if event is :file_removed(path) | :moved_away(path, _, false) and @file_at(path) is some(id) {
+      edit record = @records[id]
+      if record.was_replaced_first is none and record.former is some(former) {
+        record.was_replaced_first = taken.has(former.path) or names.is_below_any(former.path, taken)
+      }
+    }
   }
 }
 
@@ -353,6 +370,13 @@ fn Ledger.remove_name(edit self, id: FileId, path: Text, now: Moment) {
     was_moved = record.linked_at is some(linked) and is_within(linked, now, longest_move)
     if not was_moved and not is_ignored { record.aliases.push(name) }
   }
+}
+
+fn Record.set_former(edit self, id: FileId, name: LostName) {
+  @past_names = @earlier_names(id)
+  @former = name
+  @was_leftover = false
+  @was_replaced_first = none
 }
 
 fn Ledger.add_name(edit self, id: FileId, path: Text, modified: Moment, now: Moment) {

@@ -31,12 +31,6 @@ fn with_latest(past: [LostName], name: LostName) -> List<LostName> {
   past.filter(other => other.path != name.path) + [name]
 }
 
-fn Record.set_former(edit self, id: FileId, name: LostName) {
-  @past_names = @earlier_names(id)
-  @former = name
-  @was_leftover = false
-}
-
 // Returns an ignored path at which the disk shows a file now.
 fn Ledger.find_shelter(
   self,

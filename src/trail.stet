@@ -9,6 +9,7 @@ pub type Event =
   | moved_here(path: Text, move: Int)
   | into_new_folder(move: Int)  // That move ended in a folder that had only just been made.
   | folder_made(path: Text, is_sure: Bool)  // Unless it's sure, it may have been moved there.
+  | file_made(path: Text)
   | file_removed(path: Text)
   | folder_removed(path: Text)
   | folder_vanished(path: Text)  // A look missed it, so it may only have been renamed.
@@ -48,7 +49,7 @@ pub fn Trail.add(edit self, event: Event) {
       _ = @into_new_folders.swap_remove(move)
     }
     :into_new_folder(move) => @into_new_folders.add(move)
-    :folder_made(_, _) | :file_removed(_) => {}
+    :folder_made(_, _) | :file_made(_) | :file_removed(_) => {}
     :folder_removed(path) => @mark(path, :removed)
     :folder_vanished(path) => @mark(path, :vanished)
   }
