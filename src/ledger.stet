@@ -457,7 +457,7 @@ pub fn Ledger.judge_missing(
   traits_of: fn(Subject) -> Traits? fails io.Error,
   is_same_folder: fn(Str, Str) -> Bool,
 ) -> Judgment {
-  // Only missing files are judged, and each gets its own verdict.
+  // Only missing files are judged, and each gets its own verdict, unless it's sheltered.
   claim every id, record in old @records {
     @records.get(id) is some(judged)
       and (judged.state == record.state
@@ -476,8 +476,13 @@ pub fn Ledger.judge_missing(
 
   due = @due_files(timing.settle, patience, now)
   sequels = if due.is_empty() { Map<FileId, Sequel>() } else { @sequels(is_same_folder) }
-  var judgment = Judgment {}
+  var judgment = Judgment {}, sheltered = List<(FileId, Text, LostName, Verdict)>()
   for (id, name) in due {
+    invariant every item in sheltered {
+      (old @records).get(item.0)?.state is some(:missing(_))
+        and Ledger.find_shelter(id: item.0) returned some(_)
+    }
+
     is_litter = @is_litter(id, name, timing.settle, traits_of) catch e {
       judgment.failure = e
       continue
@@ -501,7 +506,11 @@ pub fn Ledger.judge_missing(
       continue
     }
 
-    if place is some(path) and @shelter(id, path, name, fate) { continue }
+    if place is some(path) {
+      sheltered.push((id, path, name, fate))
+      continue
+    }
+
     state: State = match fate {
       :leftover(path) => :leftover(LostName { path, at: name.at })
       :deleted => :lost(
@@ -513,6 +522,8 @@ pub fn Ledger.judge_missing(
     if state is :lost(_, incident) { judgment.joined.push(incident) }
     @records[id].state = state
   }
+
+  for (id, path, name, fate) in sheltered { @shelter(id, path, name, fate) }
 
   // A file that's still missing may have lost its former name up to two settling times ago.
   @successors.retain((_, successor) => is_within(successor.at, now, timing.settle * 2))
@@ -638,9 +649,9 @@ pub fn Ledger.tidy(edit self, now: Moment) {
   }
 
   var standing = Set<Int>(), lost_names = List<LostName>(), first_look = @trail.look
-  for _, record in @records {
-    invariant every id, done in @records {
-      _rest.has(id) or match done.state {
+  for id, record in @records {
+    invariant every other, done in @records {
+      _rest.has(other) or match done.state {
         :lost(_, number) => standing.has(number)
         :missing(_) => first_look <= done.missed_in
         :named(_) | :leftover(_) | :ignored => true
@@ -649,7 +660,7 @@ pub fn Ledger.tidy(edit self, now: Moment) {
 
     if record.state is :missing(_) { first_look = min(first_look, record.missed_in) }
     if record.state is :lost(_, number) { standing.add(number) }
-    lost_names.extend(record.past_names)
+    lost_names.extend(record.earlier_names(id))  // It may be listed under one, if it's sheltered.
     if record.state is :missing(name) | :leftover(name) | :lost(name, _) {
       lost_names.push(name)
       lost_names.extend(record.aliases)

@@ -45,10 +45,15 @@ spec fn only_names_differ(records: Map<FileId, Record>, earlier: Map<FileId, Rec
 
 spec fn was_judged(id: FileId, state: State) -> Bool {
   match state {
-    :leftover(_) => Ledger.judge_file(id: id) returned :leftover(_)
-    :lost(_, _) => Ledger.judge_file(id: id) returned :deleted
+    :leftover(_) => Ledger.find_shelter(id: id) returned none
+      and (Ledger.judge_file(id: id) returned :leftover(_)
+        or Ledger.judge_sheltered(id: id) returned :leftover(_))
+    :lost(_, _) => Ledger.find_shelter(id: id) returned none
+      and (Ledger.judge_file(id: id) returned :deleted
+        or Ledger.judge_sheltered(id: id) returned :deleted)
     :ignored => Ledger.is_litter(id: id) returned true
-    :named(_) | :missing(_) => false
+    :named(_) => Ledger.find_shelter(id: id) returned some(_)
+    :missing(_) => false
   }
 }
 
@@ -62,4 +67,16 @@ spec fn Ledger.went_as_litter(self, id: FileId, last: LostName) -> Bool {
     and last.path != path_for_unnamed(id)
     and @records.get(id) is some(record)
     and record.aliases.is_empty()
+    and record.past_names.is_empty()
+    and (record.former is none or record.former is some(name) and record.is_new(name.at))
+}
+
+// Whether a file's record has an earlier name that isn't ignored. The last counts only if the file
+// kept it past its first minute.
+spec fn Ledger.has_had_own_name(self, id: FileId, record: Record) -> Bool {
+  (any name in record.past_names { not @ignores(name.path) })
+    or (record.former is some(name)
+      and not @ignores(name.path)
+      and name.path != path_for_unnamed(id)
+      and (name.at - (record.arrived else (name.at - 2m))).abs() > 1m)
 }

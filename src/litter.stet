@@ -28,23 +28,46 @@ pub fn Ledger.ignore(edit self, take litter: List<Pattern>) {
     @records.get(id) is some(kept) and (record.state is :named(_) or kept.state == record.state)
   }
 
+  // Any other is given up only if it's found to have had no name that these patterns leave out.
+  claim every id, record in old @records {
+    record.state is :ignored
+      or @records.get(id)?.state != :ignored
+      or Ledger.own_name(id: id) returned none
+  }
+
   @ignoring = litter
   if @ignoring.is_empty() { return }
   for path in @entries.keys() {
+    invariant identical(@ignoring, old litter)
+    invariant if names_add_up(old @entries, old @records) { names_add_up(@entries, @records) }
+    invariant if (old @entries).is_valid() {
+      @entries.is_valid() and every other: Text {
+        @ignores(other) or @file_at(other) == (old self).file_at(other)
+      }
+    }
+
+    invariant every id, record in old @records {
+      @records.get(id) is some(kept) and (record.state is :named(_) or kept.state == record.state)
+    }
+
+    invariant every id, record in old @records {
+      record.state is :ignored
+        or @records[id].state is not :ignored
+        or Ledger.own_name(id: id) returned none
+    }
+
     if @ignores(path) { @ignore_entry(path) }
   }
 }
 
 // The name isn't lost, so no restore brings it back.
 fn Ledger.ignore_entry(edit self, path: Text) {
-  if @file_at(path) is some(held)
-      and @records[held].state == :named(1)
-      and @own_name(held) is some(own) {
-    @records[held].past_names = with_latest(@records[held].past_names, own)
-    return
-  }
+  claim if names_add_up(old @entries, old @records) { names_add_up(@entries, @records) }
 
-  some(:file(id)) = @entries.remove(path) else return
+  held = @file_at(path)
+  if held is some(id) and @records[id].state == :named(1) and @own_name(id) is not none { return }
+  _ = @entries.remove(path)
+  id = held else return
   edit record = @records.get(id) else panic("a file with a name has a record")
   :named(count) = record.state else panic("a file with a name is recorded as named")
   record.state = if count == 1 { :ignored } else { :named(count - 1) }
@@ -60,17 +83,21 @@ pub fn Ledger.ignored_files(self) -> List<FileId> {
 // Notes that an update has left out this name of a held file. A look through the whole folder can't
 // tell `when` it was given.
 pub fn Ledger.note_ignored_name(edit self, id: FileId, path: Text, when: Moment?) {
+  // It gives a file up only if it went from an ignored name, and isn't known to have had another.
+  claim if (old @records).get(id) is some(record)
+      and record.state is not :ignored
+      and @records.get(id)?.state == :ignored {
+    record.state is :lost(name, _) | :leftover(name)
+      and @ignores(name.path)
+      and not @has_had_own_name(id, record)
+  }
+
   state = @records.get(id)?.state else return
   if state is :lost(name, _) | :leftover(name) {
     if @had_only_ignored_names(id, name) {
       @records[id] = Record { state: :ignored, arrived: none }
     } else {
-      _ = @shelter(
-        id,
-        path,
-        name,
-        if state is :lost(_, _) { :deleted } else { :leftover(name.path) },
-      )
+      @shelter(id, path, name, if state is :lost(_, _) { :deleted } else { :leftover(name.path) })
     }
 
     return
@@ -124,8 +151,11 @@ fn Ledger.is_litter(
 ) -> Bool {
   claim if succeeds and @ignoring.is_empty() { not result }
   claim if succeeds and @went_as_litter(id, last) { result }
+  claim if succeeds and @records.get(id) is some(record) and @has_had_own_name(id, record) {
+    not result
+  }
 
-  // Any other file is given up only if it arrived in the minute before it went.
+  // A file whose last name isn't ignored is given up only if it arrived in the minute before.
   claim if succeeds and result and not @ignores(last.path) and @records.get(id) is some(record) {
     record.arrived is some(arrived) and (last.at - arrived).abs() <= 1m
   }

@@ -226,9 +226,10 @@ test "a folder that has been in the previews for days comes back with its owner 
     staff.give("vases", mode: 0o700, user: 1001, group: 50)
     scan_photos(ignore_previews)
     staff.move("vases", "previews")
-    for step in 0..4 {
-      if step == 2 { staff.remove("previews") }
-      scan_photos(ignore_previews)
+    first_ignored = each(0, 2)
+    for step in 0..5 {
+      if step == 3 { staff.remove("previews") }
+      scan_photos(if step >= first_ignored { ignore_previews } else { "" })
       wait(24h)
     }
 

@@ -4,8 +4,17 @@ part of ledger
 
 // Returns the last name that a file has lost and that isn't ignored, if it has had one.
 fn Ledger.own_name(self, id: FileId) -> LostName? {
+  claim if @records.get(id) is some(record) and @has_had_own_name(id, record) { result is not none }
+
   record = try @records.get(id)
-  (record.aliases + record.earlier_names(id)).last_where(name => @is_own(id, name))
+  known = record.aliases + record.earlier_names(id)
+  for at, name in reverse known {
+    invariant every later in known[at..] { @ignores(later.path) }
+
+    if @is_own(id, name) { return name }
+  }
+
+  none
 }
 
 // No pattern chooses a file whose name is unknown.
@@ -28,27 +37,34 @@ fn Record.earlier_names(self, id: FileId) -> List<LostName> {
 }
 
 fn with_latest(past: [LostName], name: LostName) -> List<LostName> {
+  claim result.has(name)
+  claim every other in past { other.path == name.path or result.has(other) }
+
   past.filter(other => other.path != name.path) + [name]
 }
 
-// Returns an ignored path at which the disk shows a file now.
+// Returns an ignored path at which the disk shows a file now, unless another is still recorded
+// there.
 fn Ledger.find_shelter(
   self,
   id: FileId,
   traits_of: fn(Subject) -> Traits? fails io.Error,
 ) -> Text? {
   path = try @records[id].ignored_name?.path
-  if @ignores(path) and read_traits(:name_of(id, path), traits_of) is not none {
-    path
-  } else {
-    none
-  }
+  if not @ignores(path) or @entries.has(path) { return none }
+  if read_traits(:name_of(id, path), traits_of) is not none { path } else { none }
 }
 
 // Records a file that has no path at an ignored one. `fate` would have been its verdict, if it had
-// been removed when it lost `last`. Returns false if another file is still recorded there.
-fn Ledger.shelter(edit self, id: FileId, path: Text, last: LostName, fate: Verdict) -> Bool {
-  if @entries.has(path) { return false }
+// been removed when it lost `last`.
+fn Ledger.shelter(edit self, id: FileId, path: Text, last: LostName, fate: Verdict) {
+  claim if names_add_up(old @entries, old @records) { names_add_up(@entries, @records) }
+  claim every other, record in old @records {
+    @records.get(other) is some(kept)
+      and (kept.state == record.state or (other == id and kept.state == :named(1)))
+  }
+
+  if @entries.has(path) or @is_named(id) { return }
   is_own = @is_own(id, last)
   _ = @entries.put(path, :file(id))
   edit record = @records[id]
@@ -60,8 +76,6 @@ fn Ledger.shelter(edit self, id: FileId, path: Text, last: LostName, fate: Verdi
     record.past_names = with_latest(record.past_names, own)
     record.was_leftover = fate is :leftover(_)
   }
-
-  true
 }
 
 // Judges a file that has lost its `last` ignored name.
