@@ -7,7 +7,7 @@
 1. A file that still has a name in the watched folder is never listed as deleted.
 2. Restoring never overwrites or removes anything.
 3. When space runs short, leftovers from saves are dropped before any true deletion is.
-4. What's held fits the budget, and no deletion is dropped while the deletions fit it.
+4. What's held fits the budget, if that's known, and no deletion is dropped while the deletions fit it.
 5. Restoring an incident without `--only` brings back every file of it that's still held.
 6. A crash or a power cut never loses a file that was held.
 7. Watching never writes to, renames or removes a file in the watched folder.
@@ -19,7 +19,7 @@
 13. `restore` and `dismiss` touch only the files that `show` would list with the same patterns. Every other file stays in its incident.
 14. No deletion is dropped while a dismissed file is held.
 15. A dismissal is all or nothing, even if it's killed. After exit code 0 it outlasts a crash, and if it can't be recorded, nothing is dismissed, then or later.
-16. Litter that's ignored never makes an incident, and never takes room from a deleted photograph. So 8 and 10 are about photographs that aren't ignored.
+16. Litter that's ignored never makes an incident, and never takes room from a deleted photograph. So 8 and 10 are about photographs that aren't at an ignored path.
 17. Without `--ignore`, nothing is ignored, whatever an earlier run was given.
 18. Copying another watched folder's contents into this one never harms a photograph, present or deleted, at a path that the other doesn't have.
 19. A photograph that has been protected for over a minute, under a name that today's patterns don't choose, is never lost because of `--ignore`.
@@ -48,7 +48,7 @@ Saves and deletions:
 Space:
 - The budget counts the disk blocks, and at least 4 KiB, of each leftover and deleted file that has no other name. It's remembered from run to run, and is 10G at first. Units are powers of 1,024. A budget other than 0 needs one, as in `50B`, or it's a wrong command line. `--keep-free` doesn't.
 - While the budget isn't known, `status` says that there's no limit, no exit code changes, and `--keep-free` still drops leftovers. If the budget's own file can't be saved, that's logged and tried again, and only the ledger has it meanwhile.
-- Among leftovers, and then among deletions, a file that's larger than the whole budget goes first, then any that's ignored now, and then the oldest. Files go one at a time, even if their incident is over the budget by itself. Each dropped deletion is logged, and its incident says how many it has lost. An incident with nothing left isn't listed.
+- Among leftovers, and then among deletions, a file that's larger than the whole budget goes first, then any that has had only names that are ignored now, and then the oldest. Files go one at a time, even if their incident is over the budget by itself. Each dropped deletion is logged, and its incident says how many it has lost. An incident with nothing left isn't listed.
 - When the disk has less than `--keep-free` (500M) left, leftovers are dropped, but never deletions. The reserve counts as used space for that, and nothing else is dropped to make room for it.
 - If the ledger can't be saved in its reserve, that's given up, in case its space will do.
 - A file that has a hard link elsewhere, as in a `cp -al` snapshot or another store, is "moved out" and is never dropped. A leftover that has one may be, though that frees no space.
