@@ -38,6 +38,7 @@ pub fn Store.create(location: Location) -> Store {
     io.Folder.lock,
     homes.make,
   ]
+  claim before io.Folder.make_folders(folder, path) { path == ".safetynet" or is_hidden(folder) }
   claim before homes.make(folder, _) { is_hidden(folder) }
 
   top = io.Folder.open_to_read(location.folder)
