@@ -106,6 +106,7 @@ test "however two folders are worked on and merged, a copy harms only the paths 
       Collection { folder: "loans", budget: "20.0 GiB" },
     ]
     for step in 0..8 {
+      wait(5s)  // A rename, a copy and a removal within the settling time would make a save.
       at = rng.below(2)
       match Copier.all.get(rng.below(4)) {
         some(copier) => both[at].take_in(both[1 - at], copier)

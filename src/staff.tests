@@ -44,7 +44,8 @@ pub fn names_in(folder: Str) -> List<Text> { in_photos(photos => photos.list_nam
 
 // The path of one of the store's own files or folders. "" is the store's home.
 pub fn in_store(path: Str) -> Text {
-  [home] = names_in(".safetynet") else panic("the store isn't alone")
+  homes = names_in(".safetynet").filter(name => name.starts_with("store-"))
+  [home] = homes else panic("the store isn't alone")
   ".safetynet/{home}/{path}".trim_suffix("/")
 }
 
