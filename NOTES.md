@@ -1,8 +1,5 @@
 # Notes
 
-## Open questions
-- **Is a photograph that's set aside at an ignored path, and replaced at once by what passes for a save, a leftover however long it stays there?** The ticket has it "judged as usual, under its last name that wasn't ignored", so it is, as long as a file has that name. Without `--ignore`, it would be a deletion unless it was named like a backup.
-
 ## Rules that must always hold
 1. A file that still has a name in the watched folder is never listed as deleted.
 2. Restoring never overwrites or removes anything.
