@@ -122,3 +122,16 @@ test "however its number is written, a budget is taken just if it has a unit or 
     scan_photos("--keep-free {number}{unit}")
   })
 }
+
+test "a store that has lost its ledger and its budget drops nothing until it's given one"
+    with scenarios {
+  with_budget("", () => {
+    for name in ["ledger", "budget"] { staff.remove(staff.in_store(name)) }
+    scan = run_command("scan photos")
+    expect scan.exit_code == 0 and scan.stderr.contains(warning)
+    expect status_lines()[4] == "budget: 12.0 KiB used, with no limit until one is given"
+    scan_photos("--budget 8K")
+    expect printed("list photos")
+      == ["1 2 files deleted from unnamed files (10 B), and 1 more no longer held"]
+  })
+}

@@ -1,7 +1,7 @@
 // Watched folders that are copied into each other, stores and all.
 import random
 import server/scenarios { run_command, wait }
-import ./scenes { in_2020, printed, scan_photos, start_watcher, stop }
+import ./scenes { in_2020, printed, scan_photos, start_watcher, stop, with_collection }
 import ./main as program
 import ./staff { Copier }
 
@@ -161,5 +161,20 @@ test "whatever stops the scan after a merge, this folder's store stays its own" 
     for path, contents in staff.contents_by_path() {
       expect contents == path and staff.name_count(path) == 2
     }
+  })
+}
+
+test "a copy of the whole folder has its incident and its budget, and restores by itself"
+    with scenarios {
+  with_collection(() => {
+    scan_photos("--budget 50G")
+    staff.remove("mask.tif")
+    scan_photos()
+    staff.copy_contents(:replacing, "photos", "new")
+    scan("new")
+    expect printed("restore new 1") == ["restored mask.tif"]
+    expect staff.contents_by_path("new").get("mask.tif") == "mask!"
+    expect run_command("status new").stdout.contains("of 50.0 GiB used")
+    expect printed("list photos") == ["1 1 file deleted (5 B)"]
   })
 }

@@ -2,7 +2,8 @@
 import server/scenarios { wait }
 import ./scenes {
   Hearing, in_2020, in_2024, leftover_paths, printed, restore_everything, scan_photos,
-  start_watcher, stop, watch_changes, while_watching_shoot, with_photos, with_shoot,
+  start_watcher, stop, watch_changes, while_watching_shoot, with_collection, with_photos,
+  with_shoot,
 }
 import ./staff
 
@@ -255,5 +256,20 @@ test "a renamed photograph is a leftover just if it's seen to be replaced before
     } else {
       expect printed("restore photos 1") == ["restored {new_path}"] and leftover_paths().is_empty()
     }
+  })
+}
+
+test "of two renamed photographs that a scan finds replaced and gone, only the backup was saved"
+    with scenarios {
+  with_collection(() => {
+    scan_photos()
+    staff.move("vases/a.tif", "vases/a.old")
+    staff.move("vases/b.tif", "vases/b.tif~")
+    scan_photos()
+    for name in ["a.tif", "b.tif"] { staff.create("vases/{name}", "new") }
+    for name in ["a.old", "b.tif~"] { staff.remove("vases/{name}") }
+    scan_photos()
+    expect printed("show photos 1")[1..] == ["deleted: vases/a.old (5 B)"]
+    expect leftover_paths() == ["vases/b.tif"]
   })
 }

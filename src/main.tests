@@ -7,8 +7,8 @@ import server/scenarios {
 }
 import ./scenes {
   Hearing, copy_card, in_2020, in_2024, leftover_paths, printed, restore_everything, scan_photos,
-  start_watcher, stop, watch_changes, while_watching, while_watching_shoot, with_photos, with_shoot,
-  with_vases_deleted,
+  start_watcher, stop, watch_changes, while_watching, while_watching_shoot, with_collection,
+  with_photos, with_shoot, with_vases_deleted,
 }
 import ./staff
 
@@ -1040,5 +1040,36 @@ test "an older store keeps its incidents and leftovers, and its last look is whe
     expect printed("show photos 2")[1..] == ["deleted: vases/IMG_1.tif (5 B)"]
     expect leftover_paths().sorted() == ["mask.tif", "vases/IMG_2.tif"]
     expect run_command("status photos").stdout.contains("of 10.0 GiB used")
+  })
+}
+
+test "a file that was moved out counts as a deletion as soon as its last name goes" with scenarios {
+  with_collection(() => {
+    process = start_watcher()
+    staff.move_to_trash("vases/a.tif")
+    staff.remove("vases/b.tif")
+    wait(5s)
+    expect printed("list photos") == ["1 1 file deleted and 1 file moved out from vases (10 B)"]
+    expect printed("status photos")[3] == "deletions: 1 file (4.0 KiB)"
+    staff.empty_trash()
+    expect printed("list photos") == ["1 2 files deleted from vases (10 B)"]
+    expect printed("status photos")[3] == "deletions: 2 files (8.0 KiB)"
+    stop(process)
+  })
+}
+
+test "a deletion that's larger than the whole budget is dropped, and the older ones stay"
+    with scenarios {
+  with_collection(() => {
+    staff.copy_in("big.tif", "x".repeat(20 << 10), in_2020)
+    scan_photos("--budget 16K")
+    staff.remove("vases")
+    scan_photos()
+    staff.remove("big.tif")
+    expect run_command("scan photos").stderr
+      .contains("incident 1: dropped big.tif to keep to the budget")
+    expect printed("list photos")
+      == ["1 3 files deleted from vases (15 B), and 1 more no longer held"]
+    expect run_command("status photos").stdout.contains("budget: 12.0 KiB of 16.0 KiB used")
   })
 }

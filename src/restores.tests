@@ -3,7 +3,10 @@ import file_details
 import sim
 import unix
 import server/scenarios { CommandResult, main_host, power_loss, run_command, start_command, wait }
-import ./scenes { Hearing, printed, scan_photos, watch_changes, while_watching, with_photos }
+import ./scenes {
+  Hearing, leftover_paths, printed, scan_photos, watch_changes, while_watching, with_collection,
+  with_photos,
+}
 import ./staff
 
 test "a second name doesn't take the path of a file that had it later" with scenarios {
@@ -347,5 +350,21 @@ test "wherever a restore is killed, the next says if it leaves a folder private"
     interrupt_restore(:kill)
     outcome = run_command("restore photos 1")
     expect outcome.stderr.contains(warning_about("vases")) == (staff.mode_of("vases") == 0o700)
+  })
+}
+
+test "a recovered leftover gets back a second name that was removed before the save"
+    with scenarios {
+  with_collection(() => {
+    staff.link("mask.tif", "vases/m.tif")
+    watch_changes(:promptly, () => {
+      staff.remove("mask.tif")
+      wait(5s)
+      staff.save("vases/m.tif", "nask!")
+    })
+
+    expect printed("list photos") == ["no incidents"] and leftover_paths() == ["vases/m.tif"]
+    expect printed("recover photos --only m.tif")
+      == ["restored vases/m.tif as vases/m (restored).tif", "restored mask.tif"]
   })
 }

@@ -37,6 +37,15 @@ pub fn with_shoot(scene: fn()) {
   })
 }
 
+// Each of the four files has 5 bytes of its own, and is dated 2020.
+pub fn with_collection(scene: fn()) {
+  scenarios.run(program.main, autostart: false, () => {
+    staff.copy_in("mask.tif", "mask!", in_2020)
+    for name in ["a", "b", "c"] { staff.copy_in("vases/{name}.tif", "old {name}", in_2020) }
+    scene()
+  })
+}
+
 // Incident 1 is the deletion of "vases", and 2 that of pots/IMG_1.tif. mask.tif has a leftover. The
 // scene is given the watcher.
 pub fn with_two_incidents(options: Str = "", scene: fn(HostProcess)) {

@@ -3,7 +3,7 @@ import random
 import server/scenarios { HostProcess, power_loss, run_command, wait }
 import ./scenes {
   in_2020, in_2024, leftover_paths, printed, restore_everything, scan_photos, start_watcher, stop,
-  with_shoot,
+  with_collection, with_shoot,
 }
 import ./staff
 
@@ -258,5 +258,38 @@ test "a photograph in the previews outlasts a lost spare, a lost ledger and an u
     staff.remove("previews")
     scan_photos(ignore_previews)
     expect printed("restore photos 1").size == 3
+  })
+}
+
+test "one that's replaced as it goes to an ignored trash is a leftover, however long it stays there"
+    with scenarios {
+  with_collection(() => {
+    staff.make_folders_for(".Trashes/")
+    process = start_watcher("--ignore .Trashes")
+    staff.move("mask.tif", ".Trashes/mask.tif")
+    staff.create("mask.tif", "new")
+    wait(5s)
+    expect printed("status photos")[1] == "protected: 5 files"
+    wait(70s)
+    staff.remove(".Trashes/mask.tif")
+    wait(5s)
+    expect printed("list photos") == ["no incidents"]
+    expect printed("leftovers photos") == ["1 mask.tif (5 B)"]
+    stop(process)
+  })
+}
+
+test "a folder whose last two names are ignored comes back under the one before" with scenarios {
+  with_collection(() => {
+    scan_photos()
+    staff.move("vases", "pots")
+    scan_photos()
+    staff.move("pots", "old")
+    scan_photos("--ignore old")
+    expect run_command("status photos").stdout.contains("protected: 4 files")
+    staff.remove("old")
+    scan_photos("--ignore old --ignore pots")
+    expect printed("list photos") == ["1 3 files deleted from vases (15 B)"]
+    expect printed("restore photos 1") == ["a", "b", "c"].map(name => "restored vases/{name}.tif")
   })
 }
