@@ -1,4 +1,4 @@
-// Gathers what's known of a missing file, for its verdict.
+// Gathers what's known of a missing file, for verdict.stet to judge.
 part of ledger
 
 fn Ledger.judge_file(
@@ -90,6 +90,36 @@ fn Ledger.judge_file(
   verdict.judge(@evidence(id, last, sequel, now, settle, traits_of), settle)
 }
 
+// Judges a file that has lost its `last` ignored name.
+fn Ledger.judge_sheltered(
+  self,
+  id: FileId,
+  last: LostName,
+  own: LostName,
+  now: Moment,
+  settle: Duration,
+  traits_of: fn(Subject) -> Traits? fails io.Error,
+) -> Verdict {
+  // It's a deletion, unless a save set it aside or it was named like a backup.
+  claim if succeeds and result is :leftover(path) {
+    path == own.path
+      and (@records[id].was_leftover or verdict.is_scratch_name(names.split(last.path).1))
+  }
+
+  record = @records[id]
+  shelter = Shelter { path: last.path, was_leftover: record.was_leftover }
+  went_with_folder = @trail.went_with_folder(own.path, record.missed_in, none)
+  last_succession: Succession = if shelter.may_be_backup()
+      and not shelter.is_scratch_file(own.path)
+      and not went_with_folder {
+    @succession(id, own, last.at, now, settle, traits_of)
+  } else {
+    :unread
+  }
+
+  verdict.judge(Evidence { last: own, last_succession, went_with_folder, shelter }, settle)
+}
+
 // Whether a file that was set aside in a new folder had been missed there before this heir came,
 // as when a batch of saves uses one temporary path.
 spec fn Ledger.had_left_new_folder(self, id: FileId, heir: Heir) -> Bool {
@@ -115,6 +145,8 @@ fn read_traits(subject: Subject, traits_of: fn(Subject) -> Traits? fails io.Erro
   traits_of(subject)
 }
 
+// It reads no more of the disk than the verdict needs, since a read that fails puts the verdict
+// off.
 fn Ledger.evidence(
   self,
   id: FileId,
@@ -125,96 +157,94 @@ fn Ledger.evidence(
   traits_of: fn(Subject) -> Traits? fails io.Error,
 ) -> Evidence {
   record = @records[id]
-  own_names = record.own_aliases(last.at)
 
   // Of the names that one look found gone, any may have been the last.
-  for name in own_names.filter(alias => alias.at == last.at) {
-    if @went_unsaved(id, name, @succession(id, name, last.at, now, settle, traits_of)) {
-      return Evidence { last, lost_own_name: true }
-    }
+  has_unsaved_alias = record.own_aliases(last.at).any(alias => {
+    alias.at == last.at
+      and verdict.went_unsaved(
+        alias.path,
+        @succession(id, alias, last.at, now, settle, traits_of),
+        @went_with_folder(id, alias),
+      )
+  })
+
+  last_succession: Succession = if has_unsaved_alias {
+    :unread
+  } else {
+    @succession(id, last, last.at, now, settle, traits_of)
   }
 
-  last_succession = @succession(id, last, last.at, now, settle, traits_of)
-  if last_succession is :vacant | :taken
-      and sequel is some(renamed)
-      and @apparent_succession(renamed.path, last.at + settle) is :saved
-      and @passes_for_save(id, renamed, last.at, traits_of) {
-    return Evidence { last: LostName { path: renamed.path, at: last.at }, last_succession: :saved }
+  saved_as = if last_succession is :vacant | :taken and sequel is some(renamed) {
+    @path_saved_as(id, renamed, last.at, settle, traits_of)
+  } else {
+    none
   }
 
-  former_succession: Succession = match record.former {
-    some(former) => match @succession(id, former, last.at, now, settle, traits_of) {
-      :saved | :taken if @went_unreplaced(id, former, last) => :vacant
-      other => other
-    }
-    none => :vacant
-  }
-
-  if @path_saved_by_new_folder(id, last, last_succession, former_succession, settle) is some(path) {
-    return Evidence { last: LostName { path, at: last.at }, last_succession: :saved }
+  former_succession: Succession = if record.former is some(former)
+      and not has_unsaved_alias
+      and saved_as is none {
+    @succession(id, former, last.at, now, settle, traits_of)
+  } else {
+    :unread
   }
 
   folder: Text = names.split(last.path).0
   Evidence {
     last,
     last_succession,
-    former: record.former,
-    former_succession,
+    former: @former_evidence(id, former_succession, last.at, settle),
     arrived: record.arrived,
     is_folder_gone: not folder.is_empty() and @entries.get(folder) is not some(:folder(_)),
     went_with_folder: @went_with_folder(id, last),
-    lost_own_name: record.former is some(former)
-      and own_names.has(former)
-      and @went_unsaved(id, last, last_succession),
+    has_unsaved_alias,
+    was_taken_at_once: @heirs.find(id, last.path)?.look == record.missed_in,
+    was_briefly_aside: last_succession is :saved and @was_briefly_aside(id, last, settle),
+    saved_as,
   }
 }
 
-// Whether a renamed file went before anything took its `former` name. A save that sets the original
-// aside keeps it until the new version is in place.
-fn Ledger.went_unreplaced(self, id: FileId, former: LostName, last: LostName) -> Bool {
-  record = @records[id]
-  if former.at == last.at { return false }  // It had both names, and either may have gone first.
-  if record.was_replaced_first == true { return false }
-  if @heirs.find(id, former.path) is some(heir) and heir.look != record.missed_in {
-    return heir.look > record.missed_in
-  }
-
-  // If nothing shows the order, only its last name can show a save.
-  record.was_replaced_first == false
-    or not (record.was_set_aside or verdict.is_scratch_name(names.split(last.path).1))
-}
-
-// Returns a file's old path, if a save moved it from there into a new folder, replaced it and
-// removed it. What became of that folder then makes no difference.
-fn Ledger.path_saved_by_new_folder(
+fn Ledger.former_evidence(
   self,
   id: FileId,
-  last: LostName,
-  last_succession: Succession,
-  former_succession: Succession,
+  succession: Succession,
+  removed: Moment,
   settle: Duration,
-) -> Text? {
-  // No look records its stay in an ignored folder, new or not.
-  if last_succession is :saved
-      and @was_moved_to_litter(id, last)
-      and @was_replaced_in_time(id, last, last.at, settle) {
-    return last.path
-  }
-
+) -> FormerEvidence? {
   record = @records[id]
-  if @heirs.find(id, last.path) is some(heir) and heir.look == record.missed_in {
-    if last_succession is :displaced { return none }  // It may have been overwritten there.
+  name = try record.former
 
-    // If one look found it all done, it may have begun at any time since the one before.
-    if last_succession is :saved and @trail.was_set_aside(last.path, record.missed_in) {
-      name = LostName { path: last.path, at: heir.took_name.since }
-      if @was_replaced_in_time(id, name, last.at, settle) { return last.path }
-    }
+  // The looks show the order, unless one found both done.
+  order: Order = match @heirs.find(id, name.path)?.look {
+    _ if record.was_replaced_first == true => :replaced_first
+    some(look) if look < record.missed_in => :replaced_first
+    some(look) if look > record.missed_in => :removed_first
+    else => if record.was_replaced_first == false { :removed_first } else { :unknown }
   }
 
-  former = try record.former
-  is_saved = record.was_set_aside and former_succession is :saved
-  if is_saved and @was_replaced_in_time(id, former, last.at, settle) { former.path } else { none }
+  FormerEvidence {
+    name,
+    succession,
+    order,
+    was_alias: record.own_aliases(removed).has(name),
+    was_set_aside: record.was_set_aside,
+    was_briefly_aside: record.was_set_aside and @was_replaced_in_time(id, name, removed, settle),
+  }
+}
+
+// Whether a file went from its last name to a place where no look recorded it, and was then
+// replaced and removed in time.
+fn Ledger.was_briefly_aside(self, id: FileId, last: LostName, settle: Duration) -> Bool {
+  // No look records its stay in an ignored folder, new or not.
+  if @was_moved_to_litter(id, last) and @was_replaced_in_time(id, last, last.at, settle) {
+    return true
+  }
+
+  // If one look found it all done, it may have begun at any time since the one before.
+  missed_in = @records[id].missed_in
+  @heirs.find(id, last.path) is some(heir)
+    and heir.look == missed_in
+    and @trail.was_set_aside(last.path, missed_in)
+    and @was_replaced_in_time(id, LostName { ..last, at: heir.took_name.since }, last.at, settle)
 }
 
 // Whether a file was replaced and removed within `settle` of losing a name, whose folder remains.
@@ -238,32 +268,30 @@ fn Record.own_aliases(self, now: Moment) -> [LostName] {
   if @linked_at is some(linked) and is_within(linked, now, alias_memory) { [] } else { @aliases }
 }
 
-fn Ledger.went_unsaved(self, id: FileId, name: LostName, succession: Succession) -> Bool {
-  not verdict.is_scratch_name(names.split(name.path).1)
-    and (succession is not :saved or @went_with_folder(id, name))
-}
-
 // Whether a file and the name that it lost are an editor's own. A rename doesn't make them so.
 fn Record.is_editors_own(self, path: Text) -> Bool {
-  verdict.is_scratch_name(names.split(path).1)
-    and verdict.is_scratch_name(names.split(@former?.path else path).1)
+  verdict.is_scratch_path(path) and verdict.is_scratch_path(@former?.path else path)
 }
 
-// No look need have seen the next file take the name, so the minute isn't stretched.
-fn Ledger.passes_for_save(
+// Returns the path that a file's name was moved to, if the next file there passes for a save.
+fn Ledger.path_saved_as(
   self,
   id: FileId,
   sequel: Sequel,
   removed: Moment,
+  settle: Duration,
   traits_of: fn(Subject) -> Traits? fails io.Error,
-) -> Bool {
-  original = read_traits(:spare(id), traits_of) else return false
-  newcomer = read_traits(:spare(sequel.next), traits_of) else return false
-  if verdict.blanks_out(newcomer, original) { return false }
+) -> Text? {
+  if @apparent_succession(sequel.path, removed + settle) is not :saved { return none }
+  original = try read_traits(:spare(id), traits_of)
+  newcomer = try read_traits(:spare(sequel.next), traits_of)
+  if verdict.blanks_out(newcomer, original) { return none }
 
+  // No look need have seen the next file take the name, so the minute isn't stretched.
   (old_date, new_date) = (original.modified, newcomer.modified)
   took_name = Period { since: removed, until: removed }
-  Replacement { old_date, new_date, early_date: new_date, took_name, removed }.is_dated_as_save()
+  replacement = Replacement { old_date, new_date, early_date: new_date, took_name, removed }
+  if replacement.is_dated_as_save() { sequel.path } else { none }
 }
 
 fn Ledger.went_with_folder(self, id: FileId, last: LostName) -> Bool {

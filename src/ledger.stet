@@ -15,7 +15,10 @@ import ./names
 import ./patterns { Pattern }
 import ./store { FileId, Store }
 import ./trail { Event, Route, Trail }
-import ./verdict { Evidence, LostName, Period, Replacement, Succession, Traits, Verdict, is_within }
+import ./verdict {
+  Evidence, FormerEvidence, LostName, Order, Period, Replacement, Shelter, Succession, Traits,
+  Verdict, is_within,
+}
 import ./watched { WatchedFolder }
 
 pub data Timing {

@@ -77,31 +77,3 @@ fn Ledger.shelter(edit self, id: FileId, path: Text, last: LostName, fate: Verdi
     record.was_leftover = fate is :leftover(_)
   }
 }
-
-// Judges a file that has lost its `last` ignored name.
-fn Ledger.judge_sheltered(
-  self,
-  id: FileId,
-  last: LostName,
-  own: LostName,
-  now: Moment,
-  settle: Duration,
-  traits_of: fn(Subject) -> Traits? fails io.Error,
-) -> Verdict {
-  // It's a deletion, unless a save set it aside or it was named like a backup.
-  claim if succeeds and result is :leftover(path) {
-    path == own.path
-      and (@records[id].was_leftover or verdict.is_scratch_name(names.split(last.path).1))
-  }
-
-  record = @records[id]
-  if @trail.went_with_folder(own.path, record.missed_in, none) { return :deleted }
-  is_editors_own = record.was_leftover and verdict.is_scratch_name(names.split(own.path).1)
-  is_backup = record.was_leftover or verdict.is_scratch_name(names.split(last.path).1)
-  if is_editors_own
-      or (is_backup and @succession(id, own, last.at, now, settle, traits_of) is :saved | :taken) {
-    :leftover(own.path)
-  } else {
-    :deleted
-  }
-}
