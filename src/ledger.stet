@@ -1,7 +1,7 @@
 // What's known of each held file: its names, or how it lost the last of them. The ledger is told
 // what's on the disk, so a missed event or a restart needs no code of its own. Events only add to
 // the evidence of what became of a missing file.
-part evidence, ledger_terms, lines, litter, shelters
+part evidence, judging, ledger_terms, lines, litter, shelters
 
 import bytes { Bytes }
 import error
@@ -425,142 +425,6 @@ fn Ledger.add_name(edit self, id: FileId, path: Text, modified: Moment, now: Mom
   if verdict.is_newly_written(record.arrived, modified, now) {
     @successors[path] = Successor { id, at: now }
   }
-}
-
-pub fn Ledger.has_missing(self) -> Bool { @records.any((_, record) => record.state is :missing(_)) }
-
-pub type Subject =
-  | spare(FileId)
-  | path(Text)
-  | name_of(FileId, path: Text)  // Any other file at that path counts as none.
-
-pub data Judgment {
-  joined: List<Int> = [],     // the incident of each file that was a deletion
-  failure: io.Error? = none,  // why some file was left for next time
-}
-
-// A missing heir may be dropped long before the backup that it replaced is judged, so this notes
-// whether it has data. If that can't be read, the doubt counts against a save.
-pub fn Ledger.examine_missing_heirs(edit self, traits_of: fn(Subject) -> Traits? fails io.Error) {
-  records = @records
-  @heirs.note_data(id => {
-    if records.get(id)?.state is not some(:missing(_)) { return none }
-    (traits_of(:spare(id))?.has_data) catch _ { none }
-  })
-}
-
-// Judges the files that have been missing for at least `patience`. `traits_of` reads a file as it
-// is now, since a copy gets its data late and its date last. `is_same_folder` says whether the
-// folders that were last seen at two paths are one.
-pub fn Ledger.judge_missing(
-  edit self,
-  timing: Timing,
-  patience: Duration,
-  now: Moment,
-  traits_of: fn(Subject) -> Traits? fails io.Error,
-  is_same_folder: fn(Str, Str) -> Bool,
-) -> Judgment {
-  // Only missing files are judged, and each gets its own verdict, unless it's sheltered.
-  claim every id, record in old @records {
-    @records.get(id) is some(judged)
-      and (judged.state == record.state
-        or (record.state is :missing(_) and was_judged(id, judged.state)))
-  }
-
-  // Litter gets no verdict, so it's never in an incident or among the leftovers.
-  claim before Ledger.judge_file(_, id, last, _) {
-    Ledger.is_litter(id: id, last: last) returned false
-  }
-
-  claim before Ledger.judge_file(_, id, last, sequel) {
-    (old @records).get(id)?.state == :missing(last)
-      and (sequel is none or (old self).may_have_sequel(id))
-  }
-
-  due = @due_files(timing.settle, patience, now)
-  sequels = if due.is_empty() { Map<FileId, Sequel>() } else { @sequels(is_same_folder) }
-  var judgment = Judgment {}, sheltered = List<(FileId, Text, LostName, Verdict)>()
-  for (id, name) in due {
-    invariant every item in sheltered {
-      (old @records).get(item.0)?.state is some(:missing(_))
-        and Ledger.find_shelter(id: item.0) returned some(_)
-    }
-
-    is_litter = @is_litter(id, name, timing.settle, traits_of) catch e {
-      judgment.failure = e
-      continue
-    }
-
-    if is_litter {
-      @records[id].state = :ignored
-      continue
-    }
-
-    own = if @is_own(id, name) { none } else { @own_name(id) }
-    (fate, place) = {
-      found = match own {
-        some(earlier) => @judge_sheltered(id, name, earlier, now, timing.settle, traits_of)
-        none => @judge_file(id, name, sequels.get(id), now, timing.settle, traits_of)
-      }
-
-      (found, @find_shelter(id, traits_of))
-    } catch e {
-      judgment.failure = e
-      continue
-    }
-
-    if place is some(path) {
-      sheltered.push((id, path, name, fate))
-      continue
-    }
-
-    state: State = match fate {
-      :leftover(path) => :leftover(LostName { path, at: name.at })
-      :deleted => :lost(
-        LostName { path: (own else name).path, at: name.at },
-        @join_incident(name.at, timing.gap),
-      )
-    }
-
-    if state is :lost(_, incident) { judgment.joined.push(incident) }
-    @records[id].state = state
-  }
-
-  for (id, path, name, fate) in sheltered { @shelter(id, path, name, fate) }
-
-  // A file that's still missing may have lost its former name up to two settling times ago.
-  @successors.retain((_, successor) => is_within(successor.at, now, timing.settle * 2))
-  judgment
-}
-
-// Returns the earliest first.
-fn Ledger.due_files(
-  self,
-  settle: Duration,
-  patience: Duration,
-  now: Moment,
-) -> List<(FileId, LostName)> {
-  claim every file in result { @records.get(file.0)?.state == :missing(file.1) }
-
-  var due = List<(FileId, LostName)>()
-  for id, record in @records {
-    :missing(name) = record.state else continue
-    if (now - @settling_start(id, name, settle)).abs() >= patience { due.push((id, name)) }
-  }
-
-  due.sort_by(((_, name)) => name.at)
-  due
-}
-
-fn Ledger.join_incident(edit self, at: Moment, gap: Duration) -> Int {
-  if edit @incidents.last() is some(latest) and is_within(latest.ended, at, gap) {
-    latest.ended = max(latest.ended, at)
-    return latest.number
-  }
-
-  @last_incident += 1
-  @incidents.push(Incident { number: @last_incident, started: at, ended: at })
-  @last_incident
 }
 
 // Notes that these files are in the folder, before an update takes any of them out of its incident.

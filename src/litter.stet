@@ -97,7 +97,8 @@ pub fn Ledger.note_ignored_name(edit self, id: FileId, path: Text, when: Moment?
     if @had_only_ignored_names(id, name) {
       @records[id] = Record { state: :ignored, arrived: none }
     } else {
-      @shelter(id, path, name, if state is :lost(_, _) { :deleted } else { :leftover(name.path) })
+      ruling: Verdict = if state is :lost(_, _) { :deleted } else { :leftover(name.path) }
+      @shelter(Sheltering { id, path, last: name, ruling })
     }
 
     return
@@ -163,28 +164,50 @@ fn Ledger.is_litter(
   // An earlier run may have missed it, and then been killed.
   if @had_only_ignored_names(id, last) { return true }
 
-  record = @records[id]
-  if not record.is_new(last.at) or @own_name(id) is not none { return false }
+  // Under any other name, it's litter only as a save of litter passes through that.
+  @records[id].is_new(last.at)
+    and @own_name(id) is none
+    and @was_in_save_of_litter(id, last, settle, traits_of)
+}
 
-  new_path = @ignored_path_gained(record, last.at, settle)
+// Whether a new file was the temporary one of such a save, or the litter that it set aside.
+fn Ledger.was_in_save_of_litter(
+  self,
+  id: FileId,
+  last: LostName,
+  settle: Duration,
+  traits_of: fn(Subject) -> Traits? fails io.Error,
+) -> Bool {
+  new_path = @ignored_path_gained(@records[id], last.at, settle)
   if new_path is some(path) and read_traits(:name_of(id, path), traits_of) is some(found) {
-    return is_within(found.modified, last.at, longest_detour)
+    return was_just_written(found, last)
   }
 
-  // It has gone, and may be a photograph that a save set aside under an ignored name.
+  // It has gone. If it was replaced, it may be a photograph that a save set aside at an ignored
+  // path.
   if @heirs.find(id, last.path)?.id is some(heir) and @is_named(heir) { return false }
 
-  // It's litter that a save set aside, or else the temporary file of such a save.
-  if record.former is some(former)
-      and @ignores(former.path)
-      and is_within(former.at, last.at, settle)
-      and read_traits(:path(former.path), traits_of) is not none {
-    return true
-  }
+  @was_litter_set_aside(id, last, settle, traits_of)
+    or ((new_path is not none or @was_moved_to_litter(id, last))
+      and was_just_written(read_traits(:spare(id), traits_of), last))
+}
 
-  (new_path is not none or @was_moved_to_litter(id, last))
-    and read_traits(:spare(id), traits_of) is some(own)
-    and is_within(own.modified, last.at, longest_detour)
+fn was_just_written(file: Traits?, last: LostName) -> Bool {
+  file is some(found) and is_within(found.modified, last.at, longest_detour)
+}
+
+// Whether a file had only just left an ignored path, which another has now.
+fn Ledger.was_litter_set_aside(
+  self,
+  id: FileId,
+  last: LostName,
+  settle: Duration,
+  traits_of: fn(Subject) -> Traits? fails io.Error,
+) -> Bool {
+  @records[id].former is some(former)
+    and @ignores(former.path)
+    and is_within(former.at, last.at, settle)
+    and read_traits(:path(former.path), traits_of) is not none
 }
 
 // Returns an ignored path that a file got as it went missing, and so wasn't just a second name.

@@ -55,15 +55,22 @@ fn Ledger.find_shelter(
   if read_traits(:name_of(id, path), traits_of) is not none { path } else { none }
 }
 
-// Records a file that has no path at an ignored one. `fate` would have been its verdict, if it had
-// been removed when it lost `last`.
-fn Ledger.shelter(edit self, id: FileId, path: Text, last: LostName, fate: Verdict) {
+// A file that has no recorded path, and has been found at an ignored one.
+data Sheltering {
+  id: FileId,
+  path: Text,
+  last: LostName,
+  ruling: Verdict,  // what it would have been, if it had been removed when it lost `last`
+}
+
+fn Ledger.shelter(edit self, file: Sheltering) {
   claim if names_add_up(old @entries, old @records) { names_add_up(@entries, @records) }
   claim every other, record in old @records {
     @records.get(other) is some(kept)
-      and (kept.state == record.state or (other == id and kept.state == :named(1)))
+      and (kept.state == record.state or (other == file.id and kept.state == :named(1)))
   }
 
+  Sheltering { id, path, last, ruling } = file
   if @entries.has(path) or @is_named(id) { return }
   is_own = @is_own(id, last)
   _ = @entries.put(path, :file(id))
@@ -71,9 +78,14 @@ fn Ledger.shelter(edit self, id: FileId, path: Text, last: LostName, fate: Verdi
   record.state = :named(1)
   record.ignored_name = none
   if is_own {
-    own = if fate is :leftover(known_as) { LostName { path: known_as, at: last.at } } else { last }
+    own = if ruling is :leftover(known_as) {
+      LostName { path: known_as, at: last.at }
+    } else {
+      last
+    }
+
     record.set_former(id, own)
     record.past_names = with_latest(record.past_names, own)
-    record.was_leftover = fate is :leftover(_)
+    record.was_leftover = ruling is :leftover(_)
   }
 }
