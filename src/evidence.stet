@@ -5,7 +5,7 @@ fn Ledger.judge_file(
   self,
   id: FileId,
   last: LostName,
-  sequel: Sequel?,
+  unseen_heir: UnseenHeir?,
   now: Moment,
   settle: Duration,
   traits_of: fn(Subject) -> Traits? fails io.Error,
@@ -44,7 +44,7 @@ fn Ledger.judge_file(
   // A file that had just one name is a deletion if a folder above that was removed, and nothing
   // moved.
   claim if succeeds
-      and sequel is none
+      and unseen_heir is none
       and @records.get(id) is some(record)
       and record.former is none
       and @trail.shows_plain_removal(last.path, record.missed_in) {
@@ -54,7 +54,7 @@ fn Ledger.judge_file(
   // So is a renamed photograph whose last path nothing took, if it was missed before any file was
   // found at its old one, and no event shows otherwise.
   claim if succeeds
-      and sequel is none
+      and unseen_heir is none
       and @is_untaken(id, last.path)
       and @records.get(id) is some(record)
       and record.former is some(former)
@@ -87,37 +87,37 @@ fn Ledger.judge_file(
     }
   }
 
-  verdict.judge(@evidence(id, last, sequel, now, settle, traits_of), settle)
+  verdict.judge(@evidence(id, last, unseen_heir, now, settle, traits_of), settle)
 }
 
-// Judges a file that has lost its `last` ignored name.
+// Judges a file that has lost its `last` ignored name, under the last `name` that wasn't ignored.
 fn Ledger.judge_sheltered(
   self,
   id: FileId,
   last: LostName,
-  own: LostName,
+  name: LostName,
   now: Moment,
   settle: Duration,
   traits_of: fn(Subject) -> Traits? fails io.Error,
 ) -> Verdict {
   // It's a deletion, unless a save set it aside or it was named like a backup.
   claim if succeeds and result is :leftover(path) {
-    path == own.path
+    path == name.path
       and (@records[id].was_leftover or verdict.is_scratch_name(names.split(last.path).1))
   }
 
   record = @records[id]
   shelter = Shelter { path: last.path, was_leftover: record.was_leftover }
-  went_with_folder = @trail.went_with_folder(own.path, record.missed_in, none)
+  went_with_folder = @trail.went_with_folder(name.path, record.missed_in, none)
   last_succession: Succession = if shelter.may_be_backup()
-      and not shelter.is_scratch_file(own.path)
+      and not shelter.is_scratch_file(name.path)
       and not went_with_folder {
-    @succession(id, own, last.at, now, settle, traits_of)
+    @succession(id, name, last.at, now, settle, traits_of)
   } else {
     :unread
   }
 
-  verdict.judge(Evidence { last: own, last_succession, went_with_folder, shelter }, settle)
+  verdict.judge(Evidence { last: name, last_succession, went_with_folder, shelter }, settle)
 }
 
 // Whether a file that was set aside in a new folder had been missed there before this heir came,
@@ -127,7 +127,7 @@ spec fn Ledger.had_left_new_folder(self, id: FileId, heir: Heir) -> Bool {
 }
 
 spec fn Ledger.is_untaken(self, id: FileId, path: Text) -> Bool {
-  @heirs.find(id, path) is none and @file_at(path) is none and not @successors.has(path)
+  @heirs.find(id, path) is none and @file_at(path) is none and not @fresh_files.has(path)
 }
 
 // Whether every reading of a file's date gave this one.
@@ -151,7 +151,7 @@ fn Ledger.evidence(
   self,
   id: FileId,
   last: LostName,
-  sequel: Sequel?,
+  unseen_heir: UnseenHeir?,
   now: Moment,
   settle: Duration,
   traits_of: fn(Subject) -> Traits? fails io.Error,
@@ -159,7 +159,7 @@ fn Ledger.evidence(
   record = @records[id]
 
   // Of the names that one look found gone, any may have been the last.
-  has_unsaved_alias = record.own_aliases(last.at).any(alias => {
+  has_unsaved_alias = record.lasting_aliases(last.at).any(alias => {
     alias.at == last.at
       and verdict.went_unsaved(
         alias.path,
@@ -174,8 +174,8 @@ fn Ledger.evidence(
     @succession(id, last, last.at, now, settle, traits_of)
   }
 
-  saved_as = if last_succession is :vacant | :taken and sequel is some(renamed) {
-    @path_saved_as(id, renamed, last.at, settle, traits_of)
+  saved_as = if last_succession is :vacant | :taken and unseen_heir is some(heir) {
+    @path_saved_as(id, heir, last.at, settle, traits_of)
   } else {
     none
   }
@@ -225,7 +225,7 @@ fn Ledger.former_evidence(
     name,
     succession,
     order,
-    was_alias: record.own_aliases(removed).has(name),
+    was_alias: record.lasting_aliases(removed).has(name),
     was_set_aside: record.was_set_aside,
     was_briefly_aside: record.was_set_aside and @was_replaced_in_time(id, name, removed, settle),
   }
@@ -264,34 +264,34 @@ fn Ledger.was_replaced_in_time(
 
 // The aliases that can't have been part of a save. If the file had just been given a name, any may
 // have been, since an editor can set an original aside by a link.
-fn Record.own_aliases(self, now: Moment) -> [LostName] {
+fn Record.lasting_aliases(self, now: Moment) -> [LostName] {
   if @linked_at is some(linked) and is_within(linked, now, alias_memory) { [] } else { @aliases }
 }
 
 // Whether a file and the name that it lost are an editor's own. A rename doesn't make them so.
-fn Record.is_editors_own(self, path: Text) -> Bool {
+fn Record.is_scratch_file(self, path: Text) -> Bool {
   verdict.is_scratch_path(path) and verdict.is_scratch_path(@former?.path else path)
 }
 
-// Returns the path that a file's name was moved to, if the next file there passes for a save.
+// Returns the path that a file's name was moved to, if its heir there passes for a save.
 fn Ledger.path_saved_as(
   self,
   id: FileId,
-  sequel: Sequel,
+  heir: UnseenHeir,
   removed: Moment,
   settle: Duration,
   traits_of: fn(Subject) -> Traits? fails io.Error,
 ) -> Text? {
-  if @apparent_succession(sequel.path, removed + settle) is not :saved { return none }
+  if @apparent_succession(heir.path, removed + settle) is not :saved { return none }
   original = try read_traits(:spare(id), traits_of)
-  newcomer = try read_traits(:spare(sequel.next), traits_of)
+  newcomer = try read_traits(:spare(heir.id), traits_of)
   if verdict.blanks_out(newcomer, original) { return none }
 
   // No look need have seen the next file take the name, so the minute isn't stretched.
   (old_date, new_date) = (original.modified, newcomer.modified)
   took_name = Period { since: removed, until: removed }
   replacement = Replacement { old_date, new_date, early_date: new_date, took_name, removed }
-  if replacement.is_dated_as_save() { sequel.path } else { none }
+  if replacement.is_dated_as_save() { heir.path } else { none }
 }
 
 fn Ledger.went_with_folder(self, id: FileId, last: LostName) -> Bool {
@@ -340,7 +340,7 @@ fn Ledger.succession(
     none => read_traits(:path(name.path), traits_of) else return :displaced
   }
 
-  if verdict.blanks_out(newcomer, original) and not @records[id].is_editors_own(name.path) {
+  if verdict.blanks_out(newcomer, original) and not @records[id].is_scratch_file(name.path) {
     return :displaced
   }
 
@@ -367,9 +367,9 @@ fn Ledger.is_named(self, id: FileId) -> Bool { @records.get(id)?.state is some(:
 // What seems to have become of a name, before any dates are compared. A version that came after the
 // verdict fell `due` counts even if it's missing, since the next save may be under way.
 fn Ledger.apparent_succession(self, path: Text, due: Moment) -> Succession {
-  if @successors.get(path) is some(successor) {
-    is_still_here = match successor.id {
-      some(id) => @is_named(id) or (successor.at >= due and @missing_since(id) is not none)
+  if @fresh_files.get(path) is some(fresh) {
+    is_still_here = match fresh.id {
+      some(id) => @is_named(id) or (fresh.at >= due and @missing_since(id) is not none)
       none => @problems.has(path)
     }
 
@@ -388,9 +388,9 @@ fn Ledger.missing_since(self, id: FileId) -> Moment? {
 fn Ledger.settling_start(self, id: FileId, last: LostName, settle: Duration) -> Moment {
   var start = last.at
   for name in [last, @records[id].former else last] {
-    successor = @successors.get(name.path) else continue
-    lost = @missing_since(successor.id else continue) else continue
-    if successor.at < last.at + settle { start = max(start, lost) }
+    fresh = @fresh_files.get(name.path) else continue
+    lost = @missing_since(fresh.id else continue) else continue
+    if fresh.at < last.at + settle { start = max(start, lost) }
   }
 
   start

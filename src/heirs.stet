@@ -1,9 +1,15 @@
-// Which file was the first to take each name that a file has lost. Another may have the name by the
-// time that the loss is judged.
+// What took a name that a file lost. There are three answers, since they're known in three ways:
+// - A look sees the first file to take it. That's the `Heir`, whose date and data can rule out a
+//   save.
+// - If the name was moved before any look, only events lead to the file that took it: an
+//   `UnseenHeir`.
+// - The heir may have been saved over in turn, or may not be held. A save is then shown by the
+//   path's latest `FreshFile`, which needn't have taken it from anyone.
 import bytes { Bytes }
 import ./store { FileId }
 import ./verdict { Period, is_within }
 
+// It's kept until the loss is judged, which for a backup may be days later.
 pub data Heir {
   id: FileId?,  // none if it couldn't be held
   took_name: Period,
@@ -11,6 +17,13 @@ pub data Heir {
   early_date: Moment,     // its modification time, as last seen in its first minute with the name
   had_data: Bool = true,  // when it went missing itself. An older ledger doesn't say.
 }
+
+// It's worked out for each verdict. `path` is where the name had been moved to.
+pub data UnseenHeir { id: FileId, path: Text }
+
+// A newly written file that has just got its path. It has no id if it couldn't be held, and is
+// forgotten after two settling times.
+pub data FreshFile { id: FileId?, at: Moment }
 
 pub type Heirs {
   last_losers: Map<Text, FileId> = Map(),

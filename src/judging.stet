@@ -46,13 +46,18 @@ pub fn Ledger.judge_missing(
     Ledger.is_litter(id: id, last: last) returned false
   }
 
-  claim before Ledger.judge_file(_, id, last, sequel) {
+  claim before Ledger.judge_file(_, id, last, unseen_heir) {
     (old @records).get(id)?.state == :missing(last)
-      and (sequel is none or (old self).may_have_sequel(id))
+      and (unseen_heir is none or (old self).may_have_unseen_heir(id))
   }
 
   due = @due_files(timing.settle, patience, now)
-  sequels = if due.is_empty() { Map<FileId, Sequel>() } else { @sequels(is_same_folder) }
+  unseen_heirs = if due.is_empty() {
+    Map<FileId, UnseenHeir>()
+  } else {
+    @unseen_heirs(is_same_folder)
+  }
+
   var judgment = Judgment {}, to_shelter = List<Sheltering>()
   for (id, last) in due {
     invariant every file in to_shelter {
@@ -60,7 +65,7 @@ pub fn Ledger.judge_missing(
         and Ledger.find_shelter(id: file.id) returned some(_)
     }
 
-    fate = @fate_of(id, last, sequels.get(id), now, timing.settle, traits_of) catch e {
+    fate = @fate_of(id, last, unseen_heirs.get(id), now, timing.settle, traits_of) catch e {
       judgment.failure = e
       continue
     }
@@ -81,7 +86,7 @@ pub fn Ledger.judge_missing(
   for file in to_shelter { @shelter(file) }
 
   // A file that's still missing may have lost its former name up to two settling times ago.
-  @successors.retain((_, successor) => is_within(successor.at, now, timing.settle * 2))
+  @fresh_files.retain((_, fresh) => is_within(fresh.at, now, timing.settle * 2))
   judgment
 }
 
@@ -92,17 +97,17 @@ fn Ledger.fate_of(
   self,
   id: FileId,
   last: LostName,
-  sequel: Sequel?,
+  unseen_heir: UnseenHeir?,
   now: Moment,
   settle: Duration,
   traits_of: fn(Subject) -> Traits? fails io.Error,
 ) -> Fate {
   if @is_litter(id, last, settle, traits_of) { return :litter }
 
-  own = if @is_own(id, last) { none } else { @own_name(id) }
-  ruling = match own {
+  unignored = if @is_unignored(id, last) { none } else { @unignored_name(id) }
+  ruling = match unignored {
     some(name) => @judge_sheltered(id, last, name, now, settle, traits_of)
-    none => @judge_file(id, last, sequel, now, settle, traits_of)
+    none => @judge_file(id, last, unseen_heir, now, settle, traits_of)
   }
 
   if @find_shelter(id, traits_of) is some(path) {
@@ -111,7 +116,7 @@ fn Ledger.fate_of(
 
   match ruling {
     :leftover(path) => :leftover(LostName { path, at: last.at })
-    :deleted => :deletion(LostName { path: (own else last).path, at: last.at })
+    :deleted => :deletion(LostName { path: (unignored else last).path, at: last.at })
   }
 }
 

@@ -9,7 +9,7 @@ import io
 import sorted { SortedMap }
 import ./blind_spots { BlindSpots }
 import ./dismissals { Dismissal }
-import ./heirs { Heir, Heirs }
+import ./heirs { FreshFile, Heir, Heirs, UnseenHeir }
 import ./lost_folders { Access, LostFolders }
 import ./names
 import ./patterns { Pattern }
@@ -66,9 +66,6 @@ pub data Incident {
   was_dismissed: Bool = false,  // Its last files were, so it has no folders to restore.
 }
 
-// A newly written file that has just taken a name. It has no id if it couldn't be held.
-data Successor { id: FileId?, at: Moment }
-
 pub type Ledger {
   pub readonly records: Map<FileId, Record> = Map(),
   pub readonly entries: SortedMap<Text, Entry> = SortedMap.new(),
@@ -78,7 +75,7 @@ pub type Ledger {
   pub readonly last_id: FileId = FileId(0),
   budget: Size = 10 << 30,
   last_incident: Int = 0,
-  successors: Map<Text, Successor> = Map(),
+  fresh_files: Map<Text, FreshFile> = Map(),
   has_looked: Bool = false,
   heirs: Heirs = Heirs.new(),
   trail: Trail = Trail.new(),
@@ -94,7 +91,10 @@ pub type Ledger {
     if names_add_up(old @entries, old @records) { names_add_up(@entries, @records) }
   }
 
-pub Ledger is Bytes { is_saved = true }
+pub Ledger is Bytes {
+  is_saved = true
+  fresh_files as "successors"
+}
 
 pub fn Ledger.new() -> Ledger {
   claim names_add_up(result.entries, result.records)
@@ -329,7 +329,7 @@ fn Ledger.add_unheld(edit self, path: Text, reason: Text, modified: Moment, now:
 
   // Nothing says when such a file arrived, so only the time of its last write can show a save.
   if verdict.is_newly_written(arrived: modified, modified: modified, now: now) {
-    @successors[path] = Successor { id: none, at: now }
+    @fresh_files[path] = FreshFile { id: none, at: now }
   }
 }
 
@@ -387,12 +387,12 @@ fn Ledger.add_name(edit self, id: FileId, path: Text, modified: Moment, now: Mom
 
   @remove_entry(path, now)
   _ = @entries.put(path, :file(id))
-  @successors.swap_remove(path)
+  @fresh_files.swap_remove(path)
 
   edit record = @records.get(id) else {
     @records[id] = Record { state: :named(1), arrived: @arrival(now) }
     @last_id = max(@last_id, id)
-    if @has_looked { @successors[path] = Successor { id, at: now } }
+    if @has_looked { @fresh_files[path] = FreshFile { id, at: now } }
     return
   }
 
@@ -423,7 +423,7 @@ fn Ledger.add_name(edit self, id: FileId, path: Text, modified: Moment, now: Mom
   }
 
   if verdict.is_newly_written(record.arrived, modified, now) {
-    @successors[path] = Successor { id, at: now }
+    @fresh_files[path] = FreshFile { id, at: now }
   }
 }
 

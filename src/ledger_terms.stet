@@ -73,7 +73,7 @@ spec fn Ledger.went_as_litter(self, id: FileId, last: LostName) -> Bool {
 
 // Whether a file's record has an earlier name that isn't ignored. The last counts only if the file
 // kept it past its first minute.
-spec fn Ledger.has_had_own_name(self, id: FileId, record: Record) -> Bool {
+spec fn Ledger.has_had_unignored_name(self, id: FileId, record: Record) -> Bool {
   (any name in record.past_names { not @ignores(name.path) })
     or (record.former is some(name)
       and not @ignores(name.path)

@@ -3,22 +3,22 @@
 // each was replaced by the next.
 part of ledger
 
-// Where a missing file's name went, and the next file that's known to have had it.
-data Sequel { path: Text, next: FileId }
-
 data Member { id: FileId, last: LostName, missed_in: Int, route: Route }
 
-fn Ledger.sequels(self, is_same_folder: fn(Str, Str) -> Bool) -> Map<FileId, Sequel> {
-  // A file that plainly went with its folder has no sequel.
-  claim every id, _ in result { @may_have_sequel(id) }
+fn Ledger.unseen_heirs(self, is_same_folder: fn(Str, Str) -> Bool) -> Map<FileId, UnseenHeir> {
+  // A file that plainly went with its folder has none.
+  claim every id, _ in result { @may_have_unseen_heir(id) }
 
-  var sequels = Map<FileId, Sequel>(), members = Set<FileId>()
+  var unseen_heirs = Map<FileId, UnseenHeir>(), members = Set<FileId>()
   for path, line in @lines() {
-    invariant every id, _ in sequels { @may_have_sequel(id) }
+    invariant every id, _ in unseen_heirs { @may_have_unseen_heir(id) }
 
     var next = @file_at(path) else continue
     for member in reverse line {
-      if @can_follow(member, is_same_folder) { sequels[member.id] = Sequel { path, next } }
+      if @can_follow(member, is_same_folder) {
+        unseen_heirs[member.id] = UnseenHeir { id: next, path }
+      }
+
       members.add(member.id)
       next = member.id
     }
@@ -26,11 +26,11 @@ fn Ledger.sequels(self, is_same_folder: fn(Str, Str) -> Bool) -> Map<FileId, Seq
 
   // A file that's in no line, as when it has a second name, may have come between the two.
   heirs_of_others = @heirs.of_all_but(members)
-  sequels.retain((_, sequel) => not heirs_of_others.has(sequel.next))
-  sequels
+  unseen_heirs.retain((_, heir) => not heirs_of_others.has(heir.id))
+  unseen_heirs
 }
 
-spec fn Ledger.may_have_sequel(self, id: FileId) -> Bool {
+spec fn Ledger.may_have_unseen_heir(self, id: FileId) -> Bool {
   @records.get(id) is some(record)
     and record.state is :missing(last)
     and not @trail.shows_plain_removal(last.path, record.missed_in)
@@ -39,19 +39,19 @@ spec fn Ledger.may_have_sequel(self, id: FileId) -> Bool {
 // Returns the line at each path that a newly written file has taken, earliest member first.
 fn Ledger.lines(self) -> Map<Text, List<Member>> {
   claim every _, line in result {
-    every member in line { @may_have_sequel(member.id) }
+    every member in line { @may_have_unseen_heir(member.id) }
   }
 
   var lines = Map<Text, List<Member>>()
-  if @successors.is_empty() { return lines }
+  if @fresh_files.is_empty() { return lines }
   for id, record in @records {
     invariant every _, line in lines {
-      every member in line { @may_have_sequel(member.id) }
+      every member in line { @may_have_unseen_heir(member.id) }
     }
 
     :missing(last) = record.state else continue
     route = @trail.follow(last.path, record.missed_in)
-    if route.end is not :in_folder or not @successors.has(route.path) { continue }
+    if route.end is not :in_folder or not @fresh_files.has(route.path) { continue }
     lines.get_or_insert(route.path, [])
       .push(Member { id, last, missed_in: record.missed_in, route })
   }

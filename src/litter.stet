@@ -32,7 +32,7 @@ pub fn Ledger.ignore(edit self, take litter: List<Pattern>) {
   claim every id, record in old @records {
     record.state is :ignored
       or @records.get(id)?.state != :ignored
-      or Ledger.own_name(id: id) returned none
+      or Ledger.unignored_name(id: id) returned none
   }
 
   @ignoring = litter
@@ -53,7 +53,7 @@ pub fn Ledger.ignore(edit self, take litter: List<Pattern>) {
     invariant every id, record in old @records {
       record.state is :ignored
         or @records[id].state is not :ignored
-        or Ledger.own_name(id: id) returned none
+        or Ledger.unignored_name(id: id) returned none
     }
 
     if @ignores(path) { @ignore_entry(path) }
@@ -65,7 +65,10 @@ fn Ledger.ignore_entry(edit self, path: Text) {
   claim if names_add_up(old @entries, old @records) { names_add_up(@entries, @records) }
 
   held = @file_at(path)
-  if held is some(id) and @records[id].state == :named(1) and @own_name(id) is not none { return }
+  if held is some(id) and @records[id].state == :named(1) and @unignored_name(id) is not none {
+    return
+  }
+
   _ = @entries.remove(path)
   id = held else return
   edit record = @records.get(id) else panic("a file with a name has a record")
@@ -89,7 +92,7 @@ pub fn Ledger.note_ignored_name(edit self, id: FileId, path: Text, when: Moment?
       and @records.get(id)?.state == :ignored {
     record.state is :lost(name, _) | :leftover(name)
       and @ignores(name.path)
-      and not @has_had_own_name(id, record)
+      and not @has_had_unignored_name(id, record)
   }
 
   state = @records.get(id)?.state else return
@@ -152,7 +155,7 @@ fn Ledger.is_litter(
 ) -> Bool {
   claim if succeeds and @ignoring.is_empty() { not result }
   claim if succeeds and @went_as_litter(id, last) { result }
-  claim if succeeds and @records.get(id) is some(record) and @has_had_own_name(id, record) {
+  claim if succeeds and @records.get(id) is some(record) and @has_had_unignored_name(id, record) {
     not result
   }
 
@@ -166,7 +169,7 @@ fn Ledger.is_litter(
 
   // Under any other name, it's litter only as a save of litter passes through that.
   @records[id].is_new(last.at)
-    and @own_name(id) is none
+    and @unignored_name(id) is none
     and @was_in_save_of_litter(id, last, settle, traits_of)
 }
 

@@ -3,28 +3,30 @@
 part of ledger
 
 // Returns the last name that a file has lost and that isn't ignored, if it has had one.
-fn Ledger.own_name(self, id: FileId) -> LostName? {
-  claim if @records.get(id) is some(record) and @has_had_own_name(id, record) { result is not none }
+fn Ledger.unignored_name(self, id: FileId) -> LostName? {
+  claim if @records.get(id) is some(record) and @has_had_unignored_name(id, record) {
+    result is not none
+  }
 
   record = try @records.get(id)
   known = record.aliases + record.earlier_names(id)
   for at, name in reverse known {
     invariant every later in known[at..] { @ignores(later.path) }
 
-    if @is_own(id, name) { return name }
+    if @is_unignored(id, name) { return name }
   }
 
   none
 }
 
 // No pattern chooses a file whose name is unknown.
-fn Ledger.is_own(self, id: FileId, name: LostName) -> Bool {
+fn Ledger.is_unignored(self, id: FileId, name: LostName) -> Bool {
   not @ignores(name.path) or name.path == path_for_unnamed(id)
 }
 
 // Whether a file that went from this name had none that isn't ignored.
 pub fn Ledger.had_only_ignored_names(self, id: FileId, last: LostName) -> Bool {
-  not @is_own(id, last) and @own_name(id) is none
+  not @is_unignored(id, last) and @unignored_name(id) is none
 }
 
 // Oldest first. A name that it lost while it was new may have been a save's temporary one.
@@ -72,20 +74,15 @@ fn Ledger.shelter(edit self, file: Sheltering) {
 
   Sheltering { id, path, last, ruling } = file
   if @entries.has(path) or @is_named(id) { return }
-  is_own = @is_own(id, last)
+  is_unignored = @is_unignored(id, last)
   _ = @entries.put(path, :file(id))
   edit record = @records[id]
   record.state = :named(1)
   record.ignored_name = none
-  if is_own {
-    own = if ruling is :leftover(known_as) {
-      LostName { path: known_as, at: last.at }
-    } else {
-      last
-    }
-
-    record.set_former(id, own)
-    record.past_names = with_latest(record.past_names, own)
+  if is_unignored {
+    name = if ruling is :leftover(known_as) { LostName { ..last, path: known_as } } else { last }
+    record.set_former(id, name)
+    record.past_names = with_latest(record.past_names, name)
     record.was_leftover = ruling is :leftover(_)
   }
 }
