@@ -46,7 +46,7 @@ fn Ledger.judge_file(
   claim if succeeds
       and unseen_heir is none
       and @records.get(id) is some(record)
-      and record.former is none
+      and record.past.former is none
       and @trail.shows_plain_removal(last.path, record.missed_in) {
     result is :deleted
   }
@@ -57,11 +57,11 @@ fn Ledger.judge_file(
       and unseen_heir is none
       and @is_untaken(id, last.path)
       and @records.get(id) is some(record)
-      and record.former is some(former)
-      and former.at != last.at
-      and record.was_replaced_first != true
-      and not verdict.is_scratch_name(names.split(former.path).1)
-      and @heirs.find(id, former.path) is some(heir)
+      and record.past.former is some(former)
+      and former.name.at != last.at
+      and former.order is not :replaced_first
+      and not verdict.is_scratch_name(names.split(former.name.path).1)
+      and @heirs.find(id, former.name.path) is some(heir)
       and heir.look > record.missed_in {
     result is :deleted
   }
@@ -75,10 +75,10 @@ fn Ledger.judge_file(
       and @records.get(newcomer) is some(version)
       and version.state is :named(_)
       and (shows_data(newcomer, true) or shows_data(id, false))
-      and version.arrived is some(arrived)
+      and version.past.arrived is some(arrived)
       and (heir.took_name.until - arrived).abs() <= 1m
       and @records.get(id) is some(record)
-      and record.aliases.all(alias => alias.at != last.at)
+      and record.past.aliases.all(alias => alias.at != last.at)
       and @trail.is_quiet(last.path, record.missed_in) {
     every date: Moment {
       is_fresh = heir.took_name.since <= date <= heir.took_name.until
@@ -103,11 +103,12 @@ fn Ledger.judge_sheltered(
   // It's a deletion, unless a save set it aside or it was named like a backup.
   claim if succeeds and result is :leftover(path) {
     path == name.path
-      and (@records[id].was_leftover or verdict.is_scratch_name(names.split(last.path).1))
+      and (@records[id].past.former?.was_leftover == true
+        or verdict.is_scratch_name(names.split(last.path).1))
   }
 
   record = @records[id]
-  shelter = Shelter { path: last.path, was_leftover: record.was_leftover }
+  shelter = Shelter { path: last.path, was_leftover: record.past.former?.was_leftover == true }
   went_with_folder = @trail.went_with_folder(name.path, record.missed_in, none)
   last_succession: Succession = if shelter.may_be_backup()
       and not shelter.is_scratch_file(name.path)
@@ -123,7 +124,9 @@ fn Ledger.judge_sheltered(
 // Whether a file that was set aside in a new folder had been missed there before this heir came,
 // as when a batch of saves uses one temporary path.
 spec fn Ledger.had_left_new_folder(self, id: FileId, heir: Heir) -> Bool {
-  @records.get(id) is some(record) and record.was_set_aside and heir.look != record.missed_in
+  @records.get(id) is some(record)
+    and record.past.former?.was_set_aside == true
+    and heir.look != record.missed_in
 }
 
 spec fn Ledger.is_untaken(self, id: FileId, path: Text) -> Bool {
@@ -159,7 +162,7 @@ fn Ledger.evidence(
   record = @records[id]
 
   // Of the names that one look found gone, any may have been the last.
-  has_unsaved_alias = record.lasting_aliases(last.at).any(alias => {
+  has_unsaved_alias = record.past.lasting_aliases(last.at).any(alias => {
     alias.at == last.at
       and verdict.went_unsaved(
         alias.path,
@@ -180,10 +183,10 @@ fn Ledger.evidence(
     none
   }
 
-  former_succession: Succession = if record.former is some(former)
+  former_succession: Succession = if record.past.former is some(former)
       and not has_unsaved_alias
       and saved_as is none {
-    @succession(id, former, last.at, now, settle, traits_of)
+    @succession(id, former.name, last.at, now, settle, traits_of)
   } else {
     :unread
   }
@@ -193,7 +196,7 @@ fn Ledger.evidence(
     last,
     last_succession,
     former: @former_evidence(id, former_succession, last.at, settle),
-    arrived: record.arrived,
+    arrived: record.past.arrived,
     is_folder_gone: not folder.is_empty() and @entries.get(folder) is not some(:folder(_)),
     went_with_folder: @went_with_folder(id, last),
     has_unsaved_alias,
@@ -211,23 +214,23 @@ fn Ledger.former_evidence(
   settle: Duration,
 ) -> FormerEvidence? {
   record = @records[id]
-  name = try record.former
+  former = try record.past.former
 
   // The looks show the order, unless one found both done.
-  order: Order = match @heirs.find(id, name.path)?.look {
-    _ if record.was_replaced_first == true => :replaced_first
+  order: Order = match @heirs.find(id, former.name.path)?.look {
     some(look) if look < record.missed_in => :replaced_first
-    some(look) if look > record.missed_in => :removed_first
-    else => if record.was_replaced_first == false { :removed_first } else { :unknown }
+    some(look) if look > record.missed_in and former.order is :unknown => :removed_first
+    else => former.order
   }
 
   FormerEvidence {
-    name,
+    name: former.name,
     succession,
     order,
-    was_alias: record.lasting_aliases(removed).has(name),
-    was_set_aside: record.was_set_aside,
-    was_briefly_aside: record.was_set_aside and @was_replaced_in_time(id, name, removed, settle),
+    was_alias: record.past.lasting_aliases(removed).has(former.name),
+    was_set_aside: former.was_set_aside,
+    was_briefly_aside: former.was_set_aside
+      and @was_replaced_in_time(id, former.name, removed, settle),
   }
 }
 
@@ -262,15 +265,9 @@ fn Ledger.was_replaced_in_time(
     and not @trail.went_with_folder(inside_folder, @records[id].missed_in, heir.look)
 }
 
-// The aliases that can't have been part of a save. If the file had just been given a name, any may
-// have been, since an editor can set an original aside by a link.
-fn Record.lasting_aliases(self, now: Moment) -> [LostName] {
-  if @linked_at is some(linked) and is_within(linked, now, alias_memory) { [] } else { @aliases }
-}
-
 // Whether a file and the name that it lost are an editor's own. A rename doesn't make them so.
 fn Record.is_scratch_file(self, path: Text) -> Bool {
-  verdict.is_scratch_path(path) and verdict.is_scratch_path(@former?.path else path)
+  verdict.is_scratch_path(path) and verdict.is_scratch_path(@past.former?.name.path else path)
 }
 
 // Returns the path that a file's name was moved to, if its heir there passes for a save.
@@ -299,7 +296,7 @@ fn Ledger.went_with_folder(self, id: FileId, last: LostName) -> Bool {
   var path = last.path, heir = @heirs.find(id, last.path)
 
   // An original that was set aside in the same folder shares the fate of its new version.
-  if heir is none and record.former is some(former) {
+  if heir is none and record.past.former is some(Former { name: former, .. }) {
     heir = @heirs.find(id, former.path)
     if heir is not none and names.split(former.path).0 == names.split(path).0 { path = former.path }
   }
@@ -358,7 +355,7 @@ fn Ledger.succession(
 // Whether an heir was new when it took the name, whatever has the name now.
 fn Ledger.was_new(self, heir: Heir) -> Bool {
   heir.id is some(id)
-    and @records.get(id)?.arrived is some(arrived)
+    and @records.get(id)?.past.arrived is some(arrived)
     and verdict.was_new(arrived, heir.early_date, heir.took_name)
 }
 
@@ -387,7 +384,7 @@ fn Ledger.missing_since(self, id: FileId) -> Moment? {
 // a failed save from one that's halfway through.
 fn Ledger.settling_start(self, id: FileId, last: LostName, settle: Duration) -> Moment {
   var start = last.at
-  for name in [last, @records[id].former else last] {
+  for name in [last, @records[id].past.former?.name else last] {
     fresh = @fresh_files.get(name.path) else continue
     lost = @missing_since(fresh.id else continue) else continue
     if fresh.at < last.at + settle { start = max(start, lost) }

@@ -12,6 +12,8 @@ import ./dismissals { Dismissal }
 import ./heirs { FreshFile, Heir, Heirs, UnseenHeir }
 import ./lost_folders { Access, LostFolders }
 import ./names
+import ./older_ledgers { RecordV1 }
+import ./past { Former, Past, longest_detour, path_for_unnamed }
 import ./patterns { Pattern }
 import ./store { FileId, Store }
 import ./trail { Event, Route, Trail }
@@ -44,18 +46,22 @@ pub type State =
 
 pub data Record {
   state: State,
-  arrived: Moment?,
-  former: LostName? = none,      // the last name that it lost before the one in `state`
-  aliases: List<LostName> = [],  // names that were lately removed while it had others
-  linked_at: Moment? = none,     // when it last got an extra name
-  missed_in: Int = 0,            // the look that found its last name gone
-  was_set_aside: Bool = false,   // It was itself moved from `former` into a new folder.
-  ignored_name: IgnoredName? = none,
-  was_unlinked: Bool = false,  // While it was new, a name of its was removed or taken by another.
-  past_names: List<LostName> = [],  // from before `former`, in case its later ones are ignored
-  was_leftover: Bool = false,  // It would be one, but for the ignored name that it's recorded at.
-  // Whether `former` was taken before it went, if events have shown that.
-  was_replaced_first: Bool? = none,
+  past: Past,
+  missed_in: Int = 0,                 // the look that found its last name gone
+  ignored_name: IgnoredName? = none,  // one that it has, and isn't recorded at
+}
+
+pub Record is Bytes {
+  version = 2
+
+  fn upgrade(take old: RecordV1) -> Record {
+    Record {
+      state: old.state,
+      missed_in: old.missed_in,
+      ignored_name: old.ignored_name,
+      past: Past.from_older(old),
+    }
+  }
 }
 
 pub data Incident {
@@ -153,11 +159,9 @@ pub fn Ledger.most_growth(self) -> Int {
 pub fn Ledger.adopt(edit self, id: FileId, now: Moment) {
   if @records.has(id) { return }
   name = LostName { path: path_for_unnamed(id), at: now }
-  @records[id] = Record { state: :missing(name), arrived: @arrival(now) }
+  @records[id] = Record { state: :missing(name), past: Past.new(@arrival(now)) }
   @last_id = max(@last_id, id)
 }
-
-fn path_for_unnamed(id: FileId) -> Text { "unnamed files/{Int(id)}" }
 
 // The files that the first look finds may be of any age.
 fn Ledger.arrival(self, now: Moment) -> Moment? {
@@ -184,9 +188,9 @@ pub fn Ledger.note_order(edit self, events: [Event]) {
     if event is :file_made(path) | :moved_here(path, _) { taken.add(path) }
     if event is :file_removed(path) | :moved_away(path, _, false) and @file_at(path) is some(id) {
       edit record = @records[id]
-      if record.was_replaced_first is none and record.former is some(former) {
-        record.was_replaced_first = taken.has(former.path) or names.is_below_any(former.path, taken)
-      }
+      former = record.past.former else continue
+      is_taken = taken.has(former.name.path) or names.is_below_any(former.name.path, taken)
+      record.past.note_order(if is_taken { :replaced_first } else { :removed_first })
     }
   }
 }
@@ -350,36 +354,20 @@ fn Ledger.remove_entry(edit self, path: Text, now: Moment) {
   }
 }
 
-// How far apart a file's names can be removed, and still be restored together.
-const alias_memory = 1m
-
-// A move's new name may be seen this long before its old one goes, as when it's made by a link.
-const longest_move = 10s
-
 fn Ledger.remove_name(edit self, id: FileId, path: Text, now: Moment) {
   is_ignored = @ignores(path)
   edit record = @records.get(id) else panic("a file with a name has a record")
   :named(count) = record.state else panic("a file with a name is recorded as named")
   name = LostName { path, at: now }
   @heirs.note_loss(id, path)
-  record.aliases.retain(alias => is_within(alias.at, now, alias_memory))
+  record.past.forget_old_aliases(now)
   if count == 1 {
     record.state = :missing(name)
     record.missed_in = @trail.look
   } else {
     record.state = :named(count - 1)
-    record.set_former(id, name)
-    record.was_set_aside = false
-    was_moved = record.linked_at is some(linked) and is_within(linked, now, longest_move)
-    if not was_moved and not is_ignored { record.aliases.push(name) }
+    record.past.note_extra_name_lost(id, name, is_ignored)
   }
-}
-
-fn Record.set_former(edit self, id: FileId, name: LostName) {
-  @past_names = @earlier_names(id)
-  @former = name
-  @was_leftover = false
-  @was_replaced_first = none
 }
 
 fn Ledger.add_name(edit self, id: FileId, path: Text, modified: Moment, now: Moment) {
@@ -390,7 +378,7 @@ fn Ledger.add_name(edit self, id: FileId, path: Text, modified: Moment, now: Mom
   @fresh_files.swap_remove(path)
 
   edit record = @records.get(id) else {
-    @records[id] = Record { state: :named(1), arrived: @arrival(now) }
+    @records[id] = Record { state: :named(1), past: Past.new(@arrival(now)) }
     @last_id = max(@last_id, id)
     if @has_looked { @fresh_files[path] = FreshFile { id, at: now } }
     return
@@ -398,31 +386,22 @@ fn Ledger.add_name(edit self, id: FileId, path: Text, modified: Moment, now: Mom
 
   match record.state {
     :named(count) => {
-      // If it has just lost a name, that one was moved here, and not deleted.
-      if record.aliases.last() is some(alias) and is_within(alias.at, now, longest_move) {
-        _ = record.aliases.pop()
-      } else if @has_looked {
-        record.linked_at = now
-      }
-
+      record.past.note_link(now, is_first_look: not @has_looked)
       record.state = :named(count + 1)
     }
     :missing(name) => {
-      was_set_aside = @trail.was_set_aside(name.path, record.missed_in)
       if record.ignored_name?.since == name.at { record.ignored_name = none }  // It's back.
-      record.set_former(id, name)
-      record = Record { ..record, state: :named(1), was_set_aside }
+      record.past.note_move(id, name, @trail.was_set_aside(name.path, record.missed_in))
+      record.state = :named(1)
     }
-    // A restored file is an old one, so it isn't taken for a save.
     :leftover(name) | :lost(name, _) => {
-      var past_names = record.earlier_names(id)
-      if name.path != path { past_names = with_latest(past_names, name) }
-      record = Record { state: :named(1), arrived: none, past_names }
+      record.past.note_return(id, name, path)
+      record = Record { state: :named(1), past: record.past }
     }
     :ignored => record = Record { ..record, state: :named(1), ignored_name: none }
   }
 
-  if verdict.is_newly_written(record.arrived, modified, now) {
+  if verdict.is_newly_written(record.past.arrived, modified, now) {
     @fresh_files[path] = FreshFile { id, at: now }
   }
 }
@@ -527,10 +506,12 @@ pub fn Ledger.tidy(edit self, now: Moment) {
 
     if record.state is :missing(_) { first_look = min(first_look, record.missed_in) }
     if record.state is :lost(_, number) { standing.add(number) }
-    lost_names.extend(record.earlier_names(id))  // It may be listed under one, if it's sheltered.
+
+    // It may be listed under one, if it's sheltered.
+    lost_names.extend(record.past.earlier_names(id))
     if record.state is :missing(name) | :leftover(name) | :lost(name, _) {
       lost_names.push(name)
-      lost_names.extend(record.aliases)
+      lost_names.extend(record.past.aliases)
     }
   }
 
@@ -551,9 +532,9 @@ fn Ledger.has_folders(self, incident: Incident) -> Bool {
 fn Record.unjudged_loss(self, path: Text) -> Moment? {
   match @state {
     :leftover(_) | :lost(_, _) | :ignored => none
-    :missing(last) if last.path == path or not @aliases.is_empty() => last.at
-    :missing(_) | :named(_) => if @former is some(name) and name.path == path {
-      name.at
+    :missing(last) if last.path == path or not @past.aliases.is_empty() => last.at
+    :missing(_) | :named(_) => if @past.former is some(former) and former.name.path == path {
+      former.name.at
     } else {
       none
     }

@@ -1,3 +1,5 @@
+import codec
+
 const timing = Timing { settle: 2s, gap: 30s }
 
 // A ledger with a clock.
@@ -54,7 +56,7 @@ test "a file that's moved stays named, and is later lost under its new name" {
   expect scene.fate(1) == "named"
   scene.see("e", [])
   scene.wait(2s)
-  expect scene.fate(1) == "e in 1" and scene.ledger.records[FileId(1)].aliases.is_empty()
+  expect scene.fate(1) == "e in 1" and scene.ledger.records[FileId(1)].past.aliases.is_empty()
 }
 
 test "a save leaves a leftover, even if the new version is renamed at once" {
@@ -305,4 +307,37 @@ test "however everything goes, the ledger grows by no more than was reserved for
 
   scene.wait(2s)
   expect scene.ledger.encode().size <= largest
+}
+
+fn read_older(saved: Str) -> Ledger {
+  contents = codec.from_base64_wrapped(saved) else panic("it isn't base64")
+  bytes.try_decode<Ledger>(contents) else panic("it can't be read")
+}
+
+// The last release to have a RecordV1 saved this, with a budget of 50G.
+const older_records = """
+  kV8YFh+7MLM4mVedWkxcfmmzbLaSMpnRtNu9AdKT16vtpvsAhcs6iVl5sJW3X+FgAABgYGCChiBE/GBgAOCBNQNgYOBmAYxS
+  DIg1x0rRWuKCzJMtsni138KM7yD9xv+CqxyxyR4Ad1soF2UGR2lnbm9yZWSCrUKxyR7APYkoF2UGRmZvcm1lcsHztIKtQrHJ
+  HgCAmCgXZQZEbGFzdAcBAAABoQKtQrHJHoD7eSgXZQZFYWxpYXOhAq1CsckewDRMKBdlBkVvbGRlch4AvGedD2UGHkC5aigX
+  ZQYCjFIMiDXHStFa4oLMky2yeLXfwozvIP3G/+CCrUKxyR7APYkoF2UGRmZvcm1lcsHQhoKtQrHJHgCAmCgXZQZEbGFzdAAA
+  AQEAYGDg4AOMUgyINcdK0VrigsyTLbJ4td/CjO8g/cb/4IKtQrHJHsA9iSgXZQZGZm9ybWVywDbhAADgAABgYODgHAAAAIAM
+  YkRsYXN0gq1C2F0eAICYKBdlBgIBgvlTovdgYABgYA==
+  """
+
+test "an older ledger's records keep all that they knew" {
+  at = Moment.from_seconds(1_800_000_000)
+  (last, name) = (LostName { path: "last", at }, LostName { path: "former", at: at - 1s })
+  ledger = read_older(older_records)
+  [first, second, third] = ledger.records.values() else panic("it has three files")
+  expect (first.state, second.state, third.state) == (:missing(last), :leftover(last), :ignored)
+  expect first.past.former == Former { name, was_set_aside: true, order: :removed_first }
+  expect second.past.former == Former { name, was_leftover: true, order: :replaced_first }
+  expect third.past.former == Former { name }
+
+  expect first.missed_in == 7 and first.past.arrived == at - 9h and first.past.was_unlinked
+  expect first.ignored_name == IgnoredName { path: "ignored", since: at - 4s }
+  expect first.past.older == [LostName { path: "older", at: at - 5s }]
+  expect first.past.lasting_aliases(at + 57s).is_empty()  // It got a name 3 s before.
+  expect first.past.lasting_aliases(at + 58s) == [LostName { path: "alias", at: at - 2s }]
+  expect ledger.fresh_files.get("last") == FreshFile { id: FileId(2), at }
 }

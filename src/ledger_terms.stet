@@ -66,17 +66,18 @@ spec fn Ledger.went_as_litter(self, id: FileId, last: LostName) -> Bool {
   @ignores(last.path)
     and last.path != path_for_unnamed(id)
     and @records.get(id) is some(record)
-    and record.aliases.is_empty()
-    and record.past_names.is_empty()
-    and (record.former is none or record.former is some(name) and record.is_new(name.at))
+    and record.past.aliases.is_empty()
+    and record.past.older.is_empty()
+    and (record.past.former is none
+      or record.past.former is some(Former { name, .. }) and record.past.is_new(name.at))
 }
 
 // Whether a file's record has an earlier name that isn't ignored. The last counts only if the file
 // kept it past its first minute.
 spec fn Ledger.has_had_unignored_name(self, id: FileId, record: Record) -> Bool {
-  (any name in record.past_names { not @ignores(name.path) })
-    or (record.former is some(name)
+  (any name in record.past.older { not @ignores(name.path) })
+    or (record.past.former is some(Former { name, .. })
       and not @ignores(name.path)
       and name.path != path_for_unnamed(id)
-      and (name.at - (record.arrived else (name.at - 2m))).abs() > 1m)
+      and (name.at - (record.past.arrived else (name.at - 2m))).abs() > 1m)
 }

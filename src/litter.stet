@@ -98,7 +98,7 @@ pub fn Ledger.note_ignored_name(edit self, id: FileId, path: Text, when: Moment?
   state = @records.get(id)?.state else return
   if state is :lost(name, _) | :leftover(name) {
     if @had_only_ignored_names(id, name) {
-      @records[id] = Record { state: :ignored, arrived: none }
+      @records[id] = Record { state: :ignored, past: Past.new(arrived: none) }
     } else {
       ruling: Verdict = if state is :lost(_, _) { :deleted } else { :leftover(name.path) }
       @shelter(Sheltering { id, path, last: name, ruling })
@@ -121,8 +121,8 @@ pub fn Ledger.note_ignored_name(edit self, id: FileId, path: Text, when: Moment?
 fn Ledger.note_unlinking(edit self, path: Text, now: Moment) {
   if @ignoring.is_empty() { return }
   id = @file_at(path) else return
-  if @records[id].is_new(now) and @trail.destination(path, @trail.look) is none {
-    @records[id].was_unlinked = true
+  if @records[id].past.is_new(now) and @trail.destination(path, @trail.look) is none {
+    @records[id].past.note_unlinking()
   }
 }
 
@@ -134,15 +134,10 @@ pub fn Ledger.note_moves_from_litter(edit self, events: [Event], now: Moment) {
     :moved_here(path, move) = event else continue
     source = sources.get(move) else continue
     edit record = @records.get(@file_at(path) else continue) else panic("a named file has a record")
-    if record.is_new(now) { record.former = LostName { path: source, at: now } }
+    if record.past.is_new(now) {
+      record.past.note_move_from_litter(LostName { path: source, at: now })
+    }
   }
-}
-
-// How long a file that's on its way to or from an ignored path may have some other name.
-const longest_detour = 1m
-
-fn Record.is_new(self, now: Moment) -> Bool {
-  @arrived is some(arrived) and is_within(arrived, now, longest_detour)
 }
 
 // Whether a missing file needs no verdict.
@@ -161,14 +156,14 @@ fn Ledger.is_litter(
 
   // A file whose last name isn't ignored is given up only if it arrived in the minute before.
   claim if succeeds and result and not @ignores(last.path) and @records.get(id) is some(record) {
-    record.arrived is some(arrived) and (last.at - arrived).abs() <= 1m
+    record.past.arrived is some(arrived) and (last.at - arrived).abs() <= 1m
   }
 
   // An earlier run may have missed it, and then been killed.
   if @had_only_ignored_names(id, last) { return true }
 
   // Under any other name, it's litter only as a save of litter passes through that.
-  @records[id].is_new(last.at)
+  @records[id].past.is_new(last.at)
     and @unignored_name(id) is none
     and @was_in_save_of_litter(id, last, settle, traits_of)
 }
@@ -207,10 +202,10 @@ fn Ledger.was_litter_set_aside(
   settle: Duration,
   traits_of: fn(Subject) -> Traits? fails io.Error,
 ) -> Bool {
-  @records[id].former is some(former)
-    and @ignores(former.path)
-    and is_within(former.at, last.at, settle)
-    and read_traits(:path(former.path), traits_of) is not none
+  @records[id].past.former is some(former)
+    and @ignores(former.name.path)
+    and is_within(former.name.at, last.at, settle)
+    and read_traits(:path(former.name.path), traits_of) is not none
 }
 
 // Returns an ignored path that a file got as it went missing, and so wasn't just a second name.
@@ -221,7 +216,7 @@ fn Ledger.ignored_path_gained(self, record: Record, missed: Moment, settle: Dura
 
 fn Ledger.was_moved_to_litter(self, id: FileId, last: LostName) -> Bool {
   not @ignoring.is_empty()
-    and not @records[id].was_unlinked
+    and not @records[id].past.was_unlinked
     and @trail.destination(last.path, @records[id].missed_in) is some(path)
     and @ignores(path)
 }

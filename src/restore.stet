@@ -49,7 +49,7 @@ pub fn bring_back(
     // A later file's failure doesn't lose what became of the earlier ones.
     invariant every done in absentees[..at] { is_accounted_for(done, restorer.outcomes) }
 
-    aliases = ledger.records[file.id].aliases.filter(alias => not last_paths.has(alias.path))
+    aliases = ledger.records[file.id].past.aliases.filter(alias => not last_paths.has(alias.path))
     restorer.restore_file(file, aliases)
   }
 

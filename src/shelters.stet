@@ -9,7 +9,7 @@ fn Ledger.unignored_name(self, id: FileId) -> LostName? {
   }
 
   record = try @records.get(id)
-  known = record.aliases + record.earlier_names(id)
+  known = record.past.aliases + record.past.earlier_names(id)
   for at, name in reverse known {
     invariant every later in known[at..] { @ignores(later.path) }
 
@@ -27,22 +27,6 @@ fn Ledger.is_unignored(self, id: FileId, name: LostName) -> Bool {
 // Whether a file that went from this name had none that isn't ignored.
 pub fn Ledger.had_only_ignored_names(self, id: FileId, last: LostName) -> Bool {
   not @is_unignored(id, last) and @unignored_name(id) is none
-}
-
-// Oldest first. A name that it lost while it was new may have been a save's temporary one.
-fn Record.earlier_names(self, id: FileId) -> List<LostName> {
-  if @former is some(name) and not @is_new(name.at) and name.path != path_for_unnamed(id) {
-    with_latest(@past_names, name)
-  } else {
-    @past_names
-  }
-}
-
-fn with_latest(past: [LostName], name: LostName) -> List<LostName> {
-  claim result.has(name)
-  claim every other in past { other.path == name.path or result.has(other) }
-
-  past.filter(other => other.path != name.path) + [name]
 }
 
 // Returns an ignored path at which the disk shows a file now, unless another is still recorded
@@ -81,8 +65,6 @@ fn Ledger.shelter(edit self, file: Sheltering) {
   record.ignored_name = none
   if is_unignored {
     name = if ruling is :leftover(known_as) { LostName { ..last, path: known_as } } else { last }
-    record.set_former(id, name)
-    record.past_names = with_latest(record.past_names, name)
-    record.was_leftover = ruling is :leftover(_)
+    record.past.note_shelter(id, name, was_leftover: ruling is :leftover(_))
   }
 }
