@@ -38,6 +38,13 @@ pub fn Keeper.replace_missing_spares(edit self) -> Bool {
   true
 }
 
+// What one look has come across.
+data Look {
+  found: List<(Text, Finding)> = [],
+  // ignored names of files that have others, and may be held
+  linked_litter: List<(Text, Inode)> = [],
+}
+
 // Holds every file at or below these paths, and notes which names have gone from there.
 fn Keeper.look(edit self, paths: Set<Text>, since: Moment) {
   // An ignored path gets a spare only in place of one that a sheltered file has lost.
@@ -50,38 +57,15 @@ fn Keeper.look(edit self, paths: Set<Text>, since: Moment) {
 
   scopes = @scopes_for(paths)
   missing_spares = @unspared.size
-  var found = List<(Text, Finding)>(), store_paths = Set<Text>()
-  var linked_litter = List<(Text, Inode)>()
   if paths.has("") { @litter_paths = Map() }
+  var look = Look {}
   for scope in scopes {
-    for (path, sighting) in tree.explore(@store.top, scope) {
-      // If the store has been renamed, its spares mustn't pass for files that have come back.
-      if sighting is :folder(details) and @store.own_folders.has(Inode.of(details)) {
-        store_paths.add(path)
-      }
-
-      if store_paths.has(path) or names.is_below_any(path, store_paths) { continue }
+    for (path, sighting) in take @explore(scope) {
       if @ledger.ignores(path) and @unspared_at(path) is none {
-        if @find_sheltered(path, sighting) is some(finding) {
-          found.push((path, finding))
-        } else if sighting is :file(file) {
-          @litter_paths[Inode.of(file)] = path
-          if file.links > 1 { linked_litter.push((path, Inode.of(file))) }
-        }
-
-        continue
+        @see_ignored(edit look, path, sighting)
+      } else {
+        @protect(edit look, path, sighting)
       }
-
-      if sighting is :file(file) and @ignored_name_of(file) is some(other) {
-        linked_litter.push((other, Inode.of(file)))
-      }
-
-      finding = @hold(path, sighting) else continue
-      if finding is :unheld(reason, _) | :unreadable(reason) and not @ledger.problems.has(path) {
-        Log.line("not protected: {path}: {system.unquoted_line(reason)}")
-      }
-
-      found.push((path, finding))
     }
   }
 
@@ -90,16 +74,62 @@ fn Keeper.look(edit self, paths: Set<Text>, since: Moment) {
     Log.line("made {made} missing {if made == 1 { "spare" } else { "spares" }} again")
   }
 
+  @tell_ledger(look, scopes, since, is_everywhere: paths.has(""))
+}
+
+// If the store has been renamed, it's left out, or its spares would pass for files that have come
+// back.
+fn Keeper.explore(self, scope: Text) -> List<(Text, Sighting)> {
+  var seen = tree.explore(@store.top, scope), store_paths = Set<Text>()
+  for (path, sighting) in seen {
+    if sighting is :folder(details) and @store.own_folders.has(Inode.of(details)) {
+      store_paths.add(path)
+    }
+  }
+
+  if not store_paths.is_empty() {
+    seen.retain(
+      ((path, _)) => not store_paths.has(path) and not names.is_below_any(path, store_paths)
+    )
+  }
+
+  seen
+}
+
+fn Keeper.see_ignored(edit self, edit look: Look, path: Text, sighting: Sighting) {
+  if @find_sheltered(path, sighting) is some(finding) {
+    look.found.push((path, finding))
+  } else if sighting is :file(file) {
+    @litter_paths[Inode.of(file)] = path
+    if file.links > 1 { look.linked_litter.push((path, Inode.of(file))) }
+  }
+}
+
+fn Keeper.protect(edit self, edit look: Look, take path: Text, sighting: Sighting) {
+  if sighting is :file(file) and @ignored_name_of(file) is some(other) {
+    look.linked_litter.push((other, Inode.of(file)))
+  }
+
+  finding = @hold(path, sighting) else return
+  if finding is :unheld(reason, _) | :unreadable(reason) and not @ledger.problems.has(path) {
+    Log.line("not protected: {path}: {system.unquoted_line(reason)}")
+  }
+
+  look.found.push((path, finding))
+}
+
+fn Keeper.tell_ledger(edit self, look: Look, scopes: [Text], since: Moment, is_everywhere: Bool) {
   held_litter =
-    linked_litter.filter_map(((path, inode)) => (try @holder.last_id_of(inode), copy path))
+    look.linked_litter.filter_map(((path, inode)) => (try @holder.last_id_of(inode), copy path))
   if not @ledger.incidents.is_empty() {
-    var ids = found.filter_map(((_, finding)) => if finding is :file(id, _) { id } else { none })
+    var ids =
+      look.found.filter_map(((_, finding)) => if finding is :file(id, _) { id } else { none })
     ids.extend(held_litter.map(((id, _)) => id))
     @ledger.note_returns(ids, path => tree.has_folder(@store.top, path))
   }
 
-  @ledger.update(scopes, found, Period { since, until: Clock.now() })
-  when: Moment? = if paths.has("") { none } else { Clock.now() }
+  @ledger.update(scopes, look.found, Period { since, until: Clock.now() })
+  when: Moment? = if is_everywhere { none } else { Clock.now() }
   for (id, path) in held_litter { @ledger.note_ignored_name(id, path, when) }
   @has_unsaved_changes = true
 }
@@ -130,7 +160,7 @@ fn Keeper.ignored_name_of(self, file: Metadata) -> Text? {
 
 // A path may be inside a store that has moved, and only a look from the top can tell.
 fn Keeper.scopes_for(self, paths: Set<Text>) -> List<Text> {
-  is_in_place = @store.is_in_place() catch _ { true }  // The watcher logs that as it takes stock.
+  is_in_place = @store.is_in_place() catch _ { true }  // The watcher logs that as it settles.
   if is_in_place {
     paths.keys().filter(path => not names.is_below_any(path, paths))
   } else {
