@@ -172,3 +172,23 @@ test "a reserve that's removed, or couldn't be had, is taken when there's space"
     stop(process)
   })
 }
+
+test "a reserve or a budget's file that can't be had is logged once, until it has been"
+    with scenarios {
+  (file, warning) = each(
+    ("reserve.1", "can't reserve room for a full disk: "),
+    ("budget", "the budget wouldn't outlast the ledger: "),
+  )
+  with_shoot(() => {
+    process = start_watcher()
+    for spell in 1..=2 {
+      staff.remove(staff.in_store(file))
+      wait_while_full(3m)
+      expect process.stderr().lines().count(line => line.starts_with(warning)) == spell
+      set_free_bytes(plenty)
+      wait(2m)
+    }
+
+    stop(process)
+  })
+}

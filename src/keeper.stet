@@ -34,11 +34,10 @@ pub type Keeper {
   unspared: Set<FileId>,                    // The next look makes these files' spares again.
   dismissals_version: system.Stat? = none,  // when they were last read
   has_unsaved_changes: Bool = true,
-  largest_ledger: Size = 0,  // its size if everything in the folder goes
-  has_reserve: Bool = true,
-  has_budget_file: Bool = true,
-  is_behind: Bool = false,  // It failed to record something when it last tried.
-  has_told: Bool = true,    // Other runs can see whether it is.
+  largest_ledger: Size = 0,                     // its size if everything in the folder goes
+  failed_precautions: Set<Precaution> = Set(),  // These have been logged already.
+  is_behind: Bool = false,                      // It failed to record something when it last tried.
+  has_told: Bool = true,                        // Other runs can see whether it is.
 }
 
 pub fn Keeper.start(
@@ -88,46 +87,49 @@ fn keep_private(store: Store) {
 // Judges the files that have been missing for long enough, keeps to the budget, and saves what has
 // changed. Returns false if some of that is left to do soon.
 pub fn Keeper.settle(edit self) -> Bool {
-  @disarm_copies(quiet: longest_pause_in_copy)
-  @catch_up(patience: @timing.settle, wait: 0s) and not @ledger.has_missing()
+  @guard_store(quiet: longest_pause_in_copy)
+  @update_store(patience: @timing.settle, wait: 0s) and not @ledger.has_missing()
 }
 
 // Like `settle`, for every missing file, since nobody will be watching for one to turn up.
 pub fn Keeper.finish(edit self) {
-  @disarm_copies(quiet: 0s)
-  if not @catch_up(patience: 0s, wait: 10s) {
+  @guard_store(quiet: 0s)
+  if not @update_store(patience: 0s, wait: 10s) {
     Log.line("a restore is under way, so the budget wasn't applied")
   }
 }
 
 const longest_pause_in_copy = 1m
 
-// After a failure, they're left for next time.
-fn Keeper.disarm_copies(self, quiet: Duration) {
+// Undoes what copies and `chmod -R` have done to it. After a failure, that's left for next time.
+fn Keeper.guard_store(self, quiet: Duration) {
   @store.disarm_copies(quiet) catch e {
     Log.line("can't set aside a store that was copied here: {e}")
   }
+
+  keep_private(@store)
 }
 
-// Litter's spares go last, or `status` could find them missing while they're still recorded.
-fn Keeper.catch_up(edit self, patience: Duration, wait: Duration) -> Bool {
+// Returns false if another run was using the spares. Litter's go last, or `status` could find them
+// missing while they're still recorded.
+fn Keeper.update_store(edit self, patience: Duration, wait: Duration) -> Bool {
   claim after Store.save_ledger failed _ { Store.set_behind(is_behind: true) called }
   claim before Store.set_behind(_, is_behind) {
     is_behind or not (Store.save_ledger failed _ or Keeper.judge failed _)
   }
 
-  has_room = @take_stock(patience, wait) catch e {
+  has_room = @judge_drop_and_save(patience, wait) catch e {
     _ = @release_litter(wait)
     fail e
   }
 
   is_released = @release_litter(wait)
-  if @has_unsaved_changes { @record(is_complete: true) }  // That syncs their removal.
+  if @has_unsaved_changes { @save_or_warn(is_judged: true) }  // That syncs their removal.
   has_room and is_released
 }
 
-// Returns whether the budget was applied. A deletion is recorded even if that fails.
-fn Keeper.take_stock(edit self, patience: Duration, wait: Duration) -> Bool {
+// Returns whether the budget was applied. What has been judged is saved, whatever fails.
+fn Keeper.judge_drop_and_save(edit self, patience: Duration, wait: Duration) -> Bool {
   // Whenever a verdict or the ledger's saving fails, other runs are told so.
   claim after Store.save_ledger failed _ { Store.set_behind(is_behind: true) called }
   claim after Keeper.judge failed _ { Store.set_behind(is_behind: true) called }
@@ -135,44 +137,32 @@ fn Keeper.take_stock(edit self, patience: Duration, wait: Duration) -> Bool {
     is_behind or not (Store.save_ledger failed _ or Keeper.judge failed _)
   }
 
-  keep_private(@store)
   @judge(patience) catch e {
-    @record(is_complete: false)
+    @save_or_warn(is_judged: false)
     fail e
   }
 
   has_room = @apply_budget(wait) catch e {
-    @record(is_complete: true)
+    @save_or_warn(is_judged: true)
     fail e
   }
 
-  @record(is_complete: true)
+  @save_or_warn(is_judged: true)
   has_room
 }
 
-// Saves the ledger, and tells other runs if that fails or if it lacks a verdict that's due. Saving
+// Saves the ledger, and warns other runs if that fails or if it lacks a verdict that's due. Saving
 // may use the reserve, which is taken again as soon as there's space.
-fn Keeper.record(edit self, is_complete: Bool) {
-  @save() catch e {
+fn Keeper.save_or_warn(edit self, is_judged: Bool) {
+  @write_ledger() catch e {
     @set_behind(true)
-    @keep_reserve()
+    @take_precaution(:reserve)
     fail e
   }
 
-  @set_behind(not is_complete)
-  @keep_reserve()
-  @keep_budget_file()
-}
-
-// The ledger has the budget too, so the store works without this file until that's lost.
-fn Keeper.keep_budget_file(edit self) {
-  @store.save_budget(@ledger.known_budget()) catch e {
-    if @has_budget_file { Log.line("the budget wouldn't outlast the ledger: {e}") }
-    @has_budget_file = false
-    return
-  }
-
-  @has_budget_file = true
+  @set_behind(not is_judged)
+  @take_precaution(:reserve)
+  @take_precaution(:budget_file)
 }
 
 fn Keeper.set_behind(edit self, is_behind: Bool) {
@@ -189,7 +179,7 @@ pub fn Keeper.can_rest(self) -> Bool {
   if @is_behind { @has_told } else { not @ledger.has_missing() }
 }
 
-fn Keeper.save(edit self) {
+fn Keeper.write_ledger(edit self) {
   if not @has_unsaved_changes { return }
   @ledger.tidy(Clock.now())
   @new_folders.tidy(Clock.now())
@@ -201,21 +191,36 @@ fn Keeper.save(edit self) {
 
   contents = @ledger.encode()
   @largest_ledger = contents.size + @ledger.most_growth()
-  @keep_reserve()  // It comes first, so that there's room to lose any file that's recorded.
+
+  // It comes first, so that there's room to lose any file that's recorded.
+  @take_precaution(:reserve)
   @store.save_ledger(contents)
   @has_unsaved_changes = false
 }
 
-// The store works without it until the disk fills.
-fn Keeper.keep_reserve(edit self) {
-  most_dismissals = dismissals.most_bytes(@ledger.records.size + @ledger.incidents.size)
-  @store.keep_reserve(@largest_ledger, most_dismissals) catch e {
-    if @has_reserve { Log.line("can't reserve room for a full disk: {e}") }
-    @has_reserve = false
+// The store works without these, until the disk fills or the ledger is lost.
+table Precaution | warning: LogLine {
+  reserve        | "can't reserve room for a full disk"
+  budget_file    | "the budget wouldn't outlast the ledger"
+}
+
+// A failure is logged only once, however often it's tried before it works.
+fn Keeper.take_precaution(edit self, precaution: Precaution) {
+  {
+    match precaution {
+      :reserve => {
+        most_dismissals = dismissals.most_bytes(@ledger.records.size + @ledger.incidents.size)
+        @store.keep_reserve(@largest_ledger, most_dismissals)
+      }
+      :budget_file => @store.save_budget(@ledger.known_budget())
+    }
+  } catch e {
+    if not @failed_precautions.has(precaution) { Log.line("{precaution.warning}: {e}") }
+    @failed_precautions.add(precaution)
     return
   }
 
-  @has_reserve = true
+  _ = @failed_precautions.swap_remove(precaution)
 }
 
 fn Keeper.judge(edit self, patience: Duration) {
