@@ -4,11 +4,18 @@ import codec
 import file_details
 import io
 import ./names
-import ./reserve { Saved }
+import ./older_stores
 import ./tree
 
-// An older store has its files in the hidden folder itself.
-pub const older = ""
+pub type Home = named(Text) | older
+
+// Its path from the hidden folder.
+pub fn Home.path(self) -> Str {
+  match self {
+    :named(name) => name
+    :older => ""
+  }
+}
 
 const prefix = "store-"
 
@@ -16,27 +23,27 @@ const prefix = "store-"
 const draft = "draft"
 
 // Returns the home of each store that's in the hidden folder.
-fn all(hidden: io.Folder) -> List<Text> {
+fn all(hidden: io.Folder) -> List<Home> {
   found = hidden.list_names()
-  homes = found.filter(name => name.starts_with(prefix))
-  if found.has("spares") or found.has(Saved.ledger.file_name) { [older] + homes } else { homes }
+  homes = found.filter(name => name.starts_with(prefix)).map(name => Home.named(name))
+  if older_stores.is_among(found) { [Home.older] + homes } else { homes }
 }
 
 // Returns the home that was named in this hidden folder, or else the one that was there first.
-pub fn find_own(hidden: io.Folder) -> Text? {
+pub fn find_own(hidden: io.Folder) -> Home? {
   var homes = all(hidden)
   if homes.size <= 1 { return homes.first() }
   own_prefix = prefix_for(hidden)
-  if homes.any(home => home.starts_with(own_prefix)) {
-    homes.retain(home => home.starts_with(own_prefix))
+  if homes.any(home => home.path().starts_with(own_prefix)) {
+    homes.retain(home => home.path().starts_with(own_prefix))
   }
 
-  homes.map(home => (creation_of(hidden, home), copy home)).min()?.1
+  homes.min_by(home => (creation_of(hidden, home), home.path()))
 }
 
 // One whose time is unknown comes last.
-fn creation_of(hidden: io.Folder, home: Str) -> Int {
-  folder = if home == older { "spares" } else { home }
+fn creation_of(hidden: io.Folder, home: Home) -> Int {
+  folder = if home is :named(name) { name[..] } else { older_stores.spares }
   (tree.identify(hidden.subfolder(folder)).created catch _ { none }) else Int.max_value()
 }
 
@@ -51,10 +58,16 @@ fn new_name(hidden: io.Folder) -> Text { "{prefix_for(hidden)}{random_part()}" }
 
 fn random_part() -> Text { codec.hex(Random.bytes(4)) }
 
-// Where a home's spares are. An older store's stay behind until the rest of it has moved.
-pub fn spares_of(hidden: io.Folder, home: Str) -> Text {
-  own = "{home}/spares"
-  if home == older or (not hidden.exists(own) and hidden.exists("spares")) { "spares" } else { own }
+fn has_older_spares(hidden: io.Folder, home: Home) -> Bool {
+  match home {
+    :named(name) => older_stores.is_half_moved(hidden, name)
+    :older => true
+  }
+}
+
+// The path of a home's spares from the hidden folder.
+pub fn spares_of(hidden: io.Folder, home: Home) -> Text {
+  if has_older_spares(hidden, home) { older_stores.spares } else { "{home.path()}/spares" }
 }
 
 pub const budget_file = "budget"
@@ -68,53 +81,46 @@ pub fn make(hidden: io.Folder, budget: [u8]) {
 }
 
 // Whether a home is still as another store may have it: an older one, or a copy of another.
-pub fn needs_move(hidden: io.Folder, home: Str) -> Bool {
-  not home.starts_with(prefix_for(hidden)) or spares_of(hidden, home) == "spares"
+pub fn needs_move(hidden: io.Folder, home: Home) -> Bool {
+  not home.path().starts_with(prefix_for(hidden)) or has_older_spares(hidden, home)
 }
 
 // Gives a store a home of its own. Wherever this is stopped, the store is whole.
-pub fn move(hidden: io.Folder, home: Str) {
+pub fn move(hidden: io.Folder, home: Home) {
   new_home = new_name(hidden)
-  if home == older {
-    hidden.remove_tree(draft)
-    hidden.make_folders(draft, mode: 0o700)
-    for saved in Saved.all {
-      name = saved.file_name
-      if hidden.exists(name) {
-        file_details.make_hard_link_in(hidden, name, "{draft}/{name}")
-      }
+  match home {
+    :named(name) => hidden.rename(name, new_home)
+    :older => {
+      hidden.remove_tree(draft)
+      hidden.make_folders(draft, mode: 0o700)
+      older_stores.link_saved_files(hidden, draft)
+      hidden.rename(draft, new_home)
     }
-
-    hidden.sync(draft)
   }
 
-  hidden.rename(if home == older { draft } else { home }, new_home)
-  if spares_of(hidden, new_home) != "spares" { return }
-  for saved in Saved.all {
-    hidden.remove(saved.file_name)
-    move_into(hidden, new_home, [saved.first, saved.second])
-  }
-
-  hidden.rename("spares", "{new_home}/spares")
+  if older_stores.is_half_moved(hidden, new_home) { older_stores.finish_move(hidden, new_home) }
 }
 
-// Returns the homes of the stores that have been copied in beside this one.
-pub fn copies(hidden: io.Folder, own: Str) -> List<Text> {
-  is_older_own = spares_of(hidden, own) == "spares"
-  all(hidden).filter(home => home != own and not (home == older and is_older_own))
+// Returns the homes of the stores that have been copied in beside this one. What a move has left
+// behind isn't one.
+pub fn copies(hidden: io.Folder, own: Home) -> List<Home> {
+  is_older_own = has_older_spares(hidden, own)
+  all(hidden).filter(home => home != own and not (home is :older and is_older_own))
 }
 
 // Removes a copied store's spares that have other names, or those files would never count as
 // deleted. Returns when the copy last changed.
-pub fn unlink_copy(hidden: io.Folder, home: Str) -> Moment {
+pub fn unlink_copy(hidden: io.Folder, home: Home) -> Moment {
   // It destroys no data.
   claim never uses files except [files.read, io.Folder.remove, io.Folder.sync]
   claim before io.Folder.remove(folder, name) {
     last file_details.metadata_in(folder, name) returned some(spare) and spare.links > 1
   }
 
-  var changed = file_details.metadata_in(hidden, home)?.changed.moment() else Moment.epoch()
-  spares = hidden.subfolder(names.join(home, "spares")) catch io.Error { reason: :missing, .. } {
+  var changed = file_details.metadata_in(hidden, home.path())?.changed.moment() else Moment.epoch()
+  spares = hidden.subfolder(
+    names.join(home.path(), "spares")
+  ) catch io.Error { reason: :missing, .. } {
     return changed
   }
 
@@ -130,24 +136,12 @@ pub fn unlink_copy(hidden: io.Folder, home: Str) -> Moment {
 
 // Gives a copied store a name that its original lacks, or copying it back would overwrite that. It
 // may hold the last of a deleted file, so it's never removed. Returns the name.
-pub fn set_aside(hidden: io.Folder, home: Str) -> Text {
-  name = "copied-{random_part()}"
-  if home != older {
-    hidden.rename(home, name)
-    return name
+pub fn set_aside(hidden: io.Folder, home: Home) -> Text {
+  place = "copied-{random_part()}"
+  match home {
+    :named(name) => hidden.rename(name, place)
+    :older => older_stores.set_aside(hidden, place)
   }
 
-  hidden.make_folders(name, mode: 0o700)
-  for saved in Saved.all {
-    move_into(hidden, name, [saved.file_name, saved.first, saved.second])
-  }
-
-  move_into(hidden, name, ["spares"])
-  name
-}
-
-fn move_into(hidden: io.Folder, home: Str, files: [Str]) {
-  for file in files {
-    if hidden.exists(file) { hidden.rename(file, "{home}/{file}") }
-  }
+  place
 }

@@ -6,7 +6,7 @@ import file_details
 import io
 import system
 import unix { Metadata }
-import ./homes
+import ./homes { Home }
 import ./names
 import ./reserve { Saved }
 import ./tree { Inode }
@@ -23,7 +23,7 @@ pub type Store {
   hidden: io.Folder,
   home: io.Folder,
   spares: io.Folder,
-  home_name: Text,
+  own_home: Home,
   spares_path: Text,                     // from the hidden folder
   pub readonly own_folders: [Inode; 3],  // those three, whatever they come to be called
 }
@@ -91,19 +91,19 @@ pub fn Store.open(location: Location) -> Store {
   }
 
   check_owner(hidden, host)
-  home_name = homes.find_own(hidden) else fail never_watched(top)
-  spares_path = homes.spares_of(hidden, home_name)
+  own_home = homes.find_own(hidden) else fail never_watched(top)
+  spares_path = homes.spares_of(hidden, own_home)
   (home, spares) = {
-    (host.subfolder(names.join(tree.store_name, home_name)), hidden.subfolder(spares_path))
+    (host.subfolder(names.join(tree.store_name, own_home.path())), hidden.subfolder(spares_path))
   } catch e {
-    check_unmoved(hidden, home_name)
+    check_unmoved(hidden, own_home)
     fail e
   }
 
   check_owner(home, host)
   check_owner(spares, host)
   own_folders = [Inode.of_folder(hidden), Inode.of_folder(home), Inode.of_folder(spares)]
-  Store { location, top, hidden, home, spares, home_name, spares_path, own_folders }
+  Store { location, top, hidden, home, spares, own_home, spares_path, own_folders }
 }
 
 spec fn is_in(parent: io.Folder, folder: io.Folder) -> Bool {
@@ -112,8 +112,8 @@ spec fn is_in(parent: io.Folder, folder: io.Folder) -> Bool {
   }
 }
 
-fn check_unmoved(hidden: io.Folder, home_name: Text) {
-  if homes.find_own(hidden) != home_name {
+fn check_unmoved(hidden: io.Folder, own_home: Home) {
+  if homes.find_own(hidden) != own_home {
     fail error.other("another run has just moved the store's files, so try again")
   }
 }
@@ -128,9 +128,9 @@ pub fn Store.move_home(self) {
   claim never uses files except [files.read, homes.move, Store.lock_spares]
   claim before homes.move(folder, _) { identical(folder, @hidden) and Store.lock_spares returned _ }
 
-  if not homes.needs_move(@hidden, @home_name) { return }
+  if not homes.needs_move(@hidden, @own_home) { return }
   _lock = @lock_spares(wait: 10s)
-  homes.move(@hidden, @home_name)
+  homes.move(@hidden, @own_home)
 }
 
 // Anyone who can write to a shared folder could plant a store there, and then read the spares.
@@ -160,11 +160,11 @@ fn owner_of(folder: io.Folder) -> Int { file_details.metadata_of(folder).user }
 // unchanged for `quiet`, since that would break a copy that's under way.
 pub fn Store.disarm_copies(self, quiet: Duration) {
   claim never uses files except [files.read, homes.unlink_copy, homes.set_aside]
-  claim before homes.unlink_copy(folder, home) { identical(folder, @hidden) and home != @home_name }
+  claim before homes.unlink_copy(folder, home) { identical(folder, @hidden) and home != @own_home }
 
-  claim before homes.set_aside(folder, home) { identical(folder, @hidden) and home != @home_name }
+  claim before homes.set_aside(folder, home) { identical(folder, @hidden) and home != @own_home }
 
-  for home in homes.copies(@hidden, @home_name) {
+  for home in homes.copies(@hidden, @own_home) {
     changed = homes.unlink_copy(@hidden, home)
     if (Clock.now() - changed).abs() < quiet { continue }
     place = @hidden.name_of(homes.set_aside(@hidden, home))
@@ -293,7 +293,7 @@ fn Store.read_saved<T: Owned>(self, saved: Saved, parse: fn([u8]) -> T?) -> T? {
   var rejected: List<u8>? = none
   loop {
     found = some(@home.read(saved.file_name)) catch io.Error { reason: :missing, .. } { none }
-    if @home_name == homes.older { check_unmoved(@hidden, @home_name) }
+    if @own_home is :older { check_unmoved(@hidden, @own_home) }  // A move takes its files away.
     file = try found
     if reserve.contents_of(file) is some(contents) and parse(contents) is some(parsed) {
       return parsed
@@ -366,7 +366,7 @@ pub fn Store.save_budget(self, budget: Size?) {
 
   claim before io.Folder.remove(folder, name) { identical(folder, @home) and name == "budget" }
 
-  if @home_name == homes.older or @read_budget() == budget { return }
+  if @own_home is :older or @read_budget() == budget { return }
   match budget {
     some(bytes) => @home.save(homes.budget_file, encode_budget(bytes))
     none => @home.remove(homes.budget_file)
