@@ -67,13 +67,28 @@ spec fn is_hidden(folder: io.Folder) -> Bool {
 }
 
 pub fn Store.open(location: Location) -> Store {
+  claim if succeeds { is_hidden(result.hidden) }
+
+  // Its home is the one that was found to be its own.
   claim if succeeds {
-    is_hidden(result.hidden) and is_in(result.hidden, result.spares)
+    homes.find_own returned some(result.own_home)
+      and any io.Folder.subfolder(_, path) returned folder {
+        identical(folder, result.home)
+          and if result.own_home.path().is_empty() {
+            path == ".safetynet"
+          } else {
+            path == ".safetynet/{result.own_home.path()}"
+          }
+      }
   }
 
+  // Its spares are in that home's `spares`, unless it has none yet and they're still in the older
+  // layout's.
   claim if succeeds {
-    any io.Folder.subfolder(_, path) returned folder {
-      (path == ".safetynet" or path.starts_with(".safetynet/")) and identical(folder, result.home)
+    is_subfolder(result.hidden, result.spares_path, result.spares) and match result.own_home {
+      :older => result.spares_path == "spares"
+      :named(name) => result.spares_path == "{name}/spares"
+        or (result.spares_path == "spares" and was_absent(result.hidden, "{name}/spares"))
     }
   }
 
@@ -106,10 +121,14 @@ pub fn Store.open(location: Location) -> Store {
   Store { location, top, hidden, home, spares, own_home, spares_path, own_folders }
 }
 
-spec fn is_in(parent: io.Folder, folder: io.Folder) -> Bool {
-  any io.Folder.subfolder(asked, _) returned found {
-    identical(asked, parent) and identical(found, folder)
+spec fn is_subfolder(parent: io.Folder, path: Str, folder: io.Folder) -> Bool {
+  any io.Folder.subfolder(asked, name) returned found {
+    identical(asked, parent) and name == path and identical(found, folder)
   }
+}
+
+spec fn was_absent(parent: io.Folder, path: Str) -> Bool {
+  any io.Folder.exists(asked, name) returned false { identical(asked, parent) and name == path }
 }
 
 fn check_unmoved(hidden: io.Folder, own_home: Home) {
