@@ -60,13 +60,13 @@ pub fn Keeper.start(
   }
 
   store = Store.open(location)
-  match new_budget else ledger.saved_budget(store) {
-    some(bytes) => ledger.set_budget(bytes)
-    none => Log.line("the budget isn't known, so nothing is dropped for it until you give --budget")
+  ledger.budget = new_budget else ledger.saved_budget(store)
+  if ledger.budget is none {
+    Log.line("the budget isn't known, so nothing is dropped for it until you give --budget")
   }
 
   // If there's no room to save this one, the last mustn't be left to pass for it.
-  store.save_budget(ledger.known_budget()) catch _ { store.save_budget(none) }
+  store.save_budget(ledger.budget) catch _ { store.save_budget(none) }
   ledger.ignore(litter)
   holder = Holder.load(store, ledger.last_id)
   now = Clock.now()
@@ -212,7 +212,7 @@ fn Keeper.take_precaution(edit self, precaution: Precaution) {
         most_dismissals = dismissals.most_bytes(@ledger.records.size + @ledger.incidents.size)
         @store.keep_reserve(@largest_ledger, most_dismissals)
       }
-      :budget_file => @store.save_budget(@ledger.known_budget())
+      :budget_file => @store.save_budget(@ledger.budget)
     }
   } catch e {
     if not @failed_precautions.has(precaution) { Log.line("{precaution.warning}: {e}") }

@@ -12,7 +12,7 @@ import ./dismissals { Dismissal }
 import ./heirs { FreshFile, Heir, Heirs, UnseenHeir }
 import ./lost_folders { Access, LostFolders }
 import ./names
-import ./older_ledgers { RecordV1 }
+import ./older_ledgers { LedgerV1, RecordV1 }
 import ./past { Former, Past, longest_detour, path_for_unnamed }
 import ./patterns { Pattern }
 import ./store { FileId, Store }
@@ -79,7 +79,7 @@ pub type Ledger {
   pub readonly incidents: List<Incident> = [],
   pub readonly lost_folders: LostFolders = LostFolders.new(),
   pub readonly last_id: FileId = FileId(0),
-  budget: Size = 10 << 30,
+  pub budget: Size? = none,  // none if it isn't known
   last_incident: Int = 0,
   fresh_files: Map<Text, FreshFile> = Map(),
   has_looked: Bool = false,
@@ -89,7 +89,6 @@ pub type Ledger {
   blind_spots: BlindSpots = BlindSpots.new(),
   folder: WatchedFolder? = none,              // An older ledger doesn't say.
   pub readonly ignoring: List<Pattern> = [],  // the latest run's patterns
-  is_budget_known: Bool = true,
 }
   // A file counts as named exactly while some path is recorded as its, so it isn't judged or
   // dropped.
@@ -99,13 +98,34 @@ pub type Ledger {
 
 pub Ledger is Bytes {
   is_saved = true
-  fresh_files as "successors"
+  version = 2
+
+  fn upgrade(take old: LedgerV1) -> Ledger {
+    Ledger {
+      budget: if old.is_budget_known { old.budget } else { none },
+      fresh_files: old.successors,
+      records: old.records,
+      entries: old.entries,
+      problems: old.problems,
+      incidents: old.incidents,
+      lost_folders: old.lost_folders,
+      last_id: old.last_id,
+      last_incident: old.last_incident,
+      has_looked: old.has_looked,
+      heirs: old.heirs,
+      trail: old.trail,
+      last_look: old.last_look,
+      blind_spots: old.blind_spots,
+      folder: old.folder,
+      ignoring: old.ignoring,
+    }
+  }
 }
 
 pub fn Ledger.new() -> Ledger {
   claim names_add_up(result.entries, result.records)
 
-  Ledger { is_budget_known: false }
+  Ledger {}
 }
 
 // Returns the ledger with every dismissal applied. Those are read first, since one stays in their
@@ -135,14 +155,8 @@ fn read_saved(store: Store) -> Ledger {
   bytes.try_decode<Ledger>(contents) else fail store.damaged(:ledger)
 }
 
-pub fn Ledger.known_budget(self) -> Size? {
-  if @is_budget_known { @budget } else { none }
-}
-
 // The budget's own file comes first, since it's saved first.
-pub fn Ledger.saved_budget(self, store: Store) -> Size? { store.read_budget() else @known_budget() }
-
-pub fn Ledger.set_budget(edit self, bytes: Size) { (@budget, @is_budget_known) = (bytes, true) }
+pub fn Ledger.saved_budget(self, store: Store) -> Size? { store.read_budget() else @budget }
 
 pub fn Ledger.encode(self) -> List<u8> { bytes.encode(self) }
 

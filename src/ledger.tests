@@ -341,3 +341,14 @@ test "an older ledger's records keep all that they knew" {
   expect first.past.lasting_aliases(at + 58s) == [LostName { path: "alias", at: at - 2s }]
   expect ledger.fresh_files.get("last") == FreshFile { id: FileId(2), at }
 }
+
+// That release saved this before it had looked, or had been given a budget.
+const older_blank = """
+  kV8YFh+7MLM4mVedWkxcfmmzbLaSMpnRtNu9AdKT16vtpvsAhcs6iVl5sJW3X+FgAABgYGCChiBE/GBgAOCBNQNgYOBgHAAA
+  AIACYACC+VOi92BgAGBg
+  """
+
+test "an older ledger's budget is known just if it was" {
+  expect read_older(older_records).budget == 50 << 30
+  expect read_older(older_blank).budget is none
+}

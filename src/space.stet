@@ -61,12 +61,12 @@ fn Keeper.make_room(edit self) {
   claim before budget.choose_drops(held, limit, _) {
     last survey.usage returned measured
       and held == measured.held
-      and ((old @ledger).known_budget() is none or limit == (old @ledger).known_budget())
+      and ((old @ledger).budget is none or limit == (old @ledger).budget)
   }
 
   // While the budget isn't known, no deletion is dropped.
   claim before Store.remove_spare(_, id) {
-    (old @ledger).known_budget() is not none or survey.kind_of(old @ledger, id) == :leftover
+    (old @ledger).budget is not none or survey.kind_of(old @ledger, id) == :leftover
   }
 
   claim if names_add_up(old @ledger.entries, old @ledger.records) {
@@ -82,7 +82,7 @@ fn Keeper.make_room(edit self) {
 
   usage = survey.usage(@store, @ledger)
   shortfall = max(@keep_free - @store.free_bytes(), 0)
-  limit = @ledger.known_budget() else budget.total(usage.held)
+  limit = @ledger.budget else budget.total(usage.held)
   drops = budget.choose_drops(usage.held, limit, shortfall)
 
   // After a failure or a crash here, the spares that were removed are found to have vanished.

@@ -366,7 +366,7 @@ spec fn Store.has_synced_spares(self) -> Bool {
   }
 }
 
-const first_budget = 10 << 30
+pub const first_budget = 10 << 30
 
 fn encode_budget(bytes: Size) -> List<u8> { with_checksum(u64(bytes).be_bytes()) }
 
