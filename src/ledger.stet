@@ -139,7 +139,7 @@ pub fn Ledger.load(store: Store) -> Ledger {
 
 // Fails if the store is another folder's.
 pub fn Ledger.load_as_saved(store: Store) -> Ledger {
-  var ledger = read_saved(store)
+  var ledger = store.read_ledger(saved => bytes.try_decode<Ledger>(saved)) else Ledger.new()
   folder = store.watched_folder()
   if ledger.folder is some(own) and not own.matches(folder) {
     host = store.location.store_in.display()
@@ -148,11 +148,6 @@ pub fn Ledger.load_as_saved(store: Store) -> Ledger {
 
   ledger.folder = folder
   ledger
-}
-
-fn read_saved(store: Store) -> Ledger {
-  contents = store.read_ledger() else return Ledger.new()
-  bytes.try_decode<Ledger>(contents) else fail store.damaged(:ledger)
 }
 
 // The budget's own file comes first, since it's saved first.

@@ -28,8 +28,8 @@ claim never uses files except [
   Store.remove_spare,
   Store.save_ledger,
   Store.save_budget,
-  Store.save_dismissals,
-  Store.sync_dismissals,
+  dismissals.save,
+  dismissals.sync,
   Store.keep_reserve,
   Store.set_behind,
   restore.bring_back,
@@ -376,7 +376,7 @@ fn status(store: Store) -> u8 {
 fn run(options: Options) -> u8 {
   // Only a restore changes the watched folder, and only watching and dismissing change the store.
   claim before restore.bring_back { options.command is :restore(_, _, _) | :recover(_, _) }
-  claim before Store.save_dismissals { options.command is :dismiss(_, _, _) }
+  claim before dismissals.save { options.command is :dismiss(_, _, _) }
   claim if options.command is not :watch(_, _) | :scan(_, _) {
     Store.create never called
       and Store.move_home never called

@@ -27,15 +27,15 @@ fn Keeper.apply_budget(edit self, wait: Duration) -> Bool {
 
 // Settling takes them in. It also reports any failure to read them, at least once a minute.
 pub fn Keeper.has_new_dismissals(self) -> Bool {
-  (@store.dismissals_version() != @dismissals_version) catch _ { false }
+  (dismissals.version(@store) != @dismissals_version) catch _ { false }
 }
 
 // The spares have to be locked, or it might find a dismissal that's about to fail and be undone.
 fn Keeper.take_dismissals(edit self) {
-  @dismissals_version = @store.dismissals_version()
+  @dismissals_version = dismissals.version(@store)
   recorded = dismissals.load(@store)
   if not recorded.any(dismissal => @ledger.lacks(dismissal)) { return }
-  @store.sync_dismissals()
+  dismissals.sync(@store)
   @ledger.dismiss(recorded)
   @has_unsaved_changes = true
 }

@@ -1,11 +1,11 @@
 // The hidden folder that holds the spares. A spare is a hard link to a watched file, and its name
 // is a number that stands for that file everywhere else.
-import crc
 import error
 import file_details
 import io
 import system
 import unix { Metadata }
+import ./checksums
 import ./homes { Home }
 import ./names
 import ./reserve { Saved }
@@ -21,7 +21,7 @@ pub type Store {
   pub readonly location: Location,
   pub readonly top: io.Folder,  // the watched folder
   hidden: io.Folder,
-  home: io.Folder,
+  pub readonly home: io.Folder,
   spares: io.Folder,
   own_home: Home,
   spares_path: Text,                     // from the hidden folder
@@ -294,10 +294,6 @@ pub fn Store.remove_spare(self, id: FileId) {
 
 pub data Damaged { file: Saved, path: Text }
 
-pub fn Store.damaged(self, file: Saved) -> Damaged {
-  Damaged { file, path: @home.name_of(file.file_name) }
-}
-
 pub Damaged is Shown {
   fn text(self) -> LogLine {
     match @file {
@@ -308,7 +304,7 @@ pub Damaged is Shown {
 }
 
 // The file may join the reserve while it's being read, so it's damaged only if it stays the same.
-fn Store.read_saved<T: Owned>(self, saved: Saved, parse: fn([u8]) -> T?) -> T? {
+pub fn Store.read_saved<T: Owned>(self, saved: Saved, parse: fn([u8]) -> T?) -> T? {
   var rejected: List<u8>? = none
   loop {
     found = some(@home.read(saved.file_name)) catch io.Error { reason: :missing, .. } { none }
@@ -318,21 +314,18 @@ fn Store.read_saved<T: Owned>(self, saved: Saved, parse: fn([u8]) -> T?) -> T? {
       return parsed
     }
 
-    if rejected == file { fail @damaged(saved) }
+    if rejected == file {
+      fail Damaged { file: saved, path: @home.name_of(saved.file_name) }
+    }
+
     rejected = file
   }
 }
 
-fn with_checksum(contents: [u8]) -> List<u8> {
-  concat([crc.crc32(0, contents).be_bytes(), contents])
+// Returns none if there's no ledger.
+pub fn Store.read_ledger<T: Owned>(self, decode: fn([u8]) -> T?) -> T? {
+  @read_saved(:ledger, saved => decode(try checksums.strip(saved)))
 }
-
-fn without_checksum(saved: [u8]) -> List<u8>? {
-  checksum = try saved.be32(0)
-  if checksum == crc.crc32(0, saved[4..]) { copy saved[4..] } else { none }
-}
-
-pub fn Store.read_ledger(self) -> List<u8>? { @read_saved(:ledger, without_checksum) }
 
 pub fn Store.ledger_saved_at(self) -> Moment? { (try @home.stat("ledger")).modified.moment() }
 
@@ -350,7 +343,7 @@ pub fn Store.save_ledger(self, contents: [u8]) {
 
   // This opens it afresh. A handle that has failed one sync fails them all.
   @hidden.sync(@spares_path)
-  ledger = with_checksum(contents)
+  ledger = checksums.add(contents)
   @home.save("ledger", ledger) catch io.Error { reason: :full, .. } {
     reserve.save(@home, :ledger, ledger) catch _ {
       // It may be too small, or the file system may not write in place. Its space may still do.
@@ -368,12 +361,12 @@ spec fn Store.has_synced_spares(self) -> Bool {
 
 pub const first_budget = 10 << 30
 
-fn encode_budget(bytes: Size) -> List<u8> { with_checksum(u64(bytes).be_bytes()) }
+fn encode_budget(bytes: Size) -> List<u8> { checksums.add(u64(bytes).be_bytes()) }
 
 // The budget has a file of its own, to outlast the ledger. Returns none if that's lost or damaged.
 pub fn Store.read_budget(self) -> Size? {
   saved = @home.read(homes.budget_file) catch io.Error { reason: :missing, .. } { return none }
-  Size.of(try (try without_checksum(saved)).be64(0))
+  Size.of(try (try checksums.strip(saved)).be64(0))
 }
 
 // With none, it removes the file, which takes no room. An older store can't keep one safe.
@@ -392,83 +385,18 @@ pub fn Store.save_budget(self, budget: Size?) {
   }
 }
 
-// The dismissals begin with one of these.
-const unconfirmed: [u8] = "?"
-const confirmed: [u8] = "!"
-
-// Returns their contents, and whether those were confirmed.
-pub fn Store.read_dismissals(self) -> (List<u8>, Bool)? {
-  @read_saved(:dismissals, saved => {
-    (try without_checksum(try saved.slice(1, saved.size)), saved.starts_with(confirmed))
-  })
-}
-
-// Saves them unconfirmed, and then confirms them in place. A rename can fail to be synced after it
-// has replaced the old file, but a byte can be put back, so after a failure they're unconfirmed.
-pub fn Store.save_dismissals(self, contents: [u8]) {
-  claim never uses files except [
-    reserve.save,
-    io.Folder.open_to_write,
-    io.File.write_at,
-    io.File.sync,
-  ]
-  claim before reserve.save(folder, saved, _) { identical(folder, @home) and saved is :dismissals }
-  claim before io.Folder.open_to_write(folder, name) {
-    identical(folder, @home) and (name == "dismissed" or name == "reserve.3" or name == "reserve.4")
-  }
-
-  reserve.save(@home, :dismissals, concat([unconfirmed, with_checksum(contents)]))
-  file = @mark_dismissals(confirmed)
-  file.sync() catch e {
-    if @unconfirm_dismissals() { fail e }
-    fail error.other("the files may have been dismissed, but that couldn't be saved: {e}")
-  }
-}
-
-// The disk has just failed, so one more failure is no reason to give up.
-const undo_attempts = 3
-
-// Returns false if other runs may still find them confirmed.
-fn Store.unconfirm_dismissals(self) -> Bool {
-  var is_written = false
-  for _ in 0..undo_attempts {
-    file = @mark_dismissals(unconfirmed) catch _ { continue }
-    is_written = true
-    file.sync() catch _ { continue }
-    break
-  }
-
-  is_written
-}
-
-fn Store.mark_dismissals(self, mark: [u8]) -> io.File {
-  file = @home.open_to_write(Saved.dismissals.file_name, create: false)
-  file.write_at(reserve.header_bytes, mark)
-  file
-}
-
-// It changes with each dismissal.
-pub fn Store.dismissals_version(self) -> system.Stat? { @home.stat(Saved.dismissals.file_name) }
-
-// A command may have been killed before it could sync its confirmation.
-pub fn Store.sync_dismissals(self) {
-  claim never uses files except [io.Folder.sync]
-
-  @home.sync(Saved.dismissals.file_name)
-}
-
-// Sets room aside, so that a ledger and dismissals of these sizes can be saved once the disk is
-// full.
+// Sets room aside, so that a ledger and a file of dismissals of these sizes can be saved once the
+// disk is full.
 pub fn Store.keep_reserve(self, ledger_bytes: Size, dismissals_bytes: Size) {
   claim never uses files except [files.read, reserve.keep, Store.lock_spares]
   claim before reserve.keep(folder, _, _) { identical(folder, @home) }
 
-  reserve.keep(@home, :ledger, 4 + ledger_bytes)
-  if reserve.is_enough(@home, :dismissals, 5 + dismissals_bytes) { return }
+  reserve.keep(@home, :ledger, checksums.size + ledger_bytes)
+  if reserve.is_enough(@home, :dismissals, dismissals_bytes) { return }
 
   // Another run may be writing to these files, and then they're left for next time.
   _lock = @lock_spares(wait: 0s) catch io.Error { reason: :busy, .. } { return }
-  reserve.keep(@home, :dismissals, 5 + dismissals_bytes)
+  reserve.keep(@home, :dismissals, dismissals_bytes)
 }
 
 // Only the holder of this lock adds spares or saves the ledger. It waits a moment, in case

@@ -2,6 +2,7 @@
 // again by the time that it's read.
 import error
 import tasks
+import ./dismissals
 import ./inbox { News }
 import ./keeper { Keeper }
 import ./store { Store }
@@ -36,7 +37,7 @@ pub fn watch(edit keeper: Keeper) {
     Store.save_ledger,
     Store.save_budget,
     Store.keep_reserve,
-    Store.sync_dismissals,
+    dismissals.sync,
     Store.lock_spares,
     Store.set_behind,
   ]
