@@ -1,5 +1,5 @@
 // Which budget applies.
-import server/scenarios { main_host, run_command, start_command }
+import server/scenarios { run_command, start_command }
 import ./scenes { printed, scan_photos, with_shoot }
 import ./staff
 
@@ -81,12 +81,10 @@ test "a budget that's been replaced doesn't come back, whatever failed as it was
   set_time_limit(120s)
   is_full = each(true, false)
   with_budget("--budget 12K", () => {
-    if is_full {
-      main_host().edit_disk(disk => { disk.free_bytes = 0 })
-    }
+    if is_full { staff.fill_disk() }
 
     outcome = simulate(() => run_command("scan photos --budget 50G"))
-    main_host().edit_disk(disk => { disk.free_bytes = 1_000_000_000 })
+    staff.clear_disk()
     if each(true, false) { staff.remove(staff.in_store("ledger")) }
     scan_photos()
     if outcome.exit_code == 0 { expect not status_lines()[4].contains("of 12.0 KiB") }

@@ -10,13 +10,9 @@ import ./scenes {
 }
 import ./staff
 
-fn fill_disk() {
-  main_host().edit_disk(disk => { disk.free_bytes = 0 })
-}
-
 test "dismissing frees room on a disk that has just filled" with scenarios {
   with_two_incidents(_ => {
-    fill_disk()
+    staff.fill_disk()
     expect printed("dismiss photos 1").size == 4
     wait(5s)
     expect staff.spare_count() == 2
@@ -32,7 +28,7 @@ test "any number of dismissals fit on a full disk, whatever has become of the wa
   with_two_incidents(process => {
     process.signal(signal)
     for pattern in ["IMG_2.tif", "detail", "a*", "IMG_1.tif"] {
-      fill_disk()
+      staff.fill_disk()
       expect printed("dismiss photos 1 --only {pattern}").size == 1
       wait(700ms)
     }
@@ -46,10 +42,10 @@ test "there's room to dismiss every file, even those that came after the watcher
   while_watching(() => {
     for number in 0..400 { staff.create("pots/{number}.tif", "pot") }
     wait(5s)
-    fill_disk()
+    staff.fill_disk()
     staff.remove("pots")
     wait(5s)
-    fill_disk()
+    staff.fill_disk()
     expect printed("dismiss photos 1").size == 400
   })
 }

@@ -5,19 +5,13 @@ import server/scenarios { main_host, power_loss, run_command, wait }
 import ./scenes { printed, start_watcher, stop, while_watching_shoot, with_shoot }
 import ./staff
 
-fn set_free_bytes(bytes: Int) {
-  main_host().edit_disk(disk => { disk.free_bytes = bytes })
-}
-
-const plenty = 1_000_000_000
-
 test "a deletion on a full disk is listed, and can be restored once there's room" with scenarios {
   while_watching_shoot(() => {
-    set_free_bytes(0)
+    staff.fill_disk()
     staff.remove("vases")
     wait(5s)
     expect printed("list photos") == ["1 3 files deleted from vases (15 B)"]
-    set_free_bytes(plenty)
+    staff.clear_disk()
     expect printed("restore photos 1").size == 3
   })
 }
@@ -25,26 +19,26 @@ test "a deletion on a full disk is listed, and can be restored once there's room
 // Another program takes whatever space comes free meanwhile.
 fn wait_while_full(time: Duration) {
   for _ in 0..time.ms() / 500 {
-    set_free_bytes(0)
+    staff.fill_disk()
     wait(500ms)
   }
 
-  set_free_bytes(0)
+  staff.fill_disk()
 }
 
 test "however many deletions follow, each is listed, and so again each time that the disk fills"
     with scenarios {
-  room_between = each(0, 3000, 70_000, plenty)
+  room_between = each(0, 3000, 70_000, staff.plenty)
   with_shoot(() => {
     for number in 0..8 { staff.create("pots/{number}.tif", "pot") }
     process = start_watcher("--gap 1s")
     for number in 0..8 {
-      set_free_bytes(0)
+      staff.fill_disk()
       staff.remove("pots/{number}.tif")
       wait_while_full(5s)
       expect printed("list photos").size == number + 1
       if number % 3 == 2 {
-        set_free_bytes(room_between)
+        staff.set_free_bytes(room_between)
         staff.set_mode("mask.tif", 0o600)  // This has the ledger saved.
         wait(2m)
       }
@@ -60,7 +54,7 @@ test "there's room for every file to go, even those that came after the watcher"
     for number in 0..150 { staff.create("pots/{"long".repeat(60)}{number}.tif", "pot") }
     staff.in_photos(_ => io.make_folders("trash"))
     wait(5s)
-    set_free_bytes(0)
+    staff.fill_disk()
     if is_trashed { staff.move_to_trash("pots") } else { staff.remove("pots") }
     wait_while_full(5s)
     expect printed("list photos")
@@ -73,7 +67,7 @@ test "whatever fails on a full disk, an incident that was listed stays so" with 
   with_shoot(() => {
     process = start_watcher("--gap 1s")
     for number in 1..=earlier {
-      set_free_bytes(0)
+      staff.fill_disk()
       staff.remove("vases/IMG_{number}.tif")
       wait_while_full(5s)
     }
@@ -84,13 +78,13 @@ test "whatever fails on a full disk, an incident that was listed stays so" with 
 
     // Another run builds on whatever that left, and then the power fails.
     process.signal(:kill)
-    set_free_bytes(0)
+    staff.fill_disk()
     expect printed("list photos")[..earlier] == listed
 
     // A failed write gives up the reserve, and a kill can come before it's taken again.
     has_reserve =
       staff.in_photos(photos => (photos.stat(staff.in_store("reserve.1"))?.size else 0) > 0)
-    if not has_reserve { set_free_bytes(5000) }
+    if not has_reserve { staff.set_free_bytes(5000) }
     expect run_command("scan photos --gap 1s").exit_code == 0
     power_loss()
     expect printed("list photos") == listed + ["{earlier + 1} 1 file deleted (4 B)"]
@@ -103,7 +97,7 @@ test "wherever a command is held up, the ledger that it reads is whole" with sce
     process = start_watcher()
     stop(process)
     operation = each(1..=60)
-    set_free_bytes(0)
+    staff.fill_disk()
     (outcome, was_held_up) = sim.pause_at_file_operation(
       operation,
       1m,
@@ -122,7 +116,7 @@ test "with little room to spare, the store still works, and it never costs a del
     with scenarios {
   room = each(5000, 70_000, 140_000)
   with_shoot(() => {
-    set_free_bytes(room)
+    staff.set_free_bytes(room)
     process = start_watcher("--budget 12K")
     staff.remove("vases")
     wait(5m)
@@ -144,12 +138,12 @@ test "a snapshot that shares the store's files isn't written to" with scenarios 
       names.map(name => staff.in_photos(photos => photos.read(staff.in_store("old {name}"))))
     wait(each(0s, 2m))
     for number in 1..=3 {
-      set_free_bytes(0)
+      staff.fill_disk()
       staff.remove("vases/IMG_{number}.tif")
       wait(5s)
     }
 
-    set_free_bytes(plenty)
+    staff.clear_disk()
     wait(2m)
     for at, name in names {
       expect staff.in_photos(photos => photos.read(staff.in_store("old {name}"))) == snapshot[at]
@@ -160,12 +154,12 @@ test "a snapshot that shares the store's files isn't written to" with scenarios 
 test "a reserve that's removed, or couldn't be had, is taken when there's space" with scenarios {
   with_shoot(() => {
     main_host().edit_disk(disk => { disk.supports_swaps = each(true, false) })
-    set_free_bytes(each(5000, plenty))
+    staff.set_free_bytes(each(5000, staff.plenty))
     process = start_watcher()
     for name in ["reserve.1", "reserve.2"] { staff.remove(staff.in_store("{name}")) }
-    set_free_bytes(plenty)
+    staff.clear_disk()
     wait(61s)
-    set_free_bytes(0)
+    staff.fill_disk()
     staff.remove("vases")
     wait_while_full(5s)
     expect printed("list photos") == ["1 3 files deleted from vases (15 B)"]
@@ -185,7 +179,7 @@ test "a reserve or a budget's file that can't be had is logged once, until it ha
       staff.remove(staff.in_store(file))
       wait_while_full(3m)
       expect process.stderr().lines().count(line => line.starts_with(warning)) == spell
-      set_free_bytes(plenty)
+      staff.clear_disk()
       wait(2m)
     }
 

@@ -5,7 +5,7 @@ import ./scenes {
   start_watcher, stop, watch_changes, while_watching_shoot, with_collection, with_photos,
   with_shoot,
 }
-import ./staff
+import ./staff { Prelude, Prelude }
 
 test "today's photograph is a deletion if a save sets it aside, fails and tidies up"
     with scenarios {
@@ -112,31 +112,22 @@ fn put(newcomer: Newcomer, path: Str) {
   }
 }
 
-// What happens to a photograph just before its name is taken.
-type Prelude = nothing | removed | set_aside | linked_aside | renamed
-
 test "however its name is taken, a photograph is in an incident unless the newcomer has data"
     with scenarios {
-  (prelude, newcomer) = (each(Prelude.all), each(Newcomer.all))
+  renaming = Prelude.moved_to("vases/1987.12.tif")
+  (prelude, newcomer) = (each(staff.preludes("vases/aside") + [renaming]), each(Newcomer.all))
   hearing = each(Hearing.all)
   with_shoot(() => {
     watch_changes(hearing, () => {
-      match prelude {
-        :nothing => {}
-        :removed => staff.remove("vases/IMG_1.tif")
-        :set_aside => staff.move("vases/IMG_1.tif", "vases/aside")
-        :linked_aside => staff.link("vases/IMG_1.tif", "vases/aside")
-        :renamed => staff.move("vases/IMG_1.tif", "vases/1987.12.tif")
-      }
-
+      prelude.befall("vases/IMG_1.tif")
       wait(100ms)
-      put(newcomer, if prelude is :renamed { "vases/1987.12.tif" } else { "vases/IMG_1.tif" })
+      put(newcomer, if prelude == renaming { "vases/1987.12.tif" } else { "vases/IMG_1.tif" })
       wait(100ms)
       staff.remove("vases/aside")
     })
 
     // The rename's events die with the watcher, and NOTES.md says that it then hides a save.
-    is_hidden = prelude is :renamed and hearing is :before_a_kill
+    is_hidden = prelude == renaming and hearing is :before_a_kill
     restore_everything()
     expect staff.all_contents().has("old 1") == (newcomer != :with_data or is_hidden)
   })

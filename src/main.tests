@@ -1,6 +1,7 @@
 // These tests run the real main on a simulated machine.
 import codec
 import file_details
+import io
 import sim
 import server/scenarios {
   CommandResult, check_concurrent, main_host, power_loss, run_command, wait,
@@ -10,7 +11,7 @@ import ./scenes {
   start_watcher, stop, watch_changes, while_watching, while_watching_shoot, with_collection,
   with_photos, with_shoot, with_vases_deleted,
 }
-import ./staff
+import ./staff { Prelude, Prelude }
 
 test "each file gets one spare, however many names it has and however often it's seen"
     with scenarios {
@@ -288,16 +289,8 @@ test "the watcher holds a new file, and groups deletions by the pauses between t
   })
 }
 
-type SaveStyle = rename_over | set_aside | link_aside | remove_first
-
-fn save_mask(style: SaveStyle) {
-  match style {
-    :rename_over => {}
-    :set_aside => staff.move("mask.tif", "aside")
-    :link_aside => staff.link("mask.tif", "aside")
-    :remove_first => staff.remove("mask.tif")
-  }
-
+fn save_mask(prelude: Prelude) {
+  prelude.befall("mask.tif")
   wait(300ms)
   staff.save("mask.tif", "retouched")
   wait(300ms)
@@ -305,7 +298,7 @@ fn save_mask(style: SaveStyle) {
 }
 
 test "no style of saving makes an incident, and nor does renaming a folder" with scenarios {
-  style = each(SaveStyle.all)
+  style = each(staff.preludes("aside"))
   while_watching(() => {
     for _ in 0..8 { save_mask(style) }
     staff.move("vases", "pots")
@@ -315,7 +308,7 @@ test "no style of saving makes an incident, and nor does renaming a folder" with
 }
 
 test "a save makes no incident, even if it's judged in the middle of the next one" with scenarios {
-  (style, next_style) = (each(SaveStyle.all), each(SaveStyle.all))
+  (style, next_style) = (each(staff.preludes("aside")), each(staff.preludes("aside")))
   pause = 200ms * each(4..=9)
   while_watching(() => {
     save_mask(style)
@@ -388,9 +381,9 @@ test "another mount can't have the store, and its files are named as unprotected
 test "the watcher outlasts a full disk" with scenarios {
   while_watching(() => {
     staff.remove("vases")
-    main_host().edit_disk(disk => { disk.free_bytes = 0 })
+    staff.fill_disk()
     wait(10s)
-    main_host().edit_disk(disk => { disk.free_bytes = 1_000_000_000 })
+    staff.clear_disk()
     wait(2m)
     expect printed("restore photos 1").size == 2
   })
@@ -454,7 +447,7 @@ test "a nearly full disk costs the leftovers, and no deletion" with scenarios {
     staff.save("mask.tif", "retouched")
     scan_photos()
     expect staff.spare_count() == 4
-    main_host().edit_disk(disk => { disk.free_bytes = 1_000_000 })
+    staff.set_free_bytes(1_000_000)
     scan_photos()
     expect staff.spare_count() == 3 and printed("restore photos 1").size == 2
   })
@@ -512,7 +505,7 @@ test "a file with two names isn't deleted until both are, and gets both back" wi
 
 test "a leftover can be recovered beside the new version" with scenarios {
   while_watching(() => {
-    save_mask(:set_aside)
+    save_mask(:moved_to("aside"))
     wait(5s)
     expect printed("leftovers photos") == ["1 mask.tif (4 B)"]
     expect run_command("recover photos 2")
@@ -701,36 +694,37 @@ fn Dating.date(self) -> Moment {
 const dates_of_saves: [Dating] = [:from_now(-55s), :from_now(55s), :from_original(700ms)]
 const other_dates: [Dating] = [:from_now(-65s), :from_now(65s), :from_original(-300ms)]
 
-type Takeover = move_in | rename_over | remove_first | set_aside | link_aside | keep_backup
+// How the newcomer gets the name.
+type Arrival = moved_in | renamed_over | copied_in
 
 // What happens to the newcomer before the old file is judged.
 type Sequel = stays | is_saved | is_replaced
 
 test "however its name is taken, a photograph is in an incident unless the date shows a save"
     with scenarios {
-  takeover = each(Takeover.all)
+  path = "vases/IMG_1.tif"
+  (prelude, arrival) = each(
+    (Prelude.nothing, Arrival.moved_in),
+    (:nothing, :renamed_over),
+    (:removed, :copied_in),
+    (:moved_to("aside"), :copied_in),
+    (:linked_to("aside"), :moved_in),
+    (:moved_to("{path}~"), :copied_in),
+  )
   dating = each(dates_of_saves + other_dates)
   sequel = each(Sequel.all)
-  path = "vases/IMG_1.tif"
   with_photos(() => {
     is_new = each(true, false)
     if is_new { scan_photos() }
     staff.copy_in(path, "original", in_2020)
     process = start_watcher()
-    match takeover {
-      :move_in => {}
-      :rename_over => staff.copy_in("import.tif", "newcomer", dating.date())
-      :remove_first => staff.remove(path)
-      :set_aside => staff.move(path, "aside")
-      :link_aside => staff.link(path, "aside")
-      :keep_backup => staff.move(path, "{path}~")
-    }
-
+    prelude.befall(path)
+    if arrival is :renamed_over { staff.copy_in("import.tif", "newcomer", dating.date()) }
     wait(300ms)
-    match takeover {
-      :move_in | :link_aside => staff.move_in(path, "newcomer", dating.date())
-      :rename_over => staff.move("import.tif", path)
-      :remove_first | :set_aside | :keep_backup => staff.copy_in(path, "newcomer", dating.date())
+    match arrival {
+      :moved_in => staff.move_in(path, "newcomer", dating.date())
+      :renamed_over => staff.move("import.tif", path)
+      :copied_in => staff.copy_in(path, "newcomer", dating.date())
     }
 
     wait(300ms)

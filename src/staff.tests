@@ -77,10 +77,37 @@ pub fn take_from_trash(path: Str) {
 
 pub fn empty_trash() { in_photos(_ => io.remove_tree("trash")) }
 
+pub fn set_free_bytes(bytes: Int) {
+  main_host().edit_disk(disk => { disk.free_bytes = bytes })
+}
+
+pub fn fill_disk() { set_free_bytes(0) }
+
+pub const plenty = 1_000_000_000
+
+pub fn clear_disk() { set_free_bytes(plenty) }
+
 // Saves as most editors do, by renaming a new file over the old one.
 pub fn save(path: Str, contents: Str) {
   create("{path}.Xq3z", contents)
   move("{path}.Xq3z", path)
+}
+
+// What's done with a file just before another takes its name.
+pub type Prelude = nothing | removed | moved_to(Text) | linked_to(Text)
+
+// Returns one for each style of saving. Two of them set the original `aside`.
+pub fn preludes(aside: Str) -> List<Prelude> {
+  [:nothing, :removed, :moved_to(aside), :linked_to(aside)]
+}
+
+pub fn Prelude.befall(self, path: Str) {
+  match self {
+    :nothing => {}
+    :removed => remove(path)
+    :moved_to(aside) => move(path, aside)
+    :linked_to(aside) => link(path, aside)
+  }
 }
 
 pub fn contents(path: Str) -> Text? {
