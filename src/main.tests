@@ -7,11 +7,10 @@ import server/scenarios {
   CommandResult, check_concurrent, main_host, power_loss, run_command, wait,
 }
 import ./scenes {
-  Hearing, copy_card, in_2020, in_2024, leftover_paths, printed, restore_everything, scan_photos,
-  start_watcher, stop, watch_changes, while_watching, while_watching_shoot, with_collection,
-  with_photos, with_shoot, with_vases_deleted,
+  are_vases_back, in_2020, in_2024, leftover_paths, printed, restore_everything, scan_photos,
+  start_watcher, stop, while_watching, with_collection, with_photos, with_shoot, with_vases_deleted,
 }
-import ./staff { Prelude, Prelude }
+import ./staff
 
 test "each file gets one spare, however many names it has and however often it's seen"
     with scenarios {
@@ -161,10 +160,6 @@ test "a file with a name that the ledger doesn't know isn't listed as deleted" w
   })
 }
 
-fn are_vases_back() -> Bool {
-  staff.contents("vases/back.tif") == "back" and staff.contents("vases/front.tif") == "front"
-}
-
 test "an incident is restored whole, and its files are protected again" with scenarios {
   with_vases_deleted(() => {
     expect printed("restore photos 1") == ["restored vases/back.tif", "restored vases/front.tif"]
@@ -286,44 +281,6 @@ test "the watcher holds a new file, and groups deletions by the pauses between t
     expect printed("list photos") == ["1 3 files deleted (12 B)", "2 1 file deleted (4 B)"]
     expect printed("restore photos 1").size == 3
     expect are_vases_back() and staff.contents("urns/greek/a.tif") == "urn"
-  })
-}
-
-fn save_mask(prelude: Prelude) {
-  prelude.befall("mask.tif")
-  wait(300ms)
-  staff.save("mask.tif", "retouched")
-  wait(300ms)
-  staff.remove("aside")
-}
-
-test "no style of saving makes an incident, and nor does renaming a folder" with scenarios {
-  style = each(staff.preludes("aside"))
-  while_watching(() => {
-    for _ in 0..8 { save_mask(style) }
-    staff.move("vases", "pots")
-    wait(5s)
-    expect printed("list photos") == ["no incidents"]
-  })
-}
-
-test "a save makes no incident, even if it's judged in the middle of the next one" with scenarios {
-  (style, next_style) = (each(staff.preludes("aside")), each(staff.preludes("aside")))
-  pause = 200ms * each(4..=9)
-  while_watching(() => {
-    save_mask(style)
-    wait(pause)
-    for _ in 0..5 { save_mask(next_style) }
-    wait(5s)
-    expect printed("list photos") == ["no incidents"] and leftover_paths().size == 6
-  })
-}
-
-test "a file that's moved on top of another deletes it" with scenarios {
-  while_watching(() => {
-    staff.move("vases/back.tif", "mask.tif")
-    wait(5s)
-    expect printed("restore photos 1") == ["restored mask.tif as mask (restored).tif"]
   })
 }
 
@@ -503,20 +460,6 @@ test "a file with two names isn't deleted until both are, and gets both back" wi
   })
 }
 
-test "a leftover can be recovered beside the new version" with scenarios {
-  while_watching(() => {
-    save_mask(:moved_to("aside"))
-    wait(5s)
-    expect printed("leftovers photos") == ["1 mask.tif (4 B)"]
-    expect run_command("recover photos 2")
-      == CommandResult { exit_code: 1, stderr: "safetynet: no leftover 2 is held\n" }
-    expect printed("recover photos 1") == ["restored mask.tif as mask (restored).tif"]
-    expect staff.contents("mask (restored).tif") == "mask"
-      and staff.contents("mask.tif") == "retouched"
-    expect printed("leftovers photos") == ["no leftovers"]
-  })
-}
-
 test "a store that's kept outside outlasts the deletion of the whole folder" with scenarios {
   with_photos(() => {
     process = start_watcher("--store-in .")
@@ -614,395 +557,6 @@ test "a file that was moved by a link and a removal doesn't get its old name bac
     staff.remove("vases/mask.tif")
     wait(5s)
     expect printed("restore photos 1") == ["restored vases/mask.tif"]
-  })
-}
-
-fn expect_first_photograph_deleted() {
-  expect printed("list photos") == ["1 1 file deleted from vases (5 B)"]
-  expect printed("show photos 1")[1] == "deleted: vases/IMG_1.tif (5 B)"
-}
-
-fn expect_first_photograph_saved() {
-  expect printed("list photos") == ["no incidents"] and leftover_paths() == ["vases/IMG_1.tif"]
-}
-
-test "a photograph that's replaced by one with another old date is deleted" with scenarios {
-  while_watching_shoot(() => {
-    if each(true, false) {
-      staff.move_in("vases/IMG_1.tif", "card 1", in_2024)
-    } else {
-      staff.remove("vases/IMG_1.tif")
-      staff.copy_in("vases/IMG_1.tif", "card 1", in_2024)
-    }
-
-    wait(5s)
-    expect_first_photograph_deleted()
-    expect leftover_paths().is_empty()
-  })
-}
-
-test "a batch rename that gives two new photographs one name deletes the first" with scenarios {
-  while_watching_shoot(() => {
-    for day in 1..=2 {
-      staff.copy_in("new/IMG_{day}.tif", "card {day}", in_2024 + 24h * day)
-    }
-
-    wait(5s)
-    staff.move("new/IMG_1.tif", "new/1987.12.tif")
-    wait(1s)
-    staff.move("new/IMG_2.tif", "new/1987.12.tif")
-    wait(5s)
-    expect printed("list photos") == ["1 1 file deleted from new (6 B)"]
-    expect printed("restore photos 1").size == 1
-    expect staff.contents("new/1987.12 (restored).tif") == "card 1"
-  })
-}
-
-test "a save that keeps the photograph's date makes no incident" with scenarios {
-  while_watching_shoot(() => {
-    staff.copy_in("vases/tagged", "tagged", in_2020)
-    staff.move("vases/tagged", "vases/IMG_1.tif")
-    wait(5s)
-    expect_first_photograph_saved()
-  })
-}
-
-test "a scan tells a replaced photograph from one that was saved since the last scan"
-    with scenarios {
-  with_shoot(() => {
-    scan_photos()
-    staff.move_in("vases/IMG_1.tif", "card 1", in_2024)
-    staff.save("vases/IMG_2.tif", "retouched")
-    wait(1h)
-    scan_photos()
-    expect_first_photograph_deleted()
-    expect leftover_paths() == ["vases/IMG_2.tif"]
-  })
-}
-
-// The date of a file that takes a photograph's name.
-type Dating = from_now(Duration) | from_original(Duration)
-
-fn Dating.date(self) -> Moment {
-  match self {
-    :from_now(offset) => Clock.now() + offset
-    :from_original(offset) => in_2020 + offset
-  }
-}
-
-// The original's date is 200 ms into its second.
-const dates_of_saves: [Dating] = [:from_now(-55s), :from_now(55s), :from_original(700ms)]
-const other_dates: [Dating] = [:from_now(-65s), :from_now(65s), :from_original(-300ms)]
-
-// How the newcomer gets the name.
-type Arrival = moved_in | renamed_over | copied_in
-
-// What happens to the newcomer before the old file is judged.
-type Sequel = stays | is_saved | is_replaced
-
-test "however its name is taken, a photograph is in an incident unless the date shows a save"
-    with scenarios {
-  path = "vases/IMG_1.tif"
-  (prelude, arrival) = each(
-    (Prelude.nothing, Arrival.moved_in),
-    (:nothing, :renamed_over),
-    (:removed, :copied_in),
-    (:moved_to("aside"), :copied_in),
-    (:linked_to("aside"), :moved_in),
-    (:moved_to("{path}~"), :copied_in),
-  )
-  dating = each(dates_of_saves + other_dates)
-  sequel = each(Sequel.all)
-  with_photos(() => {
-    is_new = each(true, false)
-    if is_new { scan_photos() }
-    staff.copy_in(path, "original", in_2020)
-    process = start_watcher()
-    prelude.befall(path)
-    if arrival is :renamed_over { staff.copy_in("import.tif", "newcomer", dating.date()) }
-    wait(300ms)
-    match arrival {
-      :moved_in => staff.move_in(path, "newcomer", dating.date())
-      :renamed_over => staff.move("import.tif", path)
-      :copied_in => staff.copy_in(path, "newcomer", dating.date())
-    }
-
-    wait(300ms)
-    staff.remove("aside")
-    match sequel {
-      :stays => {}
-      :is_saved => staff.save(path, "third")
-      :is_replaced => staff.move_in(path, "third", in_2024)
-    }
-
-    wait(5m)
-    staff.remove("{path}~")
-    wait(5s)
-    restore_everything()
-    expect staff.all_contents().has("original") == other_dates.has(dating)
-    expect staff.all_contents().has("newcomer") == (sequel != :is_saved)
-    stop(process)
-  })
-}
-
-test "a backup is judged by the file that took its name, even once that has been dropped"
-    with scenarios {
-  is_save = each(true, false)
-  with_shoot(() => {
-    process = start_watcher("--keep-free 100G")
-    staff.move("vases/IMG_1.tif", "vases/IMG_1.tif~")
-    staff.move_in("vases/IMG_1.tif", "newcomer", if is_save { Clock.now() } else { in_2024 })
-    wait(each(10s, 10m))
-    staff.save("vases/IMG_1.tif", "retouched")
-    wait(10s)
-    expect leftover_paths().is_empty()
-
-    staff.remove("vases/IMG_1.tif~")
-    wait(5s)
-    expect printed("list photos")
-      == [if is_save { "no incidents" } else { "1 1 file deleted from vases (5 B)" }]
-
-    stop(process)
-  })
-}
-
-test "a new photograph that another displaced is a deletion, even if the other goes first"
-    with scenarios {
-  with_photos(() => {
-    watch_changes(:promptly, () => {
-      staff.copy_in("vases/IMG_1.tif", "old 1", in_2020)
-      staff.move("vases/IMG_1.tif", "vases/IMG_1.tif~")
-      staff.move_in("vases/IMG_1.tif", "card 1", in_2024)
-      wait(100ms)
-      for path in ["vases/IMG_1.tif", "vases/IMG_1.tif~"] { staff.remove(path) }
-    })
-
-    expect printed("list photos") == ["1 2 files deleted from vases (11 B)"]
-  })
-}
-
-test "the minute is stretched back over the looks that couldn't read a folder, and only there"
-    with scenarios {
-  with_shoot(() => {
-    staff.set_date("mask.tif", in_2020)
-    scan_photos()
-    staff.save("vases/IMG_1.tif", "retouched")
-    saved = Clock.now()
-    staff.set_mode("vases", 0)
-    for _ in 0..2 {
-      wait(1h)
-      expect run_command("scan photos").exit_code == 1
-    }
-
-    staff.set_mode("vases", 0o755)
-    staff.move_in("mask.tif", "card 1", saved)
-    scan_photos()
-    staff.move_in("vases/IMG_2.tif", "card 2", saved)
-    scan_photos()
-    expect printed("show photos 1")[1..]
-      == ["deleted: mask.tif (4 B)", "deleted: vases/IMG_2.tif (5 B)"]
-    expect leftover_paths() == ["vases/IMG_1.tif"]
-  })
-}
-
-type Lapse = stopped | killed | paused
-
-test "however late it's noticed, a file is a save just if it's dated since the last look"
-    with scenarios {
-  lapse = each(Lapse.all)
-  with_shoot(() => {
-    var process = start_watcher()
-    match lapse {
-      :stopped => stop(process)
-      :killed => process.signal(:kill)
-      :paused => process.signal(:stop)
-    }
-
-    wait(10s)
-    staff.move_in("vases/IMG_1.tif", "card 1", Clock.now() + each(-15s, 32m))
-    staff.move_in("vases/IMG_2.tif", "card 2", each(Clock.now() - 5s, in_2020))
-    wait(30m)
-    if lapse is :paused { process.signal(:cont) } else { process = start_watcher() }
-    wait(5s)
-    expect_first_photograph_deleted()
-    expect leftover_paths() == ["vases/IMG_2.tif"]
-    stop(process)
-  })
-}
-
-test "saves that keep a backup make no incident, even if the new version is written to later"
-    with scenarios {
-  while_watching_shoot(() => {
-    for number in 1..=3 {
-      staff.move("vases/IMG_1.tif", "vases/IMG_1.tif~")
-      staff.create("vases/IMG_1.tif", "version {number}")
-      wait(10m)
-      staff.set_date("vases/IMG_1.tif", Clock.now())
-      wait(10m)
-    }
-
-    staff.remove("vases/IMG_1.tif~")
-    wait(5s)
-    expect printed("list photos") == ["no incidents"] and leftover_paths().size == 3
-  })
-}
-
-test "a quiet spell doesn't stretch the minute, even if the watcher then stops" with scenarios {
-  with_shoot(() => {
-    process = start_watcher()
-    wait(30m)
-    process.signal(:stop)
-    staff.move_in("vases/IMG_1.tif", "card 1", Clock.now() - 65s)
-    process.signal(:term)
-    process.signal(:cont)
-    expect process.wait_for_exit(5s) == 0
-    expect_first_photograph_deleted()
-  })
-}
-
-test "a folder that's removed and replaced has lost all its files" with scenarios {
-  while_watching_shoot(() => {
-    staff.remove("vases")
-    wait(each(1s, 0s))
-    copy_card("vases")
-    wait(5s)
-    expect printed("list photos") == ["1 3 files deleted from vases (15 B)"]
-    expect leftover_paths().is_empty()
-    expect printed("restore photos 1") == [
-      "restored vases/IMG_1.tif as vases/IMG_1 (restored).tif",
-      "restored vases/IMG_2.tif as vases/IMG_2 (restored).tif",
-      "restored vases/IMG_3.tif",
-    ]
-
-    for number in 1..=2 {
-      expect staff.contents("vases/IMG_{number}.tif") == "card {number}"
-      expect staff.contents("vases/IMG_{number} (restored).tif") == "old {number}"
-    }
-  })
-}
-
-test "a replaced folder's files outlast the leftovers of later saves" with scenarios {
-  with_shoot(() => {
-    process = start_watcher("--budget 12K")
-    staff.remove("vases")
-    wait(each(1s, 0s))
-    copy_card("vases")
-    wait(5s)
-    for number in 1..=3 { staff.save("mask.tif", "version {number}") }
-    wait(5s)
-    expect printed("list photos") == ["1 3 files deleted from vases (15 B)"]
-    expect leftover_paths().is_empty()
-    stop(process)
-  })
-}
-
-test "a save is still a save if its folder is then renamed" with scenarios {
-  while_watching_shoot(() => {
-    staff.save("vases/IMG_1.tif", "retouched")
-    wait(500ms)
-    staff.move("vases", "ceramics")
-    wait(5s)
-    expect_first_photograph_saved()
-  })
-}
-
-type Removal = plain | emptied_first | renamed_first | nested_first | renamed_over | trashed
-
-test "however a folder goes and comes back, all its files are in an incident" with scenarios {
-  removal = each(Removal.all)
-  hearing = each(Hearing.all)
-  pause = each(0s, 400ms)
-  with_shoot(() => {
-    staff.copy_in("vases/raw/IMG_1.tif", "old 4", in_2020)
-    watch_changes(hearing, () => {
-      match removal {
-        :plain => staff.remove("vases")
-        :emptied_first | :renamed_over => {
-          for name in ["IMG_1.tif", "IMG_2.tif", "IMG_3.tif", "raw"] {
-            staff.remove("vases/{name}")
-          }
-        }
-        :renamed_first => staff.move("vases", "old")
-        :nested_first => {
-          staff.in_photos(photos => photos.make_folders("old"))
-          staff.move("vases", "old/vases")
-        }
-        :trashed => staff.move_to_trash("vases")
-      }
-
-      wait(pause)
-      if removal is :emptied_first { staff.remove("vases") }
-      folder = if removal is :renamed_over { "new" } else { "vases" }
-      copy_card(folder)
-      copy_card("{folder}/raw")
-      if removal is :renamed_over { staff.move("new", "vases") }
-      wait(pause)
-      staff.remove("old")
-    })
-
-    expect leftover_paths().is_empty() and printed("restore photos 1").size == 4
-    for number in 1..=4 { expect staff.all_contents().has("old {number}") }
-  })
-}
-
-// What may happen to a folder around a save, without taking the saved file with it.
-type Upheaval =
-  | renamed
-  | renamed_onto_empty
-  | renamed_back
-  | nested
-  | name_reused
-  | emptied
-  | neighbor_removed
-
-test "a save makes no incident, whatever else becomes of its folder" with scenarios {
-  upheaval = each(Upheaval.all)
-  with_shoot(() => {
-    if upheaval is :renamed_onto_empty { staff.in_photos(photos => photos.make_folders("pots")) }
-    watch_changes(:promptly, () => {
-      if each(true, false) { staff.move("vases/IMG_1.tif", "vases/aside") }
-      staff.save("vases/IMG_1.tif", "retouched")
-      staff.remove("vases/aside")
-      wait(500ms)
-      staff.in_photos(photos => match upheaval {
-        :renamed | :renamed_onto_empty => photos.rename("vases", "pots")
-        :renamed_back => {
-          photos.rename("vases", "pots")
-          photos.rename("pots", "vases")
-        }
-        :nested => {
-          photos.make_folders("pots", durable: false)
-          photos.rename("vases", "pots/vases", durable: false)
-        }
-        :name_reused => {
-          photos.rename("vases", "pots")
-          photos.make_folders("vases")
-          photos.remove("vases")
-        }
-        :emptied => {
-          for name in photos.list_names("vases") { photos.rename("vases/{name}", name) }
-          photos.remove("vases")
-        }
-        :neighbor_removed => for folder in ["vase", "vases/IMG_1"] {
-          photos.make_folders(folder)
-          photos.remove(folder)
-        }
-      })
-    })
-
-    expect_first_photograph_saved()
-  })
-}
-
-test "a save in a folder that has only just come back is still a save" with scenarios {
-  while_watching_shoot(() => {
-    staff.remove("vases")
-    copy_card("vases")
-    wait(300ms)
-    staff.save("vases/IMG_1.tif", "retouched")
-    wait(5s)
-    expect printed("list photos") == ["1 3 files deleted from vases (15 B)"]
-    expect leftover_paths() == ["vases/IMG_1.tif"]
   })
 }
 

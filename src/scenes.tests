@@ -171,3 +171,16 @@ pub fn restore_everything() {
 pub fn copy_card(folder: Str) {
   for number in 1..=2 { staff.create("{folder}/IMG_{number}.tif", "card {number}") }
 }
+
+pub fn are_vases_back() -> Bool {
+  staff.contents("vases/back.tif") == "back" and staff.contents("vases/front.tif") == "front"
+}
+
+pub fn expect_first_photograph_deleted() {
+  expect printed("list photos") == ["1 1 file deleted from vases (5 B)"]
+  expect printed("show photos 1")[1] == "deleted: vases/IMG_1.tif (5 B)"
+}
+
+pub fn expect_first_photograph_saved() {
+  expect printed("list photos") == ["no incidents"] and leftover_paths() == ["vases/IMG_1.tif"]
+}
