@@ -2,7 +2,7 @@
 import io
 import sim
 import server/scenarios { main_host, power_loss, run_command, wait }
-import ./scenes { printed, start_watcher, stop, while_watching_shoot, with_shoot }
+import ./scenes { printed, start_watcher, stop, while_watching, while_watching_shoot, with_shoot }
 import ./staff
 
 test "a deletion on a full disk is listed, and can be restored once there's room" with scenarios {
@@ -184,5 +184,16 @@ test "a reserve or a budget's file that can't be had is logged once, until it ha
     }
 
     stop(process)
+  })
+}
+
+test "the watcher outlasts a full disk" with scenarios {
+  while_watching(() => {
+    staff.remove("vases")
+    staff.fill_disk()
+    wait(10s)
+    staff.clear_disk()
+    wait(2m)
+    expect printed("restore photos 1").size == 2
   })
 }

@@ -1,7 +1,66 @@
-// Spares that a clean-up job has removed.
-import server/scenarios { run_command, wait }
-import ./scenes { in_2020, in_2024, printed, scan_photos, start_watcher, stop, with_shoot }
+// Each file's one spare, and spares that a clean-up job has removed.
+import server/scenarios { CommandResult, main_host, run_command, wait }
+import ./scenes {
+  are_vases_back, in_2020, in_2024, printed, scan_photos, start_watcher, stop, while_watching,
+  with_photos, with_shoot,
+}
 import ./staff
+
+test "each file gets one spare, however many names it has and however often it's seen"
+    with scenarios {
+  with_photos(() => {
+    staff.link("mask.tif", "vases/mask.tif")
+    scan_photos()
+    scan_photos()
+    expect staff.spare_count() == 3
+    expect staff.name_count("mask.tif") == 3 and staff.name_count("vases/back.tif") == 2
+  })
+}
+
+test "a second spare that a crash left is removed" with scenarios {
+  with_photos(() => {
+    scan_photos()
+    staff.link("mask.tif", staff.in_store("spares/10"))
+    scan_photos()
+    expect staff.name_count("mask.tif") == 2
+  })
+}
+
+test "another mount can't have the store, and its files are named as unprotected" with scenarios {
+  with_photos(() => {
+    expect run_command("scan photos --store-in /tmp") == CommandResult {
+      exit_code: 1,
+      stderr: "safetynet: the store has to be on the same file system as photos\n",
+    }
+
+    staff.make_folders_for("loans/urn.tif")
+    main_host().edit_disk(disk => disk.mount("photos/loans"))
+    staff.create("loans/urn.tif", "urn")
+    expect run_command("scan photos").exit_code == 1
+    expect run_command("status photos").stdout.contains("not protected: loans/urn.tif: ")
+  })
+}
+
+test "whatever stops a scan, no held file is lost" with scenarios {
+  with_photos(() => {
+    scan_photos()
+    staff.remove("vases")
+    staff.create("urn.tif", "urn")
+    _ = simulate(() => run_command("scan photos"))
+    scan_photos()
+    expect run_command("restore photos 1").exit_code == 0
+    expect are_vases_back() and staff.name_count("urn.tif") == 2
+  })
+}
+
+test "a file whose spare was removed by hand gets another" with scenarios {
+  while_watching(() => {
+    staff.remove(staff.in_store("spares/1"))
+    expect staff.name_count("mask.tif") == 1
+    wait(2m)
+    expect staff.name_count("mask.tif") == 2 and printed("list photos") == ["no incidents"]
+  })
+}
 
 test "files whose spares were removed aren't protected, until the watcher makes them again"
     with scenarios {
