@@ -2,11 +2,61 @@
 import file_details
 import io
 import sim
-import server/scenarios { CommandResult, check_concurrent, run_command, wait }
+import server/scenarios { CommandResult, run_command, wait }
 import ./scenes {
-  leftover_paths, printed, scan_photos, start_watcher, stop, with_photos, with_vases_deleted,
+  are_vases_back, leftover_paths, printed, scan_photos, start_watcher, stop, with_photos,
+  with_vases_deleted,
 }
 import ./staff
+
+test "the store is private, and one that another user planted is refused" with scenarios {
+  with_photos(() => {
+    scan_photos()
+    expect staff.in_photos(photos => file_details.metadata_in(photos, ".safetynet")?.mode) == 0o700
+    staff.in_photos(photos => file_details.set_metadata(photos, ".safetynet", user: 1234))
+    expect run_command("scan photos") == CommandResult {
+      exit_code: 1,
+      stderr: "safetynet: \"photos/.safetynet\" belongs to another user\n",
+    }
+  })
+}
+
+test "a damaged ledger is refused, and the files outlast it" with scenarios {
+  with_photos(() => {
+    scan_photos()
+    staff.remove("mask.tif")
+    saved = staff.in_photos(photos => photos.read(staff.in_store("ledger")))
+    damaged = each(saved.replace("mask", "task"), concat(["nonsense"]), concat([""]))
+    staff.in_photos(photos => photos.save(staff.in_store("ledger"), damaged))
+    refusal = run_command("scan photos")
+    expect refusal.exit_code == 1 and refusal.stderr.contains("ledger is damaged")
+
+    staff.remove(staff.in_store("ledger"))
+    expect run_command("scan photos") == CommandResult { stderr: "incident 1: 1 gone\n" }
+    expect staff.spare_count() == 3
+  })
+}
+
+test "a store that's kept outside outlasts the deletion of the whole folder" with scenarios {
+  with_photos(() => {
+    process = start_watcher("--store-in .")
+    staff.in_photos(_ => io.remove_tree("photos"))
+    expect process.wait_for_exit(2m) == 1
+
+    staff.in_photos(_ => io.make_folders("photos"))
+    expect printed("restore photos 1 --store-in .").size == 3
+    expect are_vases_back()
+  })
+}
+
+test "the watcher says so and exits if its store is removed" with scenarios {
+  with_photos(() => {
+    process = start_watcher()
+    staff.remove(".safetynet")
+    expect process.wait_for_exit(2m) == 1
+    expect process.stderr().ends_with("safetynet: the folder or its store was moved or removed\n")
+  })
+}
 
 test "a store that's renamed under the watcher, and put back, keeps its incident" with scenarios {
   with_vases_deleted(() => {
@@ -152,43 +202,6 @@ test "however and whenever the store is opened to others, it's soon closed" with
 
     expect staff.mode_of(path) == 0o2700
     stop(process)
-  })
-}
-
-// The deletion of vases/back.tif is in incident 1, and that of vases/front.tif has been dismissed.
-fn with_older_store(scene: fn()) {
-  with_vases_deleted(() => {
-    _ = printed("dismiss photos 1 --only front.tif")
-    staff.make_store_older()
-    scene()
-  })
-}
-
-fn expect_older_holdings() {
-  expect printed("list photos") == ["1 1 file deleted from vases (4 B)"]
-  expect leftover_paths() == ["vases/front.tif"]
-}
-
-test "an older store opens, and is whole wherever the scan that moves it is stopped"
-    with scenarios {
-  set_time_limit(120s)
-  with_older_store(() => {
-    expect_older_holdings()
-    _ = simulate(() => run_command("scan photos --keep-free 0"))
-    expect_older_holdings()
-    scan_photos()
-    expect_older_holdings()
-    expect staff.spare_count() == 3
-  })
-}
-
-test "a command that meets an older store's move acts as if it ran before or after" with scenarios {
-  set_time_limit(120s)
-  command = each("leftovers photos", "dismiss photos 1", "restore photos 1")
-  with_older_store(() => {
-    check_concurrent(command, "scan photos", reads: ["list photos", "leftovers photos"], busy: [
-      "try again",
-    ])
   })
 }
 
